@@ -1,0 +1,144 @@
+// The subway as it's drawn: its lines, their platforms, and the ways in and out of those.
+import shading { Vec2 }
+import ./city { LineId, Place }
+import ./site { Site }
+import ./sizes { Along, platform_length }
+import ./stop { Stop, most_staircases }
+
+const most_lines_at_a_place = 3
+
+// The cosine of the sharpest turn that a line can take at a station, which is about 115 degrees.
+const sharpest_turn: F32 = -0.42
+
+pub type Refusal = too_short | no_colors_left | visited(Place) | too_sharp(Place) | no_room(Place)
+
+// Names one staircase, or one end of a passage.
+pub data WayId { line: LineId, place: Place, index: Int }
+
+// Each line's stops are together, and in the order that its trains call at them.
+pub type Plan { pub readonly stops: List<Stop> = [] }
+
+pub fn Plan.new() -> Plan { Plan {} }
+
+pub fn Plan.stops_of(self, line: LineId) -> List<Stop> { @stops.filter(stop => stop.line == line) }
+
+pub fn Plan.stops_at(self, place: Place) -> List<Stop> {
+  @stops.filter(stop => stop.place == place)
+}
+
+pub fn Plan.find(self, line: LineId, place: Place) -> Int? {
+  @stops.find_where(stop => stop.line == line and stop.place == place)
+}
+
+pub fn Plan.stop(self, line: LineId, place: Place) -> read Stop? { @stops[try @find(line, place)] }
+
+pub fn Plan.lines(self) -> List<LineId> { LineId.all.filter(line => @has_line(line)) }
+
+pub fn Plan.has_line(self, line: LineId) -> Bool { @stops.any(stop => stop.line == line) }
+
+pub fn Plan.serves(self, place: Place) -> Bool { @stops.any(stop => stop.place == place) }
+
+pub fn Plan.spare_color(self) -> LineId? { LineId.all.first_where(line => not @has_line(line)) }
+
+// Builds a line through these places, with a passage to each line that it meets. If it's refused,
+// nothing is built.
+pub fn Plan.open_line(edit self, places: [Place]) -> LineId {
+  line = @spare_color() else fail Refusal.no_colors_left
+  for index, site in @survey(places) {
+    var stop = Stop { line, place: places[index], site }
+    for edit other in @stops {
+      if other.place == stop.place { dig_passage(edit stop, edit other) }
+    }
+
+    stop.add_way(:street, usual_staircase(stop))
+    @stops.push(stop)
+  }
+
+  line
+}
+
+// Finds a site for each platform of a new line.
+fn Plan.survey(self, places: [Place]) -> List<Site> {
+  if places.size < 2 { fail Refusal.too_short }
+
+  var taken = @stops.map(stop => stop.site), from: Vec2? = none
+  for index, place in places {
+    if places[..index].has(place) { fail Refusal.visited(place) }
+    if turns_too_sharply(places, index) { fail Refusal.too_sharp(place) }
+    if @stops_at(place).size >= most_lines_at_a_place { fail Refusal.no_room(place) }
+    to = places.get(index + 1).map(next => next.center())
+    found = site.find(place.center(), from, to, taken) else fail Refusal.no_room(place)
+    taken.push(found)
+    from = found.center
+  }
+
+  taken[@stops.size..]
+}
+
+fn turns_too_sharply(places: [Place], index: Int) -> Bool {
+  if index == 0 or index == places.size - 1 { return false }
+  arriving = (places[index].center() - places[index - 1].center()).normalize_or_zero()
+  leaving = (places[index + 1].center() - places[index].center()).normalize_or_zero()
+  arriving.dot(leaving) < sharpest_turn
+}
+
+// Each end begins at the part of its platform that's nearest the other platform.
+fn dig_passage(edit a: Stop, edit b: Stop) {
+  a.add_way(:line(b.line), a.site.from_map(b.site.center).x.to_int_clamped())
+  b.add_way(:line(a.line), b.site.from_map(a.site.center).x.to_int_clamped())
+}
+
+// This only has to look as if each station was built by someone else.
+fn usual_staircase(stop: Stop) -> Int {
+  (Int(stop.place) * 37 + Int(stop.line) * 23) % platform_length
+}
+
+pub fn Plan.close_line(edit self, line: LineId) {
+  @stops.retain(stop => stop.line != line)
+  for edit stop in @stops { stop.ways.retain(way => way.leads_to != :line(line)) }
+}
+
+pub fn Plan.move_way(edit self, way: WayId, wanted: Int) {
+  edit stop = @stops[@find(way.line, way.place) else return]
+  if 0 <= way.index < stop.ways.size { stop.move_way(way.index, wanted) }
+}
+
+// The new staircase goes at the end that's farther from the old one.
+pub fn Plan.add_staircase(edit self, line: LineId, place: Place) {
+  edit stop = @stops[@find(line, place) else return]
+  staircases = stop.exits(:street)
+  if staircases.size >= most_staircases { return }
+  stop.add_way(:street, if staircases[0] < platform_length / 2 { platform_length } else { 0 })
+}
+
+// Takes away the newer staircase, and never the only one.
+pub fn Plan.remove_staircase(edit self, line: LineId, place: Place) {
+  edit stop = @stops[@find(line, place) else return]
+  if stop.exits(:street).size < 2 { return }
+  _ = stop.ways.remove(stop.ways.find_last_where(way => way.leads_to == :street) else return)
+}
+
+// The subway that the page opens with. The busy exits of the Red line are all toward its far end.
+pub fn opening() -> Plan {
+  var plan = Plan()
+  plan.open_with([
+    (:alder_hill, 12), (:millfield, 38), (:union_square, 66), (:exchange, 76), (:old_market, 62),
+    (:stadium, 70),
+  ])
+  plan.open_with([(:northgate, 60), (:union_square, 44), (:foundry, 20), (:saltmarsh, 36)])
+  plan.open_with([
+    (:weavers, 44), (:foundry, 66), (:cathedral, 26), (:exchange, 30), (:university, 8),
+  ])
+  plan
+}
+
+fn Plan.open_with(edit self, staircases: [(Place, Along)]) {
+  line = @open_line(staircases.map(((place, _)) => place)) catch _ {
+    panic("the opening lines fit")
+  }
+
+  for (place, at) in staircases {
+    edit stop = @stops[@find(line, place) else panic("it was just built")]
+    stop.move_way(stop.ways.size - 1, at)
+  }
+}

@@ -1,0 +1,98 @@
+import ./stop { Outlet, way_length }
+
+// Anything that a person can do to a plan.
+pub type Edit =
+  | open(List<Place>)
+  | close(LineId)
+  | move(stop: u8, way: u8, to: i8)
+  | add_staircase(stop: u8)
+  | remove_staircase(stop: u8)
+
+pub fn apply(edit plan: Plan, change: Edit) {
+  match change {
+    :open(places) => _ = plan.open_line(places) catch _ { return }
+    :close(line) => plan.close_line(line)
+    :move(number, way, to) => {
+      stop = numbered(plan, number) else return
+      plan.move_way(WayId { line: stop.line, place: stop.place, index: way % 4 }, to)
+    }
+    :add_staircase(number) => {
+      stop = numbered(plan, number) else return
+      plan.add_staircase(stop.line, stop.place)
+    }
+    :remove_staircase(number) => {
+      stop = numbered(plan, number) else return
+      plan.remove_staircase(stop.line, stop.place)
+    }
+  }
+}
+
+fn numbered(plan: Plan, number: u8) -> Stop? {
+  plan.stops.get(Int(number) % max(plan.stops.size, 1))
+}
+
+fn exits(plan: Plan, line: LineId, place: Place, outlet: Outlet) -> List<Along> {
+  (plan.stop(line, place) else panic("the line calls there")).exits(outlet)
+}
+
+fn expect_sound(plan: Plan) {
+  for i, stop in plan.stops {
+    expect 1 <= stop.exits(:street).size <= 2
+    for line in LineId.all {
+      meets = line != stop.line and plan.find(line, stop.place) is not none
+      expect stop.exits(:line(line)).size == if meets { 1 } else { 0 }
+    }
+
+    for other in plan.stops[..i] { expect not stop.site.overlaps(other.site) }
+    for k, way in stop.ways {
+      expect stop.ways[..k].all(other => (other.at - way.at).abs() >= way_length)
+    }
+  }
+}
+
+test "after any edits, platforms and ways keep apart, and each has its stairs and passages" (
+  edits: List<Edit>,
+) {
+  var plan = opening()
+  for change in edits {
+    apply(edit plan, change)
+    expect_sound(plan)
+  }
+}
+
+test "a new line takes the first spare color" {
+  var plan = opening()
+  expect plan.open_line([:orchard, :cathedral, :docks]) == :violet
+  plan.close_line(:blue)
+  expect plan.open_line([:beacon, :old_market]) == :blue
+  expect plan.open_line([:docks, :stadium]) == :silver
+  expect plan.open_line([:weavers, :millfield]) fails Refusal.no_colors_left
+  expect_sound(plan)
+}
+
+test "a line that can't be built leaves the plan as it was" {
+  var plan = opening()
+  expect plan.open_line([:docks]) fails Refusal.too_short
+  expect plan.open_line([:docks, :docks]) fails Refusal.visited(:docks)
+  expect plan.open_line([:orchard, :docks, :cathedral]) fails Refusal.too_sharp(:docks)
+  expect plan == opening()
+}
+
+test "a fourth line has no room at a place" {
+  var plan = Plan()
+  for other in [Place.orchard, :docks, :exchange] { _ = plan.open_line([:cathedral, other]) }
+  expect plan.open_line([:cathedral, :foundry]) fails Refusal.no_room(:cathedral)
+}
+
+test "a staircase stops at the end of its platform, and hops over another" {
+  var plan = opening()
+  way = WayId { line: :red, place: :millfield, index: 0 }
+  plan.move_way(way, -50)
+  plan.add_staircase(:red, :millfield)
+  expect exits(plan, :red, :millfield, :street) == [4, 76]
+  plan.move_way(WayId { ..way, index: 1 }, 40)
+  plan.move_way(way, 39)
+  expect exits(plan, :red, :millfield, :street) == [32, 40]
+  plan.move_way(way, 41)
+  expect exits(plan, :red, :millfield, :street) == [48, 40]
+}

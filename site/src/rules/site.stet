@@ -1,0 +1,72 @@
+// Where a platform lies on the map, and how room is found for a new one.
+import shading { Vec2, abs, vec2 }
+import ./sizes { platform_length }
+
+// A platform is an island with a track on each side. These are measured from its center line.
+pub const platform_edge: F32 = 12
+pub const track_offset: F32 = 17
+
+const half_length: F32 = platform_length / 2
+
+// The ground that a platform and its tracks keep to themselves, measured from its center.
+const reserved = vec2(half_length + 6, track_offset + 8)
+
+// A platform may lie this many steps from the middle of its place, along it and across it.
+const most_steps = 8
+const search_step: F32 = 10
+
+// Platforms that are closer than this make for a cramped curve between them.
+const roomy_gap: F32 = 165
+
+// `axis` is 1.0 long, and points toward the end of the line. On the platform itself, x is the
+// distance from its start, and y is the distance to the right of its center line.
+pub data Site { center: Vec2, axis: Vec2 }
+
+pub fn Site.to_map(self, on_platform: Vec2) -> Vec2 {
+  @center + (on_platform - vec2(half_length, 0)).rotate(@axis)
+}
+
+pub fn Site.from_map(self, on_map: Vec2) -> Vec2 {
+  offset = on_map - @center
+  vec2(offset.dot(@axis) + half_length, @axis.cross(offset))
+}
+
+// Two rectangles are apart if a side of one of them separates them.
+pub fn Site.overlaps(self, other: Site) -> Bool {
+  not @is_separated_from(other) and not other.is_separated_from(self)
+}
+
+fn Site.is_separated_from(self, other: Site) -> Bool {
+  (parallel, crosswise) = (abs(@axis.dot(other.axis)), abs(@axis.cross(other.axis)))
+  offset = other.center - @center
+  abs(offset.dot(@axis)) > reserved.x + reserved.x * parallel + reserved.y * crosswise
+    or abs(@axis.cross(offset)) > reserved.y + reserved.x * crosswise + reserved.y * parallel
+}
+
+// The best free site near `wanted`, for a line that comes from one point and goes on to another. A
+// terminus lacks one of the two.
+pub fn find(wanted: Vec2, from: Vec2?, to: Vec2?, taken: [Site]) -> Site? {
+  var free = List<Site>()
+  for across in -most_steps..=most_steps {
+    for down in -most_steps..=most_steps {
+      center = wanted + vec2(F32(across), F32(down)) * search_step
+      site = Site { center, axis: direction_through(center, from, to) }
+      if not taken.any(other => site.overlaps(other)) { free.push(site) }
+    }
+  }
+
+  free.min_by(site => {
+    (site.center - wanted).length() + cramp(site.center, from) + cramp(site.center, to)
+  })
+}
+
+fn direction_through(center: Vec2, from: Vec2?, to: Vec2?) -> Vec2 {
+  arriving = (center - (from else center)).normalize_or_zero()
+  leaving = ((to else center) - center).normalize_or_zero()
+  (arriving + leaving).normalize() else vec2(1, 0)
+}
+
+fn cramp(center: Vec2, neighbor: Vec2?) -> F32 {
+  other = neighbor else return 0
+  max(roomy_gap - (other - center).length(), 0) * 0.9
+}

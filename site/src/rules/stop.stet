@@ -1,0 +1,41 @@
+// One line's platform at one place, with its staircases and passages.
+import ./city { LineId, Place }
+import ./site { Site }
+import ./sizes { Along, platform_length }
+
+// A staircase leads to the street, and a passage to another line's platform at the same place.
+pub type Outlet = street | line(LineId)
+pub data Way { leads_to: Outlet, at: Along }
+
+pub const most_staircases = 2
+
+// A way takes up this much of its platform.
+pub const way_length = 8
+
+pub data Stop { line: LineId, place: Place, site: Site, ways: List<Way> = [] }
+
+pub fn Stop.exits(self, outlet: Outlet) -> List<Along> {
+  @ways.filter(way => way.leads_to == outlet).map(way => way.at)
+}
+
+// Puts a way as near to `wanted` as it fits.
+pub fn Stop.add_way(edit self, leads_to: Outlet, wanted: Int) {
+  @ways.push(Way { leads_to, at: nearest_room(@ways, wanted) })
+}
+
+// Moves a way as near to `wanted` as it fits, so one that's dragged hops over the others.
+pub fn Stop.move_way(edit self, index: Int, wanted: Int) {
+  var others = copy @ways
+  _ = others.remove(index)
+  @ways[index].at = nearest_room(others, wanted)
+}
+
+// A platform has at most two staircases and two passages, and three of those can't fill it.
+fn nearest_room(ways: [Way], wanted: Int) -> Along {
+  var free = List<Along>()
+  for at in way_length / 2..=platform_length - way_length / 2 {
+    if ways.all(way => (way.at - at).abs() >= way_length) { free.push(at) }
+  }
+
+  free.min_by(at => (at - wanted.clamp(0, platform_length)).abs()) else panic("there's always room")
+}
