@@ -18,6 +18,10 @@ pub fn Stop.exits(self, outlet: Outlet) -> List<Along> {
   @ways.filter(way => way.leads_to == outlet).map(way => way.at)
 }
 
+pub fn Stop.nearest_way(self, outlet: Outlet, x: F32) -> Along? {
+  @exits(outlet).min_by(at => (F32(at) - x).abs())
+}
+
 // Puts a way as near to `wanted` as it fits.
 pub fn Stop.add_way(edit self, leads_to: Outlet, wanted: Int) {
   @ways.push(Way { leads_to, at: nearest_room(@ways, wanted) })

@@ -1,0 +1,88 @@
+// One car of a train. Only this module can put a passenger in a car or take one out.
+import shading { Vec2, abs, vec2 }
+import ./city { Place }
+import ./rider { Passenger, side_of, sill }
+import ./site { platform_edge, track_offset }
+import ./sizes { CarNumber, Door, car_length }
+
+pub const capacity = 18
+pub const seat_count = 8
+
+// Where each passenger goes, measured from the middle of the car. The seats come first.
+pub const spots: [Vec2; capacity] = [
+  vec2(-6.1, -2.6), vec2(6.1, 2.6), vec2(1.2, -2.6), vec2(-1.2, 2.6),
+  vec2(6.1, -2.6), vec2(-6.1, 2.6), vec2(-1.2, -2.6), vec2(1.2, 2.6),
+  vec2(-3.7, 0), vec2(3.7, 0), vec2(-1.2, 0), vec2(6.1, 0), vec2(-6.1, 0), vec2(1.2, 0),
+  vec2(-3.7, -2.4), vec2(3.7, 2.4), vec2(3.7, -2.4), vec2(-3.7, 2.4),
+]
+
+pub type Car { pub readonly passengers: List<Passenger> = [] }
+  claim @passengers.size <= capacity
+
+pub fn Car.new() -> Car {
+  claim result.load() == 0
+
+  Car {}
+}
+
+pub fn Car.load(self) -> Size { @passengers.size }
+
+pub fn Car.is_full(self) -> Bool { @load() == capacity }
+
+// Everyone gets off by the door that they got on by.
+fn is_due_off(passenger: Passenger, door: Door, place: Place) -> Bool {
+  passenger.choice.door == door and passenger.leg.gets_off_at == place
+}
+
+pub fn Car.has_leaver(self, door: Door, place: Place) -> Bool {
+  @passengers.any(passenger => is_due_off(passenger, door, place))
+}
+
+// The last to have boarded takes the spot that's freed, so nobody stands while a seat is empty.
+pub fn Car.let_off(edit self, door: Door, place: Place) -> Passenger? {
+  claim (result is not none) == (old self).has_leaver(door, place)
+  claim @load() == old @load() - (if result is none { 0 } else { 1 })
+  claim if result is some(leaver) {
+    leaver.choice.door == door and leaver.leg.gets_off_at == place
+  }
+
+  index = try @passengers.find_last_where(passenger => is_due_off(passenger, door, place))
+  @passengers.swap_remove(index)
+}
+
+pub fn Car.admits(self, door: Door, place: Place) -> Bool {
+  not @is_full() and not @has_leaver(door, place)
+}
+
+// This is the only way aboard, so every caller has to prove that people get off first.
+pub fn Car.let_on(edit self, take passenger: Passenger, place: Place) {
+  proved require @passengers.size < capacity
+  proved require every other in @passengers {
+    other.leg.gets_off_at != place or other.choice.door != passenger.choice.door
+  }
+
+  claim identical(@passengers, old @passengers + [passenger])
+
+  @passengers.push(passenger)
+}
+
+// Where the middle of a car is, on the platform that it's standing at.
+pub fn middle(number: CarNumber, side: F32) -> Vec2 {
+  vec2((F32(number) + 0.5) * car_length, track_offset * side)
+}
+
+// Everyone makes for their spot, and those who are still outside go in by their door.
+pub fn Car.settle(edit self, number: CarNumber, seconds: F32) {
+  claim @load() == old @load()
+
+  for index, edit passenger in @passengers {
+    side = side_of(passenger.leg.heading)
+    goal = if abs(passenger.rider.at.y) < platform_edge {
+      sill(passenger.choice.door, side) + vec2(0, side)
+    } else {
+      middle(number, side) + spots[index]
+    }
+
+    passenger.rider.walk(goal, seconds)
+  }
+}

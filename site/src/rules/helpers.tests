@@ -1,0 +1,36 @@
+import ./choice { Outlook, Weights }
+import ./city { Place }
+import ./plan
+import ./platform { Platform }
+import ./rider { Passenger, Rider }
+import ./routes { Leg }
+import ./sizes { Door, door_count, door_position }
+
+pub const planner = Weights { walk_now: 1, walk_later: 20, crowd: 1 }
+
+// Someone who's going onward, and whose exit is right by this door.
+pub fn passenger(door: Door, to: Place, id: Int = 0) -> Passenger {
+  at = door_position(door)
+  Passenger {
+    rider: Rider { id, weights: planner, destination: to },
+    leg: Leg { heading: :onward, gets_off_at: to, leaves_by: :street },
+    choice: choice.choose(planner, Outlook {
+      standing_at: at,
+      exits: [at],
+      crowding: [0; door_count],
+    }),
+  }
+}
+
+// An empty platform of the Red line, whose staircase is at 12.
+pub fn alder_hill() -> Platform { Platform(plan.opening().stops[0]) }
+
+// Adds people who make for this door, and gives them time to get there.
+pub fn queue_up(edit platform: Platform, door: Door, count: Int, to: Place = :stadium) {
+  for id in 0..count {
+    newcomer = passenger(door, to, id: id)
+    platform.join(newcomer.rider, newcomer.leg, [door_position(door)])
+  }
+
+  for _ in 0..100 { _ = platform.step(0.1) }
+}

@@ -1,0 +1,204 @@
+// The people on one platform: those who wait for a train, and those on their way out.
+import math { pi }
+import shading { Vec2, abs, clamp, direction, fract, mix, sign, sqrt, vec2 }
+import ./car
+import ./choice { Choice, Outlook }
+import ./rider { Passenger, Rider, side_of, sill }
+import ./routes { Heading, Leg }
+import ./site { platform_edge }
+import ./sizes { Along, CarNumber, Door, car_count, car_of, door_count, platform_length }
+import ./stop { Outlet, Stop }
+
+// Someone who has seen this many trains leave with their car full goes back up to the street.
+const patience = 3
+
+// Each person at a door counts as this many in its car, since they're plain to see.
+const queue_crowding = 2
+
+// How far each train moves the usual loads toward its own.
+const latest_train_share: F32 = 0.45
+
+// `bearing` runs from 0.0 to 1.0 around their door. They can board once they're `in_place`.
+pub data Waiter {
+  passenger: Passenger,
+  bearing: F32,
+  in_place: Bool = false,
+  missed_trains: Int = 0,
+}
+
+pub data Leaver { rider: Rider, leaves_by: Outlet, door: Door }
+
+// `usual_loads` is how full each car has lately been on leaving, which the regulars know.
+pub data Side {
+  usual_loads: [F32; car_count] = [0; car_count],
+  tickets: [u8; door_count] = [0; door_count],
+}
+
+pub type Platform {
+  pub stop: Stop,
+  pub readonly waiting: List<Waiter> = [],
+  pub readonly leaving: List<Leaver> = [],
+  sides: [Side; 2] = [Side {}; 2],
+}
+
+pub fn Platform.new(take stop: Stop) -> Platform {
+  claim result.headcount() == 0
+
+  Platform { stop }
+}
+
+pub fn Platform.headcount(self) -> Int { @waiting.size + @leaving.size }
+
+pub fn Platform.usual_loads(self, heading: Heading) -> [F32; car_count] {
+  @sides[Int(heading)].usual_loads
+}
+
+pub fn Waiter.is_at(self, heading: Heading, door: Door) -> Bool {
+  @passenger.leg.heading == heading and @passenger.choice.door == door
+}
+
+// ## Choosing
+
+// The rider looks along the platform, chooses a door, and joins the back of its queue.
+pub fn Platform.join(
+  edit self,
+  take rider: Rider,
+  leg: Leg,
+  exits: List<Along>,
+  missed_trains: Int = 0,
+) {
+  require exits.size > 0
+  claim @headcount() == old @headcount() + 1
+
+  standing_at = rider.at.x.round().to_int_clamped(0, platform_length)
+  chosen =
+    choice.choose(rider.weights, Outlook { standing_at, exits, crowding: @crowding(leg.heading) })
+
+  // Steps of the golden ratio spread a queue evenly around its door.
+  edit ticket = @sides[Int(leg.heading)].tickets[chosen.door]
+  ticket = ticket +% 1
+  bearing = fract(F32(ticket) * 0.618034)
+  @waiting.push(Waiter {
+    passenger: Passenger { rider, leg, choice: chosen },
+    bearing,
+    missed_trains,
+  })
+}
+
+fn Platform.crowding(self, heading: Heading) -> [u16; door_count] {
+  var crowding: [u16; door_count] = [0; door_count]
+  for door in 0..door_count {
+    queue = @waiting.count(waiter => waiter.is_at(heading, door))
+    crowd = F32(queue * queue_crowding) + @usual_loads(heading)[car_of(door)]
+    crowding[door] = u16(crowd.round().to_int_clamped(0, 9999))
+  }
+
+  crowding
+}
+
+// Takes those who are waiting off the platform's hands, if they have reason to think again.
+pub fn Platform.withdraw(edit self, is_unsettled: fn(Waiter) -> Bool) -> List<Waiter> {
+  claim @headcount() + result.size == old @headcount()
+
+  var withdrawn = List<Waiter>()
+  for waiter in take replace(edit @waiting, []) {
+    if is_unsettled(waiter) { withdrawn.push(waiter) } else { @waiting.push(waiter) }
+  }
+
+  withdrawn
+}
+
+// ## Trains
+
+// Takes the first in a door's queue who has got there.
+pub fn Platform.next_aboard(edit self, heading: Heading, door: Door) -> Passenger? {
+  claim @headcount() == old @headcount() - (if result is none { 0 } else { 1 })
+  claim if result is some(next) { next.choice.door == door and next.leg.heading == heading }
+
+  index = try @waiting.find_where(waiter => waiter.in_place and waiter.is_at(heading, door))
+  @waiting.remove(index).passenger
+}
+
+pub fn Platform.send_out(edit self, take rider: Rider, leaves_by: Outlet, door: Door = 0) {
+  claim @headcount() == old @headcount() + 1
+
+  @leaving.push(Leaver { rider, leaves_by, door })
+}
+
+// A train has left with these loads. Those whose car was full choose again or give up, and this
+// returns how many of them there were.
+pub fn Platform.see_off(edit self, heading: Heading, loads: [Size; car_count]) -> Size {
+  claim @headcount() == old @headcount()
+
+  for number, edit usual in @sides[Int(heading)].usual_loads {
+    usual = mix(usual, F32(loads[number]), latest_train_share)
+  }
+
+  left_behind = @withdraw(waiter => {
+    is_full = loads[car_of(waiter.passenger.choice.door)] == car.capacity
+    is_full and waiter.in_place and waiter.passenger.leg.heading == heading
+  })
+
+  for waiter in left_behind { @try_again(waiter) }
+  left_behind.size
+}
+
+fn Platform.try_again(edit self, waiter: Waiter) {
+  claim @headcount() == old @headcount() + 1
+
+  Passenger { rider, leg, choice: before } = waiter.passenger
+  if waiter.missed_trains >= patience - 1 {
+    @send_out(rider, :street)
+  } else {
+    @join(rider, leg, before.outlook.exits, missed_trains: waiter.missed_trains + 1)
+  }
+}
+
+// ## Walking
+
+// Moves everyone on, and returns those who have reached their way out.
+pub fn Platform.step(edit self, seconds: F32) -> List<Leaver> {
+  claim @headcount() + result.size == old @headcount()
+
+  @shuffle_queues(seconds)
+  var gone = List<Leaver>()
+  for leaver in take replace(edit @leaving, []) {
+    var moved = leaver
+    if moved.walk_out(@stop, seconds) { gone.push(moved) } else { @leaving.push(moved) }
+  }
+
+  gone
+}
+
+fn Platform.shuffle_queues(edit self, seconds: F32) {
+  claim @headcount() == old @headcount()
+
+  var queued = [[0; door_count]; 2]
+  for edit waiter in @waiting {
+    (heading, door) = (waiter.passenger.leg.heading, waiter.passenger.choice.door)
+    spot = queue_spot(heading, door, queued[Int(heading)][door], waiter.bearing)
+    queued[Int(heading)][door] += 1
+    if waiter.passenger.rider.walk(spot, seconds) { waiter.in_place = true }
+  }
+}
+
+// A queue is a fan that opens from its door, and grows just enough to give each person room.
+fn queue_spot(heading: Heading, door: Door, ahead: Int, bearing: F32) -> Vec2 {
+  side = side_of(heading)
+  reach = direction(mix(0.17, 0.83, bearing) * pi) * (1.2 + 2 * sqrt(F32(ahead) + 0.4))
+  spot = sill(door, side) + vec2(reach.x, -side * reach.y)
+  vec2(clamp(spot.x, 0, platform_length), clamp(spot.y, 1 - platform_edge, platform_edge - 1))
+}
+
+// Returns whether they've reached the way. If their passage has been closed, they take the stairs.
+fn Leaver.walk_out(edit self, stop: Stop, seconds: F32) -> Bool {
+  if abs(@rider.at.y) > platform_edge {
+    side = sign(@rider.at.y)
+    @rider.walk(sill(@door, side) - vec2(0, side), seconds)
+    return false
+  }
+
+  if stop.nearest_way(@leaves_by, @rider.at.x) is none { @leaves_by = :street }
+  way = stop.nearest_way(@leaves_by, @rider.at.x) else panic("every platform has a staircase")
+  @rider.walk(vec2(F32(way), 0), seconds)
+}

@@ -1,0 +1,59 @@
+import ./choice { Weights }
+import ./helpers { alder_hill, passenger, queue_up }
+
+const loner = Weights { walk_now: 1, walk_later: 1, crowd: 20 }
+const onward = Leg { heading: :onward, gets_off_at: :stadium, leaves_by: :street }
+
+fn newcomer(weights: Weights, x: F32) -> Rider {
+  Rider { id: 99, weights, destination: :stadium, at: vec2(x, 0) }
+}
+
+test "a queue fans out from its door, on its own side of the platform" {
+  var platform = alder_hill()
+  queue_up(edit platform, 7, 12)
+  for waiter in platform.waiting {
+    at = waiter.passenger.rider.at
+    expect waiter.in_place and 0 < at.y < 12 and (at - vec2(60, 12)).length() < 9
+  }
+}
+
+test "a rider sees the queues on their own side, and how full the cars usually are" {
+  var platform = alder_hill()
+  queue_up(edit platform, 0, 3)
+  _ = platform.see_off(:onward, [0, 0, 11, 0, 0])
+  expect platform.crowding(:onward) == [6, 0, 0, 0, 5, 5, 0, 0, 0, 0]
+  expect platform.crowding(:back) == [0; door_count]
+
+  platform.join(newcomer(loner, 4), onward, [4])
+  expect platform.waiting[3].passenger.choice.door == 1
+}
+
+test "people board in the order they came, but not before they reach the door" {
+  var platform = alder_hill()
+  platform.join(newcomer(helpers.planner, 4), onward, [76])
+  expect platform.next_aboard(:onward, 9) is none
+  queue_up(edit platform, 9, 2)
+  expect platform.next_aboard(:back, 9) is none
+  expect platform.next_aboard(:onward, 9)?.rider.id == 99
+  expect platform.next_aboard(:onward, 9)?.rider.id == 0
+}
+
+test "someone who's left behind by three full cars gives up" {
+  var platform = alder_hill()
+  queue_up(edit platform, 9, 1)
+  expect platform.see_off(:onward, [18, 18, 18, 18, 17]) == 0
+  expect platform.see_off(:back, [18; car_count]) == 0
+  for _ in 0..3 {
+    for _ in 0..50 { expect platform.step(0.1).is_empty() }
+    expect platform.see_off(:onward, [18; car_count]) == 1
+  }
+
+  expect platform.waiting.is_empty() and platform.leaving.size == 1
+}
+
+test "someone whose passage has gone leaves by the stairs" {
+  var platform = alder_hill(), gone = List<Leaver>()
+  platform.send_out(newcomer(loner, 70), :line(:blue))
+  for _ in 0..100 { gone.append(platform.step(0.1)) }
+  expect gone.map(leaver => (leaver.leaves_by, leaver.rider.at)) == [(:street, vec2(12, 0))]
+}

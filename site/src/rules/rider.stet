@@ -1,0 +1,29 @@
+// The people who ride the subway.
+import shading { Vec2, mix, random, vec2 }
+import ./choice { Choice, Weights }
+import ./city { Place }
+import ./routes { Heading, Leg }
+import ./site { platform_edge }
+import ./sizes { Door, door_position }
+
+// `at` is a point on the platform. Aboard, it's where they'd be if the train stood at one.
+pub data Rider { id: Int, weights: Weights, destination: Place, at: Vec2 = Vec2.zero() }
+
+// A rider who has settled on a train and a door.
+pub data Passenger { rider: Rider, leg: Leg, choice: Choice }
+
+// Takes a step toward a point, and returns whether they're there.
+pub fn Rider.walk(edit self, goal: Vec2, seconds: F32) -> ignorable Bool {
+  stride = mix(10, 14, random(@id)) * seconds
+  distance = (goal - @at).length()
+  @at = if distance <= stride { goal } else { @at.mix(goal, stride / distance) }
+  distance <= stride
+}
+
+// The sign of y on the side of the platform where these trains stand.
+pub fn side_of(heading: Heading) -> F32 {
+  if heading == :onward { 1 } else { -1 }
+}
+
+// The point on the platform's edge where a door opens.
+pub fn sill(door: Door, side: F32) -> Vec2 { vec2(F32(door_position(door)), platform_edge * side) }
