@@ -1,0 +1,138 @@
+// One running line: its platforms, its trains and everyone on them.
+import shading { clamp }
+import ./city { LineId, Place }
+import ./platform { Leaver, Platform }
+import ./rider { Rider, side_of }
+import ./routes { Heading, Routes }
+import ./site { Site }
+import ./sizes { CarNumber, car_count, car_length, platform_length }
+import ./stop { Stop }
+import ./track { Track }
+import ./train { Train }
+
+const cruising_speed: F32 = 58
+const track_per_train: F32 = 370
+
+// The middles of two trains never come closer than this.
+const least_spacing: F32 = platform_length + 12
+
+// A car's wheels are this far from its middle.
+const wheelbase: F32 = 6
+
+// Each train follows the next in the list, and the last follows the first.
+pub type Line {
+  pub readonly id: LineId,
+  pub readonly track: Track,
+  pub readonly platforms: List<Platform>,
+  pub readonly trains: List<Train>,
+  pub readonly left_behind: Int = 0,
+}
+
+// Someone who has walked off one of the line's platforms.
+pub data Departure { place: Place, leaver: Leaver }
+
+pub fn Line.new(stops: [Stop]) -> Line {
+  require stops.size >= 2
+  claim result.headcount() == 0
+
+  track = Track.through(stops.map(stop => stop.site))
+  count = (track.length() / track_per_train).round().to_int_clamped(2, 20)
+  trains = List.filled_by(count, k => train_at(track, track.length() * F32(k) / F32(count)))
+  Line { id: stops[0].line, track, platforms: stops.map(stop => Platform(stop)), trains }
+}
+
+fn train_at(track: Track, distance: F32) -> Train {
+  claim result.headcount() == 0
+
+  berth = track.berths.find_where(at => at >= distance) else 0
+  Train(berth, track.between(distance, track.berths[berth]))
+}
+
+pub fn Line.in_stations(self) -> Int { @platforms.sum(platform => platform.headcount()) }
+
+pub fn Line.on_trains(self) -> Int { @trains.sum(train => train.headcount()) }
+
+pub fn Line.headcount(self) -> Int { @in_stations() + @on_trains() }
+
+pub fn Line.find(self, place: Place) -> Int? {
+  @platforms.find_where(platform => platform.stop.place == place)
+}
+
+// ## Where the trains are
+
+// The platform that a train is at or is running to, and the way that it's going.
+pub fn Line.call_of(self, train: Train) -> (Int, Heading) {
+  count = @platforms.size
+  if train.berth < count { (train.berth, :onward) } else { (2 * count - 1 - train.berth, :back) }
+}
+
+pub fn Line.distance_of(self, train: Train) -> F32 { @track.berths[train.berth] - train.to_go }
+
+// A site whose center is the middle of the car, and whose axis points toward the end of the line.
+pub fn Line.car_site(self, train: Train, number: CarNumber) -> Site {
+  side = side_of(@call_of(train).1)
+  middle = @distance_of(train) + F32((number - car_count / 2) * car_length) * side
+  (rear, front) = (@track.point_at(middle - wheelbase), @track.point_at(middle + wheelbase))
+  Site { center: rear.mix(front, 0.5), axis: (front - rear).normalize_or_zero() * side }
+}
+
+// ## Riders
+
+// Puts a rider on a platform. If no train from it will help them, they make for the street.
+pub fn Line.admit(edit self, index: Int, take rider: Rider, routes: Routes) {
+  claim @headcount() == old @headcount() + 1
+
+  if routes.leg(@id, @platforms[index].stop.place, rider.destination) is some(leg) {
+    far = @find(leg.gets_off_at) else panic("a leg ends on its own line")
+    exits = @platforms[far].stop.exits(leg.leaves_by)
+    @platforms[index].join(rider, leg, exits)
+  } else {
+    @platforms[index].send_out(rider, :street)
+  }
+}
+
+// ## Time
+
+pub fn Line.step(edit self, seconds: F32) -> List<Departure> {
+  claim @headcount() + result.size == old @headcount()
+
+  for index in 0..@trains.size {
+    invariant @headcount() == old @headcount()
+
+    if @trains[index].dwell is none { @run(index, seconds) } else { @stand(index, seconds) }
+    @trains[index].settle(seconds)
+  }
+
+  var departures = List<Departure>()
+  for index in 0..@platforms.size {
+    invariant @headcount() + departures.size == old @headcount()
+
+    place = @platforms[index].stop.place
+    departures.append(@platforms[index].step(seconds).map(leaver => Departure { place, leaver }))
+  }
+
+  departures
+}
+
+// A late train finds bigger crowds and gets later still, until the rest are all stuck behind it. So
+// a train hurries when the one ahead is far off, and holds back when it's near.
+fn Line.run(edit self, index: Int, seconds: F32) {
+  claim @headcount() == old @headcount()
+
+  ahead = @trains[(index + 1) % @trains.size]
+  gap = @track.between(@distance_of(@trains[index]), @distance_of(ahead))
+  even_gap = @track.length() / F32(@trains.size)
+  speed_limit = cruising_speed * clamp((gap / even_gap).powi(2), 0.35, 1.4)
+  @trains[index].run(seconds, speed_limit, gap - least_spacing)
+}
+
+fn Line.stand(edit self, index: Int, seconds: F32) {
+  claim @headcount() == old @headcount()
+
+  (stop, heading) = @call_of(@trains[index])
+  edit train = @trains[index]
+  if not train.stand(seconds, edit @platforms[stop], heading) { return }
+  @left_behind += @platforms[stop].see_off(heading, train.loads())
+  next = (train.berth + 1) % @track.berths.size
+  train.leave_for(next, @track.between(@track.berths[train.berth], @track.berths[next]))
+}

@@ -1,0 +1,77 @@
+// A train, which runs to its next berth, stands there until its doors have shut, and goes on.
+import shading { sqrt }
+import ./boarding { Cars }
+import ./car { Car }
+import ./dwell { Dwell }
+import ./platform { Platform }
+import ./routes { Heading }
+import ./sizes { car_count }
+
+const opening_seconds: F32 = 0.6
+const beat_seconds: F32 = 0.3
+const closing_seconds: F32 = 0.7
+
+// This is in paces a second each second, and is the same for braking.
+const acceleration: F32 = 38
+
+// `berth` is the one that it's standing at or running to, and `to_go` is how far away that is. It
+// has a `dwell` while it stands, and `pause` is then the time until its next move.
+pub type Train {
+  pub readonly cars: Cars = [Car(); car_count],
+  pub readonly berth: Int,
+  pub readonly to_go: F32,
+  pub readonly speed: F32 = 0,
+  pub readonly dwell: Dwell? = none,
+  pause: F32 = 0,
+}
+
+pub fn Train.new(berth: Int, to_go: F32) -> Train {
+  claim result.headcount() == 0
+
+  Train { berth, to_go }
+}
+
+pub fn Train.headcount(self) -> Int { boarding.headcount(@cars) }
+
+pub fn Train.loads(self) -> [Size; car_count] {
+  var loads: [Size; car_count] = [0; car_count]
+  for number, car in @cars { loads[number] = car.load() }
+  loads
+}
+
+// Runs on, always slowly enough to stop at its berth and within `clear_track`.
+pub fn Train.run(edit self, seconds: F32, speed_limit: F32, clear_track: F32) {
+  claim identical(@cars, old @cars)
+
+  room = max(min(@to_go, clear_track), 0)
+  @speed = min(min(@speed + acceleration * seconds, speed_limit), sqrt(2 * acceleration * room))
+  @to_go -= min(@speed * seconds, room)
+  if @to_go <= 0 { (@speed, @dwell, @pause) = (0, Dwell(), opening_seconds) }
+}
+
+// Works the doors, and returns whether it's time to go.
+pub fn Train.stand(edit self, seconds: F32, edit platform: Platform, heading: Heading) -> Bool {
+  claim @headcount() + platform.headcount() == old (@headcount() + platform.headcount())
+
+  @pause -= seconds
+  if @pause > 0 { return false }
+  if edit @dwell is some(dwell) and not dwell.is_over() {
+    boarding.beat(edit @cars, edit platform, heading, edit dwell)
+    @pause += if dwell.is_over() { closing_seconds } else { beat_seconds }
+    return false
+  }
+
+  true
+}
+
+pub fn Train.leave_for(edit self, berth: Int, distance: F32) {
+  claim identical(@cars, old @cars)
+
+  (@berth, @to_go, @dwell) = (berth, distance, none)
+}
+
+pub fn Train.settle(edit self, seconds: F32) {
+  claim @headcount() == old @headcount()
+
+  for number, edit car in @cars { car.settle(number, seconds) }
+}
