@@ -33,7 +33,7 @@ fn alight(edit car: Car, edit platform: Platform, door: Door) -> Bool {
   claim car.load() == old car.load() - (if result { 1 } else { 0 })
   claim platform.headcount() == old platform.headcount() + (if result { 1 } else { 0 })
 
-  leaver = car.let_off(door, platform.stop.place) else return false
+  leaver = car.let_off(door, platform.place) else return false
   platform.send_out(leaver.rider, leaver.leg.leaves_by, door: door)
   true
 }
@@ -42,7 +42,7 @@ fn board(edit car: Car, edit platform: Platform, heading: Heading, door: Door) -
   claim car.load() == old car.load() + (if result { 1 } else { 0 })
   claim platform.headcount() == old platform.headcount() - (if result { 1 } else { 0 })
 
-  place = platform.stop.place
+  place = platform.place
   if not car.admits(door, place) { return false }
   car.let_on(platform.next_aboard(heading, door) else return false, place)
   true

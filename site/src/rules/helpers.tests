@@ -1,7 +1,7 @@
 import ./choice { Outlook, Weights }
 import ./city { Place }
 import ./plan
-import ./platform { Platform }
+import ./platform { Leaver, Platform }
 import ./rider { Passenger, Rider }
 import ./routes { Leg }
 import ./sizes { Door, door_count, door_position }
@@ -23,7 +23,12 @@ pub fn passenger(door: Door, to: Place, id: Int = 0) -> Passenger {
 }
 
 // An empty platform of the Red line, whose staircase is at 12.
-pub fn alder_hill() -> Platform { Platform(plan.opening().stops[0]) }
+pub fn alder_hill() -> Platform { Platform(:alder_hill) }
+
+const alder_hill_stop = plan.opening().stops[0]
+
+// Lets a tenth of a second pass there.
+pub fn wait(edit platform: Platform) -> List<Leaver> { platform.step(alder_hill_stop, 0.1) }
 
 // Adds people who make for this door, and gives them time to get there.
 pub fn queue_up(edit platform: Platform, door: Door, count: Int, to: Place = :stadium) {
@@ -32,5 +37,5 @@ pub fn queue_up(edit platform: Platform, door: Door, count: Int, to: Place = :st
     platform.join(newcomer.rider, newcomer.leg, [door_position(door)])
   }
 
-  for _ in 0..100 { _ = platform.step(0.1) }
+  for _ in 0..100 { _ = wait(edit platform) }
 }

@@ -2,10 +2,10 @@
 import shading { clamp }
 import ./city { LineId, Place }
 import ./platform { Leaver, Platform }
-import ./rider { Rider, side_of }
-import ./routes { Heading, Routes }
+import ./rider { Passenger, Rider, side_of }
+import ./routes { Heading, Leg, Routes }
 import ./site { Site }
-import ./sizes { CarNumber, car_count, car_length, platform_length }
+import ./sizes { Along, CarNumber, car_count, car_length, platform_length }
 import ./stop { Stop }
 import ./track { Track }
 import ./train { Train }
@@ -19,9 +19,11 @@ const least_spacing: F32 = platform_length + 12
 // A car's wheels are this far from its middle.
 const wheelbase: F32 = 6
 
-// Each train follows the next in the list, and the last follows the first.
+// There's a platform for each stop. Each train follows the next in the list, and the last follows
+// the first.
 pub type Line {
   pub readonly id: LineId,
+  pub readonly stops: List<Stop>,
   pub readonly track: Track,
   pub readonly platforms: List<Platform>,
   pub readonly trains: List<Train>,
@@ -38,7 +40,13 @@ pub fn Line.new(stops: [Stop]) -> Line {
   track = Track.through(stops.map(stop => stop.site))
   count = (track.length() / track_per_train).round().to_int_clamped(2, 20)
   trains = List.filled_by(count, k => train_at(track, track.length() * F32(k) / F32(count)))
-  Line { id: stops[0].line, track, platforms: stops.map(stop => Platform(stop)), trains }
+  Line {
+    id: stops[0].line,
+    stops,
+    track,
+    platforms: stops.map(stop => Platform(stop.place)),
+    trains,
+  }
 }
 
 fn train_at(track: Track, distance: F32) -> Train {
@@ -54,9 +62,7 @@ pub fn Line.on_trains(self) -> Int { @trains.sum(train => train.headcount()) }
 
 pub fn Line.headcount(self) -> Int { @in_stations() + @on_trains() }
 
-pub fn Line.find(self, place: Place) -> Int? {
-  @platforms.find_where(platform => platform.stop.place == place)
-}
+pub fn Line.find(self, place: Place) -> Int? { @stops.find_where(stop => stop.place == place) }
 
 // ## Where the trains are
 
@@ -82,13 +88,50 @@ pub fn Line.car_site(self, train: Train, number: CarNumber) -> Site {
 pub fn Line.admit(edit self, index: Int, take rider: Rider, routes: Routes) {
   claim @headcount() == old @headcount() + 1
 
-  if routes.leg(@id, @platforms[index].stop.place, rider.destination) is some(leg) {
-    far = @find(leg.gets_off_at) else panic("a leg ends on its own line")
-    exits = @platforms[far].stop.exits(leg.leaves_by)
+  here = @stops[index].place
+  if ride_from(@stops, here, rider.destination, routes) is some((leg, exits)) {
     @platforms[index].join(rider, leg, exits)
   } else {
     @platforms[index].send_out(rider, :street)
   }
+}
+
+// The ride to take from a place on a line, and where the ways out are at its end.
+fn ride_from(
+  stops: [Stop],
+  here: Place,
+  destination: Place,
+  routes: Routes,
+) -> (Leg, List<Along>)? {
+  leg = try routes.leg(stops[0].line, here, destination)
+  far = stops.first_where(stop => stop.place == leg.gets_off_at)
+    else panic("a leg keeps to its line")
+  (leg, far.exits(leg.leaves_by))
+}
+
+pub fn Line.has_same_track(self, stops: [Stop]) -> Bool {
+  @stops.map(stop => (stop.place, stop.site)) == stops.map(stop => (stop.place, stop.site))
+}
+
+// Takes up changes to the stairs, the passages and the other lines. Whoever is waiting and finds
+// that their way out has moved chooses again, from where they stand.
+pub fn Line.revise(edit self, stops: [Stop], routes: Routes) {
+  require stops.size == @platforms.size
+  claim @headcount() == old @headcount()
+
+  @stops = stops
+  for index in 0..stops.size { @reconsider(index, routes) }
+}
+
+fn Line.reconsider(edit self, index: Int, routes: Routes) {
+  claim @headcount() == old @headcount()
+
+  unsettled = @platforms[index].withdraw(waiter => {
+    Passenger { rider, leg, choice } = waiter.passenger
+    ride_from(@stops, @stops[index].place, rider.destination, routes) != (leg, choice.outlook.exits)
+  })
+
+  for waiter in unsettled { @admit(index, waiter.passenger.rider, routes) }
 }
 
 // ## Time
@@ -107,8 +150,9 @@ pub fn Line.step(edit self, seconds: F32) -> List<Departure> {
   for index in 0..@platforms.size {
     invariant @headcount() + departures.size == old @headcount()
 
-    place = @platforms[index].stop.place
-    departures.append(@platforms[index].step(seconds).map(leaver => Departure { place, leaver }))
+    place = @stops[index].place
+    departures.append(@platforms[index].step(@stops[index], seconds)
+      .map(leaver => Departure { place, leaver }))
   }
 
   departures

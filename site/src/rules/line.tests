@@ -73,7 +73,7 @@ test "a standing train's cars are beside their own stretch of platform, whicheve
     for train in line.trains.filter(it => it.dwell is not none) {
       (stop, heading) = line.call_of(train)
       seen.add(heading)
-      at = line.platforms[stop].stop.site.from_map(line.car_site(train, 1).center)
+      at = line.stops[stop].site.from_map(line.car_site(train, 1).center)
       expect (at - vec2(24, if heading == :onward { 17 } else { -17 })).length() < 0.05
     }
   }

@@ -40,6 +40,19 @@ pub fn Plan.serves(self, place: Place) -> Bool { @stops.any(stop => stop.place =
 
 pub fn Plan.spare_color(self) -> LineId? { LineId.all.first_where(line => not @has_line(line)) }
 
+// Which lines call where, which is all that a route depends on.
+pub fn Plan.layout(self) -> List<(LineId, Place)> { @stops.map(stop => (stop.line, stop.place)) }
+
+// The two ends of the passage from one line to another, on the map.
+pub fn Plan.passage(self, place: Place, from: LineId, to: LineId) -> (Vec2, Vec2)? {
+  (try @mouth(place, from, to), try @mouth(place, to, from))
+}
+
+fn Plan.mouth(self, place: Place, on: LineId, toward: LineId) -> Vec2? {
+  stop = try @stop(on, place)
+  stop.position_of(try stop.ways.first_where(way => way.leads_to == :line(toward)))
+}
+
 // Builds a line through these places, with a passage to each line that it meets. If it's refused,
 // nothing is built.
 pub fn Plan.open_line(edit self, places: [Place]) -> LineId {

@@ -3,6 +3,7 @@ import math { pi }
 import shading { Vec2, abs, clamp, direction, fract, mix, sign, sqrt, vec2 }
 import ./car
 import ./choice { Choice, Outlook }
+import ./city { Place }
 import ./rider { Passenger, Rider, side_of, sill }
 import ./routes { Heading, Leg }
 import ./site { platform_edge }
@@ -35,16 +36,16 @@ pub data Side {
 }
 
 pub type Platform {
-  pub stop: Stop,
+  pub readonly place: Place,
   pub readonly waiting: List<Waiter> = [],
   pub readonly leaving: List<Leaver> = [],
   sides: [Side; 2] = [Side {}; 2],
 }
 
-pub fn Platform.new(take stop: Stop) -> Platform {
+pub fn Platform.new(place: Place) -> Platform {
   claim result.headcount() == 0
 
-  Platform { stop }
+  Platform { place }
 }
 
 pub fn Platform.headcount(self) -> Int { @waiting.size + @leaving.size }
@@ -157,14 +158,14 @@ fn Platform.try_again(edit self, waiter: Waiter) {
 // ## Walking
 
 // Moves everyone on, and returns those who have reached their way out.
-pub fn Platform.step(edit self, seconds: F32) -> List<Leaver> {
+pub fn Platform.step(edit self, stop: Stop, seconds: F32) -> List<Leaver> {
   claim @headcount() + result.size == old @headcount()
 
   @shuffle_queues(seconds)
   var gone = List<Leaver>()
   for leaver in take replace(edit @leaving, []) {
     var moved = leaver
-    if moved.walk_out(@stop, seconds) { gone.push(moved) } else { @leaving.push(moved) }
+    if moved.walk_out(stop, seconds) { gone.push(moved) } else { @leaving.push(moved) }
   }
 
   gone

@@ -1,5 +1,5 @@
 import ./choice { Weights }
-import ./helpers { alder_hill, passenger, queue_up }
+import ./helpers { alder_hill, queue_up, wait }
 
 const loner = Weights { walk_now: 1, walk_later: 1, crowd: 20 }
 const onward = Leg { heading: :onward, gets_off_at: :stadium, leaves_by: :street }
@@ -44,7 +44,7 @@ test "someone who's left behind by three full cars gives up" {
   expect platform.see_off(:onward, [18, 18, 18, 18, 17]) == 0
   expect platform.see_off(:back, [18; car_count]) == 0
   for _ in 0..3 {
-    for _ in 0..50 { expect platform.step(0.1).is_empty() }
+    for _ in 0..50 { expect wait(edit platform).is_empty() }
     expect platform.see_off(:onward, [18; car_count]) == 1
   }
 
@@ -54,6 +54,6 @@ test "someone who's left behind by three full cars gives up" {
 test "someone whose passage has gone leaves by the stairs" {
   var platform = alder_hill(), gone = List<Leaver>()
   platform.send_out(newcomer(loner, 70), :line(:blue))
-  for _ in 0..100 { gone.append(platform.step(0.1)) }
+  for _ in 0..100 { gone.append(wait(edit platform)) }
   expect gone.map(leaver => (leaver.leaves_by, leaver.rider.at)) == [(:street, vec2(12, 0))]
 }

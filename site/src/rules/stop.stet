@@ -1,4 +1,5 @@
 // One line's platform at one place, with its staircases and passages.
+import shading { Vec2, vec2 }
 import ./city { LineId, Place }
 import ./site { Site }
 import ./sizes { Along, platform_length }
@@ -21,6 +22,8 @@ pub fn Stop.exits(self, outlet: Outlet) -> List<Along> {
 pub fn Stop.nearest_way(self, outlet: Outlet, x: F32) -> Along? {
   @exits(outlet).min_by(at => (F32(at) - x).abs())
 }
+
+pub fn Stop.position_of(self, way: Way) -> Vec2 { @site.to_map(vec2(F32(way.at), 0)) }
 
 // Puts a way as near to `wanted` as it fits.
 pub fn Stop.add_way(edit self, leads_to: Outlet, wanted: Int) {

@@ -1,0 +1,138 @@
+// The whole subway in motion. Riders come in by `enter`, and are only ever lost to `counted_out`.
+import shading { Vec2 }
+import ./city { LineId, Place }
+import ./line { Departure, Line }
+import ./plan { Plan }
+import ./rider { Rider }
+import ./routes { Routes }
+import ./stop { Outlet, Stop }
+
+const passage_speed: F32 = 14
+
+// Someone in the passage between two lines' platforms. `progress` runs from 0.0 to 1.0.
+pub data Crossing { rider: Rider, place: Place, from: LineId, to: LineId, progress: F32 = 0 }
+
+pub type Subway {
+  pub readonly plan: Plan = Plan(),
+  routes: Routes = Routes.of(Plan()),
+  pub readonly lines: List<Line> = [],
+  pub readonly crossings: List<Crossing> = [],
+  pub readonly entered: Int = 0,
+  pub readonly counted_out: Int = 0,
+}
+  // Everyone who entered is in a station, on a train or counted out.
+  claim @entered == @lines.sum(line => line.headcount()) + @crossings.size + @counted_out
+
+pub fn Subway.new(plan: Plan) -> Subway {
+  var subway = Subway {}
+  subway.follow(plan)
+  subway
+}
+
+pub fn Subway.in_stations(self) -> Int { @lines.sum(line => line.in_stations()) + @crossings.size }
+
+pub fn Subway.on_trains(self) -> Int { @lines.sum(line => line.on_trains()) }
+
+pub fn Subway.line(self, id: LineId) -> read Line? { @lines[try @find(id)] }
+
+fn Subway.find(self, id: LineId) -> Int? { @lines.find_where(line => line.id == id) }
+
+// A rider comes down one of the staircases at a place, unless no train can get them there.
+pub fn Subway.enter(edit self, take rider: Rider, place: Place) -> ignorable Bool {
+  claim @entered == old @entered + (if result { 1 } else { 0 })
+  claim @counted_out == old @counted_out
+
+  id = @routes.first_line(place, rider.destination) else return false
+  if not emerge(edit @lines, @routes, rider, id, place, :street) { return false }
+  @entered += 1
+  true
+}
+
+// Brings a rider onto a platform from the street or a passage, if that's still there.
+fn emerge(
+  edit lines: List<Line>,
+  routes: Routes,
+  take rider: Rider,
+  id: LineId,
+  place: Place,
+  from: Outlet,
+) -> Bool {
+  claim lines.sum(line => line.headcount())
+    == old lines.sum(line => line.headcount()) + (if result { 1 } else { 0 })
+
+  edit line = lines[lines.find_where(it => it.id == id) else return false]
+  index = line.find(place) else return false
+  ways = line.stops[index].exits(from)
+  if ways.is_empty() { return false }
+  rider.at = Vec2 { x: F32(ways[rider.id.floor_mod(ways.size)]), y: 0 }
+  line.admit(index, rider, routes)
+  true
+}
+
+// ## Changing the plan
+
+// Rebuilds whatever the new plan has changed. Everyone on a line that's closed is counted out.
+pub fn Subway.follow(edit self, plan: Plan) {
+  claim @entered == old @entered
+
+  if plan.layout() != @plan.layout() { @routes = Routes.of(plan) }
+  @plan = plan
+  for id in LineId.all {
+    stops = plan.stops_of(id)
+    @close_unless(id, stops)
+    if stops.size >= 2 { @open_or_revise(id, stops) }
+  }
+}
+
+fn Subway.close_unless(edit self, id: LineId, stops: [Stop]) {
+  claim @entered == old @entered
+
+  index = @find(id) else return
+  if not @lines[index].has_same_track(stops) { @counted_out += @lines.remove(index).headcount() }
+}
+
+fn Subway.open_or_revise(edit self, id: LineId, stops: [Stop]) {
+  require stops.size >= 2
+  claim @entered == old @entered
+
+  if @find(id) is some(index) {
+    @lines[index].revise(stops, @routes)
+  } else {
+    @lines.push(Line(stops))
+  }
+}
+
+// ## Time
+
+pub fn Subway.step(edit self, seconds: F32) {
+  claim @entered == old @entered
+
+  for index in 0..@lines.size { @step_line(index, seconds) }
+  for index in reverse 0..@crossings.size { @step_crossing(index, seconds) }
+}
+
+fn Subway.step_line(edit self, index: Int, seconds: F32) {
+  claim @entered == old @entered
+
+  from = @lines[index].id
+  for Departure { place, leaver } in @lines[index].step(seconds) {
+    match leaver.leaves_by {
+      :street => @counted_out += 1
+      :line(to) => @crossings.push(Crossing { rider: leaver.rider, place, from, to })
+    }
+  }
+}
+
+// Someone whose passage is closed while they're in it is shown out to the street.
+fn Subway.step_crossing(edit self, index: Int, seconds: F32) {
+  claim @entered == old @entered
+
+  edit crossing = @crossings[index]
+  if @plan.passage(crossing.place, crossing.from, crossing.to) is some((start, end)) {
+    crossing.progress += passage_speed * seconds / (end - start).length()
+    if crossing.progress < 1 { return }
+  }
+
+  Crossing { rider, place, from, to, .. } = @crossings.swap_remove(index)
+  if not emerge(edit @lines, @routes, rider, to, place, :line(from)) { @counted_out += 1 }
+}

@@ -1,0 +1,107 @@
+import ./helpers { planner }
+import ./plan { WayId }
+
+const exchange_stairs = WayId { line: :red, place: :exchange, index: 0 }
+
+fn enter(edit subway: Subway, from: Place, to: Place) -> Bool {
+  subway.enter(Rider { id: subway.entered, weights: planner, destination: to }, from)
+}
+
+fn run_for(edit subway: Subway, seconds: Int) {
+  for _ in 0..seconds * 10 { subway.step(0.1) }
+}
+
+fn counts(subway: Subway) -> (Int, Int, Int, Int) {
+  (subway.entered, subway.in_stations(), subway.on_trains(), subway.counted_out)
+}
+
+fn doors_chosen(subway: Subway) -> List<Int> {
+  subway.lines[0].platforms[0].waiting.map(waiter => Int(waiter.passenger.choice.door))
+}
+
+test "a rider changes lines by the passage, and is counted out at their own station" {
+  var subway = Subway(plan.opening()), seen = List<Text>()
+  expect enter(edit subway, :alder_hill, :university)
+  for _ in 0..1500 {
+    for line in subway.lines {
+      for platform in line.platforms.filter(it => it.headcount() > 0) {
+        seen.push("{line.id.title} {platform.place.title}")
+      }
+    }
+
+    if subway.crossings.size > 0 { seen.push("passage") }
+    subway.step(0.1)
+  }
+
+  expect Set.of(seen) == Set.of<Text>([
+    "Red Alder Hill", "Red Exchange", "passage", "Green Exchange", "Green University",
+  ])
+  expect counts(subway) == (1, 0, 0, 1)
+}
+
+test "nobody enters for a place that the subway doesn't reach" {
+  var subway = Subway(plan.opening())
+  expect not enter(edit subway, :alder_hill, :docks) and not enter(edit subway, :docks, :exchange)
+  expect counts(subway) == (0, 0, 0, 0)
+}
+
+test "moving a staircase moves those who are bound for it, and nobody else" {
+  var drawn = plan.opening(), subway = Subway(drawn)
+  expect enter(edit subway, :alder_hill, :old_market) and enter(edit subway, :alder_hill, :exchange)
+  expect doors_chosen(subway) == [7, 9]
+  drawn.move_way(exchange_stairs, 20)
+  subway.follow(drawn)
+  expect doors_chosen(subway) == [7, 2]
+}
+
+test "closing a line counts out those on it, and sends others round another way" {
+  var drawn = plan.opening(), subway = Subway(drawn)
+  expect enter(edit subway, :northgate, :foundry) and enter(edit subway, :alder_hill, :foundry)
+  drawn.close_line(:blue)
+  subway.follow(drawn)
+  expect counts(subway) == (2, 1, 0, 1)
+  expect subway.lines[0].platforms[0].waiting[0].passenger.leg.leaves_by == :line(:green)
+}
+
+fn everyone_inside(subway: Subway) -> List<Int> {
+  var ids = subway.crossings.map(crossing => crossing.rider.id)
+  for line in subway.lines {
+    for platform in line.platforms {
+      ids.append(platform.waiting.map(waiter => waiter.passenger.rider.id))
+      ids.append(platform.leaving.map(leaver => leaver.rider.id))
+    }
+
+    for train in line.trains {
+      for car in train.cars {
+        ids.append(car.passengers.map(passenger => passenger.rider.id))
+      }
+    }
+  }
+
+  ids
+}
+
+test "through any edits nobody is in two places, and in the end everyone gets out" (
+  edits: [plan.Edit; 6],
+) {
+  set_time_limit(120s)
+  var drawn = plan.opening(), subway = Subway(drawn)
+  for round, change in edits {
+    for from in Place.all {
+      for k in 1..4 {
+        _ = enter(edit subway, from, Place.all[(Int(from) + round + 4 * k) % Place.all.size])
+      }
+    }
+
+    for _ in 0..40 { subway.step(0.25) }
+    plan.apply(edit drawn, change)
+    subway.follow(drawn)
+    expect Set.of(everyone_inside(subway)).size == subway.entered - subway.counted_out
+  }
+
+  for _ in 0..4000 {
+    if subway.counted_out < subway.entered { subway.step(0.25) }
+  }
+
+  expect counts(subway) == (subway.entered, 0, 0, subway.entered)
+}
