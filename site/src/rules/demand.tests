@@ -1,0 +1,60 @@
+import ./city { LineId }
+import ./line { Line }
+import ./plan { WayId }
+import ./routes { Heading }
+
+fn run_for(edit demand: Demand, edit subway: Subway, seconds: Int) {
+  for _ in 0..seconds * 10 {
+    demand.step(edit subway, 0.1)
+    subway.step(0.1)
+  }
+}
+
+fn loads_leaving(subway: Subway, id: LineId, place: Place, heading: Heading) -> [F32; 5] {
+  line = subway.line(id) else panic("the line is open")
+  line.platforms[line.find(place) else panic("it calls there")].usual_loads(heading)
+}
+
+test "weights are drawn to suit their temper" (seed: u8, temper: Temper) {
+  var demand = Demand(seed)
+  expect temper_of(demand.weights_for(temper)) == temper
+}
+
+test "trains leave the suburbs full in the morning, and reach them full in the evening" {
+  var demand = Demand(1), subway = Subway(plan.opening())
+  for (period, busy, quiet) in [
+    (Period.morning, Heading.onward, Heading.back),
+    (:evening, :back, :onward),
+  ] {
+    demand.begin(period)
+    run_for(edit demand, edit subway, 140)
+    expect total(loads_leaving(subway, :red, :millfield, busy))
+      > 2 * total(loads_leaving(subway, :red, :millfield, quiet))
+  }
+}
+
+fn total(loads: [F32; 5]) -> F32 { loads[0] + loads[1] + loads[2] + loads[3] + loads[4] }
+
+// Alder Hill is three stations from Exchange, and nothing else differs between the two runs.
+test "moving the stairs at Exchange moves the crush on trains that leave Alder Hill" {
+  var shares = List<F32>()
+  for at in [76, 4] {
+    var drawn = plan.opening()
+    drawn.move_way(WayId { line: :red, place: :exchange, index: 0 }, at)
+    var demand = Demand(1), subway = Subway(drawn)
+    run_for(edit demand, edit subway, 140)
+    loads = loads_leaving(subway, :red, :alder_hill, :onward)
+    shares.push(loads[4] / total(loads))
+  }
+
+  expect shares[0] > shares[1] + 0.1
+}
+
+test "the day comes round again, and the crowd doesn't pile up" {
+  var demand = Demand(1), subway = Subway(plan.opening())
+  for period in Period.all[..] + Period.all {
+    run_for(edit demand, edit subway, 75)
+    expect demand.period == period and 200 < subway.entered - subway.counted_out < 1500
+    run_for(edit demand, edit subway, 75)
+  }
+}
