@@ -2,24 +2,28 @@
 // with y running down.
 import shading { Vec2, vec2 }
 
+// The part of the map that the places and their platforms lie in.
+pub const map_center = vec2(425, 315)
+pub const map_size = vec2(920, 680)
+
 pub type District = homes | offices | shops | stadium
 
 pub table Place | title: Str     | district: District | x: F32 | y: F32 {
-  alder_hill    | "Alder Hill"   | :homes             | 50     | 80
-  millfield     | "Millfield"    | :homes             | 225    | 105
-  union_square  | "Union Square" | :shops             | 400    | 190
-  exchange      | "Exchange"     | :offices           | 620    | 300
-  old_market    | "Old Market"   | :shops             | 800    | 385
-  stadium       | "Stadium"      | :stadium           | 940    | 500
-  northgate     | "Northgate"    | :homes             | 610    | 50
-  foundry       | "Foundry"      | :offices           | 270    | 390
-  saltmarsh     | "Saltmarsh"    | :homes             | 110    | 570
-  weavers       | "Weavers"      | :homes             | 60     | 300
-  cathedral     | "Cathedral"    | :shops             | 490    | 480
-  university    | "University"   | :offices           | 790    | 130
-  orchard       | "Orchard"      | :homes             | 350    | 620
-  docks         | "Docks"        | :offices           | 690    | 590
-  beacon        | "Beacon"       | :homes             | 965    | 245
+  alder_hill    | "Alder Hill"   | :homes             | 40     | 60
+  millfield     | "Millfield"    | :homes             | 212    | 85
+  union_square  | "Union Square" | :shops             | 368    | 170
+  exchange      | "Exchange"     | :offices           | 565    | 290
+  old_market    | "Old Market"   | :shops             | 725    | 390
+  stadium       | "Stadium"      | :stadium           | 785    | 555
+  northgate     | "Northgate"    | :homes             | 550    | 50
+  foundry       | "Foundry"      | :offices           | 235    | 360
+  saltmarsh     | "Saltmarsh"    | :homes             | 70     | 540
+  weavers       | "Weavers"      | :homes             | 40     | 255
+  cathedral     | "Cathedral"    | :shops             | 425    | 465
+  university    | "University"   | :offices           | 715    | 125
+  orchard       | "Orchard"      | :homes             | 270    | 590
+  docks         | "Docks"        | :offices           | 585    | 590
+  beacon        | "Beacon"       | :homes             | 835    | 250
 }
 
 pub fn Place.center(self) -> Vec2 { vec2(@x, @y) }

@@ -1,5 +1,4 @@
 import ./city { LineId }
-import ./line { Line }
 import ./plan { WayId }
 import ./routes { Heading }
 

@@ -1,0 +1,47 @@
+import shading { Vec2, vec2 }
+import test_tabs { BrowserTab, TestColor, css, open_blank_tab, wait }
+import ./rules/city { LineId, Place }
+import ./rules/plan
+import ./viewport { Viewport }
+
+pub const canvas = css("canvas")
+
+// At this size the whole map fits at one pixel to the pace.
+const whole_map = Viewport { size: vec2(920, 680) }
+
+// The GPU is drawn in software, so the page gets few frames.
+pub fn open_map() -> BrowserTab {
+  tab = open_blank_tab()
+  tab.add_gpu()
+  tab.resize(920, 680)
+  tab.set_frame_rate(5)
+  tab.visit("/")
+  wait(500ms)
+  tab
+}
+
+// Lets time pass unseen, and then draws.
+pub fn let_pass(tab: BrowserTab, time: Duration) {
+  tab.set_gpu_drawing(false)
+  wait(time)
+  tab.set_gpu_drawing(true)
+  wait(200ms)
+}
+
+// A point on one of the opening platforms.
+pub fn on_platform(line: LineId, place: Place, x: F32, y: F32) -> Vec2 {
+  (plan.opening().stop(line, place) else panic("the line calls there")).site.to_map(vec2(x, y))
+}
+
+pub fn color_at(tab: BrowserTab, on_map: Vec2) -> TestColor {
+  at = whole_map.to_screen(on_map)
+  tab.color_at(canvas, F64(at.x), F64(at.y))
+}
+
+pub fn brightness(color: TestColor) -> Int { color.r + color.g + color.b }
+
+// The brightest of the pixels within one of a point, for things that are only a pixel or two wide.
+pub fn brightest_near(tab: BrowserTab, on_map: Vec2) -> TestColor {
+  colors = List.filled_by(9, k => color_at(tab, on_map + vec2(F32(k % 3 - 1), F32(k / 3 - 1))))
+  colors.max_by(brightness) else panic("there are nine")
+}

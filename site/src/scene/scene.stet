@@ -1,0 +1,44 @@
+// Draws a frame, from the deepest layer up.
+import browser
+import gpu
+import graphics { Frame, RenderPass }
+import shading { Camera2d }
+import ../rules/subway { Subway }
+import ./palette
+import ./people { Dot }
+import ./platforms
+import ./tracks
+import ./trains { Body }
+import ./ways
+
+pub fn draw(canvas: HTMLCanvasElement, subway: Subway, camera: Camera2d) {
+  frame = Frame.new(canvas)
+  grain = camera.size.y / F32(frame.height)
+  rails = subway.lines.flat_map(line => tracks.strokes(line.track, palette.of_line(line.id)))
+  frame.render_to_screen(palette.ground, (edit pass) => {
+    pass.camera = camera
+    tracks.draw(edit pass, gpu.Buffer.of(rails), grain)
+
+    // A moving train passes under other lines' platforms. People step into one that's standing.
+    draw_trains(edit pass, subway, grain, are_standing: false)
+    platforms.draw(edit pass, subway.plan, grain)
+    draw_trains(edit pass, subway, grain, are_standing: true)
+    ways.draw_passages(edit pass, subway.plan, grain)
+    people.draw(edit pass, people.in_stations(subway), grain)
+    ways.draw_handles(edit pass, subway.plan, grain)
+  })
+}
+
+fn draw_trains(edit pass: RenderPass, subway: Subway, grain: F32, are_standing: Bool = false) {
+  var bodies = List<Body>(), dots = List<Dot>()
+  for line in subway.lines {
+    for train in line.trains {
+      if (train.dwell is not none) != are_standing { continue }
+      bodies.append(trains.bodies(line, train))
+      dots.append(people.aboard(line, train))
+    }
+  }
+
+  trains.draw(edit pass, bodies, grain)
+  people.draw(edit pass, dots, grain)
+}
