@@ -24,6 +24,16 @@ test "the map has its tracks, platforms, staircases and passages" {
   expect ring.g > 180 and ring.r < 110
 }
 
+test "a platform is worn bright where people wait, and not where nobody does" {
+  set_time_limit(120s)
+  tab = open_map()
+
+  // No train goes back from the first stop, so one side of its platform is never used.
+  worn = List.filled_by(8, k => color_at(tab, on_platform(:red, :alder_hill, F32(k + 4), 6)))
+  expect worn.count(it => it.r > 200 and it.g > 150 and it.r > it.b + 40) >= 3
+  expect brightness(color_at(tab, on_platform(:red, :alder_hill, 50, -7))) < 130
+}
+
 test "the page says when it has no GPU" {
   expect open_tab("/").is_visible("This page needs WebGPU.")
 }

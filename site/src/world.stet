@@ -4,7 +4,7 @@ import ./rules/plan
 import ./rules/subway { Subway }
 
 // The page opens on a subway that has been running for this long.
-const head_start_seconds = 80
+const head_start_seconds = 100
 
 // No step is longer than this.
 const longest_step: F64 = 0.1

@@ -9,10 +9,10 @@ const period_seconds: F32 = 150
 
 // `rate` is how many set out each second, on average, from a place whose push is 1.0.
 pub table Period | title: Str    | rate: F64 {
-  morning        | "Morning"     | 0.55
-  midday         | "Midday"      | 0.42
-  evening        | "Evening"     | 0.55
-  night          | "Match night" | 0.3
+  morning        | "Morning"     | 0.7
+  midday         | "Midday"      | 0.55
+  evening        | "Evening"     | 0.7
+  night          | "Match night" | 0.4
 }
 
 // How strongly a district sends people out, and how strongly it draws them.

@@ -9,6 +9,7 @@ import ./routes { Heading, Leg }
 import ./site { platform_edge }
 import ./sizes { Along, CarNumber, Door, car_count, car_of, door_count, platform_length }
 import ./stop { Outlet, Stop }
+import ./wear { Wear }
 
 // Someone who has seen this many trains leave with their car full goes back up to the street.
 const patience = 3
@@ -23,6 +24,7 @@ const latest_train_share: F32 = 0.45
 pub data Waiter {
   passenger: Passenger,
   bearing: F32,
+  set_out_from: Vec2,
   in_place: Bool = false,
   missed_trains: Int = 0,
 }
@@ -39,6 +41,7 @@ pub type Platform {
   pub readonly place: Place,
   pub readonly waiting: List<Waiter> = [],
   pub readonly leaving: List<Leaver> = [],
+  pub readonly wear: Wear = Wear(),
   sides: [Side; 2] = [Side {}; 2],
 }
 
@@ -78,10 +81,11 @@ pub fn Platform.join(
   // Steps of the golden ratio spread a queue evenly around its door.
   edit ticket = @sides[Int(leg.heading)].tickets[chosen.door]
   ticket = ticket +% 1
-  bearing = fract(F32(ticket) * 0.618034)
+  (bearing, set_out_from) = (fract(F32(ticket) * 0.618034), rider.at)
   @waiting.push(Waiter {
     passenger: Passenger { rider, leg, choice: chosen },
     bearing,
+    set_out_from,
     missed_trains,
   })
 }
@@ -161,6 +165,7 @@ fn Platform.try_again(edit self, waiter: Waiter) {
 pub fn Platform.step(edit self, stop: Stop, seconds: F32) -> List<Leaver> {
   claim @headcount() + result.size == old @headcount()
 
+  @wear.step(seconds)
   @shuffle_queues(seconds)
   var gone = List<Leaver>()
   for leaver in take replace(edit @leaving, []) {
@@ -179,7 +184,10 @@ fn Platform.shuffle_queues(edit self, seconds: F32) {
     (heading, door) = (waiter.passenger.leg.heading, waiter.passenger.choice.door)
     spot = queue_spot(heading, door, queued[Int(heading)][door], waiter.bearing)
     queued[Int(heading)][door] += 1
-    if waiter.passenger.rider.walk(spot, seconds) { waiter.in_place = true }
+    if waiter.passenger.rider.walk(spot, seconds) and not waiter.in_place {
+      waiter.in_place = true
+      @wear.add(waiter.set_out_from, spot, sill(door, side_of(heading)))
+    }
   }
 }
 

@@ -57,3 +57,16 @@ test "someone whose passage has gone leaves by the stairs" {
   for _ in 0..100 { gone.append(wait(edit platform)) }
   expect gone.map(leaver => (leaver.leaves_by, leaver.rider.at)) == [(:street, vec2(12, 0))]
 }
+
+test "each rider wears the floor once, where they wait, and the mark fades away" {
+  var platform = alder_hill()
+  queue_up(edit platform, 7, 3)
+  expect platform.wear.marks.size == 3
+  for waiter in platform.waiting {
+    expect platform.wear.marks.any(mark => mark.spot == waiter.passenger.rider.at)
+  }
+
+  expect platform.wear.strength(platform.wear.marks[0]) > 0.9
+  for _ in 0..1300 { _ = wait(edit platform) }
+  expect platform.wear.marks.is_empty()
+}

@@ -7,7 +7,7 @@ import ./sizes { platform_length }
 
 // Between stations the two tracks draw together, until each is this far from the center line.
 const tunnel_offset: F32 = 5.4
-const taper_length: F32 = 55
+const taper_length: F32 = 80
 
 // The track runs straight for this far past each end of a platform.
 const overrun: F32 = 3
@@ -52,7 +52,8 @@ fn Track.lay_tunnel(edit self, from: Site, to: Site) {
     between = after_start.mix(before_end, t)
     behind = start.mix(after_start, t).mix(between, t)
     ahead = between.mix(before_end.mix(end, t), t)
-    offset = mix(track_offset, tunnel_offset, smoothstep(0, taper_length, min(t, 1 - t) * span))
+    closeness = smoothstep(0, taper_length, t * span) * smoothstep(0, taper_length, (1 - t) * span)
+    offset = mix(track_offset, tunnel_offset, closeness)
     @lay(behind.mix(ahead, t) + (ahead - behind).normalize_or_zero().perpendicular() * offset)
   }
 }

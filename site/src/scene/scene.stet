@@ -4,6 +4,7 @@ import gpu
 import graphics { Frame, RenderPass }
 import shading { Camera2d }
 import ../rules/subway { Subway }
+import ./fans
 import ./palette
 import ./people { Dot }
 import ./platforms
@@ -12,16 +13,17 @@ import ./trains { Body }
 import ./ways
 
 pub fn draw(canvas: HTMLCanvasElement, subway: Subway, camera: Camera2d) {
-  frame = Frame.new(canvas)
+  var frame = Frame.new(canvas)
   grain = camera.size.y / F32(frame.height)
   rails = subway.lines.flat_map(line => tracks.strokes(line.track, palette.of_line(line.id)))
+  wear = fans.render(edit frame, subway, camera, grain)
   frame.render_to_screen(palette.ground, (edit pass) => {
     pass.camera = camera
     tracks.draw(edit pass, gpu.Buffer.of(rails), grain)
 
     // A moving train passes under other lines' platforms. People step into one that's standing.
     draw_trains(edit pass, subway, grain, are_standing: false)
-    platforms.draw(edit pass, subway.plan, grain)
+    platforms.draw(edit pass, subway.plan, wear, grain)
     draw_trains(edit pass, subway, grain, are_standing: true)
     ways.draw_passages(edit pass, subway.plan, grain)
     people.draw(edit pass, people.in_stations(subway), grain)
