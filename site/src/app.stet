@@ -2,9 +2,9 @@
 import browser
 import gpu
 import graphics
-import shading { vec2 }
+import ./camera
 import ./scene/scene
-import ./viewport { Viewport }
+import ./views/map { SubwayMap }
 import ./world
 
 // A hidden tab gets no frames, and the subway doesn't make up for that time.
@@ -33,21 +33,17 @@ task play {
   var last_frame = await Window.next_frame()
   loop {
     now = await Window.next_frame()
-    world.advance(min((now - last_frame) / 1000.0, longest_frame_seconds))
+    seconds = min((now - last_frame) / 1000.0, longest_frame_seconds)
     last_frame = now
+    world.advance(seconds)
+    camera.advance(seconds, F64(canvas.client_width), F64(canvas.client_height))
     graphics.resize_to_display(canvas)
-    size = vec2(F32(canvas.client_width), F32(canvas.client_height))
-    scene.draw(canvas, world.subway, Viewport { size }.camera())
+    scene.draw(canvas, world.subway, camera.viewport.camera())
   }
 }
 
 view Page() {
-  <main>
-    <canvas
-      role="img"
-      aria-label="A subway map, with its trains and riders"
-      on.mount={@screen = element}
-    ></canvas>
-    if @has_gpu == false { <p>"This page needs WebGPU."</p> }
+  <main class="dark">
+    <SubwayMap has_gpu={@has_gpu} on.canvas={@screen = value}/>
   </main>
 }

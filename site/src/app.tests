@@ -1,6 +1,11 @@
-import test_tabs { open_tab, wait }
-import ./page_helpers { brightest_near, brightness, color_at, on_platform, open_map }
+import shading { Vec2, vec2 }
+import test_tabs { BrowserTab, css, open_tab, wait }
+import ./page_helpers {
+  brightest_near, brightness, canvas, click_map, color_at, let_pass, on_platform, open_map,
+  to_screen,
+}
 
+import ./rules/city { Place }
 import ./rules/plan
 
 with test_tabs
@@ -44,4 +49,31 @@ test "the map comes back after the GPU is lost" {
   tab.lose_gpu(missing_for: 1s)
   wait(3s)
   expect brightest_near(tab, on_platform(:red, :millfield, 40, 0)).r > 200
+}
+
+fn label_of(tab: BrowserTab, place: Str) -> Vec2 {
+  box = tab.bounding_box(css(".place", text: place))
+  vec2(F32(box.x + box.width / 2), F32(box.y + box.height / 2))
+}
+
+test "every place has its name beside it" {
+  set_time_limit(120s)
+  tab = open_map()
+  for place in Place.all {
+    expect (label_of(tab, place.title) - to_screen(place.center())).length() < 110
+  }
+}
+
+test "a click on a platform flies to it, and the wheel zooms back out" {
+  set_time_limit(120s)
+  tab = open_map()
+  click_map(tab, on_platform(:red, :millfield, 60, -6))
+  let_pass(tab, 3s)
+
+  // The staircase is nearly in the middle of its platform, and is now some 30 pixels long.
+  stairs = List.filled_by(20, k => tab.color_at(canvas, 442.0 + F64(k), 338))
+  expect stairs.count(it => it.r > 150 and it.r > it.b + 20) >= 8
+  for _ in 0..6 { tab.scroll_by(canvas, 0, 900) }
+  let_pass(tab, 1s)
+  expect brightest_near(tab, on_platform(:red, :stadium, 72, 0)).r > 200
 }

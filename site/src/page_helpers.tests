@@ -45,3 +45,15 @@ pub fn brightest_near(tab: BrowserTab, on_map: Vec2) -> TestColor {
   colors = List.filled_by(9, k => color_at(tab, on_map + vec2(F32(k % 3 - 1), F32(k / 3 - 1))))
   colors.max_by(brightness) else panic("there are nine")
 }
+
+pub fn to_screen(on_map: Vec2) -> Vec2 { whole_map.to_screen(on_map) }
+
+pub fn point_at(tab: BrowserTab, on_map: Vec2) {
+  tab.point_at(canvas, F64(to_screen(on_map).x), F64(to_screen(on_map).y))
+}
+
+pub fn click_map(tab: BrowserTab, on_map: Vec2) {
+  point_at(tab, on_map)
+  tab.pointer_down()
+  tab.pointer_up()
+}

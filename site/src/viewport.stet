@@ -1,6 +1,12 @@
 // The part of the map that the canvas shows.
-import shading { Camera2d, Vec2 }
+import shading { Camera2d, Vec2, clamp, mix, vec2 }
+import extra/gestures { Motion }
 import ./rules/city { map_center, map_size }
+
+pub const most_zoom: F32 = 12
+
+// A close-up of a station shows at least this many paces each way.
+const close_up_size = vec2(190, 170)
 
 // `size` is the canvas's, in CSS pixels. At a `zoom` of 1.0 the whole map just fits.
 pub data Viewport { size: Vec2, center: Vec2 = map_center, zoom: F32 = 1 }
@@ -18,4 +24,28 @@ pub fn Viewport.to_map(self, on_screen: Vec2) -> Vec2 {
 
 pub fn Viewport.camera(self) -> Camera2d {
   Camera2d { top_left: @to_map(Vec2.zero()), size: @size / @scale() }
+}
+
+// Pans and zooms so that what was under a gesture stays under it, as far as the map's edges allow.
+pub fn Viewport.follow(edit self, motion: Motion) {
+  at = vec2(F32(motion.x), F32(motion.y))
+  held = @to_map(at - vec2(F32(motion.dx), F32(motion.dy)))
+  @zoom = clamp(@zoom * F32(motion.scale), 1, most_zoom)
+  @center += held - @to_map(at)
+  reach = map_size * (0.55 * min(@zoom * 2 - 2, 1))
+  @center = @center.max(map_center - reach).min(map_center + reach)
+}
+
+pub fn Viewport.whole_map(self) -> Viewport { Viewport { size: @size } }
+
+pub fn Viewport.close_up(self, center: Vec2) -> Viewport {
+  zoom = min(@size.x / close_up_size.x, @size.y / close_up_size.y) / @whole_map().scale()
+  Viewport { size: @size, center, zoom: clamp(zoom, 1, most_zoom) }
+}
+
+// Goes part of the way to another view. The width that's shown changes in step with the center, so
+// that the map seems to zoom straight at a point.
+pub fn Viewport.approach(edit self, goal: Viewport, share: F32) {
+  @center = @center.mix(goal.center, share)
+  @zoom = 1 / mix(1 / @zoom, 1 / goal.zoom, share)
 }

@@ -9,7 +9,8 @@ const head_start_seconds = 100
 // No step is longer than this.
 const longest_step: F64 = 0.1
 
-pub var subway = Subway(plan.opening())
+pub var drawn = plan.opening()
+pub var subway = Subway(@drawn)
 pub var demand = Demand(1)
 
 pub fn warm_up() { advance(head_start_seconds) }

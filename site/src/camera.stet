@@ -1,0 +1,35 @@
+// Where the page is looking, and where it's gliding to.
+import shading { Vec2, exp, vec2 }
+import extra/gestures { Motion }
+import ./viewport { Viewport }
+
+// A glide covers all but 1/e of what's left in this time.
+const glide_seconds: F32 = 0.16
+
+pub var viewport = Viewport { size: vec2(1, 1) }
+var goal: Viewport? = none
+
+pub fn advance(seconds: F64, width: F64, height: F64) {
+  size = vec2(F32(width), F32(height))
+  if @viewport.size != size { @viewport.size = size }
+  target = @goal else return
+  @viewport.approach(target, 1 - exp(-F32(seconds) / glide_seconds))
+  if (@viewport.center - target.center).length() + (@viewport.zoom - target.zoom).abs() < 0.01 {
+    (@viewport, @goal) = (Viewport { ..target, size }, none)
+  }
+}
+
+pub fn follow(motion: Motion) {
+  @goal = none
+  @viewport.follow(motion)
+}
+
+pub fn fly_to(point: Vec2) { @goal = @viewport.close_up(point) }
+
+pub fn show_all() { @goal = @viewport.whole_map() }
+
+pub fn zoom_by(scale: F64) {
+  var zoomed = @goal else @viewport
+  zoomed.follow(Motion { x: F64(zoomed.size.x / 2), y: F64(zoomed.size.y / 2), scale })
+  @goal = zoomed
+}

@@ -1,0 +1,46 @@
+// The canvas, and the names that lie over it.
+import browser
+import extra/zoomable/buttons
+import ../camera
+import ../labels
+import ../pointer
+import ../viewport { most_zoom }
+import ../world
+
+pub view SubwayMap(has_gpu: Bool?, on.canvas: HTMLCanvasElement) {
+  <section class="map" aria-label="Map">
+    <canvas
+      role="img"
+      aria-label="A subway at night, with its trains and riders"
+      on.mount={on.canvas(element)}
+      on.pointerdown={pointer.press(event)}
+      on.pointermove={pointer.move(event)}
+      on.pointerup={pointer.lift(event)}
+      on.pointercancel={pointer.cancel(event)}
+      on.wheel={pointer.turn_wheel(event)}
+    ></canvas>
+    if has_gpu == true { <Names/> }
+    if has_gpu == false { <p class="no-gpu">"This page needs WebGPU."</p> }
+    <buttons.Buttons
+      can_zoom_in={camera.viewport.zoom < most_zoom}
+      can_zoom_out={camera.viewport.zoom > 1}
+      on.zoom={camera.zoom_by(value)}
+    />
+  </section>
+}
+
+view Names() {
+  live arranged = labels.arrange(world.drawn)
+
+  for label in @arranged {
+    at = camera.viewport.to_screen(label.at)
+    <span
+      class="place"
+      class.unserved={not label.is_served}
+      style.left="{at.x}px"
+      style.top="{at.y}px"
+    >
+      {label.place.title}
+    </span>
+  }
+}
