@@ -3,6 +3,7 @@ import browser
 import gpu
 import graphics
 import ./camera
+import ./editor
 import ./scene/scene
 import ./views/map { SubwayMap }
 import ./world
@@ -38,7 +39,7 @@ task play {
     world.advance(seconds)
     camera.advance(seconds, F64(canvas.client_width), F64(canvas.client_height))
     graphics.resize_to_display(canvas)
-    scene.draw(canvas, world.subway, camera.viewport.camera())
+    scene.draw(canvas, world.subway, camera.viewport.camera(), editor.focus)
   }
 }
 

@@ -1,8 +1,8 @@
 import shading { Vec2, vec2 }
 import test_tabs { BrowserTab, css, open_tab, wait }
 import ./page_helpers {
-  brightest_near, brightness, canvas, click_map, color_at, let_pass, on_platform, open_map,
-  to_screen,
+  brightest_near, brightness, canvas, click_map, color_at, drag_on_map, has_stairs, let_pass,
+  on_platform, open_map, point_at, to_screen,
 }
 
 import ./rules/city { Place }
@@ -76,4 +76,32 @@ test "a click on a platform flies to it, and the wheel zooms back out" {
   for _ in 0..6 { tab.scroll_by(canvas, 0, 900) }
   let_pass(tab, 1s)
   expect brightest_near(tab, on_platform(:red, :stadium, 72, 0)).r > 200
+}
+
+test "a staircase is dragged along its platform, and no farther than its end" {
+  set_time_limit(120s)
+  tab = open_map()
+  expect has_stairs(tab, :red, :exchange, 14) and not has_stairs(tab, :red, :exchange, 76)
+  drag_on_map(tab, [on_platform(:red, :exchange, 15, 1), on_platform(:red, :exchange, 200, 40)])
+  point_at(tab, vec2(150, 170))
+  wait(200ms)
+  expect has_stairs(tab, :red, :exchange, 76) and not has_stairs(tab, :red, :exchange, 14)
+}
+
+test "a passage goes with its end, and the same spot is marked on the line's other platforms" {
+  set_time_limit(120s)
+  tab = open_map()
+  echo = on_platform(:red, :alder_hill, 50, -6)
+  expect brightest_near(tab, echo).g < 70
+  drag_on_map(tab, [on_platform(:red, :exchange, 4, 0), on_platform(:red, :exchange, 50, 0)])
+  wait(200ms)
+  expect brightest_near(tab, echo).g > 120
+  expect brightest_near(tab, on_platform(:red, :exchange, 50, 0)).g > 180
+
+  var moved = plan.opening()
+  moved.move_way(plan.WayId { line: :red, place: :exchange, index: 1 }, 50)
+  (from, to) = moved.passage(:exchange, :red, :green) else panic("they meet")
+  wall =
+    brightest_near(tab, from.mix(to, 0.2) - (to - from).normalize_or_zero().perpendicular() * 2.7)
+  expect wall.g > 100
 }

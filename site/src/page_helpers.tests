@@ -57,3 +57,16 @@ pub fn click_map(tab: BrowserTab, on_map: Vec2) {
   tab.pointer_down()
   tab.pointer_up()
 }
+
+pub fn drag_on_map(tab: BrowserTab, points: [Vec2]) {
+  point_at(tab, points[0])
+  tab.pointer_down()
+  for point in points[1..] { point_at(tab, point) }
+  tab.pointer_up()
+}
+
+// Whether the bright top steps of a staircase are at this point of a platform.
+pub fn has_stairs(tab: BrowserTab, line: LineId, place: Place, at: F32) -> Bool {
+  color = brightest_near(tab, on_platform(line, place, at + 3, 0))
+  color.r > 200 and color.b > 130 and color.r > color.b + 30
+}

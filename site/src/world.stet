@@ -1,6 +1,6 @@
 // The running subway, and the clock that drives it.
 import ./rules/demand { Demand }
-import ./rules/plan
+import ./rules/plan { Plan }
 import ./rules/subway { Subway }
 
 // The page opens on a subway that has been running for this long.
@@ -9,11 +9,12 @@ const head_start_seconds = 100
 // No step is longer than this.
 const longest_step: F64 = 0.1
 
-pub var drawn = plan.opening()
-pub var subway = Subway(@drawn)
+pub var subway = Subway(plan.opening())
 pub var demand = Demand(1)
 
 pub fn warm_up() { advance(head_start_seconds) }
+
+pub fn follow(drawn: Plan) { @subway.follow(drawn) }
 
 pub fn advance(seconds: F64) {
   steps = (seconds / longest_step).ceil().to_int_clamped()

@@ -19,17 +19,19 @@ test "weights are drawn to suit their temper" (seed: u8, temper: Temper) {
   expect temper_of(demand.weights_for(temper)) == temper
 }
 
+// The loads on the two tracks between Millfield and Union Square: toward town, and away from it.
+fn tide(subway: Subway) -> (F32, F32) {
+  inward = loads_leaving(subway, :red, :millfield, :onward)
+  (total(inward), total(loads_leaving(subway, :red, :union_square, :back)))
+}
+
 test "trains leave the suburbs full in the morning, and reach them full in the evening" {
   var demand = Demand(1), subway = Subway(plan.opening())
-  for (period, busy, quiet) in [
-    (Period.morning, Heading.onward, Heading.back),
-    (:evening, :back, :onward),
-  ] {
-    demand.begin(period)
-    run_for(edit demand, edit subway, 140)
-    expect total(loads_leaving(subway, :red, :millfield, busy))
-      > 2 * total(loads_leaving(subway, :red, :millfield, quiet))
-  }
+  run_for(edit demand, edit subway, 140)
+  expect tide(subway).0 > 2 * tide(subway).1
+  demand.begin(:evening)
+  run_for(edit demand, edit subway, 140)
+  expect tide(subway).1 > 2 * tide(subway).0
 }
 
 fn total(loads: [F32; 5]) -> F32 { loads[0] + loads[1] + loads[2] + loads[3] + loads[4] }
@@ -37,7 +39,7 @@ fn total(loads: [F32; 5]) -> F32 { loads[0] + loads[1] + loads[2] + loads[3] + l
 // Alder Hill is three stations from Exchange, and nothing else differs between the two runs.
 test "moving the stairs at Exchange moves the crush on trains that leave Alder Hill" {
   var shares = List<F32>()
-  for at in [76, 4] {
+  for at in [76, 14] {
     var drawn = plan.opening()
     drawn.move_way(WayId { line: :red, place: :exchange, index: 0 }, at)
     var demand = Demand(1), subway = Subway(drawn)

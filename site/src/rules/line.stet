@@ -126,12 +126,20 @@ pub fn Line.revise(edit self, stops: [Stop], routes: Routes) {
 fn Line.reconsider(edit self, index: Int, routes: Routes) {
   claim @headcount() == old @headcount()
 
+  here = @stops[index].place
   unsettled = @platforms[index].withdraw(waiter => {
     Passenger { rider, leg, choice } = waiter.passenger
-    ride_from(@stops, @stops[index].place, rider.destination, routes) != (leg, choice.outlook.exits)
+    ride_from(@stops, here, rider.destination, routes) != (leg, choice.outlook.exits)
   })
 
-  for waiter in unsettled { @admit(index, waiter.passenger.rider, routes) }
+  for waiter in unsettled {
+    rider = waiter.passenger.rider
+    if ride_from(@stops, here, rider.destination, routes) is some((leg, exits)) {
+      @platforms[index].rejoin(waiter, leg, exits)
+    } else {
+      @platforms[index].send_out(rider, :street)
+    }
+  }
 }
 
 // ## Time

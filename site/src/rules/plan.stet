@@ -3,7 +3,7 @@ import shading { Vec2 }
 import ./city { LineId, Place }
 import ./site { Site }
 import ./sizes { Along, platform_length }
-import ./stop { Stop, most_staircases }
+import ./stop { Stop, Way, most_staircases }
 
 const most_lines_at_a_place = 3
 
@@ -31,6 +31,8 @@ pub fn Plan.find(self, line: LineId, place: Place) -> Int? {
 }
 
 pub fn Plan.stop(self, line: LineId, place: Place) -> read Stop? { @stops[try @find(line, place)] }
+
+pub fn Plan.way(self, id: WayId) -> Way? { (try @stop(id.line, id.place)).ways.get(id.index) }
 
 pub fn Plan.lines(self) -> List<LineId> { LineId.all.filter(line => @has_line(line)) }
 
@@ -131,11 +133,11 @@ pub fn Plan.remove_staircase(edit self, line: LineId, place: Place) {
   _ = stop.ways.remove(stop.ways.find_last_where(way => way.leads_to == :street) else return)
 }
 
-// The subway that the page opens with. The busy exits of the Red line are all toward its far end.
+// The subway that the page opens with. The busy exits of the Red line are all toward its start.
 pub fn opening() -> Plan {
   var plan = Plan()
   plan.open_with([
-    (:alder_hill, 12), (:millfield, 38), (:union_square, 66), (:exchange, 76), (:old_market, 62),
+    (:alder_hill, 12), (:millfield, 38), (:union_square, 28), (:exchange, 14), (:old_market, 62),
     (:stadium, 70),
   ])
   plan.open_with([(:northgate, 60), (:union_square, 44), (:foundry, 20), (:saltmarsh, 36)])

@@ -64,30 +64,42 @@ pub fn Waiter.is_at(self, heading: Heading, door: Door) -> Bool {
 // ## Choosing
 
 // The rider looks along the platform, chooses a door, and joins the back of its queue.
-pub fn Platform.join(
-  edit self,
-  take rider: Rider,
-  leg: Leg,
-  exits: List<Along>,
-  missed_trains: Int = 0,
-) {
+pub fn Platform.join(edit self, take rider: Rider, leg: Leg, exits: List<Along>) {
   require exits.size > 0
   claim @headcount() == old @headcount() + 1
 
-  standing_at = rider.at.x.round().to_int_clamped(0, platform_length)
-  chosen =
-    choice.choose(rider.weights, Outlook { standing_at, exits, crowding: @crowding(leg.heading) })
+  newcomer = @queue_for(@decide(rider, leg, exits))
+  @waiting.push(newcomer)
+}
 
-  // Steps of the golden ratio spread a queue evenly around its door.
-  edit ticket = @sides[Int(leg.heading)].tickets[chosen.door]
+// Someone who was withdrawn chooses again. If it's the same door, they needn't walk to it again.
+pub fn Platform.rejoin(edit self, waiter: Waiter, leg: Leg, exits: List<Along>) {
+  require exits.size > 0
+  claim @headcount() == old @headcount() + 1
+
+  passenger = @decide(waiter.passenger.rider, leg, exits)
+  rejoined = if waiter.is_at(leg.heading, passenger.choice.door) {
+    Waiter { ..waiter, passenger }
+  } else {
+    Waiter { ..@queue_for(passenger), missed_trains: waiter.missed_trains }
+  }
+
+  @waiting.push(rejoined)
+}
+
+fn Platform.decide(self, take rider: Rider, leg: Leg, exits: List<Along>) -> Passenger {
+  require exits.size > 0
+
+  standing_at = rider.at.x.round().to_int_clamped(0, platform_length)
+  outlook = Outlook { standing_at, exits, crowding: @crowding(leg.heading) }
+  Passenger { rider, leg, choice: choice.choose(rider.weights, outlook) }
+}
+
+// Steps of the golden ratio spread a queue evenly around its door.
+fn Platform.queue_for(edit self, take passenger: Passenger) -> Waiter {
+  edit ticket = @sides[Int(passenger.leg.heading)].tickets[passenger.choice.door]
   ticket = ticket +% 1
-  (bearing, set_out_from) = (fract(F32(ticket) * 0.618034), rider.at)
-  @waiting.push(Waiter {
-    passenger: Passenger { rider, leg, choice: chosen },
-    bearing,
-    set_out_from,
-    missed_trains,
-  })
+  Waiter { passenger, bearing: fract(F32(ticket) * 0.618034), set_out_from: passenger.rider.at }
 }
 
 fn Platform.crowding(self, heading: Heading) -> [u16; door_count] {
@@ -155,7 +167,7 @@ fn Platform.try_again(edit self, waiter: Waiter) {
   if waiter.missed_trains >= patience - 1 {
     @send_out(rider, :street)
   } else {
-    @join(rider, leg, before.outlook.exits, missed_trains: waiter.missed_trains + 1)
+    @rejoin(Waiter { ..waiter, missed_trains: waiter.missed_trains + 1 }, leg, before.outlook.exits)
   }
 }
 

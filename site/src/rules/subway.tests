@@ -48,10 +48,10 @@ test "nobody enters for a place that the subway doesn't reach" {
 test "moving a staircase moves those who are bound for it, and nobody else" {
   var drawn = plan.opening(), subway = Subway(drawn)
   expect enter(edit subway, :alder_hill, :old_market) and enter(edit subway, :alder_hill, :exchange)
-  expect doors_chosen(subway) == [7, 9]
-  drawn.move_way(exchange_stairs, 20)
+  expect doors_chosen(subway) == [7, 1]
+  drawn.move_way(exchange_stairs, 76)
   subway.follow(drawn)
-  expect doors_chosen(subway) == [7, 2]
+  expect doors_chosen(subway) == [7, 9]
 }
 
 test "closing a line counts out those on it, and sends others round another way" {
@@ -104,4 +104,14 @@ test "through any edits nobody is in two places, and in the end everyone gets ou
   }
 
   expect counts(subway) == (subway.entered, 0, 0, subway.entered)
+}
+
+test "nudging a staircase doesn't unsettle someone whose door is still the best" {
+  var drawn = plan.opening(), subway = Subway(drawn)
+  expect enter(edit subway, :alder_hill, :exchange)
+  run_for(edit subway, 2)
+  drawn.move_way(exchange_stairs, 13)
+  subway.follow(drawn)
+  waiter = subway.lines[0].platforms[0].waiting[0]
+  expect waiter.in_place and waiter.passenger.choice.outlook.exits == [13]
 }

@@ -3,8 +3,10 @@ import browser
 import gpu
 import graphics { Frame, RenderPass }
 import shading { Camera2d }
+import ../rules/plan { WayId }
 import ../rules/subway { Subway }
 import ./fans
+import ./focus { Focus }
 import ./palette
 import ./people { Dot }
 import ./platforms
@@ -12,7 +14,8 @@ import ./tracks
 import ./trains { Body }
 import ./ways
 
-pub fn draw(canvas: HTMLCanvasElement, subway: Subway, camera: Camera2d) {
+pub fn draw(canvas: HTMLCanvasElement, subway: Subway, camera: Camera2d, pointed_at: WayId?) {
+  focus = if pointed_at is some(id) { Focus.on(subway.plan, id) } else { none }
   var frame = Frame.new(canvas)
   grain = camera.size.y / F32(frame.height)
   rails = subway.lines.flat_map(line => tracks.strokes(line.track, palette.of_line(line.id)))
@@ -22,22 +25,28 @@ pub fn draw(canvas: HTMLCanvasElement, subway: Subway, camera: Camera2d) {
     tracks.draw(edit pass, gpu.Buffer.of(rails), grain)
 
     // A moving train passes under other lines' platforms. People step into one that's standing.
-    draw_trains(edit pass, subway, grain, are_standing: false)
+    draw_trains(edit pass, subway, focus, grain, are_standing: false)
     platforms.draw(edit pass, subway.plan, wear, grain)
-    draw_trains(edit pass, subway, grain, are_standing: true)
+    draw_trains(edit pass, subway, focus, grain, are_standing: true)
     ways.draw_passages(edit pass, subway.plan, grain)
-    people.draw(edit pass, people.in_stations(subway), grain)
-    ways.draw_handles(edit pass, subway.plan, grain)
+    people.draw(edit pass, people.in_stations(subway, focus), grain)
+    ways.draw_handles(edit pass, subway.plan, focus, grain)
   })
 }
 
-fn draw_trains(edit pass: RenderPass, subway: Subway, grain: F32, are_standing: Bool = false) {
+fn draw_trains(
+  edit pass: RenderPass,
+  subway: Subway,
+  focus: Focus?,
+  grain: F32,
+  are_standing: Bool = false,
+) {
   var bodies = List<Body>(), dots = List<Dot>()
   for line in subway.lines {
     for train in line.trains {
       if (train.dwell is not none) != are_standing { continue }
       bodies.append(trains.bodies(line, train))
-      dots.append(people.aboard(line, train))
+      dots.append(people.aboard(line, train, focus))
     }
   }
 

@@ -1,9 +1,11 @@
 // Staircases, and the passages between platforms. These are what a person drags.
 import gpu
 import graphics { RenderPass }
-import shading { Quad, Rgb, Rgba, Vec2, abs, fract, smoothstep, transparent, vec2 }
+import shading { Quad, Rgb, Rgba, Vec2, abs, fract, smoothstep, step, transparent, vec2 }
 import ../rules/plan { Plan }
-import ../rules/site { Site }
+import ../rules/site { Site, platform_edge }
+import ../rules/stop { Stop, Way }
+import ./focus { Focus }
 import ./palette
 import ./shapes { inside, outline, paint, quad_on, rounded_box, seen_from, segment }
 
@@ -15,7 +17,10 @@ const halo_reach: F32 = 14
 // Each end has the color of the line that it leads to.
 data Passage { from: Vec2, to: Vec2, from_color: Rgb, to_color: Rgb }
 
-data Handle { site: Site, color: Rgb, is_staircase: Bool }
+// The way that's in focus has a halo. Its echo marks the same spot on the line's other platforms,
+// which is where to stand so as to step out right by it.
+type Look = staircase | mouth | halo | echo
+data Handle { site: Site, color: Rgb, look: Look }
 
 pub fn draw_passages(edit pass: RenderPass, plan: Plan, grain: F32) {
   var passages = List<Passage>()
@@ -46,29 +51,47 @@ pub fn draw_passages(edit pass: RenderPass, plan: Plan, grain: F32) {
   )
 }
 
-pub fn draw_handles(edit pass: RenderPass, plan: Plan, grain: F32) {
-  var handles = List<Handle>()
-  for stop in plan.stops {
-    for way in stop.ways {
-      site = Site { center: stop.position_of(way), axis: stop.site.axis }
-      color = if way.leads_to is :line(other) { palette.of_line(other) } else { palette.staircase }
-      handles.push(Handle { site, color, is_staircase: way.leads_to == :street })
-    }
-  }
-
+pub fn draw_handles(edit pass: RenderPass, plan: Plan, focus: Focus?, grain: F32) {
   pass.draw_quads(
-    gpu.Buffer.of(handles),
+    gpu.Buffer.of(handles(plan, focus)),
     :premultiplied,
     handle => quad_on(handle.site, vec2(halo_reach, halo_reach)),
     (pixel, handle) => {
-      at = seen_from(handle.site, pixel.position_2d())
-      if handle.is_staircase {
-        staircase(at, handle.color, grain)
-      } else {
-        mouth(at, handle.color, grain)
-      }
+      handle.color_at(seen_from(handle.site, pixel.position_2d()), grain)
     },
   )
+}
+
+fn handles(plan: Plan, focus: Focus?) -> List<Handle> {
+  var all = List<Handle>()
+  for stop in plan.stops {
+    if focus is some(it) and it.id.line == stop.line {
+      all.push(handle(stop, it.way, if it.id.place == stop.place { :halo } else { :echo }))
+    }
+
+    for way in stop.ways {
+      all.push(handle(stop, way, if way.leads_to == :street { :staircase } else { :mouth }))
+    }
+  }
+
+  all
+}
+
+fn handle(stop: Stop, way: Way, look: Look) -> Handle {
+  color = if way.leads_to is :line(other) { palette.of_line(other) } else { palette.staircase }
+  Handle { site: Site { ..stop.site, center: stop.position_of(way) }, color, look }
+}
+
+fn Handle.color_at(self, at: Vec2, grain: F32) -> Rgba {
+  match @look {
+    :staircase => staircase(at, @color, grain)
+    :mouth => mouth(at, @color, grain)
+    :halo => (@color * smoothstep(halo_reach, 2, at.length()).powi(2)).with_alpha(0)
+    :echo => {
+      dashes = inside(abs(at.y) - platform_edge, grain) * step(0.35, fract(at.y / 2.4 + 0.7))
+      paint(transparent, @color, outline(at.x, 0.9, grain) * dashes)
+    }
+  }
 }
 
 // The steps get brighter as they climb toward the street.

@@ -1,5 +1,7 @@
 .map { position: relative; overflow: hidden; min-width: 0; min-height: 0; container-type: size; }
 canvas { position: absolute; inset: 0; width: 100%; height: 100%; touch-action: none; }
+canvas.can-grab { cursor: grab; }
+canvas.grabbing { cursor: grabbing; }
 .no-gpu { position: absolute; inset: 45% 1rem auto; text-align: center; }
 
 .place {

@@ -2,21 +2,24 @@
 import browser
 import extra/zoomable/buttons
 import ../camera
+import ../editor
 import ../labels
 import ../pointer
 import ../viewport { most_zoom }
-import ../world
 
 pub view SubwayMap(has_gpu: Bool?, on.canvas: HTMLCanvasElement) {
   <section class="map" aria-label="Map">
     <canvas
       role="img"
       aria-label="A subway at night, with its trains and riders"
+      class.can-grab={editor.focus is not none}
+      class.grabbing={pointer.grip is not none}
       on.mount={on.canvas(element)}
       on.pointerdown={pointer.press(event)}
       on.pointermove={pointer.move(event)}
       on.pointerup={pointer.lift(event)}
       on.pointercancel={pointer.cancel(event)}
+      on.pointerleave={pointer.leave()}
       on.wheel={pointer.turn_wheel(event)}
     ></canvas>
     if has_gpu == true { <Names/> }
@@ -30,7 +33,7 @@ pub view SubwayMap(has_gpu: Bool?, on.canvas: HTMLCanvasElement) {
 }
 
 view Names() {
-  live arranged = labels.arrange(world.drawn)
+  live arranged = labels.arrange(editor.drawn)
 
   for label in @arranged {
     at = camera.viewport.to_screen(label.at)

@@ -1,0 +1,40 @@
+// The plan that a person is changing, with its history. The running subway follows each change.
+import extra/undo
+import ./rules/plan { Plan, WayId }
+import ./world
+
+pub var drawn = plan.opening()
+pub var history = undo.History<Plan>.new(max_steps: 200)
+
+// The staircase or passage that a person is pointing at or moving.
+pub var focus: WayId? = none
+
+// The plan as it was when the current drag began, so that the whole drag is one step to undo.
+var before_drag: Plan? = none
+
+pub fn point_out(way: WayId?) {
+  if @focus != way { @focus = way }
+}
+
+pub fn drag(way: WayId, to: Int) {
+  var moved = @drawn
+  moved.move_way(way, to)
+  if moved == @drawn { return }
+  if @before_drag is none { @before_drag = @drawn }
+  @drawn = moved
+  world.follow(@drawn)
+}
+
+pub fn drop() {
+  if @before_drag.take() is some(before) and before != @drawn { @history.record(before) }
+}
+
+pub fn undo_change() {
+  drop()
+  if @history.undo(edit @drawn) { world.follow(@drawn) }
+}
+
+pub fn redo_change() {
+  drop()
+  if @history.redo(edit @drawn) { world.follow(@drawn) }
+}
