@@ -2,10 +2,12 @@
 import browser
 import gpu
 import graphics
+import widgets/tooltips
 import ./camera
 import ./editor
 import ./scene/scene
 import ./views/map { SubwayMap }
+import ./views/panel { Panel }
 import ./world
 
 // A hidden tab gets no frames, and the subway doesn't make up for that time.
@@ -16,7 +18,6 @@ var has_gpu: Bool? = none
 
 // A browser may take its GPU away, as after a long sleep, and then have none for a while.
 task find_gpu {
-  world.warm_up()
   loop {
     @has_gpu = await gpu.start()
     if @has_gpu == true {
@@ -28,23 +29,29 @@ task find_gpu {
   }
 }
 
+// The subway runs with or without a GPU, since the panel needs none.
 task play {
-  run while @has_gpu == true and @screen is some(canvas)
-
+  world.warm_up()
   var last_frame = await Window.next_frame()
   loop {
     now = await Window.next_frame()
     seconds = min((now - last_frame) / 1000.0, longest_frame_seconds)
     last_frame = now
     world.advance(seconds)
-    camera.advance(seconds, F64(canvas.client_width), F64(canvas.client_height))
-    graphics.resize_to_display(canvas)
-    scene.draw(canvas, world.subway, camera.viewport.camera(), editor.focus)
+    if @has_gpu == true and @screen is some(canvas) { draw(canvas, seconds) }
   }
+}
+
+fn draw(canvas: HTMLCanvasElement, seconds: F64) {
+  camera.advance(seconds, F64(canvas.client_width), F64(canvas.client_height))
+  graphics.resize_to_display(canvas)
+  scene.draw(canvas, world.subway, camera.viewport.camera(), editor.focus)
 }
 
 view Page() {
   <main class="dark">
+    <Panel/>
     <SubwayMap has_gpu={@has_gpu} on.canvas={@screen = value}/>
+    <tooltips.Tooltips/>
   </main>
 }

@@ -53,7 +53,8 @@ test "the map comes back after the GPU is lost" {
 
 fn label_of(tab: BrowserTab, place: Str) -> Vec2 {
   box = tab.bounding_box(css(".place", text: place))
-  vec2(F32(box.x + box.width / 2), F32(box.y + box.height / 2))
+  left = tab.bounding_box(canvas).x
+  vec2(F32(box.x - left + box.width / 2), F32(box.y + box.height / 2))
 }
 
 test "every place has its name beside it" {

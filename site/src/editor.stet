@@ -1,10 +1,20 @@
 // The plan that a person is changing, with its history. The running subway follows each change.
 import extra/undo
+import ./rules/city { LineId, Place }
 import ./rules/plan { Plan, WayId }
 import ./world
 
 pub var drawn = plan.opening()
 pub var history = undo.History<Plan>.new(max_steps: 200)
+
+// The panel shows the line that was last chosen or touched, for as long as it's open.
+var chosen_line = LineId.red
+
+pub live shown_line: LineId? = if @drawn.has_line(@chosen_line) {
+  @chosen_line
+} else {
+  @drawn.lines().first()
+}
 
 // The staircase or passage that a person is pointing at or moving.
 pub var focus: WayId? = none
@@ -16,7 +26,10 @@ pub fn point_out(way: WayId?) {
   if @focus != way { @focus = way }
 }
 
+pub fn show_line(line: LineId) { @chosen_line = line }
+
 pub fn drag(way: WayId, to: Int) {
+  @chosen_line = way.line
   var moved = @drawn
   moved.move_way(way, to)
   if moved == @drawn { return }
@@ -27,6 +40,19 @@ pub fn drag(way: WayId, to: Int) {
 
 pub fn drop() {
   if @before_drag.take() is some(before) and before != @drawn { @history.record(before) }
+}
+
+pub fn toggle_second_staircase(line: LineId, place: Place) {
+  var changed = @drawn
+  changed.add_staircase(line, place)
+  if changed == @drawn { changed.remove_staircase(line, place) }
+  adopt(changed)
+}
+
+fn adopt(take changed: Plan) {
+  drop()
+  @history.record(replace(edit @drawn, changed))
+  world.follow(@drawn)
 }
 
 pub fn undo_change() {

@@ -13,7 +13,7 @@ const whole_map = Viewport { size: vec2(920, 680) }
 pub fn open_map() -> BrowserTab {
   tab = open_blank_tab()
   tab.add_gpu()
-  tab.resize(920, 680)
+  tab.resize(330 + 920, 680)
   tab.set_frame_rate(5)
   tab.visit("/")
   wait(500ms)
@@ -69,4 +69,17 @@ pub fn drag_on_map(tab: BrowserTab, points: [Vec2]) {
 pub fn has_stairs(tab: BrowserTab, line: LineId, place: Place, at: F32) -> Bool {
   color = brightest_near(tab, on_platform(line, place, at + 3, 0))
   color.r > 200 and color.b > 130 and color.r > color.b + 30
+}
+
+// With no GPU, the subway still runs and the panel still works.
+pub fn open_panel() -> BrowserTab {
+  tab = open_blank_tab()
+  tab.set_frame_rate(4)
+  tab.visit("/")
+  tab
+}
+
+pub fn loads(tab: BrowserTab, stretch: Str) -> List<Int> {
+  tab.texts(css("[aria-label='{stretch}'] .cars span"))
+    .map(text => text.to_int() else panic("a number"))
 }

@@ -82,5 +82,8 @@ pub fn turn_wheel(event: PointerEvent) {
 }
 
 fn tap(point: Vec2) {
-  if picking.stop_at(editor.drawn, point) is some(stop) { camera.fly_to(stop.site.center) }
+  if picking.stop_at(editor.drawn, point) is some(stop) {
+    editor.show_line(stop.line)
+    camera.fly_to(stop.site.center)
+  }
 }

@@ -1,6 +1,9 @@
 // The running subway, and the clock that drives it.
+import ./rules/city { LineId, Place }
 import ./rules/demand { Demand }
 import ./rules/plan { Plan }
+import ./rules/platform { Usual }
+import ./rules/routes { Heading }
 import ./rules/subway { Subway }
 
 // The page opens on a subway that has been running for this long.
@@ -12,9 +15,17 @@ const longest_step: F64 = 0.1
 pub var subway = Subway(plan.opening())
 pub var demand = Demand(1)
 
-pub fn warm_up() { advance(head_start_seconds) }
+pub fn warm_up() {
+  advance(head_start_seconds)
+  @demand.begin(:morning)
+}
 
 pub fn follow(drawn: Plan) { @subway.follow(drawn) }
+
+pub fn usual(id: LineId, place: Place, heading: Heading) -> Usual {
+  line = @subway.line(id) else return Usual {}
+  line.platforms[line.find(place) else return Usual {}].usual(heading)
+}
 
 pub fn advance(seconds: F64) {
   steps = (seconds / longest_step).ceil().to_int_clamped()

@@ -11,7 +11,7 @@ fn run_for(edit demand: Demand, edit subway: Subway, seconds: Int) {
 
 fn loads_leaving(subway: Subway, id: LineId, place: Place, heading: Heading) -> [F32; 5] {
   line = subway.line(id) else panic("the line is open")
-  line.platforms[line.find(place) else panic("it calls there")].usual_loads(heading)
+  line.platforms[line.find(place) else panic("it calls there")].usual(heading).loads
 }
 
 test "weights are drawn to suit their temper" (seed: u8, temper: Temper) {

@@ -184,7 +184,7 @@ fn Line.stand(edit self, index: Int, seconds: F32) {
   (stop, heading) = @call_of(@trains[index])
   edit train = @trains[index]
   if not train.stand(seconds, edit @platforms[stop], heading) { return }
-  @left_behind += @platforms[stop].see_off(heading, train.loads())
+  @left_behind += @platforms[stop].see_off(heading, train.loads(), train.stood)
   next = (train.berth + 1) % @track.berths.size
   train.leave_for(next, @track.between(@track.berths[train.berth], @track.berths[next]))
 }

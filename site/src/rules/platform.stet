@@ -17,7 +17,7 @@ const patience = 3
 // Each person at a door counts as this many in its car, since they're plain to see.
 const queue_crowding = 2
 
-// How far each train moves the usual loads toward its own.
+// How far each train after the first moves what's usual toward its own figures.
 const latest_train_share: F32 = 0.45
 
 // `bearing` runs from 0.0 to 1.0 around their door. They can board once they're `in_place`.
@@ -31,11 +31,10 @@ pub data Waiter {
 
 pub data Leaver { rider: Rider, leaves_by: Outlet, door: Door }
 
-// `usual_loads` is how full each car has lately been on leaving, which the regulars know.
-pub data Side {
-  usual_loads: [F32; car_count] = [0; car_count],
-  tickets: [u8; door_count] = [0; door_count],
-}
+// How full each car has lately been on leaving, which the regulars know, and how long trains stand.
+pub data Usual { loads: [F32; car_count] = [0; car_count], seconds: F32 = 0 }
+
+data Side { usual: Usual = Usual {}, tickets: [u8; door_count] = [0; door_count] }
 
 pub type Platform {
   pub readonly place: Place,
@@ -53,9 +52,7 @@ pub fn Platform.new(place: Place) -> Platform {
 
 pub fn Platform.headcount(self) -> Int { @waiting.size + @leaving.size }
 
-pub fn Platform.usual_loads(self, heading: Heading) -> [F32; car_count] {
-  @sides[Int(heading)].usual_loads
-}
+pub fn Platform.usual(self, heading: Heading) -> Usual { @sides[Int(heading)].usual }
 
 pub fn Waiter.is_at(self, heading: Heading, door: Door) -> Bool {
   @passenger.leg.heading == heading and @passenger.choice.door == door
@@ -106,7 +103,7 @@ fn Platform.crowding(self, heading: Heading) -> [u16; door_count] {
   var crowding: [u16; door_count] = [0; door_count]
   for door in 0..door_count {
     queue = @waiting.count(waiter => waiter.is_at(heading, door))
-    crowd = F32(queue * queue_crowding) + @usual_loads(heading)[car_of(door)]
+    crowd = F32(queue * queue_crowding) + @usual(heading).loads[car_of(door)]
     crowding[door] = u16(crowd.round().to_int_clamped(0, 9999))
   }
 
@@ -144,13 +141,10 @@ pub fn Platform.send_out(edit self, take rider: Rider, leaves_by: Outlet, door: 
 
 // A train has left with these loads. Those whose car was full choose again or give up, and this
 // returns how many of them there were.
-pub fn Platform.see_off(edit self, heading: Heading, loads: [Size; car_count]) -> Size {
+pub fn Platform.see_off(edit self, heading: Heading, loads: [Size; car_count], stood: F32) -> Size {
   claim @headcount() == old @headcount()
 
-  for number, edit usual in @sides[Int(heading)].usual_loads {
-    usual = mix(usual, F32(loads[number]), latest_train_share)
-  }
-
+  @sides[Int(heading)].usual.learn(loads, stood)
   left_behind = @withdraw(waiter => {
     is_full = loads[car_of(waiter.passenger.choice.door)] == car.capacity
     is_full and waiter.in_place and waiter.passenger.leg.heading == heading
@@ -158,6 +152,12 @@ pub fn Platform.see_off(edit self, heading: Heading, loads: [Size; car_count]) -
 
   for waiter in left_behind { @try_again(waiter) }
   left_behind.size
+}
+
+fn Usual.learn(edit self, loads: [Size; car_count], stood: F32) {
+  share = if @seconds == 0 { 1 } else { latest_train_share }
+  for number, edit usual in @loads { usual = mix(usual, F32(loads[number]), share) }
+  @seconds = mix(@seconds, stood, share)
 }
 
 fn Platform.try_again(edit self, waiter: Waiter) {

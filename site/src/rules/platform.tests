@@ -20,7 +20,8 @@ test "a queue fans out from its door, on its own side of the platform" {
 test "a rider sees the queues on their own side, and how full the cars usually are" {
   var platform = alder_hill()
   queue_up(edit platform, 0, 3)
-  _ = platform.see_off(:onward, [0, 0, 11, 0, 0])
+  _ = platform.see_off(:onward, [0, 0, 2, 0, 0], 2)
+  _ = platform.see_off(:onward, [0, 0, 9, 0, 0], 2)
   expect platform.crowding(:onward) == [6, 0, 0, 0, 5, 5, 0, 0, 0, 0]
   expect platform.crowding(:back) == [0; door_count]
 
@@ -41,11 +42,11 @@ test "people board in the order they came, but not before they reach the door" {
 test "someone who's left behind by three full cars gives up" {
   var platform = alder_hill()
   queue_up(edit platform, 9, 1)
-  expect platform.see_off(:onward, [18, 18, 18, 18, 17]) == 0
-  expect platform.see_off(:back, [18; car_count]) == 0
+  expect platform.see_off(:onward, [18, 18, 18, 18, 17], 2) == 0
+  expect platform.see_off(:back, [18; car_count], 2) == 0
   for _ in 0..3 {
     for _ in 0..50 { expect wait(edit platform).is_empty() }
-    expect platform.see_off(:onward, [18; car_count]) == 1
+    expect platform.see_off(:onward, [18; car_count], 2) == 1
   }
 
   expect platform.waiting.is_empty() and platform.leaving.size == 1

@@ -15,13 +15,15 @@ const closing_seconds: F32 = 0.7
 const acceleration: F32 = 38
 
 // `berth` is the one that it's standing at or running to, and `to_go` is how far away that is. It
-// has a `dwell` while it stands, and `pause` is then the time until its next move.
+// has a `dwell` while it stands. Then it has `stood` for some time, and has a `pause` to its next
+// move.
 pub type Train {
   pub readonly cars: Cars = [Car(); car_count],
   pub readonly berth: Int,
   pub readonly to_go: F32,
   pub readonly speed: F32 = 0,
   pub readonly dwell: Dwell? = none,
+  pub readonly stood: F32 = 0,
   pause: F32 = 0,
 }
 
@@ -46,13 +48,16 @@ pub fn Train.run(edit self, seconds: F32, speed_limit: F32, clear_track: F32) {
   room = max(min(@to_go, clear_track), 0)
   @speed = min(min(@speed + acceleration * seconds, speed_limit), sqrt(2 * acceleration * room))
   @to_go -= min(@speed * seconds, room)
-  if @to_go <= 0 { (@speed, @dwell, @pause) = (0, Dwell(), opening_seconds) }
+  if @to_go <= 0 {
+    (@speed, @dwell, @stood, @pause) = (0, Dwell(), 0, opening_seconds)
+  }
 }
 
 // Works the doors, and returns whether it's time to go.
 pub fn Train.stand(edit self, seconds: F32, edit platform: Platform, heading: Heading) -> Bool {
   claim @headcount() + platform.headcount() == old (@headcount() + platform.headcount())
 
+  @stood += seconds
   @pause -= seconds
   if @pause > 0 { return false }
   if edit @dwell is some(dwell) and not dwell.is_over() {

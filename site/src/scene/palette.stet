@@ -1,8 +1,9 @@
 // The colors that mean something. The panel shows the same ones.
-import shading { Rgb, smoothstep, srgb }
+import shading { Rgb, smoothstep, srgb, step }
 import ../rules/car { capacity, seat_count }
 import ../rules/city { LineId }
 import ../rules/demand { Temper }
+import ../rules/stop { Outlet }
 
 pub const ground = srgb(0x0a0e1a)
 pub const shadow = srgb(0x04060c)
@@ -11,6 +12,10 @@ pub const staircase = srgb(0xffe9b0)
 const line_colors = LineId.all.map(line => srgb(line.color))
 
 pub fn of_line(line: LineId) -> Rgb { line_colors[Int(line)] }
+
+pub fn of_outlet(outlet: Outlet) -> Rgb {
+  if outlet is :line(line) { of_line(line) } else { staircase }
+}
 
 const planner = srgb(0xffffff)
 const stroller = srgb(0x5fe3ff)
@@ -31,6 +36,6 @@ const packed_car = srgb(0xff3d2e)
 pub fn of_load(load: F32) -> Rgb {
   empty_car
     .mix(seated_car, smoothstep(1, seat_count - 1, load))
-    .mix(standing_car, smoothstep(seat_count - 1, seat_count + 2, load))
+    .mix(standing_car, step(seat_count + 0.5, load))
     .mix(packed_car, smoothstep(seat_count + 2, capacity - 1, load))
 }

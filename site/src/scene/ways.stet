@@ -78,7 +78,7 @@ fn handles(plan: Plan, focus: Focus?) -> List<Handle> {
 }
 
 fn handle(stop: Stop, way: Way, look: Look) -> Handle {
-  color = if way.leads_to is :line(other) { palette.of_line(other) } else { palette.staircase }
+  color = palette.of_outlet(way.leads_to)
   Handle { site: Site { ..stop.site, center: stop.position_of(way) }, color, look }
 }
 

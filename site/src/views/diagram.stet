@@ -1,0 +1,93 @@
+// One line, with its platforms stacked so that each car is straight below the stretch of platform
+// where it stops. That puts a staircase in the same column as the crush that it causes.
+import icons { Icon }
+import ../camera
+import ../editor
+import ../rules/car
+import ../rules/city { LineId }
+import ../rules/plan { WayId }
+import ../rules/routes { Heading }
+import ../rules/sizes { platform_length }
+import ../rules/stop { Stop, Way, most_staircases, way_length }
+import ../scene/palette
+import ../world
+import ./swatch { css_color }
+
+pub view Diagram(line: LineId) {
+  live stops = editor.drawn.stops_of(line)
+
+  <ol class="diagram" style.--line="{css_color(palette.of_line(line))}">
+    for index, stop in @stops key stop.place {
+      <li>
+        <Station stop={stop}/>
+        if @stops.get(index + 1) is some(next) {
+          <Loads from={stop} to={next} heading={:onward}/>
+          <Loads from={next} to={stop} heading={:back}/>
+        }
+      </li>
+    }
+  </ol>
+}
+
+view Station(stop: Stop) {
+  live can_add = stop.exits(:street).size < most_staircases
+  live verb = if @can_add { "Add" } else { "Remove" }
+
+  <div class="station">
+    <button class="plain name" data-tip="Look closer" on.click={camera.fly_to(stop.site.center)}>
+      {stop.place.title}
+    </button>
+    <div class="strip">
+      for index, way in stop.ways key index {
+        <WaySlider id={WayId { line: stop.line, place: stop.place, index }} way={way}/>
+      }
+    </div>
+    <button
+      class="ghost icon small"
+      aria-label="{@verb} a second staircase at {stop.place.title}"
+      data-tip="{@verb} a second staircase"
+      on.click={editor.toggle_second_staircase(stop.line, stop.place)}
+    >
+      <Icon name={if @can_add { icons.plus } else { icons.minus }}/>
+    </button>
+  </div>
+}
+
+view WaySlider(id: WayId, way: Way) {
+  live name = if way.leads_to is :line(other) { "Passage to {other.title}" } else { "Stairs" }
+
+  <input
+    type="range"
+    class.passage={way.leads_to != :street}
+    style.--way="{css_color(palette.of_outlet(way.leads_to))}"
+    aria-label="{@name} at {id.place.title}"
+    min={way_length / 2}
+    max={platform_length - way_length / 2}
+    value={Int(way.at)}
+    on.input={editor.drag(id, value)}
+    on.change={editor.drop()}
+    on.pointerenter={editor.point_out(id)}
+    on.pointerleave={editor.point_out(none)}
+  />
+}
+
+// How full each car has lately been on leaving one station for the next.
+view Loads(from: Stop, to: Stop, heading: Heading) {
+  live usual = world.usual(from.line, from.place, heading)
+
+  <div class="loads" role="group" aria-label="{from.place.title} to {to.place.title}">
+    <span class="heading">
+      <Icon name={if heading == :onward { icons.arrow_down } else { icons.arrow_up }}/>
+    </span>
+    <div class="cars">
+      for number, load in @usual.loads key number {
+        <span style.--load="{css_color(palette.of_load(load))}" style.--share={load / car.capacity}>
+          {load.to_fixed(0)}
+        </span>
+      }
+    </div>
+    <span class="stand" data-tip="How long trains stand at {from.place.title}">
+      "{@usual.seconds.to_fixed(1)} s"
+    </span>
+  </div>
+}

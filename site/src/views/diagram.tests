@@ -1,0 +1,45 @@
+import test_tabs { BrowserTab, css, wait }
+import ../page_helpers { loads, open_panel }
+
+with test_tabs
+
+test "the diagram lists a line's stations, with the loads that the subway has" {
+  tab = open_panel()
+  expect tab.texts(css(".name")).join(", ")
+    == "Alder Hill, Millfield, Union Square, Exchange, Old Market, Stadium"
+
+  // In the morning, trains toward town are packed at the back and have seats at the front.
+  inward = loads(tab, "Union Square to Exchange")
+  expect inward[0] >= 16 and inward[4] < 8
+  expect loads(tab, "Exchange to Union Square").sum() < inward.sum() / 2
+  tab.click("Blue")
+  expect tab.texts(css(".name")).join(", ") == "Northgate, Union Square, Foundry, Saltmarsh"
+}
+
+fn stand(tab: BrowserTab, stretch: Str) -> F64 {
+  tab.texts(css("[aria-label='{stretch}'] .stand"))[0].replace(" s", "").to_float()
+    else panic("a time")
+}
+
+test "trains stand longer where the doors are busy" {
+  tab = open_panel()
+  expect stand(tab, "Exchange to Old Market") > 4.0
+  expect 1.3 < stand(tab, "Millfield to Alder Hill") < 3.0
+}
+
+test "sliding the stairs at Exchange fills the front of trains two stations back" {
+  tab = open_panel()
+  expect loads(tab, "Millfield to Union Square")[4] < 5
+  tab.type("Stairs at Exchange", "76")
+  wait(45s)
+  expect loads(tab, "Millfield to Union Square")[4] >= 8
+}
+
+test "a station can have a second staircase, and lose it again" {
+  tab = open_panel()
+  stairs = css("[aria-label='Stairs at Millfield']")
+  tab.click("Add a second staircase at Millfield")
+  expect tab.count(stairs) == 2
+  tab.click("Remove a second staircase at Millfield")
+  expect tab.value(stairs) == "38"
+}
