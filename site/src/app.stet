@@ -4,8 +4,10 @@ import gpu
 import graphics
 import widgets/tooltips
 import ./camera
+import ./commands
 import ./editor
 import ./scene/scene
+import ./views/legend { Help }
 import ./views/map { SubwayMap }
 import ./views/panel { Panel }
 import ./world
@@ -37,7 +39,7 @@ task play {
     now = await Window.next_frame()
     seconds = min((now - last_frame) / 1000.0, longest_frame_seconds)
     last_frame = now
-    world.advance(seconds)
+    world.advance(seconds * world.pace.speed)
     if @has_gpu == true and @screen is some(canvas) { draw(canvas, seconds) }
   }
 }
@@ -49,9 +51,10 @@ fn draw(canvas: HTMLCanvasElement, seconds: F64) {
 }
 
 view Page() {
-  <main class="dark">
+  <main class="dark" on.keydown={commands.press(event)}>
     <Panel/>
     <SubwayMap has_gpu={@has_gpu} on.canvas={@screen = value}/>
+    if commands.shows_help { <Help/> }
     <tooltips.Tooltips/>
   </main>
 }

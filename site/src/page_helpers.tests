@@ -83,3 +83,8 @@ pub fn loads(tab: BrowserTab, stretch: Str) -> List<Int> {
   tab.texts(css("[aria-label='{stretch}'] .cars span"))
     .map(text => text.to_int() else panic("a number"))
 }
+
+// Those who have entered, are in stations, are on trains, and have been counted out.
+pub fn head_count(tab: BrowserTab) -> List<Int> {
+  tab.texts(css(".head-count b")).map(text => text.replace(",", "").to_int() else panic("a number"))
+}

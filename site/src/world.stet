@@ -1,6 +1,6 @@
 // The running subway, and the clock that drives it.
 import ./rules/city { LineId, Place }
-import ./rules/demand { Demand }
+import ./rules/demand { Demand, Period, Temper }
 import ./rules/plan { Plan }
 import ./rules/platform { Usual }
 import ./rules/routes { Heading }
@@ -12,6 +12,13 @@ const head_start_seconds = 100
 // No step is longer than this.
 const longest_step: F64 = 0.1
 
+pub table Pace | title: Str | speed: F64 {
+  paused | "Pause" | 0
+  normal | "Play" | 1
+  fast | "Fast" | 4
+}
+
+pub var pace = Pace.normal
 pub var subway = Subway(plan.opening())
 pub var demand = Demand(1)
 
@@ -21,6 +28,14 @@ pub fn warm_up() {
 }
 
 pub fn follow(drawn: Plan) { @subway.follow(drawn) }
+
+pub fn set_pace(wanted: Pace) { @pace = wanted }
+
+pub fn toggle_pace(wanted: Pace) { @pace = if @pace == wanted { :normal } else { wanted } }
+
+pub fn begin(period: Period) { @demand.begin(period) }
+
+pub fn toggle_only(temper: Temper) { @demand.only = if @demand.only == temper { none } else { temper } }
 
 pub fn usual(id: LineId, place: Place, heading: Heading) -> Usual {
   line = @subway.line(id) else return Usual {}

@@ -83,6 +83,6 @@ fn Demand.weights_for(edit self, temper: Temper) -> Weights {
   match temper {
     :planner => Weights { walk_now: little, walk_later: most, crowd }
     :stroller => Weights { walk_now: most, walk_later: little, crowd }
-    :loner => Weights { walk_now: little, walk_later: @rng.between(1, 5), crowd: most }
+    :loner => Weights { walk_now: 1, walk_later: @rng.between(1, 2), crowd: most }
   }
 }

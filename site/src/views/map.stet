@@ -6,6 +6,7 @@ import ../editor
 import ../labels
 import ../pointer
 import ../viewport { most_zoom }
+import ./toolbar { HeadCount, Toolbar }
 
 pub view SubwayMap(has_gpu: Bool?, on.canvas: HTMLCanvasElement) {
   <section class="map" aria-label="Map">
@@ -24,6 +25,8 @@ pub view SubwayMap(has_gpu: Bool?, on.canvas: HTMLCanvasElement) {
     ></canvas>
     if has_gpu == true { <Names/> }
     if has_gpu == false { <p class="no-gpu">"This page needs WebGPU."</p> }
+    <Toolbar/>
+    <HeadCount/>
     <buttons.Buttons
       can_zoom_in={camera.viewport.zoom < most_zoom}
       can_zoom_out={camera.viewport.zoom > 1}

@@ -3,6 +3,7 @@ import widgets/tabs
 import ../editor
 import ../scene/palette
 import ./diagram { Diagram }
+import ./legend { Legend }
 import ./swatch { Swatch }
 
 pub view Panel() {
@@ -31,5 +32,6 @@ pub view Panel() {
         <Diagram line={line}/>
       </tabs.Panel>
     }
+    <Legend/>
   </aside>
 }

@@ -1,0 +1,50 @@
+// What the colors mean, and the help.
+import widgets/dialog
+import widgets/shortcuts
+import ../commands
+import ../rules/car { capacity, seat_count }
+import ../rules/demand { Temper }
+import ../scene/palette
+import ../world
+import ./swatch { Swatch }
+
+pub view Legend() {
+  <ul class="cars">
+    <li><Swatch color={palette.of_load(seat_count)}/>"Seats for {seat_count}"</li>
+    <li><Swatch color={palette.of_load(seat_count + 1)}/>"Standing"</li>
+    <li><Swatch color={palette.of_load(capacity)}/>"Full at {capacity}"</li>
+  </ul>
+  <div class="tempers" role="group" aria-label="Who rides">
+    for temper in Temper.all {
+      <button
+        class="plain"
+        aria-label="Only {temper.title.lower_ascii()}s"
+        aria-pressed={world.demand.only == temper}
+        data-tip="See what happens if everyone is a {temper.title.lower_ascii()}"
+        on.click={world.toggle_only(temper)}
+      >
+        <b><Swatch color={palette.of_temper(temper)}/>"{temper.title}s"</b>
+        <small>"mind"<br/>{temper.minds}</small>
+      </button>
+    }
+  </div>
+}
+
+pub view Help() {
+  <dialog.Dialog aria-label="Help" on.close={commands.show_help(false)}>
+    <div class="stack">
+      <h2>"Why is one end packed?"</h2>
+      <p>
+        "Each rider adds up three things for every door: the walk to it now, the walk from it to their exit later, and the crowd that they expect. They weigh those in their own way, and take the cheapest door."
+      </p>
+      <p>
+        "People get off first, and then on, one at a time. A door's light goes out when it's done, and the train waits for the last. The gold on the floor shows where people have waited."
+      </p>
+      <p>
+        "Point at a staircase or the end of a passage to see who's bound for it, and drag it to move them. Click a platform to look closer."
+      </p>
+      <shortcuts.Sheet commands={commands.all}/>
+      <button class="primary" on.click={commands.show_help(false)}>"Back to the trains"</button>
+    </div>
+  </dialog.Dialog>
+}

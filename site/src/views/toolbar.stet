@@ -1,0 +1,72 @@
+// The controls along the top of the map, and the head count along its bottom.
+import icons { Icon }
+import ../commands
+import ../editor
+import ../rules/demand { Period }
+import ../world
+
+pub view Toolbar() {
+  <div class="toolbar">
+    <div class="segmented" role="group" aria-label="Time of day">
+      for period in Period.all {
+        <button
+          class="small"
+          aria-pressed={world.demand.period == period}
+          on.click={world.begin(period)}
+        >
+          {period.title}
+        </button>
+      }
+    </div>
+    <div class="segmented" role="group" aria-label="Pace">
+      <PaceButton pace={:paused} icon={icons.pause}/>
+      <PaceButton pace={:normal} icon={icons.play}/>
+      <PaceButton pace={:fast} icon={icons.fast_forward}/>
+    </div>
+    <div class="tools">
+      <Tool
+        label="Undo"
+        icon={icons.undo_2}
+        disabled={not editor.history.can_undo()}
+        on.click={editor.undo_change()}
+      />
+      <Tool
+        label="Redo"
+        icon={icons.redo_2}
+        disabled={not editor.history.can_redo()}
+        on.click={editor.redo_change()}
+      />
+      <Tool label="Help" icon={icons.info} on.click={commands.show_help(true)}/>
+    </div>
+  </div>
+}
+
+view PaceButton(pace: world.Pace, icon: icons.Drawing) {
+  <button
+    class="small"
+    aria-label={pace.title}
+    data-tip={pace.title}
+    aria-pressed={world.pace == pace}
+    on.click={world.set_pace(pace)}
+  >
+    <Icon name={icon}/>
+  </button>
+}
+
+view Tool(label: Str, icon: icons.Drawing, ...button) {
+  <button class="ghost icon small" aria-label={label} data-tip={label} ...>
+    <Icon name={icon}/>
+  </button>
+}
+
+pub view HeadCount() {
+  <p class="head-count">
+    <span><b>{world.subway.entered.with_commas()}</b>" entered"</span>
+    "="
+    <span><b>{world.subway.in_stations().with_commas()}</b>" in stations"</span>
+    "+"
+    <span><b>{world.subway.on_trains().with_commas()}</b>" on trains"</span>
+    "+"
+    <span><b>{world.subway.counted_out.with_commas()}</b>" counted out"</span>
+  </p>
+}

@@ -1,0 +1,72 @@
+import test_tabs { BrowserTab, css, wait }
+import ../page_helpers { head_count, loads, open_panel }
+import ../rules/plan
+import ../rules/subway
+
+with test_tabs
+
+test "the head count adds up, and each figure is under its own name" {
+  var expected = subway.Subway(plan.opening()), riders = demand.Demand(1)
+  for _ in 0..1000 {
+    riders.step(edit expected, 0.1)
+    expected.step(0.1)
+  }
+
+  tab = open_panel()
+  expect tab.texts(css(".head-count span"))[1..3]
+    == ["{expected.in_stations()} in stations", "{expected.on_trains()} on trains"]
+  wait(5s)
+  [entered, in_stations, on_trains, out] = head_count(tab) else panic("there are four")
+  expect entered == in_stations + on_trains + out and min(in_stations, on_trains) > 100
+}
+
+fn entering_in(tab: BrowserTab, time: Duration) -> Int {
+  before = head_count(tab)[0]
+  wait(time)
+  head_count(tab)[0] - before
+}
+
+test "the subway can be paused and hurried" {
+  tab = open_panel()
+  usual = entering_in(tab, 32s)
+  tab.press("p")
+  expect entering_in(tab, 8s) == 0
+  tab.click("Fast")
+  expect usual * 4 / 5 < entering_in(tab, 8s) < usual * 6 / 5
+}
+
+test "the day moves on by itself, and can be skipped ahead" {
+  tab = open_panel()
+  now = css("[aria-label='Time of day'] [aria-pressed=true]")
+  expect tab.texts(now) == ["Morning"]
+  tab.click("Evening")
+  tab.click("Fast")
+  wait(39s)
+  expect tab.texts(now) == ["Match night"]
+}
+
+test "a move can be undone and redone" {
+  tab = open_panel()
+  expect tab.is_disabled("Undo")
+  tab.type("Stairs at Exchange", "60")
+  tab.click("Undo")
+  expect tab.value("Stairs at Exchange") == "14"
+  tab.click("Redo")
+  expect tab.value("Stairs at Exchange") == "60"
+}
+
+test "a city of loners spreads itself along the train" {
+  tab = open_panel()
+  expect not loads(tab, "Millfield to Union Square").all(load => 5 < load < 16)
+  tab.click("Only loners")
+  wait(100s)
+  expect loads(tab, "Millfield to Union Square").all(load => 5 < load < 16)
+}
+
+test "the help opens and closes" {
+  tab = open_panel()
+  tab.click("Help")
+  expect tab.is_visible("Why is one end packed?")
+  tab.click("Back to the trains")
+  expect not tab.is_visible("Why is one end packed?")
+}
