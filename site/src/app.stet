@@ -6,6 +6,7 @@ import widgets/tooltips
 import ./camera
 import ./commands
 import ./editor
+import ./pointer
 import ./scene/scene
 import ./views/legend { Help }
 import ./views/map { SubwayMap }
@@ -47,7 +48,8 @@ task play {
 fn draw(canvas: HTMLCanvasElement, seconds: F64) {
   camera.advance(seconds, F64(canvas.client_width), F64(canvas.client_height))
   graphics.resize_to_display(canvas)
-  scene.draw(canvas, world.subway, camera.viewport.camera(), editor.focus)
+  overlay = scene.Overlay { pointed_at: editor.focus, draft: editor.sketch, pen: pointer.pen }
+  scene.draw(canvas, world.subway, camera.viewport.camera(), overlay)
 }
 
 view Page() {

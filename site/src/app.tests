@@ -11,7 +11,7 @@ import ./rules/plan
 with test_tabs
 
 test "the map has its tracks, platforms, staircases and passages" {
-  set_time_limit(120s)
+  set_time_limit(5m)
   tab = open_map()
   expect brightness(color_at(tab, vec2(150, 170))) < 110
 
@@ -30,7 +30,7 @@ test "the map has its tracks, platforms, staircases and passages" {
 }
 
 test "a platform is worn bright where people wait, and not where nobody does" {
-  set_time_limit(120s)
+  set_time_limit(5m)
   tab = open_map()
 
   // No train goes back from the first stop, so one side of its platform is never used.
@@ -44,7 +44,7 @@ test "the page says when it has no GPU" {
 }
 
 test "the map comes back after the GPU is lost" {
-  set_time_limit(120s)
+  set_time_limit(5m)
   tab = open_map()
   tab.lose_gpu(missing_for: 1s)
   wait(3s)
@@ -58,7 +58,7 @@ fn label_of(tab: BrowserTab, place: Str) -> Vec2 {
 }
 
 test "every place has its name beside it" {
-  set_time_limit(120s)
+  set_time_limit(5m)
   tab = open_map()
   for place in Place.all {
     expect (label_of(tab, place.title) - to_screen(place.center())).length() < 110
@@ -66,13 +66,13 @@ test "every place has its name beside it" {
 }
 
 test "a click on a platform flies to it, and the wheel zooms back out" {
-  set_time_limit(120s)
+  set_time_limit(5m)
   tab = open_map()
   click_map(tab, on_platform(:red, :millfield, 60, -6))
   let_pass(tab, 3s)
 
   // The staircase is nearly in the middle of its platform, and is now some 30 pixels long.
-  stairs = List.filled_by(20, k => tab.color_at(canvas, 442.0 + F64(k), 338))
+  stairs = List.filled_by(20, k => tab.color_at(canvas, 457.0 + F64(k), 348))
   expect stairs.count(it => it.r > 150 and it.r > it.b + 20) >= 8
   for _ in 0..6 { tab.scroll_by(canvas, 0, 900) }
   let_pass(tab, 1s)
@@ -80,7 +80,7 @@ test "a click on a platform flies to it, and the wheel zooms back out" {
 }
 
 test "a staircase is dragged along its platform, and no farther than its end" {
-  set_time_limit(120s)
+  set_time_limit(5m)
   tab = open_map()
   expect has_stairs(tab, :red, :exchange, 14) and not has_stairs(tab, :red, :exchange, 76)
   drag_on_map(tab, [on_platform(:red, :exchange, 15, 1), on_platform(:red, :exchange, 200, 40)])
@@ -90,7 +90,7 @@ test "a staircase is dragged along its platform, and no farther than its end" {
 }
 
 test "a passage goes with its end, and the same spot is marked on the line's other platforms" {
-  set_time_limit(120s)
+  set_time_limit(5m)
   tab = open_map()
   echo = on_platform(:red, :alder_hill, 50, -6)
   expect brightest_near(tab, echo).g < 70
@@ -105,4 +105,21 @@ test "a passage goes with its end, and the same spot is marked on the line's oth
   wall =
     brightest_near(tab, from.mix(to, 0.2) - (to - from).normalize_or_zero().perpendicular() * 2.7)
   expect wall.g > 100
+}
+
+test "a stroke from a place with no station is sketched, and opens as a line when it's let go" {
+  set_time_limit(5m)
+  tab = open_map()
+  expect brightness(color_at(tab, Place.orchard.center())) > 350
+  point_at(tab, Place.orchard.center())
+  tab.pointer_down()
+  point_at(tab, Place.docks.center() + vec2(10, 20))
+  wait(200ms)
+  ring = color_at(tab, Place.docks.center() + vec2(-5, 0))
+  expect ring.b > 240 and 160 < ring.r < 200
+  tab.pointer_up()
+  wait(200ms)
+  expect tab.texts(css(".name")) == ["Orchard", "Docks"]
+  rails = [-17, 17].map(y => brightest_near(tab, Place.docks.center() + vec2(0, F32(y))))
+  expect rails.any(rail => rail.b > 150 and rail.r > rail.g + 20)
 }

@@ -4,9 +4,10 @@ import ./camera
 import ./editor
 import ./world
 
-pub type Action = pause | hurry | undo | redo | show_all | help
+pub type Action = draw | pause | hurry | undo | redo | show_all | help
 
 pub const all: List<Command<Action>> = [
+  Command { id: Action.draw, label: "Draw a line", keys: "d" },
   Command { id: Action.pause, label: "Pause or go on", keys: "p" },
   Command { id: Action.hurry, label: "Run fast, or stop running fast", keys: "f" },
   Command { id: Action.undo, label: "Undo", keys: "mod+z" },
@@ -20,6 +21,11 @@ var listener = shortcuts.Listener()
 
 pub fn show_help(is_shown: Bool) { @shows_help = is_shown }
 
+pub fn begin_drawing() {
+  editor.begin_draft()
+  camera.show_all()
+}
+
 pub fn press(event: KeyEvent) {
   command = @listener.press(event, all) else return
   match command {
@@ -27,7 +33,11 @@ pub fn press(event: KeyEvent) {
     :hurry => world.toggle_pace(:fast)
     :undo => editor.undo_change()
     :redo => editor.redo_change()
-    :show_all => camera.show_all()
+    :draw => begin_drawing()
+    :show_all => {
+      editor.cancel_draft()
+      camera.show_all()
+    }
     :help => show_help(true)
   }
 }

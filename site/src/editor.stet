@@ -1,6 +1,7 @@
 // The plan that a person is changing, with its history. The running subway follows each change.
 import extra/undo
 import ./rules/city { LineId, Place }
+import ./rules/draft { Draft }
 import ./rules/plan { Plan, WayId }
 import ./world
 
@@ -19,6 +20,8 @@ pub live shown_line: LineId? = if @drawn.has_line(@chosen_line) {
 // The staircase or passage that a person is pointing at or moving.
 pub var focus: WayId? = none
 
+pub var sketch: Draft? = none
+
 // The plan as it was when the current drag began, so that the whole drag is one step to undo.
 var before_drag: Plan? = none
 
@@ -35,7 +38,7 @@ pub fn drag(way: WayId, to: Int) {
   if moved == @drawn { return }
   if @before_drag is none { @before_drag = @drawn }
   @drawn = moved
-  world.follow(@drawn)
+  settle()
 }
 
 pub fn drop() {
@@ -49,18 +52,45 @@ pub fn toggle_second_staircase(line: LineId, place: Place) {
   adopt(changed)
 }
 
+pub fn close_line(line: LineId) {
+  var changed = @drawn
+  changed.close_line(line)
+  adopt(changed)
+}
+
+pub fn begin_draft() { (@sketch, @focus) = (Draft.on(@drawn), none) }
+
+pub fn visit(place: Place) {
+  if edit @sketch is some(it) { it.visit(@drawn, place) }
+}
+
+pub fn open_draft() {
+  finished = @sketch.take() else return
+  var changed = @drawn
+  @chosen_line = changed.open_line(finished.places) catch _ { panic("the draft was surveyed") }
+  adopt(changed)
+}
+
+pub fn cancel_draft() { @sketch = none }
+
 fn adopt(take changed: Plan) {
   drop()
   @history.record(replace(edit @drawn, changed))
-  world.follow(@drawn)
+  settle()
 }
 
 pub fn undo_change() {
   drop()
-  if @history.undo(edit @drawn) { world.follow(@drawn) }
+  if @history.undo(edit @drawn) { settle() }
 }
 
 pub fn redo_change() {
   drop()
-  if @history.redo(edit @drawn) { world.follow(@drawn) }
+  if @history.redo(edit @drawn) { settle() }
+}
+
+// A draft was surveyed for the plan as it was, so any change ends it.
+fn settle() {
+  @sketch = none
+  world.follow(@drawn)
 }

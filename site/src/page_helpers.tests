@@ -7,13 +7,13 @@ import ./viewport { Viewport }
 pub const canvas = css("canvas")
 
 // At this size the whole map fits at one pixel to the pace.
-const whole_map = Viewport { size: vec2(920, 680) }
+const whole_map = Viewport { size: vec2(950, 700) }
 
 // The GPU is drawn in software, so the page gets few frames.
 pub fn open_map() -> BrowserTab {
   tab = open_blank_tab()
   tab.add_gpu()
-  tab.resize(330 + 920, 680)
+  tab.resize(330 + 950, 700)
   tab.set_frame_rate(5)
   tab.visit("/")
   wait(500ms)

@@ -1,5 +1,6 @@
 // What's at a point on the map.
 import shading { Vec2, abs }
+import ./rules/city { Place }
 import ./rules/plan { Plan, WayId }
 import ./rules/site { track_offset }
 import ./rules/sizes { platform_length }
@@ -25,4 +26,8 @@ pub fn way_at(plan: Plan, point: Vec2, reach: F32) -> WayId? {
   }
 
   nearest
+}
+
+pub fn place_at(point: Vec2, reach: F32) -> Place? {
+  Place.all.first_where(place => (place.center() - point).length() < reach)
 }

@@ -10,70 +10,56 @@ import ./rules/plan { WayId }
 const reach_pixels: F32 = 13
 const least_reach: F32 = 5
 
-// `offset` is how far along its platform the way is from the pointer that's holding it.
-pub data Grip { way: WayId, pointer: Int, offset: F32 }
+// A line that's being drawn takes in any place that the pointer comes this near.
+const place_reach: F32 = 48
+const ring_reach: F32 = 20
+
+// A held way is `offset` along its platform from the pointer. A pen came down when its line had
+// `places_before`.
+pub type Hold = way(id: WayId, offset: F32) | pen(places_before: Int)
+
+// One pointer at a time can hold something. Otherwise, pointers pan and zoom.
+pub data Grip { pointer: Int, hold: Hold }
 
 pub var grip: Grip? = none
+pub var pen: Vec2? = none
 var pointers = gestures.Pointers.new()
-
-fn on_map(event: PointerEvent) -> Vec2 { camera.viewport.to_map(vec2(F32(event.x), F32(event.y))) }
-
-fn way_under(event: PointerEvent) -> WayId? {
-  picking.way_at(
-    editor.drawn,
-    on_map(event),
-    max(reach_pixels / camera.viewport.scale(), least_reach),
-  )
-}
-
-// How far the pointer is along a way's platform.
-fn along(way: WayId, event: PointerEvent) -> F32? {
-  (try editor.drawn.stop(way.line, way.place)).site.from_map(on_map(event)).x
-}
-
-fn grab(event: PointerEvent) -> Grip? {
-  way = try way_under(event)
-  offset = F32((try editor.drawn.way(way)).at) - (try along(way, event))
-  Grip { way, pointer: event.id, offset }
-}
 
 pub fn press(event: PointerEvent) {
   if event.button != 0 or @grip is not none { return }
-  if @pointers.count() == 0 { @grip = grab(event) }
-  editor.point_out(@grip?.way)
-  if @grip is none { @pointers.press(event) }
+  if @pointers.count() == 0 and grab(on_map(event)) is some(hold) {
+    @grip = Grip { pointer: event.id, hold }
+  } else {
+    @pointers.press(event)
+  }
 }
 
 pub fn move(event: PointerEvent) {
   if @grip is some(held) {
-    if held.pointer == event.id and along(held.way, event) is some(x) {
-      editor.drag(held.way, (x + held.offset).round().to_int_clamped())
-    }
+    if held.pointer == event.id { pull(held.hold, on_map(event)) }
   } else if @pointers.move(event) is some(motion) {
     camera.follow(motion)
   } else if @pointers.count() == 0 {
-    editor.point_out(way_under(event))
+    editor.point_out(way_at(on_map(event)))
+    @pen = on_map(event)
   }
 }
 
 pub fn lift(event: PointerEvent) {
-  let_go(event)
+  // A stroke opens its line. A click only adds one place, and there may be more to come.
+  if let_go(event) is some(:pen(before)) and places_drawn() >= before + 2 { editor.open_draft() }
   if @pointers.lift(event) { tap(on_map(event)) }
 }
 
 pub fn cancel(event: PointerEvent) {
-  let_go(event)
+  _ = let_go(event)
   @pointers.cancel(event)
 }
 
 pub fn leave() {
-  if @grip is none { editor.point_out(none) }
-}
-
-fn let_go(event: PointerEvent) {
-  if @grip?.pointer != event.id { return }
-  @grip = none
-  editor.drop()
+  if @grip is not none { return }
+  editor.point_out(none)
+  @pen = none
 }
 
 pub fn turn_wheel(event: PointerEvent) {
@@ -81,9 +67,56 @@ pub fn turn_wheel(event: PointerEvent) {
   camera.follow(gestures.wheel(event, always_zooms: true))
 }
 
+fn grab(point: Vec2) -> Hold? {
+  editor.point_out(way_at(point))
+  if editor.focus is some(id) {
+    return :way(id, F32((try editor.drawn.way(id)).at) - (try along(id, point)))
+  }
+
+  // The ring of a place with no station begins a line by itself.
+  is_on_ring = picking.place_at(point, ring_reach) is some(it) and not editor.drawn.serves(it)
+  if editor.sketch is none and is_on_ring { editor.begin_draft() }
+  if editor.sketch is none or picking.place_at(point, place_reach) is none { return none }
+  hold = Hold.pen(places_drawn())
+  pull(hold, point)
+  hold
+}
+
+fn pull(hold: Hold, point: Vec2) {
+  match hold {
+    :way(id, offset) => if along(id, point) is some(x) {
+      editor.drag(id, (x + offset).round().to_int_clamped())
+    }
+    :pen(_) => {
+      @pen = point
+      if picking.place_at(point, place_reach) is some(place) { editor.visit(place) }
+    }
+  }
+}
+
+fn let_go(event: PointerEvent) -> Hold? {
+  if @grip?.pointer != event.id { return none }
+  editor.drop()
+  @grip.take()?.hold
+}
+
 fn tap(point: Vec2) {
-  if picking.stop_at(editor.drawn, point) is some(stop) {
+  if editor.sketch is none and picking.stop_at(editor.drawn, point) is some(stop) {
     editor.show_line(stop.line)
     camera.fly_to(stop.site.center)
   }
 }
+
+fn on_map(event: PointerEvent) -> Vec2 { camera.viewport.to_map(vec2(F32(event.x), F32(event.y))) }
+
+fn way_at(point: Vec2) -> WayId? {
+  if editor.sketch is not none { return none }
+  picking.way_at(editor.drawn, point, max(reach_pixels / camera.viewport.scale(), least_reach))
+}
+
+// How far a point is along a way's platform.
+fn along(way: WayId, point: Vec2) -> F32? {
+  (try editor.drawn.stop(way.line, way.place)).site.from_map(point).x
+}
+
+fn places_drawn() -> Int { editor.sketch?.places.size else 0 }

@@ -1,7 +1,7 @@
-const window = Viewport { size: vec2(1840, 1400) }
+const window = Viewport { size: vec2(1900, 1500) }
 
 test "the whole map fits, and is centered" {
-  expect window.scale() == 2 and window.to_screen(map_center + vec2(10, -5)) == vec2(940, 690)
+  expect window.scale() == 2 and window.to_screen(map_center + vec2(10, -5)) == vec2(970, 740)
 }
 
 test "what's under the pointer stays there as it zooms and drags" {

@@ -13,9 +13,9 @@ const head_start_seconds = 100
 const longest_step: F64 = 0.1
 
 pub table Pace | title: Str | speed: F64 {
-  paused | "Pause" | 0
-  normal | "Play" | 1
-  fast | "Fast" | 4
+  paused       | "Pause"    | 0
+  normal       | "Play"     | 1
+  fast         | "Fast"     | 4
 }
 
 pub var pace = Pace.normal
@@ -31,11 +31,17 @@ pub fn follow(drawn: Plan) { @subway.follow(drawn) }
 
 pub fn set_pace(wanted: Pace) { @pace = wanted }
 
-pub fn toggle_pace(wanted: Pace) { @pace = if @pace == wanted { :normal } else { wanted } }
+pub fn toggle_pace(wanted: Pace) {
+  @pace = if @pace == wanted { :normal } else { wanted }
+}
 
 pub fn begin(period: Period) { @demand.begin(period) }
 
-pub fn toggle_only(temper: Temper) { @demand.only = if @demand.only == temper { none } else { temper } }
+pub fn toggle_only(temper: Temper) {
+  @demand.only = if @demand.only == temper { none } else { temper }
+}
+
+pub fn left_behind(id: LineId) -> Int { @subway.line(id)?.left_behind else 0 }
 
 pub fn usual(id: LineId, place: Place, heading: Heading) -> Usual {
   line = @subway.line(id) else return Usual {}

@@ -3,8 +3,8 @@
 import shading { Vec2, vec2 }
 
 // The part of the map that the places and their platforms lie in.
-pub const map_center = vec2(425, 315)
-pub const map_size = vec2(920, 680)
+pub const map_center = vec2(440, 315)
+pub const map_size = vec2(950, 700)
 
 pub type District = homes | offices | shops | stadium
 

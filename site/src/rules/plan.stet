@@ -22,8 +22,8 @@ pub fn Plan.new() -> Plan { Plan {} }
 
 pub fn Plan.stops_of(self, line: LineId) -> List<Stop> { @stops.filter(stop => stop.line == line) }
 
-pub fn Plan.stops_at(self, place: Place) -> List<Stop> {
-  @stops.filter(stop => stop.place == place)
+pub fn Plan.is_full(self, place: Place) -> Bool {
+  @stops.count(stop => stop.place == place) >= most_lines_at_a_place
 }
 
 pub fn Plan.find(self, line: LineId, place: Place) -> Int? {
@@ -72,17 +72,25 @@ pub fn Plan.open_line(edit self, places: [Place]) -> LineId {
   line
 }
 
-// Finds a site for each platform of a new line.
+// Finds a site for each platform of a new line. The first try aims each platform at the middle of
+// the next place, and the second at where that place's platform turned out to fit.
 fn Plan.survey(self, places: [Place]) -> List<Site> {
   if places.size < 2 { fail Refusal.too_short }
-
-  var taken = @stops.map(stop => stop.site), from: Vec2? = none
   for index, place in places {
     if places[..index].has(place) { fail Refusal.visited(place) }
     if turns_too_sharply(places, index) { fail Refusal.too_sharp(place) }
-    if @stops_at(place).size >= most_lines_at_a_place { fail Refusal.no_room(place) }
-    to = places.get(index + 1).map(next => next.center())
-    found = site.find(place.center(), from, to, taken) else fail Refusal.no_room(place)
+    if @is_full(place) { fail Refusal.no_room(place) }
+  }
+
+  first_try = @find_sites(places, places.map(place => place.center()))
+  @find_sites(places, first_try.map(found => found.center))
+}
+
+fn Plan.find_sites(self, places: [Place], aims: [Vec2]) -> List<Site> {
+  var taken = @stops.map(stop => stop.site), from: Vec2? = none
+  for index, place in places {
+    found =
+      site.find(place.center(), from, aims.get(index + 1), taken) else fail Refusal.no_room(place)
     taken.push(found)
     from = found.center
   }

@@ -2,7 +2,8 @@
 import browser
 import gpu
 import graphics { Frame, RenderPass }
-import shading { Camera2d }
+import shading { Camera2d, Vec2 }
+import ../rules/draft { Draft }
 import ../rules/plan { WayId }
 import ../rules/subway { Subway }
 import ./fans
@@ -10,12 +11,16 @@ import ./focus { Focus }
 import ./palette
 import ./people { Dot }
 import ./platforms
+import ./sketch
 import ./tracks
 import ./trains { Body }
 import ./ways
 
-pub fn draw(canvas: HTMLCanvasElement, subway: Subway, camera: Camera2d, pointed_at: WayId?) {
-  focus = if pointed_at is some(id) { Focus.on(subway.plan, id) } else { none }
+// What a person is doing on the map.
+pub data Overlay { pointed_at: WayId?, draft: Draft?, pen: Vec2? }
+
+pub fn draw(canvas: HTMLCanvasElement, subway: Subway, camera: Camera2d, overlay: Overlay) {
+  focus = if overlay.pointed_at is some(id) { Focus.on(subway.plan, id) } else { none }
   var frame = Frame.new(canvas)
   grain = camera.size.y / F32(frame.height)
   rails = subway.lines.flat_map(line => tracks.strokes(line.track, palette.of_line(line.id)))
@@ -31,6 +36,7 @@ pub fn draw(canvas: HTMLCanvasElement, subway: Subway, camera: Camera2d, pointed
     ways.draw_passages(edit pass, subway.plan, grain)
     people.draw(edit pass, people.in_stations(subway, focus), grain)
     ways.draw_handles(edit pass, subway.plan, focus, grain)
+    sketch.draw(edit pass, subway.plan, overlay.draft, overlay.pen, grain)
   })
 }
 

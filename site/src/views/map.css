@@ -2,6 +2,7 @@
 canvas { position: absolute; inset: 0; width: 100%; height: 100%; touch-action: none; }
 canvas.can-grab { cursor: grab; }
 canvas.grabbing { cursor: grabbing; }
+canvas.drawing { cursor: crosshair; }
 .no-gpu { position: absolute; inset: 45% 1rem auto; text-align: center; }
 
 .place {

@@ -15,6 +15,7 @@ pub view SubwayMap(has_gpu: Bool?, on.canvas: HTMLCanvasElement) {
       aria-label="A subway at night, with its trains and riders"
       class.can-grab={editor.focus is not none}
       class.grabbing={pointer.grip is not none}
+      class.drawing={editor.sketch is not none}
       on.mount={on.canvas(element)}
       on.pointerdown={pointer.press(event)}
       on.pointermove={pointer.move(event)}

@@ -1,8 +1,12 @@
 // The panel beside the map.
+import icons { Icon }
 import widgets/tabs
+import ../commands
 import ../editor
 import ../scene/palette
+import ../world
 import ./diagram { Diagram }
+import ./drafting { Drafting }
 import ./legend { Legend }
 import ./swatch { Swatch }
 
@@ -14,24 +18,48 @@ pub view Panel() {
         "Riders board the car nearest their exit. Drag a staircase, and watch the crush move on trains many stations away."
       </p>
     </header>
-    if editor.shown_line is some(line) {
-      <tabs.Tabs
-        id="lines"
-        aria-label="Lines"
-        items={editor.drawn.lines()}
-        selected={line}
-        on.select={editor.show_line(value)}
-      >
-        view label(tab) {
-          <Swatch color={palette.of_line(tab)}/>
-          {tab.title}
-        }
-      </tabs.Tabs>
-      <tabs.Panel id="lines">
-        <p class="caption"><span>"Riders in each car"</span><span>"Stop"</span></p>
-        <Diagram line={line}/>
-      </tabs.Panel>
-    }
+    if editor.sketch is some(draft) { <Drafting draft={draft}/> } else { <Lines/> }
     <Legend/>
   </aside>
+}
+
+view Lines() {
+  if editor.shown_line is some(line) {
+    <tabs.Tabs
+      id="lines"
+      aria-label="Lines"
+      items={editor.drawn.lines()}
+      selected={line}
+      on.select={editor.show_line(value)}
+    >
+      view label(tab) {
+        <Swatch color={palette.of_line(tab)}/>
+        {tab.title}
+      }
+    </tabs.Tabs>
+    <tabs.Panel id="lines">
+      <p class="caption"><span>"Riders in each car"</span><span>"Stop"</span></p>
+      <Diagram line={line}/>
+    </tabs.Panel>
+    <p class="left-behind">
+      "Full cars have left "<b>{world.left_behind(line).with_commas()}</b>" behind on this line."
+    </p>
+  } else {
+    <p>"The city has no subway. Draw it one."</p>
+  }
+
+  <div class="row">
+    <button
+      class="primary small"
+      disabled={editor.drawn.spare_color() is none}
+      on.click={commands.begin_drawing()}
+    >
+      <Icon name={icons.pencil}/>"Draw a line"
+    </button>
+    if editor.shown_line is some(line) {
+      <button class="ghost small" on.click={editor.close_line(line)}>
+        "Close the {line.title} line"
+      </button>
+    }
+  </div>
 }

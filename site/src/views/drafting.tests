@@ -1,0 +1,52 @@
+import test_tabs { BrowserTab, css, role, wait }
+import ../page_helpers { head_count, loads, open_panel }
+
+with test_tabs
+
+fn draw_line(tab: BrowserTab, places: [Str]) {
+  tab.click("Draw a line")
+  for place in places { tab.click(place) }
+}
+
+test "a line that's picked out by buttons opens, and people ride it" {
+  tab = open_panel()
+  draw_line(tab, ["Orchard", "Cathedral", "Docks"])
+  expect tab.texts(css(".route")) == ["Orchard → Cathedral → Docks"]
+  tab.click("Open the line")
+  expect tab.texts(css(".name")) == ["Orchard", "Cathedral", "Docks"]
+  expect tab.count("Passage to Green at Cathedral") == 1
+  wait(40s)
+  expect loads(tab, "Orchard to Cathedral").sum() > 10
+}
+
+test "a refusal is explained, and a canceled line isn't built" {
+  tab = open_panel()
+  draw_line(tab, ["Orchard"])
+  expect tab.is_disabled("Open the line")
+  for place in ["Docks", "Cathedral"] { tab.click(place) }
+  expect tab.texts(css("aside [role=status]")) == ["That's too sharp a turn at Docks."]
+  tab.press("escape")
+  expect tab.texts(role(:tab)) == ["Red", "Blue", "Green"]
+}
+
+test "there are five colors to draw with" {
+  tab = open_panel()
+  for places in [["Orchard", "Docks"], ["Beacon", "University"]] {
+    draw_line(tab, places)
+    tab.click("Open the line")
+  }
+
+  expect tab.is_disabled("Draw a line")
+}
+
+test "closing every line counts everyone out, and undo brings a line back" {
+  tab = open_panel()
+  for color in ["Red", "Blue", "Green"] { tab.click("Close the {color} line") }
+  wait(1s)
+  expect head_count(tab)[1..3] == [0, 0] and head_count(tab)[0] == head_count(tab)[3]
+  expect tab.is_visible("The city has no subway. Draw it one.")
+  tab.click("Undo")
+  expect tab.texts(role(:tab)) == ["Green"]
+}
+
+test "the page stands up to random use" { open_panel().run_random_steps(60) }
