@@ -5,6 +5,7 @@ import graphics
 import widgets/tooltips
 import ./camera
 import ./commands
+import ./companion
 import ./editor
 import ./pointer
 import ./scene/scene
@@ -46,9 +47,17 @@ task play {
 }
 
 fn draw(canvas: HTMLCanvasElement, seconds: F64) {
+  followed = companion.seen?.at
+  if followed is some(at) { camera.chase(at) }
   camera.advance(seconds, F64(canvas.client_width), F64(canvas.client_height))
   graphics.resize_to_display(canvas)
-  overlay = scene.Overlay { pointed_at: editor.focus, draft: editor.sketch, pen: pointer.pen }
+  overlay = scene.Overlay {
+    pointed_at: editor.focus,
+    draft: editor.sketch,
+    pen: pointer.pen,
+    followed,
+  }
+
   scene.draw(canvas, world.subway, camera.viewport.camera(), overlay)
 }
 

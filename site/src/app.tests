@@ -123,3 +123,14 @@ test "a stroke from a place with no station is sketched, and opens as a line whe
   rails = [-17, 17].map(y => brightest_near(tab, Place.docks.center() + vec2(0, F32(y))))
   expect rails.any(rail => rail.b > 150 and rail.r > rail.g + 20)
 }
+
+test "the camera keeps a followed rider in the middle, inside a ring" {
+  set_time_limit(5m)
+  tab = open_map()
+  tab.click("Pause")
+  tab.click("Follow a rider")
+  let_pass(tab, 3s)
+  expect brightness(tab.color_at(canvas, 475, 350)) > 550
+  ring = tab.color_at(canvas, 475, 339)
+  expect ring.g > 200 and ring.b < 120
+}

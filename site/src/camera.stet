@@ -9,6 +9,9 @@ const glide_seconds: F32 = 0.16
 pub var viewport = Viewport { size: vec2(1, 1) }
 var goal: Viewport? = none
 
+// The camera keeps up with a followed rider until the person looks elsewhere.
+var is_chasing = false
+
 pub fn advance(seconds: F64, width: F64, height: F64) {
   size = vec2(F32(width), F32(height))
   if @viewport.size != size { @viewport.size = size }
@@ -20,16 +23,22 @@ pub fn advance(seconds: F64, width: F64, height: F64) {
 }
 
 pub fn follow(motion: Motion) {
-  @goal = none
+  (@goal, @is_chasing) = (none, false)
   @viewport.follow(motion)
 }
 
-pub fn fly_to(point: Vec2) { @goal = @viewport.close_up(point) }
+pub fn fly_to(point: Vec2) { (@goal, @is_chasing) = (@viewport.close_up(point), false) }
 
-pub fn show_all() { @goal = @viewport.whole_map() }
+pub fn show_all() { (@goal, @is_chasing) = (@viewport.whole_map(), false) }
+
+pub fn begin_chase(point: Vec2) { (@goal, @is_chasing) = (@viewport.close_up(point), true) }
+
+pub fn chase(point: Vec2) {
+  if @is_chasing { @goal = Viewport { ..(@goal else @viewport), center: point } }
+}
 
 pub fn zoom_by(scale: F64) {
   var zoomed = @goal else @viewport
   zoomed.follow(Motion { x: F64(zoomed.size.x / 2), y: F64(zoomed.size.y / 2), scale })
-  @goal = zoomed
+  (@goal, @is_chasing) = (zoomed, @is_chasing and zoomed.zoom > 1)
 }

@@ -1,6 +1,7 @@
 // The keyboard's shortcuts.
 import widgets/shortcuts { Command }
 import ./camera
+import ./companion
 import ./editor
 import ./world
 
@@ -23,6 +24,7 @@ pub fn show_help(is_shown: Bool) { @shows_help = is_shown }
 
 pub fn begin_drawing() {
   editor.begin_draft()
+  companion.part()
   camera.show_all()
 }
 
@@ -36,6 +38,7 @@ pub fn press(event: KeyEvent) {
     :draw => begin_drawing()
     :show_all => {
       editor.cancel_draft()
+      companion.part()
       camera.show_all()
     }
     :help => show_help(true)

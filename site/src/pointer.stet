@@ -2,6 +2,7 @@
 import shading { Vec2, vec2 }
 import extra/gestures
 import ./camera
+import ./companion
 import ./editor
 import ./picking
 import ./rules/plan { WayId }
@@ -9,6 +10,9 @@ import ./rules/plan { WayId }
 // A way can be grabbed from this many pixels away, and from anywhere on it when it's larger.
 const reach_pixels: F32 = 13
 const least_reach: F32 = 5
+
+// From farther off than this many pixels to the pace, a click is meant for the platform.
+const rider_picking_scale: F32 = 2
 
 // A line that's being drawn takes in any place that the pointer comes this near.
 const place_reach: F32 = 48
@@ -101,7 +105,10 @@ fn let_go(event: PointerEvent) -> Hold? {
 }
 
 fn tap(point: Vec2) {
-  if editor.sketch is none and picking.stop_at(editor.drawn, point) is some(stop) {
+  if editor.sketch is not none { return }
+  scale = camera.viewport.scale()
+  if scale >= rider_picking_scale and companion.follow_nearest(point, reach_pixels / scale) { return }
+  if picking.stop_at(editor.drawn, point) is some(stop) {
     editor.show_line(stop.line)
     camera.fly_to(stop.site.center)
   }

@@ -2,8 +2,8 @@
 import shading { Vec2, abs, vec2 }
 import ./city { Place }
 import ./rider { Passenger, side_of, sill }
-import ./site { platform_edge, track_offset }
-import ./sizes { CarNumber, Door, car_length }
+import ./site { Site, platform_edge, track_offset }
+import ./sizes { CarNumber, Door, car_length, car_of }
 
 pub const capacity = 18
 pub const seat_count = 8
@@ -67,8 +67,15 @@ pub fn Car.let_on(edit self, take passenger: Passenger, place: Place) {
 }
 
 // Where the middle of a car is, on the platform that it's standing at.
-pub fn middle(number: CarNumber, side: F32) -> Vec2 {
+fn middle(number: CarNumber, side: F32) -> Vec2 {
   vec2((F32(number) + 0.5) * car_length, track_offset * side)
+}
+
+// Where a passenger is on the map, given where their car is.
+pub fn position_aboard(car: Site, passenger: Passenger) -> Vec2 {
+  offset =
+    passenger.rider.at - middle(car_of(passenger.choice.door), side_of(passenger.leg.heading))
+  car.center + offset.rotate(car.axis)
 }
 
 // Everyone makes for their spot, and those who are still outside go in by their door.

@@ -37,6 +37,13 @@ pub fn Subway.line(self, id: LineId) -> read Line? { @lines[try @find(id)] }
 
 fn Subway.find(self, id: LineId) -> Int? { @lines.find_where(line => line.id == id) }
 
+// Where someone in a passage is on the map. They keep to its right, and join that side gradually.
+pub fn Subway.position_of(self, crossing: Crossing) -> Vec2? {
+  (start, end) = try @plan.passage(crossing.place, crossing.from, crossing.to)
+  aside = 1.2 * min(8 * min(crossing.progress, 1 - crossing.progress), 1)
+  start.mix(end, crossing.progress) + (end - start).normalize_or_zero().perpendicular() * aside
+}
+
 // A rider comes down one of the staircases at a place, unless no train can get them there.
 pub fn Subway.enter(edit self, take rider: Rider, place: Place) -> ignorable Bool {
   claim @entered == old @entered + (if result { 1 } else { 0 })

@@ -8,6 +8,7 @@ import ../rules/stop { Outlet }
 pub const ground = srgb(0x0a0e1a)
 pub const shadow = srgb(0x04060c)
 pub const staircase = srgb(0xffe9b0)
+pub const followed = srgb(0xc6ff4a)
 
 const line_colors = LineId.all.map(line => srgb(line.color))
 

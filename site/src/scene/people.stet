@@ -5,12 +5,12 @@ import shading { Quad, Rgb, Vec2, transparent }
 import ../rules/car
 import ../rules/demand { temper_of }
 import ../rules/line { Line }
-import ../rules/rider { Passenger, Rider, side_of }
+import ../rules/rider { Passenger, Rider }
 import ../rules/subway { Subway }
 import ../rules/train { Train }
 import ./focus { Focus }
 import ./palette
-import ./shapes { inside, paint }
+import ./shapes { inside, outline, paint }
 
 // A dark rim keeps a dot clear of the bright floor, and of its neighbors.
 const rim: F32 = 0.45
@@ -34,12 +34,10 @@ fn passenger_dot(line: Line, passenger: Passenger, at: Vec2, focus: Focus?) -> D
 
 pub fn aboard(line: Line, train: Train, focus: Focus?) -> List<Dot> {
   var dots = List<Dot>()
-  side = side_of(line.call_of(train).1)
   for number, carriage in train.cars {
     site = line.car_site(train, number)
     for passenger in carriage.passengers {
-      offset = passenger.rider.at - car.middle(number, side)
-      dots.push(passenger_dot(line, passenger, site.center + offset.rotate(site.axis), focus))
+      dots.push(passenger_dot(line, passenger, car.position_aboard(site, passenger), focus))
     }
   }
 
@@ -64,9 +62,7 @@ pub fn in_stations(subway: Subway, focus: Focus?) -> List<Dot> {
   }
 
   for crossing in subway.crossings {
-    (from, to) = subway.plan.passage(crossing.place, crossing.from, crossing.to) else continue
-    keep_right = (to - from).normalize_or_zero().perpendicular() * 1.2
-    dots.push(dot(crossing.rider, from.mix(to, crossing.progress) + keep_right, focus))
+    dots.push(dot(crossing.rider, subway.position_of(crossing) else continue, focus))
   }
 
   dots
@@ -83,4 +79,14 @@ pub fn draw(edit pass: RenderPass, dots: [Dot], grain: F32) {
       paint(edged, it.color, inside(distance, grain))
     },
   )
+}
+
+// A ring around the rider who's being followed, which stays large enough to see from afar.
+pub fn draw_ring(edit pass: RenderPass, center: Vec2, grain: F32) {
+  (radius, width) = (max(2.6, grain * 8), max(0.4, grain * 2))
+  pass.draw_quads(gpu.Buffer.of([center]), :premultiplied, at => Quad.square(at, radius + 2 * width), (pixel, at) => {
+    distance = (pixel.position_2d() - at).length() - radius
+    edged = paint(transparent, palette.shadow, outline(distance, width * 2.5, grain))
+    paint(edged, palette.followed, outline(distance, width, grain))
+  })
 }

@@ -17,7 +17,7 @@ import ./trains { Body }
 import ./ways
 
 // What a person is doing on the map.
-pub data Overlay { pointed_at: WayId?, draft: Draft?, pen: Vec2? }
+pub data Overlay { pointed_at: WayId?, draft: Draft?, pen: Vec2?, followed: Vec2? }
 
 pub fn draw(canvas: HTMLCanvasElement, subway: Subway, camera: Camera2d, overlay: Overlay) {
   focus = if overlay.pointed_at is some(id) { Focus.on(subway.plan, id) } else { none }
@@ -36,6 +36,7 @@ pub fn draw(canvas: HTMLCanvasElement, subway: Subway, camera: Camera2d, overlay
     ways.draw_passages(edit pass, subway.plan, grain)
     people.draw(edit pass, people.in_stations(subway, focus), grain)
     ways.draw_handles(edit pass, subway.plan, focus, grain)
+    if overlay.followed is some(at) { people.draw_ring(edit pass, at, grain) }
     sketch.draw(edit pass, subway.plan, overlay.draft, overlay.pen, grain)
   })
 }

@@ -41,7 +41,7 @@ pub view Help() {
         "People get off first, and then on, one at a time. A door's light goes out when it's done, and the train waits for the last. The gold on the floor shows where people have waited."
       </p>
       <p>
-        "Point at a staircase or the end of a passage to see who's bound for it, and drag it to move them. Click a platform to look closer."
+        "Point at a staircase or the end of a passage to see who's bound for it, and drag it to move them. Click a platform to look closer, and then a rider to see why they chose as they did."
       </p>
       <shortcuts.Sheet commands={commands.all}/>
       <button class="primary" on.click={commands.show_help(false)}>"Back to the trains"</button>

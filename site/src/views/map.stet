@@ -2,10 +2,12 @@
 import browser
 import extra/zoomable/buttons
 import ../camera
+import ../companion
 import ../editor
 import ../labels
 import ../pointer
 import ../viewport { most_zoom }
+import ./rider_card { RiderCard }
 import ./toolbar { HeadCount, Toolbar }
 
 pub view SubwayMap(has_gpu: Bool?, on.canvas: HTMLCanvasElement) {
@@ -27,6 +29,7 @@ pub view SubwayMap(has_gpu: Bool?, on.canvas: HTMLCanvasElement) {
     if has_gpu == true { <Names/> }
     if has_gpu == false { <p class="no-gpu">"This page needs WebGPU."</p> }
     <Toolbar/>
+    if companion.seen is some(seen) { <RiderCard seen={seen}/> }
     <HeadCount/>
     <buttons.Buttons
       can_zoom_in={camera.viewport.zoom < most_zoom}

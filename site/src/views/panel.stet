@@ -2,6 +2,7 @@
 import icons { Icon }
 import widgets/tabs
 import ../commands
+import ../companion
 import ../editor
 import ../scene/palette
 import ../world
@@ -57,8 +58,16 @@ view Lines() {
       <Icon name={icons.pencil}/>"Draw a line"
     </button>
     if editor.shown_line is some(line) {
-      <button class="ghost small" on.click={editor.close_line(line)}>
-        "Close the {line.title} line"
+      <button class="small" on.click={companion.follow_newcomer(line)}>
+        <Icon name={icons.footprints}/>"Follow a rider"
+      </button>
+      <button
+        class="ghost icon small end"
+        aria-label="Close the {line.title} line"
+        data-tip="Close the {line.title} line"
+        on.click={editor.close_line(line)}
+      >
+        <Icon name={icons.trash}/>
       </button>
     }
   </div>

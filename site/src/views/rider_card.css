@@ -1,0 +1,17 @@
+.rider { position: absolute; top: 3.6rem; right: 0.7rem; width: 17.5rem; padding: 0.5rem 0.8rem 0.7rem; border: 1px solid #2c3859; border-radius: 10px; background: #0d1220f0; }
+header { display: flex; align-items: center; justify-content: space-between; margin-right: -0.4rem; }
+h2 { margin: 0; font-size: 0.88rem; }
+p { margin: 0; font-size: 0.72rem; color: var(--muted-foreground); }
+p.doing { font-size: 0.82rem; color: var(--primary-text); }
+ol, ul { display: flex; list-style: none; margin: 0.4rem 0 0; padding: 0; font-size: 0.72rem; }
+li { margin: 0; }
+ul { justify-content: space-between; }
+ol { gap: 4px; height: 82px; }
+ol li { flex: 1; display: flex; flex-direction: column; justify-content: end; text-align: center; opacity: 0.45; }
+ol li.chosen { opacity: 1; }
+b { margin-top: 3px; border-radius: 3px; }
+.chosen b { background: var(--primary); color: #0a0e1a; }
+
+@media (max-width: 760px) {
+  .rider { position: fixed; z-index: 1; inset: 58% 0 0; width: auto; border-radius: 0; background: #0d1220; }
+}
