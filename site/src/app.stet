@@ -9,6 +9,7 @@ import ./companion
 import ./editor
 import ./pointer
 import ./scene/scene
+import ./scene/streets
 import ./views/legend { Help }
 import ./views/map { SubwayMap }
 import ./views/panel { Panel }
@@ -17,7 +18,10 @@ import ./world
 // A hidden tab gets no frames, and the subway doesn't make up for that time.
 const longest_frame_seconds = 0.25
 
+const sky_change_seconds = 2.0
+
 var screen: HTMLCanvasElement? = none
+var sky = streets.sky_at(:morning)
 var has_gpu: Bool? = none
 
 // A browser may take its GPU away, as after a long sleep, and then have none for a while.
@@ -50,6 +54,7 @@ fn draw(canvas: HTMLCanvasElement, seconds: F64) {
   followed = companion.seen?.at
   if followed is some(at) { camera.chase(at) }
   camera.advance(seconds, F64(canvas.client_width), F64(canvas.client_height))
+  @sky.approach(streets.sky_at(world.demand.period), F32(seconds / sky_change_seconds))
   graphics.resize_to_display(canvas)
   overlay = scene.Overlay {
     pointed_at: editor.focus,
@@ -58,7 +63,7 @@ fn draw(canvas: HTMLCanvasElement, seconds: F64) {
     followed,
   }
 
-  scene.draw(canvas, world.subway, camera.viewport.camera(), overlay)
+  scene.draw(canvas, world.subway, @sky, camera.viewport.camera(), overlay)
 }
 
 view Page() {

@@ -134,3 +134,15 @@ test "the camera keeps a followed rider in the middle, inside a ring" {
   ring = tab.color_at(canvas, 475, 339)
   expect ring.g > 200 and ring.b < 120
 }
+
+test "the city has a river, and its stadium lights up on match night" {
+  set_time_limit(5m)
+  tab = open_map()
+  river = color_at(tab, vec2(560, 540))
+  expect river.b > 40 and river.b > 3 * river.r
+  pitch = vec2(868, 585)
+  expect color_at(tab, pitch).g < 65
+  tab.click("Match night")
+  let_pass(tab, 5s)
+  expect color_at(tab, pitch).g > 90
+}

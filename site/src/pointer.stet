@@ -107,7 +107,10 @@ fn let_go(event: PointerEvent) -> Hold? {
 fn tap(point: Vec2) {
   if editor.sketch is not none { return }
   scale = camera.viewport.scale()
-  if scale >= rider_picking_scale and companion.follow_nearest(point, reach_pixels / scale) { return }
+  if scale >= rider_picking_scale and companion.follow_nearest(point, reach_pixels / scale) {
+    return
+  }
+
   if picking.stop_at(editor.drawn, point) is some(stop) {
     editor.show_line(stop.line)
     camera.fly_to(stop.site.center)

@@ -10,10 +10,10 @@ pub const seat_count = 8
 
 // Where each passenger goes, measured from the middle of the car. The seats come first.
 pub const spots: [Vec2; capacity] = [
-  vec2(-6.1, -2.6), vec2(6.1, 2.6), vec2(1.2, -2.6), vec2(-1.2, 2.6),
-  vec2(6.1, -2.6), vec2(-6.1, 2.6), vec2(-1.2, -2.6), vec2(1.2, 2.6),
-  vec2(-3.7, 0), vec2(3.7, 0), vec2(-1.2, 0), vec2(6.1, 0), vec2(-6.1, 0), vec2(1.2, 0),
-  vec2(-3.7, -2.4), vec2(3.7, 2.4), vec2(3.7, -2.4), vec2(-3.7, 2.4),
+  vec2(-5.9, -2.4), vec2(5.9, 2.4), vec2(1.2, -2.4), vec2(-1.2, 2.4),
+  vec2(5.9, -2.4), vec2(-5.9, 2.4), vec2(-1.2, -2.4), vec2(1.2, 2.4),
+  vec2(-3.55, 0), vec2(3.55, 0), vec2(-1.2, 0), vec2(5.9, 0), vec2(-5.9, 0), vec2(1.2, 0),
+  vec2(-3.55, -2.4), vec2(3.55, 2.4), vec2(3.55, -2.4), vec2(-3.55, 2.4),
 ]
 
 pub type Car { pub readonly passengers: List<Passenger> = [] }

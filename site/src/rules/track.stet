@@ -19,7 +19,7 @@ const points_per_loop = 14
 // `berths` has the same for the middle of each stop, in the order that a train makes them.
 pub type Track {
   pub readonly points: List<Vec2> = [],
-  distances: List<F32> = [],
+  pub readonly distances: List<F32> = [],
   pub readonly berths: List<F32> = [],
 }
 

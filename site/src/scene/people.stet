@@ -84,9 +84,14 @@ pub fn draw(edit pass: RenderPass, dots: [Dot], grain: F32) {
 // A ring around the rider who's being followed, which stays large enough to see from afar.
 pub fn draw_ring(edit pass: RenderPass, center: Vec2, grain: F32) {
   (radius, width) = (max(2.6, grain * 8), max(0.4, grain * 2))
-  pass.draw_quads(gpu.Buffer.of([center]), :premultiplied, at => Quad.square(at, radius + 2 * width), (pixel, at) => {
-    distance = (pixel.position_2d() - at).length() - radius
-    edged = paint(transparent, palette.shadow, outline(distance, width * 2.5, grain))
-    paint(edged, palette.followed, outline(distance, width, grain))
-  })
+  pass.draw_quads(
+    gpu.Buffer.of([center]),
+    :premultiplied,
+    at => Quad.square(at, radius + 2 * width),
+    (pixel, at) => {
+      distance = (pixel.position_2d() - at).length() - radius
+      edged = paint(transparent, palette.shadow, outline(distance, width * 2.5, grain))
+      paint(edged, palette.followed, outline(distance, width, grain))
+    },
+  )
 }

@@ -1,6 +1,5 @@
 // Draws a frame, from the deepest layer up.
 import browser
-import gpu
 import graphics { Frame, RenderPass }
 import shading { Camera2d, Vec2 }
 import ../rules/draft { Draft }
@@ -12,6 +11,7 @@ import ./palette
 import ./people { Dot }
 import ./platforms
 import ./sketch
+import ./streets { Sky }
 import ./tracks
 import ./trains { Body }
 import ./ways
@@ -19,15 +19,23 @@ import ./ways
 // What a person is doing on the map.
 pub data Overlay { pointed_at: WayId?, draft: Draft?, pen: Vec2?, followed: Vec2? }
 
-pub fn draw(canvas: HTMLCanvasElement, subway: Subway, camera: Camera2d, overlay: Overlay) {
+pub fn draw(
+  canvas: HTMLCanvasElement,
+  subway: Subway,
+  sky: Sky,
+  camera: Camera2d,
+  overlay: Overlay,
+) {
   focus = if overlay.pointed_at is some(id) { Focus.on(subway.plan, id) } else { none }
   var frame = Frame.new(canvas)
   grain = camera.size.y / F32(frame.height)
-  rails = subway.lines.flat_map(line => tracks.strokes(line.track, palette.of_line(line.id)))
   wear = fans.render(edit frame, subway, camera, grain)
   frame.render_to_screen(palette.ground, (edit pass) => {
     pass.camera = camera
-    tracks.draw(edit pass, gpu.Buffer.of(rails), grain)
+    pass.fill(pixel => streets.color_at(pixel.position_2d(), sky, grain))
+    for line in subway.lines {
+      tracks.draw(edit pass, line.track, palette.of_line(line.id), grain)
+    }
 
     // A moving train passes under other lines' platforms. People step into one that's standing.
     draw_trains(edit pass, subway, focus, grain, are_standing: false)
@@ -37,7 +45,8 @@ pub fn draw(canvas: HTMLCanvasElement, subway: Subway, camera: Camera2d, overlay
     people.draw(edit pass, people.in_stations(subway, focus), grain)
     ways.draw_handles(edit pass, subway.plan, focus, grain)
     if overlay.followed is some(at) { people.draw_ring(edit pass, at, grain) }
-    sketch.draw(edit pass, subway.plan, overlay.draft, overlay.pen, grain)
+    if overlay.draft is some(draft) { sketch.draw_draft(edit pass, draft, overlay.pen, grain) }
+    sketch.draw_rings(edit pass, subway.plan, overlay.draft, grain)
   })
 }
 

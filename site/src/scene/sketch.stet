@@ -10,21 +10,33 @@ import ../rules/sizes { platform_length }
 import ../rules/site { platform_edge }
 import ../rules/track { Track }
 import ./palette
-import ./shapes { inside, outline, paint }
-import ./tracks { Stroke }
+import ./shapes { inside, outline, paint, segment }
+import ./tracks
 
 const ring_radius: F32 = 13
 const unserved = srgb(0x7585a8)
 
 data Ring { center: Vec2, color: Rgb, is_chosen: Bool }
+data Stroke { from: Vec2, to: Vec2, radius: F32, color: Rgb }
 
-// `pen` is where the pointer is, while it's drawing.
-pub fn draw(edit pass: RenderPass, plan: Plan, draft: Draft?, pen: Vec2?, grain: F32) {
-  if draft is some(it) {
-    pass.fill_with_alpha(:alpha, _ => palette.ground.with_alpha(0.6))
-    tracks.draw(edit pass, gpu.Buffer.of(strokes(it, pen)), grain)
+pub fn draw_draft(edit pass: RenderPass, draft: Draft, pen: Vec2?, grain: F32) {
+  pass.fill_with_alpha(:alpha, _ => palette.ground.with_alpha(0.6))
+  if draft.stops.size >= 2 {
+    track = Track.through(draft.stops.map(stop => stop.site))
+    tracks.draw(edit pass, track, palette.of_line(draft.line) * 1.6, grain)
   }
 
+  pass.draw_quads(
+    gpu.Buffer.of(strokes(draft, pen)),
+    :alpha,
+    it => Quad.stroke(it.from, it.to, it.radius + grain),
+    (pixel, it) => {
+      it.color.with_alpha(inside(segment(pixel.position_2d(), it.from, it.to) - it.radius, grain))
+    },
+  )
+}
+
+pub fn draw_rings(edit pass: RenderPass, plan: Plan, draft: Draft?, grain: F32) {
   pass.draw_quads(
     gpu.Buffer.of(rings(plan, draft)),
     :premultiplied,
@@ -53,22 +65,21 @@ fn rings(plan: Plan, draft: Draft?) -> List<Ring> {
   })
 }
 
+// The platforms that the line will have, and a thread from its end to the pointer.
 fn strokes(draft: Draft, pen: Vec2?) -> List<Stroke> {
   color = palette.of_line(draft.line)
-  sites = draft.stops.map(stop => stop.site)
-  var all = if sites.size >= 2 { tracks.strokes(Track.through(sites), color * 2) } else { [] }
-  for site in sites {
-    (from, to) = (vec2(platform_edge, 0), vec2(platform_length - platform_edge, 0))
-    all.push(Stroke {
-      from: site.to_map(from),
-      to: site.to_map(to),
+  (start, end) = (vec2(platform_edge, 0), vec2(platform_length - platform_edge, 0))
+  var all = draft.stops.map(stop => {
+    Stroke {
+      from: stop.site.to_map(start),
+      to: stop.site.to_map(end),
       radius: platform_edge,
       color: color * 0.2,
-    })
-  }
+    }
+  })
 
-  if draft.places.last() is some(end) and pen is some(to) {
-    all.push(Stroke { from: end.center(), to, radius: 1, color })
+  if draft.places.last() is some(last) and pen is some(to) {
+    all.push(Stroke { from: last.center(), to, radius: 1, color })
   }
 
   all

@@ -86,7 +86,7 @@ fn Body.openness_at(self, at: Vec2) -> F32 {
 }
 
 fn Body.color_at(self, at: Vec2, grain: F32) -> Rgba {
-  distance = rounded_box(at, half_size, if @is_leading and at.x * @forward > 0 { 3 } else { 1.3 })
+  distance = rounded_box(at, half_size, if @is_leading and at.x * @forward > 0 { 2.4 } else { 1.3 })
   from_door = abs(abs(at.x) - door_spacing / 2 + 0.3) - 1.3
   bench = inside(max(-from_door, 1.5 - abs(at.y)), grain)
   floor = palette.shadow.mix(@color, 0.13 + 0.3 * @crush + 0.14 * bench)
