@@ -1,12 +1,15 @@
 import shading { Vec2, vec2 }
-import test_tabs { BrowserTab, css, open_tab, wait }
+import test_tabs { BrowserTab, TestColor, css, open_tab, wait }
 import ./page_helpers {
   brightest_near, brightness, canvas, click_map, color_at, drag_on_map, has_stairs, let_pass,
-  on_platform, open_map, point_at, to_screen,
+  on_platform, open_map, opening_subway, point_at, to_screen,
 }
 
 import ./rules/city { Place }
+import ./rules/demand { temper_of }
 import ./rules/plan
+import ./rules/rider { side_of }
+import ./rules/sighting { Sighting }
 
 with test_tabs
 
@@ -82,11 +85,13 @@ test "a click on a platform flies to it, and the wheel zooms back out" {
 test "a staircase is dragged along its platform, and no farther than its end" {
   set_time_limit(5m)
   tab = open_map()
+  expect tab.is_visible("Drag these stairs along")
   expect has_stairs(tab, :red, :exchange, 14) and not has_stairs(tab, :red, :exchange, 76)
   drag_on_map(tab, [on_platform(:red, :exchange, 15, 1), on_platform(:red, :exchange, 200, 40)])
   point_at(tab, vec2(150, 170))
   wait(200ms)
   expect has_stairs(tab, :red, :exchange, 76) and not has_stairs(tab, :red, :exchange, 14)
+  expect not tab.is_visible("Drag these stairs along")
 }
 
 test "a passage goes with its end, and the same spot is marked on the line's other platforms" {
@@ -126,8 +131,7 @@ test "a stroke from a place with no station is sketched, and opens as a line whe
 
 test "the camera keeps a followed rider in the middle, inside a ring" {
   set_time_limit(5m)
-  tab = open_map()
-  tab.click("Pause")
+  tab = open_map(is_paused: true)
   tab.click("Follow a rider")
   let_pass(tab, 3s)
   expect brightness(tab.color_at(canvas, 475, 350)) > 550
@@ -145,4 +149,105 @@ test "the city has a river, and its stadium lights up on match night" {
   tab.click("Match night")
   let_pass(tab, 5s)
   expect color_at(tab, pitch).g > 90
+}
+
+// Cars that pass under a platform or another train are hidden, so this leaves out the interchanges.
+fn is_in_the_open(at: Vec2) -> Bool {
+  [Place.union_square, :exchange, :foundry].all(place => (place.center() - at).length() > 125)
+}
+
+test "a full car is red, one with people standing is amber, and an empty one is blue" {
+  set_time_limit(5m)
+  tab = open_map(is_paused: true, pixel_ratio: 2)
+  var seen = Set<Text>()
+  for line in opening_subway().lines {
+    for train in line.trains {
+      for number, car in train.cars {
+        site = line.car_site(train, number)
+        if train.dwell is none and not is_in_the_open(site.center) { continue }
+        wall = color_at(tab, site.center + site.axis.perpendicular() * 4.1)
+        match car.load() {
+          0 | 1 => if seen.add("empty") { expect wall.b > 120 and wall.b > wall.r + 40 }
+          9 | 10 | 11 => if seen.add("standing") {
+            expect wall.r > 180 and wall.g > 130 and wall.b < 110
+          }
+          18 => if seen.add("full") { expect wall.r > 200 and wall.g < 110 }
+          else => {}
+        }
+      }
+    }
+  }
+
+  expect seen.size == 3
+}
+
+fn looks_like(color: TestColor, seen: Sighting) -> Bool {
+  match temper_of(seen.rider.weights) {
+    :planner => min(color.r, min(color.g, color.b)) > 215
+    :stroller => color.r < 140 and color.g > 190 and color.b > 215
+    :loner => color.r > 190 and color.g < 175 and color.b > 215
+  }
+}
+
+test "riders are drawn where they are, in the color of their temper" {
+  set_time_limit(5m)
+  tab = open_map(is_paused: true, pixel_ratio: 2)
+  everyone = sighting.find(opening_subway(), _ => true)
+  waiting = everyone.filter(it => it.activity is :waiting(_, _) and is_in_the_open(it.at))
+  riding = everyone.filter(it => it.activity is :riding(_) and is_in_the_open(it.at))
+  leaving = everyone.filter(it => it.activity is :leaving(_, _))
+  crossing = everyone.filter(it => it.activity is :crossing(_))
+
+  // Some are behind a neighbor or on the stairs.
+  for group in [waiting, riding, leaving, crossing] {
+    expect 2 * group.count(it => looks_like(color_at(tab, it.at), it)) > group.size
+  }
+
+  for temper in demand.Temper.all {
+    expect riding.any(
+      it => temper_of(it.rider.weights) == temper and looks_like(color_at(tab, it.at), it)
+    )
+  }
+}
+
+test "pointing at a staircase fades everyone who isn't bound for it" {
+  set_time_limit(5m)
+  tab = open_map(is_paused: true, pixel_ratio: 2)
+  point_at(tab, on_platform(:red, :exchange, 14, 0))
+  wait(200ms)
+  var bound = List<Bool>(), others = List<Bool>()
+  for seen in sighting.find(opening_subway(), _ => true) {
+    :riding(passenger) = seen.activity else continue
+    if seen.line != :red or not is_in_the_open(seen.at) { continue }
+    is_bright = looks_like(color_at(tab, seen.at), seen)
+    is_bound = passenger.leg.gets_off_at == :exchange and passenger.leg.leaves_by == :street
+    if is_bound { bound.push(is_bright) } else { others.push(is_bright) }
+  }
+
+  expect bound.size > 0 and bound.all(it => it) and others.size > 0 and not others.any(it => it)
+}
+
+test "a door is lit while it's open, and dark once it has shut" {
+  set_time_limit(5m)
+  tab = open_map(is_paused: true, pixel_ratio: 2)
+  everyone = sighting.find(opening_subway(), _ => true)
+  var lit = List<Bool>(), open = List<Bool>()
+  for line in opening_subway().lines {
+    for train in line.trains {
+      dwell = train.dwell else continue
+      (stop, heading) = line.call_of(train)
+      if not is_in_the_open(line.stops[stop].site.center) { continue }
+      for door in [2, 3, 6, 7] {
+        threshold = line.stops[stop].site.to_map(vec2(F32(door * 8 + 4), 12.9 * side_of(heading)))
+
+        // Someone who's stepping through a door hides it.
+        if everyone.any(it => (it.at - threshold).length() < 2) { continue }
+        color = color_at(tab, threshold)
+        lit.push(color.r > 180 and color.g > 170 and color.b > 130)
+        open.push(dwell.doors[door].is_open)
+      }
+    }
+  }
+
+  expect lit == open and open.has(true) and open.has(false)
 }

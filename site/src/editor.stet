@@ -25,6 +25,8 @@ pub var sketch: Draft? = none
 // The plan as it was when the current drag began, so that the whole drag is one step to undo.
 var before_drag: Plan? = none
 
+pub live is_untouched = @before_drag is none and not @history.can_undo() and not @history.can_redo()
+
 pub fn point_out(way: WayId?) {
   if @focus != way { @focus = way }
 }

@@ -1,13 +1,16 @@
 // Where to write each place's name, so that it's near its station and clear of the tracks.
 import math { tau }
-import shading { Vec2, direction, vec2 }
-import ./rules/city { Place }
+import shading { Vec2, abs, direction, vec2 }
+import ./rules/city { Place, map_center, map_size }
 import ./rules/plan { Plan }
 import ./rules/track { Track }
 
 const bearings = 16
 const clearance = vec2(10, 15)
 const letter_width: F32 = 7
+
+// On a phone the names are large for the map, and would run off its sides.
+const side_margin: F32 = 65
 
 pub data Label { key place: Place, at: Vec2, is_served: Bool }
 
@@ -33,7 +36,10 @@ fn best_spot(place: Place, obstacles: [Vec2]) -> Vec2 {
     place.center() + direction(tau * (0.25 + F32(k) / bearings)) * F32(30 + k / bearings * 11)
   })
 
-  spots.min_by(
-    spot => near.count(point => ((point - spot).abs() / half_size).max_abs_component() < 1)
-  ) else panic("there are always spots")
+  spots
+      .filter(spot => abs(spot.x - map_center.x) < map_size.x / 2 - side_margin)
+      .min_by(
+        spot => near.count(point => ((point - spot).abs() / half_size).max_abs_component() < 1)
+      )
+    else panic("there are always spots")
 }

@@ -1,7 +1,9 @@
 import shading { Vec2, vec2 }
 import test_tabs { BrowserTab, TestColor, css, open_blank_tab, wait }
 import ./rules/city { LineId, Place }
+import ./rules/demand { Demand }
 import ./rules/plan
+import ./rules/subway { Subway }
 import ./viewport { Viewport }
 
 pub const canvas = css("canvas")
@@ -9,13 +11,26 @@ pub const canvas = css("canvas")
 // At this size the whole map fits at one pixel to the pace.
 const whole_map = Viewport { size: vec2(950, 700) }
 
-// The GPU is drawn in software, so the page gets few frames.
-pub fn open_map() -> BrowserTab {
+// The subway as the page first shows it.
+pub fn opening_subway() -> Subway {
+  var subway = Subway(plan.opening()), demand = Demand(1)
+  for _ in 0..1000 {
+    demand.step(edit subway, 0.1)
+    subway.step(0.1)
+  }
+
+  subway
+}
+
+// The GPU is drawn in software, so the page gets few frames. If it's paused, it shows the opening
+// subway. A `pixel_ratio` of 2.0 makes each rider a few pixels wide.
+pub fn open_map(is_paused: Bool = false, pixel_ratio: F64 = 1.0) -> BrowserTab {
   tab = open_blank_tab()
   tab.add_gpu()
-  tab.resize(330 + 950, 700)
+  tab.resize(330 + 950, 700, pixel_ratio: pixel_ratio)
   tab.set_frame_rate(5)
   tab.visit("/")
+  if is_paused { tab.press("p") }
   wait(500ms)
   tab
 }

@@ -1,7 +1,8 @@
 // The city overhead, drawn faintly behind the subway. Each place has a grid of streets at an angle
 // of its own, and a boulevard runs wherever two grids meet.
 import shading {
-  Rgb, Vec2, abs, cos, direction, floor, fract, mix, noise, random, rgb, sin, smoothstep, step, vec2,
+  Rgb, Vec2, abs, cos, direction, floor, fract, mix, noise, random, rgb, sin, smoothstep, step,
+  vec2,
 }
 import ../rules/city { Place, map_center, map_size }
 import ../rules/demand { Period }
@@ -11,9 +12,9 @@ import ./shapes { inside, outline, rounded_box }
 pub data Sky { light: Rgb, lamps: F32, floodlights: F32 = 0 }
 
 pub table sky_at(period: Period) -> Sky {
-  :morning => Sky { light: rgb(0.0075, 0.0115, 0.025), lamps: 0.1 }
-  :midday  => Sky { light: rgb(0.011, 0.018, 0.029), lamps: 0 }
-  :evening => Sky { light: rgb(0.016, 0.009, 0.023), lamps: 0.22 }
+  :morning => Sky { light: rgb(0.006, 0.009, 0.021), lamps: 0.1 }
+  :midday  => Sky { light: rgb(0.008, 0.014, 0.024), lamps: 0 }
+  :evening => Sky { light: rgb(0.012, 0.007, 0.019), lamps: 0.22 }
   :night   => Sky { light: rgb(0.004, 0.005, 0.014), lamps: 0.36, floodlights: 1 }
 }
 
@@ -75,7 +76,7 @@ fn lots(on_grid: Vec2, center: Vec2, sky: Sky, grain: F32) -> Rgb {
   window = (on_grid / 2.5).map(floor) + center
   pane = inside(rounded_box(((on_grid / 2.5).map(fract) - 0.5) * 2.5, vec2(0.6, 0.4), 0), grain)
   is_lit = step(scatter(lot + 7), sky.lamps) * step(scatter(window), 0.45)
-  
+
   // From afar, the lights are dimmed so that they don't look like riders.
   lamplight = rgb(0.1, 0.062, 0.025) * mix(1, 0.3, smoothstep(0.25, 0.8, grain))
   sky.light * (0.75 + 0.45 * scatter(lot)) + lamplight * (pane * is_lit)

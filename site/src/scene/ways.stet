@@ -98,7 +98,7 @@ fn Handle.color_at(self, at: Vec2, grain: F32) -> Rgba {
 fn staircase(at: Vec2, color: Rgb, grain: F32) -> Rgba {
   distance = rounded_box(at, stairs_half_size, 0.7)
   riser = outline(abs(fract(at.x / 1.5) - 0.5) * 1.5, 0.5, grain)
-  steps = color * (0.25 + 0.75 * smoothstep(-4, 3, at.x)) * (1 - 0.85 * riser)
+  steps = color * (0.45 + 0.55 * smoothstep(-4, 3, at.x)) * (1 - 0.85 * riser)
   well = paint(transparent, palette.shadow, inside(distance - 0.9, grain))
   paint(paint(well, steps, inside(distance, grain)), color, outline(distance, 0.5, grain))
 }

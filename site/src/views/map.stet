@@ -26,7 +26,10 @@ pub view SubwayMap(has_gpu: Bool?, on.canvas: HTMLCanvasElement) {
       on.pointerleave={pointer.leave()}
       on.wheel={pointer.turn_wheel(event)}
     ></canvas>
-    if has_gpu == true { <Names/> }
+    if has_gpu == true {
+      <Names/>
+      if editor.is_untouched and editor.sketch is none { <Hint/> }
+    }
     if has_gpu == false { <p class="no-gpu">"This page needs WebGPU."</p> }
     <Toolbar/>
     if companion.seen is some(seen) { <RiderCard seen={seen}/> }
@@ -53,4 +56,14 @@ view Names() {
       {label.place.title}
     </span>
   }
+}
+
+// Points out the staircase that makes the most difference.
+view Hint() {
+  stop = editor.drawn.stop(:red, :exchange) else return
+  at = camera.viewport.to_screen(stop.position_of(stop.ways[0]))
+
+  <p class="hint" style.left="{at.x}px" style.top="{at.y}px">
+    <span>"Drag these stairs along"</span>
+  </p>
 }

@@ -1,4 +1,4 @@
-.toolbar { position: absolute; inset: 0.7rem 0.7rem auto; display: flex; gap: 0.5rem; align-items: center; overflow-x: auto; scrollbar-width: none; pointer-events: none; }
+.toolbar { position: absolute; inset: 0.7rem 0.7rem auto; display: flex; flex-wrap: wrap; gap: 0.4rem 0.5rem; align-items: center; pointer-events: none; }
 .toolbar > * { flex: none; pointer-events: auto; }
 .segmented { background: #141b2e; }
 .segmented [aria-pressed="true"] { background: #2c3859; color: #fff; }
@@ -8,6 +8,6 @@
 .head-count b { color: #dfe6f5; font-weight: 600; }
 
 @media (max-width: 760px) {
-  .toolbar { inset: 0.4rem 0.4rem auto; pointer-events: auto; }
+  .toolbar { inset: 0.4rem 0.4rem auto; }
   .head-count { font-size: 0.68rem; bottom: 0.4rem; left: 0.6rem; }
 }

@@ -1,17 +1,10 @@
 import test_tabs { BrowserTab, css, wait }
-import ../page_helpers { head_count, loads, open_panel }
-import ../rules/plan
-import ../rules/subway
+import ../page_helpers { head_count, loads, open_panel, opening_subway }
 
 with test_tabs
 
 test "the head count adds up, and each figure is under its own name" {
-  var expected = subway.Subway(plan.opening()), riders = demand.Demand(1)
-  for _ in 0..1000 {
-    riders.step(edit expected, 0.1)
-    expected.step(0.1)
-  }
-
+  expected = opening_subway()
   tab = open_panel()
   expect tab.texts(css(".head-count span"))[1..3]
     == ["{expected.in_stations()} in stations", "{expected.on_trains()} on trains"]
@@ -69,4 +62,13 @@ test "the help opens and closes" {
   expect tab.is_visible("Why is one end packed?")
   tab.click("Back to the trains")
   expect not tab.is_visible("Why is one end packed?")
+}
+
+test "the controls fit a phone" {
+  tab = open_panel()
+  tab.resize(390, 800)
+  for label in ["Match night", "Fast", "Help", "Add a second staircase at Alder Hill"] {
+    box = tab.bounding_box(label)
+    expect box.x + box.width <= 390 and box.y + box.height <= 800
+  }
 }
