@@ -1,5 +1,6 @@
 import ./city { Place }
 import ./helpers { alder_hill, passenger, queue_up }
+import ./sizes { car_of }
 
 type Few = Int where 0 <= it <= 12
 
@@ -38,7 +39,7 @@ test "twelve people hold a train for twelve beats at one door, and for three at 
   for (crowds, beats) in [(bunched, 12), (spread, 3)] {
     var (cars, platform) = arrive(crowds)
     expect stand(edit cars, edit platform).beats == beats
-    expect headcount(cars) == 8 and platform.leaving.size == 4
+    expect cars.sum(car => car.load()) == 8 and platform.leaving.size == 4
   }
 }
 

@@ -42,6 +42,10 @@ pub fn Car.has_leaver(self, door: Door, place: Place) -> Bool {
 pub fn Car.let_off(edit self, door: Door, place: Place) -> Passenger? {
   claim (result is not none) == (old self).has_leaver(door, place)
   claim @load() == old @load() - (if result is none { 0 } else { 1 })
+  claim every other: Door {
+    other == door or @has_leaver(other, place) == (old self).has_leaver(other, place)
+  }
+
   claim if result is some(leaver) {
     leaver.choice.door == door and leaver.leg.gets_off_at == place
   }
@@ -90,6 +94,6 @@ pub fn Car.settle(edit self, number: CarNumber, seconds: F32) {
       middle(number, side) + spots[index]
     }
 
-    passenger.rider.walk(goal, seconds)
+    passenger.walk(goal, seconds)
   }
 }

@@ -12,7 +12,7 @@ pub data Weights { walk_now: Weight, walk_later: Weight, crowd: Weight }
 pub data Outlook { standing_at: Along, exits: List<Along>, crowding: [u16; door_count] }
   where exits.size > 0
 
-pub data Cost { walk_now: Int, walk_later: Int, crowd: Int }
+pub data Cost { walk_now: Size, walk_later: Size, crowd: Size }
 
 pub fn Cost.total(self) -> Int { @walk_now + @walk_later + @crowd }
 

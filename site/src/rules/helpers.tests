@@ -11,15 +11,11 @@ pub const planner = Weights { walk_now: 1, walk_later: 20, crowd: 1 }
 // Someone who's going onward, and whose exit is right by this door.
 pub fn passenger(door: Door, to: Place, id: Int = 0) -> Passenger {
   at = door_position(door)
-  Passenger {
-    rider: Rider { id, weights: planner, destination: to },
-    leg: Leg { heading: :onward, gets_off_at: to, leaves_by: :street },
-    choice: choice.choose(planner, Outlook {
-      standing_at: at,
-      exits: [at],
-      crowding: [0; door_count],
-    }),
-  }
+  Passenger(
+    Rider { id, weights: planner, destination: to },
+    Leg { heading: :onward, gets_off_at: to, leaves_by: :street },
+    Outlook { standing_at: at, exits: [at], crowding: [0; door_count] },
+  )
 }
 
 // An empty platform of the Red line, whose staircase is at 12.

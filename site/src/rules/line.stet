@@ -56,11 +56,21 @@ fn train_at(track: Track, distance: F32) -> Train {
   Train(berth, track.between(distance, track.berths[berth]))
 }
 
-pub fn Line.in_stations(self) -> Int { @platforms.sum(platform => platform.headcount()) }
+pub spec fn Line.headcount(self) -> Int {
+  @platforms.sum(platform => platform.headcount()) + @trains.sum(train => train.headcount())
+}
 
-pub fn Line.on_trains(self) -> Int { @trains.sum(train => train.headcount()) }
+pub fn Line.in_stations(self) -> Int {
+  claim result == @platforms.sum(platform => platform.headcount())
 
-pub fn Line.headcount(self) -> Int { @in_stations() + @on_trains() }
+  @platforms.sum(platform => platform.waiting.size + platform.leaving.size)
+}
+
+pub fn Line.on_trains(self) -> Int {
+  claim result == @trains.sum(train => train.headcount())
+
+  @trains.sum(train => train.cars.sum(car => car.load()))
+}
 
 pub fn Line.find(self, place: Place) -> Int? { @stops.find_where(stop => stop.place == place) }
 
@@ -120,7 +130,11 @@ pub fn Line.revise(edit self, stops: [Stop], routes: Routes) {
   claim @headcount() == old @headcount()
 
   @stops = stops
-  for index in 0..stops.size { @reconsider(index, routes) }
+  for index in 0..stops.size {
+    invariant @headcount() == old @headcount()
+
+    @reconsider(index, routes)
+  }
 }
 
 fn Line.reconsider(edit self, index: Int, routes: Routes) {
@@ -132,7 +146,9 @@ fn Line.reconsider(edit self, index: Int, routes: Routes) {
     ride_from(@stops, here, rider.destination, routes) != (leg, choice.outlook.exits)
   })
 
-  for waiter in unsettled {
+  for done, waiter in unsettled {
+    invariant @headcount() + unsettled.size - done == old @headcount()
+
     rider = waiter.passenger.rider
     if ride_from(@stops, here, rider.destination, routes) is some((leg, exits)) {
       @platforms[index].rejoin(waiter, leg, exits)

@@ -26,7 +26,7 @@ test "riders are carried both ways, and leave by the stairs or the passage that 
   send(edit line, :alder_hill, :old_market, 1)
   send(edit line, :stadium, :northgate, 1)
   ends = run_for(edit line, 90).map(it => (it.place, it.leaver.leaves_by))
-  expect ends.size == 2 and line.headcount() == 0
+  expect ends.size == 2 and line.in_stations() + line.on_trains() == 0
   expect ends.has((:old_market, :street)) and ends.has((:union_square, :line(:blue)))
 }
 
@@ -35,7 +35,7 @@ fn first_stand(edit line: Line) -> F32 {
   var stood: F32 = 0
   loop {
     _ = line.step(tick)
-    train = line.trains.first_where(it => it.berth <= 1 and it.headcount() > 0) else continue
+    train = line.trains.first_where(it => it.berth <= 1 and it.loads().sum() > 0) else continue
     if train.berth == 1 { return stood }
     stood += tick
   }
@@ -58,7 +58,7 @@ test "even under a crush, trains keep apart, keep moving, and turn round empty" 
       for index, train in line.trains {
         ahead = line.trains[(index + 1) % line.trains.size]
         expect line.track.between(line.distance_of(train), line.distance_of(ahead)) > 90
-        expect train.berth != 6 or train.headcount() == 0
+        expect train.berth != 6 or train.loads().sum() == 0
       }
     }
   }

@@ -50,7 +50,7 @@ pub fn Platform.new(place: Place) -> Platform {
   Platform { place }
 }
 
-pub fn Platform.headcount(self) -> Int { @waiting.size + @leaving.size }
+pub spec fn Platform.headcount(self) -> Int { @waiting.size + @leaving.size }
 
 pub fn Platform.usual(self, heading: Heading) -> Usual { @sides[Int(heading)].usual }
 
@@ -88,8 +88,7 @@ fn Platform.decide(self, take rider: Rider, leg: Leg, exits: List<Along>) -> Pas
   require exits.size > 0
 
   standing_at = rider.at.x.round().to_int_clamped(0, platform_length)
-  outlook = Outlook { standing_at, exits, crowding: @crowding(leg.heading) }
-  Passenger { rider, leg, choice: choice.choose(rider.weights, outlook) }
+  Passenger(rider, leg, Outlook { standing_at, exits, crowding: @crowding(leg.heading) })
 }
 
 // Steps of the golden ratio spread a queue evenly around its door.
@@ -196,7 +195,7 @@ fn Platform.shuffle_queues(edit self, seconds: F32) {
     (heading, door) = (waiter.passenger.leg.heading, waiter.passenger.choice.door)
     spot = queue_spot(heading, door, queued[Int(heading)][door], waiter.bearing)
     queued[Int(heading)][door] += 1
-    if waiter.passenger.rider.walk(spot, seconds) and not waiter.in_place {
+    if waiter.passenger.walk(spot, seconds) and not waiter.in_place {
       waiter.in_place = true
       @wear.add(waiter.set_out_from, spot, sill(door, side_of(heading)))
     }

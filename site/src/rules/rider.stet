@@ -1,6 +1,6 @@
 // The people who ride the subway.
 import shading { Vec2, mix, random, vec2 }
-import ./choice { Choice, Weights }
+import ./choice { Choice, Outlook, Weights }
 import ./city { Place }
 import ./routes { Heading, Leg }
 import ./site { platform_edge }
@@ -10,7 +10,17 @@ import ./sizes { Door, door_position }
 pub data Rider { id: Int, weights: Weights, destination: Place, at: Vec2 = Vec2.zero() }
 
 // A rider who has settled on a train and a door.
-pub data Passenger { rider: Rider, leg: Leg, choice: Choice }
+pub type Passenger { pub readonly rider: Rider, pub readonly leg: Leg, pub readonly choice: Choice }
+  // They chose by their own weights.
+  claim @choice.weights == @rider.weights
+
+pub fn Passenger.new(take rider: Rider, leg: Leg, take outlook: Outlook) -> Passenger {
+  Passenger { rider, leg, choice: choice.choose(rider.weights, outlook) }
+}
+
+pub fn Passenger.walk(edit self, goal: Vec2, seconds: F32) -> ignorable Bool {
+  @rider.walk(goal, seconds)
+}
 
 // Takes a step toward a point, and returns whether they're there.
 pub fn Rider.walk(edit self, goal: Vec2, seconds: F32) -> ignorable Bool {

@@ -29,9 +29,29 @@ pub fn Subway.new(plan: Plan) -> Subway {
   subway
 }
 
-pub fn Subway.in_stations(self) -> Int { @lines.sum(line => line.in_stations()) + @crossings.size }
+pub data Census { entered: Int, in_stations: Int, on_trains: Int, counted_out: Int }
 
-pub fn Subway.on_trains(self) -> Int { @lines.sum(line => line.on_trains()) }
+// This counts the people who are really there. The passages are part of their stations.
+pub fn Subway.census(self) -> Census {
+  claim result.entered == result.in_stations + result.on_trains + result.counted_out
+
+  var census = Census {
+    entered: @entered,
+    in_stations: @crossings.size,
+    on_trains: 0,
+    counted_out: @counted_out,
+  }
+
+  for done, line in @lines {
+    invariant census.in_stations + census.on_trains
+      == @crossings.size + @lines[..done].sum(it => it.headcount())
+
+    census.in_stations += line.in_stations()
+    census.on_trains += line.on_trains()
+  }
+
+  census
+}
 
 pub fn Subway.line(self, id: LineId) -> read Line? { @lines[try @find(id)] }
 
@@ -95,7 +115,10 @@ fn Subway.close_unless(edit self, id: LineId, stops: [Stop]) {
   claim @entered == old @entered
 
   index = @find(id) else return
-  if not @lines[index].has_same_track(stops) { @counted_out += @lines.remove(index).headcount() }
+  if not @lines[index].has_same_track(stops) {
+    closed = @lines.remove(index)
+    @counted_out += closed.in_stations() + closed.on_trains()
+  }
 }
 
 fn Subway.open_or_revise(edit self, id: LineId, stops: [Stop]) {
@@ -122,7 +145,10 @@ fn Subway.step_line(edit self, index: Int, seconds: F32) {
   claim @entered == old @entered
 
   from = @lines[index].id
-  for Departure { place, leaver } in @lines[index].step(seconds) {
+  departures = @lines[index].step(seconds)
+  for done, Departure { place, leaver } in departures {
+    invariant @crossings.size + @counted_out == old (@crossings.size + @counted_out) + done
+
     match leaver.leaves_by {
       :street => @counted_out += 1
       :line(to) => @crossings.push(Crossing { rider: leaver.rider, place, from, to })

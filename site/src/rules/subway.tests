@@ -12,7 +12,8 @@ fn run_for(edit subway: Subway, seconds: Int) {
 }
 
 fn counts(subway: Subway) -> (Int, Int, Int, Int) {
-  (subway.entered, subway.in_stations(), subway.on_trains(), subway.counted_out)
+  census = subway.census()
+  (census.entered, census.in_stations, census.on_trains, census.counted_out)
 }
 
 fn doors_chosen(subway: Subway) -> List<Int> {
@@ -24,7 +25,7 @@ test "a rider changes lines by the passage, and is counted out at their own stat
   expect enter(edit subway, :alder_hill, :university)
   for _ in 0..1500 {
     for line in subway.lines {
-      for platform in line.platforms.filter(it => it.headcount() > 0) {
+      for platform in line.platforms.filter(it => it.waiting.size + it.leaving.size > 0) {
         seen.push("{line.id.title} {platform.place.title}")
       }
     }

@@ -33,7 +33,7 @@ pub fn Train.new(berth: Int, to_go: F32) -> Train {
   Train { berth, to_go }
 }
 
-pub fn Train.headcount(self) -> Int { boarding.headcount(@cars) }
+pub spec fn Train.headcount(self) -> Int { boarding.headcount(@cars) }
 
 pub fn Train.loads(self) -> [Size; car_count] {
   var loads: [Size; car_count] = [0; car_count]
@@ -56,6 +56,7 @@ pub fn Train.run(edit self, seconds: F32, speed_limit: F32, clear_track: F32) {
 // Works the doors, and returns whether it's time to go.
 pub fn Train.stand(edit self, seconds: F32, edit platform: Platform, heading: Heading) -> Bool {
   claim @headcount() + platform.headcount() == old (@headcount() + platform.headcount())
+  claim if result and @dwell is some(dwell) { dwell.is_over() }
 
   @stood += seconds
   @pause -= seconds

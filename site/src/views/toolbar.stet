@@ -60,13 +60,15 @@ view Tool(label: Str, icon: icons.Drawing, ...button) {
 }
 
 pub view HeadCount() {
+  live census = world.subway.census()
+
   <p class="head-count">
-    <span><b>{world.subway.entered.with_commas()}</b>" entered"</span>
+    <span><b>{@census.entered.with_commas()}</b>" entered"</span>
     "="
-    <span><b>{world.subway.in_stations().with_commas()}</b>" in stations"</span>
+    <span><b>{@census.in_stations.with_commas()}</b>" in stations"</span>
     "+"
-    <span><b>{world.subway.on_trains().with_commas()}</b>" on trains"</span>
+    <span><b>{@census.on_trains.with_commas()}</b>" on trains"</span>
     "+"
-    <span><b>{world.subway.counted_out.with_commas()}</b>" counted out"</span>
+    <span><b>{@census.counted_out.with_commas()}</b>" counted out"</span>
   </p>
 }

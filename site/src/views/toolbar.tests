@@ -4,10 +4,10 @@ import ../page_helpers { head_count, loads, open_panel, opening_subway }
 with test_tabs
 
 test "the head count adds up, and each figure is under its own name" {
-  expected = opening_subway()
+  expected = opening_subway().census()
   tab = open_panel()
   expect tab.texts(css(".head-count span"))[1..3]
-    == ["{expected.in_stations()} in stations", "{expected.on_trains()} on trains"]
+    == ["{expected.in_stations} in stations", "{expected.on_trains} on trains"]
   wait(5s)
   [entered, in_stations, on_trains, out] = head_count(tab) else panic("there are four")
   expect entered == in_stations + on_trains + out and min(in_stations, on_trains) > 100
