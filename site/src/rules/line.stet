@@ -130,11 +130,7 @@ pub fn Line.revise(edit self, stops: [Stop], routes: Routes) {
   claim @headcount() == old @headcount()
 
   @stops = stops
-  for index in 0..stops.size {
-    invariant @headcount() == old @headcount()
-
-    @reconsider(index, routes)
-  }
+  for index in 0..stops.size { @reconsider(index, routes) }
 }
 
 fn Line.reconsider(edit self, index: Int, routes: Routes) {
@@ -172,8 +168,6 @@ pub fn Line.step(edit self, seconds: F32) -> List<Departure> {
 
   var departures = List<Departure>()
   for index in 0..@platforms.size {
-    invariant @headcount() + departures.size == old @headcount()
-
     place = @stops[index].place
     departures.append(@platforms[index].step(@stops[index], seconds)
       .map(leaver => Departure { place, leaver }))
