@@ -41,7 +41,7 @@ pub fn toggle_only(temper: Temper) {
   @demand.only = if @demand.only == temper { none } else { temper }
 }
 
-pub fn left_behind(id: LineId) -> Int { @subway.line(id)?.left_behind else 0 }
+pub fn left_behind(id: LineId) -> F32 { @subway.line(id)?.left_behind else 0 }
 
 pub fn usual(id: LineId, place: Place, heading: Heading) -> Usual {
   line = @subway.line(id) else return Usual {}

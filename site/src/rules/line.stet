@@ -1,5 +1,5 @@
 // One running line: its platforms, its trains and everyone on them.
-import shading { clamp }
+import shading { clamp, exp }
 import ./city { LineId, Place }
 import ./platform { Leaver, Platform }
 import ./rider { Passenger, Rider, side_of }
@@ -16,18 +16,21 @@ const track_per_train: F32 = 370
 // The middles of two trains never come closer than this.
 const least_spacing: F32 = platform_length + 12
 
+// The rate at which people are left behind is averaged over about this long.
+const memory_seconds: F32 = 30
+
 // A car's wheels are this far from its middle.
 const wheelbase: F32 = 6
 
 // There's a platform for each stop. Each train follows the next in the list, and the last follows
-// the first.
+// the first. `left_behind` is how many people a minute find their car full.
 pub type Line {
   pub readonly id: LineId,
   pub readonly stops: List<Stop>,
   pub readonly track: Track,
   pub readonly platforms: List<Platform>,
   pub readonly trains: List<Train>,
-  pub readonly left_behind: Int = 0,
+  pub readonly left_behind: F32 = 0,
 }
 
 // Someone who has walked off one of the line's platforms.
@@ -159,6 +162,7 @@ fn Line.reconsider(edit self, index: Int, routes: Routes) {
 pub fn Line.step(edit self, seconds: F32) -> List<Departure> {
   claim @headcount() + result.size == old @headcount()
 
+  @left_behind *= exp(-seconds / memory_seconds)
   for index in 0..@trains.size {
     invariant @headcount() == old @headcount()
 
@@ -194,7 +198,8 @@ fn Line.stand(edit self, index: Int, seconds: F32) {
   (stop, heading) = @call_of(@trains[index])
   edit train = @trains[index]
   if not train.stand(seconds, edit @platforms[stop], heading) { return }
-  @left_behind += @platforms[stop].see_off(heading, train.loads(), train.stood)
+  stranded = @platforms[stop].see_off(heading, train.loads(), train.stood)
+  @left_behind += F32(stranded) * 60 / memory_seconds
   next = (train.berth + 1) % @track.berths.size
   train.leave_for(next, @track.between(@track.berths[train.berth], @track.berths[next]))
 }

@@ -43,3 +43,20 @@ test "a station can have a second staircase, and lose it again" {
   tab.click("Remove a second staircase at Millfield")
   expect tab.value(stairs) == "38"
 }
+
+fn left_behind(tab: BrowserTab) -> Int {
+  tab.texts(css(".left-behind b"))[0].to_int() else panic("a number")
+}
+
+test "spreading the exits along the train leaves far fewer behind" {
+  set_time_limit(120s)
+  tab = open_panel()
+  before = left_behind(tab)
+  tab.type("Stairs at Exchange", "64")
+  tab.type("Passage to Green at Exchange", "16")
+  tab.type("Stairs at Old Market", "40")
+  tab.type("Stairs at Union Square", "40")
+  tab.type("Passage to Blue at Union Square", "32")
+  wait(120s)
+  expect before > 60 and left_behind(tab) < before / 2
+}

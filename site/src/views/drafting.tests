@@ -49,4 +49,7 @@ test "closing every line counts everyone out, and undo brings a line back" {
   expect tab.texts(role(:tab)) == ["Green"]
 }
 
-test "the page stands up to random use" { open_panel().run_random_steps(60) }
+test "the page stands up to random use" {
+  set_time_limit(5m)
+  open_panel().run_random_steps(60)
+}

@@ -43,7 +43,7 @@ view Lines() {
       <Diagram line={line}/>
     </tabs.Panel>
     <p class="left-behind">
-      "Full cars have left "<b>{world.left_behind(line).with_commas()}</b>" behind on this line."
+      "Full cars are leaving "<b>{world.left_behind(line).to_fixed(0)}</b>" behind each minute."
     </p>
   } else {
     <p>"The city has no subway. Draw it one."</p>

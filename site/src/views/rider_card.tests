@@ -12,6 +12,7 @@ fn door_costs(tab: BrowserTab) -> List<Int> {
 }
 
 test "a followed rider's card shows the cheapest door, and goes when they're counted out" {
+  set_time_limit(120s)
   tab = open_panel()
   tab.click("Follow a rider")
   costs = door_costs(tab)

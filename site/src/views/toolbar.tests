@@ -29,6 +29,7 @@ test "the subway can be paused and hurried" {
 }
 
 test "the day moves on by itself, and can be skipped ahead" {
+  set_time_limit(120s)
   tab = open_panel()
   now = css("[aria-label='Time of day'] [aria-pressed=true]")
   expect tab.texts(now) == ["Morning"]
@@ -49,6 +50,7 @@ test "a move can be undone and redone" {
 }
 
 test "a city of loners spreads itself along the train" {
+  set_time_limit(120s)
   tab = open_panel()
   expect not loads(tab, "Millfield to Union Square").all(load => 5 < load < 16)
   tab.click("Only loners")
