@@ -96,3 +96,9 @@ test "a staircase stops at the end of its platform, and hops over another" {
   plan.move_way(way, 41)
   expect exits(plan, :red, :millfield, :street) == [48, 40]
 }
+
+test "a second platform at the edge of town stays on the map" {
+  var plan = opening()
+  line = plan.open_line([:weavers, :millfield, :northgate])
+  expect plan.stops_of(line)[0].site.center.x >= 25
+}

@@ -1,5 +1,6 @@
 // Where a platform lies on the map, and how room is found for a new one.
 import shading { Vec2, abs, vec2 }
+import ./city { map_center, map_size }
 import ./sizes { platform_length }
 
 // A platform is an island with a track on each side. These are measured from its center line.
@@ -14,6 +15,9 @@ const reserved = vec2(half_length + 6, track_offset + 8)
 // A platform may lie this many steps from the middle of its place, along it and across it.
 const most_steps = 8
 const search_step: F32 = 10
+
+// A platform's center stays this far inside the map, so that all of it can be seen.
+const edge_margin: F32 = 60
 
 // Platforms that are closer than this make for a cramped curve between them.
 const roomy_gap: F32 = 165
@@ -51,13 +55,17 @@ pub fn find(wanted: Vec2, from: Vec2?, to: Vec2?, taken: [Site]) -> Site? {
     for down in -most_steps..=most_steps {
       center = wanted + vec2(F32(across), F32(down)) * search_step
       site = Site { center, axis: direction_through(center, from, to) }
-      if not taken.any(other => site.overlaps(other)) { free.push(site) }
+      if is_on_map(center) and not taken.any(other => site.overlaps(other)) { free.push(site) }
     }
   }
 
   free.min_by(site => {
     (site.center - wanted).length() + cramp(site.center, from) + cramp(site.center, to)
   })
+}
+
+fn is_on_map(center: Vec2) -> Bool {
+  ((center - map_center).abs() / (map_size / 2 - edge_margin)).max_abs_component() <= 1
 }
 
 fn direction_through(center: Vec2, from: Vec2?, to: Vec2?) -> Vec2 {

@@ -1,4 +1,4 @@
-const eastward = Site { center: vec2(0, 0), axis: vec2(1, 0) }
+const eastward = Site { center: vec2(400, 300), axis: vec2(1, 0) }
 
 test "a point on a platform has its place on the map" {
   southward = Site { center: vec2(100, 100), axis: vec2(0, 1) }
@@ -7,20 +7,21 @@ test "a point on a platform has its place on the map" {
 }
 
 test "the first platform at a place lies in its middle, along the line" {
-  expect find(vec2(0, 0), vec2(-200, 0), vec2(200, 0), []) == eastward
+  expect find(vec2(400, 300), vec2(200, 300), vec2(600, 300), []) == eastward
 }
 
 test "a second line that runs the same way gets a platform alongside" {
-  second = find(vec2(0, 0), vec2(-200, 0), vec2(200, 0), [eastward]) else panic("there's room")
-  expect second.center.x == 0 and abs(second.center.y) == 60
+  second =
+    find(vec2(400, 300), vec2(200, 300), vec2(600, 300), [eastward]) else panic("there's room")
+  expect second.center.x == 400 and abs(second.center.y - 300) == 60
 }
 
 test "crossing platforms overlap until one is clear of the other's tracks" {
-  expect eastward.overlaps(Site { center: vec2(0, 70), axis: vec2(0, 1) })
-  expect not eastward.overlaps(Site { center: vec2(0, 72), axis: vec2(0, 1) })
+  expect eastward.overlaps(Site { center: vec2(400, 370), axis: vec2(0, 1) })
+  expect not eastward.overlaps(Site { center: vec2(400, 372), axis: vec2(0, 1) })
 }
 
 test "a place that's built up has no site" {
-  taken = List.filled_by(5, k => Site { ..eastward, center: vec2(0, F32(k - 2) * 55) })
-  expect find(vec2(0, 0), vec2(-200, 0), none, taken) is none
+  taken = List.filled_by(5, k => Site { ..eastward, center: vec2(400, 300 + F32(k - 2) * 55) })
+  expect find(vec2(400, 300), vec2(200, 300), none, taken) is none
 }
