@@ -2,7 +2,7 @@ import shading { Vec2, vec2 }
 import test_tabs { BrowserTab, TestColor, css, open_tab, wait }
 import ./page_helpers {
   brightest_near, brightness, canvas, click_map, color_at, drag_on_map, has_stairs, let_pass,
-  on_platform, open_map, opening_subway, point_at, to_screen,
+  on_platform, open_map, opening_subway, point_at, to_screen, whole_map,
 }
 
 import ./rules/city { Place }
@@ -250,4 +250,33 @@ test "a door is lit while it's open, and dark once it has shut" {
   }
 
   expect lit == open and open.has(true) and open.has(false)
+}
+
+test "a click on a rider in a close-up shows their own weights and door" {
+  set_time_limit(5m)
+  tab = open_map(is_paused: true)
+  tab.click("Millfield")
+  let_pass(tab, 3s)
+  everyone = sighting.find(opening_subway(), _ => true)
+  seen = everyone.first_where(it => it.activity is :waiting(:millfield, _)) else panic("it's busy")
+  :waiting(_, passenger) = seen.activity else panic("they're waiting")
+  at = whole_map.close_up(on_platform(:red, :millfield, 40, 0)).to_screen(seen.at)
+  tab.point_at(canvas, F64(at.x), F64(at.y))
+  tab.pointer_down()
+  tab.pointer_up()
+
+  weights = seen.rider.weights
+  expect tab.has_text(css(".rider h2"), "going to {seen.rider.destination.title}")
+  expect tab.texts(css(".doing")) == ["Waiting for door {passenger.choice.door + 1} at Millfield"]
+  expect tab.texts(css(".rider ul li")).join(", ")
+    == "Walk now ×{weights.walk_now}, Walk later ×{weights.walk_later}, Crowd ×{weights.crowd}"
+}
+
+test "with every line closed, the map shows only the city and its rings" {
+  set_time_limit(5m)
+  tab = open_map()
+  for color in ["Red", "Blue", "Green"] { tab.click("Close the {color} line") }
+  wait(200ms)
+  expect not has_stairs(tab, :red, :exchange, 14)
+  expect brightness(color_at(tab, Place.exchange.center())) > 350
 }

@@ -9,7 +9,7 @@ import ./viewport { Viewport }
 pub const canvas = css("canvas")
 
 // At this size the whole map fits at one pixel to the pace.
-const whole_map = Viewport { size: vec2(950, 700) }
+pub const whole_map = Viewport { size: vec2(950, 700) }
 
 // The subway as the page first shows it.
 pub fn opening_subway() -> Subway {
