@@ -3,6 +3,7 @@ import math { tau }
 import shading { Vec2, abs, direction, vec2 }
 import ./rules/city { Place, map_center, map_size }
 import ./rules/plan { Plan }
+import ./rules/site { Site }
 import ./rules/track { Track }
 
 const bearings = 16
@@ -14,14 +15,17 @@ const side_margin: F32 = 65
 
 pub data Label { key place: Place, at: Vec2, is_served: Bool }
 
-pub fn arrange(plan: Plan) -> List<Label> {
-  obstacles =
-    plan.lines().flat_map(line => trace(Track.through(plan.stops_of(line).map(it => it.site))))
-  Place.all.map(place => Label {
-    place,
-    at: best_spot(place, obstacles),
-    is_served: plan.serves(place),
-  })
+// All that the names depend on. It stays the same while a staircase is dragged.
+pub data Footprint { lines: List<List<Site>>, served: List<Place> }
+
+pub fn Footprint.of(plan: Plan) -> Footprint {
+  lines = plan.lines().map(line => plan.stops_of(line).map(stop => stop.site))
+  Footprint { lines, served: Place.all.filter(place => plan.serves(place)) }
+}
+
+pub fn arrange(footprint: Footprint) -> List<Label> {
+  obstacles = footprint.lines.flat_map(sites => trace(Track.through(sites)))
+  Place.all.map(place => Label { place, at: best_spot(place, obstacles), is_served: footprint.served.has(place) })
 }
 
 fn trace(track: Track) -> List<Vec2> {

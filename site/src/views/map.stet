@@ -43,7 +43,8 @@ pub view SubwayMap(has_gpu: Bool?, on.canvas: HTMLCanvasElement) {
 }
 
 view Names() {
-  live arranged = labels.arrange(editor.drawn)
+  live footprint = labels.Footprint.of(editor.drawn)
+  live arranged = labels.arrange(@footprint)
 
   for label in @arranged {
     at = camera.viewport.to_screen(label.at)
