@@ -5,6 +5,7 @@ import ./page_helpers {
   on_platform, open_map, opening_subway, point_at, to_screen, whole_map,
 }
 
+import ./rules/choice
 import ./rules/city { Place }
 import ./rules/demand { temper_of }
 import ./rules/plan
@@ -270,6 +271,14 @@ test "a click on a rider in a close-up shows their own weights and door" {
   expect tab.texts(css(".doing")) == ["Waiting for door {passenger.choice.door + 1} at Millfield"]
   expect tab.texts(css(".rider ul li")).join(", ")
     == "Walk now ×{weights.walk_now}, Walk later ×{weights.walk_later}, Crowd ×{weights.crowd}"
+
+  // The bars are to scale, with the dearest door's 60 pixels high.
+  costs = List.filled_by(10, door => choice.cost(weights, passenger.choice.outlook, door))
+  dearest = F64(costs.map(cost => cost.total()).max() else 0)
+  for part, cost in [costs[9].crowd, costs[9].walk_later, costs[9].walk_now] {
+    bar = tab.bounding_box(css(".rider ol li:last-child span:nth-child({part + 1})"))
+    expect (bar.height - 60 * F64(cost) / dearest).abs() < 0.5
+  }
 }
 
 test "with every line closed, the map shows only the city and its rings" {
@@ -279,4 +288,21 @@ test "with every line closed, the map shows only the city and its rings" {
   wait(200ms)
   expect not has_stairs(tab, :red, :exchange, 14)
   expect brightness(color_at(tab, Place.exchange.center())) > 350
+}
+
+test "a train's lamp shines the way that it's going" {
+  set_time_limit(5m)
+  tab = open_map(is_paused: true, pixel_ratio: 2)
+  var looked_at = 0
+  for line in opening_subway().lines {
+    for train in line.trains {
+      middle = line.distance_of(train)
+      (ahead, behind) = (line.track.point_at(middle + 42), line.track.point_at(middle - 42))
+      if not is_in_the_open(ahead) or not is_in_the_open(behind) { continue }
+      expect brightness(color_at(tab, ahead)) > brightness(color_at(tab, behind))
+      looked_at += 1
+    }
+  }
+
+  expect looked_at >= 4
 }

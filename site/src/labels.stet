@@ -25,7 +25,11 @@ pub fn Footprint.of(plan: Plan) -> Footprint {
 
 pub fn arrange(footprint: Footprint) -> List<Label> {
   obstacles = footprint.lines.flat_map(sites => trace(Track.through(sites)))
-  Place.all.map(place => Label { place, at: best_spot(place, obstacles), is_served: footprint.served.has(place) })
+  Place.all.map(place => Label {
+    place,
+    at: best_spot(place, obstacles),
+    is_served: footprint.served.has(place),
+  })
 }
 
 fn trace(track: Track) -> List<Vec2> {

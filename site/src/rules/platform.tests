@@ -71,3 +71,9 @@ test "each rider wears the floor once, where they wait, and the mark fades away"
   for _ in 0..1300 { _ = wait(edit platform) }
   expect platform.wear.marks.is_empty()
 }
+
+test "a rider measures the walk from where they're standing" {
+  var platform = alder_hill()
+  platform.join(newcomer(Weights { walk_now: 20, walk_later: 1, crowd: 1 }, 21), onward, [76])
+  expect platform.waiting[0].passenger.choice.door == 2
+}
