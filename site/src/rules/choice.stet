@@ -66,6 +66,10 @@ pub fn choose(weights: Weights, take outlook: Outlook) -> Choice {
     if cost(weights, outlook, door).total() < cost(weights, outlook, best).total() { best = door }
   }
 
+  prove every other in 0..door_count { not is_plainly_better(outlook, other, best) } by {
+    better_is_cheaper(weights, outlook, other, best)
+  }
+
   Choice { weights, outlook, door: best }
 }
 
@@ -74,4 +78,11 @@ spec fn is_plainly_better(outlook: Outlook, door: Door, than: Door) -> Bool {
   later = outlook.walk_later(than) - outlook.walk_later(door)
   crowd = Int(outlook.crowding[than]) - Int(outlook.crowding[door])
   now >= 0 and later >= 0 and crowd >= 0 and now + later + crowd > 0
+}
+
+// This is why no weight may be 0.
+proof fn better_is_cheaper(weights: Weights, outlook: Outlook, door: Door, than: Door) {
+  claim if is_plainly_better(outlook, door, than) {
+    cost(weights, outlook, door).total() < cost(weights, outlook, than).total()
+  }
 }
