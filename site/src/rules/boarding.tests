@@ -2,13 +2,13 @@ import ./city { Place }
 import ./helpers { alder_hill, passenger, queue_up }
 import ./sizes { car_of }
 
-type Few = Int where 0 <= it <= 12
+pub type Few = Int where 0 <= it <= 18
 
 // How many are due off by a door, are staying on, and are waiting for it.
-data Crowd { off: Few = 0, staying: Few = 0, waiting: Few = 0 }
+pub data Crowd { off: Few = 0, staying: Few = 0, waiting: Few = 0 }
 
 // Each car is filled from its doors in turn, as far as it will go.
-fn arrive(crowds: [Crowd; door_count]) -> (Cars, Platform) {
+pub fn arrive(crowds: [Crowd; door_count]) -> (Cars, Platform) {
   var cars = [Car(); car_count], platform = alder_hill()
   for door in 0..door_count {
     queue_up(edit platform, door, crowds[door].waiting)

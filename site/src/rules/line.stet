@@ -183,6 +183,7 @@ pub fn Line.step(edit self, seconds: F32) -> List<Departure> {
 // A late train finds bigger crowds and gets later still, until the rest are all stuck behind it. So
 // a train hurries when the one ahead is far off, and holds back when it's near.
 fn Line.run(edit self, index: Int, seconds: F32) {
+  proved require 0 <= index < @trains.size and @trains[index].dwell is none
   claim @headcount() == old @headcount()
 
   ahead = @trains[(index + 1) % @trains.size]
@@ -193,6 +194,7 @@ fn Line.run(edit self, index: Int, seconds: F32) {
 }
 
 fn Line.stand(edit self, index: Int, seconds: F32) {
+  proved require 0 <= index < @trains.size and @trains[index].dwell is not none
   claim @headcount() == old @headcount()
 
   (stop, heading) = @call_of(@trains[index])

@@ -26,6 +26,18 @@ pub type Train {
   pub readonly stood: F32 = 0,
   pause: F32 = 0,
 }
+  // Whatever is asked of it, a train stays where it is for as long as any door is open.
+  claim every method {
+    if old @has_open_door() {
+      @dwell is not none and @berth == old @berth and identical(@to_go, old @to_go)
+    }
+  }
+
+pub spec fn Train.has_open_door(self) -> Bool {
+  @dwell is some(dwell) and any door in dwell.doors { door.is_open }
+}
+
+pub spec fn Train.has_shut_its_doors(self) -> Bool { @dwell is not none and not @has_open_door() }
 
 pub fn Train.new(berth: Int, to_go: F32) -> Train {
   claim result.headcount() == 0
@@ -43,7 +55,13 @@ pub fn Train.loads(self) -> [Size; car_count] {
 
 // Runs on, always slowly enough to stop at its berth and within `clear_track`.
 pub fn Train.run(edit self, seconds: F32, speed_limit: F32, clear_track: F32) {
-  claim identical(@cars, old @cars)
+  proved require @dwell is none
+  claim identical(@cars, old @cars) and @berth == old @berth
+
+  // It arrives with every door open, and nobody on its tally.
+  claim if @dwell is some(dwell) {
+    every door in dwell.doors { door.is_open and door.passed() == 0 }
+  }
 
   room = max(min(@to_go, clear_track), 0)
   @speed = min(min(@speed + acceleration * seconds, speed_limit), sqrt(2 * acceleration * room))
@@ -55,8 +73,13 @@ pub fn Train.run(edit self, seconds: F32, speed_limit: F32, clear_track: F32) {
 
 // Works the doors, and returns whether it's time to go.
 pub fn Train.stand(edit self, seconds: F32, edit platform: Platform, heading: Heading) -> Bool {
+  proved require @dwell is not none
   claim @headcount() + platform.headcount() == old (@headcount() + platform.headcount())
-  claim if result and @dwell is some(dwell) { dwell.is_over() }
+  claim @dwell is not none and @berth == old @berth
+
+  // It goes as soon as its doors have shut and its last pause is up, and no sooner.
+  claim result == (old @has_shut_its_doors() and not (old @pause - seconds > 0))
+  claim if result { @has_shut_its_doors() }
 
   @stood += seconds
   @pause -= seconds
@@ -71,6 +94,7 @@ pub fn Train.stand(edit self, seconds: F32, edit platform: Platform, heading: He
 }
 
 pub fn Train.leave_for(edit self, berth: Int, distance: F32) {
+  proved require @has_shut_its_doors()
   claim identical(@cars, old @cars)
 
   (@berth, @to_go, @dwell) = (berth, distance, none)
