@@ -29,6 +29,11 @@ pub fn Car.load(self) -> Size { @passengers.size }
 
 pub fn Car.is_full(self) -> Bool { @load() == capacity }
 
+// How many aboard chose this door.
+pub spec fn Car.load_by(self, door: Int) -> Int {
+  @passengers.count(passenger => passenger.choice.door == door)
+}
+
 // Everyone gets off by the door that they got on by.
 fn is_due_off(passenger: Passenger, door: Door, place: Place) -> Bool {
   passenger.choice.door == door and passenger.leg.gets_off_at == place
@@ -42,6 +47,10 @@ pub fn Car.has_leaver(self, door: Door, place: Place) -> Bool {
 pub fn Car.let_off(edit self, door: Door, place: Place) -> Passenger? {
   claim (result is not none) == (old self).has_leaver(door, place)
   claim @load() == old @load() - (if result is none { 0 } else { 1 })
+  claim every other: Door {
+    @load_by(other) + Int(other == door and result is not none) == (old self).load_by(other)
+  }
+
   claim every other: Door {
     other == door or @has_leaver(other, place) == (old self).has_leaver(other, place)
   }

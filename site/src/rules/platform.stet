@@ -58,6 +58,15 @@ pub fn Waiter.is_at(self, heading: Heading, door: Door) -> Bool {
   @passenger.leg.heading == heading and @passenger.choice.door == door
 }
 
+pub spec fn Platform.queue_size(self, heading: Heading, door: Door) -> Int {
+  @waiting.count(waiter => waiter.is_at(heading, door))
+}
+
+// Whether anyone has got to a door, and is ready to step through it.
+pub spec fn Platform.has_boarder(self, heading: Heading, door: Door) -> Bool {
+  any waiter in @waiting { waiter.in_place and waiter.is_at(heading, door) }
+}
+
 // ## Choosing
 
 // The rider looks along the platform, chooses a door, and joins the back of its queue.
@@ -127,6 +136,15 @@ pub fn Platform.withdraw(edit self, is_unsettled: fn(Waiter) -> Bool) -> List<Wa
 pub fn Platform.next_aboard(edit self, heading: Heading, door: Door) -> Passenger? {
   claim @headcount() == old @headcount() - (if result is none { 0 } else { 1 })
   claim if result is some(next) { next.choice.door == door and next.leg.heading == heading }
+  claim (result is not none) == (old self).has_boarder(heading, door)
+  claim every other: Door {
+    @queue_size(heading, other) + Int(other == door and result is not none)
+      == (old self).queue_size(heading, other)
+  }
+
+  claim every other: Door {
+    if @has_boarder(heading, other) { (old self).has_boarder(heading, other) }
+  }
 
   index = try @waiting.find_where(waiter => waiter.in_place and waiter.is_at(heading, door))
   @waiting.remove(index).passenger
