@@ -15,29 +15,58 @@ pub spec fn is_done(car: Car, platform: Platform, heading: Heading, door: Door) 
     and (car.load() == capacity or not platform.has_boarder(heading, door))
 }
 
-// Passes one person through each open door that has anyone to pass.
-pub fn beat(edit cars: Cars, edit platform: Platform, heading: Heading, edit dwell: Dwell) {
-  claim headcount(cars) + platform.headcount() == old (headcount(cars) + platform.headcount())
+// Everyone is in the car that their door belongs to, so the door can let them off.
+pub spec fn is_in_order(cars: Cars) -> Bool {
+  every number, car in cars { car.has_only_its_own(number) }
+}
 
-  // A door's tally is of the people who really left its queue, and came into or out of its car.
-  claim every door: Door {
-    (before, now) = ((old dwell).doors[door], dwell.doors[door])
-    platform.queue_size(heading, door) + now.on
-        == (old platform).queue_size(heading, door) + before.on
-      and cars[car_of(door)].load_by(door) + now.off - now.on
-        == (old cars)[car_of(door)].load_by(door) + before.off - before.on
+// A train's stop, at one moment.
+pub spec data Call { cars: Cars, platform: Platform, dwell: Dwell }
+
+// Each door's tally has gained just the people who left its queue, and came into or out of its car.
+pub spec fn keeps_tally(before: Call, after: Call, heading: Heading) -> Bool {
+  every door: Door {
+    on = after.dwell.doors[door].on - before.dwell.doors[door].on
+    off = after.dwell.doors[door].off - before.dwell.doors[door].off
+    after.platform.queue_size(heading, door) == before.platform.queue_size(heading, door) - on
+      and after.cars[car_of(door)].load_by(door)
+        == before.cars[car_of(door)].load_by(door) + on - off
   }
+}
 
-  // A door only shuts when there's nobody left for it to pass.
-  claim every door: Door {
-    if (old dwell).doors[door].is_open and not dwell.doors[door].is_open {
-      is_done(cars[car_of(door)], platform, heading, door)
+// A door has only shut if it was done, and one that was shut already has let nobody through.
+pub spec fn shuts_when_done(before: Call, after: Call, heading: Heading) -> Bool {
+  every door: Door {
+    (was, now) = (before.cars[car_of(door)], after.cars[car_of(door)])
+    if before.dwell.doors[door].is_open {
+      after.dwell.doors[door].is_open or is_done(now, after.platform, heading, door)
+    } else {
+      after.dwell.doors[door] == before.dwell.doors[door]
+        and now.has_leaver(door, after.platform.place) == was.has_leaver(door, after.platform.place)
     }
   }
+}
+
+// Passes one person through each open door that has anyone to pass.
+pub fn beat(edit cars: Cars, edit platform: Platform, heading: Heading, edit dwell: Dwell) {
+  spec before = Call { cars: old cars, platform: old platform, dwell: old dwell }
+  claim headcount(cars) + platform.headcount() == old (headcount(cars) + platform.headcount())
+  claim keeps_tally(before, Call { cars, platform, dwell }, heading)
+  claim shuts_when_done(before, Call { cars, platform, dwell }, heading)
+  claim if is_in_order(old cars) { is_in_order(cars) }
+  claim platform.place == old platform.place
 
   var moves = [Move.idle; door_count]
   for number in 0..car_count {
     invariant platform.place == old platform.place
+    invariant if is_in_order(old cars) { is_in_order(cars) }
+    invariant every door: Door {
+      dwell.doors[door].is_open
+        or (moves[door] == :idle
+          and cars[car_of(door)].has_leaver(door, platform.place)
+            == (old cars)[car_of(door)].has_leaver(door, platform.place))
+    }
+
     invariant every later in number..car_count { identical(cars[later], (old cars)[later]) }
     invariant every door in 2 * number..door_count { moves[door] == :idle }
     invariant every door: Door {
@@ -81,6 +110,10 @@ fn work_doors(
 ) -> (Move, Move) {
   spec place = old platform.place
   claim platform.place == place
+  claim if (old car).has_only_its_own(number) { car.has_only_its_own(number) }
+  claim every door: Door {
+    dwell.doors[door].is_open or car.has_leaver(door, place) == (old car).has_leaver(door, place)
+  }
 
   // The moves that the train's time is counted in are those of real people.
   claim car.load() == old car.load() + gain(result.0) + gain(result.1)
@@ -127,12 +160,20 @@ fn work_doors(
 }
 
 fn alight(edit car: Car, edit platform: Platform, door: Door) -> Move {
+  claim every other: Door {
+    car.load_by(other) == (old car).load_by(other) + (if other == door { gain(result) } else { 0 })
+  }
+
   leaver = car.let_off(door, platform.place) else return :idle
   platform.send_out(leaver.rider, leaver.leg.leaves_by, door: door)
   :off
 }
 
 fn board(edit car: Car, edit platform: Platform, heading: Heading, door: Door) -> Move {
+  claim every other: Door {
+    car.load_by(other) == (old car).load_by(other) + (if other == door { gain(result) } else { 0 })
+  }
+
   if not car.admits(door, platform.place) { return :idle }
   next = platform.next_aboard(heading, door) else return :idle
   car.let_on(next, platform.place)

@@ -29,6 +29,10 @@ pub fn Car.load(self) -> Size { @passengers.size }
 
 pub fn Car.is_full(self) -> Bool { @load() == capacity }
 
+pub spec fn Car.has_only_its_own(self, number: Int) -> Bool {
+  every passenger in @passengers { car_of(passenger.choice.door) == number }
+}
+
 // How many aboard chose this door.
 pub spec fn Car.load_by(self, door: Int) -> Int {
   @passengers.count(passenger => passenger.choice.door == door)
@@ -94,6 +98,10 @@ pub fn position_aboard(car: Site, passenger: Passenger) -> Vec2 {
 // Everyone makes for their spot, and those who are still outside go in by their door.
 pub fn Car.settle(edit self, number: CarNumber, seconds: F32) {
   claim @load() == old @load()
+  claim every index, passenger in @passengers {
+    was = (old @passengers)[index]
+    passenger.choice == was.choice and passenger.leg == was.leg
+  }
 
   for index, edit passenger in @passengers {
     side = side_of(passenger.leg.heading)

@@ -32,13 +32,21 @@ pub type Line {
   pub readonly trains: List<Train>,
   pub readonly left_behind: F32 = 0,
 }
+  claim every method { @id == old @id }
+  claim @platforms.size == @stops.size
+  claim every index, platform in @platforms { platform.place == @stops[index].place }
+  claim every train in @trains {
+    if @stops.get(call_at(train.berth, @stops.size).0) is some(stop) {
+      train.has_shut_nobody_in(stop.place)
+    }
+  }
 
 // Someone who has walked off one of the line's platforms.
 pub data Departure { place: Place, leaver: Leaver }
 
 pub fn Line.new(stops: [Stop]) -> Line {
   require stops.size >= 2
-  claim result.headcount() == 0
+  claim result.headcount() == 0 and result.id == stops[0].line
 
   track = Track.through(stops.map(stop => stop.site))
   count = (track.length() / track_per_train).round().to_int_clamped(2, 20)
@@ -53,7 +61,7 @@ pub fn Line.new(stops: [Stop]) -> Line {
 }
 
 fn train_at(track: Track, distance: F32) -> Train {
-  claim result.headcount() == 0
+  claim result.headcount() == 0 and result.dwell is none
 
   berth = track.berths.find_where(at => at >= distance) else 0
   Train(berth, track.between(distance, track.berths[berth]))
@@ -80,9 +88,10 @@ pub fn Line.find(self, place: Place) -> Int? { @stops.find_where(stop => stop.pl
 // ## Where the trains are
 
 // The platform that a train is at or is running to, and the way that it's going.
-pub fn Line.call_of(self, train: Train) -> (Int, Heading) {
-  count = @platforms.size
-  if train.berth < count { (train.berth, :onward) } else { (2 * count - 1 - train.berth, :back) }
+pub fn Line.call_of(self, train: Train) -> (Int, Heading) { call_at(train.berth, @stops.size) }
+
+fn call_at(berth: Int, stop_count: Size) -> (Int, Heading) {
+  if berth < stop_count { (berth, :onward) } else { (2 * stop_count - 1 - berth, :back) }
 }
 
 pub fn Line.distance_of(self, train: Train) -> F32 { @track.berths[train.berth] - train.to_go }
@@ -129,7 +138,7 @@ pub fn Line.has_same_track(self, stops: [Stop]) -> Bool {
 // Takes up changes to the stairs, the passages and the other lines. Whoever is waiting and finds
 // that their way out has moved chooses again, from where they stand.
 pub fn Line.revise(edit self, stops: [Stop], routes: Routes) {
-  require stops.size == @platforms.size
+  proved require @has_same_track(stops)
   claim @headcount() == old @headcount()
 
   @stops = stops
@@ -196,6 +205,14 @@ fn Line.run(edit self, index: Int, seconds: F32) {
 fn Line.stand(edit self, index: Int, seconds: F32) {
   proved require 0 <= index < @trains.size and @trains[index].dwell is not none
   claim @headcount() == old @headcount()
+
+  // Nobody is carried past their stop.
+  claim if @trains[index].dwell is none {
+    here = @stops[(old self).call_of(old @trains[index]).0].place
+    every car in @trains[index].cars {
+      every passenger in car.passengers { passenger.leg.gets_off_at != here }
+    }
+  }
 
   (stop, heading) = @call_of(@trains[index])
   edit train = @trains[index]

@@ -22,6 +22,9 @@ pub type Subway {
 }
   // Everyone who entered is in a station, on a train or counted out.
   claim @entered == @lines.sum(line => line.headcount()) + @crossings.size + @counted_out
+  claim every i, a in @lines {
+    every j, b in @lines { i == j or a.id != b.id }
+  }
 
 pub fn Subway.new(plan: Plan) -> Subway {
   var subway = Subway {}
@@ -86,6 +89,8 @@ fn emerge(
 ) -> Bool {
   claim lines.sum(line => line.headcount())
     == old lines.sum(line => line.headcount()) + (if result { 1 } else { 0 })
+  claim lines.size == old lines.size
+  claim every index, line in lines { line.id == (old lines)[index].id }
 
   edit line = lines[lines.find_where(it => it.id == id) else return false]
   index = line.find(place) else return false
@@ -113,6 +118,7 @@ pub fn Subway.follow(edit self, plan: Plan) {
 
 fn Subway.close_unless(edit self, id: LineId, stops: [Stop]) {
   claim @entered == old @entered
+  claim every line in @lines { line.id != id or line.has_same_track(stops) }
 
   index = @find(id) else return
   if not @lines[index].has_same_track(stops) {
@@ -123,6 +129,8 @@ fn Subway.close_unless(edit self, id: LineId, stops: [Stop]) {
 
 fn Subway.open_or_revise(edit self, id: LineId, stops: [Stop]) {
   require stops.size >= 2
+  proved require stops[0].line == id
+  proved require every line in @lines { line.id != id or line.has_same_track(stops) }
   claim @entered == old @entered
 
   if @find(id) is some(index) {

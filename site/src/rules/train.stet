@@ -1,11 +1,12 @@
 // A train, which runs to its next berth, stands there until its doors have shut, and goes on.
 import shading { sqrt }
-import ./boarding { Cars }
+import ./boarding { Call, Cars, keeps_tally, shuts_when_done }
 import ./car { Car }
+import ./city { Place }
 import ./dwell { Dwell }
 import ./platform { Platform }
 import ./routes { Heading }
-import ./sizes { car_count }
+import ./sizes { Door, car_count, car_of }
 
 const opening_seconds: F32 = 0.6
 const beat_seconds: F32 = 0.3
@@ -26,6 +27,7 @@ pub type Train {
   pub readonly stood: F32 = 0,
   pause: F32 = 0,
 }
+  claim boarding.is_in_order(@cars)
   // Whatever is asked of it, a train stays where it is for as long as any door is open.
   claim every method {
     if old @has_open_door() {
@@ -39,8 +41,19 @@ pub spec fn Train.has_open_door(self) -> Bool {
 
 pub spec fn Train.has_shut_its_doors(self) -> Bool { @dwell is not none and not @has_open_door() }
 
+// Whoever is due off at this place still has an open door, if the train is standing.
+pub spec fn Train.has_shut_nobody_in(self, place: Place) -> Bool {
+  if @dwell is some(dwell) {
+    every door: Door {
+      dwell.doors[door].is_open or not @cars[car_of(door)].has_leaver(door, place)
+    }
+  } else {
+    true
+  }
+}
+
 pub fn Train.new(berth: Int, to_go: F32) -> Train {
-  claim result.headcount() == 0
+  claim result.headcount() == 0 and result.dwell is none
 
   Train { berth, to_go }
 }
@@ -75,7 +88,12 @@ pub fn Train.run(edit self, seconds: F32, speed_limit: F32, clear_track: F32) {
 pub fn Train.stand(edit self, seconds: F32, edit platform: Platform, heading: Heading) -> Bool {
   proved require @dwell is not none
   claim @headcount() + platform.headcount() == old (@headcount() + platform.headcount())
-  claim @dwell is not none and @berth == old @berth
+  claim @dwell is not none and @berth == old @berth and platform.place == old platform.place
+  claim if old @dwell is some(was) and @dwell is some(now) {
+    before = Call { cars: old @cars, platform: old platform, dwell: was }
+    after = Call { cars: @cars, platform, dwell: now }
+    keeps_tally(before, after, heading) and shuts_when_done(before, after, heading)
+  }
 
   // It goes as soon as its doors have shut and its last pause is up, and no sooner.
   claim result == (old @has_shut_its_doors() and not (old @pause - seconds > 0))
@@ -95,13 +113,16 @@ pub fn Train.stand(edit self, seconds: F32, edit platform: Platform, heading: He
 
 pub fn Train.leave_for(edit self, berth: Int, distance: F32) {
   proved require @has_shut_its_doors()
-  claim identical(@cars, old @cars)
+  claim identical(@cars, old @cars) and @dwell is none
 
   (@berth, @to_go, @dwell) = (berth, distance, none)
 }
 
 pub fn Train.settle(edit self, seconds: F32) {
-  claim @headcount() == old @headcount()
+  claim @headcount() == old @headcount() and @dwell == old @dwell and @berth == old @berth
+  claim every place: Place {
+    if (old self).has_shut_nobody_in(place) { @has_shut_nobody_in(place) }
+  }
 
   for number, edit car in @cars { car.settle(number, seconds) }
 }
