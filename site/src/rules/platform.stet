@@ -17,6 +17,9 @@ const patience = 3
 // Each person at a door counts as this many in its car, since they're plain to see.
 const queue_crowding = 2
 
+// No queue comes near this, which only keeps a crowd within a u16.
+const most_crowding = 9999
+
 // How far each train after the first moves what's usual toward its own figures.
 const latest_train_share: F32 = 0.45
 
@@ -33,6 +36,10 @@ pub data Leaver { rider: Rider, leaves_by: Outlet, door: Door }
 
 // How full each car has lately been on leaving, which the regulars know, and how long trains stand.
 pub data Usual { loads: [F32; car_count] = [0; car_count], seconds: F32 = 0 }
+
+fn Usual.load_of(self, number: CarNumber) -> Size {
+  @loads[number].round().to_int_clamped(0, car.capacity)
+}
 
 data Side { usual: Usual = Usual {}, tickets: [u8; door_count] = [0; door_count] }
 
@@ -69,10 +76,38 @@ pub spec fn Platform.has_boarder(self, heading: Heading, door: Door) -> Bool {
 
 // ## Choosing
 
+// The crowd at a door is its queue, counted twice, plus how full its car has lately been. Both are
+// for the trains that go one way.
+spec fn Platform.crowd_at(self, heading: Heading, door: Door) -> Int {
+  2 * @queue_size(heading, door) + @usual(heading).load_of(car_of(door))
+}
+
+// The platform has one more waiting than before. They chose from where they stood, for these exits,
+// and by the crowds that were then on their own side.
+pub spec fn Platform.has_added_to(
+  self,
+  before: Platform,
+  rider: Rider,
+  leg: Leg,
+  exits: [Along],
+) -> Bool {
+  newcomer = @waiting.last() else return false
+  outlook = newcomer.passenger.choice.outlook
+  identical(@waiting, before.waiting + [newcomer])
+    and identical(newcomer.passenger.rider, rider)
+    and newcomer.passenger.leg == leg
+    and outlook.exits == exits
+    and outlook.standing_at == rider.along()
+    and every door: Door {
+      outlook.crowding[door] == min(before.crowd_at(leg.heading, door), most_crowding)
+    }
+}
+
 // The rider looks along the platform, chooses a door, and joins the back of its queue.
 pub fn Platform.join(edit self, take rider: Rider, leg: Leg, exits: List<Along>) {
   require exits.size > 0
   claim @headcount() == old @headcount() + 1
+  claim @has_added_to(old self, rider, leg, exits)
 
   newcomer = @queue_for(@decide(rider, leg, exits))
   @waiting.push(newcomer)
@@ -82,6 +117,7 @@ pub fn Platform.join(edit self, take rider: Rider, leg: Leg, exits: List<Along>)
 pub fn Platform.rejoin(edit self, waiter: Waiter, leg: Leg, exits: List<Along>) {
   require exits.size > 0
   claim @headcount() == old @headcount() + 1
+  claim @has_added_to(old self, waiter.passenger.rider, leg, exits)
 
   passenger = @decide(waiter.passenger.rider, leg, exits)
   rejoined = if waiter.is_at(leg.heading, passenger.choice.door) {
@@ -96,8 +132,8 @@ pub fn Platform.rejoin(edit self, waiter: Waiter, leg: Leg, exits: List<Along>) 
 fn Platform.decide(self, take rider: Rider, leg: Leg, exits: List<Along>) -> Passenger {
   require exits.size > 0
 
-  standing_at = rider.at.x.round().to_int_clamped(0, platform_length)
-  Passenger(rider, leg, Outlook { standing_at, exits, crowding: @crowding(leg.heading) })
+  outlook = Outlook { standing_at: rider.along(), exits, crowding: @crowding(leg.heading) }
+  Passenger(rider, leg, outlook)
 }
 
 // Steps of the golden ratio spread a queue evenly around its door.
@@ -111,8 +147,8 @@ fn Platform.crowding(self, heading: Heading) -> [u16; door_count] {
   var crowding: [u16; door_count] = [0; door_count]
   for door in 0..door_count {
     queue = @waiting.count(waiter => waiter.is_at(heading, door))
-    crowd = F32(queue * queue_crowding) + @usual(heading).loads[car_of(door)]
-    crowding[door] = u16(crowd.round().to_int_clamped(0, 9999))
+    crowd = queue * queue_crowding + @usual(heading).load_of(car_of(door))
+    crowding[door] = u16(min(crowd, most_crowding))
   }
 
   crowding
@@ -160,6 +196,9 @@ pub fn Platform.send_out(edit self, take rider: Rider, leaves_by: Outlet, door: 
 // returns how many of them there were.
 pub fn Platform.see_off(edit self, heading: Heading, loads: [Size; car_count], stood: F32) -> Size {
   claim @headcount() == old @headcount()
+  claim every other: Heading {
+    other == heading or identical(@usual(other), (old self).usual(other))
+  }
 
   @sides[Int(heading)].usual.learn(loads, stood)
   left_behind = @withdraw(waiter => {

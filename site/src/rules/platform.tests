@@ -29,6 +29,26 @@ test "a rider sees the queues on their own side, and how full the cars usually a
   expect platform.waiting[3].passenger.choice.door == 1
 }
 
+test "a rider keeps clear of a queue for their own train, and ignores one for the other" {
+  (crowded, wanted) = (each(Heading.onward, Heading.back), each(Heading.onward, Heading.back))
+  var platform = alder_hill()
+  for _ in 0..3 {
+    platform.join(newcomer(helpers.planner, 4), Leg { ..onward, heading: crowded }, [4])
+  }
+
+  platform.join(newcomer(loner, 4), Leg { ..onward, heading: wanted }, [4])
+  expect platform.waiting[3].passenger.choice.door == if wanted == crowded { 1 } else { 0 }
+}
+
+test "someone who's left behind moves to a car that had room, if they mind a crowd" {
+  heading = each(Heading.onward, Heading.back)
+  var platform = alder_hill()
+  platform.join(newcomer(loner, 4), Leg { ..onward, heading }, [4])
+  for _ in 0..50 { _ = wait(edit platform) }
+  expect platform.see_off(heading, [18, 18, 3, 18, 18], 2) == 1
+  expect platform.waiting[0].passenger.choice.door == 4 and not platform.waiting[0].in_place
+}
+
 test "people board in the order they came, but not before they reach the door" {
   var platform = alder_hill()
   platform.join(newcomer(helpers.planner, 4), onward, [76])

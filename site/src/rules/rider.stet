@@ -4,7 +4,7 @@ import ./choice { Choice, Outlook, Weights }
 import ./city { Place }
 import ./routes { Heading, Leg }
 import ./site { platform_edge }
-import ./sizes { Door, door_position }
+import ./sizes { Along, Door, door_position, platform_length }
 
 // `at` is a point on the platform. Aboard, it's where they'd be if the train stood at one.
 pub data Rider { id: Int, weights: Weights, destination: Place, at: Vec2 = Vec2.zero() }
@@ -21,6 +21,9 @@ pub fn Passenger.new(take rider: Rider, leg: Leg, take outlook: Outlook) -> Pass
 pub fn Passenger.walk(edit self, goal: Vec2, seconds: F32) -> ignorable Bool {
   @rider.walk(goal, seconds)
 }
+
+// How far along the platform they are, to the nearest pace.
+pub fn Rider.along(self) -> Along { @at.x.round().to_int_clamped(0, platform_length) }
 
 // Takes a step toward a point, and returns whether they're there.
 pub fn Rider.walk(edit self, goal: Vec2, seconds: F32) -> ignorable Bool {
