@@ -54,7 +54,7 @@ pub fn beat(edit cars: Cars, edit platform: Platform, heading: Heading, edit dwe
   claim keeps_tally(before, Call { cars, platform, dwell }, heading)
   claim shuts_when_done(before, Call { cars, platform, dwell }, heading)
   claim if is_in_order(old cars) { is_in_order(cars) }
-  claim platform.place == old platform.place
+  claim platform.place == old platform.place and platform.keeps_exits_of(old platform)
 
   var moves = [Move.idle; door_count]
   for number in 0..car_count {
@@ -109,7 +109,7 @@ fn work_doors(
   dwell: Dwell,
 ) -> (Move, Move) {
   spec place = old platform.place
-  claim platform.place == place
+  claim platform.place == place and platform.keeps_exits_of(old platform)
   claim if (old car).has_only_its_own(number) { car.has_only_its_own(number) }
   claim every door: Door {
     dwell.doors[door].is_open or car.has_leaver(door, place) == (old car).has_leaver(door, place)

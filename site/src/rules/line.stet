@@ -2,7 +2,7 @@
 import shading { clamp, exp }
 import ./city { LineId, Place }
 import ./platform { Leaver, Platform }
-import ./rider { Passenger, Rider, side_of }
+import ./rider { Passenger, Rider, are_exits_for, side_of }
 import ./routes { Heading, Leg, Routes }
 import ./site { Site }
 import ./sizes { Along, CarNumber, car_count, car_length, platform_length }
@@ -35,6 +35,8 @@ pub type Line {
   claim every method { @id == old @id }
   claim @platforms.size == @stops.size
   claim every index, platform in @platforms { platform.place == @stops[index].place }
+  // Everyone who's waiting chose their door for the stairs or the passage as they are now.
+  claim every platform in @platforms { platform.knows_exits(@stops) }
   claim every train in @trains {
     if @stops.get(call_at(train.berth, @stops.size).0) is some(stop) {
       train.has_shut_nobody_in(stop.place)
@@ -125,6 +127,8 @@ fn ride_from(
   destination: Place,
   routes: Routes,
 ) -> (Leg, List<Along>)? {
+  claim if result is some((leg, exits)) { are_exits_for(leg, exits, stops) }
+
   leg = try routes.leg(stops[0].line, here, destination)
   far = stops.first_where(stop => stop.place == leg.gets_off_at)
     else panic("a leg keeps to its line")
@@ -142,26 +146,27 @@ pub fn Line.revise(edit self, stops: [Stop], routes: Routes) {
   claim @headcount() == old @headcount()
 
   @stops = stops
-  for index in 0..stops.size { @reconsider(index, routes) }
+  for edit platform in @platforms { reconsider(edit platform, stops, routes) }
 }
 
-fn Line.reconsider(edit self, index: Int, routes: Routes) {
-  claim @headcount() == old @headcount()
+fn reconsider(edit platform: Platform, stops: [Stop], routes: Routes) {
+  claim platform.headcount() == old platform.headcount() and platform.place == old platform.place
+  claim platform.knows_exits(stops)
 
-  here = @stops[index].place
-  unsettled = @platforms[index].withdraw(waiter => {
+  here = platform.place
+  unsettled = platform.withdraw(waiter => {
     Passenger { rider, leg, choice } = waiter.passenger
-    ride_from(@stops, here, rider.destination, routes) != (leg, choice.outlook.exits)
+    ride_from(stops, here, rider.destination, routes) != (leg, choice.outlook.exits)
   })
 
-  for done, waiter in unsettled {
-    invariant @headcount() + unsettled.size - done == old @headcount()
+  for waiter in unsettled {
+    invariant platform.knows_exits(stops)
 
     rider = waiter.passenger.rider
-    if ride_from(@stops, here, rider.destination, routes) is some((leg, exits)) {
-      @platforms[index].rejoin(waiter, leg, exits)
+    if ride_from(stops, here, rider.destination, routes) is some((leg, exits)) {
+      platform.rejoin(waiter, leg, exits)
     } else {
-      @platforms[index].send_out(rider, :street)
+      platform.send_out(rider, :street)
     }
   }
 }

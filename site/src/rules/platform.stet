@@ -50,6 +50,8 @@ pub type Platform {
   pub readonly wear: Wear = Wear(),
   sides: [Side; 2] = [Side {}; 2],
 }
+  claim every method { @place == old @place }
+  claim every method except [join, rejoin, try_again] { @keeps_exits_of(old self) }
 
 pub fn Platform.new(place: Place) -> Platform {
   claim result.headcount() == 0
@@ -72,6 +74,17 @@ pub spec fn Platform.queue_size(self, heading: Heading, door: Door) -> Int {
 // Whether anyone has got to a door, and is ready to step through it.
 pub spec fn Platform.has_boarder(self, heading: Heading, door: Door) -> Bool {
   any waiter in @waiting { waiter.in_place and waiter.is_at(heading, door) }
+}
+
+pub spec fn Platform.knows_exits(self, stops: [Stop]) -> Bool {
+  every waiter in @waiting { waiter.passenger.knows_exits(stops) }
+}
+
+// Nobody has lost sight of their exits, whichever line this platform is on.
+pub spec fn Platform.keeps_exits_of(self, before: Platform) -> Bool {
+  every stops: List<Stop> {
+    if before.knows_exits(stops) { @knows_exits(stops) }
+  }
 }
 
 // ## Choosing
@@ -157,6 +170,8 @@ fn Platform.crowding(self, heading: Heading) -> [u16; door_count] {
 // Takes those who are waiting off the platform's hands, if they have reason to think again.
 pub fn Platform.withdraw(edit self, is_unsettled: fn(Waiter) -> Bool) -> List<Waiter> {
   claim @headcount() + result.size == old @headcount()
+  claim identical(result, (old @waiting).filter(is_unsettled))
+  claim identical(@waiting, (old @waiting).filter(waiter => not is_unsettled(waiter)))
 
   var withdrawn = List<Waiter>()
   for waiter in take replace(edit @waiting, []) {
@@ -218,6 +233,9 @@ fn Usual.learn(edit self, loads: [Size; car_count], stood: F32) {
 
 fn Platform.try_again(edit self, waiter: Waiter) {
   claim @headcount() == old @headcount() + 1
+  claim every stops: List<Stop> {
+    if (old self).knows_exits(stops) and waiter.passenger.knows_exits(stops) { @knows_exits(stops) }
+  }
 
   Passenger { rider, leg, choice: before } = waiter.passenger
   if waiter.missed_trains >= patience - 1 {

@@ -5,6 +5,7 @@ import ./city { Place }
 import ./routes { Heading, Leg }
 import ./site { platform_edge }
 import ./sizes { Along, Door, door_position, platform_length }
+import ./stop { Stop }
 
 // `at` is a point on the platform. Aboard, it's where they'd be if the train stood at one.
 pub data Rider { id: Int, weights: Weights, destination: Place, at: Vec2 = Vec2.zero() }
@@ -16,6 +17,18 @@ pub type Passenger { pub readonly rider: Rider, pub readonly leg: Leg, pub reado
 
 pub fn Passenger.new(take rider: Rider, leg: Leg, take outlook: Outlook) -> Passenger {
   Passenger { rider, leg, choice: choice.choose(rider.weights, outlook) }
+}
+
+// Their door was chosen for all of the ways out that they could take at the far end, and no others.
+pub spec fn Passenger.knows_exits(self, stops: [Stop]) -> Bool {
+  are_exits_for(@leg, @choice.outlook.exits, stops)
+}
+
+pub spec fn are_exits_for(leg: Leg, exits: [Along], stops: [Stop]) -> Bool {
+  opaque
+  any far in stops {
+    far.place == leg.gets_off_at and exits == far.exits(leg.leaves_by)
+  }
 }
 
 pub fn Passenger.walk(edit self, goal: Vec2, seconds: F32) -> ignorable Bool {

@@ -16,6 +16,9 @@ pub const way_length = 8
 pub data Stop { line: LineId, place: Place, site: Site, ways: List<Way> = [] }
 
 pub fn Stop.exits(self, outlet: Outlet) -> List<Along> {
+  claim every way in @ways { way.leads_to != outlet or result.has(way.at) }
+  claim every at in result { @ways.has(Way { leads_to: outlet, at }) }
+
   @ways.filter(way => way.leads_to == outlet).map(way => way.at)
 }
 

@@ -55,6 +55,39 @@ test "moving a staircase moves those who are bound for it, and nobody else" {
   expect doors_chosen(subway) == [7, 9]
 }
 
+test "with two staircases at the far end, a rider aims for the one that's handier from where they are" {
+  var drawn = plan.opening()
+  drawn.add_staircase(:red, :exchange)
+  drawn.move_way(exchange_stairs, 12)
+  expect drawn.stop(:red, :exchange)?.exits(:street) == [12, 76]
+  (start, door) = each((4, 1), (40, 1), (50, 9), (76, 9))
+  drawn.move_way(WayId { line: :red, place: :alder_hill, index: 0 }, start)
+  var subway = Subway(drawn)
+  expect enter(edit subway, :alder_hill, :exchange)
+  expect doors_chosen(subway) == [door]
+}
+
+test "those who are waiting take up a second staircase, and give it up when it's taken away" {
+  var drawn = plan.opening()
+  drawn.move_way(WayId { line: :red, place: :alder_hill, index: 0 }, 70)
+  var subway = Subway(drawn)
+  expect enter(edit subway, :alder_hill, :exchange) and doors_chosen(subway) == [1]
+  drawn.add_staircase(:red, :exchange)
+  subway.follow(drawn)
+  expect doors_chosen(subway) == [9]
+  drawn.remove_staircase(:red, :exchange)
+  subway.follow(drawn)
+  expect doors_chosen(subway) == [1]
+}
+
+test "someone who's changing lines aims for the passage, and not for the stairs" {
+  var drawn = plan.opening()
+  drawn.move_way(WayId { line: :red, place: :exchange, index: 1 }, 52)
+  var subway = Subway(drawn)
+  expect enter(edit subway, :alder_hill, :university) and enter(edit subway, :alder_hill, :exchange)
+  expect doors_chosen(subway) == [6, 1]
+}
+
 test "closing a line counts out those on it, and sends others round another way" {
   var drawn = plan.opening(), subway = Subway(drawn)
   expect enter(edit subway, :northgate, :foundry) and enter(edit subway, :alder_hill, :foundry)

@@ -88,7 +88,8 @@ pub fn Train.run(edit self, seconds: F32, speed_limit: F32, clear_track: F32) {
 pub fn Train.stand(edit self, seconds: F32, edit platform: Platform, heading: Heading) -> Bool {
   proved require @dwell is not none
   claim @headcount() + platform.headcount() == old (@headcount() + platform.headcount())
-  claim @dwell is not none and @berth == old @berth and platform.place == old platform.place
+  claim @dwell is not none and @berth == old @berth
+  claim platform.place == old platform.place and platform.keeps_exits_of(old platform)
   claim if old @dwell is some(was) and @dwell is some(now) {
     before = Call { cars: old @cars, platform: old platform, dwell: was }
     after = Call { cars: @cars, platform, dwell: now }
