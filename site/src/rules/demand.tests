@@ -51,6 +51,26 @@ test "moving the stairs at Exchange moves the crush on trains that leave Alder H
   expect shares[0] > shares[1] + 0.1
 }
 
+test "the morning's crowd comes down both of a station's staircases, and aims for both of another's" {
+  var drawn = plan.opening()
+  for place in [Place.alder_hill, :exchange] { drawn.add_staircase(:red, place) }
+  var demand = Demand(1), subway = Subway(drawn), came = List<F32>(), going = List<Int>()
+  for _ in 0..10 {
+    run_for(edit demand, edit subway, 6)
+    for waiter in subway.lines[0].platforms[0].waiting.filter(it => it.missed_trains == 0) {
+      came.push(waiter.set_out_from.x)
+      leg = waiter.passenger.leg
+      if leg.gets_off_at == :exchange and leg.leaves_by == :street {
+        going.push(waiter.passenger.choice.door)
+      }
+    }
+  }
+
+  for stairs in [F32(12), 76] { expect 3 * came.count(x => x == stairs) > came.size }
+  expect 4 * going.count(door => door <= 2) > going.size
+    and 4 * going.count(door => door >= 8) > going.size
+}
+
 test "the day comes round again, and the crowd doesn't pile up" {
   var demand = Demand(1), subway = Subway(plan.opening())
   for period in Period.all[..] + Period.all {

@@ -22,6 +22,24 @@ pub fn Stop.exits(self, outlet: Outlet) -> List<Along> {
   @ways.filter(way => way.leads_to == outlet).map(way => way.at)
 }
 
+// Where the rider with this id comes onto the platform. Riders take the staircases in turn.
+pub fn Stop.way_in(self, from: Outlet, id: Int) -> Along? {
+  claim (result is none) == @exits(from).is_empty()
+  claim if result is some(at) { @exits(from).has(at) }
+
+  ways = @exits(from)
+  if ways.is_empty() { return none }
+  ways[id.floor_mod(ways.size)]
+}
+
+// Of two riders who enter one after the other, someone comes down each staircase.
+pub proof fn every_staircase_is_used(stop: Stop, id: u32) {
+  require stop.exits(:street).size <= most_staircases
+  claim every at in stop.exits(:street) {
+    stop.way_in(:street, id) == at or stop.way_in(:street, Int(id) + 1) == at
+  }
+}
+
 pub fn Stop.nearest_way(self, outlet: Outlet, x: F32) -> Along? {
   @exits(outlet).min_by(at => (F32(at) - x).abs())
 }

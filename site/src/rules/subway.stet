@@ -92,11 +92,20 @@ fn emerge(
   claim lines.size == old lines.size
   claim every index, line in lines { line.id == (old lines)[index].id }
 
+  // They step onto the right platform, by the way in that's theirs.
+  claim before Line.admit(onto, number, newcomer, _) {
+    onto.id == id
+      and newcomer.id == rider.id
+      and onto.stops.get(number) is some(stop)
+      and stop.place == place
+      and stop.way_in(from, rider.id) is some(at)
+      and identical(newcomer.at.x, F32(at))
+  }
+
   edit line = lines[lines.find_where(it => it.id == id) else return false]
   index = line.find(place) else return false
-  ways = line.stops[index].exits(from)
-  if ways.is_empty() { return false }
-  rider.at = Vec2 { x: F32(ways[rider.id.floor_mod(ways.size)]), y: 0 }
+  way = line.stops[index].way_in(from, rider.id) else return false
+  rider.at = Vec2 { x: F32(way), y: 0 }
   line.admit(index, rider, routes)
   true
 }

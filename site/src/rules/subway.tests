@@ -88,6 +88,27 @@ test "someone who's changing lines aims for the passage, and not for the stairs"
   expect doors_chosen(subway) == [6, 1]
 }
 
+test "people come down each staircase in turn" {
+  var drawn = plan.opening()
+  drawn.add_staircase(:red, :alder_hill)
+  var subway = Subway(drawn)
+  for _ in 0..4 { expect enter(edit subway, :alder_hill, :stadium) }
+  waiting = subway.lines[0].platforms[0].waiting
+  expect waiting.map(waiter => waiter.passenger.rider.at.x) == [12, 76, 12, 76]
+  expect waiting.map(waiter => waiter.passenger.choice.outlook.standing_at) == [12, 76, 12, 76]
+}
+
+test "someone who changes lines chooses their next door from the end of the passage" {
+  var drawn = plan.opening()
+  drawn.move_way(WayId { line: :green, place: :exchange, index: 0 }, 60)
+  expect drawn.stop(:green, :exchange)?.exits(:line(:red)) == [60]
+  var subway = Subway(drawn)
+  expect enter(edit subway, :millfield, :university)
+  while subway.lines[2].in_stations() == 0 and subway.counted_out == 0 { subway.step(0.1) }
+  outlook = subway.lines[2].platforms[3].waiting[0].passenger.choice.outlook
+  expect outlook.standing_at == 60 and outlook.exits == [8]
+}
+
 test "closing a line counts out those on it, and sends others round another way" {
   var drawn = plan.opening(), subway = Subway(drawn)
   expect enter(edit subway, :northgate, :foundry) and enter(edit subway, :alder_hill, :foundry)
