@@ -211,6 +211,15 @@ fn Line.stand(edit self, index: Int, seconds: F32) {
   proved require 0 <= index < @trains.size and @trains[index].dwell is not none
   claim @headcount() == old @headcount()
 
+  // Those who are waiting see it go once, with the loads that it really has.
+  claim Platform.see_off.calls.size == Int(@trains[index].dwell is none)
+  claim every Platform.see_off(seen_from, way, loads, _) returned _ {
+    (number, going) = (old self).call_of(old @trains[index])
+    way == going
+      and @stops.get(number)?.place == seen_from.place
+      and every car in 0..car_count { loads[car] == @trains[index].cars[car].load() }
+  }
+
   // Nobody is carried past their stop.
   claim if @trains[index].dwell is none {
     here = @stops[(old self).call_of(old @trains[index]).0].place

@@ -9,10 +9,8 @@ import ./routes { Heading, Leg }
 import ./site { platform_edge }
 import ./sizes { Along, CarNumber, Door, car_count, car_of, door_count, platform_length }
 import ./stop { Outlet, Stop }
+import ./waiter { Waiter, patience }
 import ./wear { Wear }
-
-// Someone who has seen this many trains leave with their car full goes back up to the street.
-const patience = 3
 
 // Each person at a door counts as this many in its car, since they're plain to see.
 const queue_crowding = 2
@@ -22,15 +20,6 @@ const most_crowding = 9999
 
 // How far each train after the first moves what's usual toward its own figures.
 const latest_train_share: F32 = 0.45
-
-// `bearing` runs from 0.0 to 1.0 around their door. They can board once they're `in_place`.
-pub data Waiter {
-  passenger: Passenger,
-  bearing: F32,
-  set_out_from: Vec2,
-  in_place: Bool = false,
-  missed_trains: Int = 0,
-}
 
 pub data Leaver { rider: Rider, leaves_by: Outlet, door: Door }
 
@@ -50,6 +39,8 @@ pub type Platform {
   pub readonly wear: Wear = Wear(),
   sides: [Side; 2] = [Side {}; 2],
 }
+  // Nobody goes on waiting after three full cars.
+  claim every waiter in @waiting { waiter.missed_trains < patience }
   claim every method { @place == old @place }
   claim every method except [join, rejoin, try_again] { @keeps_exits_of(old self) }
 
@@ -62,10 +53,6 @@ pub fn Platform.new(place: Place) -> Platform {
 pub spec fn Platform.headcount(self) -> Int { @waiting.size + @leaving.size }
 
 pub fn Platform.usual(self, heading: Heading) -> Usual { @sides[Int(heading)].usual }
-
-pub fn Waiter.is_at(self, heading: Heading, door: Door) -> Bool {
-  @passenger.leg.heading == heading and @passenger.choice.door == door
-}
 
 pub spec fn Platform.queue_size(self, heading: Heading, door: Door) -> Int {
   @waiting.count(waiter => waiter.is_at(heading, door))
@@ -122,24 +109,27 @@ pub fn Platform.join(edit self, take rider: Rider, leg: Leg, exits: List<Along>)
   claim @headcount() == old @headcount() + 1
   claim @has_added_to(old self, rider, leg, exits)
 
-  newcomer = @queue_for(@decide(rider, leg, exits))
-  @waiting.push(newcomer)
+  passenger = @decide(rider, leg, exits)
+  bearing = @next_bearing(passenger)
+  @waiting.push(Waiter(passenger, bearing))
 }
 
-// Someone who was withdrawn chooses again. If it's the same door, they needn't walk to it again.
-pub fn Platform.rejoin(edit self, waiter: Waiter, leg: Leg, exits: List<Along>) {
+// Someone who was withdrawn chooses again.
+pub fn Platform.rejoin(edit self, take waiter: Waiter, leg: Leg, exits: List<Along>) {
   require exits.size > 0
+  proved require waiter.missed_trains < patience
+  claim @waiting.last()?.missed_trains == waiter.missed_trains
   claim @headcount() == old @headcount() + 1
   claim @has_added_to(old self, waiter.passenger.rider, leg, exits)
 
   passenger = @decide(waiter.passenger.rider, leg, exits)
-  rejoined = if waiter.is_at(leg.heading, passenger.choice.door) {
-    Waiter { ..waiter, passenger }
+  if waiter.is_at(leg.heading, passenger.choice.door) {
+    waiter.stay(passenger)
   } else {
-    Waiter { ..@queue_for(passenger), missed_trains: waiter.missed_trains }
+    waiter.change_doors(passenger, @next_bearing(passenger))
   }
 
-  @waiting.push(rejoined)
+  @waiting.push(waiter)
 }
 
 fn Platform.decide(self, take rider: Rider, leg: Leg, exits: List<Along>) -> Passenger {
@@ -150,10 +140,10 @@ fn Platform.decide(self, take rider: Rider, leg: Leg, exits: List<Along>) -> Pas
 }
 
 // Steps of the golden ratio spread a queue evenly around its door.
-fn Platform.queue_for(edit self, take passenger: Passenger) -> Waiter {
+fn Platform.next_bearing(edit self, passenger: Passenger) -> F32 {
   edit ticket = @sides[Int(passenger.leg.heading)].tickets[passenger.choice.door]
   ticket = ticket +% 1
-  Waiter { passenger, bearing: fract(F32(ticket) * 0.618034), set_out_from: passenger.rider.at }
+  fract(F32(ticket) * 0.618034)
 }
 
 fn Platform.crowding(self, heading: Heading) -> [u16; door_count] {
@@ -216,12 +206,12 @@ pub fn Platform.see_off(edit self, heading: Heading, loads: [Size; car_count], s
   }
 
   @sides[Int(heading)].usual.learn(loads, stood)
-  left_behind = @withdraw(waiter => {
-    is_full = loads[car_of(waiter.passenger.choice.door)] == car.capacity
-    is_full and waiter.in_place and waiter.passenger.leg.heading == heading
-  })
+  var left_behind = @withdraw(waiter => waiter.is_left_behind(heading, loads))
+  for edit waiter in left_behind {
+    waiter.watch_train_go(heading, loads)
+    @try_again(waiter)
+  }
 
-  for waiter in left_behind { @try_again(waiter) }
   left_behind.size
 }
 
@@ -238,10 +228,10 @@ fn Platform.try_again(edit self, waiter: Waiter) {
   }
 
   Passenger { rider, leg, choice: before } = waiter.passenger
-  if waiter.missed_trains >= patience - 1 {
+  if waiter.missed_trains >= patience {
     @send_out(rider, :street)
   } else {
-    @rejoin(Waiter { ..waiter, missed_trains: waiter.missed_trains + 1 }, leg, before.outlook.exits)
+    @rejoin(waiter, leg, before.outlook.exits)
   }
 }
 
@@ -270,8 +260,7 @@ fn Platform.shuffle_queues(edit self, seconds: F32) {
     (heading, door) = (waiter.passenger.leg.heading, waiter.passenger.choice.door)
     spot = queue_spot(heading, door, queued[Int(heading)][door], waiter.bearing)
     queued[Int(heading)][door] += 1
-    if waiter.passenger.walk(spot, seconds) and not waiter.in_place {
-      waiter.in_place = true
+    if waiter.walk(spot, seconds) {
       @wear.add(waiter.set_out_from, spot, sill(door, side_of(heading)))
     }
   }
