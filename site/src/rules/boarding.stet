@@ -1,6 +1,7 @@
 // What happens at the doors while a train stands at a platform.
 import ./car { Car, capacity }
 import ./dwell { Dwell, Move }
+import ./leaver { Leaver }
 import ./platform { Platform }
 import ./routes { Heading }
 import ./sizes { CarNumber, Door, car_count, car_of, door_count }
@@ -164,8 +165,8 @@ fn alight(edit car: Car, edit platform: Platform, door: Door) -> Move {
     car.load_by(other) == (old car).load_by(other) + (if other == door { gain(result) } else { 0 })
   }
 
-  leaver = car.let_off(door, platform.place) else return :idle
-  platform.send_out(leaver.rider, leaver.leg.leaves_by, door: door)
+  passenger = car.let_off(door, platform.place) else return :idle
+  platform.send_out(Leaver.off_train(passenger, platform.place))
   :off
 }
 

@@ -75,7 +75,7 @@ test "the day comes round again, and the crowd doesn't pile up" {
   var demand = Demand(1), subway = Subway(plan.opening())
   for period in Period.all[..] + Period.all {
     run_for(edit demand, edit subway, 75)
-    expect demand.period == period and 200 < subway.entered - subway.counted_out < 1500
+    expect demand.period == period and 200 < subway.entered - subway.counted_out() < 1500
     run_for(edit demand, edit subway, 75)
   }
 }

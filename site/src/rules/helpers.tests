@@ -1,7 +1,8 @@
 import ./choice { Outlook, Weights }
 import ./city { Place }
+import ./leaver { Leaver }
 import ./plan
-import ./platform { Leaver, Platform }
+import ./platform { Platform }
 import ./rider { Passenger, Rider }
 import ./routes { Leg }
 import ./sizes { Door, door_count, door_position }

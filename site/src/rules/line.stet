@@ -1,7 +1,8 @@
 // One running line: its platforms, its trains and everyone on them.
 import shading { clamp, exp }
 import ./city { LineId, Place }
-import ./platform { Leaver, Platform }
+import ./leaver { Leaver }
+import ./platform { Platform }
 import ./rider { Passenger, Rider, are_exits_for, side_of }
 import ./routes { Heading, Leg, Routes }
 import ./site { Site }
@@ -33,7 +34,7 @@ pub type Line {
   pub readonly left_behind: F32 = 0,
 }
   claim every method { @id == old @id }
-  claim @platforms.size == @stops.size
+  claim @platforms.size == @stops.size >= 2
   claim every index, platform in @platforms { platform.place == @stops[index].place }
   // Everyone who's waiting chose their door for the stairs or the passage as they are now.
   claim every platform in @platforms { platform.knows_exits(@stops) }
@@ -42,9 +43,6 @@ pub type Line {
       train.has_shut_nobody_in(stop.place)
     }
   }
-
-// Someone who has walked off one of the line's platforms.
-pub data Departure { place: Place, leaver: Leaver }
 
 pub fn Line.new(stops: [Stop]) -> Line {
   require stops.size >= 2
@@ -116,7 +114,9 @@ pub fn Line.admit(edit self, index: Int, take rider: Rider, routes: Routes) {
   if ride_from(@stops, here, rider.destination, routes) is some((leg, exits)) {
     @platforms[index].join(rider, leg, exits)
   } else {
-    @platforms[index].send_out(rider, :street)
+    @platforms[index].send_out(
+      Leaver.to_street(rider, here, proof_only(:no_route(@stops[0].line, routes)))
+    )
   }
 }
 
@@ -127,7 +127,13 @@ fn ride_from(
   destination: Place,
   routes: Routes,
 ) -> (Leg, List<Along>)? {
-  claim if result is some((leg, exits)) { are_exits_for(leg, exits, stops) }
+  claim if result is none {
+    stops.size > 0 and routes.leg(stops[0].line, here, destination) is none
+  }
+
+  claim if result is some((leg, exits)) {
+    leg.suits(destination) and are_exits_for(leg, exits, stops)
+  }
 
   leg = try routes.leg(stops[0].line, here, destination)
   far = stops.first_where(stop => stop.place == leg.gets_off_at)
@@ -150,6 +156,7 @@ pub fn Line.revise(edit self, stops: [Stop], routes: Routes) {
 }
 
 fn reconsider(edit platform: Platform, stops: [Stop], routes: Routes) {
+  require stops.size >= 2
   claim platform.headcount() == old platform.headcount() and platform.place == old platform.place
   claim platform.knows_exits(stops)
 
@@ -166,14 +173,15 @@ fn reconsider(edit platform: Platform, stops: [Stop], routes: Routes) {
     if ride_from(stops, here, rider.destination, routes) is some((leg, exits)) {
       platform.rejoin(waiter, leg, exits)
     } else {
-      platform.send_out(rider, :street)
+      platform.send_out(Leaver.to_street(rider, here, proof_only(:no_route(stops[0].line, routes))))
     }
   }
 }
 
 // ## Time
 
-pub fn Line.step(edit self, seconds: F32) -> List<Departure> {
+// Moves everything on, and returns those who have walked off the line's platforms.
+pub fn Line.step(edit self, seconds: F32) -> List<Leaver> {
   claim @headcount() + result.size == old @headcount()
 
   @left_behind *= exp(-seconds / memory_seconds)
@@ -184,11 +192,9 @@ pub fn Line.step(edit self, seconds: F32) -> List<Departure> {
     @trains[index].settle(seconds)
   }
 
-  var departures = List<Departure>()
+  var departures = List<Leaver>()
   for index in 0..@platforms.size {
-    place = @stops[index].place
-    departures.append(@platforms[index].step(@stops[index], seconds)
-      .map(leaver => Departure { place, leaver }))
+    departures.append(@platforms[index].step(@stops[index], seconds))
   }
 
   departures

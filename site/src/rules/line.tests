@@ -15,8 +15,8 @@ fn send(edit line: Line, from: Place, to: Place, count: Int, weights: Weights = 
   }
 }
 
-fn run_for(edit line: Line, seconds: Int) -> List<Departure> {
-  var departures = List<Departure>()
+fn run_for(edit line: Line, seconds: Int) -> List<Leaver> {
+  var departures = List<Leaver>()
   for _ in 0..seconds * 30 { departures.append(line.step(tick)) }
   departures
 }
@@ -25,7 +25,7 @@ test "riders are carried both ways, and leave by the stairs or the passage that 
   var line = red_line()
   send(edit line, :alder_hill, :old_market, 1)
   send(edit line, :stadium, :northgate, 1)
-  ends = run_for(edit line, 90).map(it => (it.place, it.leaver.leaves_by))
+  ends = run_for(edit line, 90).map(it => (it.place, it.leaves_by))
   expect ends.size == 2 and line.in_stations() + line.on_trains() == 0
   expect ends.has((:old_market, :street)) and ends.has((:union_square, :line(:blue)))
 }

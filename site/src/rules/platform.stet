@@ -4,6 +4,7 @@ import shading { Vec2, abs, clamp, direction, fract, mix, sign, sqrt, vec2 }
 import ./car
 import ./choice { Choice, Outlook }
 import ./city { Place }
+import ./leaver { Leaver }
 import ./rider { Passenger, Rider, side_of, sill }
 import ./routes { Heading, Leg }
 import ./site { platform_edge }
@@ -20,8 +21,6 @@ const most_crowding = 9999
 
 // How far each train after the first moves what's usual toward its own figures.
 const latest_train_share: F32 = 0.45
-
-pub data Leaver { rider: Rider, leaves_by: Outlet, door: Door }
 
 // How full each car has lately been on leaving, which the regulars know, and how long trains stand.
 pub data Usual { loads: [F32; car_count] = [0; car_count], seconds: F32 = 0 }
@@ -41,6 +40,7 @@ pub type Platform {
 }
   // Nobody goes on waiting after three full cars.
   claim every waiter in @waiting { waiter.missed_trains < patience }
+  claim every leaver in @leaving { leaver.place == @place }
   claim every method { @place == old @place }
   claim every method except [join, rejoin, try_again] { @keeps_exits_of(old self) }
 
@@ -106,6 +106,7 @@ pub spec fn Platform.has_added_to(
 // The rider looks along the platform, chooses a door, and joins the back of its queue.
 pub fn Platform.join(edit self, take rider: Rider, leg: Leg, exits: List<Along>) {
   require exits.size > 0
+  proved require leg.suits(rider.destination)
   claim @headcount() == old @headcount() + 1
   claim @has_added_to(old self, rider, leg, exits)
 
@@ -117,7 +118,7 @@ pub fn Platform.join(edit self, take rider: Rider, leg: Leg, exits: List<Along>)
 // Someone who was withdrawn chooses again.
 pub fn Platform.rejoin(edit self, take waiter: Waiter, leg: Leg, exits: List<Along>) {
   require exits.size > 0
-  proved require waiter.missed_trains < patience
+  proved require leg.suits(waiter.passenger.rider.destination) and waiter.missed_trains < patience
   claim @waiting.last()?.missed_trains == waiter.missed_trains
   claim @headcount() == old @headcount() + 1
   claim @has_added_to(old self, waiter.passenger.rider, leg, exits)
@@ -134,6 +135,7 @@ pub fn Platform.rejoin(edit self, take waiter: Waiter, leg: Leg, exits: List<Alo
 
 fn Platform.decide(self, take rider: Rider, leg: Leg, exits: List<Along>) -> Passenger {
   require exits.size > 0
+  proved require leg.suits(rider.destination)
 
   outlook = Outlook { standing_at: rider.along(), exits, crowding: @crowding(leg.heading) }
   Passenger(rider, leg, outlook)
@@ -191,10 +193,11 @@ pub fn Platform.next_aboard(edit self, heading: Heading, door: Door) -> Passenge
   @waiting.remove(index).passenger
 }
 
-pub fn Platform.send_out(edit self, take rider: Rider, leaves_by: Outlet, door: Door = 0) {
+pub fn Platform.send_out(edit self, take leaver: Leaver) {
+  proved require leaver.place == @place
   claim @headcount() == old @headcount() + 1
 
-  @leaving.push(Leaver { rider, leaves_by, door })
+  @leaving.push(leaver)
 }
 
 // A train has left with these loads. Those whose car was full choose again or give up, and this
@@ -229,7 +232,7 @@ fn Platform.try_again(edit self, waiter: Waiter) {
 
   Passenger { rider, leg, choice: before } = waiter.passenger
   if waiter.missed_trains >= patience {
-    @send_out(rider, :street)
+    @send_out(Leaver.to_street(rider, @place, proof_only(:gave_up(waiter))))
   } else {
     @rejoin(waiter, leg, before.outlook.exits)
   }
@@ -239,6 +242,7 @@ fn Platform.try_again(edit self, waiter: Waiter) {
 
 // Moves everyone on, and returns those who have reached their way out.
 pub fn Platform.step(edit self, stop: Stop, seconds: F32) -> List<Leaver> {
+  proved require stop.place == @place
   claim @headcount() + result.size == old @headcount()
 
   @wear.step(seconds)
@@ -272,17 +276,4 @@ fn queue_spot(heading: Heading, door: Door, ahead: Int, bearing: F32) -> Vec2 {
   reach = direction(mix(0.17, 0.83, bearing) * pi) * (1.2 + 2 * sqrt(F32(ahead) + 0.4))
   spot = sill(door, side) + vec2(reach.x, -side * reach.y)
   vec2(clamp(spot.x, 0, platform_length), clamp(spot.y, 1 - platform_edge, platform_edge - 1))
-}
-
-// Returns whether they've reached the way. If their passage has been closed, they take the stairs.
-fn Leaver.walk_out(edit self, stop: Stop, seconds: F32) -> Bool {
-  if abs(@rider.at.y) > platform_edge {
-    side = sign(@rider.at.y)
-    @rider.walk(sill(@door, side) - vec2(0, side), seconds)
-    return false
-  }
-
-  if stop.nearest_way(@leaves_by, @rider.at.x) is none { @leaves_by = :street }
-  way = stop.nearest_way(@leaves_by, @rider.at.x) else panic("every platform has a staircase")
-  @rider.walk(vec2(F32(way), 0), seconds)
 }

@@ -1,5 +1,6 @@
 import ./choice { Weights }
 import ./helpers { alder_hill, queue_up, wait }
+import ./plan
 
 const loner = Weights { walk_now: 1, walk_later: 1, crowd: 20 }
 const onward = Leg { heading: :onward, gets_off_at: :stadium, leaves_by: :street }
@@ -74,9 +75,23 @@ test "someone who's left behind by three full cars gives up" {
 
 test "someone whose passage has gone leaves by the stairs" {
   var platform = alder_hill(), gone = List<Leaver>()
-  platform.send_out(newcomer(loner, 70), :line(:blue))
+  leg = Leg { ..onward, gets_off_at: :alder_hill, leaves_by: :line(:blue) }
+  platform.send_out(Leaver.off_train(platform.decide(newcomer(loner, 70), leg, [70]), :alder_hill))
   for _ in 0..100 { gone.append(wait(edit platform)) }
   expect gone.map(leaver => (leaver.leaves_by, leaver.rider.at)) == [(:street, vec2(12, 0))]
+}
+
+test "someone who gets off leaves by their own door, and then by the nearer staircase" {
+  (door, stairs) = each((0, 12), (4, 12), (6, 76), (9, 76))
+  var drawn = plan.opening(), platform = alder_hill(), gone = List<Leaver>()
+  drawn.add_staircase(:red, :alder_hill)
+  var passenger = helpers.passenger(door, :alder_hill)
+  passenger.walk(sill(door, 1) + vec2(3, 5), 10)
+  platform.send_out(Leaver.off_train(passenger, :alder_hill))
+  while platform.leaving[0].rider.at.y > platform_edge { _ = platform.step(drawn.stops[0], 0.01) }
+  expect (platform.leaving[0].rider.at.x - sill(door, 1).x).abs() < 1
+  for _ in 0..100 { gone.append(platform.step(drawn.stops[0], 0.1)) }
+  expect gone.map(leaver => leaver.rider.at) == [vec2(F32(stairs), 0)]
 }
 
 test "each rider wears the floor once, where they wait, and the mark fades away" {

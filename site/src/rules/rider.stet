@@ -14,8 +14,11 @@ pub data Rider { id: Int, weights: Weights, destination: Place, at: Vec2 = Vec2.
 pub type Passenger { pub readonly rider: Rider, pub readonly leg: Leg, pub readonly choice: Choice }
   // They chose by their own weights.
   claim @choice.weights == @rider.weights
+  claim @leg.suits(@rider.destination)
 
 pub fn Passenger.new(take rider: Rider, leg: Leg, take outlook: Outlook) -> Passenger {
+  proved require leg.suits(rider.destination)
+
   Passenger { rider, leg, choice: choice.choose(rider.weights, outlook) }
 }
 

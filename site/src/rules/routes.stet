@@ -13,10 +13,22 @@ pub type Heading = onward | back
 // One ride, and the way off the platform at its end.
 pub data Leg { heading: Heading, gets_off_at: Place, leaves_by: Outlet }
 
+// A ride only ends at the street if it ends at the destination.
+pub spec fn Leg.suits(self, destination: Place) -> Bool {
+  @leaves_by != :street or @gets_off_at == destination
+}
+
 data Journey { first: Leg, time: Int }
 
 // The keys are a line, a place on it, and a destination.
 pub type Routes { journeys: Map<(LineId, Place, Place), Journey> = Map() }
+  claim every key, journey in @journeys { journey.first.suits(key.2) }
+  // Wherever a ride ends in a change, there's a journey on from there.
+  claim every key, journey in @journeys {
+    if journey.first.leaves_by is :line(next) {
+      @journeys.has((next, journey.first.gets_off_at, key.2))
+    }
+  }
 
 pub fn Routes.of(plan: Plan) -> Routes {
   var routes = Routes {}
@@ -53,6 +65,11 @@ fn Routes.try_ride(edit self, line: LineId, places: [Place], from: Int, to: Int)
 }
 
 fn Routes.offer(edit self, line: LineId, from: Place, to: Place, journey: Journey) {
+  proved require journey.first.suits(to)
+  proved require if journey.first.leaves_by is :line(next) {
+    @journeys.has((next, journey.first.gets_off_at, to))
+  }
+
   if @time(line, from, to) is some(best) and best <= journey.time { return }
   @journeys[(line, from, to)] = journey
 }
@@ -63,6 +80,8 @@ fn Routes.time(self, line: LineId, from: Place, to: Place) -> Int? {
 
 // The ride to take from this line's platform. It's none if no train will help.
 pub fn Routes.leg(self, line: LineId, from: Place, to: Place) -> Leg? {
+  claim if result is some(leg) { leg.suits(to) }
+
   @journeys.get((line, from, to))?.first
 }
 

@@ -13,7 +13,7 @@ test "a rider is in sight for the whole journey, and never jumps" {
   var subway = Subway(plan.opening()), stages = List<Text>()
   subway.enter(Rider { id: 7, weights: planner, destination: :university }, :alder_hill)
   var last = find(subway, _ => true)[0].at
-  while subway.counted_out == 0 {
+  while subway.counted_out() == 0 {
     [seen] = find(subway, rider => rider.id == 7) else panic("they should be in just one place")
     expect (seen.at - last).length() < 2
     last = seen.at

@@ -1,11 +1,12 @@
-// The whole subway in motion. Riders come in by `enter`, and are only ever lost to `counted_out`.
+// The whole subway in motion. Riders come in by `enter`, and are only ever lost to the turnstile.
 import shading { Vec2 }
 import ./city { LineId, Place }
-import ./line { Departure, Line }
+import ./line { Line }
 import ./plan { Plan }
 import ./rider { Rider }
 import ./routes { Routes }
 import ./stop { Outlet, Stop }
+import ./turnstile { Turnstile }
 
 const passage_speed: F32 = 14
 
@@ -18,10 +19,10 @@ pub type Subway {
   pub readonly lines: List<Line> = [],
   pub readonly crossings: List<Crossing> = [],
   pub readonly entered: Int = 0,
-  pub readonly counted_out: Int = 0,
+  turnstile: Turnstile = Turnstile(),
 }
   // Everyone who entered is in a station, on a train or counted out.
-  claim @entered == @lines.sum(line => line.headcount()) + @crossings.size + @counted_out
+  claim @entered == @lines.sum(line => line.headcount()) + @crossings.size + @turnstile.count
   claim every i, a in @lines {
     every j, b in @lines { i == j or a.id != b.id }
   }
@@ -31,6 +32,8 @@ pub fn Subway.new(plan: Plan) -> Subway {
   subway.follow(plan)
   subway
 }
+
+pub fn Subway.counted_out(self) -> Int { @turnstile.count }
 
 pub data Census { entered: Int, in_stations: Int, on_trains: Int, counted_out: Int }
 
@@ -42,7 +45,7 @@ pub fn Subway.census(self) -> Census {
     entered: @entered,
     in_stations: @crossings.size,
     on_trains: 0,
-    counted_out: @counted_out,
+    counted_out: @counted_out(),
   }
 
   for done, line in @lines {
@@ -70,12 +73,19 @@ pub fn Subway.position_of(self, crossing: Crossing) -> Vec2? {
 // A rider comes down one of the staircases at a place, unless no train can get them there.
 pub fn Subway.enter(edit self, take rider: Rider, place: Place) -> ignorable Bool {
   claim @entered == old @entered + (if result { 1 } else { 0 })
-  claim @counted_out == old @counted_out
+  claim @counted_out() == old @counted_out()
 
   id = @routes.first_line(place, rider.destination) else return false
   if not emerge(edit @lines, @routes, rider, id, place, :street) { return false }
   @entered += 1
   true
+}
+
+// Whether a line is running, and has a platform at a place with a way in from there.
+pub spec fn has_way_in(lines: [Line], id: LineId, place: Place, from: Outlet) -> Bool {
+  number = lines.find_where(line => line.id == id) else return false
+  index = lines[number].find(place) else return false
+  not lines[number].stops[index].exits(from).is_empty()
 }
 
 // Brings a rider onto a platform from the street or a passage, if that's still there.
@@ -89,6 +99,8 @@ fn emerge(
 ) -> Bool {
   claim lines.sum(line => line.headcount())
     == old lines.sum(line => line.headcount()) + (if result { 1 } else { 0 })
+  claim result == has_way_in(old lines, id, place, from)
+  claim result or identical(lines, old lines)
   claim lines.size == old lines.size
   claim every index, line in lines { line.id == (old lines)[index].id }
 
@@ -120,19 +132,18 @@ pub fn Subway.follow(edit self, plan: Plan) {
   @plan = plan
   for id in LineId.all {
     stops = plan.stops_of(id)
-    @close_unless(id, stops)
+    @close_if_gone(id)
     if stops.size >= 2 { @open_or_revise(id, stops) }
   }
 }
 
-fn Subway.close_unless(edit self, id: LineId, stops: [Stop]) {
-  claim @entered == old @entered
-  claim every line in @lines { line.id != id or line.has_same_track(stops) }
+fn Subway.close_if_gone(edit self, id: LineId) {
+  claim @entered == old @entered and identical(@plan, old @plan)
+  claim every line in @lines { line.id != id or line.has_same_track(@plan.stops_of(id)) }
 
   index = @find(id) else return
-  if not @lines[index].has_same_track(stops) {
-    closed = @lines.remove(index)
-    @counted_out += closed.in_stations() + closed.on_trains()
+  if not @lines[index].has_same_track(@plan.stops_of(id)) {
+    @turnstile.clear_line(@lines.remove(index), proof_only(@plan))
   }
 }
 
@@ -163,12 +174,12 @@ fn Subway.step_line(edit self, index: Int, seconds: F32) {
 
   from = @lines[index].id
   departures = @lines[index].step(seconds)
-  for done, Departure { place, leaver } in departures {
-    invariant @crossings.size + @counted_out == old (@crossings.size + @counted_out) + done
+  for done, leaver in departures {
+    invariant @crossings.size + @turnstile.count == old (@crossings.size + @turnstile.count) + done
 
     match leaver.leaves_by {
-      :street => @counted_out += 1
-      :line(to) => @crossings.push(Crossing { rider: leaver.rider, place, from, to })
+      :street => @turnstile.let_out(proof_only(leaver))
+      :line(to) => @crossings.push(Crossing { rider: leaver.rider, place: leaver.place, from, to })
     }
   }
 }
@@ -183,6 +194,15 @@ fn Subway.step_crossing(edit self, index: Int, seconds: F32) {
     if crossing.progress < 1 { return }
   }
 
-  Crossing { rider, place, from, to, .. } = @crossings.swap_remove(index)
-  if not emerge(edit @lines, @routes, rider, to, place, :line(from)) { @counted_out += 1 }
+  crossed = @crossings.swap_remove(index)
+  if not emerge(
+    edit @lines,
+    @routes,
+    crossed.rider,
+    crossed.to,
+    crossed.place,
+    :line(crossed.from),
+  ) {
+    @turnstile.clear_passage(proof_only(crossed), proof_only(@lines))
+  }
 }

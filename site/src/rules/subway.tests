@@ -104,7 +104,7 @@ test "someone who changes lines chooses their next door from the end of the pass
   expect drawn.stop(:green, :exchange)?.exits(:line(:red)) == [60]
   var subway = Subway(drawn)
   expect enter(edit subway, :millfield, :university)
-  while subway.lines[2].in_stations() == 0 and subway.counted_out == 0 { subway.step(0.1) }
+  while subway.lines[2].in_stations() == 0 and subway.counted_out() == 0 { subway.step(0.1) }
   outlook = subway.lines[2].platforms[3].waiting[0].passenger.choice.outlook
   expect outlook.standing_at == 60 and outlook.exits == [8]
 }
@@ -151,11 +151,11 @@ test "through any edits nobody is in two places, and in the end everyone gets ou
     for _ in 0..40 { subway.step(0.25) }
     plan.apply(edit drawn, change)
     subway.follow(drawn)
-    expect Set.of(everyone_inside(subway)).size == subway.entered - subway.counted_out
+    expect Set.of(everyone_inside(subway)).size == subway.entered - subway.counted_out()
   }
 
   for _ in 0..4000 {
-    if subway.counted_out < subway.entered { subway.step(0.25) }
+    if subway.counted_out() < subway.entered { subway.step(0.25) }
   }
 
   expect counts(subway) == (subway.entered, 0, 0, subway.entered)

@@ -1,0 +1,64 @@
+// Someone on their way off a platform. Nobody can be sent to the street without a cause.
+import shading { abs, sign, vec2 }
+import ./city { LineId, Place }
+import ./rider { Passenger, Rider, sill }
+import ./routes { Routes }
+import ./site { platform_edge }
+import ./sizes { Door }
+import ./stop { Outlet, Stop }
+import ./waiter { Waiter, patience }
+
+// Why someone is leaving, with the evidence for it.
+pub type Cause = got_off | gave_up(Waiter) | no_route(LineId, Routes) | no_passage(LineId, Stop)
+
+pub type Leaver {
+  pub readonly rider: Rider,
+  pub readonly place: Place,
+  pub readonly leaves_by: Outlet,
+  pub readonly door: Door = 0,
+  cause: ProofOnly<Cause>,
+}
+  claim @leaves_by != :street or may_go_out(@rider, @place, @cause)
+
+// They've arrived, or three full cars have left them behind, or they have no way to go on.
+spec fn may_go_out(rider: Rider, place: Place, cause: Cause) -> Bool {
+  match cause {
+    :got_off => place == rider.destination
+    :gave_up(waiter) => waiter.passenger.rider.id == rider.id and waiter.missed_trains >= patience
+    :no_route(line, routes) => routes.leg(line, place, rider.destination) is none
+    :no_passage(to, stop) => stop.place == place and stop.exits(:line(to)).is_empty()
+  }
+}
+
+pub fn Leaver.off_train(take passenger: Passenger, place: Place) -> Leaver {
+  proved require passenger.leg.gets_off_at == place
+
+  Passenger { rider, leg, choice } = passenger
+  Leaver { rider, place, leaves_by: leg.leaves_by, door: choice.door, cause: proof_only(:got_off) }
+}
+
+pub fn Leaver.to_street(take rider: Rider, place: Place, cause: ProofOnly<Cause>) -> Leaver {
+  proved require may_go_out(rider, place, cause)
+
+  Leaver { rider, place, leaves_by: :street, cause }
+}
+
+// Returns whether they've reached the way. If their passage has been closed, they take the stairs.
+pub fn Leaver.walk_out(edit self, stop: Stop, seconds: F32) -> Bool {
+  proved require stop.place == @place
+  claim @place == old @place
+  claim @leaves_by == old @leaves_by or stop.exits(old @leaves_by).is_empty()
+
+  if abs(@rider.at.y) > platform_edge {
+    side = sign(@rider.at.y)
+    @rider.walk(sill(@door, side) - vec2(0, side), seconds)
+    return false
+  }
+
+  if @leaves_by is :line(to) and stop.nearest_way(@leaves_by, @rider.at.x) is none {
+    (@leaves_by, @cause) = (:street, proof_only(:no_passage(to, stop)))
+  }
+
+  way = stop.nearest_way(@leaves_by, @rider.at.x) else panic("every platform has a staircase")
+  @rider.walk(vec2(F32(way), 0), seconds)
+}
