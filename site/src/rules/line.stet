@@ -34,6 +34,7 @@ pub type Line {
   pub readonly left_behind: F32 = 0,
 }
   claim every method { @id == old @id }
+  claim every method except [revise] { identical(@stops, old @stops) }
   claim @platforms.size == @stops.size >= 2
   claim every index, platform in @platforms { platform.place == @stops[index].place }
   // Everyone who's waiting chose their door for the stairs or the passage as they are now.
@@ -149,7 +150,7 @@ pub fn Line.has_same_track(self, stops: [Stop]) -> Bool {
 // that their way out has moved chooses again, from where they stand.
 pub fn Line.revise(edit self, stops: [Stop], routes: Routes) {
   proved require @has_same_track(stops)
-  claim @headcount() == old @headcount()
+  claim @headcount() == old @headcount() and identical(@stops, stops)
 
   @stops = stops
   for edit platform in @platforms { reconsider(edit platform, stops, routes) }

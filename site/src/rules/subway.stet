@@ -126,11 +126,19 @@ fn emerge(
 
 // Rebuilds whatever the new plan has changed. Everyone on a line that's closed is counted out.
 pub fn Subway.follow(edit self, plan: Plan) {
-  claim @entered == old @entered
+  claim @entered == old @entered and identical(@plan, plan)
+
+  // Each running line has the platforms, stairs and passages that are drawn.
+  claim every line in @lines { identical(line.stops, plan.stops_of(line.id)) }
 
   if plan.layout() != @plan.layout() { @routes = Routes.of(plan) }
   @plan = plan
-  for id in LineId.all {
+  for done, id in LineId.all {
+    invariant identical(@plan, plan)
+    invariant every line in @lines {
+      Int(line.id) >= done or identical(line.stops, plan.stops_of(line.id))
+    }
+
     stops = plan.stops_of(id)
     @close_if_gone(id)
     if stops.size >= 2 { @open_or_revise(id, stops) }
@@ -140,6 +148,9 @@ pub fn Subway.follow(edit self, plan: Plan) {
 fn Subway.close_if_gone(edit self, id: LineId) {
   claim @entered == old @entered and identical(@plan, old @plan)
   claim every line in @lines { line.id != id or line.has_same_track(@plan.stops_of(id)) }
+  claim every line in @lines {
+    any was in old @lines { identical(line, was) }
+  }
 
   index = @find(id) else return
   if not @lines[index].has_same_track(@plan.stops_of(id)) {
@@ -151,7 +162,14 @@ fn Subway.open_or_revise(edit self, id: LineId, stops: [Stop]) {
   require stops.size >= 2
   proved require stops[0].line == id
   proved require every line in @lines { line.id != id or line.has_same_track(stops) }
-  claim @entered == old @entered
+  claim @entered == old @entered and identical(@plan, old @plan)
+  claim every line in @lines {
+    if line.id == id {
+      identical(line.stops, stops)
+    } else {
+      any was in old @lines { identical(line, was) }
+    }
+  }
 
   if @find(id) is some(index) {
     @lines[index].revise(stops, @routes)
