@@ -102,7 +102,9 @@ fn emerge(
   claim result == has_way_in(old lines, id, place, from)
   claim result or identical(lines, old lines)
   claim lines.size == old lines.size
-  claim every index, line in lines { line.id == (old lines)[index].id }
+  claim every index, line in lines {
+    line.id == (old lines)[index].id and identical(line.stops, (old lines)[index].stops)
+  }
 
   // They step onto the right platform, by the way in that's theirs.
   claim before Line.admit(onto, number, newcomer, _) {
@@ -124,7 +126,8 @@ fn emerge(
 
 // ## Changing the plan
 
-// Rebuilds whatever the new plan has changed. Everyone on a line that's closed is counted out.
+// Rebuilds whatever the new plan has changed. Everyone on a line that's closed, or in one of its
+// passages, is counted out.
 pub fn Subway.follow(edit self, plan: Plan) {
   claim @entered == old @entered and identical(@plan, plan)
 
@@ -143,6 +146,9 @@ pub fn Subway.follow(edit self, plan: Plan) {
     @close_if_gone(id)
     if stops.size >= 2 { @open_or_revise(id, stops) }
   }
+
+  // This empties the passages that have gone now, since a paused subway has no next step.
+  for index in reverse 0..@crossings.size { @step_crossing(index, 0) }
 }
 
 fn Subway.close_if_gone(edit self, id: LineId) {
@@ -204,7 +210,7 @@ fn Subway.step_line(edit self, index: Int, seconds: F32) {
 
 // Someone whose passage is closed while they're in it is shown out to the street.
 fn Subway.step_crossing(edit self, index: Int, seconds: F32) {
-  claim @entered == old @entered
+  claim @entered == old @entered and identical(@plan, old @plan)
 
   edit crossing = @crossings[index]
   if @plan.passage(crossing.place, crossing.from, crossing.to) is some((start, end)) {

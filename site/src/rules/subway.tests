@@ -118,6 +118,16 @@ test "closing a line counts out those on it, and sends others round another way"
   expect subway.lines[0].platforms[0].waiting[0].passenger.leg.leaves_by == :line(:green)
 }
 
+test "closing either line empties the passage between them at once" {
+  var drawn = plan.opening(), subway = Subway(drawn)
+  expect enter(edit subway, :millfield, :university)
+  while subway.crossings.is_empty() and subway.counted_out() == 0 { subway.step(0.1) }
+  (closed, left) = each((LineId.red, 0), (LineId.green, 0), (LineId.blue, 1))
+  drawn.close_line(closed)
+  subway.follow(drawn)
+  expect counts(subway) == (1, left, 0, 1 - left)
+}
+
 fn everyone_inside(subway: Subway) -> List<Int> {
   var ids = subway.crossings.map(crossing => crossing.rider.id)
   for line in subway.lines {
