@@ -1,8 +1,11 @@
+import ./draft { Draft }
 import ./stop { Outlet, way_length }
 
-// Anything that a person can do to a plan.
+// Anything that a person can do to a plan. Few long lists of places make a line, so `draw` is a
+// stroke that leaves out those that are refused.
 pub type Edit =
   | open(List<Place>)
+  | draw([Place; 10])
   | close(LineId)
   | move(stop: u8, way: u8, to: i8)
   | add_staircase(stop: u8)
@@ -11,6 +14,13 @@ pub type Edit =
 pub fn apply(edit plan: Plan, change: Edit) {
   match change {
     :open(places) => _ = plan.open_line(places) catch _ { return }
+    :draw(places) => {
+      var stroke = Draft.on(plan) else return
+      for place in places { stroke.visit(plan, place) }
+      if stroke.places.size >= 2 {
+        _ = plan.open_line(stroke.places) catch _ { panic("the draft was surveyed") }
+      }
+    }
     :close(line) => plan.close_line(line)
     :move(number, way, to) => {
       stop = numbered(plan, number) else return
@@ -36,7 +46,17 @@ fn exits(plan: Plan, line: LineId, place: Place, outlet: Outlet) -> List<Along> 
 }
 
 fn expect_sound(plan: Plan) {
+  for line in plan.lines() {
+    places = plan.stops_of(line).map(stop => stop.place)
+    expect places.size >= 2 and Set.of(places).size == places.size
+    for i in 2..places.size {
+      (a, b, c) = (places[i - 2].center(), places[i - 1].center(), places[i].center())
+      expect (b - a).normalize_or_zero().dot((c - b).normalize_or_zero()) > -0.5
+    }
+  }
+
   for i, stop in plan.stops {
+    expect plan.stops.count(other => other.place == stop.place) <= 3
     expect 1 <= stop.exits(:street).size <= 2
     for line in LineId.all {
       meets = line != stop.line and plan.find(line, stop.place) is not none

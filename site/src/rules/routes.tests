@@ -59,3 +59,46 @@ test "following the legs reaches every place that the lines join up" (edits: Lis
     }
   }
 }
+
+// The least time to a place from each platform, by shortening journeys until none can be. A ride to
+// the next station takes 2, and a change between two rides takes 3.
+fn least_times(network: Plan, to: Place) -> Map<(LineId, Place), Int> {
+  var times = Map<(LineId, Place), Int>()
+  loop {
+    before = copy times
+    for line in LineId.all {
+      places = network.stops_of(line).map(stop => stop.place)
+      for i, start in places {
+        for j, end in places {
+          if i == j or start == to { continue }
+          changes =
+            LineId.all.filter(next => next != line).filter_map(next => times.get((next, end)))
+          rest = if end == to { 0 } else { 3 + (changes.min() else continue) }
+          time = 2 * (i - j).abs() + rest
+          times[(line, start)] = min(time, times.get((line, start)) else time)
+        }
+      }
+    }
+
+    if times == before { return times }
+  }
+}
+
+test "every journey is the quickest, whatever lines are drawn" (
+  strokes: [[Place; 10]; 5],
+  count: u8,
+) {
+  var network = Plan()
+  for places in strokes[..count % 5 + 1] { plan.apply(edit network, :draw(places)) }
+  routes = Routes.of(network)
+  for to in Place.all {
+    times = least_times(network, to)
+    for stop in network.stops {
+      expect routes.time(stop.line, stop.place, to) == times.get((stop.line, stop.place))
+      if routes.first_line(stop.place, to) is some(first)
+          and times.get((stop.line, stop.place)) is some(time) {
+        expect times[(first, stop.place)] <= time
+      }
+    }
+  }
+}
