@@ -51,6 +51,28 @@ test "moving the stairs at Exchange moves the crush on trains that leave Alder H
   expect shares[0] > shares[1] + 0.1
 }
 
+// These are README.md's figures. The page opens 100 seconds into the morning, and begins it again.
+test "the Red line leaves some 200 behind a minute, and under 50 with its exits well placed" {
+  var drawn = plan.opening(), demand = Demand(1), subway = Subway(drawn)
+  run_for(edit demand, edit subway, 100)
+  demand.begin(:morning)
+  run_for(edit demand, edit subway, 30)
+  expect 170 < subway.lines[0].left_behind < 250
+  for (place, index, at) in [
+    (Place.exchange, 0, 64),
+    (:exchange, 1, 16),
+    (:old_market, 0, 40),
+    (:union_square, 0, 40),
+    (:union_square, 1, 32),
+  ] {
+    drawn.move_way(WayId { line: :red, place, index }, at)
+  }
+
+  subway.follow(drawn)
+  run_for(edit demand, edit subway, 115)
+  expect subway.lines[0].left_behind < 50
+}
+
 test "the morning's crowd comes down both of a station's staircases, and aims for both of another's" {
   var drawn = plan.opening()
   for place in [Place.alder_hill, :exchange] { drawn.add_staircase(:red, place) }

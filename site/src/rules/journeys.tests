@@ -8,13 +8,19 @@ import ./routes { Heading, Routes }
 import ./sighting { Sighting }
 import ./stop { Outlet }
 import ./subway { Subway }
+import ./train { Train }
 
 const tick: F32 = 0.25
 
 type Ending = arrived | gave_up | lost_a_line
 
 // `full_cars` is the audit's own count, for the platform that they're on.
-data Diary { last_seen: Sighting, full_cars: Int = 0, has_lost_a_line: Bool = false }
+data Diary {
+  last_seen: Sighting,
+  at_door_for: F32 = 0,
+  full_cars: Int = 0,
+  has_lost_a_line: Bool = false,
+}
 
 data Audit {
   subway: Subway = Subway(plan.opening()),
@@ -36,6 +42,12 @@ fn Audit.look(edit self) {
 
   @diaries.retain((id, _) => ids.has(id))
   for seen in everyone {
+    if seen.activity is :walking_to_door(_, it) | :waiting(_, it) {
+      far = @subway.plan.stop(seen.line, it.leg.gets_off_at) else panic("their line calls there")
+      ways = far.ways.filter(way => way.leads_to == it.leg.leaves_by)
+      expect it.choice.outlook.exits == ways.map(way => way.at)
+    }
+
     @diaries.get_or_insert(seen.rider.id, Diary { last_seen: seen }).add(seen)
   }
 
@@ -47,6 +59,7 @@ fn Diary.add(edit self, seen: Sighting) {
   expect seen.rider.destination == before.rider.destination
   expect seen.rider.weights == before.rider.weights
   if @full_cars == 3 { expect seen.activity is :leaving(_, :street) }
+  if seen.activity is not :waiting(_, _) { @at_door_for = 0 }
   if seen.activity is :riding(now) {
     @full_cars = 0
     if before.activity is :waiting(_, then) | :riding(then) { expect now.choice == then.choice }
@@ -71,13 +84,14 @@ fn Audit.step(edit self) {
     if train.dwell is none { none } else { some(line.call_of(train)) }
   }))
 
+  for _, edit diary in @diaries { diary.at_door_for += tick }
   @subway.step(tick)
   for number, line in copy @subway.lines {
     for index, train in line.trains {
       ahead = line.trains[(index + 1) % line.trains.size]
       expect line.track.between(line.distance_of(train), line.distance_of(ahead)) > 90
       if standing[number][index] is some((stop, heading)) and train.dwell is none {
-        @see_off(line.id, line.stops[stop].place, heading, train.cars.map(car => car.load()))
+        @see_off(line.id, line.stops[stop].place, heading, train)
       }
     }
   }
@@ -85,11 +99,17 @@ fn Audit.step(edit self) {
   @look()
 }
 
-fn Audit.see_off(edit self, line: LineId, place: Place, heading: Heading, loads: [Size]) {
+// The train carries nobody past their stop, and only a full car leaves someone who was there first.
+fn Audit.see_off(edit self, line: LineId, place: Place, heading: Heading, train: Train) {
+  expect train.cars.all(car => car.passengers.all(it => it.leg.gets_off_at != place))
   for _, edit diary in @diaries {
     :waiting(at, passenger) = diary.last_seen.activity else continue
-    is_here = diary.last_seen.line == line and at == place and passenger.leg.heading == heading
-    if is_here and loads[passenger.choice.door / 2] == 18 { diary.full_cars += 1 }
+    if diary.last_seen.line != line or at != place or passenger.leg.heading != heading { continue }
+    if train.cars[passenger.choice.door / 2].load() == 18 {
+      diary.full_cars += 1
+    } else {
+      expect diary.at_door_for <= train.stood
+    }
   }
 }
 
@@ -163,6 +183,30 @@ test "in the rush, whoever doesn't arrive has been left behind by three full car
   audit.empty()
   expect audit.endings.has(:gave_up) and not audit.endings.has(:lost_a_line)
   expect audit.endings.count(it => it == :arrived) > audit.endings.size * 3 / 4
+}
+
+// Both staircases are by the second door, so at Millfield a full car empties and refills by it.
+test "the longest stop that there can be lets everyone off, and fills the car again" {
+  var audit = Audit {}, longest: F32 = 0
+  audit.change(:move(1, 0, 12))
+  audit.change(:move(2, 0, 12))
+  for id in 0..72 {
+    (from, destination) = if id < 18 {
+      (Place.alder_hill, Place.millfield)
+    } else {
+      (Place.millfield, Place.union_square)
+    }
+
+    audit.subway.enter(Rider { id, weights: planner, destination }, from)
+  }
+
+  for _ in 0..90 * 4 {
+    audit.step()
+    for train in audit.subway.lines[0].trains { longest = max(longest, train.stood) }
+  }
+
+  audit.empty()
+  expect 12 < longest < 12.6 and audit.endings.all(it => it == :arrived)
 }
 
 test "new lines and moved stairs cost nobody their journey" {

@@ -66,6 +66,29 @@ test "even under a crush, trains keep apart, keep moving, and turn round empty" 
   expect delivered > 150 and line.left_behind > 0
 }
 
+test "a train draws up behind one that's held, and never touches it" {
+  var line = red_line()
+  for _ in 0..120 * 30 {
+    if line.trains[0].dwell is none { line.run(0, tick) } else { line.stand(0, tick) }
+  }
+
+  gap = line.track.between(line.distance_of(line.trains[0]), line.distance_of(line.trains[1]))
+  expect 91.9 < gap < 92.1
+}
+
+test "a platform learns a train's loads and time, and the line counts those whom it leaves" {
+  var line = red_line()
+  _ = run_for(edit line, 4)
+  send(edit line, :alder_hill, :stadium, 25)
+  while line.platforms[0].waiting.size == 25 { _ = line.step(tick) }
+  while line.trains.any(it => it.berth == 0 and it.dwell is not none) { _ = line.step(tick) }
+  expect line.platforms[0].waiting.size == 7 and line.left_behind == 14
+
+  // The train before was empty, and stood for 1.3 seconds. This one stood for 6.7.
+  usual = line.platforms[0].usual(:onward)
+  expect usual.loads == [0, 0, 0, 0, 18 * 0.45] and (usual.seconds - 3.73).abs() < 0.05
+}
+
 test "a standing train's cars are beside their own stretch of platform, whichever way it's going" {
   var line = red_line(), seen = Set<Heading>()
   for _ in 0..600 {

@@ -28,6 +28,10 @@ test "a rider sees the queues on their own side, and how full the cars usually a
 
   platform.join(newcomer(loner, 4), onward, [4])
   expect platform.waiting[3].passenger.choice.door == 1
+
+  // The middle car's usual load falls to 2.83.
+  _ = platform.see_off(:onward, [0; car_count], 2)
+  expect platform.crowding(:onward)[4] == 3
 }
 
 test "a rider keeps clear of a queue for their own train, and ignores one for the other" {
@@ -105,6 +109,17 @@ test "each rider wears the floor once, where they wait, and the mark fades away"
   expect platform.wear.strength(platform.wear.marks[0]) > 0.9
   for _ in 0..1300 { _ = wait(edit platform) }
   expect platform.wear.marks.is_empty()
+}
+
+test "a fan is worn on the side where people wait, from their way in to their door" {
+  (heading, side) = each((Heading.onward, F32(1)), (Heading.back, F32(-1)))
+  var platform = alder_hill()
+  platform.join(newcomer(helpers.planner, 12), Leg { ..onward, heading }, [60])
+  for _ in 0..100 { _ = wait(edit platform) }
+  [mark] = platform.wear.marks else panic("there's one rider")
+  expect mark.from == vec2(12, 0) and mark.sill == vec2(60, 12 * side)
+  expect mark.spot == platform.waiting[0].passenger.rider.at
+  expect (mark.spot - mark.sill).length() < 3 and 0 < mark.spot.y * side < 12
 }
 
 test "a rider measures the walk from where they're standing" {
