@@ -11,7 +11,7 @@ Each dot is a rider, colored by what they mind most. A car is cool while it has 
 - **Click a platform** to look closer, and then **a rider** to follow them and see what each door cost.
 - **Change the hour,** from the morning rush to a match at the stadium, or fill the city with one kind of rider.
 
-The Red line opens with one end packed, and leaves some 200 people behind each minute. With its exits well placed, it leaves under 50.
+The Red line opens with one end packed, and leaves over 200 people behind each minute of the morning. With its exits well placed, it leaves about 45.
 
 ## The rules
 These are proved in site/src/rules, for every call that doesn't panic:

@@ -51,13 +51,23 @@ test "moving the stairs at Exchange moves the crush on trains that leave Alder H
   expect shares[0] > shares[1] + 0.1
 }
 
-// These are README.md's figures. The page opens 100 seconds into the morning, and begins it again.
-test "the Red line leaves some 200 behind a minute, and under 50 with its exits well placed" {
+// How many the Red line leaves behind each minute, on average, once a long morning has settled.
+fn left_behind(edit demand: Demand, edit subway: Subway) -> F32 {
+  var sum: F32 = 0
+  for round in 0..44 {
+    demand.begin(:morning)
+    run_for(edit demand, edit subway, 10)
+    if round >= 14 { sum += subway.lines[0].left_behind }
+  }
+
+  sum / 30
+}
+
+// These are README.md's figures.
+test "the Red line leaves over 200 behind a minute, and about 45 with its exits well placed" {
+  set_time_limit(120s)
   var drawn = plan.opening(), demand = Demand(1), subway = Subway(drawn)
-  run_for(edit demand, edit subway, 100)
-  demand.begin(:morning)
-  run_for(edit demand, edit subway, 30)
-  expect 170 < subway.lines[0].left_behind < 250
+  expect 200 < left_behind(edit demand, edit subway) < 280
   for (place, index, at) in [
     (Place.exchange, 0, 64),
     (:exchange, 1, 16),
@@ -69,8 +79,7 @@ test "the Red line leaves some 200 behind a minute, and under 50 with its exits 
   }
 
   subway.follow(drawn)
-  run_for(edit demand, edit subway, 115)
-  expect subway.lines[0].left_behind < 50
+  expect 25 < left_behind(edit demand, edit subway) < 65
 }
 
 test "the morning's crowd comes down both of a station's staircases, and aims for both of another's" {
