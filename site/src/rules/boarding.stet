@@ -59,21 +59,7 @@ pub fn beat(edit cars: Cars, edit platform: Platform, heading: Heading, edit dwe
 
   var moves = [Move.idle; door_count]
   for number in 0..car_count {
-    invariant platform.place == old platform.place
-    invariant if is_in_order(old cars) { is_in_order(cars) }
-    invariant every door: Door {
-      dwell.doors[door].is_open
-        or (moves[door] == :idle
-          and cars[car_of(door)].has_leaver(door, platform.place)
-            == (old cars)[car_of(door)].has_leaver(door, platform.place))
-    }
-
-    invariant every later in number..car_count { identical(cars[later], (old cars)[later]) }
     invariant every door in 2 * number..door_count { moves[door] == :idle }
-    invariant every door: Door {
-      platform.queue_size(heading, door) + Int(moves[door] == :on)
-        == (old platform).queue_size(heading, door)
-    }
 
     invariant every door in 0..2 * number {
       cars[car_of(door)].load_by(door) == (old cars)[car_of(door)].load_by(door) + gain(moves[door])

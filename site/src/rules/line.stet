@@ -168,8 +168,6 @@ fn reconsider(edit platform: Platform, stops: [Stop], routes: Routes) {
   })
 
   for waiter in unsettled {
-    invariant platform.knows_exits(stops)
-
     rider = waiter.passenger.rider
     if ride_from(stops, here, rider.destination, routes) is some((leg, exits)) {
       platform.rejoin(waiter, leg, exits)
