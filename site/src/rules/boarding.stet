@@ -54,6 +54,12 @@ pub fn beat(edit cars: Cars, edit platform: Platform, heading: Heading, edit dwe
   claim headcount(cars) + platform.headcount() == old (headcount(cars) + platform.headcount())
   claim keeps_tally(before, Call { cars, platform, dwell }, heading)
   claim shuts_when_done(before, Call { cars, platform, dwell }, heading)
+
+  // Each open door either passes one person or shuts.
+  claim every door: Door {
+    dwell.doors[door].passed() == (old dwell).doors[door].passed() + Int(dwell.doors[door].is_open)
+  }
+
   claim if is_in_order(old cars) { is_in_order(cars) }
   claim platform.place == old platform.place and platform.keeps_exits_of(old platform)
 

@@ -39,6 +39,7 @@ pub type Line {
   claim every index, platform in @platforms { platform.place == @stops[index].place }
   // Everyone who's waiting chose their door for the stairs or the passage as they are now.
   claim every platform in @platforms { platform.knows_exits(@stops) }
+  // No door has shut on someone who's due off by it.
   claim every train in @trains {
     if @stops.get(call_at(train.berth, @stops.size).0) is some(stop) {
       train.has_shut_nobody_in(stop.place)

@@ -1,15 +1,15 @@
 // The people on one platform: those who wait for a train, and those on their way out.
 import math { pi }
-import shading { Vec2, abs, clamp, direction, fract, mix, sign, sqrt, vec2 }
+import shading { Vec2, clamp, direction, fract, mix, sqrt, vec2 }
 import ./car
-import ./choice { Choice, Outlook }
+import ./choice { Outlook }
 import ./city { Place }
 import ./leaver { Leaver }
 import ./rider { Passenger, Rider, side_of, sill }
 import ./routes { Heading, Leg }
 import ./site { platform_edge }
 import ./sizes { Along, CarNumber, Door, car_count, car_of, door_count, platform_length }
-import ./stop { Outlet, Stop }
+import ./stop { Stop }
 import ./waiter { Waiter, patience }
 import ./wear { Wear }
 
@@ -55,12 +55,19 @@ pub spec fn Platform.headcount(self) -> Int { @waiting.size + @leaving.size }
 pub fn Platform.usual(self, heading: Heading) -> Usual { @sides[Int(heading)].usual }
 
 pub spec fn Platform.queue_size(self, heading: Heading, door: Door) -> Int {
-  @waiting.count(waiter => waiter.is_at(heading, door))
+  @waiting.count(waiter => is_queueing_for(waiter.passenger, heading, door))
+}
+
+// The claims don't use `Waiter.is_at`, so that a slip there can't change them too.
+spec fn is_queueing_for(passenger: Passenger, heading: Heading, door: Door) -> Bool {
+  passenger.leg.heading == heading and passenger.choice.door == door
 }
 
 // Whether anyone has got to a door, and is ready to step through it.
 pub spec fn Platform.has_boarder(self, heading: Heading, door: Door) -> Bool {
-  any waiter in @waiting { waiter.in_place and waiter.is_at(heading, door) }
+  any waiter in @waiting {
+    waiter.in_place and is_queueing_for(waiter.passenger, heading, door)
+  }
 }
 
 pub spec fn Platform.knows_exits(self, stops: [Stop]) -> Bool {
@@ -79,7 +86,7 @@ pub spec fn Platform.keeps_exits_of(self, before: Platform) -> Bool {
 // The crowd at a door is its queue, counted twice, plus how full its car has lately been. Both are
 // for the trains that go one way.
 spec fn Platform.crowd_at(self, heading: Heading, door: Door) -> Int {
-  2 * @queue_size(heading, door) + @usual(heading).load_of(car_of(door))
+  2 * @queue_size(heading, door) + @sides[Int(heading)].usual.load_of(car_of(door))
 }
 
 // The platform has one more waiting than before. They chose from where they stood, for these exits,

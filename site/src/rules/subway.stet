@@ -23,6 +23,7 @@ pub type Subway {
 }
   // Everyone who entered is in a station, on a train or counted out.
   claim @entered == @lines.sum(line => line.headcount()) + @crossings.size + @turnstile.count
+  // No line runs twice.
   claim every i, a in @lines {
     every j, b in @lines { i == j or a.id != b.id }
   }

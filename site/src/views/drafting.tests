@@ -49,6 +49,17 @@ test "closing every line counts everyone out, and undo brings a line back" {
   expect tab.texts(role(:tab)) == ["Green"]
 }
 
+test "closing lines while paused leaves nobody behind, and undo doesn't bring them back" {
+  tab = open_panel()
+  tab.press("p")
+  entered = head_count(tab)[0]
+  for color in ["Red", "Blue", "Green"] { tab.click("Close the {color} line") }
+  expect head_count(tab) == [entered, 0, 0, entered]
+  for _ in 0..3 { tab.click("Undo") }
+  expect tab.texts(role(:tab)) == ["Red", "Blue", "Green"]
+  expect head_count(tab) == [entered, 0, 0, entered]
+}
+
 test "the page stands up to random use" {
   set_time_limit(5m)
   open_panel().run_random_steps(60)
