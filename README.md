@@ -16,28 +16,34 @@ The Red line opens with one end packed, and leaves over 200 people behind each m
 ## The rules
 These are proved in site/src/rules, for every call that doesn't panic:
 
-- **Each rider picks the door with the lowest cost by their own weights.** The cost is the walk now, the walk later to the nearest exit, and the crowd, as the rider saw them when they chose. Nobody passes up a door that's better in one way and worse in none. Giving them the right exits and crowds to look at is only tested.
-- **People get off before others get on.** Nobody boards by a door while anyone is still due off by it, and in each beat an open door lets off someone who's due, if there is one. The rule is kept door by door, so a quiet door can be boarding while a busy one is still emptying.
+- **Each rider picks the door with the lowest cost by their own weights.** The cost is the walk now, the walk later to the nearest exit, and the crowd, as the rider saw them when they chose. Nobody passes up a door that's better in one way and worse in none.
+  - Everyone who's waiting chose for all of the staircases, or the passage, that they could leave by, where those are drawn now.
+  - They chose by the queues and the usual loads on their own side of the platform. How those loads are learned, and the rounding of them and of where the rider stands, are only tested.
+- **People come down both staircases.** Of two riders with consecutive numbers, one takes each. That riders are numbered in order, and that a platform has at most two, are only tested.
+- **People get off before others get on.** Nobody boards by a door while anyone is still due off by it, and in each beat an open door lets off someone who's due, if there is one. The rule is kept door by door, so a quiet door can be boarding while a busy one is still emptying. No train leaves with someone aboard who was due off there.
 - **No car exceeds its capacity** of 18.
-- **The busiest door decides how long a train stands.** A stop's count of beats is exactly the most people that its tally has for any one door, and the moves at a car's doors add up to the change in its load. That the tally is the people who passed each door, and that each beat holds the train for 0.3 seconds, are only tested.
-- **Everyone who entered is in a station, on a train or counted out,** through any change to the lines. The figures under the map are counted from the people who are there, and always add up. That's a rule about numbers, so it's only tested that nobody is in two places, and that riders get to where they were going.
+- **The busiest door decides how long a train stands.** A stop's count of beats is exactly the most people who really passed any one door, and the train can't move until every door has shut. A door only shuts when nobody is due off by it, and either nobody is ready to board or the car is full. That a stop takes 1.3 seconds, and 0.3 more for each beat, is only tested.
+- **Everyone who entered is in a station, on a train or counted out,** through any change to the lines. The figures under the map are counted from the people who are there, and always add up. That's a rule about numbers, so it's only tested that nobody is in two places.
+- **Nobody is counted out without a cause.** They're at their destination, or full cars have left them behind three times, or their line, their passage or their route has gone. It's only tested that those go only when a line is closed, that one full car counts just once, and that everyone gets out in the end.
 
-The rest is only tested: routes, where platforms are built, that trains keep apart, that only a full car leaves a waiting rider behind, the wear, and all that the page shows. The tests in site/src/app.tests look in the picture for tracks, platforms, stairs, passages, fans, cars, doors and riders.
+The rest is only tested: that routes are the quickest, where platforms are built, the limits on lines, that trains keep apart, the wear, and all that the page shows. site/src/rules/journeys.tests follows every rider through crowded days and generated edits, and keeps its own record of why each one left. The tests in site/src/app.tests look in the picture for tracks, platforms, stairs, passages, fans, cars, doors and riders.
+
+Three things are checked as it runs, and panic if they're false: that a ride ends on its own line, that there's a way out at its end, and that a platform has room for a way.
 
     stet prove --thorough
     stet test --thorough --scripts
 
 ## Where the brief was silent
-- A rider chooses on reaching a platform, and again if their exit is moved or a full car leaves them behind. After three full cars they give up, and are counted out.
+- A rider chooses on reaching a platform, and again if their exit is moved or a full car leaves them behind. After three full cars on one platform they give up, and are counted out.
 - The crowd at a door is its queue, counted twice, plus how full that car has lately been on leaving.
 - A rider gets off by the door that they got on by.
 - A door shuts at the first beat that nobody uses it. Someone who's still walking to it waits for the next train. A train whose doors have shut may still be held by the one ahead.
-- Closing a line counts out everyone on it. Undo brings back the line, and not the people.
+- Closing a line counts out everyone on it or in its passages. Those who are waiting elsewhere find another route if their platform has one, and those who get off for a passage that has gone take the stairs. Undo brings back the line, and not the people.
 - There can be five lines, and three at one place. A line can't call anywhere twice, or turn back on itself.
 - Nothing is saved, so a reload starts the same morning again.
 
 ## The code
-It's all in site/src. rules/ has the subway, with no page in it: start with choice.stet, boarding.stet and subway.stet. scene/ has the shaders, and views/ has the markup. The files beside app.stet hold the page's state, and take its input.
+It's all in site/src. rules/ has the subway, with no page in it: start with choice.stet, boarding.stet and subway.stet. leaver.stet and turnstile.stet say who may be counted out. scene/ has the shaders, and views/ has the markup. The files beside app.stet hold the page's state, and take its input.
 
 The page uses Stet's look, tabs, dialog, tooltips, shortcuts, icons, undo, gestures and zoom buttons. It leaves these:
 - extra/zoomable's frame, which scales a finished picture, where this one is drawn afresh at each zoom.
