@@ -28,7 +28,7 @@ These are proved in site/src/rules, for every call that doesn't panic:
 
 The rest is only tested: that routes are the quickest, where platforms are built, the limits on lines, that trains keep apart, the wear, and all that the page shows. site/src/rules/journeys.tests follows every rider through crowded days and generated edits, and keeps its own record of why each one left. The tests in site/src/app.tests look in the picture for tracks, platforms, stairs, passages, fans, cars, doors and riders.
 
-Three things are checked as it runs, and panic if they're false: that a ride ends on its own line, that there's a way out at its end, and that a platform has room for a way.
+Some things aren't proved, but are checked as it runs, and panic if they're false: that a ride ends on its own line, that there's a way out at its end, that a platform has a staircase and room for another way, and that a drafted line can be built.
 
     stet prove --thorough
     stet test --thorough --scripts
