@@ -64,6 +64,15 @@ test "people board in the order they came, but not before they reach the door" {
   expect platform.next_aboard(:onward, 9)?.rider.id == 0
 }
 
+test "someone who's left behind stays ahead of whoever came after them" {
+  var platform = alder_hill()
+  queue_up(edit platform, 9, 1)
+  platform.join(newcomer(helpers.planner, 4), onward, [76])
+  expect platform.see_off(:onward, [18; car_count], 2) == 1
+  for _ in 0..100 { _ = wait(edit platform) }
+  expect platform.next_aboard(:onward, 9)?.rider.id == 0
+}
+
 test "someone who's left behind by three full cars gives up" {
   var platform = alder_hill()
   queue_up(edit platform, 9, 1)

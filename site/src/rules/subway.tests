@@ -180,3 +180,14 @@ test "nudging a staircase doesn't unsettle someone whose door is still the best"
   waiter = subway.lines[0].platforms[0].waiting[0]
   expect waiter.in_place and waiter.passenger.choice.outlook.exits == [13]
 }
+
+test "nudging a staircase costs nobody their place in a queue" {
+  var drawn = plan.opening()
+  drawn.move_way(WayId { line: :red, place: :millfield, index: 0 }, 12)
+  var subway = Subway(drawn)
+  expect enter(edit subway, :alder_hill, :exchange) and enter(edit subway, :alder_hill, :millfield)
+  drawn.move_way(exchange_stairs, 13)
+  subway.follow(drawn)
+  expect doors_chosen(subway) == [1, 1]
+  expect subway.lines[0].platforms[0].waiting.map(waiter => waiter.passenger.rider.id) == [0, 1]
+}
