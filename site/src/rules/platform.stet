@@ -29,7 +29,7 @@ fn Usual.load_of(self, number: CarNumber) -> Size {
   @loads[number].round().to_int_clamped(0, car.capacity)
 }
 
-data Side { usual: Usual = Usual {}, tickets: [u8; door_count] = [0; door_count] }
+data Side { usual: Usual = Usual {}, tickets: [Size; door_count] = [0; door_count] }
 
 pub type Platform {
   pub readonly place: Place,
@@ -40,6 +40,14 @@ pub type Platform {
 }
   // Nobody goes on waiting after three full cars.
   claim every waiter in @waiting { waiter.missed_trains < patience }
+  // Each queue stands in the order that people joined it, so nobody loses their place.
+  claim every later, waiter in @waiting {
+    every earlier in 0..later { not is_due_before(waiter, @waiting[earlier]) }
+  }
+  claim every waiter in @waiting {
+    passenger = waiter.passenger
+    waiter.ticket <= @sides[Int(passenger.leg.heading)].tickets[passenger.choice.door]
+  }
   claim every leaver in @leaving { leaver.place == @place }
   claim every method { @place == old @place }
   claim every method except [join, rejoin, try_again] { @keeps_exits_of(old self) }
@@ -61,6 +69,12 @@ pub spec fn Platform.queue_size(self, heading: Heading, door: Door) -> Int {
 // The claims don't use `Waiter.is_at`, so that a slip there can't change them too.
 spec fn is_queueing_for(passenger: Passenger, heading: Heading, door: Door) -> Bool {
   passenger.leg.heading == heading and passenger.choice.door == door
+}
+
+// They're in the same queue, and the first of them joined it first.
+spec fn is_due_before(waiter: Waiter, other: Waiter) -> Bool {
+  is_queueing_for(waiter.passenger, other.passenger.leg.heading, other.passenger.choice.door)
+    and waiter.ticket < other.ticket
 }
 
 // Whether anyone has got to a door, and is ready to step through it.
@@ -118,8 +132,8 @@ pub fn Platform.join(edit self, take rider: Rider, leg: Leg, exits: List<Along>)
   claim @has_added_to(old self, rider, leg, exits)
 
   passenger = @decide(rider, leg, exits)
-  bearing = @next_bearing(passenger)
-  @waiting.push(Waiter(passenger, bearing))
+  ticket = @next_ticket(passenger)
+  @waiting.push(Waiter(passenger, ticket))
 }
 
 // Someone who was withdrawn chooses again.
@@ -134,7 +148,7 @@ pub fn Platform.rejoin(edit self, take waiter: Waiter, leg: Leg, exits: List<Alo
   if waiter.is_at(leg.heading, passenger.choice.door) {
     waiter.stay(passenger)
   } else {
-    waiter.change_doors(passenger, @next_bearing(passenger))
+    waiter.change_doors(passenger, @next_ticket(passenger))
   }
 
   @waiting.push(waiter)
@@ -148,11 +162,10 @@ fn Platform.decide(self, take rider: Rider, leg: Leg, exits: List<Along>) -> Pas
   Passenger(rider, leg, outlook)
 }
 
-// Steps of the golden ratio spread a queue evenly around its door.
-fn Platform.next_bearing(edit self, passenger: Passenger) -> F32 {
+fn Platform.next_ticket(edit self, passenger: Passenger) -> Size {
   edit ticket = @sides[Int(passenger.leg.heading)].tickets[passenger.choice.door]
-  ticket = ticket +% 1
-  fract(F32(ticket) * 0.618034)
+  ticket += 1
+  ticket
 }
 
 fn Platform.crowding(self, heading: Heading) -> [u16; door_count] {
@@ -194,6 +207,14 @@ pub fn Platform.next_aboard(edit self, heading: Heading, door: Door) -> Passenge
 
   claim every other: Door {
     if @has_boarder(heading, other) { (old self).has_boarder(heading, other) }
+  }
+
+  // Of those who are ready, nobody joined the queue before the one who boards.
+  claim if result is some(next) {
+    any first in old @waiting {
+      identical(first.passenger, next)
+        and every other in old @waiting { not (other.in_place and is_due_before(other, first)) }
+    }
   }
 
   index = try @waiting.find_where(waiter => waiter.in_place and waiter.is_at(heading, door))
@@ -269,7 +290,7 @@ fn Platform.shuffle_queues(edit self, seconds: F32) {
   var queued = [[0; door_count]; 2]
   for edit waiter in @waiting {
     (heading, door) = (waiter.passenger.leg.heading, waiter.passenger.choice.door)
-    spot = queue_spot(heading, door, queued[Int(heading)][door], waiter.bearing)
+    spot = queue_spot(heading, door, queued[Int(heading)][door], waiter.ticket)
     queued[Int(heading)][door] += 1
     if waiter.walk(spot, seconds) {
       @wear.add(waiter.set_out_from, spot, sill(door, side_of(heading)))
@@ -278,8 +299,10 @@ fn Platform.shuffle_queues(edit self, seconds: F32) {
 }
 
 // A queue is a fan that opens from its door, and grows just enough to give each person room.
-fn queue_spot(heading: Heading, door: Door, ahead: Int, bearing: F32) -> Vec2 {
+// Steps of the golden ratio spread people evenly around it.
+fn queue_spot(heading: Heading, door: Door, ahead: Int, ticket: Size) -> Vec2 {
   side = side_of(heading)
+  bearing = fract(F32(ticket % 256) * 0.618034)
   reach = direction(mix(0.17, 0.83, bearing) * pi) * (1.2 + 2 * sqrt(F32(ahead) + 0.4))
   spot = sill(door, side) + vec2(reach.x, -side * reach.y)
   vec2(clamp(spot.x, 0, platform_length), clamp(spot.y, 1 - platform_edge, platform_edge - 1))

@@ -8,20 +8,21 @@ import ./sizes { Door, car_count, car_of }
 // Someone who has seen this many trains leave with their car full goes back up to the street.
 pub const patience = 3
 
-// `bearing` runs from 0.0 to 1.0 around their door. They can board once they're `in_place`.
+// Each queue numbers its `ticket`s in order. They can board once they're `in_place`.
 pub type Waiter {
   pub readonly passenger: Passenger,
-  pub readonly bearing: F32,
+  pub readonly ticket: Size,
   pub readonly set_out_from: Vec2,
   pub readonly in_place: Bool = false,
   pub readonly missed_trains: Size = 0,
 }
   claim every method except [watch_train_go] { @missed_trains == old @missed_trains }
+  claim every method except [change_doors] { @ticket == old @ticket }
 
-pub fn Waiter.new(take passenger: Passenger, bearing: F32) -> Waiter {
+pub fn Waiter.new(take passenger: Passenger, ticket: Size) -> Waiter {
   claim result.missed_trains == 0
 
-  Waiter { passenger, bearing, set_out_from: passenger.rider.at }
+  Waiter { passenger, ticket, set_out_from: passenger.rider.at }
 }
 
 pub fn Waiter.is_at(self, heading: Heading, door: Door) -> Bool {
@@ -35,8 +36,10 @@ pub fn Waiter.stay(edit self, take passenger: Passenger) {
   @passenger = passenger
 }
 
-pub fn Waiter.change_doors(edit self, take passenger: Passenger, bearing: F32) {
-  self = Waiter { ..Waiter(passenger, bearing), missed_trains: @missed_trains }
+pub fn Waiter.change_doors(edit self, take passenger: Passenger, ticket: Size) {
+  proved require not @is_at(passenger.leg.heading, passenger.choice.door)
+
+  self = Waiter { ..Waiter(passenger, ticket), missed_trains: @missed_trains }
 }
 
 // Takes a step toward their spot in the queue, and returns whether they've only now got there.
