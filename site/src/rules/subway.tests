@@ -191,3 +191,12 @@ test "nudging a staircase costs nobody their place in a queue" {
   expect doors_chosen(subway) == [1, 1]
   expect subway.lines[0].platforms[0].waiting.map(waiter => waiter.passenger.rider.id) == [0, 1]
 }
+
+test "someone whose staircase is moved sees the others who are bound for it" {
+  var drawn = plan.opening(), subway = Subway(drawn)
+  for _ in 0..5 { expect enter(edit subway, :alder_hill, :exchange) }
+  drawn.move_way(exchange_stairs, 13)
+  subway.follow(drawn)
+  waiting = subway.lines[0].platforms[0].waiting
+  expect waiting.map(it => Int(it.passenger.choice.outlook.crowding[1])) == [8, 8, 8, 8, 8]
+}
