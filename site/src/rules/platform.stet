@@ -50,6 +50,8 @@ pub type Platform {
   }
   claim every leaver in @leaving { leaver.place == @place }
   claim every method { @place == old @place }
+  // People only leave by a train or a way out, so nobody is out of sight while others choose.
+  claim every method except [next_aboard, step] { @headcount() >= old @headcount() }
   claim every method except [join, rejoin, try_again] { @keeps_exits_of(old self) }
 
 pub fn Platform.new(place: Place) -> Platform {

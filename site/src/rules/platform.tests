@@ -1,3 +1,4 @@
+import ./boarding { Few }
 import ./choice { Weights }
 import ./helpers { alder_hill, queue_up, wait }
 import ./plan
@@ -71,6 +72,16 @@ test "someone who's left behind stays ahead of whoever came after them" {
   expect platform.see_off(:onward, [18; car_count], 2) == 1
   for _ in 0..100 { _ = wait(edit platform) }
   expect platform.next_aboard(:onward, 9)?.rider.id == 0
+}
+
+test "whatever the queues, each who's left behind sees everyone else" (queues: [Few; door_count]) {
+  var platform = alder_hill()
+  for door, count in queues { queue_up(edit platform, door, count) }
+  expect platform.see_off(:onward, [18; car_count], 2) == queues.sum()
+  for waiter in platform.waiting {
+    seen = waiter.passenger.choice.outlook.crowding.sum(crowd => Int(crowd) - 18)
+    expect seen == 2 * (queues.sum() - 1)
+  }
 }
 
 test "someone who's left behind by three full cars gives up" {
