@@ -21,7 +21,7 @@ pub type Leaver {
   claim @leaves_by != :street or may_go_out(@rider, @place, @cause)
 
 // They've arrived, or three full cars have left them behind, or they have no way to go on.
-spec fn may_go_out(rider: Rider, place: Place, cause: Cause) -> Bool {
+pub spec fn may_go_out(rider: Rider, place: Place, cause: Cause) -> Bool {
   match cause {
     :got_off => place == rider.destination
     :gave_up(waiter) => waiter.passenger.rider.id == rider.id and waiter.missed_trains >= patience

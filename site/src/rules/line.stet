@@ -162,18 +162,14 @@ fn reconsider(edit platform: Platform, stops: [Stop], routes: Routes) {
   claim platform.headcount() == old platform.headcount() and platform.place == old platform.place
   claim platform.knows_exits(stops)
 
-  here = platform.place
-  unsettled = platform.withdraw(waiter => {
-    Passenger { rider, leg, choice } = waiter.passenger
-    ride_from(stops, here, rider.destination, routes) != (leg, choice.outlook.exits)
-  })
-
-  for waiter in unsettled {
-    rider = waiter.passenger.rider
-    if ride_from(stops, here, rider.destination, routes) is some((leg, exits)) {
-      platform.rejoin(waiter, leg, exits)
-    } else {
-      platform.send_out(Leaver.to_street(rider, here, proof_only(:no_route(stops[0].line, routes))))
+  // Those at the back choose first, having the least to lose by moving.
+  for index in reverse 0..platform.waiting.size {
+    Passenger { rider, leg, choice } = platform.waiting[index].passenger
+    match ride_from(stops, platform.place, rider.destination, routes) {
+      some((next, exits)) => if (next, exits) != (leg, choice.outlook.exits) {
+        platform.choose_again(index, next, exits)
+      }
+      none => platform.turn_away(index, proof_only(:no_route(stops[0].line, routes)))
     }
   }
 }

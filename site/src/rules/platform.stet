@@ -4,7 +4,7 @@ import shading { Vec2, clamp, direction, fract, mix, sqrt, vec2 }
 import ./car
 import ./choice { Outlook }
 import ./city { Place }
-import ./leaver { Leaver }
+import ./leaver { Cause, Leaver, may_go_out }
 import ./rider { Passenger, Rider, side_of, sill }
 import ./routes { Heading, Leg }
 import ./site { platform_edge }
@@ -52,7 +52,7 @@ pub type Platform {
   claim every method { @place == old @place }
   // People only leave by a train or a way out, so nobody is out of sight while others choose.
   claim every method except [next_aboard, step] { @headcount() >= old @headcount() }
-  claim every method except [join, rejoin, try_again] { @keeps_exits_of(old self) }
+  claim every method except [join, choose_again] { @keeps_exits_of(old self) }
 
 pub fn Platform.new(place: Place) -> Platform {
   claim result.headcount() == 0
@@ -105,24 +105,24 @@ spec fn Platform.crowd_at(self, heading: Heading, door: Door) -> Int {
   2 * @queue_size(heading, door) + @sides[Int(heading)].usual.load_of(car_of(door))
 }
 
-// The platform has one more waiting than before. They chose from where they stood, for these exits,
-// and by the crowds that were then on their own side.
-pub spec fn Platform.has_added_to(
+// They chose from where they stood, for these exits, and by the crowds on their own side. If they
+// were in a queue already, they saw everyone there but themselves.
+pub spec fn Platform.explains(
   self,
-  before: Platform,
+  chooser: Passenger,
   rider: Rider,
   leg: Leg,
   exits: [Along],
+  before: Passenger?,
 ) -> Bool {
-  newcomer = @waiting.last() else return false
-  outlook = newcomer.passenger.choice.outlook
-  identical(@waiting, before.waiting + [newcomer])
-    and identical(newcomer.passenger.rider, rider)
-    and newcomer.passenger.leg == leg
+  outlook = chooser.choice.outlook
+  identical(chooser.rider, rider)
+    and chooser.leg == leg
     and outlook.exits == exits
     and outlook.standing_at == rider.along()
     and every door: Door {
-      outlook.crowding[door] == min(before.crowd_at(leg.heading, door), most_crowding)
+      own = Int(before is some(it) and is_queueing_for(it, leg.heading, door))
+      outlook.crowding[door] == min(@crowd_at(leg.heading, door) - 2 * own, most_crowding)
     }
 }
 
@@ -131,29 +131,53 @@ pub fn Platform.join(edit self, take rider: Rider, leg: Leg, exits: List<Along>)
   require exits.size > 0
   proved require leg.suits(rider.destination)
   claim @headcount() == old @headcount() + 1
-  claim @has_added_to(old self, rider, leg, exits)
+  claim @waiting.last() is some(newcomer)
+    and identical(@waiting, old @waiting + [newcomer])
+    and (old self).explains(newcomer.passenger, rider, leg, exits, none)
 
   passenger = @decide(rider, leg, exits)
   ticket = @next_ticket(passenger)
   @waiting.push(Waiter(passenger, ticket))
 }
 
-// Someone who was withdrawn chooses again.
-pub fn Platform.rejoin(edit self, take waiter: Waiter, leg: Leg, exits: List<Along>) {
+// Someone who's waiting chooses again. They keep their place if it's the same door, and otherwise
+// go to the back of the new one's queue. Either way, those before them in the list stay put.
+pub fn Platform.choose_again(edit self, index: Int, leg: Leg, exits: List<Along>) {
   require exits.size > 0
-  proved require leg.suits(waiter.passenger.rider.destination) and waiter.missed_trains < patience
-  claim @waiting.last()?.missed_trains == waiter.missed_trains
-  claim @headcount() == old @headcount() + 1
-  claim @has_added_to(old self, waiter.passenger.rider, leg, exits)
-
-  passenger = @decide(waiter.passenger.rider, leg, exits)
-  if waiter.is_at(leg.heading, passenger.choice.door) {
-    waiter.stay(passenger)
-  } else {
-    waiter.change_doors(passenger, @next_ticket(passenger))
+  proved require 0 <= index < @waiting.size
+  proved require leg.suits(@waiting[index].passenger.rider.destination)
+  spec was = old @waiting[index]
+  spec ahead = old @waiting[..index]
+  spec behind = old @waiting[index + 1..]
+  claim @headcount() == old @headcount()
+  claim any waiter in @waiting {
+    (old self).explains(waiter.passenger, was.passenger.rider, leg, exits, was.passenger)
+      and waiter.missed_trains == was.missed_trains
+      and (identical(@waiting, ahead + [waiter] + behind)
+        or identical(@waiting, ahead + behind + [waiter]))
   }
 
-  @waiting.push(waiter)
+  var waiter = @waiting.remove(index)
+  passenger = @decide(waiter.passenger.rider, leg, exits)
+  prove (old self).explains(passenger, was.passenger.rider, leg, exits, was.passenger)
+  if waiter.is_at(leg.heading, passenger.choice.door) {
+    waiter.stay(passenger)
+    @waiting.insert(index, waiter)
+  } else {
+    waiter.change_doors(passenger, @next_ticket(passenger))
+    @waiting.push(waiter)
+  }
+}
+
+// Someone who's waiting makes for the street instead.
+pub fn Platform.turn_away(edit self, index: Int, cause: ProofOnly<Cause>) {
+  proved require 0 <= index < @waiting.size
+  proved require may_go_out(@waiting[index].passenger.rider, @place, cause)
+  claim @headcount() == old @headcount()
+  claim identical(@waiting, old (@waiting[..index] + @waiting[index + 1..]))
+
+  waiter = @waiting.remove(index)
+  @leaving.push(Leaver.to_street(waiter.passenger.rider, @place, cause))
 }
 
 fn Platform.decide(self, take rider: Rider, leg: Leg, exits: List<Along>) -> Passenger {
@@ -179,20 +203,6 @@ fn Platform.crowding(self, heading: Heading) -> [u16; door_count] {
   }
 
   crowding
-}
-
-// Takes those who are waiting off the platform's hands, if they have reason to think again.
-pub fn Platform.withdraw(edit self, is_unsettled: fn(Waiter) -> Bool) -> List<Waiter> {
-  claim @headcount() + result.size == old @headcount()
-  claim identical(result, (old @waiting).filter(is_unsettled))
-  claim identical(@waiting, (old @waiting).filter(waiter => not is_unsettled(waiter)))
-
-  var withdrawn = List<Waiter>()
-  for waiter in take replace(edit @waiting, []) {
-    if is_unsettled(waiter) { withdrawn.push(waiter) } else { @waiting.push(waiter) }
-  }
-
-  withdrawn
 }
 
 // ## Trains
@@ -239,13 +249,17 @@ pub fn Platform.see_off(edit self, heading: Heading, loads: [Size; car_count], s
   }
 
   @sides[Int(heading)].usual.learn(loads, stood)
-  var left_behind = @withdraw(waiter => waiter.is_left_behind(heading, loads))
-  for edit waiter in left_behind {
-    waiter.watch_train_go(heading, loads)
-    @try_again(waiter)
+  var left_behind: Size = 0
+
+  // Those at the back choose first, having the least to lose by moving.
+  for index in reverse 0..@waiting.size {
+    if @waiting[index].is_left_behind(heading, loads) {
+      left_behind += 1
+      @miss_train(index, heading, loads)
+    }
   }
 
-  left_behind.size
+  left_behind
 }
 
 fn Usual.learn(edit self, loads: [Size; car_count], stood: F32) {
@@ -254,17 +268,17 @@ fn Usual.learn(edit self, loads: [Size; car_count], stood: F32) {
   @seconds = mix(@seconds, stood, share)
 }
 
-fn Platform.try_again(edit self, waiter: Waiter) {
-  claim @headcount() == old @headcount() + 1
-  claim every stops: List<Stop> {
-    if (old self).knows_exits(stops) and waiter.passenger.knows_exits(stops) { @knows_exits(stops) }
-  }
+fn Platform.miss_train(edit self, index: Int, heading: Heading, loads: [Size; car_count]) {
+  proved require 0 <= index < @waiting.size
+  claim @headcount() == old @headcount() and @waiting.size >= index
 
-  Passenger { rider, leg, choice: before } = waiter.passenger
+  var waiter = copy @waiting[index]
+  waiter.watch_train_go(heading, loads)
   if waiter.missed_trains >= patience {
-    @send_out(Leaver.to_street(rider, @place, proof_only(:gave_up(waiter))))
+    @turn_away(index, proof_only(:gave_up(waiter)))
   } else {
-    @rejoin(waiter, leg, before.outlook.exits)
+    @waiting[index] = waiter
+    @choose_again(index, waiter.passenger.leg, waiter.passenger.choice.outlook.exits)
   }
 }
 
