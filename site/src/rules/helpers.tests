@@ -22,7 +22,7 @@ pub fn passenger(door: Door, to: Place, id: Int = 0) -> Passenger {
 // An empty platform of the Red line, whose staircase is at 12.
 pub fn alder_hill() -> Platform { Platform(:alder_hill) }
 
-const alder_hill_stop = plan.opening().stops[0]
+pub const alder_hill_stop = plan.opening().stops[0]
 
 // Lets a tenth of a second pass there.
 pub fn wait(edit platform: Platform) -> List<Leaver> { platform.step(alder_hill_stop, 0.1) }
