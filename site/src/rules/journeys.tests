@@ -8,7 +8,7 @@ import ./routes { Heading, Routes }
 import ./sighting { Sighting }
 import ./stop { Outlet }
 import ./subway { Subway }
-import ./train { Train }
+import ./train { Train, expect_clear_doorways }
 
 const tick: F32 = 0.25
 
@@ -90,6 +90,8 @@ fn Audit.step(edit self) {
     for index, train in line.trains {
       ahead = line.trains[(index + 1) % line.trains.size]
       expect line.track.between(line.distance_of(train), line.distance_of(ahead)) > 90
+      (at, going) = line.call_of(train)
+      expect_clear_doorways(train, line.platforms[at], going)
       if standing[number][index] is some((stop, heading)) and train.dwell is none {
         @see_off(line.id, line.stops[stop].place, heading, train)
       }

@@ -56,7 +56,7 @@ fn watch_stop(crowds: [Crowd; door_count], frame: F32) {
 }
 
 // Nobody is still coming out by a door once it's boarding, or is on the wrong side of a shut one.
-fn expect_clear_doorways(train: Train, platform: Platform, heading: Heading) {
+pub fn expect_clear_doorways(train: Train, platform: Platform, heading: Heading) {
   dwell = train.dwell else return
   side = if heading == :onward { F32(1) } else { -1 }
   for leaver in platform.leaving.filter(it => it.rider.at.y * side > platform_edge) {
@@ -74,4 +74,14 @@ test "someone from the far end of a car is out of it before their door boards or
   var crowds = [Crowd {}; door_count]
   crowds[0] = Crowd { off: 2, waiting: each(0, 1) }
   watch_stop(crowds, 1.0 / 60.0)
+}
+
+// The page takes no step longer than a tenth of a second.
+type FrameRate = Int where 10 <= it <= 144
+
+test "whatever the crowds and the frame rate, people are seen to get off first, by open doors" (
+  crowds: [Crowd; door_count],
+  rate: FrameRate,
+) {
+  watch_stop(crowds, 1 / F32(rate))
 }
