@@ -105,12 +105,10 @@ pub fn Car.settle(edit self, number: CarNumber, seconds: F32) {
 
   for index, edit passenger in @passengers {
     side = side_of(passenger.leg.heading)
-    goal = if abs(passenger.rider.at.y) < platform_edge {
-      sill(passenger.choice.door, side) + vec2(0, side)
+    if abs(passenger.rider.at.y) < platform_edge {
+      passenger.pass_door(sill(passenger.choice.door, side) + vec2(0, side), seconds)
     } else {
-      middle(number, side) + spots[index]
+      passenger.walk(middle(number, side) + spots[index], seconds)
     }
-
-    passenger.walk(goal, seconds)
   }
 }

@@ -51,7 +51,7 @@ pub fn Leaver.walk_out(edit self, stop: Stop, seconds: F32) -> Bool {
 
   if abs(@rider.at.y) > platform_edge {
     side = sign(@rider.at.y)
-    @rider.walk(sill(@door, side) - vec2(0, side), seconds)
+    @rider.pass_door(sill(@door, side) - vec2(0, side), seconds)
     return false
   }
 

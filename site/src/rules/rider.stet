@@ -7,6 +7,10 @@ import ./site { platform_edge }
 import ./sizes { Along, Door, door_position, platform_length }
 import ./stop { Stop }
 
+// A door passes someone on each beat, and a slow page may show as little as 0.2 seconds of one. At
+// this many paces a second, that's long enough to get out from the far corner of a car.
+const doorway_speed: F32 = 60
+
 // `at` is a point on the platform. Aboard, it's where they'd be if the train stood at one.
 pub data Rider { id: Int, weights: Weights, destination: Place, at: Vec2 = Vec2.zero() }
 
@@ -38,12 +42,22 @@ pub fn Passenger.walk(edit self, goal: Vec2, seconds: F32) -> ignorable Bool {
   @rider.walk(goal, seconds)
 }
 
+pub fn Passenger.pass_door(edit self, goal: Vec2, seconds: F32) { @rider.pass_door(goal, seconds) }
+
 // How far along the platform they are, to the nearest pace.
 pub fn Rider.along(self) -> Along { @at.x.round().to_int_clamped(0, platform_length) }
 
 // Takes a step toward a point, and returns whether they're there.
 pub fn Rider.walk(edit self, goal: Vec2, seconds: F32) -> ignorable Bool {
-  stride = mix(10, 14, random(@id)) * seconds
+  @step_toward(goal, mix(10, 14, random(@id)) * seconds)
+}
+
+// Someone whose turn at a door has come hurries through it, to a point on its other side.
+pub fn Rider.pass_door(edit self, goal: Vec2, seconds: F32) {
+  _ = @step_toward(goal, doorway_speed * seconds)
+}
+
+fn Rider.step_toward(edit self, goal: Vec2, stride: F32) -> Bool {
   distance = (goal - @at).length()
   @at = if distance <= stride { goal } else { @at.mix(goal, stride / distance) }
   distance <= stride
