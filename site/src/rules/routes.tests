@@ -84,12 +84,7 @@ fn least_times(network: Plan, to: Place) -> Map<(LineId, Place), Int> {
   }
 }
 
-test "every journey is the quickest, whatever lines are drawn" (
-  strokes: [[Place; 10]; 5],
-  count: u8,
-) {
-  var network = Plan()
-  for places in strokes[..count % 5 + 1] { plan.apply(edit network, :draw(places)) }
+fn expect_quickest(network: Plan) {
   routes = Routes.of(network)
   for to in Place.all {
     times = least_times(network, to)
@@ -101,4 +96,25 @@ test "every journey is the quickest, whatever lines are drawn" (
       }
     }
   }
+}
+
+test "every journey is the quickest, whatever lines are drawn" (
+  strokes: [[Place; 10]; 5],
+  count: u8,
+) {
+  var network = Plan()
+  for places in strokes[..count % 5 + 1] { plan.apply(edit network, :draw(places)) }
+  expect_quickest(network)
+}
+
+test "a journey can take each of two winding lines twice" {
+  var network = Plan()
+  _ = network.open_line([
+    :weavers, :union_square, :university, :stadium, :docks, :exchange, :foundry, :saltmarsh,
+  ])
+  _ = network.open_line([
+    :cathedral, :weavers, :alder_hill, :northgate, :old_market, :orchard, :millfield, :beacon,
+    :docks, :foundry, :union_square, :stadium,
+  ])
+  expect_quickest(network)
 }
