@@ -37,6 +37,19 @@ pub fn apply(edit plan: Plan, change: Edit) {
   }
 }
 
+// Lines through any places, with no thought of turns or room, which a route doesn't depend on.
+pub fn unsurveyed(lines: [List<Place>]) -> Plan {
+  var stops = List<Stop>()
+  for number, places in lines {
+    for place in places {
+      site = Site { center: place.center(), axis: shading.vec2(1, 0) }
+      stops.push(Stop { line: LineId.all[number], place, site })
+    }
+  }
+
+  Plan { stops }
+}
+
 fn numbered(plan: Plan, number: u8) -> Stop? {
   plan.stops.get(Int(number) % max(plan.stops.size, 1))
 }

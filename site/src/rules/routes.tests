@@ -1,3 +1,5 @@
+import random
+
 test "a rider stays on one line if it goes there" {
   routes = Routes.of(plan.opening())
   expect routes.leg(:red, :exchange, :millfield)
@@ -117,4 +119,13 @@ test "a journey can take each of two winding lines twice" {
     :docks, :foundry, :union_square, :stadium,
   ])
   expect_quickest(network)
+}
+
+test "every journey is the quickest, however often long lines cross" (seed: u8) {
+  var rng = random.new(seed)
+  for count in [2, 2, 2, 2, 3] {
+    var lines = List.filled(count, Place.all.reversed())
+    for edit places in lines { rng.shuffle(edit places) }
+    expect_quickest(plan.unsurveyed(lines))
+  }
 }
