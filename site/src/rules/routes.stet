@@ -33,8 +33,9 @@ pub type Routes { journeys: Map<(LineId, Place, Place), Journey> = Map() }
 pub fn Routes.of(plan: Plan) -> Routes {
   var routes = Routes {}
 
-  // Each round finds the journeys that take one more ride, and none needs a line twice.
-  for _ in plan.lines() {
+  // Each round finds the journeys that take one more ride, until none gets any quicker.
+  loop {
+    before = copy routes
     for line in plan.lines() {
       places = plan.stops_of(line).map(stop => stop.place)
       for from in 0..places.size {
@@ -43,9 +44,9 @@ pub fn Routes.of(plan: Plan) -> Routes {
         }
       }
     }
-  }
 
-  routes
+    if routes == before { return routes }
+  }
 }
 
 // Considers the journeys that begin with this ride.
