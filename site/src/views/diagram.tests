@@ -44,6 +44,12 @@ test "a station can have a second staircase, and lose it again" {
   expect tab.value(stairs) == "38"
 }
 
+test "the arrow keys take a passage past a staircase" {
+  tab = open_panel()
+  for _ in 0..3 { tab.press_in("Passage to Green at Exchange", "right") }
+  expect tab.value("Passage to Green at Exchange") == "22"
+}
+
 fn left_behind(tab: BrowserTab) -> Int {
   tab.texts(css(".left-behind b"))[0].to_int() else panic("a number")
 }
