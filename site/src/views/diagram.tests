@@ -50,6 +50,28 @@ test "the arrow keys take a passage past a staircase" {
   expect tab.value("Passage to Green at Exchange") == "22"
 }
 
+type Spot = Int where 4 <= it <= 76
+
+fn spot_of(tab: BrowserTab, slider: Str) -> Int {
+  tab.value(slider).to_int() else panic("a number")
+}
+
+test "the arrow keys call at every spot where a way has room, and stop at the ends" (stairs: Spot) {
+  set_time_limit(120s)
+  (tab, passage) = (open_panel(), "Passage to Green at Exchange")
+  tab.press("p")
+  tab.click("Add a second staircase at Exchange")
+  tab.type(css(".strip input:nth-child(3)"), "{stairs}")
+  taken = [14, spot_of(tab, css(".strip input:nth-child(3)"))]
+  free = List.filled_by(73, k => k + 4).filter(at => taken.all(other => (other - at).abs() >= 8))
+  for (keys, spots) in [(["right", "up"], free), (["left", "down"], free.reversed())] {
+    for step, spot in spots[1..] + spots[spots.size - 1..] {
+      tab.press_in(passage, keys[step % 2])
+      expect spot_of(tab, passage) == spot
+    }
+  }
+}
+
 fn left_behind(tab: BrowserTab) -> Int {
   tab.texts(css(".left-behind b"))[0].to_int() else panic("a number")
 }
