@@ -3,6 +3,7 @@ import extra/undo
 import ./rules/city { LineId, Place }
 import ./rules/draft { Draft }
 import ./rules/plan { Plan, WayId }
+import ./rules/stop { End }
 import ./world
 
 pub var drawn = plan.opening()
@@ -41,6 +42,11 @@ pub fn drag(way: WayId, to: Int) {
   if @before_drag is none { @before_drag = @drawn }
   @drawn = moved
   settle()
+}
+
+pub fn nudge(way: WayId, toward: End) {
+  to = @drawn.stop(way.line, way.place)?.next_room(way.index, toward) else return
+  drag(way, to)
 }
 
 pub fn drop() {

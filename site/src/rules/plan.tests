@@ -130,6 +130,23 @@ test "a staircase stops at the end of its platform, and hops over another" {
   expect exits(plan, :red, :millfield, :street) == [48, 40]
 }
 
+test "wherever the ways are, a step goes to the next spot that a drag could reach" (
+  spots: [Along; 4],
+) {
+  var stop = copy opening().stops[0]
+  stop.ways.clear()
+  for at in spots { stop.add_way(:street, at) }
+  from = stop.ways[0].at
+  reached = List.filled_by(platform_length + 1, wanted => {
+    var dragged = copy stop
+    dragged.move_way(0, wanted)
+    dragged.ways[0].at
+  })
+
+  expect stop.next_room(0, :start) == reached.filter(at => at < from).max()
+  expect stop.next_room(0, :end) == reached.filter(at => at > from).min()
+}
+
 test "a second platform at the edge of town stays on the map" {
   var plan = opening()
   line = plan.open_line([:weavers, :millfield, :northgate])

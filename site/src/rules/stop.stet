@@ -8,6 +8,9 @@ import ./sizes { Along, platform_length }
 pub type Outlet = street | line(LineId)
 pub data Way { leads_to: Outlet, at: Along }
 
+// The two ends of a platform, named for the end of the line that each is nearer.
+pub type End = start | end
+
 pub const most_staircases = 2
 
 // A way takes up this much of its platform.
@@ -53,17 +56,31 @@ pub fn Stop.add_way(edit self, leads_to: Outlet, wanted: Int) {
 
 // Moves a way as near to `wanted` as it fits, so one that's dragged hops over the others.
 pub fn Stop.move_way(edit self, index: Int, wanted: Int) {
-  var others = copy @ways
-  _ = others.remove(index)
-  @ways[index].at = nearest_room(others, wanted)
+  @ways[index].at = nearest_room(@ways_but(index), wanted)
 }
+
+// The next spot where a way would fit, which may be beyond a neighbor. It's none at the last one.
+pub fn Stop.next_room(self, index: Int, toward: End) -> Along? {
+  (free, from) = (room_among(@ways_but(index)), @ways[index].at)
+  match toward {
+    :start => free.last_where(at => at < from)
+    :end => free.first_where(at => at > from)
+  }
+}
+
+fn Stop.ways_but(self, index: Int) -> List<Way> { @ways[..index] + @ways[index + 1..] }
 
 // A platform has at most two staircases and two passages, and three of those can't fill it.
 fn nearest_room(ways: [Way], wanted: Int) -> Along {
+  room_among(ways).min_by(at => (at - wanted.clamp(0, platform_length)).abs())
+    else panic("there's always room")
+}
+
+fn room_among(ways: [Way]) -> List<Along> {
   var free = List<Along>()
   for at in way_length / 2..=platform_length - way_length / 2 {
     if ways.all(way => (way.at - at).abs() >= way_length) { free.push(at) }
   }
 
-  free.min_by(at => (at - wanted.clamp(0, platform_length)).abs()) else panic("there's always room")
+  free
 }

@@ -53,6 +53,7 @@ view Station(stop: Stop) {
   </div>
 }
 
+// A slider's own arrow keys move by one pace, which would never get a way past its neighbor.
 view WaySlider(id: WayId, way: Way) {
   live name = if way.leads_to is :line(other) { "Passage to {other.title}" } else { "Stairs" }
 
@@ -66,6 +67,11 @@ view WaySlider(id: WayId, way: Way) {
     value={Int(way.at)}
     on.input={editor.drag(id, value)}
     on.change={editor.drop()}
+    on.keydown.left.prevent={editor.nudge(id, :start)}
+    on.keydown.down.prevent={editor.nudge(id, :start)}
+    on.keydown.right.prevent={editor.nudge(id, :end)}
+    on.keydown.up.prevent={editor.nudge(id, :end)}
+    on.keyup={editor.drop()}
     on.pointerenter={editor.point_out(id)}
     on.pointerleave={editor.point_out(none)}
   />

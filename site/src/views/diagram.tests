@@ -48,21 +48,23 @@ test "the arrow keys take a passage past a staircase" {
   tab = open_panel()
   for _ in 0..3 { tab.press_in("Passage to Green at Exchange", "right") }
   expect tab.value("Passage to Green at Exchange") == "22"
+  tab.click("Undo")
+  expect tab.value("Passage to Green at Exchange") == "6"
 }
-
-type Spot = Int where 4 <= it <= 76
 
 fn spot_of(tab: BrowserTab, slider: Str) -> Int {
   tab.value(slider).to_int() else panic("a number")
 }
 
-test "the arrow keys call at every spot where a way has room, and stop at the ends" (stairs: Spot) {
+// The second staircase is against the first, just clear of it, and at the platform's end.
+test "the arrow keys call at every spot where a way has room, and stop at the ends" {
   set_time_limit(120s)
+  stairs = each(22, 30, 76)
   (tab, passage) = (open_panel(), "Passage to Green at Exchange")
   tab.press("p")
   tab.click("Add a second staircase at Exchange")
   tab.type(css(".strip input:nth-child(3)"), "{stairs}")
-  taken = [14, spot_of(tab, css(".strip input:nth-child(3)"))]
+  taken = [14, stairs]
   free = List.filled_by(73, k => k + 4).filter(at => taken.all(other => (other - at).abs() >= 8))
   for (keys, spots) in [(["right", "up"], free), (["left", "down"], free.reversed())] {
     for step, spot in spots[1..] + spots[spots.size - 1..] {
