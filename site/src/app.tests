@@ -113,6 +113,16 @@ test "a passage goes with its end, and the same spot is marked on the line's oth
   expect wall.g > 100
 }
 
+test "a passage that has the keyboard's focus is marked on the line's other platforms" {
+  set_time_limit(5m)
+  tab = open_map(is_paused: true)
+  echo = on_platform(:red, :alder_hill, 4, -6)
+  expect brightest_near(tab, echo).g < 70
+  tab.focus("Passage to Green at Exchange")
+  wait(200ms)
+  expect brightest_near(tab, echo).g > 120
+}
+
 test "a stroke from a place with no station is sketched, and opens as a line when it's let go" {
   set_time_limit(5m)
   tab = open_map()
