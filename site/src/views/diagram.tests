@@ -1,5 +1,5 @@
 import test_tabs { BrowserTab, css, wait }
-import ../page_helpers { loads, open_panel }
+import ../page_helpers { canvas, loads, open_panel }
 
 with test_tabs
 
@@ -72,6 +72,23 @@ test "the arrow keys call at every spot where a way has room, and stop at the en
       expect spot_of(tab, passage) == spot
     }
   }
+}
+
+// The map has this class while a way is pointed out.
+fn is_pointing(tab: BrowserTab) -> Bool { tab.attribute(canvas, "class") == "can-grab" }
+
+test "tabbing through a line's panel points out each of its ways, and nothing else" {
+  (line, way_count) = each(("Red", 8), ("Blue", 6), ("Green", 7))
+  var pointed_out = 0
+  tab = open_panel()
+  tab.click(line)
+  while not tab.is_focused("Draw a line") {
+    tab.press("tab")
+    expect is_pointing(tab) == (tab.count(css(".strip input:focus")) == 1)
+    pointed_out += Int(is_pointing(tab))
+  }
+
+  expect pointed_out == way_count
 }
 
 fn left_behind(tab: BrowserTab) -> Int {
