@@ -36,6 +36,7 @@ pub fn show_line(line: LineId) { @chosen_line = line }
 
 pub fn drag(way: WayId, to: Int) {
   @chosen_line = way.line
+  point_out(way)
   var moved = @drawn
   moved.move_way(way, to)
   if moved == @drawn { return }
@@ -89,12 +90,18 @@ fn adopt(take changed: Plan) {
 
 pub fn undo_change() {
   drop()
-  if @history.undo(edit @drawn) { settle() }
+  if @history.undo(edit @drawn) { settle_after_history() }
 }
 
 pub fn redo_change() {
   drop()
-  if @history.redo(edit @drawn) { settle() }
+  if @history.redo(edit @drawn) { settle_after_history() }
+}
+
+// The way that was pointed out may have gone, and a slider that's removed hears no blur.
+fn settle_after_history() {
+  point_out(none)
+  settle()
 }
 
 // A draft was surveyed for the plan as it was, so any change ends it.

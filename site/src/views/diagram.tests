@@ -91,6 +91,15 @@ test "tabbing through a line's panel points out each of its ways, and nothing el
   expect pointed_out == way_count
 }
 
+test "a way is no longer pointed out once an undo has taken its slider away" {
+  tab = open_panel()
+  tab.click("Close the Red line")
+  tab.focus("Stairs at Northgate")
+  expect is_pointing(tab)
+  tab.press("ctrl+z")
+  expect tab.count("Stairs at Northgate") == 0 and not is_pointing(tab)
+}
+
 fn left_behind(tab: BrowserTab) -> Int {
   tab.texts(css(".left-behind b"))[0].to_int() else panic("a number")
 }
