@@ -1,7 +1,7 @@
 import ./helpers { planner }
 import ./plan
 
-table stage(activity: Activity) -> Str {
+pub table stage(activity: Activity) -> Str {
   :walking_to_door(_, _) => "walk"
   :waiting(_, _)         => "wait"
   :riding(_)             => "ride"

@@ -1,5 +1,10 @@
+import ../picking
+import ../rules/choice { Weights }
+import ../rules/city { Place }
 import ../rules/helpers { planner }
 import ../rules/plan { WayId }
+import ../rules/sighting
+import ../rules/sizes { Along }
 
 // The ways for which anyone stands out.
 fn ways_in_demand(subway: Subway) -> List<WayId> {
@@ -35,4 +40,41 @@ test "a rider who has got off still stands out for their staircase" {
   subway.enter(Rider { id: 0, weights: planner, destination: :exchange }, :alder_hill)
   while subway.lines[0].platforms[3].leaving.is_empty() { subway.step(0.1) }
   expect ways_in_demand(subway) == [exchange_stairs]
+}
+
+// Follows the only rider until they've gone through a way, and returns the one that they were last
+// seen beside.
+fn next_way_taken(take subway: Subway) -> WayId? {
+  var beside: WayId? = none
+  while sighting.find(subway, _ => true) is [seen] and seen.activity is not :crossing(_) {
+    beside = picking.way_at(subway.plan, seen.at, 4)
+    subway.step(0.25)
+  }
+
+  beside
+}
+
+test "all through a journey, a rider stands out for the way that they really go on to take" (
+  weights: Weights,
+  stairs: [Along; 2],
+) {
+  set_time_limit(120s)
+  destination = each(Place.millfield, Place.northgate)
+  var drawn = plan.opening()
+  line = (drawn.stops.first_where(stop => stop.place == destination) else panic("it's served")).line
+  drawn.add_staircase(line, destination)
+  for index, at in stairs {
+    drawn.move_way(WayId { line, place: destination, index }, at)
+  }
+
+  var subway = Subway(drawn), stage = ""
+  subway.enter(Rider { id: 0, weights, destination }, :alder_hill)
+  while sighting.find(subway, _ => true) is [seen] {
+    if sighting.stage(seen.activity) != stage and seen.activity is not :crossing(_) {
+      expect ways_in_demand(subway) == [next_way_taken(subway) else panic("they leave by a way")]
+    }
+
+    stage = sighting.stage(seen.activity)
+    subway.step(0.25)
+  }
 }
