@@ -4,7 +4,7 @@ import ./city { LineId, Place }
 import ./rider { Passenger, Rider, sill }
 import ./routes { Routes }
 import ./site { platform_edge }
-import ./sizes { Door }
+import ./sizes { Door, door_position }
 import ./stop { Outlet, Stop }
 import ./waiter { Waiter, patience }
 
@@ -43,15 +43,21 @@ pub fn Leaver.to_street(take rider: Rider, place: Place, cause: ProofOnly<Cause>
   Leaver { rider, place, leaves_by: :street, cause }
 }
 
+fn Leaver.is_in_car(self) -> Bool { abs(@rider.at.y) > platform_edge }
+
+// How far along the platform they are, or will be once they've stepped onto it.
+pub fn Leaver.along(self) -> F32 {
+  if @is_in_car() { F32(door_position(@door)) } else { @rider.at.x }
+}
+
 // Returns whether they've reached the way. If their passage has been closed, they take the stairs.
 pub fn Leaver.walk_out(edit self, stop: Stop, seconds: F32) -> Bool {
   proved require stop.place == @place
   claim @place == old @place
   claim @leaves_by == old @leaves_by or stop.exits(old @leaves_by).is_empty()
 
-  if abs(@rider.at.y) > platform_edge {
-    side = sign(@rider.at.y)
-    @rider.pass_door(sill(@door, side) - vec2(0, side), seconds)
+  if @is_in_car() {
+    @rider.pass_door(sill(@door, sign(@rider.at.y)), seconds)
     return false
   }
 

@@ -52,7 +52,7 @@ pub fn Rider.walk(edit self, goal: Vec2, seconds: F32) -> ignorable Bool {
   @step_toward(goal, mix(10, 14, random(@id)) * seconds)
 }
 
-// Someone whose turn at a door has come hurries through it, to a point on its other side.
+// Someone whose turn at a door has come hurries through it.
 pub fn Rider.pass_door(edit self, goal: Vec2, seconds: F32) {
   _ = @step_toward(goal, doorway_speed * seconds)
 }

@@ -18,10 +18,10 @@ const rim: F32 = 0.45
 pub data Dot { at: Vec2, color: Rgb, radius: F32 = 0.95 }
 
 // While a way is in focus, those who are bound for it stand out and everyone else fades.
-fn dot(rider: Rider, at: Vec2, focus: Focus?, is_swayed: Bool = false) -> Dot {
+fn dot(rider: Rider, at: Vec2, focus: Focus?, is_bound: Bool = false) -> Dot {
   color = palette.of_temper(temper_of(rider.weights))
   if focus is none { return Dot { at, color } }
-  if is_swayed {
+  if is_bound {
     Dot { at, color, radius: 1.3 }
   } else {
     Dot { at, color: color * 0.2, radius: 0.8 }
@@ -29,7 +29,7 @@ fn dot(rider: Rider, at: Vec2, focus: Focus?, is_swayed: Bool = false) -> Dot {
 }
 
 fn passenger_dot(line: Line, passenger: Passenger, at: Vec2, focus: Focus?) -> Dot {
-  dot(passenger.rider, at, focus, is_swayed: focus is some(it) and it.sways(line.id, passenger))
+  dot(passenger.rider, at, focus, is_bound: focus is some(it) and it.awaits(line.id, passenger))
 }
 
 pub fn aboard(line: Line, train: Train, focus: Focus?) -> List<Dot> {
@@ -56,7 +56,8 @@ pub fn in_stations(subway: Subway, focus: Focus?) -> List<Dot> {
       }
 
       for leaver in platform.leaving {
-        dots.push(dot(leaver.rider, site.to_map(leaver.rider.at), focus))
+        is_bound = focus is some(it) and it.is_goal_of(line.id, leaver)
+        dots.push(dot(leaver.rider, site.to_map(leaver.rider.at), focus, is_bound: is_bound))
       }
     }
   }

@@ -65,8 +65,8 @@ pub fn draw_handles(edit pass: RenderPass, plan: Plan, focus: Focus?, grain: F32
 fn handles(plan: Plan, focus: Focus?) -> List<Handle> {
   var all = List<Handle>()
   for stop in plan.stops {
-    if focus is some(it) and it.id.line == stop.line {
-      all.push(handle(stop, it.way, if it.id.place == stop.place { :halo } else { :echo }))
+    if focus is some(it) and it.stop.line == stop.line {
+      all.push(handle(stop, it.way, if it.stop.place == stop.place { :halo } else { :echo }))
     }
 
     for way in stop.ways {
