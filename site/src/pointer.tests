@@ -1,5 +1,6 @@
-import test_tabs { BrowserTab, open_blank_tab, wait }
-import ./page_helpers { canvas, on_platform }
+import test_tabs { BrowserTab, css, open_blank_tab, wait }
+import ./page_helpers { canvas, on_platform, to_screen }
+import ./rules/plan
 import ./viewport { Viewport }
 
 with test_tabs
@@ -35,4 +36,31 @@ test "on a phone, a tap on a platform looks closer and moves nothing" {
   tab = open_unseen(390, 800)
   tap_map(tab, on_platform(:red, :millfield, 60, -6))
   expect is_zoomed_in(tab) and tab.value("Stairs at Millfield") == "38"
+}
+
+test "on any screen, a tap anywhere on a platform shows it and its line, and changes nothing" {
+  set_time_limit(5m)
+  (width, height) = each((390, 800), (1280, 700))
+  tab = open_unseen(width, height)
+  for stop in plan.opening().stops {
+    for x in stop.ways.map(way => F32(way.at)) + [40] {
+      tap_map(tab, stop.site.to_map(vec2(x, 2)))
+      expect is_zoomed_in(tab) and tab.is_disabled("Undo")
+      expect tab.texts(css("[role=tab][aria-selected=true]")) == [stop.line.title]
+      tab.press("escape")
+      wait(2s)
+      expect not is_zoomed_in(tab)
+    }
+  }
+}
+
+test "a finger that goes on from a staircase drags it, and leaves the camera alone" {
+  set_time_limit(5m)
+  tab = open_unseen(330 + 950, 700)
+  (from, to) = (on_platform(:red, :millfield, 38, 0), on_platform(:red, :millfield, 60, 0))
+  tab.finger_down(canvas, F64(to_screen(from).x), F64(to_screen(from).y))
+  tab.finger_move(canvas, F64(to_screen(to).x), F64(to_screen(to).y))
+  tab.finger_up()
+  wait(250ms)
+  expect tab.value("Stairs at Millfield") == "60" and not is_zoomed_in(tab)
 }
