@@ -22,7 +22,8 @@ const ring_reach: F32 = 20
 // `places_before`.
 pub type Hold = way(id: WayId, offset: F32) | pen(places_before: Int)
 
-// One pointer at a time can hold something. Otherwise, pointers pan and zoom.
+// One pointer at a time can hold something, and then no other counts. Otherwise, pointers pan and
+// zoom. Either way, one that's lifted without going anywhere is a tap.
 pub data Grip { pointer: Int, hold: Hold }
 
 pub var grip: Grip? = none
@@ -33,16 +34,14 @@ pub fn press(event: PointerEvent) {
   if event.button != 0 or @grip is not none { return }
   if @pointers.count() == 0 and grab(on_map(event)) is some(hold) {
     @grip = Grip { pointer: event.id, hold }
-  } else {
-    @pointers.press(event)
   }
+
+  @pointers.press(event)
 }
 
 pub fn move(event: PointerEvent) {
-  if @grip is some(held) {
-    if held.pointer == event.id { pull(held.hold, on_map(event)) }
-  } else if @pointers.move(event) is some(motion) {
-    camera.follow(motion)
+  if @pointers.move(event) is some(motion) {
+    if @grip is some(held) { pull(held.hold, on_map(event)) } else { camera.follow(motion) }
   } else if @pointers.count() == 0 {
     editor.point_out(way_at(on_map(event)))
     @pen = on_map(event)

@@ -54,12 +54,15 @@ test "on any screen, a tap anywhere on a platform shows it and its line, and cha
   }
 }
 
-test "a finger that goes on from a staircase drags it, and leaves the camera alone" {
+test "a finger that goes on from a staircase drags it, whatever a second finger does" {
   set_time_limit(5m)
   tab = open_unseen(330 + 950, 700)
   (from, to) = (on_platform(:red, :millfield, 38, 0), on_platform(:red, :millfield, 60, 0))
   tab.finger_down(canvas, F64(to_screen(from).x), F64(to_screen(from).y))
   tab.finger_move(canvas, F64(to_screen(to).x), F64(to_screen(to).y))
+  tab.finger_down(canvas, 100, 95, finger: 2)
+  tab.finger_move(canvas, each(100.0, 300.0), 95, finger: 2)
+  tab.finger_up(finger: 2)
   tab.finger_up()
   wait(250ms)
   expect tab.value("Stairs at Millfield") == "60" and not is_zoomed_in(tab)
