@@ -29,6 +29,14 @@ test "a refusal is explained, and a canceled line isn't built" {
   expect tab.texts(role(:tab)) == ["Red", "Blue", "Green"]
 }
 
+test "a line that's half drawn isn't lost to the keys for drawing or for undo" {
+  tab = open_panel()
+  tab.click("Close the Red line")
+  draw_line(tab, ["Orchard", "Docks"])
+  tab.press(each("d", "ctrl+z"))
+  expect tab.texts(css(".route")) == ["Orchard → Docks"]
+}
+
 test "there are five colors to draw with" {
   tab = open_panel()
   for places in [["Orchard", "Docks"], ["Beacon", "University"]] {
