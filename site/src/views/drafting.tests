@@ -1,4 +1,5 @@
 import test_tabs { BrowserTab, css, role, wait }
+import ../commands
 import ../page_helpers { head_count, loads, open_panel }
 
 with test_tabs
@@ -34,6 +35,32 @@ test "a line that's half drawn isn't lost to the keys for drawing or for undo" {
   tab.click("Close the Red line")
   draw_line(tab, ["Orchard", "Docks"])
   tab.press(each("d", "ctrl+z"))
+  expect tab.texts(css(".route")) == ["Orchard → Docks"]
+}
+
+test "no other shortcut or button loses a line that's being drawn, or changes the subway under it" {
+  set_time_limit(120s)
+  tab = open_panel()
+  for color in ["Red", "Blue"] { tab.click("Close the {color} line") }
+  tab.click("Undo")
+  draw_line(tab, ["Orchard", "Docks"])
+  for command in commands.all.filter(it => it.keys != "escape") {
+    tab.press(command.keys.replace("mod", "ctrl"))
+    expect_draft_kept(tab)
+  }
+
+  for label in ["Undo", "Redo", "Help", "Evening", "Pause", "Only loners", "Zoom in"] {
+    if not tab.is_disabled(label) { tab.click(label) }
+    expect_draft_kept(tab)
+  }
+
+  tab.click("Open the line")
+  expect tab.texts(role(:tab)) == ["Red", "Blue", "Green"]
+  expect tab.texts(css(".name")) == ["Orchard", "Docks"] and not tab.is_disabled("Undo")
+}
+
+fn expect_draft_kept(tab: BrowserTab) {
+  if tab.is_visible("Back to the trains") { tab.press("escape") }
   expect tab.texts(css(".route")) == ["Orchard → Docks"]
 }
 
