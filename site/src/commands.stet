@@ -13,7 +13,7 @@ pub const all: List<Command<Action>> = [
   Command { id: Action.hurry, label: "Run fast, or stop running fast", keys: "f" },
   Command { id: Action.undo, label: "Undo", keys: "mod+z" },
   Command { id: Action.redo, label: "Redo", keys: "mod+shift+z" },
-  Command { id: Action.show_all, label: "Back to the whole map", keys: "escape" },
+  Command { id: Action.show_all, label: "Cancel a line, and show the whole map", keys: "escape" },
   Command { id: Action.help, label: "Help", keys: "?" },
 ]
 

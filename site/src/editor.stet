@@ -7,7 +7,7 @@ import ./rules/stop { End }
 import ./world
 
 pub var drawn = plan.opening()
-pub var history = undo.History<Plan>.new(max_steps: 200)
+var history = undo.History<Plan>.new(max_steps: 200)
 
 // The panel shows the line that was last chosen or touched, for as long as it's open.
 var chosen_line = LineId.red
@@ -27,6 +27,10 @@ pub var sketch: Draft? = none
 var before_drag: Plan? = none
 
 pub live is_untouched = @before_drag is none and not @history.can_undo() and not @history.can_redo()
+
+// The history waits while a line is being drawn, since a change to the plan would end its draft.
+pub live can_undo = @sketch is none and @history.can_undo()
+pub live can_redo = @sketch is none and @history.can_redo()
 
 pub fn point_out(way: WayId?) {
   if @focus != way { @focus = way }
@@ -67,7 +71,9 @@ pub fn close_line(line: LineId) {
   adopt(changed)
 }
 
-pub fn begin_draft() { (@sketch, @focus) = (Draft.on(@drawn), none) }
+pub fn begin_draft() {
+  if @sketch is none { (@sketch, @focus) = (Draft.on(@drawn), none) }
+}
 
 pub fn visit(place: Place) {
   if edit @sketch is some(it) { it.visit(@drawn, place) }
@@ -90,12 +96,12 @@ fn adopt(take changed: Plan) {
 
 pub fn undo_change() {
   drop()
-  if @history.undo(edit @drawn) { settle_after_history() }
+  if @can_undo and @history.undo(edit @drawn) { settle_after_history() }
 }
 
 pub fn redo_change() {
   drop()
-  if @history.redo(edit @drawn) { settle_after_history() }
+  if @can_redo and @history.redo(edit @drawn) { settle_after_history() }
 }
 
 // The way that was pointed out may have gone, and a slider that's removed hears no blur.

@@ -27,13 +27,13 @@ pub view Toolbar() {
       <Tool
         label="Undo"
         icon={icons.undo_2}
-        disabled={not editor.history.can_undo()}
+        disabled={not editor.can_undo}
         on.click={editor.undo_change()}
       />
       <Tool
         label="Redo"
         icon={icons.redo_2}
-        disabled={not editor.history.can_redo()}
+        disabled={not editor.can_redo}
         on.click={editor.redo_change()}
       />
       <Tool label="Help" icon={icons.info} on.click={commands.show_help(true)}/>

@@ -49,6 +49,15 @@ test "a move can be undone and redone" {
   expect tab.value("Stairs at Exchange") == "60"
 }
 
+test "a move whose key is still down is undone whole" {
+  tab = open_panel()
+  tab.focus("Stairs at Exchange")
+  tab.key_down("right")
+  expect tab.value("Stairs at Exchange") == "15"
+  tab.press("ctrl+z")
+  expect tab.value("Stairs at Exchange") == "14"
+}
+
 test "a city of loners spreads itself along the train" {
   set_time_limit(120s)
   tab = open_panel()
