@@ -41,6 +41,8 @@ pub data Census { entered: Int, in_stations: Int, on_trains: Int, counted_out: I
 // This counts the people who are really there. The passages are part of their stations.
 pub fn Subway.census(self) -> Census {
   claim result.entered == result.in_stations + result.on_trains + result.counted_out
+  claim result.entered == @entered and result.counted_out == @turnstile.count
+  claim result.on_trains == @lines.sum(line => line.trains.sum(train => train.headcount()))
 
   var census = Census {
     entered: @entered,
@@ -52,6 +54,8 @@ pub fn Subway.census(self) -> Census {
   for done, line in @lines {
     invariant census.in_stations + census.on_trains
       == @crossings.size + @lines[..done].sum(it => it.headcount())
+    invariant census.on_trains
+      == @lines[..done].sum(it => it.trains.sum(train => train.headcount()))
 
     census.in_stations += line.in_stations()
     census.on_trains += line.on_trains()
