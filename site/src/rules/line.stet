@@ -222,7 +222,17 @@ fn Line.stand(edit self, index: Int, seconds: F32) {
       and every car in 0..car_count { loads[car] == @trains[index].cars[car].load() }
   }
 
-  // Nobody is carried past their stop.
+  // Its doors open on the platform that it's at, to those who are going its way.
+  claim before Train.stand(_, _, beside, way) {
+    (number, going) = (old self).call_of(old @trains[index])
+    way == going and (old @stops).get(number)?.place == beside.place
+  }
+
+  // Nobody is carried past their stop: it leaves for the very next one, with nobody due off here.
+  claim if @trains[index].dwell is none {
+    @trains[index].berth == (old @trains[index].berth + 1) % @track.berths.size
+  }
+
   claim if @trains[index].dwell is none {
     here = @stops[(old self).call_of(old @trains[index]).0].place
     every car in @trains[index].cars {
