@@ -66,6 +66,10 @@ pub fn Subway.census(self) -> Census {
 
 pub fn Subway.line(self, id: LineId) -> read Line? { @lines[try @find(id)] }
 
+pub spec fn Subway.runs(self, id: LineId) -> Bool {
+  any line in @lines { line.id == id }
+}
+
 fn Subway.find(self, id: LineId) -> Int? { @lines.find_where(line => line.id == id) }
 
 // Where someone in a passage is on the map. They keep to its right, and join that side gradually.
@@ -139,12 +143,19 @@ pub fn Subway.follow(edit self, plan: Plan) {
   // Each running line has the platforms, stairs and passages that are drawn.
   claim every line in @lines { identical(line.stops, plan.stops_of(line.id)) }
 
+  // Each line that's drawn is running.
+  claim every id: LineId { plan.stops_of(id).size < 2 or @runs(id) }
+
   if plan.layout() != @plan.layout() { @routes = Routes.of(plan) }
   @plan = plan
   for done, id in LineId.all {
     invariant identical(@plan, plan)
     invariant every line in @lines {
       Int(line.id) >= done or identical(line.stops, plan.stops_of(line.id))
+    }
+
+    invariant every other: LineId {
+      Int(other) >= done or plan.stops_of(other).size < 2 or @runs(other)
     }
 
     stops = plan.stops_of(id)
@@ -159,6 +170,7 @@ pub fn Subway.follow(edit self, plan: Plan) {
 fn Subway.close_if_gone(edit self, id: LineId) {
   claim @entered == old @entered and identical(@plan, old @plan)
   claim every line in @lines { line.id != id or line.has_same_track(@plan.stops_of(id)) }
+  claim every other: LineId { other == id or @runs(other) == (old self).runs(other) }
   claim every line in @lines {
     any was in old @lines { identical(line, was) }
   }
@@ -174,6 +186,7 @@ fn Subway.open_or_revise(edit self, id: LineId, stops: [Stop]) {
   proved require stops[0].line == id
   proved require every line in @lines { line.id != id or line.has_same_track(stops) }
   claim @entered == old @entered and identical(@plan, old @plan)
+  claim every other: LineId { @runs(other) == (other == id or (old self).runs(other)) }
   claim every line in @lines {
     if line.id == id {
       identical(line.stops, stops)
