@@ -6,25 +6,35 @@ Subway riders board the car nearest their eventual exit, so moving one staircase
 
 Each dot is a rider, colored by what they mind most. A car is cool while it has seats, amber once people stand, and red when it's full. The gold fans on a platform show where people have lately chosen to wait.
 
-- **Drag a staircase or the end of a passage,** on the map or in the diagram beside it. Everyone who's bound for it stands out, and those still waiting move down their platforms. A platform can have a second staircase too.
+- **Drag a staircase or the end of a passage,** on the map or in the diagram beside it, where the arrow keys move it too. Everyone who's bound for it stands out, and those still waiting move down their platforms. A platform can have a second staircase too.
 - **Draw a line** through any of the city's fifteen places, or close one. Lines that meet get a passage.
 - **Click a platform** to look closer, and then **a rider** to follow them and see what each door cost.
 - **Change the hour,** from the morning rush to a match at the stadium, or fill the city with one kind of rider.
 
-The Red line opens with one end packed, and leaves over 200 people behind each minute of the morning. With its exits well placed, it leaves about 45.
+The Red line opens with one end packed, and leaves over 200 people behind each minute of the morning. With its exits well placed, it leaves about 45. Someone who's left by two trains counts twice.
+
+## Questions for the owner
+The brief doesn't settle these. Each says what happens today, and what could instead.
+
+- **Should riders share two lines that are equally quick?** They all take the first color, however full it is. A new line beside the Red one, from Alder Hill to Exchange, carries nobody. They could split evenly, or go by the crowds.
+- **Is "off before on" a rule for a door, or for a whole car?** It's kept door by door, so about one in thirteen boards while someone is still due off by the car's other door. If a door waited for its neighbor, the busiest door alone would no longer decide the stop.
+- **Should a door open again for a latecomer?** It shuts at the first beat that nobody uses it. In the morning, about one person for each stop reaches a shut door of a car with room, and waits for the next train. Holding it would mean that a stop's time isn't just a count of people.
+- **Should riders find another way when their next line is closed?** Those on a train get off where they meant to change, and are counted out, though most could still get there. Those who are waiting only try routes that begin on their own platform. Both could plan afresh.
+- **Should the drawing survive a reload?** Nothing is saved, so it starts the same morning again. The lines and stairs could be kept in the browser, with a button to start over.
 
 ## The rules
 These are proved in site/src/rules, for every call that doesn't panic:
 
 - **Each rider picks the door with the lowest cost by their own weights.** The cost is the walk now, the walk later to the nearest exit, and the crowd, as the rider saw them when they chose. Nobody passes up a door that's better in one way and worse in none.
   - Everyone who's waiting chose for all of the staircases, or the passage, that they could leave by, where those are drawn now.
-  - They chose by the queues and the usual loads on their own side of the platform. How those loads are learned, and the rounding of them and of where the rider stands, are only tested.
+  - They chose by the queues and the usual loads on their own side of the platform, and someone who chooses again sees everyone there but themselves. How those loads are learned, and the rounding of them and of where the rider stands, are only tested.
+- **A queue boards in the order that it formed,** of those who have reached the door. Someone who chooses the same door again keeps their place.
 - **People come down both staircases.** Of two riders with consecutive numbers, one takes each. That riders are numbered in order, and that a platform has at most two, are only tested.
-- **People get off before others get on.** Nobody boards by a door while anyone is still due off by it, and in each beat an open door lets off someone who's due, if there is one. The rule is kept door by door, so a quiet door can be boarding while a busy one is still emptying. No train leaves with someone aboard who was due off there.
+- **People get off before others get on.** Nobody boards by a door while anyone is still due off by it, and in each beat an open door lets off someone who's due, if there is one. The rule is kept door by door. No train skips a stop, or leaves with someone aboard who was due off there. That the dots are seen to do this, and only pass through open doors, is only tested.
 - **No car exceeds its capacity** of 18.
 - **The busiest door decides how long a train stands.** A stop's count of beats is exactly the most people who really passed any one door, and the train can't move until every door has shut. A door only shuts when nobody is due off by it, and either nobody is ready to board or the car is full. That a stop takes 1.3 seconds, and 0.3 more for each beat, is only tested.
 - **Everyone who entered is in a station, on a train or counted out,** through any change to the lines. The figures under the map are counted from the people who are there, and always add up. That's a rule about numbers, so it's only tested that nobody is in two places.
-- **Nobody is counted out without a cause.** They're at their destination, or full cars have left them behind three times, or their line, their passage or their route has gone. It's only tested that those go only when a line is closed, that one full car counts just once, and that everyone gets out in the end.
+- **Nobody is counted out without a cause.** They're at their destination, or full cars have left them behind three times, or their line, their passage or their route has gone. It's only tested that those go only when a line is closed, that one full car counts just once, that nobody's destination changes on the way, and that everyone gets out in the end.
 
 The rest is only tested: that routes are the quickest, where platforms are built, the limits on lines, that trains keep apart, the wear, and all that the page shows. site/src/rules/journeys.tests follows every rider through crowded days and generated edits, and keeps its own record of why each one left. The tests in site/src/app.tests look in the picture for tracks, platforms, stairs, passages, fans, cars, doors and riders.
 
@@ -34,13 +44,13 @@ Some things aren't proved, but are checked as it runs, and panic if they're fals
     stet test --thorough --scripts
 
 ## Where the brief was silent
-- A rider chooses on reaching a platform, and again if their exit is moved or a full car leaves them behind. After three full cars on one platform they give up, and are counted out.
+- A rider chooses on reaching a platform, and again if their exit is moved or a full car leaves them behind. Those at the back of a queue choose first, and whoever changes doors joins the back of the new one. After three full cars on one platform they give up, and are counted out.
 - The crowd at a door is its queue, counted twice, plus how full that car has lately been on leaving.
 - A rider gets off by the door that they got on by.
-- A door shuts at the first beat that nobody uses it. Someone who's still walking to it waits for the next train. A train whose doors have shut may still be held by the one ahead.
-- Closing a line counts out everyone on it or in its passages. Those who are waiting elsewhere find another route if their platform has one, and those who get off for a passage that has gone take the stairs. Undo brings back the line, and not the people.
+- A train slows or stops short of the one ahead. That isn't counted in its time at a platform.
+- Closing a line counts out everyone on it or in its passages. Undo brings back the line, and not the people.
 - There can be five lines, and three at one place. A line can't call anywhere twice, or turn back on itself.
-- Nothing is saved, so a reload starts the same morning again.
+- Undo and Redo are off while a line is being drawn. Going back to the last place but one takes the last off.
 
 ## The code
 It's all in site/src. rules/ has the subway, with no page in it: start with choice.stet, boarding.stet and subway.stet. leaver.stet and turnstile.stet say who may be counted out. scene/ has the shaders, and views/ has the markup. The files beside app.stet hold the page's state, and take its input.
