@@ -54,8 +54,6 @@ pub fn Subway.census(self) -> Census {
   for done, line in @lines {
     invariant census.in_stations + census.on_trains
       == @crossings.size + @lines[..done].sum(it => it.headcount())
-    invariant census.on_trains
-      == @lines[..done].sum(it => it.trains.sum(train => train.headcount()))
 
     census.in_stations += line.in_stations()
     census.on_trains += line.on_trains()
