@@ -42,7 +42,9 @@ pub type Platform {
   claim every waiter in @waiting { waiter.missed_trains < patience }
   // Each queue stands in the order that people joined it, so nobody loses their place.
   claim every later, waiter in @waiting {
-    every earlier in 0..later { not is_due_before(waiter, @waiting[earlier]) }
+    every other in @waiting[..later] {
+      not share_a_queue(other, waiter) or other.ticket < waiter.ticket
+    }
   }
   claim every waiter in @waiting {
     passenger = waiter.passenger
@@ -73,10 +75,8 @@ spec fn is_queueing_for(passenger: Passenger, heading: Heading, door: Door) -> B
   passenger.leg.heading == heading and passenger.choice.door == door
 }
 
-// They're in the same queue, and the first of them joined it first.
-spec fn is_due_before(waiter: Waiter, other: Waiter) -> Bool {
+spec fn share_a_queue(waiter: Waiter, other: Waiter) -> Bool {
   is_queueing_for(waiter.passenger, other.passenger.leg.heading, other.passenger.choice.door)
-    and waiter.ticket < other.ticket
 }
 
 // Whether anyone has got to a door, and is ready to step through it.
@@ -153,8 +153,11 @@ pub fn Platform.choose_again(edit self, index: Int, leg: Leg, exits: List<Along>
   claim any waiter in @waiting {
     (old self).explains(waiter.passenger, was.passenger.rider, leg, exits, was.passenger)
       and waiter.missed_trains == was.missed_trains
-      and (identical(@waiting, ahead + [waiter] + behind)
-        or identical(@waiting, ahead + behind + [waiter]))
+      and if share_a_queue(waiter, was) {
+        identical(@waiting, ahead + [waiter] + behind)
+      } else {
+        identical(@waiting, ahead + behind + [waiter])
+      }
   }
 
   var waiter = @waiting.remove(index)
@@ -224,8 +227,9 @@ pub fn Platform.next_aboard(edit self, heading: Heading, door: Door) -> Passenge
   // Of those who are ready, nobody joined the queue before the one who boards.
   claim if result is some(next) {
     any first in old @waiting {
-      identical(first.passenger, next)
-        and every other in old @waiting { not (other.in_place and is_due_before(other, first)) }
+      identical(first.passenger, next) and every other in old @waiting {
+        if other.in_place and share_a_queue(other, first) { first.ticket <= other.ticket }
+      }
     }
   }
 
