@@ -13,15 +13,6 @@ Each dot is a rider, colored by what they mind most. A car is cool while it has 
 
 The Red line opens with one end packed, and leaves over 200 people behind each minute of the morning. With its exits well placed, it leaves about 45. Someone who's left by two trains counts twice.
 
-## Questions for the owner
-The brief doesn't settle these. Each says what happens today, and what could instead.
-
-- **Should riders share two lines that are equally quick?** They all take the first color, however full it is. A new line beside the Red one, from Alder Hill to Exchange, carries nobody. They could split evenly, or go by the crowds.
-- **Is "off before on" a rule for a door, or for a whole car?** It's kept door by door, so about one in thirteen boards while someone is still due off by the car's other door. If a door waited for its neighbor, the busiest door alone would no longer decide the stop.
-- **Should a door open again for a latecomer?** It shuts at the first beat that nobody uses it. In the morning, about one person for each stop reaches a shut door of a car with room, and waits for the next train. Holding it would mean that a stop's time isn't just a count of people.
-- **Should riders find another way when their next line is closed?** Those on a train get off where they meant to change, and are counted out, though most could still get there. Those who are waiting only try routes that begin on their own platform. Both could plan afresh.
-- **Should the drawing survive a reload?** Nothing is saved, so it starts the same morning again. The lines and stairs could be kept in the browser, with a button to start over.
-
 ## The rules
 These are proved in site/src/rules, for every call that doesn't panic:
 
@@ -43,14 +34,18 @@ Some things aren't proved, but are checked as it runs, and panic if they're fals
     stet prove --thorough
     stet test --thorough --scripts
 
-## Where the brief was silent
-- A rider chooses on reaching a platform, and again if their exit is moved or a full car leaves them behind. Those at the back of a queue choose first, and whoever changes doors joins the back of the new one. After three full cars on one platform they give up, and are counted out.
+## The other rules
+- A rider chooses on reaching a platform, and again if their exit is moved or a full car leaves them behind. Those at the back of a queue choose first, and whoever changes doors joins the back of the new one.
+- After three full cars on one platform a rider gives up, and is counted out.
 - The crowd at a door is its queue, counted twice, plus how full that car has lately been on leaving.
 - A rider gets off by the door that they got on by.
+- "Off before on" is a rule for each door, so someone may board while their car's other door is still emptying.
+- A door shuts at the first beat that nobody uses it, and doesn't open for a latecomer, who waits for the next train. If their car had room, they aren't counted as left behind.
 - A train slows or stops short of the one ahead. That isn't counted in its time at a platform.
 - Closing a line counts out everyone on it or in its passages. Undo brings back the line, and not the people.
 - There can be five lines, and three at one place. A line can't call anywhere twice, or turn back on itself.
 - Undo and Redo are off while a line is being drawn. Going back to the last place but one takes the last off.
+- A reload starts the same morning again, with nothing saved.
 
 ## The code
 It's all in site/src. rules/ has the subway, with no page in it: start with choice.stet, boarding.stet and subway.stet. leaver.stet and turnstile.stet say who may be counted out. scene/ has the shaders, and views/ has the markup. The files beside app.stet hold the page's state, and take its input.
