@@ -64,7 +64,7 @@ test "following the legs reaches every place that the lines join up" (edits: Lis
 
 // The least time to a place from each platform, by shortening journeys until none can be. A ride to
 // the next station takes 2, and a change between two rides takes 3.
-fn least_times(network: Plan, to: Place) -> Map<(LineId, Place), Int> {
+pub fn least_times(network: Plan, to: Place) -> Map<(LineId, Place), Int> {
   var times = Map<(LineId, Place), Int>()
   loop {
     before = copy times
