@@ -35,7 +35,9 @@ Some things aren't proved, but are checked as it runs, and panic if they're fals
     stet test --thorough --scripts
 
 ## The other rules
-- A rider chooses on reaching a platform, and again if their exit is moved or a full car leaves them behind. Those at the back of a queue choose first, and whoever changes doors joins the back of the new one.
+- A rider takes the quickest route, where a ride to the next station counts 2 and a change 3. Where lines are equally quick, from the street or at a change, riders divide about evenly between them, whatever the crowds.
+- Someone who will change settles on their next line before choosing a door, and chooses it for that passage. They keep to that line for as long as it's among the quickest.
+- A rider chooses a door on reaching a platform, and again if their exit is moved or a full car leaves them behind. Those at the back of a queue choose first, and whoever changes doors joins the back of the new one.
 - After three full cars on one platform a rider gives up, and is counted out.
 - The crowd at a door is its queue, counted twice, plus how full that car has lately been on leaving.
 - A rider gets off by the door that they got on by.

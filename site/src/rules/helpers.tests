@@ -9,6 +9,10 @@ import ./sizes { Door, door_count, door_position }
 
 pub const planner = Weights { walk_now: 1, walk_later: 20, crowd: 1 }
 
+pub fn bound_for(destination: Place, id: Int = 0) -> Rider {
+  Rider { id, weights: planner, destination }
+}
+
 // Someone who's going onward, and whose exit is right by this door.
 pub fn passenger(door: Door, to: Place, id: Int = 0) -> Passenger {
   at = door_position(door)

@@ -136,14 +136,15 @@ fn Audit.change(edit self, change: Edit) {
 fn lines_ahead(seen: Sighting, routes: Routes) -> List<LineId> {
   var lines: List<LineId> = [seen.line]
   var (place, way_on) = match seen.activity {
-    :walking_to_door(at, _) | :waiting(at, _) | :crossing(at) => (at, Outlet.line(seen.line))
-    :riding(passenger) => (passenger.leg.gets_off_at, passenger.leg.leaves_by)
+    :crossing(at) => (at, Outlet.line(seen.line))
+    :walking_to_door(_, it) | :waiting(_, it) | :riding(it) =>
+      (it.leg.gets_off_at, it.leg.leaves_by)
     :leaving(at, outlet) => (at, outlet)
   }
 
   while way_on is :line(line) {
     lines.push(line)
-    leg = routes.leg(line, place, seen.rider.destination) else break
+    leg = routes.leg(line, place, seen.rider) else break
     (place, way_on) = (leg.gets_off_at, leg.leaves_by)
   }
 

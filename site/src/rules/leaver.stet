@@ -25,7 +25,7 @@ pub spec fn may_go_out(rider: Rider, place: Place, cause: Cause) -> Bool {
   match cause {
     :got_off => place == rider.destination
     :gave_up(waiter) => waiter.passenger.rider.id == rider.id and waiter.missed_trains >= patience
-    :no_route(line, routes) => routes.leg(line, place, rider.destination) is none
+    :no_route(line, routes) => routes.leg(line, place, rider) is none
     :no_passage(to, stop) => stop.place == place and stop.exits(:line(to)).is_empty()
   }
 }

@@ -7,7 +7,7 @@ import ./rider { Passenger, Rider, are_exits_for, side_of }
 import ./routes { Heading, Leg, Routes }
 import ./site { Site }
 import ./sizes { Along, CarNumber, car_count, car_length, platform_length }
-import ./stop { Stop }
+import ./stop { Outlet, Stop }
 import ./track { Track }
 import ./train { Train }
 
@@ -113,7 +113,7 @@ pub fn Line.admit(edit self, index: Int, take rider: Rider, routes: Routes) {
   claim @headcount() == old @headcount() + 1
 
   here = @stops[index].place
-  if ride_from(@stops, here, rider.destination, routes) is some((leg, exits)) {
+  if ride_from(@stops, here, rider, none, routes) is some((leg, exits)) {
     @platforms[index].join(rider, leg, exits)
   } else {
     @platforms[index].send_out(
@@ -126,18 +126,19 @@ pub fn Line.admit(edit self, index: Int, take rider: Rider, routes: Routes) {
 fn ride_from(
   stops: [Stop],
   here: Place,
-  destination: Place,
+  rider: Rider,
+  meant: Outlet?,
   routes: Routes,
 ) -> (Leg, List<Along>)? {
   claim if result is none {
-    stops.size > 0 and routes.leg(stops[0].line, here, destination) is none
+    stops.size > 0 and routes.leg(stops[0].line, here, rider) is none
   }
 
   claim if result is some((leg, exits)) {
-    leg.suits(destination) and are_exits_for(leg, exits, stops)
+    leg.suits(rider.destination) and are_exits_for(leg, exits, stops)
   }
 
-  leg = try routes.leg(stops[0].line, here, destination)
+  leg = try routes.leg(stops[0].line, here, rider, meant: meant)
   far = stops.first_where(stop => stop.place == leg.gets_off_at)
     else panic("a leg keeps to its line")
   (leg, far.exits(leg.leaves_by))
@@ -165,7 +166,7 @@ fn reconsider(edit platform: Platform, stops: [Stop], routes: Routes) {
   // Those at the back choose first, having the least to lose by moving.
   for index in reverse 0..platform.waiting.size {
     Passenger { rider, leg, choice } = platform.waiting[index].passenger
-    match ride_from(stops, platform.place, rider.destination, routes) {
+    match ride_from(stops, platform.place, rider, leg.leaves_by, routes) {
       some((next, exits)) => if (next, exits) != (leg, choice.outlook.exits) {
         platform.choose_again(index, next, exits)
       }

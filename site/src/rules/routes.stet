@@ -1,6 +1,8 @@
-// The quickest way from every platform to every place. It doesn't depend on where the stairs are.
+// The quickest ways from every platform to every place. They don't depend on where the stairs are.
+import shading { random }
 import ./city { LineId, Place }
 import ./plan { Plan }
+import ./rider { Rider }
 import ./stop { Outlet }
 
 // Journeys are measured in units of which a ride to the next station takes two.
@@ -18,22 +20,25 @@ pub spec fn Leg.suits(self, destination: Place) -> Bool {
   @leaves_by != :street or @gets_off_at == destination
 }
 
-data Journey { first: Leg, time: Int }
+// The equally quick rides to begin with. Each is left by a different way.
+data Journey { firsts: List<Leg>, time: Int } where firsts.size > 0
 
 // The keys are a line, a place on it, and a destination.
 pub type Routes { journeys: Map<(LineId, Place, Place), Journey> = Map() }
-  claim every key, journey in @journeys { journey.first.suits(key.2) }
+  claim every key, journey in @journeys {
+    every leg in journey.firsts { leg.suits(key.2) }
+  }
   // Wherever a ride ends in a change, there's a journey on from there.
   claim every key, journey in @journeys {
-    if journey.first.leaves_by is :line(next) {
-      @journeys.has((next, journey.first.gets_off_at, key.2))
+    every leg in journey.firsts {
+      if leg.leaves_by is :line(next) { @journeys.has((next, leg.gets_off_at, key.2)) }
     }
   }
 
 pub fn Routes.of(plan: Plan) -> Routes {
   var routes = Routes {}
 
-  // Each round finds the journeys that take one more ride, until none gets any quicker.
+  // Each round finds the journeys that take one more ride, until there are none as quick.
   loop {
     before = copy routes
     for line in plan.lines() {
@@ -54,40 +59,72 @@ fn Routes.try_ride(edit self, line: LineId, places: [Place], from: Int, to: Int)
   heading: Heading = if to > from { :onward } else { :back }
   (start, end, time) = (places[from], places[to], (to - from).abs() * ride_time)
   leg = Leg { heading, gets_off_at: end, leaves_by: :street }
-  @offer(line, start, end, Journey { first: leg, time })
+  @offer(line, start, end, leg, time)
   for next in LineId.all {
     for destination in Place.all {
       if next == line or destination == start { continue }
       rest = @time(next, end, destination) else continue
       first = Leg { ..leg, leaves_by: :line(next) }
-      @offer(line, start, destination, Journey { first, time: time + change_time + rest })
+      @offer(line, start, destination, first, time + change_time + rest)
     }
   }
 }
 
-fn Routes.offer(edit self, line: LineId, from: Place, to: Place, journey: Journey) {
-  proved require journey.first.suits(to)
-  proved require if journey.first.leaves_by is :line(next) {
-    @journeys.has((next, journey.first.gets_off_at, to))
-  }
+fn Routes.offer(edit self, line: LineId, from: Place, to: Place, first: Leg, time: Int) {
+  proved require first.suits(to)
+  proved require if first.leaves_by is :line(next) { @journeys.has((next, first.gets_off_at, to)) }
 
-  if @time(line, from, to) is some(best) and best <= journey.time { return }
-  @journeys[(line, from, to)] = journey
+  if edit @journeys.get((line, from, to)) is some(best) and best.time <= time {
+    if best.time == time and best.firsts.all(leg => leg.leaves_by != first.leaves_by) {
+      best.firsts.push(first)
+    }
+  } else {
+    @journeys[(line, from, to)] = Journey { firsts: [first], time }
+  }
 }
 
 fn Routes.time(self, line: LineId, from: Place, to: Place) -> Int? {
   @journeys.get((line, from, to))?.time
 }
 
-// The ride to take from this line's platform. It's none if no train will help.
-pub fn Routes.leg(self, line: LineId, from: Place, to: Place) -> Leg? {
-  claim if result is some(leg) { leg.suits(to) }
+// Whether one of the quickest rides from this line's platform is left by this way.
+pub spec fn Routes.allows(self, line: LineId, from: Place, to: Place, way_off: Outlet) -> Bool {
+  @journeys.get((line, from, to)) is some(journey)
+    and any leg in journey.firsts { leg.leaves_by == way_off }
+}
 
-  @journeys.get((line, from, to))?.first
+// The ride to take from this line's platform. It's none if no train will help. A rider keeps to
+// the way off that they `meant` to take, while that's among the quickest.
+pub fn Routes.leg(self, line: LineId, from: Place, rider: Rider, meant: Outlet? = none) -> Leg? {
+  claim (result is none) == (@time(line, from, rider.destination) is none)
+  claim if result is some(leg) {
+    leg.suits(rider.destination) and @allows(line, from, rider.destination, leg.leaves_by)
+  }
+
+  claim if meant is some(way_off) and @allows(line, from, rider.destination, way_off) {
+    result?.leaves_by == way_off
+  }
+
+  legs = (try @journeys.get((line, from, rider.destination))).firsts
+  if legs.first_where(leg => leg.leaves_by == meant) is some(kept) { return kept }
+  legs.min_by(leg => whim(rider, [Int(from), Int(line), number_of(leg.leaves_by)]))
 }
 
 // The line to go down to from the street.
-pub fn Routes.first_line(self, from: Place, to: Place) -> LineId? {
-  usable = LineId.all.filter(line => @time(line, from, to) is not none)
-  usable.min_by(line => @time(line, from, to) else panic("it's usable"))
+pub fn Routes.first_line(self, from: Place, rider: Rider) -> LineId? {
+  least = try LineId.all.filter_map(line => @time(line, from, rider.destination)).min()
+  quickest = LineId.all.filter(line => @time(line, from, rider.destination) == least)
+  quickest.min_by(line => whim(rider, [Int(from), Int(line)]))
+}
+
+// This breaks a tie. It's scrambled, so that which line a rider takes has nothing to do with which
+// staircase they come down, or with how they break any other tie.
+fn whim(rider: Rider, option: [Int]) -> F32 {
+  var seed = rider.id
+  for part in option { seed = seed * Place.all.size + part }
+  random(seed)
+}
+
+fn number_of(outlet: Outlet) -> Int {
+  if outlet is :line(line) { Int(line) } else { LineId.all.size }
 }

@@ -1,25 +1,26 @@
 import random
+import ./helpers { bound_for }
 
 test "a rider stays on one line if it goes there" {
   routes = Routes.of(plan.opening())
-  expect routes.leg(:red, :exchange, :millfield)
+  expect routes.leg(:red, :exchange, bound_for(:millfield))
     == Leg { heading: :back, gets_off_at: :millfield, leaves_by: :street }
-  expect routes.first_line(:exchange, :millfield) == LineId.red
-  expect routes.first_line(:exchange, :weavers) == LineId.green
+  expect routes.first_line(:exchange, bound_for(:millfield)) == LineId.red
+  expect routes.first_line(:exchange, bound_for(:weavers)) == LineId.green
 }
 
 test "a rider changes where it's quickest" {
   routes = Routes.of(plan.opening())
-  expect routes.leg(:red, :alder_hill, :university)
+  expect routes.leg(:red, :alder_hill, bound_for(:university))
     == Leg { heading: :onward, gets_off_at: :exchange, leaves_by: :line(:green) }
-  expect routes.leg(:red, :alder_hill, :saltmarsh)
+  expect routes.leg(:red, :alder_hill, bound_for(:saltmarsh))
     == Leg { heading: :onward, gets_off_at: :union_square, leaves_by: :line(:blue) }
 }
 
 test "there's no route to where you are, or to a place with no station" {
   routes = Routes.of(plan.opening())
-  expect routes.first_line(:exchange, :exchange) is none
-  expect routes.first_line(:exchange, :docks) is none
+  expect routes.first_line(:exchange, bound_for(:exchange)) is none
+  expect routes.first_line(:exchange, bound_for(:docks)) is none
 }
 
 // Spreads along the lines from a place, without any thought of time.
@@ -38,10 +39,10 @@ fn reachable(network: Plan, from: Place) -> Set<Place> {
 }
 
 fn arrives(routes: Routes, from: Place, to: Place) -> Bool {
-  var line = routes.first_line(from, to) else return false
+  var line = routes.first_line(from, bound_for(to)) else return false
   var here = from
   for _ in 0..Place.all.size {
-    leg = routes.leg(line, here, to) else return false
+    leg = routes.leg(line, here, bound_for(to)) else return false
     here = leg.gets_off_at
     :line(next) = leg.leaves_by else return here == to
     line = next
@@ -92,7 +93,7 @@ fn expect_quickest(network: Plan) {
     times = least_times(network, to)
     for stop in network.stops {
       expect routes.time(stop.line, stop.place, to) == times.get((stop.line, stop.place))
-      if routes.first_line(stop.place, to) is some(first)
+      if routes.first_line(stop.place, bound_for(to)) is some(first)
           and times.get((stop.line, stop.place)) is some(time) {
         expect times[(first, stop.place)] <= time
       }

@@ -1,10 +1,12 @@
 // How riders divide between lines that are equally quick.
 import ./city { LineId, Place }
-import ./helpers { planner }
-import ./plan { Plan }
-import ./rider { Rider }
+import ./demand { Demand }
+import ./helpers { bound_for }
+import ./plan { Plan, WayId }
+import ./rider { Passenger }
 import ./routes { least_times }
 import ./sighting { Sighting }
+import ./sizes { Along }
 import ./stop { Outlet }
 import ./subway { Subway }
 
@@ -21,9 +23,7 @@ fn with_relief_line() -> Plan {
 // Three hundred riders enter for one journey.
 fn crowd(drawn: Plan, from: Place, to: Place) -> Subway {
   var subway = Subway(drawn)
-  for id in 0..300 {
-    expect subway.enter(Rider { id, weights: planner, destination: to }, from)
-  }
+  for id in 0..300 { expect subway.enter(bound_for(to, id: id), from) }
 
   subway
 }
@@ -37,6 +37,102 @@ test "a relief line takes about half of those for whom it's as quick, and none o
   lines = everyone(crowd(with_relief_line(), from, :exchange)).map(seen => seen.line)
   for line in [LineId.red, :violet] { expect is_about_half(lines.count(it => it == line), 300) }
   expect everyone(crowd(with_relief_line(), from, :stadium)).all(seen => seen.line == :red)
+}
+
+test "riders for Exchange come down all four staircases at Alder Hill" {
+  var drawn = with_relief_line()
+  for line in [LineId.red, :violet] { drawn.add_staircase(line, :alder_hill) }
+  came = everyone(crowd(drawn, :alder_hill, :exchange)).map(seen => (seen.line, seen.rider.at.x))
+  stairs = drawn.stops
+    .filter(stop => stop.place == :alder_hill)
+    .flat_map(stop => { stop.exits(:street).map(at => (stop.line, F32(at))) })
+
+  expect stairs.size == 4
+  expect_even(came, stairs)
+}
+
+// Those who are waiting for Blue at Northgate, by their numbers.
+fn at_northgate(subway: Subway) -> List<Passenger> {
+  subway.lines[1].platforms[0].waiting.map(waiter => waiter.passenger).sorted_by(it => it.rider.id)
+}
+
+fn passage_to(drawn: Plan, line: LineId) -> List<Along> {
+  (drawn.stop(:blue, :union_square) else panic("Blue calls there")).exits(:line(line))
+}
+
+test "about half change to each line at Union Square, by the passage that they chose a door for" {
+  set_time_limit(120s)
+  drawn = with_relief_line()
+  var subway = Subway(drawn), meant = Map<Int, Outlet>(), taken = Map<Int, LineId>()
+  for id in 0..300 {
+    expect subway.enter(bound_for(:exchange, id: id), :northgate)
+    passenger = at_northgate(subway).last() else panic("they've come down to Blue")
+    :line(next) = passenger.leg.leaves_by else panic("they have to change")
+    expect passenger.choice.outlook.exits == passage_to(drawn, next)
+    meant[id] = :line(next)
+    for _ in 0..(if id == 299 { 400 } else { 8 }) {
+      subway.step(0.25)
+      for crossing in subway.crossings {
+        expect crossing.place == :union_square and meant[crossing.rider.id] == :line(crossing.to)
+        taken[crossing.rider.id] = crossing.to
+      }
+    }
+  }
+
+  expect taken.size == 300
+  expect_even(taken.values(), [:red, :violet])
+}
+
+test "dragging a passage moves those who are bound for it, and changes nobody's next line" {
+  var drawn = with_relief_line(), subway = crowd(drawn, :northgate, :exchange)
+  before = at_northgate(subway)
+  drawn.move_way(WayId { line: :blue, place: :union_square, index: 2 }, 76)
+  expect passage_to(drawn, :violet) == [76]
+  subway.follow(drawn)
+  for id, now in at_northgate(subway) {
+    expect now.leg == before[id].leg
+    if now.leg.leaves_by == :line(:violet) {
+      expect now.choice.outlook.exits == [76] and now.choice.door >= 8
+    } else {
+      expect now == before[id]
+    }
+  }
+}
+
+test "a rider keeps to their next line when one as quick opens, and leaves it for a quicker one" {
+  var subway = crowd(plan.opening(), :northgate, :exchange)
+  before = at_northgate(subway)
+  subway.follow(with_relief_line())
+  expect at_northgate(subway) == before
+
+  var drawn = plan.opening()
+  subway = crowd(drawn, :northgate, :old_market)
+  _ = drawn.open_line([:union_square, :old_market])
+  subway.follow(drawn)
+  expect at_northgate(subway).count(it => it.leg.leaves_by == :line(:violet)) == 300
+}
+
+// How many Red and Violet leave behind each minute, two minutes into the page's morning.
+fn left_behind(drawn: Plan, seed: Int) -> F32 {
+  var subway = Subway(plan.opening()), demand = Demand(seed), sum: F32 = 0
+  for tenth in 0..2200 {
+    if tenth == 1000 {
+      demand.begin(:morning)
+      subway.follow(drawn)
+    }
+
+    demand.step(edit subway, 0.1)
+    subway.step(0.1)
+  }
+
+  for id in [LineId.red, :violet] { sum += subway.line(id)?.left_behind else 0 }
+  sum
+}
+
+test "late in the morning, Red and its relief line leave fewer behind than Red alone" {
+  set_time_limit(120s)
+  seed = each(1, 2, 3)
+  expect left_behind(with_relief_line(), seed) < left_behind(plan.opening(), seed)
 }
 
 // Each line that's as quick as any from the street, with each way off it that's as quick as any.
@@ -66,9 +162,7 @@ fn starts_taken(drawn: Plan, from: Place, to: Place) -> List<(LineId, Outlet)> {
   var taken = List<(LineId, Outlet)>()
   for first in 0..1500 by 30 {
     var subway = copy empty
-    for id in first..first + 30 {
-      expect subway.enter(Rider { id, weights: planner, destination: to }, from)
-    }
+    for id in first..first + 30 { expect subway.enter(bound_for(to, id: id), from) }
 
     for seen in everyone(subway) {
       :walking_to_door(_, passenger) = seen.activity else panic("they've only just come")

@@ -82,7 +82,7 @@ pub fn Subway.enter(edit self, take rider: Rider, place: Place) -> ignorable Boo
   claim @entered == old @entered + (if result { 1 } else { 0 })
   claim @counted_out() == old @counted_out()
 
-  id = @routes.first_line(place, rider.destination) else return false
+  id = @routes.first_line(place, rider) else return false
   if not emerge(edit @lines, @routes, rider, id, place, :street) { return false }
   @entered += 1
   true
