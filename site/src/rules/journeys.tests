@@ -2,9 +2,9 @@
 import ./city { LineId, Place }
 import ./demand { Demand, Period }
 import ./helpers { planner }
-import ./plan { Edit }
+import ./plan { Edit, Plan }
 import ./rider { Rider }
-import ./routes { Heading, Routes }
+import ./routes { Heading, least_times, reachable }
 import ./sighting { Sighting }
 import ./stop { Outlet }
 import ./subway { Subway }
@@ -12,18 +12,27 @@ import ./train { Train, expect_clear_doorways }
 
 const tick: F32 = 0.25
 
-type Ending = arrived | gave_up | lost_a_line
+type Ending = arrived | gave_up | lost_a_line | no_route
 
-// `full_cars` is the audit's own count, for the platform that they're on.
+// `full_cars` is the audit's own count, for the platform that they're on. They `must_plan` from
+// when a line that they needed is closed until they're next on a platform.
 data Diary {
   last_seen: Sighting,
   at_door_for: F32 = 0,
   full_cars: Int = 0,
   has_lost_a_line: Bool = false,
+  must_plan: Bool = false,
+  has_no_route: Bool = false,
 }
+
+// The slow model's least time to each destination, from each platform.
+type Times = Map<Place, Map<(LineId, Place), Int>>
+
+fn times_in(drawn: Plan) -> Times { Map.of(Place.all, to => (to, least_times(drawn, to))) }
 
 data Audit {
   subway: Subway = Subway(plan.opening()),
+  times: Times = times_in(plan.opening()),
   diaries: Map<Int, Diary> = Map(),
   endings: List<Ending> = [],
 }
@@ -48,10 +57,69 @@ fn Audit.look(edit self) {
       expect it.choice.outlook.exits == ways.map(way => way.at)
     }
 
-    @diaries.get_or_insert(seen.rider.id, Diary { last_seen: seen }).add(seen)
+    edit diary = @diaries.get_or_insert(seen.rider.id, Diary { last_seen: seen })
+    if diary.must_plan and platform_under(seen) is some(place) {
+      expect_quickest_from(place, seen, @subway.plan, @times[seen.rider.destination])
+      (diary.must_plan, diary.has_no_route) = (false, seen.activity is :leaving(_, :street))
+    } else {
+      expect_same_course(diary, seen)
+    }
+
+    diary.add(seen)
   }
 
   expect @endings.size == census.counted_out
+}
+
+fn platform_under(seen: Sighting) -> Place? {
+  match seen.activity {
+    :walking_to_door(place, _) | :waiting(place, _) => place
+    :leaving(place, _) if seen.rider.at.y.abs() <= 12 => place
+    else => none
+  }
+}
+
+// They take the quickest route by any line there, and only the stairs if the lines don't join up.
+fn expect_quickest_from(
+  place: Place,
+  seen: Sighting,
+  drawn: Plan,
+  times: Map<(LineId, Place), Int>,
+) {
+  least = LineId.all
+    .filter_map(line => {
+      times.get((line, place)).map(time => time + if line == seen.line { 0 } else { 3 })
+    })
+    .min()
+
+  match seen.activity {
+    :leaving(_, :street) => expect not reachable(drawn, place).has(seen.rider.destination)
+    :leaving(_, :line(next)) => {
+      expect next != seen.line and drawn.has_line(next)
+      expect 3 + times[(next, place)] == least
+    }
+    :walking_to_door(_, it) | :waiting(_, it) => {
+      places = drawn.stops_of(seen.line).map(stop => stop.place)
+      (from, to) = (places.find(place) else 99, places.find(it.leg.gets_off_at) else 99)
+      rest = if it.leg.leaves_by is :line(next) { 3 + times[(next, places[to])] } else { 0 }
+      expect 2 * (to - from).abs() + rest == least and (it.leg.heading == :onward) == (to > from)
+    }
+    else => panic("they're on a platform")
+  }
+}
+
+// Whoever has no need to plan afresh only leaves a platform by the way that they meant to.
+fn expect_same_course(diary: Diary, seen: Sighting) {
+  match diary.last_seen.activity {
+    :leaving(place, way) => match seen.activity {
+      :crossing(_) => expect way == :line(seen.line)
+      else => expect seen.activity == :leaving(place, way)
+    }
+    :riding(it) => if seen.activity is not :riding(_) {
+      expect seen.activity == :leaving(it.leg.gets_off_at, it.leg.leaves_by)
+    }
+    else => expect seen.activity is not :leaving(_, _) or diary.full_cars == 3
+  }
 }
 
 fn Diary.add(edit self, seen: Sighting) {
@@ -60,6 +128,7 @@ fn Diary.add(edit self, seen: Sighting) {
   expect seen.rider.weights == before.rider.weights
   if @full_cars == 3 { expect seen.activity is :leaving(_, :street) }
   if seen.activity is not :waiting(_, _) { @at_door_for = 0 }
+  if seen.activity is :crossing(_) { @full_cars = 0 }
   if seen.activity is :riding(now) {
     @full_cars = 0
     if before.activity is :waiting(_, then) | :riding(then) { expect now.choice == then.choice }
@@ -73,6 +142,7 @@ fn Diary.ending(self) -> Ending {
   if @last_seen.activity is :leaving(place, :street) {
     if place == @last_seen.rider.destination { return :arrived }
     if @full_cars == 3 { return :gave_up }
+    if @has_no_route { return :no_route }
   }
 
   expect @has_lost_a_line
@@ -116,39 +186,42 @@ fn Audit.see_off(edit self, line: LineId, place: Place, heading: Heading, train:
 }
 
 fn Audit.change(edit self, change: Edit) {
-  if change is :close(closed) {
-    routes = Routes.of(@subway.plan)
-    for id, edit diary in @diaries {
-      is_coming_from = @subway.crossings.any(it => it.rider.id == id and it.from == closed)
-      if is_coming_from or lines_ahead(diary.last_seen, routes).has(closed) {
-        diary.has_lost_a_line = true
-      }
-    }
-  }
-
   var drawn = copy @subway.plan
   plan.apply(edit drawn, change)
+  @follow(drawn)
+}
+
+fn Audit.follow(edit self, drawn: Plan) {
+  after = if drawn.layout() == @subway.plan.layout() { copy @times } else { times_in(drawn) }
+  for id, edit diary in @diaries {
+    seen = diary.last_seen
+    came_from = @subway.crossings.first_where(it => it.rider.id == id)?.from else seen.line
+    diary.has_lost_a_line = not drawn.has_line(seen.line) or not drawn.has_line(came_from)
+    next = next_platform(seen) else continue
+    was = @times[seen.rider.destination].get(next) else continue
+    if after[seen.rider.destination].get(next) is some(now) and now <= was { continue }
+    diary.must_plan = true
+  }
+
+  lost = @diaries.count((_, diary) => diary.has_lost_a_line)
+  counted_out = @subway.counted_out()
+  @times = after
   @subway.follow(drawn)
+  expect @subway.counted_out() == counted_out + lost
   @look()
 }
 
-// The line that they're on, and those that they mean to take.
-fn lines_ahead(seen: Sighting, routes: Routes) -> List<LineId> {
-  var lines: List<LineId> = [seen.line]
-  var (place, way_on) = match seen.activity {
+// The platform that they mean to change to.
+fn next_platform(seen: Sighting) -> (LineId, Place)? {
+  (place, way) = match seen.activity {
     :crossing(at) => (at, Outlet.line(seen.line))
     :walking_to_door(_, it) | :waiting(_, it) | :riding(it) =>
       (it.leg.gets_off_at, it.leg.leaves_by)
     :leaving(at, outlet) => (at, outlet)
   }
 
-  while way_on is :line(line) {
-    lines.push(line)
-    leg = routes.leg(line, place, seen.rider) else break
-    (place, way_on) = (leg.gets_off_at, leg.leaves_by)
-  }
-
-  lines
+  :line(line) = way else return none
+  (line, place)
 }
 
 fn Audit.run_for(edit self, edit demand: Demand, seconds: Int) {
@@ -184,7 +257,7 @@ test "in the rush, whoever doesn't arrive has been left behind by three full car
   var audit = Audit {}, demand = Demand(1)
   audit.run_for(edit demand, 150)
   audit.empty()
-  expect audit.endings.has(:gave_up) and not audit.endings.has(:lost_a_line)
+  expect audit.endings.has(:gave_up) and audit.endings.all(it => it is :arrived | :gave_up)
   expect audit.endings.count(it => it == :arrived) > audit.endings.size * 3 / 4
 }
 
@@ -229,7 +302,7 @@ test "new lines and moved stairs cost nobody their journey" {
   }
 
   audit.empty()
-  expect audit.subway.lines.size == 5 and not audit.endings.has(:lost_a_line)
+  expect audit.subway.lines.size == 5 and audit.endings.all(it => it is :arrived | :gave_up)
 }
 
 test "a closed line only costs the journeys of those who needed it" {
@@ -238,7 +311,7 @@ test "a closed line only costs the journeys of those who needed it" {
   audit.run_for(edit demand, 60)
   audit.change(:close(each(LineId.red, LineId.blue, LineId.green)))
   audit.empty()
-  expect audit.endings.has(:lost_a_line)
+  expect audit.endings.has(:lost_a_line) and audit.endings.has(:no_route)
 }
 
 test "through any edits, nobody is counted out without a cause" (
@@ -252,6 +325,33 @@ test "through any edits, nobody is counted out without a cause" (
   for change in changes {
     audit.run_for(edit demand, 10)
     audit.change(change)
+  }
+
+  audit.empty()
+}
+
+// Few generated edits close a line that others can stand in for, so this always does. Each turn
+// closes a line, or undoes the last that was closed, and may be taken while paused.
+data Turn { closes: LineId?, is_paused: Bool }
+
+test "through any closing and undoing, whoever needed a line takes the quickest route that's left" (
+  seed: u8,
+  strokes: [[Place; 10]; 2],
+  turns: [Turn; 3],
+) {
+  set_time_limit(120s)
+  var audit = Audit {}, demand = Demand(seed), history = List<Plan>()
+  for places in strokes { audit.change(:draw(places)) }
+  audit.run_for(edit demand, 25)
+  for turn in turns {
+    if turn.closes is some(line) {
+      history.push(audit.subway.plan)
+      audit.change(:close(line))
+    } else if history.pop() is some(before) {
+      audit.follow(before)
+    }
+
+    if not turn.is_paused { audit.run_for(edit demand, 3) }
   }
 
   audit.empty()

@@ -20,13 +20,13 @@ pub type Leaver {
 }
   claim @leaves_by != :street or may_go_out(@rider, @place, @cause)
 
-// They've arrived, or three full cars have left them behind, or they have no way to go on.
+// They've arrived, or three full cars have left them behind, or no line there will help.
 pub spec fn may_go_out(rider: Rider, place: Place, cause: Cause) -> Bool {
   match cause {
     :got_off => place == rider.destination
     :gave_up(waiter) => waiter.passenger.rider.id == rider.id and waiter.missed_trains >= patience
-    :no_route(line, routes) => routes.leg(line, place, rider) is none
-    :no_passage(to, stop) => stop.place == place and stop.exits(:line(to)).is_empty()
+    :no_route(_, routes) => every line: LineId { routes.leg(line, place, rider) is none }
+    :no_passage(_, _) => false
   }
 }
 

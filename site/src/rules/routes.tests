@@ -24,7 +24,7 @@ test "there's no route to where you are, or to a place with no station" {
 }
 
 // Spreads along the lines from a place, without any thought of time.
-fn reachable(network: Plan, from: Place) -> Set<Place> {
+pub fn reachable(network: Plan, from: Place) -> Set<Place> {
   var found = Set.of([from])
   for _ in LineId.all {
     for line in LineId.all {
