@@ -44,7 +44,11 @@ Some things aren't proved, but are checked as it runs, and panic if they're fals
 - "Off before on" is a rule for each door, so someone may board while their car's other door is still emptying.
 - A door shuts at the first beat that nobody uses it, and doesn't open for a latecomer, who waits for the next train. If their car had room, they aren't counted as left behind.
 - A train slows or stops short of the one ahead. That isn't counted in its time at a platform.
-- Closing a line counts out everyone on it or in its passages. Undo brings back the line, and not the people.
+- Closing a line counts out everyone on it or in its passages, whether by its button, Undo or Redo. Undo brings back the line, and not the people.
+- Anyone else whose journey needed that line plans afresh: at once on a platform, at the far end of a passage, or on getting off where they meant to. A journey needed it if, by the next line that they'd settled on, it's now slower or can't be made.
+  - They take the quickest route by any line at that station, and another line's platform counts as a change. In a tie, they keep to the line that they were waiting for or making for.
+  - Only if no route is left do they make for the stairs. Anyone who's already making for the street carries on.
+- Opening a line or moving a way sends nobody who's waiting to another platform.
 - There can be five lines, and three at one place. A line can't call anywhere twice, or turn back on itself.
 - Undo and Redo are off while a line is being drawn. Going back to the last place but one takes the last off.
 - A reload starts the same morning again, with nothing saved.

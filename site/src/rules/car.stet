@@ -2,6 +2,7 @@
 import shading { Vec2, abs, vec2 }
 import ./city { Place }
 import ./rider { Passenger, side_of, sill }
+import ./routes { Rerouting }
 import ./site { Site, platform_edge, track_offset }
 import ./sizes { CarNumber, Door, car_length, car_of }
 
@@ -81,6 +82,16 @@ pub fn Car.let_on(edit self, take passenger: Passenger, place: Place) {
   claim identical(@passengers, old @passengers + [passenger])
 
   @passengers.push(passenger)
+}
+
+pub fn Car.hear(edit self, change: Rerouting) {
+  claim @load() == old @load()
+  claim every index, passenger in @passengers {
+    was = (old @passengers)[index]
+    passenger.choice == was.choice and passenger.leg == was.leg
+  }
+
+  for edit passenger in @passengers { passenger.hear(change) }
 }
 
 // Where the middle of a car is, on the platform that it's standing at.

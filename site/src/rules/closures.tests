@@ -1,6 +1,7 @@
 // What becomes of a rider whose journey needed a line that's closed.
 import ./city { LineId, Place }
 import ./helpers { bound_for }
+import ./rider { Passenger }
 import ./sighting { Sighting }
 import ./stop { Outlet }
 import ./subway { Subway }
@@ -52,6 +53,12 @@ fn close(edit subway: Subway, line: LineId) {
   subway.follow(drawn)
 }
 
+fn open(edit subway: Subway, places: [Place]) {
+  var drawn = copy subway.plan
+  _ = drawn.open_line(places) catch _ { panic("it fits") }
+  subway.follow(drawn)
+}
+
 fn aboard_red_for(destination: Place, changing_at: Place) -> Subway {
   var subway = Subway(plan.opening())
   expect subway.enter(bound_for(destination), :alder_hill)
@@ -73,4 +80,151 @@ test "a rider whose next line closes gets off as they meant to, and goes on by a
     "ride Green to Foundry",
     "leave Green at Foundry for the street",
   ]
+}
+
+fn waiting_at(subway: Subway, id: LineId, place: Place) -> List<Passenger> {
+  line = subway.line(id) else panic("it's open")
+  line.platforms[line.find(place) else panic("it calls there")].waiting.map(it => it.passenger)
+}
+
+test "they choose their next door from the one that they got off by, for the passage to Green" {
+  var drawn = plan.opening()
+  drawn.move_way(plan.WayId { line: :red, place: :union_square, index: 1 }, 60)
+  var subway = Subway(drawn)
+  expect subway.enter(bound_for(:foundry), :alder_hill)
+  run_to(edit subway, "ride Red to Union Square")
+  close(edit subway, :blue)
+  run_to(edit subway, "queue for Red at Union Square")
+  [after] = waiting_at(subway, :red, :union_square) else panic("they're queueing")
+  expect after.choice.outlook.standing_at == 60
+  expect subway.plan.stop(:red, :exchange)?.exits(:line(:green)) == after.choice.outlook.exits
+  expect after.choice.door == 0
+}
+
+const by_northgate: List<Text> = [
+  "leave Red at Union Square for Blue",
+  "cross to Blue at Union Square",
+  "queue for Blue at Union Square",
+  "ride Blue to Northgate",
+  "leave Blue at Northgate for Violet",
+  "cross to Violet at Northgate",
+  "queue for Violet at Northgate",
+  "ride Violet to University",
+  "leave Violet at University for the street",
+]
+
+// Violet runs from Northgate to University, and one rider for University is waiting for Red at
+// Union Square. From there, Blue is just as quick.
+fn waiting_for_red() -> Subway {
+  var empty = Subway(plan.opening())
+  open(edit empty, [:northgate, :university])
+  for id in 0..100 {
+    var subway = copy empty
+    expect subway.enter(bound_for(:university, id: id), :union_square)
+    if doing(subway) == "queue for Red at Union Square" { return subway }
+  }
+
+  panic("half of them take Red")
+}
+
+test "someone who's waiting walks to another line's platform at once, if that's the way now" {
+  var subway = waiting_for_red()
+  close(edit subway, :green)
+  expect rest_of_journey(subway) == by_northgate
+}
+
+test "someone who's aboard rides back the way that they came, if that's the way now" {
+  var subway = waiting_for_red()
+  run_to(edit subway, "ride Red to Exchange")
+  close(edit subway, :green)
+  expect rest_of_journey(subway)
+    == [
+      "ride Red to Exchange",
+      "leave Red at Exchange for Green",
+      "queue for Red at Exchange",
+      "ride Red to Union Square",
+    ] + by_northgate
+}
+
+test "someone with no route left rides to their stop, and takes the stairs there" {
+  var subway = aboard_red_for(:cathedral, :exchange)
+  close(edit subway, :green)
+  expect rest_of_journey(subway) == [
+    "ride Red to Exchange",
+    "leave Red at Exchange for Green",
+    "leave Red at Exchange for the street",
+  ]
+}
+
+test "someone who's making for the street carries on, though their line comes back" {
+  var subway = aboard_red_for(:cathedral, :exchange)
+  close(edit subway, :green)
+  run_to(edit subway, "leave Red at Exchange for the street")
+  subway.follow(plan.opening())
+  close(edit subway, :blue)
+  expect rest_of_journey(subway) == ["leave Red at Exchange for the street"]
+}
+
+test "if the closure is undone, a rider changes as they first meant to" {
+  var subway = aboard_red_for(:foundry, :union_square)
+  untouched = rest_of_journey(subway)
+  expect subway.enter(bound_for(:foundry, id: 1), :northgate)
+  close(edit subway, :blue)
+  subway.follow(plan.opening())
+  expect subway.counted_out() == 1
+  expect rest_of_journey(subway) == untouched and untouched.has("ride Blue to Foundry")
+}
+
+test "someone who's walking to a passage that closes turns back at once" {
+  var subway = aboard_red_for(:foundry, :union_square)
+  run_to(edit subway, "leave Red at Union Square for Blue")
+  for _ in 0..5 { subway.step(0.1) }
+  close(edit subway, :blue)
+  expect doing(subway) == "queue for Red at Union Square"
+}
+
+// From Alder Hill, the quickest way to Weavers is by Red, Blue and then Green.
+test "someone in another passage plans at its far end, and may walk back through it" {
+  var subway = aboard_red_for(:weavers, :union_square)
+  open(edit subway, [:millfield, :weavers])
+  run_to(edit subway, "cross to Blue at Union Square")
+  close(edit subway, :green)
+  expect rest_of_journey(subway)[..5] == [
+    "cross to Blue at Union Square",
+    "leave Blue at Union Square for Red",
+    "cross to Red at Union Square",
+    "queue for Red at Union Square",
+    "ride Red to Millfield",
+  ]
+}
+
+test "someone aboard plans by the lines that are open when they get off" {
+  var subway = aboard_red_for(:weavers, :union_square)
+  close(edit subway, :green)
+  open(edit subway, [:union_square, :foundry, :weavers])
+  expect rest_of_journey(subway).has("cross to Green at Union Square")
+}
+
+test "a quicker line sends nobody to its platform, even once a line that they don't need closes" {
+  var subway = Subway(plan.opening())
+  expect subway.enter(bound_for(:university), :alder_hill)
+  before = waiting_at(subway, :red, :alder_hill)
+  open(edit subway, [:alder_hill, :university])
+  expect waiting_at(subway, :red, :alder_hill) == before
+  close(edit subway, :blue)
+  expect waiting_at(subway, :red, :alder_hill) == before
+  close(edit subway, :green)
+  expect doing(subway) == "leave Red at Alder Hill for Violet"
+}
+
+test "someone who plans afresh and chooses the same door keeps their place in its queue" {
+  var subway = Subway(plan.opening())
+  for id, to in [Place.foundry, :university] {
+    expect subway.enter(bound_for(to, id: id), :alder_hill)
+  }
+
+  close(edit subway, :blue)
+  queue = waiting_at(subway, :red, :alder_hill)
+  expect queue.map(it => (it.rider.id, Int(it.choice.door))) == [(0, 0), (1, 0)]
+  expect queue.all(it => it.leg.leaves_by == :line(:green))
 }

@@ -1,13 +1,14 @@
 // One running line: its platforms, its trains and everyone on them.
 import shading { clamp, exp }
 import ./city { LineId, Place }
+import ./course { Course, Intent }
 import ./leaver { Leaver }
 import ./platform { Platform }
-import ./rider { Passenger, Rider, are_exits_for, side_of }
-import ./routes { Heading, Leg, Routes }
+import ./rider { Passenger, Rider, side_of }
+import ./routes { Heading, Rerouting, Routes }
 import ./site { Site }
-import ./sizes { Along, CarNumber, car_count, car_length, platform_length }
-import ./stop { Outlet, Stop }
+import ./sizes { CarNumber, car_count, car_length, platform_length }
+import ./stop { Stop }
 import ./track { Track }
 import ./train { Train }
 
@@ -108,40 +109,30 @@ pub fn Line.car_site(self, train: Train, number: CarNumber) -> Site {
 
 // ## Riders
 
-// Puts a rider on a platform. If no train from it will help them, they make for the street.
-pub fn Line.admit(edit self, index: Int, take rider: Rider, routes: Routes) {
+// Puts a rider on a platform, where they queue unless they have to go elsewhere.
+pub fn Line.admit(
+  edit self,
+  index: Int,
+  take rider: Rider,
+  routes: Routes,
+  must_plan: Bool = false,
+) {
   claim @headcount() == old @headcount() + 1
 
   here = @stops[index].place
-  if ride_from(@stops, here, rider, none, routes) is some((leg, exits)) {
-    @platforms[index].join(rider, leg, exits)
-  } else {
-    @platforms[index].send_out(
-      Leaver.to_street(rider, here, proof_only(:no_route(@stops[0].line, routes)))
-    )
+  match Course.of(@stops, here, rider, Intent { line: @id, way_off: none, must_plan }, routes) {
+    :ride(leg, exits) => @platforms[index].join(rider, leg, exits)
+    :leave(way) =>
+      @platforms[index].send_out(Leaver.on_foot(rider, here, way, proof_only(:no_route(routes))))
   }
 }
 
-// The ride to take from a place on a line, and where the ways out are at its end.
-fn ride_from(
-  stops: [Stop],
-  here: Place,
-  rider: Rider,
-  meant: Outlet?,
-  routes: Routes,
-) -> (Leg, List<Along>)? {
-  claim if result is none {
-    stops.size > 0 and routes.leg(stops[0].line, here, rider) is none
-  }
+// Tells everyone that the lines have changed, so that those who needed a closed one will plan.
+pub fn Line.hear(edit self, change: Rerouting) {
+  claim @headcount() == old @headcount()
 
-  claim if result is some((leg, exits)) {
-    leg.suits(rider.destination) and are_exits_for(leg, exits, stops)
-  }
-
-  leg = try routes.leg(stops[0].line, here, rider, meant: meant)
-  far = stops.first_where(stop => stop.place == leg.gets_off_at)
-    else panic("a leg keeps to its line")
-  (leg, far.exits(leg.leaves_by))
+  for edit platform in @platforms { platform.hear(change) }
+  for edit train in @trains { train.hear(change) }
 }
 
 pub fn Line.has_same_track(self, stops: [Stop]) -> Bool {
@@ -156,6 +147,7 @@ pub fn Line.revise(edit self, stops: [Stop], routes: Routes) {
 
   @stops = stops
   for edit platform in @platforms { reconsider(edit platform, stops, routes) }
+  @guide_leavers(routes)
 }
 
 fn reconsider(edit platform: Platform, stops: [Stop], routes: Routes) {
@@ -165,12 +157,38 @@ fn reconsider(edit platform: Platform, stops: [Stop], routes: Routes) {
 
   // Those at the back choose first, having the least to lose by moving.
   for index in reverse 0..platform.waiting.size {
-    Passenger { rider, leg, choice } = platform.waiting[index].passenger
-    match ride_from(stops, platform.place, rider, leg.leaves_by, routes) {
-      some((next, exits)) => if (next, exits) != (leg, choice.outlook.exits) {
+    Passenger { rider, leg, choice, must_plan } = platform.waiting[index].passenger
+    intent = Intent { line: stops[0].line, way_off: leg.leaves_by, must_plan }
+    match Course.of(stops, platform.place, rider, intent, routes) {
+      :ride(next, exits) => if must_plan or (next, exits) != (leg, choice.outlook.exits) {
         platform.choose_again(index, next, exits)
       }
-      none => platform.turn_away(index, proof_only(:no_route(stops[0].line, routes)))
+      :leave(way) => platform.turn_away(index, way, proof_only(:no_route(routes)))
+    }
+  }
+}
+
+// Those who were making for a passage and must plan afresh do so, once they're on the platform.
+pub fn Line.guide_leavers(edit self, routes: Routes) {
+  claim @headcount() == old @headcount()
+
+  for edit platform in @platforms { guide(edit platform, @stops, routes) }
+}
+
+fn guide(edit platform: Platform, stops: [Stop], routes: Routes) {
+  require stops.size >= 2
+  proved require platform.knows_exits(stops)
+  claim platform.headcount() == old platform.headcount() and platform.place == old platform.place
+  claim platform.knows_exits(stops)
+
+  for index in reverse 0..platform.leaving.size {
+    leaver = platform.leaving[index]
+    if leaver.is_ready_to_plan() and leaver.leaves_by is :line(next) {
+      intent = Intent { line: next, way_off: leaver.leaves_by, must_plan: true }
+      match Course.of(stops, platform.place, leaver.rider, intent, routes) {
+        :ride(leg, exits) => platform.turn_back(index, leg, exits)
+        :leave(way) => platform.redirect(index, way, proof_only(:no_route(routes)))
+      }
     }
   }
 }

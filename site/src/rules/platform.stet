@@ -6,10 +6,10 @@ import ./choice { Outlook }
 import ./city { Place }
 import ./leaver { Cause, Leaver, may_go_out }
 import ./rider { Passenger, Rider, side_of, sill }
-import ./routes { Heading, Leg }
+import ./routes { Heading, Leg, Rerouting }
 import ./site { platform_edge }
 import ./sizes { Along, CarNumber, Door, car_count, car_of, door_count, platform_length }
-import ./stop { Stop }
+import ./stop { Outlet, Stop }
 import ./waiter { Waiter, patience }
 import ./wear { Wear }
 
@@ -54,7 +54,7 @@ pub type Platform {
   claim every method { @place == old @place }
   // People only leave by a train or a way out, so nobody is out of sight while others choose.
   claim every method except [next_aboard, step] { @headcount() >= old @headcount() }
-  claim every method except [join, choose_again] { @keeps_exits_of(old self) }
+  claim every method except [join, choose_again, turn_back] { @keeps_exits_of(old self) }
 
 pub fn Platform.new(place: Place) -> Platform {
   claim result.headcount() == 0
@@ -172,15 +172,45 @@ pub fn Platform.choose_again(edit self, index: Int, leg: Leg, exits: List<Along>
   }
 }
 
-// Someone who's waiting makes for the street instead.
-pub fn Platform.turn_away(edit self, index: Int, cause: ProofOnly<Cause>) {
+// Someone who's waiting makes for the street or a passage instead.
+pub fn Platform.turn_away(edit self, index: Int, way: Outlet, cause: ProofOnly<Cause>) {
   proved require 0 <= index < @waiting.size
-  proved require may_go_out(@waiting[index].passenger.rider, @place, cause)
+  proved require way != :street or may_go_out(@waiting[index].passenger.rider, @place, cause)
   claim @headcount() == old @headcount()
   claim identical(@waiting, old (@waiting[..index] + @waiting[index + 1..]))
 
   waiter = @waiting.remove(index)
-  @leaving.push(Leaver.to_street(waiter.passenger.rider, @place, cause))
+  @leaving.push(Leaver.on_foot(waiter.passenger.rider, @place, way, cause))
+}
+
+// Someone who was making for a passage has planned afresh, and queues for a train from here.
+pub fn Platform.turn_back(edit self, index: Int, leg: Leg, exits: List<Along>) {
+  require exits.size > 0
+  proved require 0 <= index < @leaving.size and @leaving[index].must_plan
+  proved require leg.suits(@leaving[index].rider.destination)
+  claim identical(@leaving, old (@leaving[..index] + @leaving[index + 1..]))
+  claim @waiting.last() is some(newcomer)
+    and identical(@waiting, old @waiting + [newcomer])
+    and (old self).explains(newcomer.passenger, old @leaving[index].rider, leg, exits, none)
+
+  leaver = @leaving.remove(index)
+  @join(leaver.rider, leg, exits)
+}
+
+// Someone who was making for a passage has planned afresh, and makes for this way.
+pub fn Platform.redirect(edit self, index: Int, way: Outlet, cause: ProofOnly<Cause>) {
+  proved require 0 <= index < @leaving.size and @leaving[index].must_plan
+  proved require way != :street or may_go_out(@leaving[index].rider, @place, cause)
+  claim identical(@waiting, old @waiting) and @leaving.size == old @leaving.size
+
+  @leaving[index] = Leaver.on_foot(@leaving[index].rider, @place, way, cause)
+}
+
+pub fn Platform.hear(edit self, change: Rerouting) {
+  claim @headcount() == old @headcount()
+
+  for edit waiter in @waiting { waiter.hear(change) }
+  for edit leaver in @leaving { leaver.hear(change) }
 }
 
 fn Platform.decide(self, take rider: Rider, leg: Leg, exits: List<Along>) -> Passenger {
@@ -279,7 +309,7 @@ fn Platform.miss_train(edit self, index: Int, heading: Heading, loads: [Size; ca
   var waiter = copy @waiting[index]
   waiter.watch_train_go(heading, loads)
   if waiter.missed_trains >= patience {
-    @turn_away(index, proof_only(:gave_up(waiter)))
+    @turn_away(index, :street, proof_only(:gave_up(waiter)))
   } else {
     @waiting[index] = waiter
     @choose_again(index, waiter.passenger.leg, waiter.passenger.choice.outlook.exits)

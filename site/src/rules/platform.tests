@@ -97,14 +97,6 @@ test "someone who's left behind by three full cars gives up" {
   expect platform.waiting.is_empty() and platform.leaving.size == 1
 }
 
-test "someone whose passage has gone leaves by the stairs" {
-  var platform = alder_hill(), gone = List<Leaver>()
-  leg = Leg { ..onward, gets_off_at: :alder_hill, leaves_by: :line(:blue) }
-  platform.send_out(Leaver.off_train(platform.decide(newcomer(loner, 70), leg, [70]), :alder_hill))
-  for _ in 0..100 { gone.append(wait(edit platform)) }
-  expect gone.map(leaver => (leaver.leaves_by, leaver.rider.at)) == [(:street, vec2(12, 0))]
-}
-
 test "someone who gets off leaves by their own door, and then by the nearer staircase" {
   (door, stairs) = each((0, 12), (4, 12), (6, 76), (9, 76))
   var drawn = plan.opening(), platform = alder_hill(), gone = List<Leaver>()

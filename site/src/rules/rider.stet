@@ -2,7 +2,7 @@
 import shading { Vec2, mix, random, vec2 }
 import ./choice { Choice, Outlook, Weights }
 import ./city { Place }
-import ./routes { Heading, Leg }
+import ./routes { Heading, Leg, Rerouting }
 import ./site { platform_edge }
 import ./sizes { Along, Door, door_position, platform_length }
 import ./stop { Stop }
@@ -14,11 +14,18 @@ const doorway_speed: F32 = 60
 // `at` is a point on the platform. Aboard, it's where they'd be if the train stood at one.
 pub data Rider { id: Int, weights: Weights, destination: Place, at: Vec2 = Vec2.zero() }
 
-// A rider who has settled on a train and a door.
-pub type Passenger { pub readonly rider: Rider, pub readonly leg: Leg, pub readonly choice: Choice }
+// A rider who has settled on a train and a door. They `must_plan` afresh if the rest of their
+// journey needed a line that has closed since.
+pub type Passenger {
+  pub readonly rider: Rider,
+  pub readonly leg: Leg,
+  pub readonly choice: Choice,
+  pub readonly must_plan: Bool = false,
+}
   // They chose by their own weights.
   claim @choice.weights == @rider.weights
   claim @leg.suits(@rider.destination)
+  claim not @must_plan or @leg.leaves_by != :street
 
 pub fn Passenger.new(take rider: Rider, leg: Leg, take outlook: Outlook) -> Passenger {
   proved require leg.suits(rider.destination)
@@ -36,6 +43,10 @@ pub spec fn are_exits_for(leg: Leg, exits: [Along], stops: [Stop]) -> Bool {
   any far in stops {
     far.place == leg.gets_off_at and exits == far.exits(leg.leaves_by)
   }
+}
+
+pub fn Passenger.hear(edit self, change: Rerouting) {
+  if change.spoils(@leg.gets_off_at, @leg.leaves_by, @rider.destination) { @must_plan = true }
 }
 
 pub fn Passenger.walk(edit self, goal: Vec2, seconds: F32) -> ignorable Bool {

@@ -87,6 +87,14 @@ fn Routes.time(self, line: LineId, from: Place, to: Place) -> Int? {
   @journeys.get((line, from, to))?.time
 }
 
+pub fn Routes.has(self, line: LineId, from: Place, to: Place) -> Bool {
+  @journeys.has((line, from, to))
+}
+
+pub spec fn Routes.has_none(self, from: Place, to: Place) -> Bool {
+  every line: LineId { not @journeys.has((line, from, to)) }
+}
+
 // Whether one of the quickest rides from this line's platform is left by this way.
 pub spec fn Routes.allows(self, line: LineId, from: Place, to: Place, way_off: Outlet) -> Bool {
   @journeys.get((line, from, to)) is some(journey)
@@ -96,7 +104,7 @@ pub spec fn Routes.allows(self, line: LineId, from: Place, to: Place, way_off: O
 // The ride to take from this line's platform. It's none if no train will help. A rider keeps to
 // the way off that they `meant` to take, while that's among the quickest.
 pub fn Routes.leg(self, line: LineId, from: Place, rider: Rider, meant: Outlet? = none) -> Leg? {
-  claim (result is none) == (@time(line, from, rider.destination) is none)
+  claim (result is not none) == @has(line, from, rider.destination)
   claim if result is some(leg) {
     leg.suits(rider.destination) and @allows(line, from, rider.destination, leg.leaves_by)
   }
@@ -110,11 +118,28 @@ pub fn Routes.leg(self, line: LineId, from: Place, rider: Rider, meant: Outlet? 
   legs.min_by(leg => whim(rider, [Int(from), Int(line), number_of(leg.leaves_by)]))
 }
 
-// The line to go down to from the street.
-pub fn Routes.first_line(self, from: Place, rider: Rider) -> LineId? {
-  least = try LineId.all.filter_map(line => @time(line, from, rider.destination)).min()
-  quickest = LineId.all.filter(line => @time(line, from, rider.destination) == least)
+// The line to take from a station, for someone who's in the street or is `on` a line's platform.
+// They keep to the line that they `meant` to take, while that's among the quickest.
+pub fn Routes.first_line(
+  self,
+  from: Place,
+  rider: Rider,
+  on: LineId? = none,
+  meant: LineId? = none,
+) -> LineId? {
+  claim (result is none) == @has_none(from, rider.destination)
+  claim if result is some(line) { @has(line, from, rider.destination) }
+
+  least = try LineId.all.filter_map(line => @time_from(on, line, from, rider.destination)).min()
+  quickest = LineId.all.filter(line => @time_from(on, line, from, rider.destination) == least)
+  if meant is some(kept) and quickest.has(kept) { return kept }
   quickest.min_by(line => whim(rider, [Int(from), Int(line)]))
+}
+
+// Going to another line's platform counts as a change.
+fn Routes.time_from(self, on: LineId?, line: LineId, from: Place, to: Place) -> Int? {
+  time = try @time(line, from, to)
+  if on is none or on == line { time } else { change_time + time }
 }
 
 // This breaks a tie. It's scrambled, so that which line a rider takes has nothing to do with which
@@ -127,4 +152,15 @@ fn whim(rider: Rider, option: [Int]) -> F32 {
 
 fn number_of(outlet: Outlet) -> Int {
   if outlet is :line(line) { Int(line) } else { LineId.all.size }
+}
+
+// The routes before and after a change to the lines.
+pub data Rerouting { before: Routes, after: Routes }
+
+// Whether someone who means to leave a platform by this way needed a line that has closed. Nothing
+// else can make the rest of their journey slower, or end it.
+pub fn Rerouting.spoils(self, place: Place, way_off: Outlet, destination: Place) -> Bool {
+  :line(next) = way_off else return false
+  now = @after.time(next, place, destination) else return true
+  @before.time(next, place, destination) is some(was) and was < now
 }

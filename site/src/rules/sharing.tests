@@ -112,6 +112,17 @@ test "a rider keeps to their next line when one as quick opens, and leaves it fo
   expect at_northgate(subway).count(it => it.leg.leaves_by == :line(:violet)) == 300
 }
 
+test "those who plan afresh divide evenly between two other platforms" {
+  var drawn = plan.opening(), subway = crowd(drawn, :old_market, :university)
+  for _ in 0..2 { _ = drawn.open_line([:old_market, :university]) }
+  subway.follow(drawn)
+  drawn.close_line(:green)
+  subway.follow(drawn)
+  expect_even(everyone(subway).map(seen => seen.activity), [
+    :leaving(:old_market, :line(:violet)), :leaving(:old_market, :line(:silver)),
+  ])
+}
+
 // How many Red and Violet leave behind each minute, two minutes into the page's morning.
 fn left_behind(drawn: Plan, seed: Int) -> F32 {
   var subway = Subway(plan.opening()), demand = Demand(seed), sum: F32 = 0

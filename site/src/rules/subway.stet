@@ -4,14 +4,22 @@ import ./city { LineId, Place }
 import ./line { Line }
 import ./plan { Plan }
 import ./rider { Rider }
-import ./routes { Routes }
+import ./routes { Rerouting, Routes }
 import ./stop { Outlet, Stop }
 import ./turnstile { Turnstile }
 
 const passage_speed: F32 = 14
 
-// Someone in the passage between two lines' platforms. `progress` runs from 0.0 to 1.0.
-pub data Crossing { rider: Rider, place: Place, from: LineId, to: LineId, progress: F32 = 0 }
+// Someone in the passage between two lines' platforms. `progress` runs from 0.0 to 1.0. They
+// `must_plan` afresh at its far end if their journey needed a line that has closed.
+pub data Crossing {
+  rider: Rider,
+  place: Place,
+  from: LineId,
+  to: LineId,
+  progress: F32 = 0,
+  must_plan: Bool = false,
+}
 
 pub type Subway {
   pub readonly plan: Plan = Plan(),
@@ -103,6 +111,7 @@ fn emerge(
   id: LineId,
   place: Place,
   from: Outlet,
+  must_plan: Bool = false,
 ) -> Bool {
   claim lines.sum(line => line.headcount())
     == old lines.sum(line => line.headcount()) + (if result { 1 } else { 0 })
@@ -114,7 +123,7 @@ fn emerge(
   }
 
   // They step onto the right platform, by the way in that's theirs.
-  claim before Line.admit(onto, number, newcomer, _) {
+  claim before Line.admit(onto, number, newcomer, _, _) {
     onto.id == id
       and newcomer.id == rider.id
       and onto.stops.get(number) is some(stop)
@@ -127,14 +136,14 @@ fn emerge(
   index = line.find(place) else return false
   way = line.stops[index].way_in(from, rider.id) else return false
   rider.at = Vec2 { x: F32(way), y: 0 }
-  line.admit(index, rider, routes)
+  line.admit(index, rider, routes, must_plan: must_plan)
   true
 }
 
 // ## Changing the plan
 
 // Rebuilds whatever the new plan has changed. Everyone on a line that's closed, or in one of its
-// passages, is counted out.
+// passages, is counted out, and anyone else who needed it plans afresh.
 pub fn Subway.follow(edit self, plan: Plan) {
   claim @entered == old @entered and identical(@plan, plan)
 
@@ -144,7 +153,7 @@ pub fn Subway.follow(edit self, plan: Plan) {
   // Each line that's drawn is running.
   claim every id: LineId { plan.stops_of(id).size < 2 or @runs(id) }
 
-  if plan.layout() != @plan.layout() { @routes = Routes.of(plan) }
+  if plan.layout() != @plan.layout() { @reroute(Routes.of(plan)) }
   @plan = plan
   for done, id in LineId.all {
     invariant identical(@plan, plan)
@@ -163,6 +172,19 @@ pub fn Subway.follow(edit self, plan: Plan) {
 
   // This empties the passages that have gone now, since a paused subway has no next step.
   for index in reverse 0..@crossings.size { @step_crossing(index, 0) }
+}
+
+fn Subway.reroute(edit self, routes: Routes) {
+  claim @entered == old @entered
+
+  change = Rerouting { before: @routes, after: routes }
+  @routes = routes
+  for edit line in @lines { line.hear(change) }
+  for edit crossing in @crossings {
+    if change.spoils(crossing.place, :line(crossing.to), crossing.rider.destination) {
+      crossing.must_plan = true
+    }
+  }
 }
 
 fn Subway.close_if_gone(edit self, id: LineId) {
@@ -222,6 +244,8 @@ fn Subway.step_line(edit self, index: Int, seconds: F32) {
       :line(to) => @crossings.push(Crossing { rider: leaver.rider, place: leaver.place, from, to })
     }
   }
+
+  @lines[index].guide_leavers(@routes)
 }
 
 // Someone whose passage is closed while they're in it is shown out to the street.
@@ -242,6 +266,7 @@ fn Subway.step_crossing(edit self, index: Int, seconds: F32) {
     crossed.to,
     crossed.place,
     :line(crossed.from),
+    must_plan: crossed.must_plan,
   ) {
     @turnstile.clear_passage(proof_only(crossed), proof_only(@lines))
   }

@@ -5,7 +5,7 @@ import ./car { Car }
 import ./city { Place }
 import ./dwell { Dwell }
 import ./platform { Platform }
-import ./routes { Heading }
+import ./routes { Heading, Rerouting }
 import ./sizes { Door, car_count, car_of }
 
 const opening_seconds: F32 = 0.6
@@ -126,4 +126,13 @@ pub fn Train.settle(edit self, seconds: F32) {
   }
 
   for number, edit car in @cars { car.settle(number, seconds) }
+}
+
+pub fn Train.hear(edit self, change: Rerouting) {
+  claim @headcount() == old @headcount() and @dwell == old @dwell and @berth == old @berth
+  claim every place: Place {
+    if (old self).has_shut_nobody_in(place) { @has_shut_nobody_in(place) }
+  }
+
+  for edit car in @cars { car.hear(change) }
 }

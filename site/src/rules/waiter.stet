@@ -2,7 +2,7 @@
 import shading { Vec2 }
 import ./car { capacity }
 import ./rider { Passenger }
-import ./routes { Heading }
+import ./routes { Heading, Rerouting }
 import ./sizes { Door, car_count, car_of }
 
 // Someone who has seen this many trains leave with their car full goes back up to the street.
@@ -41,6 +41,8 @@ pub fn Waiter.change_doors(edit self, take passenger: Passenger, ticket: Size) {
 
   self = Waiter { ..Waiter(passenger, ticket), missed_trains: @missed_trains }
 }
+
+pub fn Waiter.hear(edit self, change: Rerouting) { @passenger.hear(change) }
 
 // Takes a step toward their spot in the queue, and returns whether they've only now got there.
 pub fn Waiter.walk(edit self, spot: Vec2, seconds: F32) -> Bool {
