@@ -145,6 +145,9 @@ fn Diary.ending(self) -> Ending {
     if @has_no_route { return :no_route }
   }
 
+  // Someone who was queueing beside the stairs can be up them within a tick.
+  if @last_seen.activity is :waiting(_, _) and @full_cars == 3 { return :gave_up }
+
   expect @has_lost_a_line
   :lost_a_line
 }
@@ -328,6 +331,19 @@ test "through any edits, nobody is counted out without a cause" (
   }
 
   audit.empty()
+}
+
+test "someone may give up from the foot of the stairs" {
+  set_time_limit(120s)
+  var audit = Audit {}, demand = Demand(45)
+  for change in [Edit.move(1, 0, 0), :move(0, 1, 0)] {
+    audit.run_for(edit demand, 10)
+    audit.change(change)
+  }
+
+  audit.run_for(edit demand, 20)
+  audit.empty()
+  expect audit.endings.has(:gave_up)
 }
 
 // Few generated edits close a line that others can stand in for, so this always does. Each turn
