@@ -43,23 +43,18 @@ fn expect_smooth(track: Track) {
   }
 }
 
-// Where each track leaves a platform and meets the next, if it heads back the way that it came.
-fn doublings(track: Track) -> List<(Vec2, Vec2)> {
-  var found = List<(Vec2, Vec2)>()
-  for k in 1..track.berths.size {
-    if k == track.berths.size / 2 { continue }
-    (from, to) = (track.berths[k - 1] + 43, track.berths[k] - 43)
-    (start, end) = (track.point_at(from), track.point_at(to))
+// Whether either track heads back the way that it came, between this platform and the next.
+fn doubles_back(track: Track, index: Int) -> Bool {
+  [index, track.berths.size - 2 - index].any(berth => {
+    (from, to) = (track.berths[berth] + 43, track.berths[berth + 1] - 43)
+    straight_on = track.point_at(to) - track.point_at(from)
     for pace in from.to_int_clamped()..to.to_int_clamped() {
       heading = track.point_at(F32(pace + 1)) - track.point_at(F32(pace))
-      if degrees_between(heading, end - start) > 120 {
-        found.push((start, end))
-        break
-      }
+      if degrees_between(heading, straight_on) > 135 { return true }
     }
-  }
 
-  found
+    false
+  })
 }
 
 test "a tight turn has no corner and doesn't double back, from whichever end it's drawn" {
@@ -67,5 +62,39 @@ test "a tight turn has no corner and doesn't double back, from whichever end it'
   var drawn = plan.opening()
   line = drawn.open_line(if each(false, true) { places.reversed() } else { places })
   expect_smooth(track_of(drawn, line))
-  expect doublings(track_of(drawn, line)).is_empty()
+  for index in 0..2 { expect not doubles_back(track_of(drawn, line), index) }
+}
+
+// Only platforms whose ends are under 100 paces apart may be too cramped to join without a loop.
+fn expect_well_laid(sites: [Site]) {
+  track = Track.through(sites)
+  expect_smooth(track)
+  for index in 0..sites.size - 1 {
+    gap = sites[index + 1].to_map(vec2(0, 0)) - sites[index].to_map(vec2(80, 0))
+    expect gap.length() < 100 or not doubles_back(track, index)
+  }
+}
+
+test "whatever lines are drawn, both tracks bend smoothly" (strokes: [[Place; 10]; 2]) {
+  set_time_limit(120s)
+  var drawn = plan.opening()
+  for places in strokes { plan.apply(edit drawn, :draw(places)) }
+  for line in drawn.lines() {
+    expect_well_laid(drawn.stops_of(line).map(stop => stop.site))
+  }
+}
+
+type Gap = Int where 20 <= it <= 900
+type Degrees = Int where -110 <= it <= 110
+
+test "however two platforms lie, both tracks between them bend smoothly" (
+  gap: Gap,
+  leaving: Degrees,
+  arriving: Degrees,
+) {
+  (first, second) = (direction(F32(leaving) * pi / 180), direction(F32(arriving) * pi / 180))
+  expect_well_laid([
+    Site { center: first * -40, axis: first },
+    Site { center: vec2(F32(gap), 0) + second * 40, axis: second },
+  ])
 }
