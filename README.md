@@ -50,6 +50,7 @@ Some things aren't proved, but are checked as it runs, and panic if they're fals
   - Only if no route is left do they make for the stairs. Anyone who's already making for the street carries on.
 - Opening a line or moving a way sends nobody who's waiting to another platform.
 - There can be five lines, and three at one place. A line can't call anywhere twice, or turn back on itself.
+- Both tracks of a line bend smoothly, with no corner. Two platforms may be too cramped for that if their ends are under 100 paces apart, where a platform is 80 long, and they're far out of line. The tracks between those go round in a loop, as on about one long line in 700.
 - Undo and Redo are off while a line is being drawn. Going back to the last place but one takes the last off.
 - A reload starts the same morning again, with nothing saved.
 

@@ -92,9 +92,31 @@ test "however two platforms lie, both tracks between them bend smoothly" (
   leaving: Degrees,
   arriving: Degrees,
 ) {
+  expect_well_laid(two_platforms(gap, leaving, arriving))
+}
+
+test "platforms that lie side by side, 100 paces apart, are joined by two hairpins" {
+  expect_well_laid(two_platforms(100, -88, -107))
+}
+
+// The gap is between their ends, and each is turned this far from the line across it.
+fn two_platforms(gap: Gap, leaving: Degrees, arriving: Degrees) -> List<Site> {
   (first, second) = (direction(F32(leaving) * pi / 180), direction(F32(arriving) * pi / 180))
-  expect_well_laid([
+  [
     Site { center: first * -40, axis: first },
     Site { center: vec2(F32(gap), 0) + second * 40, axis: second },
-  ])
+  ]
+}
+
+test "the opening lines keep their sweeping curves" {
+  (line, length) =
+    each((LineId.red, F32(2206.52)), (LineId.blue, F32(1843.5)), (LineId.green, F32(2303.2)))
+  expect (track_of(plan.opening(), line).length() - length).abs() < 0.01
+}
+
+test "platforms that are too cramped for a bend are joined by a loop" {
+  var drawn = plan.opening()
+  line = drawn.open_line([:old_market, :cathedral, :foundry, :millfield, :alder_hill, :weavers])
+  expect_smooth(track_of(drawn, line))
+  expect doubles_back(track_of(drawn, line), 4)
 }
