@@ -41,7 +41,12 @@ fn join(start: Site, end: Site, first: F32, last: F32) -> Bend? {
   if apart.length() < abs(aside) { return none }
   straight = sqrt(max(apart.length_squared() - aside * aside, 0))
   heading = try (apart * straight - apart.perpendicular() * aside).normalize()
-  Bend { start, first: arc(first, start.axis, heading), straight, last: arc(last, heading, end.axis) }
+  Bend {
+    start,
+    first: arc(first, start.axis, heading),
+    straight,
+    last: arc(last, heading, end.axis),
+  }
 }
 
 fn pivot(from: Site, radius: F32) -> Vec2 { from.center + from.axis.perpendicular() * radius }

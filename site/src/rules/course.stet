@@ -26,8 +26,15 @@ pub fn Course.of(
     leg.suits(rider.destination) and are_exits_for(leg, exits, stops)
   }
 
+  // They keep to their next line for as long as it's among the quickest.
+  claim if result is :ride(leg, _) and intent.way_off is some(meant) {
+    leg.leaves_by == meant or not routes.allows(stops[0].line, here, rider.destination, meant)
+  }
+
   // Only a closure sends anyone away from a platform whose trains would get them there.
-  claim intent.must_plan or not routes.has(stops[0].line, here, rider.destination) or result is :ride(_, _)
+  claim intent.must_plan
+    or not routes.has(stops[0].line, here, rider.destination)
+    or result is :ride(_, _)
 
   line = stops[0].line
   if intent.must_plan or not routes.has(line, here, rider.destination) {

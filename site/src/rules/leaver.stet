@@ -24,6 +24,7 @@ pub type Leaver {
   // Anyone who's making for the street carries on.
   claim @leaves_by != :street or not @must_plan
   claim every method { @place == old @place and @leaves_by == old @leaves_by }
+  claim every method { @rider.is_still(old @rider) }
 
 // They've arrived, or three full cars have left them behind, or no line there will help.
 pub spec fn may_go_out(rider: Rider, place: Place, cause: Cause) -> Bool {
@@ -36,12 +37,25 @@ pub spec fn may_go_out(rider: Rider, place: Place, cause: Cause) -> Bool {
 
 pub fn Leaver.off_train(take passenger: Passenger, place: Place) -> Leaver {
   proved require passenger.leg.gets_off_at == place
+  claim identical(result.rider, passenger.rider) and result.must_plan == passenger.must_plan
 
   Passenger { rider, leg, choice, must_plan } = passenger
-  Leaver { rider, place, leaves_by: leg.leaves_by, door: choice.door, must_plan, cause: proof_only(:got_off) }
+  Leaver {
+    rider,
+    place,
+    leaves_by: leg.leaves_by,
+    door: choice.door,
+    must_plan,
+    cause: proof_only(:got_off),
+  }
 }
 
-pub fn Leaver.on_foot(take rider: Rider, place: Place, leaves_by: Outlet, cause: ProofOnly<Cause>) -> Leaver {
+pub fn Leaver.on_foot(
+  take rider: Rider,
+  place: Place,
+  leaves_by: Outlet,
+  cause: ProofOnly<Cause>,
+) -> Leaver {
   proved require leaves_by != :street or may_go_out(rider, place, cause)
 
   Leaver { rider, place, leaves_by, cause }

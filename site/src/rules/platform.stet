@@ -178,6 +178,10 @@ pub fn Platform.turn_away(edit self, index: Int, way: Outlet, cause: ProofOnly<C
   proved require way != :street or may_go_out(@waiting[index].passenger.rider, @place, cause)
   claim @headcount() == old @headcount()
   claim identical(@waiting, old (@waiting[..index] + @waiting[index + 1..]))
+  claim @leaving.last() is some(leaver)
+    and identical(@leaving, old @leaving + [leaver])
+    and identical(leaver.rider, old @waiting[index].passenger.rider)
+    and leaver.leaves_by == way
 
   waiter = @waiting.remove(index)
   @leaving.push(Leaver.on_foot(waiter.passenger.rider, @place, way, cause))
@@ -202,6 +206,8 @@ pub fn Platform.redirect(edit self, index: Int, way: Outlet, cause: ProofOnly<Ca
   proved require 0 <= index < @leaving.size and @leaving[index].must_plan
   proved require way != :street or may_go_out(@leaving[index].rider, @place, cause)
   claim identical(@waiting, old @waiting) and @leaving.size == old @leaving.size
+  claim identical(@leaving[index].rider, old @leaving[index].rider)
+  claim @leaving[index].leaves_by == way
 
   @leaving[index] = Leaver.on_foot(@leaving[index].rider, @place, way, cause)
 }

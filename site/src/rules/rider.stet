@@ -14,6 +14,11 @@ const doorway_speed: F32 = 60
 // `at` is a point on the platform. Aboard, it's where they'd be if the train stood at one.
 pub data Rider { id: Int, weights: Weights, destination: Place, at: Vec2 = Vec2.zero() }
 
+// They're the same person, with the same weights and destination, wherever they are now.
+pub spec fn Rider.is_still(self, before: Rider) -> Bool {
+  @id == before.id and @weights == before.weights and @destination == before.destination
+}
+
 // A rider who has settled on a train and a door. They `must_plan` afresh if the rest of their
 // journey needed a line that has closed since.
 pub type Passenger {
@@ -26,6 +31,7 @@ pub type Passenger {
   claim @choice.weights == @rider.weights
   claim @leg.suits(@rider.destination)
   claim not @must_plan or @leg.leaves_by != :street
+  claim every method { @rider.is_still(old @rider) }
 
 pub fn Passenger.new(take rider: Rider, leg: Leg, take outlook: Outlook) -> Passenger {
   proved require leg.suits(rider.destination)

@@ -35,33 +35,104 @@ pub type Routes { journeys: Map<(LineId, Place, Place), Journey> = Map() }
     }
   }
 
+// Any ride along a line is a route. So is a ride and then a change to a line that has one. Step by
+// step, that covers every journey that the lines allow.
+pub spec fn Routes.covers(self, layout: [(LineId, Place)]) -> Bool {
+  every (line, start) in layout {
+    every (other, end) in layout { other != line or @builds_on(self, line, start, end) }
+  }
+}
+
+// It has this ride, and each journey that goes on from there by a change to one of `known`.
+spec fn Routes.builds_on(self, known: Routes, line: LineId, start: Place, end: Place) -> Bool {
+  start == end
+    or @has(line, start, end) and every next: LineId {
+      every to: Place {
+        next == line or to == start or not known.has(next, end, to) or @has(line, start, to)
+      }
+    }
+}
+
+spec fn Routes.includes(self, other: Routes) -> Bool {
+  every key, _ in other.journeys { @journeys.has(key) }
+}
+
 pub fn Routes.of(plan: Plan) -> Routes {
+  claim result.covers(plan.layout())
+
   var routes = Routes {}
 
   // Each round finds the journeys that take one more ride, until there are none as quick.
   loop {
     before = copy routes
-    for line in plan.lines() {
-      places = plan.stops_of(line).map(stop => stop.place)
-      for from in 0..places.size {
-        for to in 0..places.size {
-          if to != from { routes.try_ride(line, places, from, to) }
+    for done, line in LineId.all {
+      invariant routes.includes(before)
+      invariant every (it, start) in plan.layout() {
+        every (other, end) in plan.layout() {
+          other != it or Int(it) >= done or routes.builds_on(before, it, start, end)
         }
       }
+
+      routes.try_line(line, plan.stops_of(line).map(stop => stop.place))
     }
 
     if routes == before { return routes }
   }
 }
 
+fn Routes.try_line(edit self, line: LineId, places: [Place]) {
+  claim @includes(old self)
+  claim every start in places {
+    every end in places { @builds_on(old self, line, start, end) }
+  }
+
+  for from in 0..places.size {
+    invariant @includes(old self)
+    invariant every start in places[..from] {
+      every end in places { @builds_on(old self, line, start, end) }
+    }
+
+    spec earlier = self
+    for to in 0..places.size {
+      invariant @includes(earlier)
+      invariant every end in places[..to] { @builds_on(old self, line, places[from], end) }
+
+      if to != from { @try_ride(line, places, from, to) }
+    }
+  }
+}
+
 // Considers the journeys that begin with this ride.
 fn Routes.try_ride(edit self, line: LineId, places: [Place], from: Int, to: Int) {
+  claim @includes(old self) and @builds_on(old self, line, places[from], places[to])
+
   heading: Heading = if to > from { :onward } else { :back }
   (start, end, time) = (places[from], places[to], (to - from).abs() * ride_time)
   leg = Leg { heading, gets_off_at: end, leaves_by: :street }
   @offer(line, start, end, leg, time)
-  for next in LineId.all {
-    for destination in Place.all {
+  for done, next in LineId.all {
+    invariant @includes(old self) and @has(line, start, end)
+    invariant every other: LineId {
+      every place: Place {
+        Int(other) >= done
+          or other == line
+          or place == start
+          or not (old self).has(other, end, place)
+          or @has(line, start, place)
+      }
+    }
+
+    spec earlier = self
+    for seen, destination in Place.all {
+      invariant @includes(earlier)
+      invariant every place: Place {
+        Int(place) >= seen
+          or next == line
+          or place == start
+          or not (old self).has(next, end, place)
+          or @has(line, start, place)
+      }
+
       if next == line or destination == start { continue }
       rest = @time(next, end, destination) else continue
       first = Leg { ..leg, leaves_by: :line(next) }
