@@ -31,6 +31,8 @@ pub type Subway {
 }
   // Everyone who entered is in a station, on a train or counted out.
   claim @entered == @lines.sum(line => line.headcount()) + @crossings.size + @turnstile.count
+  // Riders plan by routes that have every journey that the open lines allow.
+  claim @routes.covers(@plan.layout())
   // No line runs twice.
   claim every i, a in @lines {
     every j, b in @lines { i == j or a.id != b.id }
@@ -153,7 +155,7 @@ pub fn Subway.follow(edit self, plan: Plan) {
   // Each line that's drawn is running.
   claim every id: LineId { plan.stops_of(id).size < 2 or @runs(id) }
 
-  if plan.layout() != @plan.layout() { @reroute(Routes.of(plan)) }
+  if plan.layout() != @plan.layout() { @reroute(plan) }
   @plan = plan
   for done, id in LineId.all {
     invariant identical(@plan, plan)
@@ -174,11 +176,11 @@ pub fn Subway.follow(edit self, plan: Plan) {
   for index in reverse 0..@crossings.size { @step_crossing(index, 0) }
 }
 
-fn Subway.reroute(edit self, routes: Routes) {
+fn Subway.reroute(edit self, plan: Plan) {
   claim @entered == old @entered
 
-  change = Rerouting { before: @routes, after: routes }
-  @routes = routes
+  change = Rerouting { before: @routes, after: Routes.of(plan) }
+  (@plan, @routes) = (plan, change.after)
   for edit line in @lines { line.hear(change) }
   for edit crossing in @crossings {
     if change.spoils(crossing.place, :line(crossing.to), crossing.rider.destination) {
@@ -215,6 +217,8 @@ fn Subway.open_or_revise(edit self, id: LineId, stops: [Stop]) {
     }
   }
 
+  claim before Line.revise(_, _, routes) { identical(routes, old @routes) }
+
   if @find(id) is some(index) {
     @lines[index].revise(stops, @routes)
   } else {
@@ -233,6 +237,7 @@ pub fn Subway.step(edit self, seconds: F32) {
 
 fn Subway.step_line(edit self, index: Int, seconds: F32) {
   claim @entered == old @entered
+  claim before Line.guide_leavers(_, routes) { identical(routes, old @routes) }
 
   from = @lines[index].id
   departures = @lines[index].step(seconds)
@@ -251,6 +256,7 @@ fn Subway.step_line(edit self, index: Int, seconds: F32) {
 // Someone whose passage is closed while they're in it is shown out to the street.
 fn Subway.step_crossing(edit self, index: Int, seconds: F32) {
   claim @entered == old @entered and identical(@plan, old @plan)
+  claim before emerge(_, routes, _, _, _, _, _) { identical(routes, old @routes) }
 
   edit crossing = @crossings[index]
   if @plan.passage(crossing.place, crossing.from, crossing.to) is some((start, end)) {
