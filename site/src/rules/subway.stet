@@ -158,7 +158,6 @@ pub fn Subway.follow(edit self, plan: Plan) {
   if plan.layout() != @plan.layout() { @reroute(plan) }
   @plan = plan
   for done, id in LineId.all {
-    invariant identical(@plan, plan)
     invariant every line in @lines {
       Int(line.id) >= done or identical(line.stops, plan.stops_of(line.id))
     }
