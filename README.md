@@ -11,7 +11,7 @@ Each dot is a rider, colored by what they mind most. A car is cool while it has 
 - **Click a platform** to look closer, and then **a rider** to follow them and see what each door cost.
 - **Change the hour,** from the morning rush to a match at the stadium, or fill the city with one kind of rider.
 
-The Red line opens with one end packed, and leaves over 200 people behind each minute of the morning. With its exits well placed, it leaves about 45. Someone who's left by two trains counts twice.
+The Red line opens with one end packed, and once a long morning has settled, it leaves about 220 people behind each minute. With its exits well placed, it leaves about 35. A second line beside it, from Alder Hill to Exchange, does about as well. Someone who's left by two trains counts twice.
 
 ## The rules
 These are proved in site/src/rules, for every call that doesn't panic:
@@ -25,11 +25,11 @@ These are proved in site/src/rules, for every call that doesn't panic:
 - **No car exceeds its capacity** of 18.
 - **The busiest door decides how long a train stands.** A stop's count of beats is exactly the most people who really passed any one door, and the train can't move until every door has shut. A door only shuts when nobody is due off by it, and either nobody is ready to board or the car is full. That a stop takes 1.3 seconds, and 0.3 more for each beat, is only tested.
 - **Everyone who entered is in a station, on a train or counted out,** through any change to the lines. The figures under the map are counted from the people who are there, and always add up. That's a rule about numbers, so it's only tested that nobody is in two places.
-- **Nobody is counted out without a cause.** They're at their destination, or full cars have left them behind three times, or their line, their passage or their route has gone. It's only tested that those go only when a line is closed, that one full car counts just once, that nobody's destination changes on the way, and that everyone gets out in the end.
+- **Nobody is counted out without a cause.** They're at their destination, or full cars have left them behind three times, or the line or the passage that they were in has gone, or no line at the station where they plan has a route for them. The routes that they plan by miss no journey that the open lines allow. It's only tested that lines and passages go only when a line is closed, that one full car counts just once, that nobody's destination or weights change on the way, and that everyone gets out in the end.
 
-The rest is only tested: that routes are the quickest, where platforms are built, the limits on lines, that trains keep apart, the wear, and all that the page shows. site/src/rules/journeys.tests follows every rider through crowded days and generated edits, and keeps its own record of why each one left. The tests in site/src/app.tests look in the picture for tracks, platforms, stairs, passages, fans, cars, doors and riders.
+The rest is only tested: that routes are the quickest, how riders divide between lines and keep to them, who plans afresh and when, where platforms are built, that tracks are smooth, the limits on lines, that trains keep apart, the wear, and all that the page shows. site/src/rules/journeys.tests follows every rider through crowded days and generated edits, and keeps its own record of why each one left, and of who had to plan afresh. The tests in site/src/app.tests look in the picture for tracks, platforms, stairs, passages, fans, cars, doors and riders.
 
-Some things aren't proved, but are checked as it runs, and panic if they're false: that a ride ends on its own line, that there's a way out at its end, that a platform has a staircase and room for another way, and that a drafted line can be built.
+Some things aren't proved, but are checked as it runs, and panic if they're false: that a ride ends on its own line, that there's a way out at its end, that nobody walks on toward a passage that has gone, that a platform has a staircase and room for another way, that a bend can be laid, and that a drafted line can be built.
 
     stet prove --thorough
     stet test --thorough --scripts
@@ -55,7 +55,7 @@ Some things aren't proved, but are checked as it runs, and panic if they're fals
 - A reload starts the same morning again, with nothing saved.
 
 ## The code
-It's all in site/src. rules/ has the subway, with no page in it: start with choice.stet, boarding.stet and subway.stet. leaver.stet and turnstile.stet say who may be counted out. scene/ has the shaders, and views/ has the markup. The files beside app.stet hold the page's state, and take its input.
+It's all in site/src. rules/ has the subway, with no page in it: start with choice.stet, boarding.stet and subway.stet. routes.stet and course.stet say which way a rider goes, and leaver.stet and turnstile.stet say who may be counted out. scene/ has the shaders, and views/ has the markup. The files beside app.stet hold the page's state, and take its input.
 
 The page uses Stet's look, tabs, dialog, tooltips, shortcuts, icons, undo, gestures and zoom buttons. It leaves these:
 - extra/zoomable's frame, which scales a finished picture, where this one is drawn afresh at each zoom.

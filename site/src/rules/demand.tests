@@ -64,10 +64,10 @@ fn left_behind(edit demand: Demand, edit subway: Subway) -> F32 {
 }
 
 // These are README.md's figures.
-test "the Red line leaves over 200 behind a minute, and about 45 with its exits well placed" {
+test "the Red line leaves about 220 behind a minute, and about 35 with its exits well placed" {
   set_time_limit(120s)
   var drawn = plan.opening(), demand = Demand(1), subway = Subway(drawn)
-  expect 200 < left_behind(edit demand, edit subway) < 280
+  expect 200 < left_behind(edit demand, edit subway) < 240
   for (place, index, at) in [
     (Place.exchange, 0, 64),
     (:exchange, 1, 16),
@@ -79,7 +79,15 @@ test "the Red line leaves over 200 behind a minute, and about 45 with its exits 
   }
 
   subway.follow(drawn)
-  expect 25 < left_behind(edit demand, edit subway) < 65
+  expect 25 < left_behind(edit demand, edit subway) < 45
+}
+
+test "with a second line beside it, the Red line leaves about 35 behind a minute" {
+  set_time_limit(120s)
+  var drawn = plan.opening()
+  _ = drawn.open_line([:alder_hill, :millfield, :union_square, :exchange])
+  var demand = Demand(1), subway = Subway(drawn)
+  expect 25 < left_behind(edit demand, edit subway) < 45
 }
 
 test "the morning's crowd comes down both of a station's staircases, and aims for both of another's" {
