@@ -11,6 +11,7 @@ import ./rules/demand { temper_of }
 import ./rules/plan
 import ./rules/rider { side_of }
 import ./rules/sighting { Sighting }
+import ./rules/track { Track }
 
 with test_tabs
 
@@ -138,6 +139,26 @@ test "a stroke from a place with no station is sketched, and opens as a line whe
   expect tab.texts(css(".name")) == ["Orchard", "Docks"]
   rails = [-17, 17].map(y => brightest_near(tab, Place.docks.center() + vec2(0, F32(y))))
   expect rails.any(rail => rail.b > 150 and rail.r > rail.g + 20)
+}
+
+test "the rails of a tight turn are drawn along its bend" {
+  set_time_limit(5m)
+  tab = open_map(is_paused: true)
+  tab.set_gpu_drawing(false)
+  for label in ["Draw a line", "Millfield", "Alder Hill", "Weavers", "Open the line"] {
+    tab.click(label)
+  }
+
+  let_pass(tab, 200ms)
+  var drawn = plan.opening()
+  line = drawn.open_line([:millfield, :alder_hill, :weavers])
+  track = Track.through(drawn.stops_of(line).map(stop => stop.site))
+
+  // This is the inner track, from Alder Hill toward Millfield, where no train is yet.
+  for paces in [50, 60, 70, 80] {
+    rail = brightest_near(tab, track.point_at(track.berths[4] + F32(paces)))
+    expect rail.b > 150 and rail.r > rail.g + 20
+  }
 }
 
 test "the camera keeps a followed rider in the middle, inside a ring" {

@@ -62,7 +62,7 @@ pub fn Routes.of(plan: Plan) -> Routes {
 
   var routes = Routes {}
 
-  // Each round finds the journeys that take one more ride, until there are none as quick.
+  // Each round finds the journeys that take one more ride, until none is quicker or ties.
   loop {
     before = copy routes
     for done, line in LineId.all {

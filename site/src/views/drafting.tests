@@ -20,6 +20,14 @@ test "a line that's picked out by buttons opens, and people ride it" {
   expect loads(tab, "Orchard to Cathedral").sum() > 10
 }
 
+test "a relief line's cars fill up" {
+  tab = open_panel()
+  draw_line(tab, ["Alder Hill", "Millfield", "Union Square", "Exchange"])
+  tab.click("Open the line")
+  wait(40s)
+  expect loads(tab, "Millfield to Union Square").sum() > 10
+}
+
 test "a refusal is explained, and a canceled line isn't built" {
   tab = open_panel()
   draw_line(tab, ["Orchard"])
