@@ -52,7 +52,23 @@ Some things aren't proved, but are checked as it runs, and panic if they're fals
 - There can be five lines, and three at one place. A line can't call anywhere twice, or turn back on itself.
 - Both tracks of a line bend smoothly, with no corner. Two platforms may be too cramped for that if their ends are under 100 paces apart, where a platform is 80 long, and they're far out of line. The tracks between those go round in a loop, as on about one long line in 700.
 - Undo and Redo are off while a line is being drawn. Going back to the last place but one takes the last off.
+- Those who are counted out have arrived, given up or been cut off. Cut off means left with no route, or removed with a closed line or passage, even on the way to the stairs. Anyone else is counted as they go up the stairs.
+- The whole-map view has room for every platform and name that any lines could have, between the controls above and below it. So it doesn't move when a line is opened.
 - A reload starts the same morning again, with nothing saved.
+
+## Comparing two layouts
+"Compare", or the key C, opens and closes a report on two layouts. **Now** is the one that's drawn, without any half-drawn line. **Before** is the opening layout until you press "Keep as Before", and Undo and Redo never change it.
+
+- Each layout starts empty, with no loads learned. People set out for 150 seconds at one time of day, and it runs on, by the rules above, until everyone is out.
+- The time of day is the map's when the report is opened. Picking another there is for the trial alone. "Only loners" and the like apply.
+- Both layouts get the very same people, even those whom only one can carry. Each sets out at the same moment, between the same two different places, with the same weights, walking pace and way of settling ties.
+- The same layouts, time of day and kind of rider always give the same figures. Layouts that look the same are the same, whichever of a platform's staircases was built first.
+- The report counts who set out, arrived, gave up or had no route, and each time that a full car left someone behind, to the end of the trial.
+- The average journey is from coming down the stairs to going up them. It covers only those who arrived in both layouts, so that losing riders can't pass for speed.
+- For each stretch and direction of a line, it has each car's average load on leaving, and how long trains stood first, over the trains that left in those 150 seconds. Stretches match by their line's color and their two stations. If the line has been drawn again from its other end, Before's cars are turned to match, so that a column is the same car of the train.
+- A difference is Now less Before, as they're shown. A figure with nothing to measure is a dash, and so is its difference.
+- It runs again after any change to either layout, or to the trial's time of day or riders. For a drag, that's on the drop. Until it's done, it says so, and shows no figures.
+- Comparing changes nothing on the map, and loses no half-drawn line.
 
 ## The code
 It's all in site/src. rules/ has the subway, with no page in it: start with choice.stet, boarding.stet and subway.stet. routes.stet and course.stet say which way a rider goes, and leaver.stet and turnstile.stet say who may be counted out. scene/ has the shaders, and views/ has the markup. The files beside app.stet hold the page's state, and take its input.
