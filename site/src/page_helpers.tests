@@ -100,6 +100,11 @@ pub fn loads(tab: BrowserTab, stretch: Str) -> List<Int> {
 }
 
 // Those who have entered, are in stations, are on trains, and have been counted out.
-pub fn head_count(tab: BrowserTab) -> List<Int> {
-  tab.texts(css(".head-count b")).map(text => text.replace(",", "").to_int() else panic("a number"))
+pub fn head_count(tab: BrowserTab) -> List<Int> { numbers(tab, css(".head-count b")) }
+
+// Those who have arrived, have given up, and have been cut off.
+pub fn endings(tab: BrowserTab) -> List<Int> { numbers(tab, css(".endings b")) }
+
+fn numbers(tab: BrowserTab, target: Str) -> List<Int> {
+  tab.texts(target).map(text => text.replace(",", "").to_int() else panic("a number"))
 }

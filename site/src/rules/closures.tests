@@ -156,6 +156,27 @@ test "someone with no route left rides to their stop, and takes the stairs there
   ]
 }
 
+fn endings(subway: Subway) -> (Int, Int, Int) {
+  census = subway.census()
+  (census.arrived, census.gave_up, census.cut_off)
+}
+
+test "someone with no route left is cut off when they go up the stairs, and no sooner" {
+  var subway = aboard_red_for(:cathedral, :exchange)
+  close(edit subway, :green)
+  run_to(edit subway, "leave Red at Exchange for the street")
+  expect endings(subway) == (0, 0, 0)
+  run_to(edit subway, "counted out")
+  expect endings(subway) == (0, 0, 1)
+}
+
+test "someone whose line closes is cut off, even at the stairs of their own station" {
+  var subway = aboard_red_for(:exchange, :exchange)
+  run_to(edit subway, "leave Red at Exchange for the street")
+  close(edit subway, :red)
+  expect endings(subway) == (0, 0, 1)
+}
+
 test "someone who's making for the street carries on, though their line comes back" {
   var subway = aboard_red_for(:cathedral, :exchange)
   close(edit subway, :green)

@@ -69,6 +69,9 @@ fn Audit.look(edit self) {
   }
 
   expect @endings.size == census.counted_out
+  expect @endings.count(it => it == :arrived) == census.arrived
+  expect @endings.count(it => it == :gave_up) == census.gave_up
+  expect @endings.count(it => it is :lost_a_line | :no_route) == census.cut_off
 }
 
 fn platform_under(seen: Sighting) -> Place? {
@@ -139,6 +142,7 @@ fn Diary.add(edit self, seen: Sighting) {
 }
 
 fn Diary.ending(self) -> Ending {
+  if @has_lost_a_line { return :lost_a_line }
   if @last_seen.activity is :leaving(place, :street) {
     if place == @last_seen.rider.destination { return :arrived }
     if @full_cars == 3 { return :gave_up }
@@ -146,10 +150,8 @@ fn Diary.ending(self) -> Ending {
   }
 
   // Someone who was queueing beside the stairs can be up them within a tick.
-  if @last_seen.activity is :waiting(_, _) and @full_cars == 3 { return :gave_up }
-
-  expect @has_lost_a_line
-  :lost_a_line
+  expect @last_seen.activity is :waiting(_, _) and @full_cars == 3
+  :gave_up
 }
 
 fn Audit.step(edit self) {

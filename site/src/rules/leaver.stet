@@ -9,7 +9,10 @@ import ./stop { Outlet, Stop }
 import ./waiter { Waiter, patience }
 
 // Why someone is leaving, with the evidence for it.
-pub type Cause = got_off | gave_up(Waiter) | no_route(Routes)
+pub type Cause = got_off | gave_up(ProofOnly<Waiter>) | no_route(ProofOnly<Routes>)
+
+// How someone's journey ended.
+pub type Ending = arrived | gave_up | cut_off
 
 // They `must_plan` afresh if their journey needed a line that has closed.
 pub type Leaver {
@@ -18,7 +21,7 @@ pub type Leaver {
   pub readonly leaves_by: Outlet,
   pub readonly door: Door = 0,
   pub readonly must_plan: Bool = false,
-  cause: ProofOnly<Cause>,
+  cause: Cause,
 }
   claim @leaves_by != :street or may_go_out(@rider, @place, @cause)
   // Anyone who's making for the street carries on.
@@ -46,7 +49,7 @@ pub fn Leaver.off_train(take passenger: Passenger, place: Place) -> Leaver {
     leaves_by: leg.leaves_by,
     door: choice.door,
     must_plan,
-    cause: proof_only(:got_off),
+    cause: :got_off,
   }
 }
 
@@ -54,11 +57,25 @@ pub fn Leaver.on_foot(
   take rider: Rider,
   place: Place,
   leaves_by: Outlet,
-  cause: ProofOnly<Cause>,
+  cause: Cause,
 ) -> Leaver {
   proved require leaves_by != :street or may_go_out(rider, place, cause)
 
   Leaver { rider, place, leaves_by, cause }
+}
+
+// How someone who's making for the street is counted, once they're up the stairs.
+pub fn Leaver.ending(self) -> Ending {
+  proved require @leaves_by == :street
+  claim if result == :arrived { @place == @rider.destination }
+  claim (result == :gave_up) == (@cause is :gave_up(_))
+  claim (result == :cut_off) == (@cause is :no_route(_))
+
+  match @cause {
+    :got_off => :arrived
+    :gave_up(_) => :gave_up
+    :no_route(_) => :cut_off
+  }
 }
 
 pub fn Leaver.hear(edit self, change: Rerouting) {

@@ -123,7 +123,7 @@ pub fn Line.admit(
   match Course.of(@stops, here, rider, Intent { line: @id, way_off: none, must_plan }, routes) {
     :ride(leg, exits) => @platforms[index].join(rider, leg, exits)
     :leave(way) =>
-      @platforms[index].send_out(Leaver.on_foot(rider, here, way, proof_only(:no_route(routes))))
+      @platforms[index].send_out(Leaver.on_foot(rider, here, way, :no_route(proof_only(routes))))
   }
 }
 
@@ -163,7 +163,7 @@ fn reconsider(edit platform: Platform, stops: [Stop], routes: Routes) {
       :ride(next, exits) => if must_plan or (next, exits) != (leg, choice.outlook.exits) {
         platform.choose_again(index, next, exits)
       }
-      :leave(way) => platform.turn_away(index, way, proof_only(:no_route(routes)))
+      :leave(way) => platform.turn_away(index, way, :no_route(proof_only(routes)))
     }
   }
 }
@@ -187,7 +187,7 @@ fn guide(edit platform: Platform, stops: [Stop], routes: Routes) {
       intent = Intent { line: next, way_off: leaver.leaves_by, must_plan: true }
       match Course.of(stops, platform.place, leaver.rider, intent, routes) {
         :ride(leg, exits) => platform.turn_back(index, leg, exits)
-        :leave(way) => platform.redirect(index, way, proof_only(:no_route(routes)))
+        :leave(way) => platform.redirect(index, way, :no_route(proof_only(routes)))
       }
     }
   }

@@ -173,7 +173,7 @@ pub fn Platform.choose_again(edit self, index: Int, leg: Leg, exits: List<Along>
 }
 
 // Someone who's waiting makes for the street or a passage instead.
-pub fn Platform.turn_away(edit self, index: Int, way: Outlet, cause: ProofOnly<Cause>) {
+pub fn Platform.turn_away(edit self, index: Int, way: Outlet, cause: Cause) {
   proved require 0 <= index < @waiting.size
   proved require way != :street or may_go_out(@waiting[index].passenger.rider, @place, cause)
   claim @headcount() == old @headcount()
@@ -202,7 +202,7 @@ pub fn Platform.turn_back(edit self, index: Int, leg: Leg, exits: List<Along>) {
 }
 
 // Someone who was making for a passage has planned afresh, and makes for this way.
-pub fn Platform.redirect(edit self, index: Int, way: Outlet, cause: ProofOnly<Cause>) {
+pub fn Platform.redirect(edit self, index: Int, way: Outlet, cause: Cause) {
   proved require 0 <= index < @leaving.size and @leaving[index].must_plan
   proved require way != :street or may_go_out(@leaving[index].rider, @place, cause)
   claim identical(@waiting, old @waiting) and @leaving.size == old @leaving.size
@@ -315,7 +315,7 @@ fn Platform.miss_train(edit self, index: Int, heading: Heading, loads: [Size; ca
   var waiter = copy @waiting[index]
   waiter.watch_train_go(heading, loads)
   if waiter.missed_trains >= patience {
-    @turn_away(index, :street, proof_only(:gave_up(waiter)))
+    @turn_away(index, :street, :gave_up(proof_only(waiter)))
   } else {
     @waiting[index] = waiter
     @choose_again(index, waiter.passenger.leg, waiter.passenger.choice.outlook.exits)

@@ -30,7 +30,7 @@ pub type Subway {
   turnstile: Turnstile = Turnstile(),
 }
   // Everyone who entered is in a station, on a train or counted out.
-  claim @entered == @lines.sum(line => line.headcount()) + @crossings.size + @turnstile.count
+  claim @entered == @lines.sum(line => line.headcount()) + @crossings.size + @turnstile.count()
   // Riders plan by routes that have every journey that the open lines allow.
   claim @routes.covers(@plan.layout())
   // No line runs twice.
@@ -44,14 +44,24 @@ pub fn Subway.new(plan: Plan) -> Subway {
   subway
 }
 
-pub fn Subway.counted_out(self) -> Int { @turnstile.count }
+pub fn Subway.counted_out(self) -> Int { @turnstile.count() }
 
-pub data Census { entered: Int, in_stations: Int, on_trains: Int, counted_out: Int }
+pub data Census {
+  entered: Int,
+  in_stations: Int,
+  on_trains: Int,
+  counted_out: Int,
+  arrived: Int,
+  gave_up: Int,
+  cut_off: Int,
+}
 
 // This counts the people who are really there. The passages are part of their stations.
 pub fn Subway.census(self) -> Census {
   claim result.entered == result.in_stations + result.on_trains + result.counted_out
-  claim result.entered == @entered and result.counted_out == @turnstile.count
+  claim result.entered == @entered and result.counted_out == @turnstile.count()
+  claim result.counted_out == result.arrived + result.gave_up + result.cut_off
+  claim result.arrived == @turnstile.arrived and result.gave_up == @turnstile.gave_up
   claim result.on_trains == @lines.sum(line => line.trains.sum(train => train.headcount()))
 
   var census = Census {
@@ -59,6 +69,9 @@ pub fn Subway.census(self) -> Census {
     in_stations: @crossings.size,
     on_trains: 0,
     counted_out: @counted_out(),
+    arrived: @turnstile.arrived,
+    gave_up: @turnstile.gave_up,
+    cut_off: @turnstile.cut_off,
   }
 
   for done, line in @lines {
@@ -148,6 +161,10 @@ fn emerge(
 // passages, is counted out, and anyone else who needed it plans afresh.
 pub fn Subway.follow(edit self, plan: Plan) {
   claim @entered == old @entered and identical(@plan, plan)
+
+  // Whoever it counts out is cut off.
+  claim @turnstile.arrived == old @turnstile.arrived
+  claim @turnstile.gave_up == old @turnstile.gave_up
 
   // Each running line has the platforms, stairs and passages that are drawn.
   claim every line in @lines { identical(line.stops, plan.stops_of(line.id)) }
@@ -241,10 +258,10 @@ fn Subway.step_line(edit self, index: Int, seconds: F32) {
   from = @lines[index].id
   departures = @lines[index].step(seconds)
   for done, leaver in departures {
-    invariant @crossings.size + @turnstile.count == old (@crossings.size + @turnstile.count) + done
+    invariant @crossings.size + @turnstile.count() == old (@crossings.size + @turnstile.count()) + done
 
     match leaver.leaves_by {
-      :street => @turnstile.let_out(proof_only(leaver))
+      :street => @turnstile.let_out(leaver)
       :line(to) => @crossings.push(Crossing { rider: leaver.rider, place: leaver.place, from, to })
     }
   }

@@ -1,5 +1,5 @@
 import test_tabs { BrowserTab, css, wait }
-import ../page_helpers { head_count, loads, open_panel, opening_subway }
+import ../page_helpers { endings, head_count, loads, open_panel, opening_subway }
 
 with test_tabs
 
@@ -11,6 +11,22 @@ test "the head count adds up, and each figure is under its own name" {
   wait(5s)
   [entered, in_stations, on_trains, out] = head_count(tab) else panic("there are four")
   expect entered == in_stations + on_trains + out and min(in_stations, on_trains) > 100
+}
+
+test "the counted out are in three parts, and closing a line only adds to those cut off" {
+  expected = opening_subway().census()
+  tab = open_panel()
+  tab.click("Pause")
+  expect tab.texts(css(".endings span"))
+    == ["{expected.arrived} arrived", "{expected.gave_up} gave up", "0 cut off"]
+  before = head_count(tab)
+  expect expected.gave_up > 0 and expected.arrived + expected.gave_up == before[3]
+
+  for label in ["Blue", "Close the Blue line"] { tab.click(label) }
+  fall = before[1..3].sum() - head_count(tab)[1..3].sum()
+  expect fall > 0 and endings(tab) == [expected.arrived, expected.gave_up, fall]
+  tab.click("Undo")
+  expect endings(tab) == [expected.arrived, expected.gave_up, fall]
 }
 
 fn entering_in(tab: BrowserTab, time: Duration) -> Int {
