@@ -60,11 +60,17 @@ pub fn Demand.step(edit self, edit subway: Subway, seconds: F32) {
   @elapsed += seconds
   if @elapsed >= period_seconds { @begin(Period.all[(Int(@period) + 1) % Period.all.size]) }
   for place in Place.all {
-    (push, _) = push_and_pull(@period, place.district)
-    if @rng.chance(@period.rate * push * F64(seconds)) {
-      subway.enter(@new_rider(subway.entered), place)
-    }
+    if @rider_from(place, seconds, subway.entered) is some(rider) { subway.enter(rider, place) }
   }
+}
+
+// Whoever sets out from a place in one step. They may be bound for that same place.
+pub fn Demand.rider_from(edit self, place: Place, seconds: F32, id: Int) -> Rider? {
+  claim result is none or result?.id == id
+
+  (push, _) = push_and_pull(@period, place.district)
+  if not @rng.chance(@period.rate * push * F64(seconds)) { return none }
+  @new_rider(id)
 }
 
 fn Demand.new_rider(edit self, id: Int) -> Rider {

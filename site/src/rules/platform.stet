@@ -29,7 +29,16 @@ fn Usual.load_of(self, number: CarNumber) -> Size {
   @loads[number].round().to_int_clamped(0, car.capacity)
 }
 
-data Side { usual: Usual = Usual {}, tickets: [Size; door_count] = [0; door_count] }
+// All the trains that have left one way, added up: their loads, how long they stood, and how many
+// times they left someone behind.
+pub data Totals {
+  trains: Int = 0,
+  loads: [Int; car_count] = [0; car_count],
+  seconds: F64 = 0,
+  left_behind: Int = 0,
+}
+
+data Side { usual: Usual = Usual {}, totals: Totals = Totals {}, tickets: [Size; door_count] = [0; door_count] }
 
 pub type Platform {
   pub readonly place: Place,
@@ -65,6 +74,8 @@ pub fn Platform.new(place: Place) -> Platform {
 pub spec fn Platform.headcount(self) -> Int { @waiting.size + @leaving.size }
 
 pub fn Platform.usual(self, heading: Heading) -> Usual { @sides[Int(heading)].usual }
+
+pub fn Platform.totals(self, heading: Heading) -> Totals { @sides[Int(heading)].totals }
 
 pub spec fn Platform.queue_size(self, heading: Heading, door: Door) -> Int {
   @waiting.count(waiter => is_queueing_for(waiter.passenger, heading, door))
@@ -299,7 +310,15 @@ pub fn Platform.see_off(edit self, heading: Heading, loads: [Size; car_count], s
     }
   }
 
+  @sides[Int(heading)].totals.add(loads, stood, left_behind)
   left_behind
+}
+
+fn Totals.add(edit self, loads: [Size; car_count], stood: F32, left_behind: Size) {
+  @trains += 1
+  for number, edit total in @loads { total += loads[number] }
+  @seconds += F64(stood)
+  @left_behind += left_behind
 }
 
 fn Usual.learn(edit self, loads: [Size; car_count], stood: F32) {

@@ -1,6 +1,7 @@
 // The whole subway in motion. Riders come in by `enter`, and are only ever lost to the turnstile.
 import shading { Vec2 }
 import ./city { LineId, Place }
+import ./leaver { Ending }
 import ./line { Line }
 import ./plan { Plan }
 import ./rider { Rider }
@@ -244,14 +245,19 @@ fn Subway.open_or_revise(edit self, id: LineId, stops: [Stop]) {
 
 // ## Time
 
-pub fn Subway.step(edit self, seconds: F32) {
+// Someone has gone up the stairs.
+pub data Exit { rider_id: Int, ending: Ending }
+
+pub fn Subway.step(edit self, seconds: F32) -> ignorable List<Exit> {
   claim @entered == old @entered
 
-  for index in 0..@lines.size { @step_line(index, seconds) }
+  var exits = List<Exit>()
+  for index in 0..@lines.size { @step_line(index, seconds, edit exits) }
   for index in reverse 0..@crossings.size { @step_crossing(index, seconds) }
+  exits
 }
 
-fn Subway.step_line(edit self, index: Int, seconds: F32) {
+fn Subway.step_line(edit self, index: Int, seconds: F32, edit exits: List<Exit>) {
   claim @entered == old @entered
   claim before Line.guide_leavers(_, routes) { identical(routes, old @routes) }
 
@@ -261,7 +267,10 @@ fn Subway.step_line(edit self, index: Int, seconds: F32) {
     invariant @crossings.size + @turnstile.count() == old (@crossings.size + @turnstile.count()) + done
 
     match leaver.leaves_by {
-      :street => @turnstile.let_out(leaver)
+      :street => {
+        @turnstile.let_out(leaver)
+        exits.push(Exit { rider_id: leaver.rider.id, ending: leaver.ending() })
+      }
       :line(to) => @crossings.push(Crossing { rider: leaver.rider, place: leaver.place, from, to })
     }
   }
