@@ -1,0 +1,157 @@
+// Two layouts' outcomes, set side by side.
+import ./city { LineId }
+import ./demand { Period, Temper }
+import ./plan { Plan }
+import ./sizes { CarNumber, car_count }
+import ./trial { Fate, Outcome, Setup, Stretch, Traffic }
+
+// What's being compared. There's one time of day and one kind of rider, and so one crowd.
+pub data Trial { before: Plan, now: Plan, period: Period, only: Temper? = none }
+
+pub fn Trial.setup(self, layout: Plan) -> Setup { Setup { layout, period: @period, only: @only } }
+
+pub fn Trial.lines(self) -> List<LineId> {
+  LineId.all.filter(line => @before.has_line(line) or @now.has_line(line))
+}
+
+// Now's stretches in order, and then those that only Before has.
+pub fn Trial.stretches(self, line: LineId) -> List<Stretch> {
+  now = stretches_in(@now, line)
+  now + stretches_in(@before, line).filter(stretch => not now.has(stretch))
+}
+
+fn stretches_in(layout: Plan, line: LineId) -> List<Stretch> {
+  places = layout.stops_of(line).map(stop => stop.place)
+  var found = List<Stretch>()
+  for index in 1..places.size {
+    (near, far) = (places[index - 1], places[index])
+    found.extend([Stretch { line, from: near, to: far }, Stretch { line, from: far, to: near }])
+  }
+
+  found
+}
+
+pub type Report { before: Outcome, now: Outcome }
+  // Both layouts had the same crowd.
+  claim @before.setup.period == @now.setup.period and @before.setup.only == @now.setup.only
+
+// It's none unless these are the outcomes of this very trial, so old figures can't be reported.
+pub fn Report.on(wanted: Trial, before: Outcome, now: Outcome) -> Report? {
+  claim (result is not none)
+    == (before.setup.layout == wanted.before
+      and now.setup.layout == wanted.now
+      and every it in [before.setup, now.setup] {
+        it.period == wanted.period and it.only == wanted.only
+      })
+
+  claim if result is some(it) { identical(it.before, before) and identical(it.now, now) }
+
+  if before.setup != wanted.setup(wanted.before) or now.setup != wanted.setup(wanted.now) {
+    return none
+  }
+
+  Report { before, now }
+}
+
+// ## Figures
+
+// A side is none if it has nothing to measure.
+pub data Figure { before: Int?, now: Int? }
+
+pub fn Figure.difference(self) -> Int? { (try @now) - (try @before) }
+
+// A `journey`, a `load` and a `stand` are averages, in tenths of a second or of a rider.
+pub type Measure =
+  | set_out
+  | arrived
+  | gave_up
+  | no_route
+  | left_behind
+  | left_behind_on(LineId)
+  | journey
+  | load(Stretch, car: CarNumber)
+  | stand(Stretch)
+
+pub fn Report.figure(self, measure: Measure) -> Figure {
+  Figure { before: @read(@before, measure), now: @read(@now, measure) }
+}
+
+fn Report.read(self, side: Outcome, measure: Measure) -> Int? {
+  match measure {
+    :set_out => side.fates.size
+    :arrived => side.fates.count(fate => fate is :arrived(_))
+    :gave_up => side.fates.count(fate => fate == :gave_up)
+    :no_route => side.fates.count(fate => fate == :no_route)
+    :left_behind => side.left_behind.values().sum()
+    :left_behind_on(line) => try side.left_behind.get(line)
+    :journey => {
+      ids = @arrived_in_both()
+      average(ids.sum(id => ticks_of(side.fates[id])), ids.size)
+    }
+    :load(stretch, car) => {
+      Traffic { heading, totals } = try side.traffic.get(stretch)
+
+      // Cars count from the start of their line, which Now may have at its other end.
+      is_turned = @now.traffic.get(stretch) is some(now) and now.heading != heading
+      average(10 * totals.loads[if is_turned { car_count - 1 - car } else { car }], totals.trains)
+    }
+    :stand(stretch) => {
+      totals = (try side.traffic.get(stretch)).totals
+      if totals.trains == 0 { return none }
+      (10 * totals.seconds / F64(totals.trains)).round().to_int() else panic("a stop is short")
+    }
+  }
+}
+
+// The riders whom the average journey covers, on both sides.
+pub fn Report.arrived_in_both(self) -> List<Int> {
+  claim every id in result {
+    @before.fates[id] is :arrived(_) and @now.fates[id] is :arrived(_)
+  }
+
+  claim every id, fate in @before.fates {
+    if fate is :arrived(_) and @now.fates[id] is :arrived(_) { result.has(id) }
+  }
+
+  var ids = List<Int>()
+  for id, fate in @before.fates {
+    if fate is :arrived(_) and @now.fates[id] is :arrived(_) { ids.push(id) }
+  }
+
+  ids
+}
+
+fn ticks_of(fate: Fate) -> Int {
+  if fate is :arrived(ticks) { ticks } else { panic("they arrived") }
+}
+
+fn average(total: Int, count: Int) -> Int? {
+  if count == 0 { none } else { (2 * total + count) / (2 * count) }
+}
+
+test average {
+  14, 4 => 4
+  13, 4 => 3
+  0, 0  => none
+}
+
+// In each layout, everyone who set out arrived, gave up or had no route. As many set out in both.
+pub proof fn everyone_is_counted_once(report: Report) {
+  spec (arrived, gave_up) = (report.figure(:arrived), report.figure(:gave_up))
+  spec (no_route, set_out) = (report.figure(:no_route), report.figure(:set_out))
+  claim set_out.before is not none and set_out.before == set_out.now
+  claim set_out.now == (arrived.now else 0) + (gave_up.now else 0) + (no_route.now else 0)
+  claim set_out.before
+    == (arrived.before else 0) + (gave_up.before else 0) + (no_route.before else 0)
+}
+
+// ## Better and worse
+
+pub type Verdict = better | worse
+
+// A fuller car is neither, since it may have taken people from one that was packed.
+pub fn Measure.verdict(self, figure: Figure) -> Verdict? {
+  difference = try figure.difference()
+  if difference == 0 or self is :set_out | :load(_, _) { return none }
+  if (difference > 0) == (self == :arrived) { :better } else { :worse }
+}

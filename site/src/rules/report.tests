@@ -1,0 +1,166 @@
+import ./city { Place }
+import ./plan { WayId }
+
+fn compare(before: Plan, now: Plan, period: Period = :morning, only: Temper? = none) -> Report {
+  wanted = Trial { before, now, period, only }
+  Report.on(wanted, Outcome.of(wanted.setup(before)), Outcome.of(wanted.setup(now)))
+    else panic("they're its own outcomes")
+}
+
+fn both(report: Report, measure: Measure) -> (Int, Int) {
+  Figure { before: some(before), now: some(now) } = report.figure(measure) else panic("it's a dash")
+  (before, now)
+}
+
+fn change(report: Report, measure: Measure) -> Int {
+  report.figure(measure).difference() else panic("it's a dash")
+}
+
+const overall: List<Measure> = [:set_out, :arrived, :gave_up, :no_route, :left_behind, :journey]
+
+fn measures_of(report: Report, line: LineId) -> List<Measure> {
+  shown = Trial {
+    before: report.before.setup.layout,
+    now: report.now.setup.layout,
+    period: :morning,
+  }
+
+  [Measure.left_behind_on(line)] + shown.stretches(line).flat_map(stretch => {
+    [Measure.stand(stretch)] + List.filled_by(5, car => Measure.load(stretch, car))
+  })
+}
+
+fn opening_measures(report: Report) -> List<Measure> {
+  [LineId.red, :blue, :green].flat_map(line => measures_of(report, line))
+}
+
+fn with_stairs_moved() -> Plan {
+  var moved = plan.opening()
+  moved.move_way(WayId { line: :red, place: :exchange, index: 0 }, 76)
+  moved
+}
+
+fn with_line(places: [Place]) -> Plan {
+  var drawn = plan.opening()
+  _ = drawn.open_line(places) catch _ { panic("it fits") }
+  drawn
+}
+
+fn without(lines: [LineId]) -> Plan {
+  var drawn = plan.opening()
+  for line in lines { drawn.close_line(line) }
+  drawn
+}
+
+test "the opening layout differs from itself in nothing" {
+  report = compare(plan.opening(), plan.opening())
+  for measure in overall + opening_measures(report) {
+    expect change(report, measure) == 0 and measure.verdict(report.figure(measure)) is none
+  }
+
+  expect 3100 <= both(report, :set_out).0 <= 3500 and 1150 <= both(report, :no_route).0 <= 1450
+  expect 60 <= both(report, :gave_up).0 <= 125 and 410 <= both(report, :journey).0 <= 470
+  left_behind = both(report, :left_behind).0
+  expect 400 <= left_behind <= 750 and 2 * both(report, :left_behind_on(:red)).0 > left_behind
+  expect [LineId.red, :blue, :green].sum(it => both(report, :left_behind_on(it)).0) == left_behind
+}
+
+test "loners are seldom left behind" {
+  (before, now) = both(compare(plan.opening(), plan.opening(), only: :loner), :left_behind)
+  expect before == now and now < 40
+}
+
+test "moving the stairs at Exchange to the far end helps in the morning" {
+  report = compare(plan.opening(), with_stairs_moved())
+  expect change(report, :set_out) == 0 and change(report, :no_route) == 0
+  (left, fewer_left) = both(report, :left_behind)
+  expect left <= 2 * fewer_left and 10 * fewer_left <= 9 * left
+  expect 5 * both(report, :gave_up).1 <= 4 * both(report, :gave_up).0
+  expect change(report, :load(Stretch { line: :red, from: :alder_hill, to: :millfield }, 4)) >= 15
+}
+
+test "it doesn't help on match night" {
+  (before, now) = both(compare(plan.opening(), with_stairs_moved(), period: :night), :left_behind)
+  expect before > 0 and 100 * now >= 95 * before
+}
+
+test "swapping the layouts swaps every figure" {
+  report = compare(plan.opening(), with_stairs_moved())
+  swapped = compare(with_stairs_moved(), plan.opening())
+  for measure in overall + opening_measures(report) {
+    (before, now) = both(report, measure)
+    expect both(swapped, measure) == (now, before)
+  }
+}
+
+test "a line that meets no other carries its own riders, and changes nothing else" {
+  report = compare(plan.opening(), with_line([:orchard, :docks]))
+  expect 30 <= change(report, :arrived) <= 85
+  expect change(report, :no_route) == -change(report, :arrived)
+  for measure in opening_measures(report) + [:journey] { expect change(report, measure) == 0 }
+  expect measures_of(report, :violet).size == 13
+  for measure in measures_of(report, :violet) {
+    expect report.figure(measure) is Figure { before: none, now: some(_) }
+  }
+}
+
+test "closing a line strands its riders, which doesn't pass for speed" {
+  report = compare(plan.opening(), without([:green]))
+  expect change(report, :set_out) == 0 and 850 <= change(report, :no_route) <= 1100
+  expect both(report, :gave_up).1 <= 10
+  for measure in measures_of(report, :green) {
+    expect report.figure(measure) is Figure { before: some(_), now: none }
+  }
+
+  var journeys = List<(Int, Int)>()
+  for id, fate in report.now.fates {
+    if (report.before.fates[id], fate) is (:arrived(was), :arrived(now)) {
+      journeys.push((was, now))
+    }
+  }
+
+  expect report.arrived_in_both().size == journeys.size < both(report, :arrived).1
+  (before, now) = both(report, :journey)
+  expect (F64(before) - F64(journeys.sum(it => it.0)) / F64(journeys.size)).abs() <= 0.5
+  expect (F64(now) - F64(journeys.sum(it => it.1)) / F64(journeys.size)).abs() <= 0.5
+}
+
+test "with no lines, nobody has a route, and there's no average journey" {
+  report = compare(plan.opening(), without([:red, :blue, :green]))
+  expect both(report, :no_route).1 == both(report, :set_out).1
+  expect report.figure(:journey) == Figure { before: none, now: none }
+}
+
+test "a stretch's figures are the averages of the trains that left on it" {
+  report = compare(plan.opening(), with_stairs_moved())
+  for stretch, traffic in report.now.traffic {
+    (totals, trains) = (traffic.totals, F64(traffic.totals.trains))
+    expect (F64(both(report, :stand(stretch)).1) / 10 - totals.seconds / trains).abs() <= 0.0501
+    for car, total in totals.loads {
+      expect (F64(both(report, :load(stretch, car)).1) / 10 - F64(total) / trains).abs() <= 0.0501
+    }
+  }
+}
+
+test "a line that's drawn again from its other end keeps its stretches, and each car its place" {
+  (before, now) = (with_line([:orchard, :docks]), with_line([:beacon, :docks, :orchard]))
+  stretches = Trial { before, now, period: :morning }.stretches(:violet)
+  expect stretches.map(it => (it.from, it.to))
+    == [(:beacon, :docks), (:docks, :beacon), (:docks, :orchard), (:orchard, :docks)]
+  expect Trial { before: now, now: before, period: :morning }.stretches(:violet)
+    == [stretches[3], stretches[2], stretches[0], stretches[1]]
+
+  (alone, report) = (compare(before, before), compare(before, now))
+  own = List.filled_by(5, car => both(alone, :load(stretches[3], car)).0)
+  expect own != own.reversed()
+  expect List.filled_by(5, car => both(report, :load(stretches[3], car)).0) == own.reversed()
+}
+
+test Measure.verdict {
+  :arrived, Figure { before: 5, now: 6 }                 => :better
+  :arrived, Figure { before: 5, now: 4 }                 => :worse
+  :gave_up, Figure { before: 5, now: 4 }                 => :better
+  :no_route, Figure { before: 5, now: 6 }                => :worse
+  :journey, Figure { before: 5, now: 5 }                 => none
+  :left_behind_on(:red), Figure { before: 5, now: none } => none
+}
