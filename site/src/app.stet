@@ -21,6 +21,7 @@ const longest_frame_seconds = 0.25
 const sky_change_seconds = 2.0
 
 var screen: HTMLCanvasElement? = none
+var clearing: HTMLElement? = none
 var sky = streets.sky_at(:morning)
 var has_gpu: Bool? = none
 
@@ -53,7 +54,8 @@ task play {
 fn draw(canvas: HTMLCanvasElement, seconds: F64) {
   followed = companion.seen?.at
   if followed is some(at) { camera.chase(at) }
-  camera.advance(seconds, F64(canvas.client_width), F64(canvas.client_height))
+  if @clearing is some(element) { camera.fit(canvas, element) }
+  camera.advance(seconds)
   @sky.approach(streets.sky_at(world.demand.period), F32(seconds / sky_change_seconds))
   graphics.resize_to_display(canvas)
   overlay = scene.Overlay {
@@ -69,7 +71,7 @@ fn draw(canvas: HTMLCanvasElement, seconds: F64) {
 view Page() {
   <main class="dark" on.keydown={commands.press(event)}>
     <Panel/>
-    <SubwayMap has_gpu={@has_gpu} on.canvas={@screen = value}/>
+    <SubwayMap has_gpu={@has_gpu} on.canvas={@screen = value} on.clearing={@clearing = value}/>
     if commands.shows_help { <Help/> }
     <tooltips.Tooltips/>
   </main>

@@ -77,7 +77,7 @@ test "a click on a platform flies to it, and the wheel zooms back out" {
   let_pass(tab, 3s)
 
   // The staircase is nearly in the middle of its platform, and is now some 30 pixels long.
-  stairs = List.filled_by(20, k => tab.color_at(canvas, 457.0 + F64(k), 348))
+  stairs = List.filled_by(20, k => tab.color_at(canvas, 457.0 + F64(k), 400))
   expect stairs.count(it => it.r > 150 and it.r > it.b + 20) >= 8
   for _ in 0..6 { tab.scroll_by(canvas, 0, 900) }
   let_pass(tab, 1s)
@@ -166,8 +166,8 @@ test "the camera keeps a followed rider in the middle, inside a ring" {
   tab = open_map(is_paused: true)
   tab.click("Follow a rider")
   let_pass(tab, 3s)
-  expect brightness(tab.color_at(canvas, 475, 350)) > 550
-  ring = tab.color_at(canvas, 475, 339)
+  expect brightness(tab.color_at(canvas, 475, 402)) > 550
+  ring = tab.color_at(canvas, 475, 389)
   expect ring.g > 200 and ring.b < 120
 }
 

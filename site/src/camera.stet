@@ -1,4 +1,5 @@
 // Where the page is looking, and where it's gliding to.
+import browser
 import shading { Vec2, exp, vec2 }
 import extra/gestures { Motion }
 import ./viewport { Viewport }
@@ -12,13 +13,25 @@ var goal: Viewport? = none
 // The camera keeps up with a followed rider until the person looks elsewhere.
 var is_chasing = false
 
-pub fn advance(seconds: F64, width: F64, height: F64) {
-  size = vec2(F32(width), F32(height))
-  if @viewport.size != size { @viewport.size = size }
+// The `clearing` is the part of the canvas that the controls leave free.
+pub fn fit(canvas: HTMLCanvasElement, clearing: HTMLElement) {
+  size = vec2(F32(canvas.client_width), F32(canvas.client_height))
+  above = F32(clearing.offset_top)
+  fitted = Viewport {
+    ..@viewport,
+    size,
+    above,
+    below: size.y - above - F32(clearing.offset_height),
+  }
+
+  if @viewport != fitted { @viewport = fitted }
+}
+
+pub fn advance(seconds: F64) {
   target = @goal else return
   @viewport.approach(target, 1 - exp(-F32(seconds) / glide_seconds))
   if (@viewport.center - target.center).length() + (@viewport.zoom - target.zoom).abs() < 0.01 {
-    (@viewport, @goal) = (Viewport { ..target, size }, none)
+    (@viewport.center, @viewport.zoom, @goal) = (target.center, target.zoom, none)
   }
 }
 
@@ -39,6 +52,6 @@ pub fn chase(point: Vec2) {
 
 pub fn zoom_by(scale: F64) {
   var zoomed = @goal else @viewport
-  zoomed.follow(Motion { x: F64(zoomed.size.x / 2), y: F64(zoomed.size.y / 2), scale })
+  zoomed.follow(Motion { x: F64(zoomed.middle().x), y: F64(zoomed.middle().y), scale })
   (@goal, @is_chasing) = (zoomed, @is_chasing and zoomed.zoom > 1)
 }

@@ -1,4 +1,5 @@
-// Where to write each place's name, so that it's near its station and clear of the tracks.
+// Where to write each place's name, so that it's near its station and clear of the tracks and the
+// other names.
 import math { tau }
 import shading { Vec2, abs, direction, vec2 }
 import ./rules/city { Place, map_center, map_size }
@@ -10,8 +11,9 @@ const bearings = 16
 const clearance = vec2(10, 15)
 const letter_width: F32 = 7
 
-// On a phone the names are large for the map, and would run off its sides.
-const side_margin: F32 = 65
+// On a phone the names are large for the map, and would run off its edges or into each other.
+const margin = vec2(65, 20)
+const largest_letter = vec2(13, 30)
 
 pub data Label { key place: Place, at: Vec2, is_served: Bool }
 
@@ -25,11 +27,18 @@ pub fn Footprint.of(plan: Plan) -> Footprint {
 
 pub fn arrange(footprint: Footprint) -> List<Label> {
   obstacles = footprint.lines.flat_map(sites => trace(Track.through(sites)))
-  Place.all.map(place => Label {
-    place,
-    at: best_spot(place, obstacles),
-    is_served: footprint.served.has(place),
-  })
+  var placed = List<Label>()
+  for place in Place.all {
+    at = best_spot(place, obstacles, placed)
+    placed.push(Label { place, at, is_served: footprint.served.has(place) })
+  }
+
+  placed
+}
+
+fn Label.would_touch(self, place: Place, at: Vec2) -> Bool {
+  letters = F32(@place.title.size + place.title.size) / 2
+  ((at - @at).abs() / (largest_letter * vec2(letters, 1))).max_abs_component() < 1
 }
 
 fn trace(track: Track) -> List<Vec2> {
@@ -37,7 +46,7 @@ fn trace(track: Track) -> List<Vec2> {
 }
 
 // This tries wider and wider rings around the place, beginning each one below it.
-fn best_spot(place: Place, obstacles: [Vec2]) -> Vec2 {
+fn best_spot(place: Place, obstacles: [Vec2], placed: [Label]) -> Vec2 {
   half_size = vec2(F32(place.title.size) * letter_width / 2, 0) + clearance
   near = obstacles.filter(point => (point - place.center()).length() < 200)
   spots = List.filled_by(7 * bearings, k => {
@@ -45,9 +54,10 @@ fn best_spot(place: Place, obstacles: [Vec2]) -> Vec2 {
   })
 
   spots
-      .filter(spot => abs(spot.x - map_center.x) < map_size.x / 2 - side_margin)
-      .min_by(
-        spot => near.count(point => ((point - spot).abs() / half_size).max_abs_component() < 1)
-      )
+      .filter(spot => ((spot - map_center).abs() / (map_size / 2 - margin)).max_abs_component() < 1)
+      .min_by(spot => {
+        tracks = near.count(point => ((point - spot).abs() / half_size).max_abs_component() < 1)
+        (placed.count(other => other.would_touch(place, spot)), tracks)
+      })
     else panic("there are always spots")
 }

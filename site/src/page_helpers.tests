@@ -9,7 +9,17 @@ import ./viewport { Viewport }
 pub const canvas = css("canvas")
 
 // At this size the whole map fits at one pixel to the pace.
-pub const whole_map = Viewport { size: vec2(950, 700) }
+pub const whole_map = Viewport { size: vec2(950, 804), above: 52, below: 52 }
+
+// The whole-map view, in a window of any size.
+pub fn whole_map_in(tab: BrowserTab) -> Viewport {
+  (all, free) = (tab.bounding_box(canvas), tab.bounding_box(css(".clearing")))
+  Viewport {
+    size: vec2(F32(all.width), F32(all.height)),
+    above: F32(free.y - all.y),
+    below: F32(all.y + all.height - free.y - free.height),
+  }
+}
 
 // The subway as the page first shows it.
 pub fn opening_subway() -> Subway {
@@ -27,7 +37,7 @@ pub fn opening_subway() -> Subway {
 pub fn open_map(is_paused: Bool = false, pixel_ratio: F64 = 1.0) -> BrowserTab {
   tab = open_blank_tab()
   tab.add_gpu()
-  tab.resize(330 + 950, 700, pixel_ratio: pixel_ratio)
+  tab.resize(330 + 950, 804, pixel_ratio: pixel_ratio)
   tab.set_frame_rate(5)
   tab.visit("/")
   if is_paused { tab.press("p") }
@@ -84,6 +94,26 @@ pub fn drag_on_map(tab: BrowserTab, points: [Vec2]) {
 pub fn has_stairs(tab: BrowserTab, line: LineId, place: Place, at: F32) -> Bool {
   color = brightest_near(tab, on_platform(line, place, at + 3, 0))
   color.r > 200 and color.b > 130 and color.r > color.b + 30
+}
+
+// The camera only moves if there's a GPU, but nothing has to be drawn.
+pub fn open_unseen(width: Int, height: Int) -> BrowserTab {
+  tab = open_blank_tab()
+  tab.add_gpu()
+  tab.add_touch_screen()
+  tab.resize(width, height)
+  tab.set_frame_rate(4)
+  tab.set_gpu_drawing(false)
+  tab.visit("/")
+  tab.press("p")
+  wait(500ms)
+  tab
+}
+
+pub fn open_line(tab: BrowserTab, places: [Place]) {
+  tab.click("Draw a line")
+  for place in places { tab.click(place.title) }
+  tab.click("Open the line")
 }
 
 // With no GPU, the subway still runs and the panel still works.

@@ -1,28 +1,12 @@
-import test_tabs { BrowserTab, css, open_blank_tab, wait }
-import ./page_helpers { canvas, on_platform, to_screen }
+import test_tabs { BrowserTab, css, wait }
+import ./page_helpers { canvas, on_platform, open_unseen, to_screen, whole_map_in }
 import ./rules/plan
-import ./viewport { Viewport }
 
 with test_tabs
 
-// The camera only moves if there's a GPU, but nothing has to be drawn.
-fn open_unseen(width: Int, height: Int) -> BrowserTab {
-  tab = open_blank_tab()
-  tab.add_gpu()
-  tab.add_touch_screen()
-  tab.resize(width, height)
-  tab.set_frame_rate(4)
-  tab.set_gpu_drawing(false)
-  tab.visit("/")
-  tab.press("p")
-  wait(500ms)
-  tab
-}
-
 // The finger slips by a pixel, as fingers do.
 fn tap_map(tab: BrowserTab, on_map: Vec2) {
-  box = tab.bounding_box(canvas)
-  at = Viewport { size: vec2(F32(box.width), F32(box.height)) }.to_screen(on_map)
+  at = whole_map_in(tab).to_screen(on_map)
   tab.finger_down(canvas, F64(at.x), F64(at.y))
   tab.finger_move(canvas, F64(at.x) + 1, F64(at.y))
   tab.finger_up()
@@ -56,7 +40,7 @@ test "on any screen, a tap anywhere on a platform shows it and its line, and cha
 
 test "a finger that goes on from a staircase drags it, whatever a second finger does" {
   set_time_limit(5m)
-  tab = open_unseen(330 + 950, 700)
+  tab = open_unseen(330 + 950, 804)
   (from, to) = (on_platform(:red, :millfield, 38, 0), on_platform(:red, :millfield, 60, 0))
   tab.finger_down(canvas, F64(to_screen(from).x), F64(to_screen(from).y))
   tab.finger_move(canvas, F64(to_screen(to).x), F64(to_screen(to).y))

@@ -8,18 +8,28 @@ pub const most_zoom: F32 = 12
 // A close-up of a station shows at least this many paces each way.
 const close_up_size = vec2(190, 170)
 
-// `size` is the canvas's, in CSS pixels. At a `zoom` of 1.0 the whole map just fits.
-pub data Viewport { size: Vec2, center: Vec2 = map_center, zoom: F32 = 1 }
+// `size` is the canvas's, in CSS pixels, and controls cover this much of it `above` and `below`. At
+// a `zoom` of 1.0 the whole map just fits between them.
+pub data Viewport {
+  size: Vec2,
+  above: F32 = 0,
+  below: F32 = 0,
+  center: Vec2 = map_center,
+  zoom: F32 = 1,
+}
 
 // How many pixels there are to a pace.
 pub fn Viewport.scale(self) -> F32 {
-  max(min(@size.x / map_size.x, @size.y / map_size.y), 0.01) * @zoom
+  max(min(@size.x / map_size.x, (@size.y - @above - @below) / map_size.y), 0.01) * @zoom
 }
 
-pub fn Viewport.to_screen(self, on_map: Vec2) -> Vec2 { (on_map - @center) * @scale() + @size / 2 }
+// Where the `center` is on the screen.
+pub fn Viewport.middle(self) -> Vec2 { (@size + vec2(0, @above - @below)) / 2 }
+
+pub fn Viewport.to_screen(self, on_map: Vec2) -> Vec2 { (on_map - @center) * @scale() + @middle() }
 
 pub fn Viewport.to_map(self, on_screen: Vec2) -> Vec2 {
-  (on_screen - @size / 2) / @scale() + @center
+  (on_screen - @middle()) / @scale() + @center
 }
 
 pub fn Viewport.camera(self) -> Camera2d {
@@ -36,11 +46,11 @@ pub fn Viewport.follow(edit self, motion: Motion) {
   @center = @center.max(map_center - reach).min(map_center + reach)
 }
 
-pub fn Viewport.whole_map(self) -> Viewport { Viewport { size: @size } }
+pub fn Viewport.whole_map(self) -> Viewport { Viewport { ..self, center: map_center, zoom: 1 } }
 
 pub fn Viewport.close_up(self, center: Vec2) -> Viewport {
   zoom = min(@size.x / close_up_size.x, @size.y / close_up_size.y) / @whole_map().scale()
-  Viewport { size: @size, center, zoom: clamp(zoom, 1, most_zoom) }
+  Viewport { ..self, center, zoom: clamp(zoom, 1, most_zoom) }
 }
 
 // Goes part of the way to another view. The width that's shown changes in step with the center, so

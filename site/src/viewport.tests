@@ -4,6 +4,14 @@ test "the whole map fits, and is centered" {
   expect window.scale() == 2 and window.to_screen(map_center + vec2(10, -5)) == vec2(970, 740)
 }
 
+test "the whole map fits between the controls, and comes back there" {
+  between = Viewport { ..window, above: 100, below: 50 }
+  expect (between.to_screen(map_center - map_size / 2).y - 100).abs() < 0.01
+  expect (between.to_screen(map_center + map_size / 2).y - 1450).abs() < 0.01
+  expect (between.to_map(between.to_screen(vec2(40, 60))) - vec2(40, 60)).length() < 0.01
+  expect between.close_up(vec2(40, 60)).whole_map() == between
+}
+
 test "what's under the pointer stays there as it zooms and drags" {
   var view = copy window
   held = view.to_map(vec2(500, 400))

@@ -43,22 +43,10 @@ pub fn Leaver.off_train(take passenger: Passenger, place: Place) -> Leaver {
   claim identical(result.rider, passenger.rider) and result.must_plan == passenger.must_plan
 
   Passenger { rider, leg, choice, must_plan } = passenger
-  Leaver {
-    rider,
-    place,
-    leaves_by: leg.leaves_by,
-    door: choice.door,
-    must_plan,
-    cause: :got_off,
-  }
+  Leaver { rider, place, leaves_by: leg.leaves_by, door: choice.door, must_plan, cause: :got_off }
 }
 
-pub fn Leaver.on_foot(
-  take rider: Rider,
-  place: Place,
-  leaves_by: Outlet,
-  cause: Cause,
-) -> Leaver {
+pub fn Leaver.on_foot(take rider: Rider, place: Place, leaves_by: Outlet, cause: Cause) -> Leaver {
   proved require leaves_by != :street or may_go_out(rider, place, cause)
 
   Leaver { rider, place, leaves_by, cause }

@@ -141,8 +141,9 @@ pub fn Plan.remove_staircase(edit self, line: LineId, place: Place) {
   _ = stop.ways.remove(stop.ways.find_last_where(way => way.leads_to == :street) else return)
 }
 
-// Riders take a platform's staircases in the order that they're listed, which is the order that they
-// were built. This lists them along the platform, so plans that look the same also run the same.
+// Riders take a platform's staircases in the order that they're listed, which is the order that
+// they were built. This lists them along the platform, so plans that look the same also run the
+// same.
 pub fn Plan.without_history(self) -> Plan {
   Plan { stops: @stops.map(stop => Stop { ..stop, ways: stop.ways.sorted_by(way => way.at) }) }
 }

@@ -38,7 +38,11 @@ pub data Totals {
   left_behind: Int = 0,
 }
 
-data Side { usual: Usual = Usual {}, totals: Totals = Totals {}, tickets: [Size; door_count] = [0; door_count] }
+data Side {
+  usual: Usual = Usual {},
+  totals: Totals = Totals {},
+  tickets: [Size; door_count] = [0; door_count],
+}
 
 pub type Platform {
   pub readonly place: Place,

@@ -264,7 +264,8 @@ fn Subway.step_line(edit self, index: Int, seconds: F32, edit exits: List<Exit>)
   from = @lines[index].id
   departures = @lines[index].step(seconds)
   for done, leaver in departures {
-    invariant @crossings.size + @turnstile.count() == old (@crossings.size + @turnstile.count()) + done
+    invariant @crossings.size + @turnstile.count()
+      == old (@crossings.size + @turnstile.count()) + done
 
     match leaver.leaves_by {
       :street => {

@@ -1,5 +1,7 @@
-.map { position: relative; overflow: hidden; min-width: 0; min-height: 0; container-type: size; }
+/* The canvas lies under all three rows, and the whole-map view keeps to the middle one. */
+.map { position: relative; display: grid; grid-template: minmax(52px, max-content) minmax(0, 1fr) minmax(52px, max-content) / minmax(0, 1fr); overflow: hidden; min-width: 0; min-height: 0; container-type: size; }
 canvas { position: absolute; inset: 0; width: 100%; height: 100%; touch-action: none; }
+.clearing { position: relative; pointer-events: none; }
 canvas.can-grab { cursor: grab; }
 canvas.grabbing { cursor: grabbing; }
 canvas.drawing { cursor: crosshair; }

@@ -10,7 +10,7 @@ import ../viewport { most_zoom }
 import ./rider_card { RiderCard }
 import ./toolbar { HeadCount, Toolbar }
 
-pub view SubwayMap(has_gpu: Bool?, on.canvas: HTMLCanvasElement) {
+pub view SubwayMap(has_gpu: Bool?, on.canvas: HTMLCanvasElement, on.clearing: HTMLElement) {
   <section class="map" aria-label="Map">
     <canvas
       role="img"
@@ -32,7 +32,9 @@ pub view SubwayMap(has_gpu: Bool?, on.canvas: HTMLCanvasElement) {
     }
     if has_gpu == false { <p class="no-gpu">"This page needs WebGPU."</p> }
     <Toolbar/>
-    if companion.seen is some(seen) { <RiderCard seen={seen}/> }
+    <div class="clearing" on.mount={on.clearing(element)}>
+      if companion.seen is some(seen) { <RiderCard seen={seen}/> }
+    </div>
     <HeadCount/>
     <buttons.Buttons
       can_zoom_in={camera.viewport.zoom < most_zoom}

@@ -1,4 +1,4 @@
-.rider { position: absolute; top: 3.6rem; right: 0.7rem; width: 17.5rem; padding: 0.5rem 0.8rem 0.7rem; border: 1px solid #2c3859; border-radius: 10px; background: #0d1220f0; }
+.rider { position: absolute; top: 0; right: 0.7rem; width: 17.5rem; padding: 0.5rem 0.8rem 0.7rem; border: 1px solid #2c3859; border-radius: 10px; background: #0d1220f0; pointer-events: auto; }
 header { display: flex; align-items: center; justify-content: space-between; margin-right: -0.4rem; }
 h2 { margin: 0; font-size: 0.88rem; }
 p { margin: 0; font-size: 0.72rem; color: var(--muted-foreground); }

@@ -1,0 +1,50 @@
+import shading { vec2 }
+import test_tabs { BoundingBox, BrowserTab, css, wait }
+import ../page_helpers { canvas, open_line, open_unseen, whole_map_in }
+import ../rules/city { Place }
+import ../rules/plan { Plan }
+
+with test_tabs
+
+fn is_inside(box: BoundingBox, frame: BoundingBox) -> Bool {
+  frame.x <= box.x
+    and box.x + box.width <= frame.x + frame.width
+    and frame.y <= box.y
+    and box.y + box.height <= frame.y + frame.height
+}
+
+fn expect_all_seen(tab: BrowserTab, drawn: Plan) {
+  wait(500ms)
+  (frame, view) = (tab.bounding_box(canvas), whole_map_in(tab))
+  names = tab.bounding_boxes(css(".place"))
+  expect names.size == 15
+  for index, name in names { expect not names[..index].any(other => other.overlaps(name)) }
+  corners = drawn.stops.flat_map(stop => {
+    [vec2(0, -12), vec2(0, 12), vec2(80, -12), vec2(80, 12)].map(corner => {
+      at = view.to_screen(stop.site.to_map(corner))
+      BoundingBox { x: frame.x + F64(at.x), y: frame.y + F64(at.y), width: 1, height: 1 }
+    })
+  })
+
+  covers = tab.bounding_boxes(css(".toolbar > *, .counts, .map button"))
+  for box in names + corners {
+    expect is_inside(box, frame) and not covers.any(cover => cover.overlaps(box))
+  }
+}
+
+test "with three lines at Alder Hill, every platform and name is clear of the controls" {
+  set_time_limit(5m)
+  (width, height) = each((1280, 700), (900, 600), (390, 800))
+  tab = open_unseen(width, height)
+  var drawn = plan.opening()
+  lines: List<List<Place>> = [
+    [:alder_hill, :millfield, :union_square, :exchange],
+    [:millfield, :alder_hill],
+  ]
+  for places in lines {
+    open_line(tab, places)
+    _ = drawn.open_line(places)
+  }
+
+  expect_all_seen(tab, drawn)
+}
