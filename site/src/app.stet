@@ -6,6 +6,7 @@ import widgets/tooltips
 import ./camera
 import ./commands
 import ./companion
+import ./comparison
 import ./editor
 import ./pointer
 import ./scene/scene
@@ -13,6 +14,7 @@ import ./scene/streets
 import ./views/legend { Help }
 import ./views/map { SubwayMap }
 import ./views/panel { Panel }
+import ./views/report { ReportPane }
 import ./world
 
 // A hidden tab gets no frames, and the subway doesn't make up for that time.
@@ -70,7 +72,10 @@ fn draw(canvas: HTMLCanvasElement, seconds: F64) {
 
 view Page() {
   <main class="dark" on.keydown={commands.press(event)}>
-    <Panel/>
+    <div class="panes">
+      if comparison.is_open { <ReportPane/> }
+      <Panel/>
+    </div>
     <SubwayMap has_gpu={@has_gpu} on.canvas={@screen = value} on.clearing={@clearing = value}/>
     if commands.shows_help { <Help/> }
     <tooltips.Tooltips/>

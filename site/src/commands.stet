@@ -2,13 +2,15 @@
 import widgets/shortcuts { Command }
 import ./camera
 import ./companion
+import ./comparison
 import ./editor
 import ./world
 
-pub type Action = draw | pause | hurry | undo | redo | show_all | help
+pub type Action = draw | compare | pause | hurry | undo | redo | show_all | help
 
 pub const all: List<Command<Action>> = [
   Command { id: Action.draw, label: "Draw a line", keys: "d" },
+  Command { id: Action.compare, label: "Compare two layouts, or stop", keys: "c" },
   Command { id: Action.pause, label: "Pause or go on", keys: "p" },
   Command { id: Action.hurry, label: "Run fast, or stop running fast", keys: "f" },
   Command { id: Action.undo, label: "Undo", keys: "mod+z" },
@@ -35,6 +37,7 @@ pub fn press(event: KeyEvent) {
     :hurry => world.toggle_pace(:fast)
     :undo => editor.undo_change()
     :redo => editor.redo_change()
+    :compare => comparison.toggle()
     :draw => begin_drawing()
     :show_all => {
       editor.cancel_draft()

@@ -26,6 +26,9 @@ pub var sketch: Draft? = none
 // The plan as it was when the current drag began, so that the whole drag is one step to undo.
 var before_drag: Plan? = none
 
+// The plan that's drawn, but for a drag that's still going on.
+pub live dropped = @before_drag else @drawn
+
 pub live is_untouched = @before_drag is none and not @history.can_undo() and not @history.can_redo()
 
 // The history waits while a line is being drawn, since a change to the plan would end its draft.
@@ -71,7 +74,9 @@ pub fn close_line(line: LineId) {
   adopt(changed)
 }
 
+// The draft takes the sliders' place, and one that's removed doesn't hear its drop.
 pub fn begin_draft() {
+  drop()
   if @sketch is none { (@sketch, @focus) = (Draft.on(@drawn), none) }
 }
 

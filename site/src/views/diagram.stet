@@ -72,8 +72,12 @@ view WaySlider(id: WayId, way: Way) {
     on.keydown.right.prevent={editor.nudge(id, :end)}
     on.keydown.up.prevent={editor.nudge(id, :end)}
     on.keyup={editor.drop()}
+    on.pointerup={editor.drop()}
     on.focus={editor.point_out(id)}
-    on.blur={editor.point_out(none)}
+    on.blur={
+      editor.drop()
+      editor.point_out(none)
+    }
     on.pointerenter={editor.point_out(id)}
     on.pointerleave={editor.point_out(none)}
   />

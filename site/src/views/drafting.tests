@@ -57,7 +57,10 @@ test "no other shortcut or button loses a line that's being drawn, or changes th
     expect_draft_kept(tab)
   }
 
-  for label in ["Undo", "Redo", "Help", "Evening", "Pause", "Only loners", "Zoom in"] {
+  for label in [
+    "Undo", "Redo", "Keep as Before", "Compare", "Help", "Evening", "Pause", "Only loners",
+    "Zoom in",
+  ] {
     if not tab.is_disabled(label) { tab.click(label) }
     expect_draft_kept(tab)
   }

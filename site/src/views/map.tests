@@ -32,7 +32,7 @@ fn expect_all_seen(tab: BrowserTab, drawn: Plan) {
   }
 }
 
-test "with three lines at Alder Hill, every platform and name is clear of the controls" {
+test "with three lines at Alder Hill, every platform and name is clear of the controls and the report" {
   set_time_limit(5m)
   (width, height) = each((1280, 700), (900, 600), (390, 800))
   tab = open_unseen(width, height)
@@ -47,4 +47,9 @@ test "with three lines at Alder Hill, every platform and name is clear of the co
   }
 
   expect_all_seen(tab, drawn)
+  tab.click("Compare")
+  expect_all_seen(tab, drawn)
+  report = tab.bounding_box(css(".report"))
+  expect not report.overlaps(tab.bounding_box(canvas)) and report.x + report.width <= F64(width)
+  expect tab.bounding_box(canvas).width >= 390 and report.y < F64(height) - 300
 }

@@ -1,7 +1,7 @@
 .toolbar { position: relative; align-self: start; margin: 0.7rem 0.7rem 0.25rem; display: flex; flex-wrap: wrap; gap: 0.4rem 0.5rem; align-items: center; pointer-events: none; }
-.toolbar > * { flex: none; pointer-events: auto; }
+.toolbar > :global(*) { flex: none; pointer-events: auto; }
 .segmented { background: #141b2e; }
-.segmented [aria-pressed="true"] { background: #2c3859; color: #fff; }
+:is(.segmented, .tools) [aria-pressed="true"] { background: #2c3859; color: #fff; }
 .tools { display: flex; border-radius: 8px; background: #141b2e; margin-left: auto; }
 
 .counts { position: relative; place-self: end start; margin: 0.2rem 8.3rem 0.5rem 0.7rem; padding: 0.2rem 0.6rem; border-radius: 8px; background: #0d1220e0; font-size: 0.8rem; font-variant-numeric: tabular-nums; color: #8b98b5; pointer-events: none; }

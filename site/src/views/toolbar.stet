@@ -1,29 +1,23 @@
 // The controls along the top of the map, and the head count along its bottom.
 import icons { Icon }
 import ../commands
+import ../comparison
 import ../editor
 import ../rules/demand { Period }
 import ../world
 
 pub view Toolbar() {
   <div class="toolbar">
-    <div class="segmented" role="group" aria-label="Time of day">
-      for period in Period.all {
-        <button
-          class="small"
-          aria-pressed={world.demand.period == period}
-          on.click={world.begin(period)}
-        >
-          {period.title}
-        </button>
-      }
-    </div>
+    <Periods label="Time of day" chosen={world.demand.period} on.pick={world.begin(value)}/>
     <div class="segmented" role="group" aria-label="Pace">
       <PaceButton pace={:paused} icon={icons.pause}/>
       <PaceButton pace={:normal} icon={icons.play}/>
       <PaceButton pace={:fast} icon={icons.fast_forward}/>
     </div>
     <div class="tools">
+      <button class="ghost small" aria-pressed={comparison.is_open} on.click={comparison.toggle()}>
+        <Icon name={icons.scale}/>"Compare"
+      </button>
       <Tool
         label="Undo"
         icon={icons.undo_2}
@@ -38,6 +32,16 @@ pub view Toolbar() {
       />
       <Tool label="Help" icon={icons.info} on.click={commands.show_help(true)}/>
     </div>
+  </div>
+}
+
+pub view Periods(label: Str, chosen: Period, on.pick: Period) {
+  <div class="segmented" role="group" aria-label={label}>
+    for period in Period.all {
+      <button class="small" aria-pressed={period == chosen} on.click={on.pick(period)}>
+        {period.title}
+      </button>
+    }
   </div>
 }
 

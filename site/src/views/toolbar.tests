@@ -94,7 +94,7 @@ test "the help opens and closes" {
 test "the controls fit a phone" {
   tab = open_panel()
   tab.resize(390, 800)
-  for label in ["Match night", "Fast", "Help", "Add a second staircase at Alder Hill"] {
+  for label in ["Match night", "Fast", "Compare", "Help", "Add a second staircase at Alder Hill"] {
     box = tab.bounding_box(label)
     expect box.x + box.width <= 390 and box.y + box.height <= 800
   }
