@@ -19,7 +19,7 @@ input::-moz-range-thumb { width: 10cqw; height: 20px; border: 0; border-radius: 
 .stand { text-align: right; white-space: nowrap; }
 .cars { display: grid; grid-template-columns: repeat(5, 1fr); gap: 3px; }
 
-.cars span {
+.car {
   line-height: 1rem;
   text-align: center;
   font-weight: 600;

@@ -93,13 +93,24 @@ view Loads(from: Stop, to: Stop, heading: Heading) {
     </span>
     <div class="cars">
       for number, load in @usual.loads key number {
-        <span style.--load="{css_color(palette.of_load(load))}" style.--share={load / car.capacity}>
-          {load.to_fixed(0)}
-        </span>
+        <CarLoad load={load}>{load.to_fixed(0)}</CarLoad>
       }
     </div>
     <span class="stand" data-tip="How long trains stand at {from.place.title}">
       "{@usual.seconds.to_fixed(1)} s"
     </span>
   </div>
+}
+
+// A car in the color of its load. With no load to show, it has the color of an empty one.
+pub view CarLoad(load: F32?, children: view()) {
+  shown = load else 0
+
+  <span
+    class="car"
+    style.--load="{css_color(palette.of_load(shown))}"
+    style.--share={shown / car.capacity}
+  >
+    children()
+  </span>
 }

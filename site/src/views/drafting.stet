@@ -1,4 +1,5 @@
 // The panel while a line is being drawn. Its buttons do the same as the rings on the map.
+import ../comparison
 import ../editor
 import ../rules/city { Place }
 import ../rules/draft { Draft }
@@ -7,7 +8,7 @@ import ../scene/palette
 import ./swatch { Swatch }
 
 pub view Drafting(draft: Draft) {
-  <div class="stack">
+  <div id="drafting" class="stack" on.mount={show_past_report()}>
     <h2><Swatch color={palette.of_line(draft.line)}/>" The {draft.line.title} line"</h2>
     <p class="muted">
       "Drag from ring to ring across the map and let go, or pick its stations one by one. It gets a passage wherever it meets another line."
@@ -30,6 +31,11 @@ pub view Drafting(draft: Draft) {
       <button class="ghost" on.click={editor.cancel_draft()}>"Cancel"</button>
     </div>
   </div>
+}
+
+// In a narrow window, the report comes before the panel.
+fn show_past_report() {
+  if comparison.is_open { Window.scroll_into_view("drafting") }
 }
 
 fn explain(refusal: Refusal) -> Text {

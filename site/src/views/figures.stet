@@ -1,15 +1,19 @@
 // The report's figures. While a trial is running there are none, and each is an ellipsis.
 import icons { Icon }
 import ../comparison
-import ../rules/report { Measure }
+import ../rules/report { Figure, Measure }
 
-pub type Side = before | now
+pub table Side | title: Str { before | "Before"; now | "Now" }
+
+pub fn Side.of(self, figure: Figure) -> Int? {
+  if self == :before { figure.before } else { figure.now }
+}
 
 pub view Amount(measure: Measure, side: Side) {
   live figure = comparison.current?.figure(measure)
 
   if @figure is some(it) {
-    {written(measure, if side == :before { it.before } else { it.now })}
+    {written(measure, side.of(it))}
   } else {
     "…"
   }
@@ -29,7 +33,7 @@ pub view Difference(measure: Measure) {
       none => <span class="muted">{text}</span>
     }
   } else {
-    "…"
+    <span>"…"</span>
   }
 }
 

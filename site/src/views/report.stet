@@ -7,16 +7,12 @@ import ../editor
 import ../rules/report { Figure, Measure }
 import ../scene/palette
 import ./figures { Amount, Difference }
+import ./stretches { Stretches }
 import ./swatch { Swatch }
 import ./toolbar { Periods }
 
 pub view ReportPane() {
-  <section
-    id="report"
-    class="report"
-    aria-label="Comparison"
-    on.mount={Window.scroll_to("report")}
-  >
+  <section id="report" class="report" aria-label="Comparison" on.mount={Window.scroll_to("report")}>
     <header>
       <h2>"Before and Now"</h2>
       <button class="small" on.click={comparison.keep_as_before()}>"Keep as Before"</button>
@@ -31,6 +27,7 @@ pub view ReportPane() {
       on.pick={comparison.pick(value)}
     />
     <Summary/>
+    <Stretches/>
   </section>
 }
 

@@ -1,4 +1,6 @@
 import test_tabs { BrowserTab, css, wait }
+import ../rules/plan
+import ../rules/trial { Outcome, Setup, Stretch }
 import ../page_helpers {
   endings, head_count, on_platform, open_line, open_panel, open_unseen, point_at,
 }
@@ -21,7 +23,9 @@ fn finished(tab: BrowserTab) -> List<List<Text>> {
 }
 
 fn shows_no_figures(tab: BrowserTab) -> Bool {
-  tab.count(css(".report .note b")) == 0 and rows(tab).all(row => row[1..] == ["…", "…", "…"])
+  tab.count(css(".report .note b")) == 0
+    and rows(tab).all(row => row[1..] == ["…", "…", "…"])
+    and not tab.texts(css(".stretch")).any(text => text.bytes.any(byte => byte.is_digit()))
 }
 
 fn pick(tab: BrowserTab, period: Str) { tab.click(css(".report .segmented button", text: period)) }
@@ -186,7 +190,8 @@ test "a change that's undone never has its figures shown afterward" {
   tab = open_panel()
   tab.press("c")
   if each(true, false) { _ = finished(tab) }
-  for label in ["Blue", "Close the Blue line"] { tab.click(label) }
+  tab.click(css("aside [role=tab]", text: "Blue"))
+  tab.click("Close the Blue line")
   wait(each(5ms, 250ms))
   tab.click("Undo")
   always(() => rows(tab) == opening or shows_no_figures(tab), () => wait(1s))
@@ -204,4 +209,79 @@ test "comparing changes nothing on the map" {
   wait(1m)
   expect head_count(tab) == head_count(idle) and endings(tab) == endings(idle)
   expect tab.screen() == idle.screen()
+}
+
+fn look_at(tab: BrowserTab, line: Str) { tab.click(css(".report [role=tab]", text: line)) }
+
+// The five cars and the stop's time under Before, and then under Now.
+fn averages(tab: BrowserTab, stretch: Str) -> (List<Text>, List<Text>) {
+  cells = tab.texts(css("[aria-label='From {stretch}'] .averages > span"))
+  expect cells.size == 14 and cells[0] == "Before" and cells[7] == "Now"
+  (cells[1..7], cells[8..])
+}
+
+fn tenths(text: Str) -> Int {
+  text.replace(".", "").replace(" s", "").to_int() else panic("a number")
+}
+
+test "each stretch has its own trains' averages, and the stairs' car fills three stations back" {
+  set_time_limit(120s)
+  tab = open_panel()
+  move_stairs(tab)
+  tab.press("c")
+  _ = finished(tab)
+  expect tab.count(css(".stretch")) == 10
+  for stretch, traffic in Outcome.of(Setup { layout: plan.opening(), period: :morning }).traffic {
+    look_at(tab, stretch.line.title)
+    totals = traffic.totals
+    for column, cell in averages(tab, "{stretch.from.title} to {stretch.to.title}").0 {
+      total = if column < 5 { F64(totals.loads[column]) } else { totals.seconds }
+      expect (F64(tenths(cell)) - 10 * total / F64(totals.trains)).abs() <= 0.501
+    }
+  }
+
+  look_at(tab, "Red")
+  (before, now) = averages(tab, "Alder Hill to Millfield")
+  expect tenths(now[4]) >= tenths(before[4]) + 15
+  (was, stands) = averages(tab, "Exchange to Old Market")
+  expect tab.texts(css("[aria-label='From Exchange to Old Market'] .change"))
+    == ["+0.{tenths(stands[5]) - tenths(was[5])} s worse"]
+}
+
+test "a line of either layout can be looked at, with dashes under the other" {
+  set_time_limit(120s)
+  tab = open_panel()
+  open_line(tab, [:orchard, :docks])
+  for label in ["Green", "Close the Green line", "Compare"] { tab.click(label) }
+  _ = finished(tab)
+  expect tab.texts(css(".report [role=tab]")) == ["Red", "Blue", "Green", "Violet"]
+  look_at(tab, "Green")
+  (before, gone) = averages(tab, "Cathedral to Foundry")
+  expect gone.all(it => it == "–") and before.sum(it => tenths(it)) > 0
+  look_at(tab, "Violet")
+  (missing, now) = averages(tab, "Orchard to Docks")
+  expect missing.all(it => it == "–") and now.sum(it => tenths(it)) > 0
+  expect tab.texts(css(".change")) == ["–", "–"]
+
+  for color in ["Red", "Blue", "Violet"] { tab.click("Close the {color} line") }
+  expect tab.texts(css(".report [aria-selected=true]")) == ["Red"]
+  tab.click("Keep as Before")
+  expect finished(tab).size == 6 and tab.count(css(".stretch")) == 0
+}
+
+test "the report fits a phone, and a line can be drawn while it's open" {
+  set_time_limit(120s)
+  tab = open_panel()
+  tab.resize(each(390, 360), 800)
+  for label in ["Green", "Close the Green line", "Compare"] { tab.click(label) }
+  _ = finished(tab)
+  pane = tab.bounding_box(css(".report"))
+  for box in tab.bounding_boxes(css(".report :is(td, button, .stop, .change)")) {
+    expect box.x + box.width <= pane.x + pane.width
+  }
+
+  tab.press("d")
+  wait(250ms)
+  cancel = tab.bounding_box("Cancel")
+  expect cancel.y + cancel.height <= 801
 }

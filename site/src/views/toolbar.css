@@ -11,4 +11,5 @@
 @media (max-width: 760px) {
   .toolbar { margin: 0.4rem 0.4rem 0.25rem; }
   .counts { font-size: 0.68rem; margin-bottom: 0.4rem; margin-left: 0.6rem; }
+  .counts p { gap: 0 0.3em; }
 }
