@@ -303,6 +303,14 @@ pub fn Platform.see_off(edit self, heading: Heading, loads: [Size; car_count], s
     other == heading or identical(@usual(other), (old self).usual(other))
   }
 
+  // The train is added once, to the totals for its own way.
+  claim every way: Heading {
+    (was, now, times) = ((old self).totals(way), @totals(way), Int(way == heading))
+    now.trains == was.trains + times
+      and now.left_behind == was.left_behind + times * result
+      and every car in 0..car_count { now.loads[car] == was.loads[car] + times * loads[car] }
+  }
+
   @sides[Int(heading)].usual.learn(loads, stood)
   var left_behind: Size = 0
 

@@ -145,6 +145,12 @@ pub proof fn everyone_is_counted_once(report: Report) {
     == (arrived.before else 0) + (gave_up.before else 0) + (no_route.before else 0)
 }
 
+// The report itself favors neither side.
+pub proof fn equal_outcomes_differ_in_nothing(report: Report, measure: Measure) {
+  require identical(report.before, report.now)
+  claim if report.figure(measure) returns figure { figure.before == figure.now }
+}
+
 // ## Better and worse
 
 pub type Verdict = better | worse

@@ -31,7 +31,7 @@ pub type Subway {
   turnstile: Turnstile = Turnstile(),
 }
   // Everyone who entered is in a station, on a train or counted out.
-  claim @entered == @lines.sum(line => line.headcount()) + @crossings.size + @turnstile.count()
+  claim @entered == @lines.sum(line => line.headcount()) + @crossings.size + @turnstile.count
   // Riders plan by routes that have every journey that the open lines allow.
   claim @routes.covers(@plan.layout())
   // No line runs twice.
@@ -45,7 +45,7 @@ pub fn Subway.new(plan: Plan) -> Subway {
   subway
 }
 
-pub fn Subway.counted_out(self) -> Int { @turnstile.count() }
+pub fn Subway.counted_out(self) -> Int { @turnstile.count }
 
 pub data Census {
   entered: Int,
@@ -60,7 +60,7 @@ pub data Census {
 // This counts the people who are really there. The passages are part of their stations.
 pub fn Subway.census(self) -> Census {
   claim result.entered == result.in_stations + result.on_trains + result.counted_out
-  claim result.entered == @entered and result.counted_out == @turnstile.count()
+  claim result.entered == @entered and result.counted_out == @turnstile.count
   claim result.counted_out == result.arrived + result.gave_up + result.cut_off
   claim result.arrived == @turnstile.arrived and result.gave_up == @turnstile.gave_up
   claim result.on_trains == @lines.sum(line => line.trains.sum(train => train.headcount()))
@@ -250,6 +250,8 @@ pub data Exit { rider_id: Int, ending: Ending }
 
 pub fn Subway.step(edit self, seconds: F32) -> ignorable List<Exit> {
   claim @entered == old @entered
+  claim @turnstile.arrived == old @turnstile.arrived + result.count(it => it.ending == :arrived)
+  claim @turnstile.gave_up == old @turnstile.gave_up + result.count(it => it.ending == :gave_up)
 
   var exits = List<Exit>()
   for index in 0..@lines.size { @step_line(index, seconds, edit exits) }
@@ -264,8 +266,7 @@ fn Subway.step_line(edit self, index: Int, seconds: F32, edit exits: List<Exit>)
   from = @lines[index].id
   departures = @lines[index].step(seconds)
   for done, leaver in departures {
-    invariant @crossings.size + @turnstile.count()
-      == old (@crossings.size + @turnstile.count()) + done
+    invariant @crossings.size + @turnstile.count == old (@crossings.size + @turnstile.count) + done
 
     match leaver.leaves_by {
       :street => {

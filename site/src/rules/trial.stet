@@ -46,13 +46,22 @@ pub fn Outcome.of(setup: Setup) -> Outcome {
 
 // The first `begun` of the trips have begun. A trip has no fate until it's over.
 type Run { subway: Subway, trips: List<Trip>, fates: List<Fate?>, begun: Int = 0, ticks: Int = 0 }
-  claim every method { @fates.size == old @fates.size }
+  claim every method {
+    @fates.size == old @fates.size and identical(@trips, old @trips)
+  }
 
 fn Run.new(layout: Plan, take trips: List<Trip>) -> Run {
   Run { subway: Subway(layout.without_history()), fates: List.filled(trips.size, none), trips }
 }
 
 fn Run.tick(edit self) {
+  // Only the crowd come down the stairs, each at their own place and moment.
+  claim before Subway.enter(_, rider, from) {
+    any trip in old @trips {
+      identical(trip.rider, rider) and trip.from == from and trip.tick == old @ticks
+    }
+  }
+
   while @trips.get(@begun) is some(trip) and trip.tick == @ticks {
     if not @subway.enter(trip.rider, trip.from) { @fates[@begun] = Fate.no_route }
     @begun += 1

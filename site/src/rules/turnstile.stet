@@ -5,16 +5,16 @@ import ./plan { Plan }
 import ./subway { Crossing, has_way_in }
 
 pub type Turnstile {
+  pub readonly count: Int = 0,
   pub readonly arrived: Int = 0,
   pub readonly gave_up: Int = 0,
   pub readonly cut_off: Int = 0,
 }
+  claim @count == @arrived + @gave_up + @cut_off
   // Whoever goes with a line or a passage is cut off, whatever they were doing.
   claim every method except [let_out] { @arrived == old @arrived and @gave_up == old @gave_up }
 
 pub fn Turnstile.new() -> Turnstile { Turnstile {} }
-
-pub fn Turnstile.count(self) -> Int { @arrived + @gave_up + @cut_off }
 
 // Someone has gone up the stairs, which a Leaver only makes for with a cause.
 pub fn Turnstile.let_out(edit self, leaver: Leaver) {
@@ -23,6 +23,7 @@ pub fn Turnstile.let_out(edit self, leaver: Leaver) {
   claim @gave_up == old @gave_up + Int(leaver.ending() == :gave_up)
   claim @cut_off == old @cut_off + Int(leaver.ending() == :cut_off)
 
+  @count += 1
   match leaver.ending() {
     :arrived => @arrived += 1
     :gave_up => @gave_up += 1
@@ -34,7 +35,7 @@ pub fn Turnstile.let_out(edit self, leaver: Leaver) {
 pub fn Turnstile.clear_line(edit self, closed: Line, plan: ProofOnly<Plan>) {
   proved require not closed.has_same_track(plan.stops_of(closed.id))
 
-  @cut_off += closed.in_stations() + closed.on_trains()
+  @cut(closed.in_stations() + closed.on_trains())
 }
 
 // Someone's passage no longer leads to a platform.
@@ -45,5 +46,10 @@ pub fn Turnstile.clear_passage(
 ) {
   proved require not has_way_in(lines, crossing.to, crossing.place, :line(crossing.from))
 
-  @cut_off += 1
+  @cut(1)
+}
+
+fn Turnstile.cut(edit self, people: Int) {
+  @count += people
+  @cut_off += people
 }

@@ -3,7 +3,10 @@ import icons { Icon }
 import ../comparison
 import ../rules/report { Figure, Measure }
 
-pub table Side | title: Str { before | "Before"; now | "Now" }
+pub table Side | title: Str {
+  before       | "Before"
+  now          | "Now"
+}
 
 pub fn Side.of(self, figure: Figure) -> Int? {
   if self == :before { figure.before } else { figure.now }
@@ -12,11 +15,7 @@ pub fn Side.of(self, figure: Figure) -> Int? {
 pub view Amount(measure: Measure, side: Side) {
   live figure = comparison.current?.figure(measure)
 
-  if @figure is some(it) {
-    {written(measure, side.of(it))}
-  } else {
-    "…"
-  }
+  if @figure is some(it) { {written(measure, side.of(it))} } else { "…" }
 }
 
 // Better and worse each have a word and a sign, as well as a color.

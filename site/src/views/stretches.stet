@@ -16,6 +16,7 @@ pub view Stretches() {
   live lines = comparison.wanted.lines()
 
   line = @lines.first_where(it => it == @chosen) else @lines.first() else return
+
   <tabs.Tabs
     id="compared"
     aria-label="Lines of either layout"
@@ -29,9 +30,15 @@ pub view Stretches() {
     }
   </tabs.Tabs>
   <tabs.Panel id="compared">
-    <p class="caption"><span>"Average riders in each car"</span><span>"Stop"</span><span>"Change"</span></p>
+    <p class="caption">
+      <span>"Average riders in each car"</span><span>"Stop"</span><span>"Change"</span>
+    </p>
     for stretch in comparison.wanted.stretches(line) key (stretch.from, stretch.to) {
-      <div class="stretch" role="group" aria-label="From {stretch.from.title} to {stretch.to.title}">
+      <div
+        class="stretch"
+        role="group"
+        aria-label="From {stretch.from.title} to {stretch.to.title}"
+      >
         <h3>"{stretch.from.title} → {stretch.to.title}"</h3>
         <Averages stretch={stretch} side={:before}/>
         <Averages stretch={stretch} side={:now}/>
@@ -46,8 +53,14 @@ view Averages(stretch: Stretch, side: Side) {
     <span>{side.title}</span>
     for car in 0..car_count {
       measure = Measure.load(stretch, car)
-      tenths = if comparison.current is some(report) { side.of(report.figure(measure)) } else { none }
-      <CarLoad load={tenths.map(it => F32(it) / 10)}><Amount measure={measure} side={side}/></CarLoad>
+      tenths = if comparison.current is some(report) {
+        side.of(report.figure(measure))
+      } else {
+        none
+      }
+      <CarLoad load={tenths.map(it => F32(it) / 10)}>
+        <Amount measure={measure} side={side}/>
+      </CarLoad>
     }
     <span class="stop"><Amount measure={:stand(stretch)} side={side}/></span>
   </div>
