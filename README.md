@@ -10,6 +10,7 @@ Each dot is a rider, colored by what they mind most. A car is cool while it has 
 - **Draw a line** through any of the city's fifteen places, or close one. Lines that meet get a passage.
 - **Click a platform** to look closer, and then **a rider** to follow them and see what each door cost.
 - **Change the hour,** from the morning rush to a match at the stadium, or fill the city with one kind of rider.
+- **Compare** the layout that you've drawn with an earlier one, on the very same riders, to see what your move did. Dragging Red's stairs at Exchange to the far end takes those who give up in a morning's trial from 83 to 44.
 
 The Red line opens with one end packed, and once a long morning has settled, it leaves about 220 people behind each minute. With its exits well placed, it leaves about 35. A second line beside it, from Alder Hill to Exchange, does about as well. Someone who's left by two trains counts twice.
 
@@ -26,10 +27,14 @@ These are proved in site/src/rules, for every call that doesn't panic:
 - **The busiest door decides how long a train stands.** A stop's count of beats is exactly the most people who really passed any one door, and the train can't move until every door has shut. A door only shuts when nobody is due off by it, and either nobody is ready to board or the car is full. That a stop takes 1.3 seconds, and 0.3 more for each beat, is only tested.
 - **Everyone who entered is in a station, on a train or counted out,** through any change to the lines. The figures under the map are counted from the people who are there, and always add up. That's a rule about numbers, so it's only tested that nobody is in two places.
 - **Nobody is counted out without a cause.** They're at their destination, or full cars have left them behind three times, or the line or the passage that they were in has gone, or no line at the station where they plan has a route for them. The routes that they plan by miss no journey that the open lines allow. It's only tested that lines and passages go only when a line is closed, that one full car counts just once, that nobody's destination or weights change on the way, and that everyone gets out in the end.
+- **Those who arrived, gave up and were cut off add up to those counted out.** Whoever goes up the stairs is counted by the cause that sent them there, and only as arrived at their own destination. A change to the lines adds to none of the three but those cut off.
+- **In each layout of a trial, those who arrived, gave up and had no route add up to those who set out,** and as many set out in both. Only the trial's crowd come down the stairs, each at their own place and moment. That each gets just one fate is checked on every run, and it's only tested that it's the right one.
+- **A report is only made from outcomes for the layouts, time of day and kind of rider that it's asked for.** Equal outcomes give equal figures on both sides. That equal layouts give equal outcomes, and that the page asks for the current ones, are only tested.
+- **The riders that a report picks for its average journey are exactly those who arrived in both layouts.** The journeys' times, the averages and the counts of those left behind are only tested.
 
-The rest is only tested: that routes are the quickest, how riders divide between lines and keep to them, who plans afresh and when, where platforms are built, that tracks are smooth, the limits on lines, that trains keep apart, the wear, and all that the page shows. site/src/rules/journeys.tests follows every rider through crowded days and generated edits, and keeps its own record of why each one left, and of who had to plan afresh. The tests in site/src/app.tests look in the picture for tracks, platforms, stairs, passages, fans, cars, doors and riders.
+The rest is only tested: that routes are the quickest, how riders divide between lines and keep to them, who plans afresh and when, where platforms are built, that tracks are smooth, the limits on lines, that trains keep apart, the wear, and all that the page shows. site/src/rules/journeys.tests follows every rider through crowded days and generated edits, and keeps its own record of why each one left, and of who had to plan afresh. site/src/rules/trial.tests counts each figure of a trial again from what an onlooker could see, on generated layouts. The tests in site/src/app.tests look in the picture for tracks, platforms, stairs, passages, fans, cars, doors and riders.
 
-Some things aren't proved, but are checked as it runs, and panic if they're false: that a ride ends on its own line, that there's a way out at its end, that nobody walks on toward a passage that has gone, that a platform has a staircase and room for another way, that a bend can be laid, and that a drafted line can be built.
+Some things aren't proved, but are checked as it runs, and panic if they're false: that a ride ends on its own line, that there's a way out at its end, that nobody walks on toward a passage that has gone, that a platform has a staircase and room for another way, that a bend can be laid, that a drafted line can be built, and that everyone in a trial has one fate.
 
     stet prove --thorough
     stet test --thorough --scripts
@@ -65,17 +70,17 @@ Some things aren't proved, but are checked as it runs, and panic if they're fals
 - The same layouts, time of day and kind of rider always give the same figures. Layouts that look the same are the same, whichever of a platform's staircases was built first.
 - The report counts who set out, arrived, gave up or had no route, and each time that a full car left someone behind, to the end of the trial.
 - The average journey is from coming down the stairs to going up them. It covers only those who arrived in both layouts, so that losing riders can't pass for speed.
-- For each stretch and direction of a line, it has each car's average load on leaving, and how long trains stood first, over the trains that left in those 150 seconds. Stretches match by their line's color and their two stations. If the line has been drawn again from its other end, Before's cars are turned to match, so that a column is the same car of the train.
-- A difference is Now less Before, as they're shown. A figure with nothing to measure is a dash, and so is its difference.
+- For each stretch and direction of a line, it has each car's average load on leaving, and how long trains stood at the station that they left, over the trains that left in those 150 seconds. Stretches match by their line's color and their two stations. If the line has been drawn again from its other end, Before's cars are turned to match, so that a column is the same car of the train.
+- A difference is Now less Before, as they're shown, and is marked better or worse. A car's load isn't marked, since a fuller car may have relieved a packed one. A figure with nothing to measure is a dash, and so is its difference.
 - It runs again after any change to either layout, or to the trial's time of day or riders. For a drag, that's on the drop. Until it's done, it says so, and shows no figures.
 - Comparing changes nothing on the map, and loses no half-drawn line.
 
 ## The code
-It's all in site/src. rules/ has the subway, with no page in it: start with choice.stet, boarding.stet and subway.stet. routes.stet and course.stet say which way a rider goes, and leaver.stet and turnstile.stet say who may be counted out. scene/ has the shaders, and views/ has the markup. The files beside app.stet hold the page's state, and take its input.
+It's all in site/src. rules/ has the subway, with no page in it: start with choice.stet, boarding.stet and subway.stet. routes.stet and course.stet say which way a rider goes, and leaver.stet and turnstile.stet say who may be counted out. crowd.stet, trial.stet and report.stet compare two layouts. scene/ has the shaders, and views/ has the markup. The files beside app.stet hold the page's state, and take its input. Of those, comparison.stet runs each layout's trial in a worker, so that the page keeps drawing.
 
-The page uses Stet's look, tabs, dialog, tooltips, shortcuts, icons, undo, gestures and zoom buttons. It leaves these:
+The page uses Stet's look, tabs, dialog, tooltips, shortcuts, icons, undo, gestures and zoom buttons, and a data table for the report's totals. It leaves these:
 - extra/zoomable's frame, which scales a finished picture, where this one is drawn afresh at each zoom.
-- extra/data_table, since the line's diagram is a drawing of platforms and cars, with nothing to sort or filter.
+- extra/data_table for the line's diagram and the report's stretches, which are drawings of platforms and cars, with nothing to sort or filter.
 - widgets/range_slider, whose two thumbs can't pass each other as a platform's ways have to.
 - widgets/toasts, since a stroke can be refused many times, and one line of status is calmer.
-- extra/panes, since the diagram has one right width.
+- extra/panes, since the diagram and the report each have one right width.

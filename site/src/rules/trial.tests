@@ -108,3 +108,21 @@ test "it doesn't matter which of two lines was drawn first" {
   _ = redrawn.open_line([:orchard, :docks])
   expect_same_outcome(built, redrawn)
 }
+
+test "five long lines come out as an onlooker would count them" {
+  set_time_limit(120s)
+  lines: List<List<Place>> = [
+    [:old_market, :saltmarsh, :weavers, :beacon, :stadium, :foundry, :alder_hill],
+    [:saltmarsh, :exchange, :docks, :stadium, :old_market, :beacon, :northgate, :weavers, :orchard],
+    [
+      :millfield, :foundry, :cathedral, :northgate, :university, :exchange, :old_market, :stadium,
+      :orchard,
+    ],
+    [:docks, :millfield, :alder_hill, :weavers, :foundry, :exchange, :university, :beacon],
+    [:union_square, :alder_hill, :saltmarsh, :orchard, :northgate, :university],
+  ]
+
+  var layout = Plan()
+  for places in lines { _ = layout.open_line(places) }
+  expect_as_watched(Setup { layout, period: :night })
+}

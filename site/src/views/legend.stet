@@ -33,7 +33,7 @@ pub view Legend() {
 pub view Help() {
   <dialog.Dialog aria-label="Help" on.close={commands.show_help(false)}>
     <div class="stack">
-      <h2>"Why is one end packed?"</h2>
+      <h2 tabindex="-1" autofocus>"Why is one end packed?"</h2>
       <p>
         "Each rider adds up three things for every door: the walk to it now, the walk from it to their exit later, and the crowd that they expect. They weigh those in their own way, and take the cheapest door."
       </p>
@@ -42,6 +42,13 @@ pub view Help() {
       </p>
       <p>
         "Point at a staircase or the end of a passage to see who's bound for it, and drag it to move them. Click a platform to look closer, and then a rider to see why they chose as they did."
+      </p>
+      <h2>"Did my move help?"</h2>
+      <p>
+        "Compare sends the very same people through two layouts, and reports what became of them. Now is the one that's drawn. Before is the opening one, until you press Keep as Before. Each starts empty, people set out for 150 seconds, and it runs until they're all out."
+      </p>
+      <p>
+        "Go on editing, and it runs again. The map carries on as it would have. Under it, those who are cut off were left with no route, or went with a line or a passage that you closed."
       </p>
       <shortcuts.Sheet commands={commands.all}/>
       <button class="primary" on.click={commands.show_help(false)}>"Back to the trains"</button>

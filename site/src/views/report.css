@@ -1,4 +1,5 @@
-.report { display: flex; flex-direction: column; gap: 0.6rem; padding: 0 1rem 1rem; background: #0d1220; border-bottom: 1px solid #1f2840; }
+/* On a phone, the report lies over a followed rider's card. */
+.report { position: relative; z-index: 2; display: flex; flex-direction: column; gap: 0.6rem; padding: 0 1rem 1rem; background: #0d1220; border-bottom: 1px solid #1f2840; }
 .report > :global(*) { flex: none; }
 
 /* The status stays in view, however far the report is scrolled. */

@@ -205,8 +205,10 @@ test "comparing changes nothing on the map" {
   pick(tab, "Evening")
   expect finished(tab) != opening
   tab.click("Keep as Before")
-  tab.press("c")
+  stays_open = each(false, true)
+  if not stays_open { tab.press("c") }
   wait(1m)
+  if stays_open { tab.press("c") }
   expect head_count(tab) == head_count(idle) and endings(tab) == endings(idle)
   expect tab.screen() == idle.screen()
 }
