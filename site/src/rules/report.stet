@@ -105,6 +105,7 @@ fn Report.read(self, side: Outcome, measure: Measure) -> Int? {
 
 // The riders whom the average journey covers, on both sides.
 pub fn Report.arrived_in_both(self) -> List<Int> {
+  claim every later in 1..result.size { result[later - 1] < result[later] }
   claim every id in result {
     @before.fates[id] is :arrived(_) and @now.fates[id] is :arrived(_)
   }

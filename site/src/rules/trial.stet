@@ -32,6 +32,11 @@ pub type Outcome {
 pub fn Outcome.of(setup: Setup) -> Outcome {
   claim identical(result.setup, setup)
 
+  // The layout has no say in who's in the crowd.
+  claim before Run.new(layout, trips) {
+    identical(layout, setup.layout) and identical(trips, crowd.draw(setup.period, setup.only))
+  }
+
   var run = Run(setup.layout, crowd.draw(setup.period, setup.only))
   while run.ticks < setting_out_ticks { run.tick() }
   traffic = traffic_so_far(run.subway)
@@ -51,6 +56,8 @@ type Run { subway: Subway, trips: List<Trip>, fates: List<Fate?>, begun: Int = 0
   }
 
 fn Run.new(layout: Plan, take trips: List<Trip>) -> Run {
+  claim identical(result.trips, trips)
+
   Run { subway: Subway(layout.without_history()), fates: List.filled(trips.size, none), trips }
 }
 
