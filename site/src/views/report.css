@@ -10,6 +10,7 @@ p { margin: 0; font-size: 0.82rem; line-height: 1.4; color: var(--muted-foregrou
 .note { font-size: 0.75rem; }
 .note b { color: var(--foreground); }
 .part { padding-left: 0.6rem; }
+.report :global(tr) { --row-background: #0d1220; }
 .report :global(:is(th, td)) { height: auto; padding: 0.2rem 0.35rem; border-color: #1f2840; background: #0d1220; font-size: 0.82rem; font-variant-numeric: tabular-nums; }
 .report :global([role="tabpanel"]) { padding: 0; margin: 0; }
 .report :global([role="tablist"]) { gap: 0.8rem; }
