@@ -61,6 +61,18 @@ Some things aren't proved, but are checked as it runs, and panic if they're fals
 - The whole-map view has room for every platform and name that any lines could have, between the controls above and below it. So it doesn't move when a line is opened.
 - A reload starts the same morning again, with nothing saved.
 
+## Small cars
+Each line has a switch in its panel, "Small cars". A small car holds 14 riders, where a usual one holds 18. It has the same eight seats, two doors and length.
+
+- The switch can be flipped at any time, and the line stays open. It's off when the page opens, and on a newly drawn line.
+- A small car is full at 14. Routes, the cost of a door and the time that a stop takes follow the rules above.
+- **A car with more than 14 aboard can't be made small at once,** since no car may exceed its capacity, and nobody may be put off without a cause. It stays a usual car until it's down to 14, and until then it's full: it's red, and takes nobody on. Every other change of size is immediate, even while paused.
+- Being left behind goes by whether the car is full as it leaves. So if it gains room after a door has shut, by a flip or because an overfull car went on emptying by its other door, those at the shut door wait for the next train, as a latecomer does.
+- A flip moves nobody, and riders learn the new loads train by train. So the panel may show loads over 14 for a while.
+- The switch is part of the layout. One flip is one step of Undo, and changes no other line's cars. A closed line that Undo brings back has the cars that it had, and "Keep as Before" keeps them.
+- The report says which lines have small cars in Before and in Now, and colors each side's loads by that side's cars.
+- The legend's "Full at" follows the line that the panel shows. It's 18 while a line is being drawn, or if there's none.
+
 ## Comparing two layouts
 "Compare", or the key C, opens and closes a report on two layouts. **Now** is the one that's drawn, without any half-drawn line. **Before** is the opening layout until you press "Keep as Before", and Undo and Redo never change it.
 
