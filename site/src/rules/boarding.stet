@@ -1,5 +1,5 @@
 // What happens at the doors while a train stands at a platform.
-import ./car { Car, capacity }
+import ./car { Car }
 import ./dwell { Dwell, Move }
 import ./leaver { Leaver }
 import ./platform { Platform }
@@ -13,7 +13,7 @@ pub spec fn headcount(cars: Cars) -> Int { cars.sum(car => car.passengers.size) 
 // Nobody is due off by the door, and either nobody is ready to board by it or the car is full.
 pub spec fn is_done(car: Car, platform: Platform, heading: Heading, door: Door) -> Bool {
   not car.has_leaver(door, platform.place)
-    and (car.load() == capacity or not platform.has_boarder(heading, door))
+    and (car.load() >= car.wanted.capacity or not platform.has_boarder(heading, door))
 }
 
 // Everyone is in the car that their door belongs to, so the door can let them off.

@@ -6,19 +6,34 @@ import ./routes { Rerouting }
 import ./site { Site, platform_edge, track_offset }
 import ./sizes { CarNumber, Door, car_length, car_of }
 
-pub const capacity = 18
+pub const most_aboard = 18
 pub const seat_count = 8
 
+// Cars of either size have the same seats, doors and length.
+pub table CarSize | capacity: Size {
+  usual           | most_aboard
+  small           | 14
+}
+
 // Where each passenger goes, measured from the middle of the car. The seats come first.
-pub const spots: [Vec2; capacity] = [
+pub const spots: [Vec2; most_aboard] = [
   vec2(-5.9, -2.4), vec2(5.9, 2.4), vec2(1.2, -2.4), vec2(-1.2, 2.4),
   vec2(5.9, -2.4), vec2(-5.9, 2.4), vec2(-1.2, -2.4), vec2(1.2, 2.4),
   vec2(-3.55, 0), vec2(3.55, 0), vec2(-1.2, 0), vec2(5.9, 0), vec2(-5.9, 0), vec2(1.2, 0),
   vec2(-3.55, -2.4), vec2(3.55, 2.4), vec2(3.55, -2.4), vec2(-3.55, 2.4),
 ]
 
-pub type Car { pub readonly passengers: List<Passenger> = [] }
-  claim @passengers.size <= capacity
+// `wanted` is the size that its line runs. Nobody is put off to make a car small, so one with too
+// many aboard keeps its `size` for now.
+pub type Car {
+  pub readonly passengers: List<Passenger> = [],
+  pub readonly size: CarSize = :usual,
+  pub readonly wanted: CarSize = :usual,
+}
+  claim @passengers.size <= @size.capacity
+  // It's the size that's wanted whenever its riders fit in that.
+  claim @size == @wanted or @passengers.size > @wanted.capacity
+  claim every method except [refit] { @wanted == old @wanted }
 
 pub fn Car.new() -> Car {
   claim result.load() == 0
@@ -28,7 +43,15 @@ pub fn Car.new() -> Car {
 
 pub fn Car.load(self) -> Size { @passengers.size }
 
-pub fn Car.is_full(self) -> Bool { @load() == capacity }
+// A car that's waiting to be small takes nobody on.
+pub fn Car.is_full(self) -> Bool { @load() >= @wanted.capacity }
+
+pub fn Car.refit(edit self, wanted: CarSize) {
+  claim @wanted == wanted and identical(@passengers, old @passengers)
+
+  @wanted = wanted
+  if @passengers.size <= wanted.capacity { @size = wanted }
+}
 
 pub spec fn Car.has_only_its_own(self, number: Int) -> Bool {
   every passenger in @passengers { car_of(passenger.choice.door) == number }
@@ -65,7 +88,9 @@ pub fn Car.let_off(edit self, door: Door, place: Place) -> Passenger? {
   }
 
   index = try @passengers.find_last_where(passenger => is_due_off(passenger, door, place))
-  @passengers.swap_remove(index)
+  leaver = @passengers.swap_remove(index)
+  if @passengers.size <= @wanted.capacity { @size = @wanted }
+  leaver
 }
 
 pub fn Car.admits(self, door: Door, place: Place) -> Bool {
@@ -74,7 +99,7 @@ pub fn Car.admits(self, door: Door, place: Place) -> Bool {
 
 // This is the only way aboard, so every caller has to prove that people get off first.
 pub fn Car.let_on(edit self, take passenger: Passenger, place: Place) {
-  proved require @passengers.size < capacity
+  proved require @passengers.size < @wanted.capacity
   proved require every other in @passengers {
     other.leg.gets_off_at != place or other.choice.door != passenger.choice.door
   }

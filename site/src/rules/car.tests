@@ -16,8 +16,32 @@ test "a car takes 18 and no more" {
   expect not car_with(List.filled(18, passenger(0, :stadium))).admits(1, :exchange)
 }
 
+test "a small car takes 14 and no more" {
+  var car = car_with(List.filled(13, passenger(0, :stadium)))
+  car.refit(:small)
+  expect car.size == :small and car.admits(1, :exchange)
+  car.let_on(passenger(1, :stadium), :exchange)
+  expect car.is_full() and not car.admits(1, :exchange)
+  car.refit(:usual)
+  expect car.size == :usual and car.admits(1, :exchange)
+}
+
+test "a car with too many aboard takes nobody on, and is small once it's down to 14" {
+  aboard = each(15, 18)
+  var car = car_with(List.filled(aboard, passenger(0, :exchange)))
+  car.refit(:small)
+  for load in reverse 15..=aboard {
+    expect car.load() == load and car.size == :usual and not car.admits(1, :exchange)
+    _ = car.let_off(0, :exchange)
+  }
+
+  expect car.size == :small and not car.admits(1, :exchange)
+  _ = car.let_off(0, :exchange)
+  expect car.admits(1, :exchange)
+}
+
 test "passengers find spots of their own inside the car" {
-  var car = car_with(List.filled(capacity, passenger(2, :stadium)))
+  var car = car_with(List.filled(18, passenger(2, :stadium)))
   for _ in 0..100 { car.settle(1, 0.1) }
   for index, aboard in car.passengers {
     expect 17 < aboard.rider.at.x < 31 and 14 < aboard.rider.at.y < 20

@@ -1,13 +1,18 @@
 import ./choice { Outlook, Weights }
-import ./city { Place }
+import ./city { LineId, Place }
 import ./leaver { Leaver }
-import ./plan
+import ./plan { Plan }
 import ./platform { Platform }
 import ./rider { Passenger, Rider }
 import ./routes { Leg }
 import ./sizes { Door, door_count, door_position }
 
 pub const planner = Weights { walk_now: 1, walk_later: 20, crowd: 1 }
+
+// The slow models' own idea of how many fill a line's cars.
+pub fn full_at(drawn: Plan, line: LineId) -> Int {
+  if drawn.car_size(line) == :small { 14 } else { 18 }
+}
 
 pub fn bound_for(destination: Place, id: Int = 0) -> Rider {
   Rider { id, weights: planner, destination }

@@ -1,7 +1,8 @@
 // Follows every rider from outside, and asks of each who disappears why they were counted out.
 import ./city { LineId, Place }
 import ./demand { Demand, Period }
-import ./helpers { planner }
+import ./helpers { full_at, planner }
+import ./line { Line }
 import ./plan { Edit, Plan }
 import ./rider { Rider }
 import ./routes { Heading, least_times, reachable }
@@ -15,11 +16,13 @@ const tick: F32 = 0.25
 type Ending = arrived | gave_up | lost_a_line | no_route
 
 // `full_cars` is the audit's own count, for the platform that they're on. They `must_plan` from
-// when a line that they needed is closed until they're next on a platform.
+// when a line that they needed is closed until they're next on a platform. They're
+// `shut_out` if their door of the standing train has been seen shut, with its car full.
 data Diary {
   last_seen: Sighting,
   at_door_for: F32 = 0,
   full_cars: Int = 0,
+  shut_out: Bool = false,
   has_lost_a_line: Bool = false,
   must_plan: Bool = false,
   has_no_route: Bool = false,
@@ -35,6 +38,7 @@ data Audit {
   times: Times = times_in(plan.opening()),
   diaries: Map<Int, Diary> = Map(),
   endings: List<Ending> = [],
+  flipped: Set<LineId> = Set(),
 }
 
 // Finds everyone, and accounts for whoever is missing.
@@ -167,6 +171,7 @@ fn Audit.step(edit self) {
       expect line.track.between(line.distance_of(train), line.distance_of(ahead)) > 90
       (at, going) = line.call_of(train)
       expect_clear_doorways(train, line.platforms[at], going)
+      @look_in_cars(line, train)
       if standing[number][index] is some((stop, heading)) and train.dwell is none {
         @see_off(line.id, line.stops[stop].place, heading, train)
       }
@@ -176,17 +181,41 @@ fn Audit.step(edit self) {
   @look()
 }
 
+// Each car is its line's size unless its riders wouldn't fit, and then none of them is new.
+fn Audit.look_in_cars(edit self, line: Line, train: Train) {
+  capacity = full_at(@subway.plan, line.id)
+  for car in train.cars {
+    expect car.load() <= 18 and (car.size == :small) == (capacity == 14 and car.load() <= 14)
+    for passenger in car.passengers[min(capacity, car.load())..] {
+      expect @diaries[passenger.rider.id].last_seen.activity is :riding(_)
+    }
+  }
+
+  // Only on a line whose switch has been flipped can a car gain room after it has shut a door.
+  if not @flipped.has(line.id) { return }
+  dwell = train.dwell else return
+  (stop, heading) = line.call_of(train)
+  for waiter in line.platforms[stop].waiting.filter(it => it.passenger.leg.heading == heading) {
+    door = waiter.passenger.choice.door
+    if not dwell.doors[door].is_open and train.cars[door / 2].load() >= capacity {
+      if edit @diaries.get(waiter.passenger.rider.id) is some(diary) { diary.shut_out = true }
+    }
+  }
+}
+
 // The train carries nobody past their stop, and only a full car leaves someone who was there first.
 fn Audit.see_off(edit self, line: LineId, place: Place, heading: Heading, train: Train) {
   expect train.cars.all(car => car.passengers.all(it => it.leg.gets_off_at != place))
   for _, edit diary in @diaries {
     :waiting(at, passenger) = diary.last_seen.activity else continue
     if diary.last_seen.line != line or at != place or passenger.leg.heading != heading { continue }
-    if train.cars[passenger.choice.door / 2].load() == 18 {
+    if train.cars[passenger.choice.door / 2].load() >= full_at(@subway.plan, line) {
       diary.full_cars += 1
     } else {
-      expect diary.at_door_for <= train.stood
+      expect diary.at_door_for <= train.stood or diary.shut_out
     }
+
+    diary.shut_out = false
   }
 }
 
@@ -206,6 +235,10 @@ fn Audit.follow(edit self, drawn: Plan) {
     was = @times[seen.rider.destination].get(next) else continue
     if after[seen.rider.destination].get(next) is some(now) and now <= was { continue }
     diary.must_plan = true
+  }
+
+  for line in drawn.lines() {
+    if drawn.car_size(line) != @subway.plan.car_size(line) { @flipped.add(line) }
   }
 
   lost = @diaries.count((_, diary) => diary.has_lost_a_line)
@@ -333,6 +366,22 @@ test "through any edits, nobody is counted out without a cause" (
   }
 
   audit.empty()
+}
+
+test "whenever Red's cars are flipped in the rush, none is overfilled and nobody is put off" (
+  seed: u8,
+  waits: [u8; 5],
+) {
+  set_time_limit(120s)
+  var audit = Audit {}, demand = Demand(seed)
+  audit.run_for(edit demand, 30)
+  for wait in waits {
+    audit.run_for(edit demand, wait % 12)
+    audit.change(:flip_cars(:red))
+  }
+
+  audit.empty()
+  expect audit.endings.all(it => it is :arrived | :gave_up)
 }
 
 test "someone may give up from the foot of the stairs" {

@@ -1,5 +1,6 @@
 // One running line: its platforms, its trains and everyone on them.
 import shading { clamp, exp }
+import ./car { CarSize }
 import ./city { LineId, Place }
 import ./course { Course, Intent }
 import ./leaver { Leaver }
@@ -32,6 +33,7 @@ pub type Line {
   pub readonly track: Track,
   pub readonly platforms: List<Platform>,
   pub readonly trains: List<Train>,
+  pub readonly car_size: CarSize = :usual,
   pub readonly left_behind: F32 = 0,
 }
   claim every method { @id == old @id }
@@ -135,6 +137,12 @@ pub fn Line.hear(edit self, change: Rerouting) {
   for edit train in @trains { train.hear(change) }
 }
 
+// Changes the cars while the line runs, and moves nobody.
+pub fn Line.refit(edit self, size: CarSize) {
+  @car_size = size
+  for edit train in @trains { train.refit(size) }
+}
+
 pub fn Line.has_same_track(self, stops: [Stop]) -> Bool {
   @stops.map(stop => (stop.place, stop.site)) == stops.map(stop => (stop.place, stop.site))
 }
@@ -234,9 +242,10 @@ fn Line.stand(edit self, index: Int, seconds: F32) {
 
   // Those who are waiting see it go once, with the loads that it really has.
   claim Platform.see_off.calls.size == Int(@trains[index].dwell is none)
-  claim every Platform.see_off(seen_from, way, loads, _) returned _ {
+  claim every Platform.see_off(seen_from, way, loads, size, _) returned _ {
     (number, going) = (old self).call_of(old @trains[index])
     way == going
+      and size == @car_size
       and @stops.get(number)?.place == seen_from.place
       and every car in 0..car_count { loads[car] == @trains[index].cars[car].load() }
   }
@@ -262,7 +271,7 @@ fn Line.stand(edit self, index: Int, seconds: F32) {
   (stop, heading) = @call_of(@trains[index])
   edit train = @trains[index]
   if not train.stand(seconds, edit @platforms[stop], heading) { return }
-  stranded = @platforms[stop].see_off(heading, train.loads(), train.stood)
+  stranded = @platforms[stop].see_off(heading, train.loads(), @car_size, train.stood)
   @left_behind += F32(stranded) * 60 / memory_seconds
   next = (train.berth + 1) % @track.berths.size
   train.leave_for(next, @track.between(@track.berths[train.berth], @track.berths[next]))

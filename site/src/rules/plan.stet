@@ -1,5 +1,6 @@
-// The subway as it's drawn: its lines, their platforms, and the ways in and out of those.
+// The subway as it's drawn: its lines, their cars and platforms, and the ways in and out of those.
 import shading { Vec2 }
+import ./car { CarSize }
 import ./city { LineId, Place }
 import ./site { Site }
 import ./sizes { Along, platform_length }
@@ -15,12 +16,18 @@ pub type Refusal = too_short | no_colors_left | visited(Place) | too_sharp(Place
 // Names one staircase, or one end of a passage.
 pub data WayId { line: LineId, place: Place, index: Int }
 
-// Each line's stops are together, and in the order that its trains call at them.
-pub type Plan { pub readonly stops: List<Stop> = [] }
+// Each line's stops are together, and in the order that its trains call at them. A color that has
+// no line has usual cars.
+pub type Plan {
+  pub readonly stops: List<Stop> = [],
+  car_sizes: [CarSize; LineId.all.size] = [CarSize.usual; LineId.all.size],
+}
 
 pub fn Plan.new() -> Plan { Plan {} }
 
 pub fn Plan.stops_of(self, line: LineId) -> List<Stop> { @stops.filter(stop => stop.line == line) }
+
+pub fn Plan.car_size(self, line: LineId) -> CarSize { @car_sizes[Int(line)] }
 
 pub fn Plan.is_full(self, place: Place) -> Bool {
   @stops.count(stop => stop.place == place) >= most_lines_at_a_place
@@ -119,6 +126,12 @@ fn usual_staircase(stop: Stop) -> Int {
 pub fn Plan.close_line(edit self, line: LineId) {
   @stops.retain(stop => stop.line != line)
   for edit stop in @stops { stop.ways.retain(way => way.leads_to != :line(line)) }
+  @car_sizes[Int(line)] = :usual
+}
+
+pub fn Plan.flip_cars(edit self, line: LineId) {
+  if not @has_line(line) { return }
+  @car_sizes[Int(line)] = if @car_size(line) == :usual { :small } else { :usual }
 }
 
 pub fn Plan.move_way(edit self, way: WayId, wanted: Int) {
@@ -145,7 +158,10 @@ pub fn Plan.remove_staircase(edit self, line: LineId, place: Place) {
 // they were built. This lists them along the platform, so plans that look the same also run the
 // same.
 pub fn Plan.without_history(self) -> Plan {
-  Plan { stops: @stops.map(stop => Stop { ..stop, ways: stop.ways.sorted_by(way => way.at) }) }
+  Plan {
+    ..self,
+    stops: @stops.map(stop => Stop { ..stop, ways: stop.ways.sorted_by(way => way.at) }),
+  }
 }
 
 // The subway that the page opens with. The busy exits of the Red line are all toward its start.

@@ -7,6 +7,7 @@ pub type Edit =
   | open(List<Place>)
   | draw([Place; 10])
   | close(LineId)
+  | flip_cars(LineId)
   | move(stop: u8, way: u8, to: i8)
   | add_staircase(stop: u8)
   | remove_staircase(stop: u8)
@@ -22,6 +23,7 @@ pub fn apply(edit plan: Plan, change: Edit) {
       }
     }
     :close(line) => plan.close_line(line)
+    :flip_cars(line) => plan.flip_cars(line)
     :move(number, way, to) => {
       stop = numbered(plan, number) else return
       plan.move_way(WayId { line: stop.line, place: stop.place, index: way % 4 }, to)
@@ -59,6 +61,7 @@ fn exits(plan: Plan, line: LineId, place: Place, outlet: Outlet) -> List<Along> 
 }
 
 fn expect_sound(plan: Plan) {
+  expect LineId.all.all(line => plan.has_line(line) or plan.car_size(line) == :usual)
   for line in plan.lines() {
     places = plan.stops_of(line).map(stop => stop.place)
     expect places.size >= 2 and Set.of(places).size == places.size
@@ -101,6 +104,18 @@ test "a new line takes the first spare color" {
   expect plan.open_line([:docks, :stadium]) == :silver
   expect plan.open_line([:weavers, :millfield]) fails Refusal.no_colors_left
   expect_sound(plan)
+}
+
+test "a line has small cars until it's flipped again or closed" {
+  var plan = opening()
+  plan.flip_cars(:green)
+  expect LineId.all.map(line => plan.car_size(line)) == [:usual, :usual, :small, :usual, :usual]
+  expect plan.without_history().car_size(:green) == :small
+  plan.flip_cars(:green)
+  expect plan == opening()
+  plan.flip_cars(:green)
+  plan.close_line(:green)
+  expect plan.open_line([:orchard, :docks]) == :green and plan.car_size(:green) == :usual
 }
 
 test "a line that can't be built leaves the plan as it was" {

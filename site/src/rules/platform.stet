@@ -1,7 +1,7 @@
 // The people on one platform: those who wait for a train, and those on their way out.
 import math { pi }
 import shading { Vec2, clamp, direction, fract, mix, sqrt, vec2 }
-import ./car
+import ./car { CarSize, most_aboard }
 import ./choice { Outlook }
 import ./city { Place }
 import ./leaver { Cause, Leaver, may_go_out }
@@ -26,7 +26,7 @@ const latest_train_share: F32 = 0.45
 pub data Usual { loads: [F32; car_count] = [0; car_count], seconds: F32 = 0 }
 
 fn Usual.load_of(self, number: CarNumber) -> Size {
-  @loads[number].round().to_int_clamped(0, car.capacity)
+  @loads[number].round().to_int_clamped(0, most_aboard)
 }
 
 // All the trains that have left one way, added up: their loads, how long they stood, and how many
@@ -295,9 +295,15 @@ pub fn Platform.send_out(edit self, take leaver: Leaver) {
   @leaving.push(leaver)
 }
 
-// A train has left with these loads. Those whose car was full choose again or give up, and this
-// returns how many of them there were.
-pub fn Platform.see_off(edit self, heading: Heading, loads: [Size; car_count], stood: F32) -> Size {
+// A train has left with these loads, on a line that runs cars of this size. Those whose car was
+// full choose again or give up, and this returns how many of them there were.
+pub fn Platform.see_off(
+  edit self,
+  heading: Heading,
+  loads: [Size; car_count],
+  size: CarSize,
+  stood: F32,
+) -> Size {
   claim @headcount() == old @headcount()
   claim every other: Heading {
     other == heading or identical(@usual(other), (old self).usual(other))
@@ -316,9 +322,9 @@ pub fn Platform.see_off(edit self, heading: Heading, loads: [Size; car_count], s
 
   // Those at the back choose first, having the least to lose by moving.
   for index in reverse 0..@waiting.size {
-    if @waiting[index].is_left_behind(heading, loads) {
+    if @waiting[index].is_left_behind(heading, loads, size) {
       left_behind += 1
-      @miss_train(index, heading, loads)
+      @miss_train(index, heading, loads, size)
     }
   }
 
@@ -339,12 +345,18 @@ fn Usual.learn(edit self, loads: [Size; car_count], stood: F32) {
   @seconds = mix(@seconds, stood, share)
 }
 
-fn Platform.miss_train(edit self, index: Int, heading: Heading, loads: [Size; car_count]) {
+fn Platform.miss_train(
+  edit self,
+  index: Int,
+  heading: Heading,
+  loads: [Size; car_count],
+  size: CarSize,
+) {
   proved require 0 <= index < @waiting.size
   claim @headcount() == old @headcount() and @waiting.size >= index
 
   var waiter = copy @waiting[index]
-  waiter.watch_train_go(heading, loads)
+  waiter.watch_train_go(heading, loads, size)
   if waiter.missed_trains >= patience {
     @turn_away(index, :street, :gave_up(proof_only(waiter)))
   } else {

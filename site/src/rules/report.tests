@@ -131,6 +131,44 @@ test "with no lines, nobody has a route, and there's no average journey" {
   expect report.figure(:journey) == Figure { before: none, now: none }
 }
 
+fn with_small_cars(take drawn: Plan, line: LineId) -> Plan {
+  drawn.flip_cars(line)
+  drawn
+}
+
+test "small cars on Red leave more of the same people behind" {
+  report = compare(plan.opening(), with_small_cars(plan.opening(), :red))
+  expect both(report, :set_out) == (3320, 3320) and both(report, :no_route) == (1311, 1311)
+  expect both(report, :gave_up) == (83, 131) and both(report, :left_behind_on(:red)) == (426, 667)
+  expect both(report, :load(Stretch { line: :red, from: :millfield, to: :union_square }, 0))
+    == (163, 128)
+}
+
+test "small cars with well-placed stairs beat usual cars with bad ones" {
+  var now = with_small_cars(plan.opening(), :red)
+  moves: List<(Place, Int, Int)> = [
+    (:union_square, 0, 40), (:union_square, 1, 32), (:exchange, 0, 64), (:exchange, 1, 16),
+    (:old_market, 0, 40),
+  ]
+
+  for (place, index, at) in moves { now.move_way(WayId { line: :red, place, index }, at) }
+  report = compare(plan.opening(), now)
+  expect both(report, :gave_up) == (83, 6) and both(report, :left_behind_on(:red)) == (426, 203)
+}
+
+test "small cars leave some loners behind, but none gives up" {
+  report = compare(plan.opening(), with_small_cars(plan.opening(), :red), only: :loner)
+  expect both(report, :gave_up) == (0, 0) and both(report, :left_behind_on(:red)) == (1, 52)
+}
+
+test "small cars that never fill make no difference" {
+  before = with_line([:orchard, :docks])
+  report = compare(before, with_small_cars(before, :violet))
+  for measure in overall + opening_measures(report) + measures_of(report, :violet) {
+    expect change(report, measure) == 0
+  }
+}
+
 test "a stretch's figures are the averages of the trains that left on it" {
   report = compare(plan.opening(), with_stairs_moved())
   for stretch, traffic in report.now.traffic {

@@ -189,6 +189,8 @@ pub fn Subway.follow(edit self, plan: Plan) {
     if stops.size >= 2 { @open_or_revise(id, stops) }
   }
 
+  for edit line in @lines { line.refit(plan.car_size(line.id)) }
+
   // This empties the passages that have gone now, since a paused subway has no next step.
   for index in reverse 0..@crossings.size { @step_crossing(index, 0) }
 }

@@ -1,5 +1,8 @@
+import ./car { CarSize }
+import ./demand { Demand }
 import ./helpers { planner }
 import ./plan { WayId }
+import ./sighting
 
 const exchange_stairs = WayId { line: :red, place: :exchange, index: 0 }
 
@@ -199,4 +202,36 @@ test "someone whose staircase is moved sees the others who are bound for it" {
   subway.follow(drawn)
   waiting = subway.lines[0].platforms[0].waiting
   expect waiting.map(it => Int(it.passenger.choice.outlook.crowding[1])) == [8, 8, 8, 8, 8]
+}
+
+fn loads_and_sizes(subway: Subway, line: LineId) -> List<(Int, CarSize)> {
+  trains = (subway.line(line) else panic("it's running")).trains
+  trains.flat_map(train => train.cars.map(car => (Int(car.load()), car.size)))
+}
+
+test "a flip in the rush moves nobody, waits for the cars that are too full, and can be taken back" {
+  var drawn = plan.opening(), subway = Subway(drawn), demand = Demand(1)
+  for _ in 0..1000 {
+    demand.step(edit subway, 0.1)
+    subway.step(0.1)
+  }
+
+  var before = copy subway
+  drawn.flip_cars(:red)
+  subway.follow(drawn)
+  cars = loads_and_sizes(subway, :red)
+  expect cars.any(it => it.0 > 14) and cars.all(it => (it.1 == :small) == (it.0 <= 14))
+  expect sighting.find(subway, _ => true) == sighting.find(before, _ => true)
+  for other in [1, 2] {
+    expect subway.lines[other].trains == before.lines[other].trains
+  }
+
+  var undone = copy subway
+  undone.follow(plan.opening())
+  run_for(edit undone, 20)
+  run_for(edit before, 20)
+  expect sighting.find(undone, _ => true) == sighting.find(before, _ => true)
+
+  run_for(edit subway, 45)
+  expect loads_and_sizes(subway, :red).all(it => it.0 <= 14 and it.1 == :small)
 }

@@ -1,7 +1,7 @@
 // A train, which runs to its next berth, stands there until its doors have shut, and goes on.
 import shading { sqrt }
 import ./boarding { Call, Cars, keeps_tally, shuts_when_done }
-import ./car { Car }
+import ./car { Car, CarSize }
 import ./city { Place }
 import ./dwell { Dwell }
 import ./platform { Platform }
@@ -126,6 +126,10 @@ pub fn Train.settle(edit self, seconds: F32) {
   }
 
   for number, edit car in @cars { car.settle(number, seconds) }
+}
+
+pub fn Train.refit(edit self, size: CarSize) {
+  for edit car in @cars { car.refit(size) }
 }
 
 pub fn Train.hear(edit self, change: Rerouting) {

@@ -1,3 +1,4 @@
+import ./helpers { full_at }
 import ./plan { Edit, WayId }
 import ./sighting { Sighting }
 
@@ -33,19 +34,21 @@ fn watch(setup: Setup) -> Onlooker {
       }
     }
 
-    for number, line in lines { onlooker.see_off(line, subway.lines[number], tick <= 1500) }
+    for number, line in lines {
+      onlooker.see_off(line, subway.lines[number], full_at(setup.layout, line.id), tick <= 1500)
+    }
   }
 
   onlooker
 }
 
-fn Onlooker.see_off(edit self, was: Line, now: Line, is_timed: Bool) {
+fn Onlooker.see_off(edit self, was: Line, now: Line, capacity: Int, is_timed: Bool) {
   for index, train in now.trains {
     if was.trains[index].dwell is none or train.dwell is not none { continue }
     (stop, heading) = was.call_of(was.trains[index])
     @left_behind.get_or_insert(now.id, 0) += was.platforms[stop].waiting.count(waiter => {
       car = train.cars[waiter.passenger.choice.door / 2]
-      waiter.in_place and waiter.passenger.leg.heading == heading and car.load() == 18
+      waiter.in_place and waiter.passenger.leg.heading == heading and car.load() == capacity
     })
 
     (from, to) = (now.stops[stop].place, now.stops[now.call_of(train).0].place)
@@ -79,6 +82,13 @@ test "so does any layout, at any time of day" (edits: [Edit; 4], period: Period,
   var layout = plan.opening()
   for change in edits { plan.apply(edit layout, change) }
   expect_as_watched(Setup { layout, period, only })
+}
+
+test "so does a layout with small cars on some of its lines" {
+  set_time_limit(120s)
+  var layout = plan.opening()
+  for line in [LineId.red, :green] { layout.flip_cars(line) }
+  expect_as_watched(Setup { layout, period: :morning })
 }
 
 fn expect_same_outcome(a: Plan, b: Plan) {

@@ -1,6 +1,6 @@
 // Someone in a door's queue. Only this module can count a missed train against their patience.
 import shading { Vec2 }
-import ./car { capacity }
+import ./car { CarSize }
 import ./rider { Passenger }
 import ./routes { Heading, Rerouting }
 import ./sizes { Door, car_count, car_of }
@@ -51,19 +51,19 @@ pub fn Waiter.walk(edit self, spot: Vec2, seconds: F32) -> Bool {
   has_just_come
 }
 
-pub fn Waiter.is_left_behind(self, heading: Heading, loads: [Size; car_count]) -> Bool {
-  is_full = loads[car_of(@passenger.choice.door)] == capacity
+pub fn Waiter.is_left_behind(self, heading: Heading, loads: [Size; car_count], size: CarSize) -> Bool {
+  is_full = loads[car_of(@passenger.choice.door)] >= size.capacity
   is_full and @in_place and @passenger.leg.heading == heading
 }
 
-pub fn Waiter.watch_train_go(edit self, heading: Heading, loads: [Size; car_count]) {
+pub fn Waiter.watch_train_go(edit self, heading: Heading, loads: [Size; car_count], size: CarSize) {
   // It counts once, and only if they were at their door for this train, and their car had no room.
   claim @missed_trains
     == old @missed_trains + Int(
       @in_place
         and @passenger.leg.heading == heading
-        and loads[car_of(@passenger.choice.door)] == capacity
+        and loads[car_of(@passenger.choice.door)] >= size.capacity
     )
 
-  if @is_left_behind(heading, loads) { @missed_trains += 1 }
+  if @is_left_behind(heading, loads, size) { @missed_trains += 1 }
 }

@@ -1,6 +1,6 @@
 // The colors that mean something. The panel shows the same ones.
 import shading { Rgb, smoothstep, srgb, step }
-import ../rules/car { capacity, seat_count }
+import ../rules/car { most_aboard, seat_count }
 import ../rules/city { LineId }
 import ../rules/demand { Temper }
 import ../rules/stop { Outlet }
@@ -38,5 +38,5 @@ pub fn of_load(load: F32) -> Rgb {
   empty_car
     .mix(seated_car, smoothstep(1, seat_count - 1, load))
     .mix(standing_car, step(seat_count + 0.5, load))
-    .mix(packed_car, smoothstep(seat_count + 2, capacity - 1, load))
+    .mix(packed_car, smoothstep(seat_count + 2, most_aboard - 1, load))
 }

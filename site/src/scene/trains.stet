@@ -2,7 +2,7 @@
 import gpu
 import graphics { RenderPass }
 import shading { Rgb, Rgba, Vec2, abs, exp, smoothstep, vec2 }
-import ../rules/car { capacity, seat_count }
+import ../rules/car { most_aboard, seat_count }
 import ../rules/line { Line }
 import ../rules/rider { side_of }
 import ../rules/site { Site }
@@ -25,7 +25,7 @@ pub fn bodies(line: Line, train: Train) -> List<Body> {
     Body {
       site: line.car_site(train, number),
       color: palette.of_load(load),
-      crush: smoothstep(seat_count, capacity, load),
+      crush: smoothstep(seat_count, most_aboard, load),
       forward,
       is_leading: number == if forward > 0 { car_count - 1 } else { 0 },
       open: vec2(

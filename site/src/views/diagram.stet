@@ -109,7 +109,7 @@ pub view CarLoad(load: F32?, children: view()) {
   <span
     class="car"
     style.--load="{css_color(palette.of_load(shown))}"
-    style.--share={shown / car.capacity}
+    style.--share={shown / car.most_aboard}
   >
     children()
   </span>

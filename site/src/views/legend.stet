@@ -2,7 +2,7 @@
 import widgets/dialog
 import widgets/shortcuts
 import ../commands
-import ../rules/car { capacity, seat_count }
+import ../rules/car { most_aboard, seat_count }
 import ../rules/demand { Temper }
 import ../scene/palette
 import ../world
@@ -12,7 +12,7 @@ pub view Legend() {
   <ul class="cars">
     <li><Swatch color={palette.of_load(seat_count)}/>"Seats for {seat_count}"</li>
     <li><Swatch color={palette.of_load(seat_count + 1)}/>"Standing"</li>
-    <li><Swatch color={palette.of_load(capacity)}/>"Full at {capacity}"</li>
+    <li><Swatch color={palette.of_load(most_aboard)}/>"Full at {most_aboard}"</li>
   </ul>
   <div class="tempers" role="group" aria-label="Who rides">
     for temper in Temper.all {
