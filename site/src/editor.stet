@@ -68,6 +68,12 @@ pub fn toggle_second_staircase(line: LineId, place: Place) {
   adopt(changed)
 }
 
+pub fn flip_cars(line: LineId) {
+  var changed = @drawn
+  changed.flip_cars(line)
+  adopt(changed)
+}
+
 pub fn close_line(line: LineId) {
   var changed = @drawn
   changed.close_line(line)

@@ -51,7 +51,12 @@ pub fn Waiter.walk(edit self, spot: Vec2, seconds: F32) -> Bool {
   has_just_come
 }
 
-pub fn Waiter.is_left_behind(self, heading: Heading, loads: [Size; car_count], size: CarSize) -> Bool {
+pub fn Waiter.is_left_behind(
+  self,
+  heading: Heading,
+  loads: [Size; car_count],
+  size: CarSize,
+) -> Bool {
   is_full = loads[car_of(@passenger.choice.door)] >= size.capacity
   is_full and @in_place and @passenger.leg.heading == heading
 }

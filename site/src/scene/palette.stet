@@ -1,6 +1,6 @@
 // The colors that mean something. The panel shows the same ones.
 import shading { Rgb, smoothstep, srgb, step }
-import ../rules/car { most_aboard, seat_count }
+import ../rules/car { CarSize, seat_count }
 import ../rules/city { LineId }
 import ../rules/demand { Temper }
 import ../rules/stop { Outlet }
@@ -34,9 +34,9 @@ const standing_car = srgb(0xffc04a)
 const packed_car = srgb(0xff3d2e)
 
 // A car is cool while it has seats, turns amber once people have to stand, and is red when full.
-pub fn of_load(load: F32) -> Rgb {
+pub fn of_load(load: F32, size: CarSize) -> Rgb {
   empty_car
     .mix(seated_car, smoothstep(1, seat_count - 1, load))
     .mix(standing_car, step(seat_count + 0.5, load))
-    .mix(packed_car, smoothstep(seat_count + 2, most_aboard - 1, load))
+    .mix(packed_car, smoothstep(seat_count + 2, F32(size.capacity - 1), load))
 }

@@ -2,7 +2,7 @@
 import gpu
 import graphics { RenderPass }
 import shading { Rgb, Rgba, Vec2, abs, exp, smoothstep, vec2 }
-import ../rules/car { most_aboard, seat_count }
+import ../rules/car { seat_count }
 import ../rules/line { Line }
 import ../rules/rider { side_of }
 import ../rules/site { Site }
@@ -24,8 +24,8 @@ pub fn bodies(line: Line, train: Train) -> List<Body> {
     load = F32(train.cars[number].load())
     Body {
       site: line.car_site(train, number),
-      color: palette.of_load(load),
-      crush: smoothstep(seat_count, most_aboard, load),
+      color: palette.of_load(load, line.car_size),
+      crush: smoothstep(seat_count, F32(line.car_size.capacity), load),
       forward,
       is_leading: number == if forward > 0 { car_count - 1 } else { 0 },
       open: vec2(

@@ -3,7 +3,7 @@
 import icons { Icon }
 import ../camera
 import ../editor
-import ../rules/car
+import ../rules/car { CarSize }
 import ../rules/city { LineId }
 import ../rules/plan { WayId }
 import ../rules/routes { Heading }
@@ -86,6 +86,7 @@ view WaySlider(id: WayId, way: Way) {
 // How full each car has lately been on leaving one station for the next.
 view Loads(from: Stop, to: Stop, heading: Heading) {
   live usual = world.usual(from.line, from.place, heading)
+  live size = editor.drawn.car_size(from.line)
 
   <div class="loads" role="group" aria-label="{from.place.title} to {to.place.title}">
     <span class="heading">
@@ -93,7 +94,7 @@ view Loads(from: Stop, to: Stop, heading: Heading) {
     </span>
     <div class="cars">
       for number, load in @usual.loads key number {
-        <CarLoad load={load}>{load.to_fixed(0)}</CarLoad>
+        <CarLoad load={load} size={@size}>{load.to_fixed(0)}</CarLoad>
       }
     </div>
     <span class="stand" data-tip="How long trains stand at {from.place.title}">
@@ -102,14 +103,15 @@ view Loads(from: Stop, to: Stop, heading: Heading) {
   </div>
 }
 
-// A car in the color of its load. With no load to show, it has the color of an empty one.
-pub view CarLoad(load: F32?, children: view()) {
+// A car in the color of its load. With no load to show, it has the color of an empty one. A load
+// that was learned before a line's cars were made small may be more than they hold.
+pub view CarLoad(load: F32?, size: CarSize, children: view()) {
   shown = load else 0
 
   <span
     class="car"
-    style.--load="{css_color(palette.of_load(shown))}"
-    style.--share={shown / car.most_aboard}
+    style.--load="{css_color(palette.of_load(shown, size))}"
+    style.--share={min(shown / F32(size.capacity), 1)}
   >
     children()
   </span>

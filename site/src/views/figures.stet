@@ -1,7 +1,8 @@
 // The report's figures. While a trial is running there are none, and each is an ellipsis.
 import icons { Icon }
 import ../comparison
-import ../rules/report { Figure, Measure }
+import ../rules/plan { Plan }
+import ../rules/report { Figure, Measure, Trial }
 
 pub table Side | title: Str {
   before       | "Before"
@@ -10,6 +11,10 @@ pub table Side | title: Str {
 
 pub fn Side.of(self, figure: Figure) -> Int? {
   if self == :before { figure.before } else { figure.now }
+}
+
+pub fn Side.layout(self, trial: Trial) -> read Plan {
+  if self == :before { trial.before } else { trial.now }
 }
 
 pub view Amount(measure: Measure, side: Side) {

@@ -2,17 +2,17 @@
 import widgets/dialog
 import widgets/shortcuts
 import ../commands
-import ../rules/car { most_aboard, seat_count }
+import ../rules/car { CarSize, seat_count }
 import ../rules/demand { Temper }
 import ../scene/palette
 import ../world
 import ./swatch { Swatch }
 
-pub view Legend() {
+pub view Legend(size: CarSize) {
   <ul class="cars">
-    <li><Swatch color={palette.of_load(seat_count)}/>"Seats for {seat_count}"</li>
-    <li><Swatch color={palette.of_load(seat_count + 1)}/>"Standing"</li>
-    <li><Swatch color={palette.of_load(most_aboard)}/>"Full at {most_aboard}"</li>
+    <li><Swatch color={palette.of_load(seat_count, size)}/>"Seats for {seat_count}"</li>
+    <li><Swatch color={palette.of_load(seat_count + 1, size)}/>"Standing"</li>
+    <li><Swatch color={palette.of_load(F32(size.capacity), size)}/>"Full at {size.capacity}"</li>
   </ul>
   <div class="tempers" role="group" aria-label="Who rides">
     for temper in Temper.all {

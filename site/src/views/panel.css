@@ -8,3 +8,8 @@ aside :global([role="tablist"]) { gap: 0.8rem; }
 aside :global([role="tab"]) { gap: 0.3rem; font-size: 0.85rem; }
 .left-behind { color: var(--muted-foreground); font-variant-numeric: tabular-nums; }
 .left-behind b { color: var(--foreground); }
+.small-cars { display: flex; align-items: center; gap: 0.5rem; min-height: 1.5rem; font-size: 0.82rem; font-weight: 600; cursor: pointer; }
+
+@media (pointer: coarse), (max-width: 760px) {
+  .small-cars { min-height: 44px; }
+}

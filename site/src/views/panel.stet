@@ -4,6 +4,8 @@ import widgets/tabs
 import ../commands
 import ../companion
 import ../editor
+import ../rules/car { CarSize }
+import ../rules/city { LineId }
 import ../scene/palette
 import ../world
 import ./diagram { Diagram }
@@ -12,6 +14,13 @@ import ./legend { Legend }
 import ./swatch { Swatch }
 
 pub view Panel() {
+  // A line that's being drawn will open with usual cars.
+  live size: CarSize = if editor.sketch is none and editor.shown_line is some(line) {
+    editor.drawn.car_size(line)
+  } else {
+    :usual
+  }
+
   <aside>
     <header>
       <h1>"Move Down the Platform"</h1>
@@ -20,7 +29,7 @@ pub view Panel() {
       </p>
     </header>
     if editor.sketch is some(draft) { <Drafting draft={draft}/> } else { <Lines/> }
-    <Legend/>
+    <Legend size={@size}/>
   </aside>
 }
 
@@ -39,6 +48,7 @@ view Lines() {
       }
     </tabs.Tabs>
     <tabs.Panel id="lines">
+      <SmallCars line={line}/>
       <p class="caption"><span>"Riders in each car"</span><span>"Stop"</span></p>
       <Diagram line={line}/>
     </tabs.Panel>
@@ -71,4 +81,16 @@ view Lines() {
       </button>
     }
   </div>
+}
+
+view SmallCars(line: LineId) {
+  <label class="small-cars">
+    <input
+      type="checkbox"
+      role="switch"
+      checked={editor.drawn.car_size(line) == :small}
+      on.change={editor.flip_cars(line)}
+    />
+    "Small cars"
+  </label>
 }

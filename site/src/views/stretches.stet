@@ -49,6 +49,8 @@ pub view Stretches() {
 }
 
 view Averages(stretch: Stretch, side: Side) {
+  live size = side.layout(comparison.wanted).car_size(stretch.line)
+
   <div class="averages">
     <span>{side.title}</span>
     for car in 0..car_count {
@@ -58,7 +60,7 @@ view Averages(stretch: Stretch, side: Side) {
       } else {
         none
       }
-      <CarLoad load={tenths.map(it => F32(it) / 10)}>
+      <CarLoad load={tenths.map(it => F32(it) / 10)} size={@size}>
         <Amount measure={measure} side={side}/>
       </CarLoad>
     }
