@@ -2,11 +2,11 @@ import shading { Vec2, vec2 }
 import test_tabs { BrowserTab, TestColor, css, open_tab, wait }
 import ./page_helpers {
   brightest_near, brightness, canvas, click_map, color_at, drag_on_map, has_stairs, let_pass,
-  on_platform, open_map, opening_subway, point_at, to_screen, whole_map,
+  on_platform, open_line, open_map, opening_subway, point_at, to_screen, whole_map,
 }
 
 import ./rules/choice
-import ./rules/city { Place }
+import ./rules/city { LineId, Place }
 import ./rules/demand { temper_of }
 import ./rules/plan
 import ./rules/rider { side_of }
@@ -211,6 +211,34 @@ test "a full car is red, one with people standing is amber, and an empty one is 
   }
 
   expect seen.size == 3
+}
+
+test "an empty small car is slimmer than a usual one, and has white ends" {
+  set_time_limit(5m)
+  tab = open_map(is_paused: true, pixel_ratio: 2)
+  tab.set_gpu_drawing(false)
+  open_line(tab, [:alder_hill, :millfield, :union_square, :exchange])
+  tab.click("Small cars")
+  let_pass(tab, 200ms)
+  var subway = opening_subway(), drawn = plan.opening(), seen = Set<LineId>()
+  _ = drawn.open_line([:alder_hill, :millfield, :union_square, :exchange])
+  subway.follow(drawn)
+  for line in subway.lines.filter(it => it.id is :blue | :violet) {
+    for train in line.trains {
+      for number, car in train.cars {
+        site = line.car_site(train, number)
+        is_hidden = drawn.stops.any(stop => (stop.site.center - site.center).length() < 55)
+        if car.load() > 0 or (is_hidden and train.dwell is none) { continue }
+        end = color_at(tab, site.center + site.axis * 7.05)
+        side = color_at(tab, site.center + site.axis.perpendicular() * 4.2)
+        expect (min(end.r, end.g) > 200) == (line.id == :violet)
+        expect (side.b > 140 and side.g > side.r) == (line.id == :blue)
+        seen.add(line.id)
+      }
+    }
+  }
+
+  expect seen.size == 2
 }
 
 fn looks_like(color: TestColor, seen: Sighting) -> Bool {

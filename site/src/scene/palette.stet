@@ -9,6 +9,7 @@ pub const ground = srgb(0x0a0e1a)
 pub const shadow = srgb(0x04060c)
 pub const staircase = srgb(0xffe9b0)
 pub const followed = srgb(0xc6ff4a)
+pub const small_car_ends = srgb(0xeef3ff)
 
 const line_colors = LineId.all.map(line => srgb(line.color))
 
