@@ -4,6 +4,7 @@ import icons { Icon }
 import extra/data_table
 import ../comparison
 import ../editor
+import ../rules/car { CarSize }
 import ../rules/report { Figure, Measure }
 import ../scene/palette
 import ./figures { Amount, Difference }
@@ -26,6 +27,7 @@ pub view ReportPane() {
       chosen={comparison.wanted.period}
       on.pick={comparison.pick(value)}
     />
+    <SmallCars/>
     <Summary/>
     <Stretches/>
   </section>
@@ -50,6 +52,27 @@ view Status() {
       <span class="warning">"Running the trial…"</span>
     }
   </p>
+}
+
+view SmallCars() {
+  live sizes = comparison.wanted.lines().filter_map(line => {
+    (before, now) = (comparison.wanted.before.car_size(line), comparison.wanted.now.car_size(line))
+    (line, try where_small(before, now))
+  })
+
+  <div class="sizes">
+    for (line, layouts) in @sizes key line {
+      <p><Swatch color={palette.of_line(line)}/>" {line.title} has small cars in {layouts}."</p>
+    }
+    if @sizes.is_empty() { <p>"Neither layout has small cars."</p> }
+  </div>
+}
+
+table where_small(before: CarSize, now: CarSize) -> Text? {
+  :small | :small => "both Before and Now"
+  :small | :usual => "Before alone"
+  :usual | :small => "Now alone"
+  :usual | :usual => none
 }
 
 // A row of the table is just its title, since its figures come and go.

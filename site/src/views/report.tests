@@ -287,3 +287,57 @@ test "the report fits a phone, and a line can be drawn while it's open" {
   cancel = tab.bounding_box("Cancel")
   expect cancel.y + cancel.height <= 801
 }
+
+fn small_cars(tab: BrowserTab) -> List<Text> { tab.texts(css(".report .sizes p")) }
+
+fn differs_in_nothing(tab: BrowserTab) -> Bool {
+  finished(tab).all(row => row[1] == row[2] and (row[3] == "0" or row[3] == "0.0 s"))
+}
+
+test "a flip runs the report again, which says where each line has small cars" {
+  set_time_limit(120s)
+  tab = open_panel()
+  tab.click("Pause")
+  open_line(tab, [:orchard, :docks])
+  for label in ["Compare", "Keep as Before"] { tab.click(label) }
+  expect differs_in_nothing(tab) and small_cars(tab) == ["Neither layout has small cars."]
+  tab.click("Small cars")
+  expect status(tab) == running and shows_no_figures(tab)
+  expect differs_in_nothing(tab) and small_cars(tab) == ["Violet has small cars in Now alone."]
+  (before, now) = averages(tab, "Orchard to Docks")
+  expect before == now
+  tab.click("Keep as Before")
+  expect differs_in_nothing(tab)
+  expect small_cars(tab) == ["Violet has small cars in both Before and Now."]
+
+  for label in ["Close the Violet line", "Small cars"] { tab.click(label) }
+  expect small_cars(tab)
+    == ["Red has small cars in Now alone.", "Violet has small cars in Before alone."]
+}
+
+// The first car from Millfield to Union Square, under Before and under Now.
+fn first_car_styles(tab: BrowserTab) -> List<Text> {
+  [2, 3].map(row => {
+    side = "[aria-label='From Millfield to Union Square'] .averages:nth-child({row})"
+    tab.attribute(css("{side} > :nth-child(2)"), "style") else panic("it has a color")
+  })
+}
+
+test "each side's loads are colored by that side's cars" {
+  set_time_limit(120s)
+  tab = open_panel()
+  for label in ["Small cars", "Compare"] { tab.click(label) }
+  figures = finished(tab)
+  expect figures[2] == ["Gave up", "83", "131", "+48 worse"]
+  expect figures[5] == ["on Red", "426", "667", "+241 worse"]
+  (before, now) = averages(tab, "Millfield to Union Square")
+  expect (before[0], now[0]) == ("16.3", "12.8")
+
+  // Both are nearly full, and so nearly red. In a usual car, 12.8 would be orange.
+  styles = first_car_styles(tab)
+  expect styles[0].contains("#ff4") and styles[0].contains("--share: 0.905")
+  expect styles[1].contains("#ff4") and styles[1].contains("--share: 0.914")
+  for label in ["Keep as Before", "Undo"] { tab.click(label) }
+  _ = finished(tab)
+  expect first_car_styles(tab) == styles.reversed()
+}
