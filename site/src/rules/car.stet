@@ -30,10 +30,14 @@ pub type Car {
   pub readonly size: CarSize = :usual,
   pub readonly wanted: CarSize = :usual,
 }
-  claim @passengers.size <= @size.capacity
+  claim @passengers.size <= if @size == :small { 14 } else { 18 }
   // It's the size that's wanted whenever its riders fit in that.
   claim @size == @wanted or @passengers.size > @wanted.capacity
   claim every method except [refit] { @wanted == old @wanted }
+  // On a line of small cars, no load ever rises past 14.
+  claim every method {
+    @wanted == :usual or @passengers.size <= max(old @passengers.size, 14)
+  }
 
 pub fn Car.new() -> Car {
   claim result.load() == 0
@@ -44,7 +48,11 @@ pub fn Car.new() -> Car {
 pub fn Car.load(self) -> Size { @passengers.size }
 
 // A car that's waiting to be small takes nobody on.
-pub fn Car.is_full(self) -> Bool { @load() >= @wanted.capacity }
+pub fn Car.is_full(self) -> Bool {
+  claim result == (@load() >= if @wanted == :small { 14 } else { 18 })
+
+  @load() >= @wanted.capacity
+}
 
 pub fn Car.refit(edit self, wanted: CarSize) {
   claim @wanted == wanted and identical(@passengers, old @passengers)

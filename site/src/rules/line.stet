@@ -38,6 +38,8 @@ pub type Line {
 }
   claim every method { @id == old @id }
   claim every method except [revise] { identical(@stops, old @stops) }
+  claim every method except [refit] { @car_size == old @car_size }
+  claim every train in @trains { train.is_fitted_for(@car_size) }
   claim @platforms.size == @stops.size >= 2
   claim every index, platform in @platforms { platform.place == @stops[index].place }
   // Everyone who's waiting chose their door for the stairs or the passage as they are now.
@@ -139,6 +141,9 @@ pub fn Line.hear(edit self, change: Rerouting) {
 
 // Changes the cars while the line runs, and moves nobody.
 pub fn Line.refit(edit self, size: CarSize) {
+  claim @car_size == size and @headcount() == old @headcount()
+  claim identical(@platforms, old @platforms)
+
   @car_size = size
   for edit train in @trains { train.refit(size) }
 }

@@ -16,12 +16,14 @@ pub type Refusal = too_short | no_colors_left | visited(Place) | too_sharp(Place
 // Names one staircase, or one end of a passage.
 pub data WayId { line: LineId, place: Place, index: Int }
 
-// Each line's stops are together, and in the order that its trains call at them. A color that has
-// no line has usual cars.
+// Each line's stops are together, and in the order that its trains call at them.
 pub type Plan {
   pub readonly stops: List<Stop> = [],
   car_sizes: [CarSize; LineId.all.size] = [CarSize.usual; LineId.all.size],
 }
+  // A color that has no line has usual cars, so that's what a newly drawn line gets.
+  claim every line: LineId { @has_line(line) or @car_size(line) == :usual }
+  claim every method except [flip_cars, close_line] { @car_sizes == old @car_sizes }
 
 pub fn Plan.new() -> Plan { Plan {} }
 
@@ -65,6 +67,8 @@ fn Plan.mouth(self, place: Place, on: LineId, toward: LineId) -> Vec2? {
 // Builds a line through these places, with a passage to each line that it meets. If it's refused,
 // nothing is built.
 pub fn Plan.open_line(edit self, places: [Place]) -> LineId {
+  claim if succeeds { @car_size(result) == :usual }
+
   line = @spare_color() else fail Refusal.no_colors_left
   for index, site in @survey(places) {
     var stop = Stop { line, place: places[index], site }
@@ -124,12 +128,21 @@ fn usual_staircase(stop: Stop) -> Int {
 }
 
 pub fn Plan.close_line(edit self, line: LineId) {
+  claim every other: LineId {
+    other == line or @car_size(other) == (old self).car_size(other)
+  }
+
   @stops.retain(stop => stop.line != line)
   for edit stop in @stops { stop.ways.retain(way => way.leads_to != :line(line)) }
   @car_sizes[Int(line)] = :usual
 }
 
 pub fn Plan.flip_cars(edit self, line: LineId) {
+  claim identical(@stops, old @stops)
+  claim every other: LineId {
+    (@car_size(other) != (old self).car_size(other)) == (other == line and @has_line(line))
+  }
+
   if not @has_line(line) { return }
   @car_sizes[Int(line)] = if @car_size(line) == :usual { :small } else { :usual }
 }
@@ -158,6 +171,8 @@ pub fn Plan.remove_staircase(edit self, line: LineId, place: Place) {
 // they were built. This lists them along the platform, so plans that look the same also run the
 // same.
 pub fn Plan.without_history(self) -> Plan {
+  claim every line: LineId { result.car_size(line) == @car_size(line) }
+
   Plan {
     ..self,
     stops: @stops.map(stop => Stop { ..stop, ways: stop.ways.sorted_by(way => way.at) }),

@@ -38,8 +38,14 @@ pub type Subway {
   claim every i, a in @lines {
     every j, b in @lines { i == j or a.id != b.id }
   }
+  // Each line keeps the cars that are drawn, but for two steps in the middle of `follow`.
+  claim every method except [reroute, open_or_revise] {
+    if old @has_drawn_cars() { @has_drawn_cars() }
+  }
 
 pub fn Subway.new(plan: Plan) -> Subway {
+  claim identical(result.plan, plan) and result.has_drawn_cars()
+
   var subway = Subway {}
   subway.follow(plan)
   subway
@@ -90,6 +96,10 @@ pub fn Subway.line(self, id: LineId) -> read Line? { @lines[try @find(id)] }
 
 pub spec fn Subway.runs(self, id: LineId) -> Bool {
   any line in @lines { line.id == id }
+}
+
+pub spec fn Subway.has_drawn_cars(self) -> Bool {
+  every line in @lines { line.car_size == @plan.car_size(line.id) }
 }
 
 fn Subway.find(self, id: LineId) -> Int? { @lines.find_where(line => line.id == id) }
@@ -167,7 +177,8 @@ pub fn Subway.follow(edit self, plan: Plan) {
   claim @turnstile.arrived == old @turnstile.arrived
   claim @turnstile.gave_up == old @turnstile.gave_up
 
-  // Each running line has the platforms, stairs and passages that are drawn.
+  // Each running line has the cars, platforms, stairs and passages that are drawn.
+  claim @has_drawn_cars()
   claim every line in @lines { identical(line.stops, plan.stops_of(line.id)) }
 
   // Each line that's drawn is running.

@@ -35,6 +35,10 @@ pub type Train {
     }
   }
 
+pub spec fn Train.is_fitted_for(self, size: CarSize) -> Bool {
+  every car in @cars { car.wanted == size }
+}
+
 pub spec fn Train.has_open_door(self) -> Bool {
   @dwell is some(dwell) and any door in dwell.doors { door.is_open }
 }
@@ -129,6 +133,10 @@ pub fn Train.settle(edit self, seconds: F32) {
 }
 
 pub fn Train.refit(edit self, size: CarSize) {
+  claim @is_fitted_for(size)
+  claim @headcount() == old @headcount() and @dwell == old @dwell and @berth == old @berth
+  claim every number, car in @cars { identical(car.passengers, (old @cars)[number].passengers) }
+
   for edit car in @cars { car.refit(size) }
 }
 

@@ -57,6 +57,7 @@ type Run { subway: Subway, trips: List<Trip>, fates: List<Fate?>, begun: Int = 0
 
 fn Run.new(layout: Plan, take trips: List<Trip>) -> Run {
   claim identical(result.trips, trips)
+  claim every line in result.subway.lines { line.car_size == layout.car_size(line.id) }
 
   Run { subway: Subway(layout.without_history()), fates: List.filled(trips.size, none), trips }
 }
