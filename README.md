@@ -8,6 +8,7 @@ Each dot is a rider, colored by what they mind most. A car is cool while it has 
 
 - **Drag a staircase or the end of a passage,** on the map or in the diagram beside it, where the arrow keys move it too. Everyone who's bound for it stands out, and those still waiting move down their platforms. A platform can have a second staircase too.
 - **Draw a line** through any of the city's fifteen places, or close one. Lines that meet get a passage.
+- **Run a line with small cars,** by the switch in its panel, to see that the exits matter more. Small cars on Red take those who give up in a morning's trial from 83 to 131. With Red's exits well placed too, only 6 do.
 - **Click a platform** to look closer, and then **a rider** to follow them and see what each door cost.
 - **Change the hour,** from the morning rush to a match at the stadium, or fill the city with one kind of rider.
 - **Compare** the layout that you've drawn with an earlier one, on the very same riders, to see what your move did. Dragging Red's stairs at Exchange to the far end takes those who give up in a morning's trial from 83 to 44.
@@ -23,7 +24,9 @@ These are proved in site/src/rules, for every call that doesn't panic:
 - **A queue boards in the order that it formed,** of those who have reached the door. Someone who chooses the same door again keeps their place.
 - **People come down both staircases.** Of two riders with consecutive numbers, one takes each. That riders are numbered in order, and that a platform has at most two, are only tested.
 - **People get off before others get on.** Nobody boards by a door while anyone is still due off by it, and in each beat an open door lets off someone who's due, if there is one. The rule is kept door by door. No train skips a stop, or leaves with someone aboard who was due off there. That the dots are seen to do this, and only pass through open doors, is only tested.
-- **No car exceeds its capacity** of 18.
+- **No car exceeds its capacity,** which is 18, or 14 for a small one.
+- **Each line runs the cars that its layout gives it,** on the map and in a trial. On a line of small cars, a car is full at 14, nobody boards one that has 14 or more, and each is small whenever it has no more than 14. Changing the cars puts nobody on or off a train.
+- **A flip changes one line's cars, and nothing else in the layout.** A newly drawn line has usual cars. It's only tested that a flip is one step of Undo, and that a layout with no small cars runs as it did before there were any.
 - **The busiest door decides how long a train stands.** A stop's count of beats is exactly the most people who really passed any one door, and the train can't move until every door has shut. A door only shuts when nobody is due off by it, and either nobody is ready to board or the car is full. That a stop takes 1.3 seconds, and 0.3 more for each beat, is only tested.
 - **Everyone who entered is in a station, on a train or counted out,** through any change to the lines. The figures under the map are counted from the people who are there, and always add up. That's a rule about numbers, so it's only tested that nobody is in two places.
 - **Nobody is counted out without a cause.** They're at their destination, or full cars have left them behind three times, or the line or the passage that they were in has gone, or no line at the station where they plan has a route for them. The routes that they plan by miss no journey that the open lines allow. It's only tested that lines and passages go only when a line is closed, that one full car counts just once, that nobody's destination or weights change on the way, and that everyone gets out in the end.
@@ -32,7 +35,7 @@ These are proved in site/src/rules, for every call that doesn't panic:
 - **A report is only made from outcomes for the layouts, time of day and kind of rider that it's asked for.** Equal outcomes give equal figures on both sides. That equal layouts give equal outcomes, and that the page asks for the current ones, are only tested.
 - **The riders that a report picks for its average journey are exactly those who arrived in both layouts.** The journeys' times, the averages and the counts of those left behind are only tested.
 
-The rest is only tested: that routes are the quickest, how riders divide between lines and keep to them, who plans afresh and when, where platforms are built, that tracks are smooth, the limits on lines, that trains keep apart, the wear, and all that the page shows. site/src/rules/journeys.tests follows every rider through crowded days and generated edits, and keeps its own record of why each one left, and of who had to plan afresh. site/src/rules/trial.tests counts each figure of a trial again from what an onlooker could see, on generated layouts. The tests in site/src/app.tests look in the picture for tracks, platforms, stairs, passages, fans, cars, doors and riders.
+The rest is only tested: that routes are the quickest, how riders divide between lines and keep to them, who plans afresh and when, where platforms are built, that tracks are smooth, the limits on lines, that trains keep apart, the wear, and all that the page shows. site/src/rules/journeys.tests follows every rider through crowded days, generated edits and flips, and keeps its own record of why each one left, and of who had to plan afresh. site/src/rules/trial.tests counts each figure of a trial again from what an onlooker could see, on generated layouts. The tests in site/src/app.tests look in the picture for tracks, platforms, stairs, passages, fans, cars, doors and riders.
 
 Some things aren't proved, but are checked as it runs, and panic if they're false: that a ride ends on its own line, that there's a way out at its end, that nobody walks on toward a passage that has gone, that a platform has a staircase and room for another way, that a bend can be laid, that a drafted line can be built, and that everyone in a trial has one fate.
 
@@ -62,7 +65,7 @@ Some things aren't proved, but are checked as it runs, and panic if they're fals
 - A reload starts the same morning again, with nothing saved.
 
 ## Small cars
-Each line has a switch in its panel, "Small cars". A small car holds 14 riders, where a usual one holds 18. It has the same eight seats, two doors and length.
+Each line has a switch in its panel, "Small cars". A small car holds 14 riders, where a usual one holds 18. It has the same eight seats, two doors and length. On the map it's slimmer, and has white ends.
 
 - The switch can be flipped at any time, and the line stays open. It's off when the page opens, and on a newly drawn line.
 - A small car is full at 14. Routes, the cost of a door and the time that a stop takes follow the rules above.

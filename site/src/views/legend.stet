@@ -43,6 +43,10 @@ pub view Help() {
       <p>
         "Point at a staircase or the end of a passage to see who's bound for it, and drag it to move them. Click a platform to look closer, and then a rider to see why they chose as they did."
       </p>
+      <h2>"Aren't the cars just too small?"</h2>
+      <p>
+        "Turn on Small cars in a line's panel, and its cars hold 14 instead of 18. They're slimmer, with white ends. One that has more than 14 aboard takes nobody on, and changes once it's down to 14. With well-placed stairs, small cars can beat big ones."
+      </p>
       <h2>"Did my move help?"</h2>
       <p>
         "Compare sends the very same people through two layouts, and reports what became of them. Now is the one that's drawn. Before is the opening one, until you press Keep as Before. Each starts empty, people set out for 150 seconds, and it runs until they're all out."

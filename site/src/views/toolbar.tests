@@ -88,6 +88,7 @@ test "the help opens and closes" {
   tab.click("Help")
   expect tab.is_visible("Why is one end packed?") and tab.is_visible("Did my move help?")
   expect tab.is_visible("Compare two layouts, or stop")
+  expect tab.is_visible("Aren't the cars just too small?")
   tab.click("Back to the trains")
   expect not tab.is_visible("Why is one end packed?")
 }
