@@ -20,7 +20,7 @@ fn switched_on(tab: BrowserTab) -> List<Text> {
   found
 }
 
-test "a relief line's small cars fill at 14 and leave people behind, while Green's fill to 18" {
+test "a relief line's small cars fill at 14 and leave people behind, while Green's take more" {
   set_time_limit(120s)
   tab = open_panel()
   tab.click("Pause")
