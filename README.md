@@ -16,28 +16,43 @@ Each dot is a rider, colored by what they mind most. A car is cool while it has 
 The Red line opens with one end packed, and once a long morning has settled, it leaves about 220 people behind each minute. With its exits well placed, it leaves about 35. A second line beside it, from Alder Hill to Exchange, does about as well. Someone who's left by two trains counts twice.
 
 ## The rules
-These are proved in site/src/rules, for every call that doesn't panic:
+These are proved in site/src/rules, unless the program panics or hangs. The proofs stop at the page: it's only tested that your edits reach the rules, and that the map, the panel and the report show what the rules say.
 
+**Choosing a door**
 - **Each rider picks the door with the lowest cost by their own weights.** The cost is the walk now, the walk later to the nearest exit, and the crowd, as the rider saw them when they chose. Nobody passes up a door that's better in one way and worse in none.
-  - Everyone who's waiting chose for all of the staircases, or the passage, that they could leave by, where those are drawn now.
-  - They chose by the queues and the usual loads on their own side of the platform, and someone who chooses again sees everyone there but themselves. How those loads are learned, and the rounding of them and of where the rider stands, are only tested.
-- **A queue boards in the order that it formed,** of those who have reached the door. Someone who chooses the same door again keeps their place.
-- **People come down both staircases.** Of two riders with consecutive numbers, one takes each. That riders are numbered in order, and that a platform has at most two, are only tested.
-- **People get off before others get on.** Nobody boards by a door while anyone is still due off by it, and in each beat an open door lets off someone who's due, if there is one. The rule is kept door by door. No train skips a stop, or leaves with someone aboard who was due off there. That the dots are seen to do this, and only pass through open doors, is only tested.
-- **No car exceeds its capacity,** which is 18, or 14 for a small one.
-- **Each line runs the cars that its layout gives it,** on the map and in a trial. On a line of small cars, a car is full at 14, nobody boards one that has 14 or more, and each is small whenever it has no more than 14. Changing the cars puts nobody on or off a train.
-- **A flip changes one line's cars, and nothing else in the layout.** A newly drawn line has usual cars. It's only tested that a flip is one step of Undo, and that a layout with no small cars runs as it did before there were any.
-- **The busiest door decides how long a train stands.** A stop's count of beats is exactly the most people who really passed any one door, and the train can't move until every door has shut. A door only shuts when nobody is due off by it, and either nobody is ready to board or the car is full. That a stop takes 1.3 seconds, and 0.3 more for each beat, is only tested.
-- **Everyone who entered is in a station, on a train or counted out,** through any change to the lines. The figures under the map are counted from the people who are there, and always add up. That's a rule about numbers, so it's only tested that nobody is in two places.
-- **Nobody is counted out without a cause.** They're at their destination, or full cars have left them behind three times, or the line or the passage that they were in has gone, or no line at the station where they plan has a route for them. The routes that they plan by miss no journey that the open lines allow. It's only tested that lines and passages go only when a line is closed, that one full car counts just once, that nobody's destination or weights change on the way, and that everyone gets out in the end.
-- **Those who arrived, gave up and were cut off add up to those counted out.** Whoever goes up the stairs is counted by the cause that sent them there, and only as arrived at their own destination. A change to the lines adds to none of the three but those cut off.
-- **In each layout of a trial, those who arrived, gave up and had no route add up to those who set out,** and as many set out in both. Only the trial's crowd come down the stairs, each at their own place and moment. That each gets just one fate is checked on every run, and it's only tested that it's the right one.
-- **A report is only made from outcomes for the layouts, time of day and kind of rider that it's asked for.** Equal outcomes give equal figures on both sides. That equal layouts give equal outcomes, and that the page asks for the current ones, are only tested.
-- **The riders that a report picks for its average journey are exactly those who arrived in both layouts.** The journeys' times, the averages and the counts of those left behind are only tested.
+- **Everyone who's waiting chose their door for their exits as those are now,** whether that's a passage, a staircase or two.
+- **Riders judge the crowd on their own side of the platform,** by its queues and by how full each car has lately been. Someone who chooses again doesn't count themselves. How "lately" is worked out, and the rounding of loads and of where a rider stands, are only tested.
+- **People come down both staircases.** Odd-numbered riders take one, and even-numbered riders the other. That riders are numbered in turn, and that a platform has at most two staircases, are only tested.
 
-The rest is only tested: that routes are the quickest, how riders divide between lines and keep to them, who plans afresh and when, where platforms are built, that tracks are smooth, the limits on lines, that trains keep apart, the wear, and all that the page shows. site/src/rules/journeys.tests follows every rider through crowded days, generated edits and flips, and keeps its own record of why each one left, and of who had to plan afresh. site/src/rules/trial.tests counts each figure of a trial again from what an onlooker could see, on generated layouts. The tests in site/src/app.tests look in the picture for tracks, platforms, stairs, passages, fans, cars, doors and riders.
+**At a stop,** time is counted in beats. In one beat, one person can pass each door.
+- **People get off before others get on,** door by door. Nobody boards by a door while anyone is still due off by it, and those people get off one each beat. No train skips a stop, or carries anyone past theirs.
+- **A queue boards in the order that it formed,** among those who have reached the door. Someone who chooses the same door again keeps their place.
+- **The busiest door decides how long a train stands.** A stop has exactly as many beats as people passed that door, and the train can't move until every door has shut. A door only shuts when nobody is due off by it, and either nobody is ready to board or the car is full. That a stop takes 1.3 seconds, and 0.3 more for each beat, is only tested.
 
-Some things aren't proved, but are checked as it runs, and panic if they're false: that a ride ends on its own line, that there's a way out at its end, that nobody walks on toward a passage that has gone, that a platform has a staircase and room for another way, that a bend can be laid, that a drafted line can be built, and that everyone in a trial has one fate.
+**Cars**
+- **No car exceeds its capacity,** which is 18, or 14 for a small one. But when you switch a line to small cars, a car with more than 14 aboard stays a usual one until it's down to 14.
+- **Each line runs the cars that its switch says,** on the map and in a trial. With the switch on, nobody boards a car that has 14 or more. A newly drawn line has usual cars.
+- **Flipping the switch changes that line's cars, and nothing else in the layout.** It puts nobody on or off a train. That a layout with no small cars runs as it did before there were any is only tested.
+
+**Counting people**
+- **Everyone who entered is in a station, on a train or counted out,** through any change to the lines. This is proved of the totals, which are counted from the people who are there. It's only tested that everyone who has a route is let in, that nobody is in two places, and that everyone gets out in the end.
+- **Nobody is counted out without a cause.** There are four:
+  - They're at their destination. That nobody's destination or weights change on the way is only tested.
+  - Full cars have left them behind three times. That the limit is three, and that one full car counts just once, are only tested.
+  - The line or the passage that they were in has gone. That this only happens when a line is closed is only tested.
+  - When they planned afresh, the open lines had no way to get them there from that station.
+- **Those who arrived, gave up and were cut off add up to those counted out.** Whoever goes up the stairs is counted by the cause that sent them there, and only as arrived at their own destination. A change to the lines adds only to those cut off.
+
+**Comparing two layouts.** A trial runs each layout on one crowd, and a report gives the results.
+- **Both layouts get the same crowd.** Nobody else comes down the stairs, and nobody comes at the wrong place or moment.
+- **In each layout, those who arrived, gave up and had no route add up to those who set out.**
+- **A report is only made from a trial of the layouts, time of day and kind of rider that it's asked for.** If both layouts ran alike, it gives the same figures for both. That equal layouts do run alike is only tested.
+- **The riders picked for the average journey are exactly those who arrived in both layouts.**
+- The figures themselves are only tested: who counts as arrived, gave up or no route, how many were left behind, the times and the averages, which side is Before, and which is better.
+
+The rest is only tested too: that routes are the quickest, how riders divide between lines and keep to them, who plans afresh and when, where platforms are built, that tracks are smooth, the limits on lines, that trains keep apart, the wear, and Undo. site/src/rules/journeys.tests follows every rider through crowded days, generated edits and flips, and keeps its own record of why each one left, and of who had to plan afresh. site/src/rules/trial.tests counts each figure of a trial again from what an onlooker could see, on generated layouts. The tests in site/src/app.tests look in the picture for tracks, platforms, stairs, passages, fans, cars, doors and riders.
+
+Some things aren't proved, but are checked as it runs, and panic if they're false: that a ride ends on its own line, that there's a way out at its end, that nobody walks on toward a passage that has gone, that a platform has a staircase and room for another way, that a bend can be laid, that a drafted line can be built, and that everyone in a trial is counted exactly once.
 
     stet prove --thorough
     stet test --thorough --scripts
