@@ -30,3 +30,36 @@ I had no real GPU or phone, so the pictures were drawn in software, and the touc
 - **May a line of small cars carry more than 14 just after a flip?** README.md says so, and the ticket doesn't. Flip Red as the page opens, and a car has more than 14 for 13 seconds. At the worst moment that I tried, it was 26. The panel shows loads over 14 for about 70 seconds, above a legend that says "Full at 14".
 - **Should someone whom a full car shut out always count as left behind?** If small cars are switched off after a train's doors have shut, README.md says that they don't. At one such stop on Red, 44 were counted without the flip, and none with it. A trial has no flips, so its figures aren't touched.
 - **Are 200 steps of Undo enough?** README.md gives no limit, and each press of an arrow key on a slider is a step. Close Red, and press the arrows 200 times on a staircase, which is under three lengths of a platform. Undo can then no longer bring Red back.
+
+## 2027-01-09, a second review, at 627e792
+I found three more bugs. The first puts figures in the wrong columns of the report, and the others are about following a rider on a phone. None loses a rider, and no proved rule failed. The code hasn't changed since the review above, so its bugs and questions are still open.
+
+I looked where that review didn't. I tried:
+- Picking and following a rider at over a dozen sizes of screen, pinching, and scrolling the panel from a slider.
+- Reports on a line that's drawn again from either end, on no lines at all, and on every move of one pace from the opening layout.
+- Strokes through places that are refused, Home, End and the page keys on a slider, the keyboard's focus after a button goes, and light and high-contrast themes.
+- Losing the connection before the first trial, and crashing the browser's GPU process. The page recovered from both.
+- 100 random layouts at 60 to 360 frames a second, where a trial has 10. No car was overfull, and everyone got out.
+- README.md's figures for a long morning, at 60 frames a second, on eight crowds. Red left 217 to 273 behind a minute, where it says about 220, and 17 to 39 with its exits well placed, where it says about 35.
+
+The bugs were all seen on the built page in Chromium. Again there was no real GPU or phone, so the pictures were drawn in software, and the touches were emulated.
+
+### Bugs
+1. **When a line is drawn again from its other end, the report turns only some of Before's rows.**
+   - Input: on the opening page, in the morning, press Compare and close Red. Draw Red again: Stadium, Old Market, Exchange, Union Square, Millfield. Read Red's stretches in the report.
+   - Right answer: Before's row for Alder Hill → Millfield is 0.6, 2.0, 2.0, 4.7, 15.4, as it is if the new line goes on to Alder Hill. README.md says that "Before's cars are turned to match, so that a column is the same car of the train".
+   - What it did: that row was 15.4, 4.7, 2.0, 2.0, 0.6, just below Before's row for Millfield → Union Square, which was 2.6, 5.8, 8.6, 10.3, 16.3. So the same packed car is at the left in one row and at the right in the other, and the crush seems to change ends at Millfield. Nothing warns of it. Millfield → Alder Hill is backward too, and so are both of Stadium's rows if the new line leaves out Stadium instead.
+2. **On many phones, tapping a rider in a close-up doesn't follow them.**
+   - Input: on a phone of 375 by 667, pause, and tap Millfield's platform. Once the view has settled, tap a rider on it.
+   - Right answer: the rider is followed, and their card opens. README.md and the help both say to click a platform to look closer, and then a rider.
+   - What it did: nothing, in 15 taps across the crowded platform. It's the same at 360 by 800 and 390 by 550, while the same taps work at 390 by 800 and 390 by 664. On those upright phones, pressing "Zoom in" once more gets round it. Held sideways, at 667 by 375 or 740 by 360, no tap picked a rider even at the closest zoom.
+3. **On a phone held sideways, the rider's card hides the rider, or is cut off.**
+   - Input: at 844 by 390, tap "Follow a rider". Then do the same at 667 by 375.
+   - Right answer: the rider and their card can both be seen, as README.md's "follow them and see what each door cost" needs.
+   - What it did: at 844 by 390, the camera keeps the rider behind the card, so neither they nor their ring can be made out. It's the same at 800 by 360. At 667 by 375 and 740 by 360, the rider can be seen, but the card runs off the bottom of the screen and doesn't scroll. That loses the bars' caption, and the rider's three weights, which are also the only key to the bars' colors.
+
+### For the owner to decide
+- **Should a pinch that begins on a station move its stairs?** At 390 by 800, on the whole map, put one finger on Millfield's stairs and another beside the platform, and spread them. The map doesn't zoom, and the stairs go from 38 to 4. A pinch that begins on the ring at Docks starts a line instead. A test asks that a second finger be ignored, but here both were down before either moved.
+- **Should a stroke open its line when one of its places was refused?** Drag through Orchard, Docks and Cathedral, and let go. Orchard to Docks opens, and no message is left to say why Cathedral is missing. A stroke through a place that has three lines opens a line that skips it, in the same way.
+- **Should the report mark tiny differences as better or worse?** Moving Blue's stairs at Northgate from 60 to 61 gives "+10 worse" for left behind, and moving Green's at University from 8 to 9 gives "+0.3 s worse" for the average journey. The figures are repeatable, but a trial has just one crowd, and nothing says how large a difference has to be to mean something.
+- **Does the panel have to work in a high-contrast theme?** With forced colors, as on Windows, its diagram shows no staircases or passages at all, and the legend has no colors. The map is unchanged.
