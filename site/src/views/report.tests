@@ -1,4 +1,5 @@
 import test_tabs { BrowserTab, css, wait }
+import ../rules/city { Place }
 import ../rules/plan
 import ../rules/trial { Outcome, Setup, Stretch }
 import ../page_helpers {
@@ -269,6 +270,44 @@ test "a line of either layout can be looked at, with dashes under the other" {
   expect tab.texts(css(".report [aria-selected=true]")) == ["Red"]
   tab.click("Keep as Before")
   expect finished(tab).size == 6 and tab.count(css(".stretch")) == 0
+}
+
+fn with_red_drawn_again(places: [Place]) -> BrowserTab {
+  tab = open_panel()
+  for label in ["Pause", "Close the Red line"] { tab.click(label) }
+  open_line(tab, places)
+  tab.click("Compare")
+  _ = finished(tab)
+  tab
+}
+
+fn cars_before(tab: BrowserTab, stretch: Str) -> Text { averages(tab, stretch).0[..5].join(", ") }
+
+test "a line that's drawn from its other end turns even the rows that only Before has" {
+  set_time_limit(120s)
+  tab = with_red_drawn_again([:stadium, :old_market, :exchange, :union_square, :millfield])
+  expect cars_before(tab, "Millfield to Union Square") == "2.6, 5.8, 8.6, 10.3, 16.3"
+  expect cars_before(tab, "Alder Hill to Millfield") == "0.6, 2.0, 2.0, 4.7, 15.4"
+  expect cars_before(tab, "Millfield to Alder Hill") == "0.1, 0.2, 0.0, 0.5, 2.4"
+}
+
+test "so does one that leaves out the station at its other end" {
+  set_time_limit(120s)
+  tab = with_red_drawn_again([:old_market, :exchange, :union_square, :millfield, :alder_hill])
+  expect cars_before(tab, "Old Market to Stadium") == "3.4, 0.2, 0.2, 0.3, 0.0"
+}
+
+test "a line that's drawn shorter, from the same end, turns no row" {
+  set_time_limit(120s)
+  tab = with_red_drawn_again([:millfield, :union_square, :exchange])
+  expect cars_before(tab, "Alder Hill to Millfield") == "15.4, 4.7, 2.0, 2.0, 0.6"
+}
+
+test "no row is turned if just half of what's shared comes the other way" {
+  set_time_limit(120s)
+  tab = with_red_drawn_again([:millfield, :alder_hill, :weavers, :foundry, :exchange, :old_market])
+  expect cars_before(tab, "Alder Hill to Millfield") == "15.4, 4.7, 2.0, 2.0, 0.6"
+  expect cars_before(tab, "Exchange to Old Market") == "1.2, 1.3, 1.0, 9.3, 4.6"
 }
 
 test "the report fits a phone, and a line can be drawn while it's open" {
