@@ -152,6 +152,26 @@ pub proof fn equal_outcomes_differ_in_nothing(report: Report, measure: Measure) 
   claim if report.figure(measure) returns figure { figure.before == figure.now }
 }
 
+// A column is the same car all down a line's rows. Now's are in the order of its own cars, and
+// Before's are either all in the order of theirs, or all in the opposite one.
+pub proof fn a_column_is_one_car(report: Report, a: Stretch, b: Stretch, car: CarNumber) {
+  require a.line == b.line
+  claim if report.figure(:load(a, car)) returns it { shows(it.now, report.now, a, car) }
+  claim if report.figure(:load(a, car)) returns first
+      and report.figure(:load(b, car)) returns second {
+    any own in [car, car_count - 1 - car] {
+      shows(first.before, report.before, a, own) and shows(second.before, report.before, b, own)
+    }
+  }
+}
+
+// Whether this is that car's average load on the stretch, to the nearest tenth of a rider.
+spec fn shows(tenths: Int?, side: Outcome, stretch: Stretch, car: Int) -> Bool {
+  totals = side.traffic.get(stretch)?.totals else return tenths is none
+  if totals.trains == 0 { return tenths is none }
+  tenths == (20 * totals.loads[car] + totals.trains) / (2 * totals.trains)
+}
+
 // ## Better and worse
 
 pub type Verdict = better | worse

@@ -194,6 +194,47 @@ test "a line that's drawn again from its other end keeps its stretches, and each
   expect List.filled_by(5, car => both(report, :load(stretches[3], car)).0) == own.reversed()
 }
 
+// Every part of Red from either end, and lines that share none of it, or some of it each way.
+fn other_reds() -> List<List<Place>> {
+  red = plan.opening().stops_of(:red).map(stop => stop.place)
+  var lines: List<List<Place>> = [
+    [:stadium, :docks, :orchard],
+    [:millfield, :alder_hill, :weavers, :foundry, :exchange, :old_market],
+    [:millfield, :alder_hill, :weavers, :foundry, :exchange, :old_market, :stadium],
+  ]
+
+  for last in 1..red.size {
+    for first in 0..last { lines.push(red[first..=last]) }
+  }
+
+  lines + lines.map(places => places.reversed())
+}
+
+fn row(report: Report, stretch: Stretch) -> List<Figure> {
+  List.filled_by(5, car => report.figure(:load(stretch, car)))
+}
+
+test "Before's cars are turned on a line if most of what's shared comes the other way" {
+  set_time_limit(5m)
+  alone = compare(plan.opening(), plan.opening())
+  red = plan.opening().stops_of(:red).map(stop => stop.place)
+  for places in other_reds() {
+    var now = without([:red])
+    _ = now.open_line(places)
+    wanted = Trial { before: plan.opening(), now, period: :morning }
+    report = Report.on(wanted, alone.before, Outcome.of(wanted.setup(now))) else panic("its own")
+    steps = List
+      .filled_by(places.size - 1, k => (red.find(places[k]), red.find(places[k + 1])))
+      .filter_map(((from, to)) => (try to) - (try from))
+    is_turned = steps.count(step => step == -1) > steps.count(step => step == 1)
+    for stretch, _ in alone.before.traffic {
+      own = row(alone, stretch).map(it => it.before)
+      expect row(report, stretch).map(it => it.before)
+        == if is_turned and stretch.line == :red { own.reversed() } else { own }
+    }
+  }
+}
+
 test Measure.verdict {
   :arrived, Figure { before: 5, now: 6 }                 => :better
   :arrived, Figure { before: 5, now: 4 }                 => :worse
