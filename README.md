@@ -48,6 +48,7 @@ These are proved in site/src/rules, unless the program panics or hangs. The proo
 - **In each layout, those who arrived, gave up and had no route add up to those who set out.**
 - **A report is only made from a trial of the layouts, time of day and kind of rider that it's asked for.** If both layouts ran alike, it gives the same figures for both. That equal layouts do run alike is only tested.
 - **The riders picked for the average journey are exactly those who arrived in both layouts.**
+- **Within Before, and within Now, a column is the same car all down a line's rows.** Which lines have Before's rows turned is only tested.
 - The figures themselves are only tested: who counts as arrived, gave up or no route, how many were left behind, the times and the averages, which side is Before, and which is better.
 
 The rest is only tested too: that routes are the quickest, how riders divide between lines and keep to them, who plans afresh and when, where platforms are built, that tracks are smooth, the limits on lines, that trains keep apart, the wear, and Undo. site/src/rules/journeys.tests follows every rider through crowded days, generated edits and flips, and keeps its own record of why each one left, and of who had to plan afresh. site/src/rules/trial.tests counts each figure of a trial again from what an onlooker could see, on generated layouts. The tests in site/src/app.tests look in the picture for tracks, platforms, stairs, passages, fans, cars, doors and riders.
@@ -100,7 +101,8 @@ Each line has a switch in its panel, "Small cars". A small car holds 14 riders, 
 - The same layouts, time of day and kind of rider always give the same figures. Layouts that look the same are the same, whichever of a platform's staircases was built first.
 - The report counts who set out, arrived, gave up or had no route, and each time that a full car left someone behind, to the end of the trial.
 - The average journey is from coming down the stairs to going up them. It covers only those who arrived in both layouts, so that losing riders can't pass for speed.
-- For each stretch and direction of a line, it has each car's average load on leaving, and how long trains stood at the station that they left, over the trains that left in those 150 seconds. Stretches match by their line's color and their two stations. If the line has been drawn again from its other end, Before's cars are turned to match, so that a column is the same car of the train.
+- For each stretch and direction of a line, it has each car's average load on leaving, and how long trains stood at the station that they left, over the trains that left in those 150 seconds. Stretches match by their line's color and their two stations.
+- On each line, all of Before's rows are turned end for end, or none is. They're turned if more than half of the stretches that both layouts share come the other way along the line, as when it's drawn again from its other end. Now's rows are never turned.
 - A difference is Now less Before, as they're shown, and is marked better or worse. A car's load isn't marked, since a fuller car may have relieved a packed one. A figure with nothing to measure is a dash, and so is its difference.
 - It runs again after any change to either layout, or to the trial's time of day or riders. For a drag, that's on the drop. Until it's done, it says so, and shows no figures.
 - Comparing changes nothing on the map, and loses no half-drawn line.

@@ -3,7 +3,7 @@ import ./city { LineId }
 import ./demand { Period, Temper }
 import ./plan { Plan }
 import ./sizes { CarNumber, car_count }
-import ./trial { Fate, Outcome, Setup, Stretch, Traffic }
+import ./trial { Fate, Outcome, Setup, Stretch }
 
 // What's being compared. There's one time of day and one kind of rider, and so one crowd.
 pub data Trial { before: Plan, now: Plan, period: Period, only: Temper? = none }
@@ -89,11 +89,9 @@ fn Report.read(self, side: Outcome, measure: Measure) -> Int? {
       average(ids.sum(id => ticks_of(side.fates[id])), ids.size)
     }
     :load(stretch, car) => {
-      Traffic { heading, totals } = try side.traffic.get(stretch)
-
-      // Cars count from the start of their line, which Now may have at its other end.
-      is_turned = @now.traffic.get(stretch) is some(now) and now.heading != heading
-      average(10 * totals.loads[if is_turned { car_count - 1 - car } else { car }], totals.trains)
+      totals = (try side.traffic.get(stretch)).totals
+      own = if @is_turned(side, stretch.line) { car_count - 1 - car } else { car }
+      average(10 * totals.loads[own], totals.trains)
     }
     :stand(stretch) => {
       totals = (try side.traffic.get(stretch)).totals
@@ -101,6 +99,21 @@ fn Report.read(self, side: Outcome, measure: Measure) -> Int? {
       (10 * totals.seconds / F64(totals.trains)).round().to_int() else panic("a stop is short")
     }
   }
+}
+
+// Cars count from the start of their line, which Now may have at its other end. That's taken to be
+// so if more than half of the stretches that it shares with this side come the other way.
+fn Report.is_turned(self, side: Outcome, line: LineId) -> Bool {
+  claim if identical(side, @now) { not result }
+
+  shared = side.traffic.count((stretch, _) => stretch.line == line and @now.traffic.has(stretch))
+  opposed = side.traffic.count((stretch, traffic) => {
+    stretch.line == line
+      and @now.traffic.get(stretch) is some(now)
+      and now.heading != traffic.heading
+  })
+
+  2 * opposed > shared
 }
 
 // The riders whom the average journey covers, on both sides.
