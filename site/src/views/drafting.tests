@@ -28,12 +28,43 @@ test "a relief line's cars fill up" {
   expect loads(tab, "Millfield to Union Square").sum() > 10
 }
 
+fn status(tab: BrowserTab) -> List<Text> { tab.texts(css("aside [role=status]")) }
+
+test "a place with two lines takes a third, and one with three takes no more" {
+  set_time_limit(120s)
+  tab = open_panel()
+  tab.click("Pause")
+  draw_line(tab, ["Alder Hill", "Millfield", "Union Square", "Exchange"])
+  tab.click("Open the line")
+  other = each("Northgate", "Weavers", "University", "Beacon")
+  places = each(["Alder Hill", other], [other, "Alder Hill"])
+  draw_line(tab, ["Union Square"])
+  expect status(tab) == ["There's no room for another platform at Union Square."]
+  for place in places { tab.click(place) }
+  expect tab.texts(css(".route")) == [places.join(" → ")]
+  tab.click("Open the line")
+  expect tab.texts(css(".name")).join(" → ") == places.join(" → ")
+  for color in ["Red", "Violet"] { expect tab.count("Passage to {color} at Alder Hill") == 1 }
+}
+
+test "so does Northgate" {
+  tab = open_panel()
+  tab.click("Pause")
+  for other in ["Millfield", "University"] {
+    draw_line(tab, ["Northgate", other])
+    expect tab.texts(css(".route")) == ["Northgate → {other}"]
+    tab.click("Open the line")
+  }
+
+  expect tab.texts(role(:tab)) == ["Red", "Blue", "Green", "Violet", "Silver"]
+}
+
 test "a refusal is explained, and a canceled line isn't built" {
   tab = open_panel()
   draw_line(tab, ["Orchard"])
   expect tab.is_disabled("Open the line")
   for place in ["Docks", "Cathedral"] { tab.click(place) }
-  expect tab.texts(css("aside [role=status]")) == ["That's too sharp a turn at Docks."]
+  expect status(tab) == ["That's too sharp a turn at Docks."]
   tab.press("escape")
   expect tab.texts(role(:tab)) == ["Red", "Blue", "Green"]
 }
