@@ -1,3 +1,4 @@
+import shading { vec2 }
 import ./draft { Draft }
 import ./stop { Outlet, way_length }
 
@@ -44,7 +45,7 @@ pub fn unsurveyed(lines: [List<Place>]) -> Plan {
   var stops = List<Stop>()
   for number, places in lines {
     for place in places {
-      site = Site { center: place.center(), axis: shading.vec2(1, 0) }
+      site = Site { center: place.center(), axis: vec2(1, 0) }
       stops.push(Stop { line: LineId.all[number], place, site })
     }
   }
@@ -94,6 +95,75 @@ test "after any edits, platforms and ways keep apart, and each has its stairs an
     apply(edit plan, change)
     expect_sound(plan)
   }
+}
+
+// Whether README.md's limits allow this line.
+fn is_allowed(plan: Plan, places: [Place]) -> Bool {
+  for i in 2..places.size {
+    (a, b, c) = (places[i - 2].center(), places[i - 1].center(), places[i].center())
+    if (b - a).normalize_or_zero().dot((c - b).normalize_or_zero()) < -0.42 { return false }
+  }
+
+  plan.lines().size < 5
+    and Set.of(places).size == places.size
+    and places.all(place => plan.stops.count(stop => stop.place == place) < 3)
+}
+
+fn with_line(take plan: Plan, places: [Place]) -> Plan? {
+  _ = plan.open_line(places) catch _ { return none }
+  plan
+}
+
+// The new line's platforms are clear of all others, and wholly on the map.
+fn expect_opens_if_allowed(plan: Plan, places: [Place]) {
+  opened = with_line(plan, places)
+  expect (opened is not none) == is_allowed(plan, places)
+  stops = opened?.stops else return
+  for i in plan.stops.size..stops.size {
+    expect not stops[..i].any(other => other.site.overlaps(stops[i].site))
+    for corner in [vec2(-2, -22), vec2(-2, 22), vec2(82, -22), vec2(82, 22)] {
+      offset = stops[i].site.to_map(corner) - city.map_center
+      expect (offset / (city.map_size / 2)).max_abs_component() <= 1
+    }
+  }
+}
+
+test "any two lines of two stations can be added, unless one would be a fourth at a place" {
+  set_time_limit(5m)
+  (start, from) = (opening(), each(Place.all))
+  for to in Place.all {
+    expect_opens_if_allowed(start, [from, to])
+    first = with_line(start, [from, to]) else continue
+    for a in Place.all {
+      for b in Place.all { expect_opens_if_allowed(first, [a, b]) }
+    }
+  }
+}
+
+test "however many long lines there are, another is only refused by the limits on lines" (
+  strokes: [[Place; 16]; 5],
+  keeps_opening_lines: Bool,
+) {
+  set_time_limit(5m)
+  var plan = if keeps_opening_lines { opening() } else { Plan() }
+  for stroke in strokes {
+    var places: List<Place> = []
+    for place in stroke {
+      longer = places + [place]
+      if longer.size >= 2 { expect_opens_if_allowed(plan, longer) }
+      if is_allowed(plan, longer) { places = longer }
+    }
+
+    if places.size >= 2 { _ = plan.open_line(places) }
+  }
+}
+
+test "a platform that has room near its place is built there, even in a crowd" {
+  var plan = opening()
+  _ = plan.open_line([:alder_hill, :millfield, :union_square, :exchange])
+  _ = plan.open_line([:millfield, :alder_hill])
+  expect plan.stops[15..].map(stop => stop.site.center)
+    == [vec2(70, 130), vec2(242, 25), vec2(348, 220), vec2(545, 340), vec2(222, 165), vec2(120, 30)]
 }
 
 test "a new line takes the first spare color" {
