@@ -11,7 +11,14 @@ const most_lines_at_a_place = 3
 // The cosine of the sharpest turn that a line can take at a station, which is about 115 degrees.
 const sharpest_turn: F32 = -0.42
 
-pub type Refusal = too_short | no_colors_left | visited(Place) | too_sharp(Place) | no_room(Place)
+// A place has `no_room` for a fourth line, and there's `no_ground` once the whole map is built up.
+pub type Refusal =
+  | too_short
+  | no_colors_left
+  | visited(Place)
+  | too_sharp(Place)
+  | no_room(Place)
+  | no_ground
 
 // Names one staircase, or one end of a passage.
 pub data WayId { line: LineId, place: Place, index: Int }
@@ -83,8 +90,8 @@ pub fn Plan.open_line(edit self, places: [Place]) -> LineId {
   line
 }
 
-// Finds a site for each platform of a new line. The first try aims each platform at the middle of
-// the next place, and the second at where that place's platform turned out to fit.
+// Finds a site for each platform of a new line. It only looks all over the map if they can't all be
+// near their places.
 fn Plan.survey(self, places: [Place]) -> List<Site> {
   if places.size < 2 { fail Refusal.too_short }
   for index, place in places {
@@ -93,17 +100,27 @@ fn Plan.survey(self, places: [Place]) -> List<Site> {
     if @is_full(place) { fail Refusal.no_room(place) }
   }
 
-  first_try = @find_sites(places, places.map(place => place.center()))
-  @find_sites(places, first_try.map(found => found.center))
+  @fit(places, :near) else @fit(places, :anywhere) else fail Refusal.no_ground
 }
 
-fn Plan.find_sites(self, places: [Place], aims: [Vec2]) -> List<Site> {
-  var taken = @stops.map(stop => stop.site), from: Vec2? = none
+type Reach = near | anywhere
+
+// The first try aims each platform at the middle of the next place, and the second at where that
+// place's platform turned out to fit.
+fn Plan.fit(self, places: [Place], reach: Reach) -> List<Site>? {
+  first_try = try @find_sites(places, places.map(place => place.center()), reach)
+  @find_sites(places, first_try.map(found => found.center), reach)
+}
+
+fn Plan.find_sites(self, places: [Place], aims: [Vec2], reach: Reach) -> List<Site>? {
+  var taken = @stops.map(stop => stop.site), previous: Site? = none
   for index, place in places {
-    found =
-      site.find(place.center(), from, aims.get(index + 1), taken) else fail Refusal.no_room(place)
-    taken.push(found)
-    from = found.center
+    previous = match reach {
+      :near => site.find(place.center(), previous?.center, aims.get(index + 1), taken)
+      :anywhere => site.find_anywhere(place.center(), previous, aims.get(index + 1), taken)
+    }
+
+    taken.push(try previous)
   }
 
   taken[@stops.size..]

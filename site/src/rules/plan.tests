@@ -202,6 +202,14 @@ test "a fourth line has no room at a place" {
   expect plan.open_line([:cathedral, :foundry]) fails Refusal.no_room(:cathedral)
 }
 
+test "a line that finds no ground isn't refused as a fourth line is" {
+  var plan = Plan {
+    stops: site.all_the_ground().map(taken => Stop { line: :red, place: :beacon, site: taken }),
+  }
+
+  expect plan.open_line([:orchard, :docks]) fails Refusal.no_ground
+}
+
 test "a staircase stops at the end of its platform, and hops over another" {
   var plan = opening()
   way = WayId { line: :red, place: :millfield, index: 0 }

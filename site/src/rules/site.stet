@@ -12,15 +12,20 @@ const half_length: F32 = platform_length / 2
 // The ground that a platform and its tracks keep to themselves, measured from its center.
 const reserved = vec2(half_length + 6, track_offset + 8)
 
-// A platform may lie this many steps from the middle of its place, along it and across it.
-const most_steps = 8
+// A platform is near its place if it's within this many steps of it, across the map and down it.
+const near_steps = 8
 const search_step: F32 = 10
+const whole_map_steps = (map_size.max_abs_component() / search_step).to_int_clamped()
 
 // A platform's center stays this far inside the map, so that all of it can be seen.
 const edge_margin: F32 = 60
 
 // Platforms that are closer than this make for a cramped curve between them.
 const roomy_gap: F32 = 165
+
+// The cosine of the most that a track should swing between a platform and the way to the next,
+// which is about 110 degrees.
+const widest_swing: F32 = -0.34
 
 // `axis` is 1.0 long, and points toward the end of the line. On the platform itself, x is the
 // distance from its start, and y is the distance to the right of its center line.
@@ -50,15 +55,38 @@ fn Site.is_separated_from(self, other: Site) -> Bool {
 // The best free site near `wanted`, for a line that comes from one point and goes on to another. A
 // terminus lacks one of the two.
 pub fn find(wanted: Vec2, from: Vec2?, to: Vec2?, taken: [Site]) -> Site? {
+  best(free_within(near_steps, wanted, from, to, taken), wanted, from, to)
+}
+
+// The same, however far off it is. That could be behind the platform before it, where the track
+// would have to double back, so such a site is the last resort.
+pub fn find_anywhere(wanted: Vec2, previous: Site?, to: Vec2?, taken: [Site]) -> Site? {
+  from = previous?.center
+  free = free_within(whole_map_steps, wanted, from, to, taken)
+  ahead = free.filter(site => previous is some(it) and it.leads_to(site))
+  best(ahead, wanted, from, to) else best(free, wanted, from, to)
+}
+
+fn Site.leads_to(self, next: Site) -> Bool {
+  across = (next.to_map(vec2(0, 0)) - @to_map(vec2(platform_length, 0))).normalize_or_zero()
+  min(@axis.dot(across), next.axis.dot(across)) > widest_swing
+}
+
+fn free_within(steps: Int, wanted: Vec2, from: Vec2?, to: Vec2?, taken: [Site]) -> List<Site> {
   var free = List<Site>()
-  for across in -most_steps..=most_steps {
-    for down in -most_steps..=most_steps {
+  for across in -steps..=steps {
+    for down in -steps..=steps {
       center = wanted + vec2(F32(across), F32(down)) * search_step
+      if not is_on_map(center) { continue }
       site = Site { center, axis: direction_through(center, from, to) }
-      if is_on_map(center) and not taken.any(other => site.overlaps(other)) { free.push(site) }
+      if not taken.any(other => site.overlaps(other)) { free.push(site) }
     }
   }
 
+  free
+}
+
+fn best(free: [Site], wanted: Vec2, from: Vec2?, to: Vec2?) -> Site? {
   free.min_by(site => {
     (site.center - wanted).length() + cramp(site.center, from) + cramp(site.center, to)
   })

@@ -108,6 +108,13 @@ fn two_platforms(gap: Gap, leaving: Degrees, arriving: Degrees) -> List<Site> {
   ]
 }
 
+test "a platform whose place is behind the one before is built where the track needn't double back" {
+  previous = Site { center: city.map_center, axis: direction(F32(each(0..8)) * pi / 4) }
+  wanted = previous.center - previous.axis * 200
+  next = site.find_anywhere(wanted, previous, none, [previous]) else panic("there's room")
+  expect_well_laid([previous, next])
+}
+
 test "the opening lines keep their sweeping curves" {
   (line, length) =
     each((LineId.red, F32(2206.52)), (LineId.blue, F32(1843.5)), (LineId.green, F32(2303.2)))

@@ -45,5 +45,6 @@ fn explain(refusal: Refusal) -> Text {
     :visited(place) => "The line already calls at {place.title}."
     :too_sharp(place) => "That's too sharp a turn at {place.title}."
     :no_room(place) => "There's no room for another platform at {place.title}."
+    :no_ground => "The city is built up, with no ground left for this line's platforms."
   }
 }

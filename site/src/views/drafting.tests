@@ -59,6 +59,11 @@ test "so does Northgate" {
   expect tab.texts(role(:tab)) == ["Red", "Blue", "Green", "Violet", "Silver"]
 }
 
+test explain {
+  :no_room(:docks) => "There's no room for another platform at Docks."
+  :no_ground       => "The city is built up, with no ground left for this line's platforms."
+}
+
 test "a refusal is explained, and a canceled line isn't built" {
   tab = open_panel()
   draw_line(tab, ["Orchard"])
