@@ -1,12 +1,14 @@
 import test_tabs { BrowserTab, css, wait }
-import ./page_helpers { canvas, on_platform, open_unseen, to_screen, whole_map_in }
+import ./page_helpers { canvas, on_platform, open_unseen, opening_subway, to_screen, whole_map_in }
 import ./rules/plan
+import ./rules/sighting { Sighting }
 
 with test_tabs
 
+fn tap_map(tab: BrowserTab, on_map: Vec2) { tap_screen(tab, whole_map_in(tab).to_screen(on_map)) }
+
 // The finger slips by a pixel, as fingers do.
-fn tap_map(tab: BrowserTab, on_map: Vec2) {
-  at = whole_map_in(tab).to_screen(on_map)
+fn tap_screen(tab: BrowserTab, at: Vec2) {
   tab.finger_down(canvas, F64(at.x), F64(at.y))
   tab.finger_move(canvas, F64(at.x) + 1, F64(at.y))
   tab.finger_up()
@@ -36,6 +38,36 @@ test "on any screen, a tap anywhere on a platform shows it and its line, and cha
       expect not is_zoomed_in(tab)
     }
   }
+}
+
+fn millfield() -> Vec2 { on_platform(:red, :millfield, 40, 0) }
+
+// Of those near the middle of Millfield's platform, the one who's farthest from anyone else.
+fn lone_rider() -> Sighting {
+  everyone = sighting.find(opening_subway(), _ => true)
+  everyone
+      .filter(it => (it.at - millfield()).length() < 20)
+      .max_by(it => everyone.map(other => (other.at - it.at).length()).sorted()[1])
+    else panic("it's busy")
+}
+
+fn expect_card_of(tab: BrowserTab, seen: Sighting) {
+  weights = seen.rider.weights
+  expect tab.texts(css(".rider ul li")).join(", ")
+    == "Walk now ×{weights.walk_now}, Walk later ×{weights.walk_later}, Crowd ×{weights.crowd}"
+  expect tab.has_text(css(".rider h2"), "going to {seen.rider.destination.title}")
+}
+
+test "on a phone, a tap on a platform looks closer, and then a tap on a rider follows them" {
+  set_time_limit(5m)
+  (width, height) = each((375, 667), (360, 800), (390, 800), (667, 375), (740, 360), (844, 390))
+  (tab, seen) = (open_unseen(width, height), lone_rider())
+  tap_map(tab, millfield())
+  expect is_zoomed_in(tab) and tab.count(css(".rider")) == 0
+  wait(2s)
+  tap_screen(tab, whole_map_in(tab).close_up(millfield()).to_screen(seen.at))
+  expect_card_of(tab, seen)
+  expect tab.is_disabled("Undo")
 }
 
 test "a finger that goes on from a staircase drags it, whatever a second finger does" {
