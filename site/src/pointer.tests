@@ -2,6 +2,7 @@ import test_tabs { BrowserTab, css, wait }
 import ./page_helpers { canvas, on_platform, open_unseen, opening_subway, to_screen, whole_map_in }
 import ./rules/plan
 import ./rules/sighting { Sighting }
+import ./viewport { Viewport, most_zoom }
 
 with test_tabs
 
@@ -68,6 +69,39 @@ test "on a phone, a tap on a platform looks closer, and then a tap on a rider fo
   tap_screen(tab, whole_map_in(tab).close_up(millfield()).to_screen(seen.at))
   expect_card_of(tab, seen)
   expect tab.is_disabled("Undo")
+}
+
+test "on any screen, a tap anywhere on a rider follows them, in a close-up or any closer" {
+  set_time_limit(5m)
+  (width, height) = each((320, 480), (568, 320), (390, 550), (768, 1024), (2560, 1440))
+  (tab, seen) = (open_unseen(width, height), lone_rider())
+  for presses in 0..3 {
+    tab.click("Millfield")
+    for _ in 0..presses {
+      if tab.is_enabled("Zoom in") { tab.click("Zoom in") }
+    }
+
+    wait(2s)
+    var view = whole_map_in(tab).close_up(millfield())
+    view.zoom = min(view.zoom * F32(1 << presses), most_zoom)
+    tap_screen(tab, view.to_screen(seen.at + vec2(0.9, 0)))
+    expect_card_of(tab, seen)
+    tab.click("Stop following")
+  }
+}
+
+test "a close-up is still one after the phone is turned" {
+  set_time_limit(5m)
+  (width, height) = each((375, 667), (667, 375))
+  (tab, seen) = (open_unseen(width, height), lone_rider())
+  close_up = whole_map_in(tab).close_up(millfield())
+  tap_map(tab, millfield())
+  wait(2s)
+  tab.resize(height, width)
+  wait(500ms)
+  turned = Viewport { ..whole_map_in(tab), center: close_up.center, zoom: close_up.zoom }
+  tap_screen(tab, turned.to_screen(seen.at))
+  expect_card_of(tab, seen)
 }
 
 test "a finger that goes on from a staircase drags it, whatever a second finger does" {
