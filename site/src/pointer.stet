@@ -7,11 +7,14 @@ import ./editor
 import ./picking
 import ./rules/plan { WayId }
 
-// A way can be grabbed from this many pixels away, and from anywhere on it when it's larger.
+// A way or a rider is in reach from this many pixels away, and from anywhere on it when it's
+// larger.
 const reach_pixels: F32 = 13
-const least_reach: F32 = 5
+const way_reach: F32 = 5
+const rider_reach: F32 = 1.4
 
-// From farther off than this many pixels to the pace, a click is meant for the platform.
+// A click may be meant for a rider once the view is close, or has this many pixels to the pace.
+// From farther off, it's meant for the platform.
 const rider_picking_scale: F32 = 2
 
 // A line that's being drawn takes in any place that the pointer comes this near.
@@ -105,11 +108,8 @@ fn let_go(event: PointerEvent) -> Hold? {
 
 fn tap(point: Vec2) {
   if editor.sketch is not none { return }
-  scale = camera.viewport.scale()
-  if scale >= rider_picking_scale and companion.follow_nearest(point, reach_pixels / scale) {
-    return
-  }
-
+  picks_riders = camera.viewport.is_close() or camera.viewport.scale() >= rider_picking_scale
+  if picks_riders and companion.follow_nearest(point, reach(rider_reach)) { return }
   if picking.stop_at(editor.drawn, point) is some(stop) {
     editor.show_line(stop.line)
     camera.fly_to(stop.site.center)
@@ -120,8 +120,10 @@ fn on_map(event: PointerEvent) -> Vec2 { camera.viewport.to_map(vec2(F32(event.x
 
 fn way_at(point: Vec2) -> WayId? {
   if editor.sketch is not none { return none }
-  picking.way_at(editor.drawn, point, max(reach_pixels / camera.viewport.scale(), least_reach))
+  picking.way_at(editor.drawn, point, reach(way_reach))
 }
+
+fn reach(least: F32) -> F32 { max(reach_pixels / camera.viewport.scale(), least) }
 
 // How far a point is along a way's platform.
 fn along(way: WayId, point: Vec2) -> F32? {

@@ -8,6 +8,9 @@ pub const most_zoom: F32 = 12
 // A close-up of a station shows at least this many paces each way.
 const close_up_size = vec2(190, 170)
 
+// The map is over this many times as wide and as tall as that, so every close-up has a greater zoom.
+const close_zoom: F32 = 4
+
 // `size` is the canvas's, in CSS pixels, and controls cover this much of it `above` and `below`. At
 // a `zoom` of 1.0 the whole map just fits between them.
 pub data Viewport {
@@ -52,6 +55,10 @@ pub fn Viewport.close_up(self, center: Vec2) -> Viewport {
   zoom = min(@size.x / close_up_size.x, @size.y / close_up_size.y) / @whole_map().scale()
   Viewport { ..self, center, zoom: clamp(zoom, 1, most_zoom) }
 }
+
+// This goes by the zoom, and not by pixels, so that a close-up is one on any screen, and stays one
+// if the screen is turned.
+pub fn Viewport.is_close(self) -> Bool { @zoom > close_zoom }
 
 // Goes part of the way to another view. The width that's shown changes in step with the center, so
 // that the map seems to zoom straight at a point.

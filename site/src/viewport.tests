@@ -27,3 +27,15 @@ test "zooming all the way out brings the map back, however far it was dragged" {
   view.follow(Motion { x: 0, y: 0, scale: 0 })
   expect view == window
 }
+
+type Pixels = Int where 100 <= it <= 8000
+
+test "on any screen, a close-up is close and the whole map isn't" (
+  width: Pixels,
+  height: Pixels,
+  above: u8,
+  below: u8,
+) {
+  view = Viewport { size: vec2(F32(width), F32(height)), above: F32(above), below: F32(below) }
+  expect view.close_up(map_center).is_close() and not view.whole_map().is_close()
+}
