@@ -1,5 +1,5 @@
 import shading { Vec2, vec2 }
-import test_tabs { BrowserTab, TestColor, css, open_blank_tab, wait }
+import test_tabs { BoundingBox, BrowserTab, TestColor, css, open_blank_tab, wait }
 import ./rules/city { LineId, Place }
 import ./rules/demand { Demand }
 import ./rules/plan
@@ -19,6 +19,13 @@ pub fn whole_map_in(tab: BrowserTab) -> Viewport {
     above: F32(free.y - all.y),
     below: F32(all.y + all.height - free.y - free.height),
   }
+}
+
+pub fn is_inside(box: BoundingBox, frame: BoundingBox) -> Bool {
+  frame.x <= box.x
+    and box.x + box.width <= frame.x + frame.width
+    and frame.y <= box.y
+    and box.y + box.height <= frame.y + frame.height
 }
 
 // The subway as the page first shows it.

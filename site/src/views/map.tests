@@ -1,17 +1,10 @@
 import shading { vec2 }
 import test_tabs { BoundingBox, BrowserTab, css, wait }
-import ../page_helpers { canvas, open_line, open_unseen, whole_map_in }
+import ../page_helpers { canvas, is_inside, open_line, open_unseen, whole_map_in }
 import ../rules/city { Place }
 import ../rules/plan { Plan }
 
 with test_tabs
-
-fn is_inside(box: BoundingBox, frame: BoundingBox) -> Bool {
-  frame.x <= box.x
-    and box.x + box.width <= frame.x + frame.width
-    and frame.y <= box.y
-    and box.y + box.height <= frame.y + frame.height
-}
 
 fn expect_all_seen(tab: BrowserTab, drawn: Plan) {
   wait(500ms)

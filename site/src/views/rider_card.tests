@@ -1,5 +1,5 @@
-import test_tabs { BrowserTab, becomes_true, css, wait }
-import ../page_helpers { open_panel }
+import test_tabs { BoundingBox, BrowserTab, becomes_true, css, wait }
+import ../page_helpers { canvas, is_inside, open_panel, open_unseen }
 
 with test_tabs
 
@@ -79,4 +79,45 @@ test "the card stays with a rider whose next line closes, however it goes" {
 
   expect rest_of_journey(tab)
     == ["to Union Square"] + changes + ["to Foundry", "Making for the stairs at Foundry"]
+}
+
+// Where the ring is once the view has settled, in the middle of what the controls leave free.
+fn settled_ring(tab: BrowserTab) -> BoundingBox {
+  free = tab.bounding_box(css(".clearing"))
+  (x, y) = (free.x + free.width / 2, free.y + free.height / 2)
+  BoundingBox { x: x - 12, y: y - 12, width: 24, height: 24 }
+}
+
+fn covers(tab: BrowserTab) -> List<BoundingBox> {
+  tab.bounding_boxes(css(".rider, .toolbar > *, .counts, .map > * > button, .hint span"))
+}
+
+fn expect_in_plain_view(tab: BrowserTab, ring: BoundingBox) {
+  expect is_inside(ring, tab.bounding_box(canvas))
+  expect not covers(tab).any(cover => cover.overlaps(ring))
+}
+
+fn expect_card_readable(tab: BrowserTab) {
+  card = tab.bounding_box(css(".rider"))
+  expect is_inside(card, tab.bounding_box(css("main")))
+  tab.scroll_by(css(".rider"), 0, 500)
+  wait(250ms)
+  expect is_inside(
+    tab.bounding_box(css(".rider p", text: "What each door cost when they chose")),
+    card,
+  )
+  expect tab.bounding_boxes(css(".rider ul li")).count(weight => is_inside(weight, card)) == 3
+  tab.scroll_by(css(".rider"), 0, -500)
+  wait(250ms)
+  expect is_inside(tab.bounding_box("Stop following"), card)
+}
+
+test "a followed rider is in plain view and their card can be read, on a phone either way up" {
+  set_time_limit(5m)
+  (width, height) = each((844, 390), (800, 360), (740, 360), (667, 375), (390, 800), (1280, 700))
+  tab = open_unseen(width, height)
+  tab.click("Follow a rider")
+  wait(2s)
+  expect_in_plain_view(tab, settled_ring(tab))
+  expect_card_readable(tab)
 }
