@@ -121,3 +121,44 @@ test "a followed rider is in plain view and their card can be read, on a phone e
   expect_in_plain_view(tab, settled_ring(tab))
   expect_card_readable(tab)
 }
+
+test "that's so in a window of any size, with the report open or not" {
+  set_time_limit(5m)
+  tab = open_unseen(1280, 700)
+  if each(false, true) { tab.press("c") }
+  tab.click("Follow a rider")
+  for width in [360, 568, 760, 761, 900, 932, 1024, 1150, 1280] {
+    for height in [320, 430, 600, 690] {
+      // In a narrow window, the report has to be scrolled away from over the card.
+      tab.resize(width, if width == 360 { height + 200 } else { height })
+      if width <= 760 { tab.scroll_by(css(".panes"), 0, 5000) }
+      wait(250ms)
+      expect_in_plain_view(tab, settled_ring(tab))
+      expect_card_readable(tab)
+    }
+  }
+}
+
+// The view trails a rider who's moving. Once they're paused, the map slides by that much.
+fn ring_on_pausing(tab: BrowserTab) -> BoundingBox {
+  tab.press("p")
+  from = tab.bounding_boxes(css(".place"))[0]
+  wait(1s)
+  (to, ring) = (tab.bounding_boxes(css(".place"))[0], settled_ring(tab))
+  BoundingBox { ..ring, x: ring.x + from.x - to.x, y: ring.y + from.y - to.y }
+}
+
+test "a rider stays in plain view all through their journey, at any pace" {
+  set_time_limit(5m)
+  (width, height) = each((740, 360), (932, 430))
+  tab = open_unseen(width, height)
+  tab.click("Follow a rider")
+  wait(2s)
+  tab.set_frame_rate(20)
+  while tab.count(css(".rider")) == 1 {
+    tab.press("f")
+    wait(600ms)
+    ring = ring_on_pausing(tab)
+    if tab.count(css(".rider")) == 1 { expect_in_plain_view(tab, ring) }
+  }
+}
