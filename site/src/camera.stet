@@ -47,7 +47,10 @@ pub fn show_all() { (@goal, @is_chasing) = (@viewport.whole_map(), false) }
 pub fn begin_chase(point: Vec2) { (@goal, @is_chasing) = (@viewport.close_up(point), true) }
 
 pub fn chase(point: Vec2) {
-  if @is_chasing { @goal = Viewport { ..(@goal else @viewport), center: point } }
+  if not @is_chasing { return }
+  last = @goal else @viewport
+  @goal = Viewport { ..last, center: point }
+  @viewport.keep_up(last.center, point)
 }
 
 pub fn zoom_by(scale: F64) {

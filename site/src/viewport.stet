@@ -11,6 +11,11 @@ const close_up_size = vec2(190, 170)
 // The map is over this many times as wide and as tall as that, so every close-up has a greater zoom.
 const close_zoom: F32 = 4
 
+// Someone who's followed gets at most this many pixels ahead of the middle, and this share of the
+// height between the controls. That keeps their ring clear of those, and of their card.
+const longest_lead: F32 = 24
+const longest_lead_share: F32 = 0.2
+
 // `size` is the canvas's, in CSS pixels, and controls cover this much of it `above` and `below`. At
 // a `zoom` of 1.0 the whole map just fits between them.
 pub data Viewport {
@@ -59,6 +64,14 @@ pub fn Viewport.close_up(self, center: Vec2) -> Viewport {
 // This goes by the zoom, and not by pixels, so that a close-up is one on any screen, and stays one
 // if the screen is turned.
 pub fn Viewport.is_close(self) -> Bool { @zoom > close_zoom }
+
+// Is pulled along by a point that has moved, if it would otherwise lead by too much. A view that
+// hasn't reached the point yet only keeps from falling farther behind.
+pub fn Viewport.keep_up(edit self, from: Vec2, to: Vec2) {
+  lead = min(longest_lead, (@size.y - @above - @below) * longest_lead_share) / @scale()
+  slack = max(lead, (from - @center).length())
+  if (to - @center).length() > slack { @center = to + (@center - to).normalize_or_zero() * slack }
+}
 
 // Goes part of the way to another view. The width that's shown changes in step with the center, so
 // that the map seems to zoom straight at a point.

@@ -39,3 +39,13 @@ test "on any screen, a close-up is close and the whole map isn't" (
   view = Viewport { size: vec2(F32(width), F32(height)), above: F32(above), below: F32(below) }
   expect view.close_up(map_center).is_close() and not view.whole_map().is_close()
 }
+
+test "a view trails a point by 24 pixels at most, and doesn't jump to one that's far off" {
+  var view = copy window
+  view.keep_up(map_center, map_center + vec2(10, 0))
+  expect view == window
+  view.keep_up(map_center + vec2(10, 0), map_center + vec2(50, 0))
+  expect view.center == map_center + vec2(38, 0)
+  view.keep_up(map_center + vec2(338, 0), map_center + vec2(340, 0))
+  expect view.center == map_center + vec2(40, 0)
+}

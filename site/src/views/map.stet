@@ -28,7 +28,7 @@ pub view SubwayMap(has_gpu: Bool?, on.canvas: HTMLCanvasElement, on.clearing: HT
     ></canvas>
     if has_gpu == true {
       <Names/>
-      if editor.is_untouched and editor.sketch is none { <Hint/> }
+      if editor.is_untouched and editor.sketch is none and companion.seen is none { <Hint/> }
     }
     if has_gpu == false { <p class="no-gpu">"This page needs WebGPU."</p> }
     <Toolbar/>

@@ -1,4 +1,4 @@
-.rider { position: absolute; top: 0; right: 0.7rem; width: 17.5rem; padding: 0.5rem 0.8rem 0.7rem; border: 1px solid #2c3859; border-radius: 10px; background: #0d1220f0; pointer-events: auto; }
+.rider { position: absolute; top: 0; right: 0.7rem; width: 17.5rem; max-height: 100%; overflow-y: auto; padding: 0.5rem 0.8rem 0.7rem; border: 1px solid #2c3859; border-radius: 10px; background: #0d1220f0; pointer-events: auto; }
 header { display: flex; align-items: center; justify-content: space-between; margin-right: -0.4rem; }
 h2 { margin: 0; font-size: 0.88rem; }
 p { margin: 0; font-size: 0.72rem; color: var(--muted-foreground); }
@@ -11,6 +11,11 @@ ol li { flex: 1; display: flex; flex-direction: column; justify-content: end; te
 ol li.chosen { opacity: 1; }
 b { margin-top: 3px; border-radius: 3px; }
 .chosen b { background: var(--primary); color: #0a0e1a; }
+
+/* On a map this small, the card would reach the rider in its middle. So it lies over the panel. */
+@container (width < 670px) and (height < 660px) {
+  .rider { position: fixed; z-index: 3; inset: auto auto 0 0; width: 330px; border-radius: 10px 10px 0 0; background: #0d1220; }
+}
 
 @media (max-width: 760px) {
   .rider { position: fixed; z-index: 1; inset: 58% 0 0; width: auto; border-radius: 0; background: #0d1220; }

@@ -127,8 +127,8 @@ test "that's so in a window of any size, with the report open or not" {
   tab = open_unseen(1280, 700)
   if each(false, true) { tab.press("c") }
   tab.click("Follow a rider")
-  for width in [360, 568, 760, 761, 900, 932, 1024, 1150, 1280] {
-    for height in [320, 430, 600, 690] {
+  for width in [360, 568, 760, 761, 900, 932, 1000, 1024, 1150, 1280] {
+    for height in [320, 430, 600, 660, 690] {
       // In a narrow window, the report has to be scrolled away from over the card.
       tab.resize(width, if width == 360 { height + 200 } else { height })
       if width <= 760 { tab.scroll_by(css(".panes"), 0, 5000) }
@@ -150,8 +150,9 @@ fn ring_on_pausing(tab: BrowserTab) -> BoundingBox {
 
 test "a rider stays in plain view all through their journey, at any pace" {
   set_time_limit(5m)
-  (width, height) = each((740, 360), (932, 430))
+  (width, height, line) = each((740, 360, "Red"), (1000, 430, "Green"))
   tab = open_unseen(width, height)
+  tab.click(line)
   tab.click("Follow a rider")
   wait(2s)
   tab.set_frame_rate(20)
