@@ -97,6 +97,17 @@ pub fn drag_on_map(tab: BrowserTab, points: [Vec2]) {
   tab.pointer_up()
 }
 
+// Slides a way along its platform in the panel, and keeps the finger down.
+pub fn drag_slider(tab: BrowserTab, slider: Str, to: Int) {
+  from = tab.value(slider).to_int() else panic("a number")
+  tab.focus(slider)
+  box = tab.bounding_box(slider)
+  tab.finger_down(slider, box.width * F64(from) / 80, box.height / 2)
+  for at in [(from + to) / 2, to] {
+    tab.finger_move(slider, box.width * F64(at) / 80, box.height / 2)
+  }
+}
+
 // Whether the bright top steps of a staircase are at this point of a platform.
 pub fn has_stairs(tab: BrowserTab, line: LineId, place: Place, at: F32) -> Bool {
   color = brightest_near(tab, on_platform(line, place, at + 3, 0))

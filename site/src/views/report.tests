@@ -3,7 +3,7 @@ import ../rules/city { Place }
 import ../rules/plan
 import ../rules/trial { Outcome, Setup, Stretch }
 import ../page_helpers {
-  endings, head_count, on_platform, open_line, open_panel, open_unseen, point_at,
+  drag_slider, endings, head_count, on_platform, open_line, open_panel, open_unseen, point_at,
 }
 
 with test_tabs
@@ -126,6 +126,23 @@ test "a move is dropped even if its slider never hears the key come up" {
   tab.key_down("right")
   tab.key_down(each("tab", "d"))
   expect finished(tab).size == 9
+}
+
+test "a touch that's canceled on a slider runs the trial, and is one step of Undo" {
+  set_time_limit(120s)
+  tab = open_unseen(390, 800)
+  tab.click("Compare")
+  drag_slider(tab, "Stairs at Exchange", 42)
+  expect status(tab) == "The trial will run when you let go."
+  tab.cancel_touch()
+  expect finished(tab)[0] == opening[0] and tab.value("Stairs at Exchange") == "42"
+  drag_slider(tab, "Stairs at Millfield", 60)
+  tab.finger_up()
+  expect tab.value("Stairs at Millfield") == "60"
+  tab.click("Undo")
+  expect tab.value("Stairs at Millfield") == "38" and tab.value("Stairs at Exchange") == "42"
+  tab.click("Undo")
+  expect tab.value("Stairs at Exchange") == "14" and tab.is_disabled("Undo")
 }
 
 test "the trial begins at the map's time of day, and from then on each has its own" {
