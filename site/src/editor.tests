@@ -1,0 +1,48 @@
+import shading { Vec2 }
+import test_tabs { BrowserTab, css, wait }
+import ./page_helpers { canvas, drag_slider, on_platform, open_unseen, whole_map_in }
+
+with test_tabs
+
+type Drag = slider | stairs | stroke
+
+// A second finger may first tap another line's platform, which takes the panel's sliders away.
+type Ending = lifted | canceled | lifted_after_a_tap | canceled_after_a_tap
+
+fn touch_map(tab: BrowserTab, points: [Vec2], finger: Int = 1) {
+  view = whole_map_in(tab)
+  for index, point in points {
+    (x, y) = (F64(view.to_screen(point).x), F64(view.to_screen(point).y))
+    if index == 0 {
+      tab.finger_down(canvas, x, y, finger: finger)
+    } else {
+      tab.finger_move(canvas, x, y, finger: finger)
+    }
+  }
+}
+
+test "however a drag ends, its change stays, the trial runs, and it's one step of Undo" {
+  set_time_limit(5m)
+  tab = open_unseen(1280, 804)
+  tab.click("Compare")
+  match each(Drag.all) {
+    :slider => drag_slider(tab, "Stairs at Millfield", 60)
+    :stairs => touch_map(tab, [38, 50, 60].map(x => on_platform(:red, :millfield, F32(x), 0)))
+    :stroke => touch_map(tab, [Place.orchard, :docks].map(place => place.center()))
+  }
+
+  ending = each(Ending.all)
+  if ending is :lifted_after_a_tap | :canceled_after_a_tap {
+    touch_map(tab, [on_platform(:blue, :saltmarsh, 70, 0)], finger: 2)
+    tab.finger_up(finger: 2)
+  }
+
+  if ending is :lifted | :lifted_after_a_tap { tab.finger_up() } else { tab.cancel_touch() }
+  wait(500ms)
+  expect tab.texts(css(".report [role=status]")) == ["The same riders tried both layouts."]
+  expect tab.is_enabled("Undo")
+  tab.click("Undo")
+  tab.click(css("aside [role=tab]", text: "Red"))
+  expect tab.is_disabled("Undo") and tab.value("Stairs at Millfield") == "38"
+  expect tab.texts(css("aside [role=tab]")) == ["Red", "Blue", "Green"]
+}
