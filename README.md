@@ -76,6 +76,7 @@ Some things aren't proved, but are checked as it runs, and panic if they're fals
 - There can be five lines, and three at one place. A line can't call anywhere twice, or turn back on itself.
 - A line's platforms lie within 80 paces of their places, across the map and down it, if they all fit there. Otherwise they take the best free ground anywhere in the whole-map view, and their passages are longer. No two platforms overlap. A line is only refused for lack of ground if the whole map is built up, and then in different words from a fourth line's. No layout that we've tried has come to that.
 - Both tracks of a line bend smoothly, with no corner. Two platforms may be too cramped for that if their ends are under 100 paces apart, where a platform is 80 long, and they're far out of line. The tracks between those go round in a loop, as on one long line in several hundred. Far more rarely, so do those of a line that didn't fit near its places.
+- A drag that's interrupted, as by a call, ends as if it had been let go. A way stays where it is, that's one step of Undo, and a trial runs. A stroke opens its line.
 - Undo and Redo are off while a line is being drawn. Going back to the last place but one takes the last off.
 - Those who are counted out have arrived, given up or been cut off. Cut off means left with no route, or removed with a closed line or passage, even on the way to the stairs. Anyone else is counted as they go up the stairs.
 - The whole-map view has room for every platform and name that any lines could have, between the controls above and below it. So it doesn't move when a line is opened.

@@ -39,7 +39,11 @@ pub fn point_out(way: WayId?) {
   if @focus != way { @focus = way }
 }
 
-pub fn show_line(line: LineId) { @chosen_line = line }
+// Another line's sliders take the place of these, and one that's removed doesn't hear its drop.
+pub fn show_line(line: LineId) {
+  if line != @shown_line { drop() }
+  @chosen_line = line
+}
 
 pub fn drag(way: WayId, to: Int) {
   @chosen_line = way.line

@@ -1,6 +1,6 @@
 import shading { Vec2 }
-import test_tabs { BrowserTab, css, wait }
-import ./page_helpers { canvas, drag_slider, on_platform, open_unseen, whole_map_in }
+import test_tabs { BrowserTab, css }
+import ./page_helpers { canvas, drag_slider, on_platform, open_unseen, point_at, whole_map_in }
 
 with test_tabs
 
@@ -24,7 +24,6 @@ fn touch_map(tab: BrowserTab, points: [Vec2], finger: Int = 1) {
 test "however a drag ends, its change stays, the trial runs, and it's one step of Undo" {
   set_time_limit(5m)
   tab = open_unseen(1280, 804)
-  tab.click("Compare")
   match each(Drag.all) {
     :slider => drag_slider(tab, "Stairs at Millfield", 60)
     :stairs => touch_map(tab, [38, 50, 60].map(x => on_platform(:red, :millfield, F32(x), 0)))
@@ -38,11 +37,33 @@ test "however a drag ends, its change stays, the trial runs, and it's one step o
   }
 
   if ending is :lifted | :lifted_after_a_tap { tab.finger_up() } else { tab.cancel_touch() }
-  wait(500ms)
-  expect tab.texts(css(".report [role=status]")) == ["The same riders tried both layouts."]
   expect tab.is_enabled("Undo")
+  tab.click("Compare")
+  expect tab.texts(css(".report [role=status]")) == ["Running the trial…"]
+  tab.click("Compare")
   tab.click("Undo")
   tab.click(css("aside [role=tab]", text: "Red"))
   expect tab.is_disabled("Undo") and tab.value("Stairs at Millfield") == "38"
   expect tab.texts(css("aside [role=tab]")) == ["Red", "Blue", "Green"]
+}
+
+// If the panel scrolls in the middle of a drag, the way may move after its pointer is canceled.
+test "a slider's drag ends with its touch, even if there's no word of the pointer" {
+  set_time_limit(120s)
+  tab = open_unseen(1280, 804)
+  drag_slider(tab, "Stairs at Millfield", 60)
+  expect tab.is_disabled("Undo")
+  tab.fire_event("Stairs at Millfield", each("touchend", "touchcancel"))
+  expect tab.is_enabled("Undo")
+}
+
+test "a drag on the map ends if the mouse's button came up unheard" {
+  set_time_limit(120s)
+  tab = open_unseen(1280, 804)
+  point_at(tab, on_platform(:red, :millfield, 38, 0))
+  tab.pointer_down()
+  point_at(tab, on_platform(:red, :millfield, 60, 0))
+  expect tab.is_disabled("Undo")
+  tab.fire_event(canvas, "lostpointercapture")
+  expect tab.is_enabled("Undo")
 }

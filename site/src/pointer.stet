@@ -52,13 +52,13 @@ pub fn move(event: PointerEvent) {
 }
 
 pub fn lift(event: PointerEvent) {
-  // A stroke opens its line. A click only adds one place, and there may be more to come.
-  if let_go(event) is some(:pen(before)) and places_drawn() >= before + 2 { editor.open_draft() }
+  let_go(event)
   if @pointers.lift(event) { tap(on_map(event)) }
 }
 
+// A drag that's interrupted ends as if it had been let go, but is never a tap.
 pub fn cancel(event: PointerEvent) {
-  _ = let_go(event)
+  let_go(event)
   @pointers.cancel(event)
 }
 
@@ -100,10 +100,14 @@ fn pull(hold: Hold, point: Vec2) {
   }
 }
 
-fn let_go(event: PointerEvent) -> Hold? {
-  if @grip?.pointer != event.id { return none }
+fn let_go(event: PointerEvent) {
+  if @grip?.pointer != event.id { return }
   editor.drop()
-  @grip.take()?.hold
+
+  // A stroke opens its line. A click only adds one place, and there may be more to come.
+  if @grip.take()?.hold is some(:pen(before)) and places_drawn() >= before + 2 {
+    editor.open_draft()
+  }
 }
 
 fn tap(point: Vec2) {

@@ -53,7 +53,8 @@ view Station(stop: Stop) {
   </div>
 }
 
-// A slider's own arrow keys move by one pace, which would never get a way past its neighbor.
+// A slider's own arrow keys move by one pace, which would never get a way past its neighbor. A
+// finger's pointer is canceled if the panel begins to scroll, but its touch may go on moving the way.
 view WaySlider(id: WayId, way: Way) {
   live name = if way.leads_to is :line(other) { "Passage to {other.title}" } else { "Stairs" }
 
@@ -73,6 +74,9 @@ view WaySlider(id: WayId, way: Way) {
     on.keydown.up.prevent={editor.nudge(id, :end)}
     on.keyup={editor.drop()}
     on.pointerup={editor.drop()}
+    on.pointercancel={editor.drop()}
+    on.touchend={editor.drop()}
+    on.touchcancel={editor.drop()}
     on.focus={editor.point_out(id)}
     on.blur={
       editor.drop()

@@ -23,6 +23,7 @@ pub view SubwayMap(has_gpu: Bool?, on.canvas: HTMLCanvasElement, on.clearing: HT
       on.pointermove={pointer.move(event)}
       on.pointerup={pointer.lift(event)}
       on.pointercancel={pointer.cancel(event)}
+      on.lostpointercapture={pointer.cancel(event)}
       on.pointerleave={pointer.leave()}
       on.wheel={pointer.turn_wheel(event)}
     ></canvas>
