@@ -4,7 +4,7 @@ Subway riders board the car nearest their eventual exit, so moving one staircase
 
     stet run    # serves it at http://127.0.0.1:8080
 
-Each dot is a rider, colored by what they mind most. A car is cool while it has seats, amber once people stand, and red when it's full. The gold fans on a platform show where people have lately chosen to wait.
+Each dot is a rider, colored by what they mind most. A car is cool while it has seats, amber once people stand, and red when it's full. One with a single place left looks as red as a full one. The gold fans on a platform show where people have lately chosen to wait.
 
 - **Drag a staircase or the end of a passage,** on the map or in the diagram beside it, where the arrow keys move it too. Everyone who's bound for it stands out, and those still waiting move down their platforms. A platform can have a second staircase too.
 - **Draw a line** through any of the city's fifteen places, or close one. Lines that meet get a passage.
@@ -51,7 +51,7 @@ These are proved in site/src/rules, unless the program panics or hangs. The proo
 - **Within Before, and within Now, a column is the same car all down a line's rows.** Which lines have Before's rows turned is only tested.
 - The figures themselves are only tested: who counts as arrived, gave up or no route, how many were left behind, the times and the averages, which side is Before, and which is better.
 
-The rest is only tested too: that routes are the quickest, how riders divide between lines and keep to them, who plans afresh and when, where platforms are built, that tracks are smooth, the limits on lines, that trains keep apart, the wear, and Undo. site/src/rules/journeys.tests follows every rider through crowded days, generated edits and flips, and keeps its own record of why each one left, and of who had to plan afresh. site/src/rules/trial.tests counts each figure of a trial again from what an onlooker could see, on generated layouts. The tests in site/src/app.tests look in the picture for tracks, platforms, stairs, passages, fans, cars, doors and riders.
+The rest is only tested too: that routes are the quickest, how riders divide between lines and keep to them, who plans afresh and when, where platforms are built, that tracks are smooth, the limits on lines and that a line within them finds ground, that trains keep apart, the wear, Undo, that every drag ends, and picking and following a rider on screens of each size. site/src/rules/journeys.tests follows every rider through crowded days, generated edits and flips, and keeps its own record of why each one left, and of who had to plan afresh. site/src/rules/trial.tests counts each figure of a trial again from what an onlooker could see, on generated layouts. The tests in site/src/app.tests look in the picture for tracks, platforms, stairs, passages, fans, cars, doors and riders.
 
 Some things aren't proved, but are checked as it runs, and panic if they're false: that a ride ends on its own line, that there's a way out at its end, that nobody walks on toward a passage that has gone, that a platform has a staircase and room for another way, that a bend can be laid, that a drafted line can be built, and that everyone in a trial is counted exactly once.
 
@@ -77,11 +77,15 @@ Some things aren't proved, but are checked as it runs, and panic if they're fals
 - A line's platforms lie within 80 paces of their places, across the map and down it, if they all fit there. Otherwise they take the best free ground anywhere in the whole-map view, and their passages are longer. No two platforms overlap. A line is only refused for lack of ground if the whole map is built up, and then in different words from a fourth line's. No layout that we've tried has come to that.
 - Both tracks of a line bend smoothly, with no corner. Two platforms may be too cramped for that if their ends are under 100 paces apart, where a platform is 80 long, and they're far out of line. The tracks between those go round in a loop, as on one long line in several hundred. Far more rarely, so do those of a line that didn't fit near its places.
 - A drag that's interrupted, as by a call, ends as if it had been let go. A way stays where it is, that's one step of Undo, and a trial runs. A stroke opens its line.
+- A finger that lands first on a way or a ring holds it, even in a pinch.
+- Undo keeps 200 steps.
 - Undo and Redo are off while a line is being drawn. Going back to the last place but one takes the last off.
+- A stroke opens its line without any place that was refused.
 - Those who are counted out have arrived, given up or been cut off. Cut off means left with no route, or removed with a closed line or passage, even on the way to the stairs. Anyone else is counted as they go up the stairs.
 - The whole-map view has room for every platform and name that any lines could have, between the controls above and below it. So it doesn't move when a line is opened.
 - A tap or a click on a rider follows them in a close-up or any closer, on every screen. On the whole map of a phone, a tap on a platform looks closer.
 - The view keeps a followed rider near its middle at any pace, clear of the controls and of their card. Where the map is too small for both, the card lies over the panel, and it scrolls if it has to. If the panel is below the map, an open report lies over the card until it's scrolled away.
+- The panel's diagram isn't made for forced colors, as in a high-contrast theme.
 - A reload starts the same morning again, with nothing saved.
 
 ## Small cars
@@ -91,6 +95,7 @@ Each line has a switch in its panel, "Small cars". A small car holds 14 riders, 
 - A small car is full at 14. Routes, the cost of a door and the time that a stop takes follow the rules above.
 - **A car with more than 14 aboard can't be made small at once,** since no car may exceed its capacity, and nobody may be put off without a cause. It stays a usual car until it's down to 14, and until then it's full: it's red, and takes nobody on. Every other change of size is immediate, even while paused.
 - Being left behind goes by whether the car is full as it leaves. So if it gains room after a door has shut, by a flip or because an overfull car went on emptying by its other door, those at the shut door wait for the next train, as a latecomer does.
+- Those two rules, for a car with over 14 after a flip and for who's left behind then, are settled and stand.
 - A flip moves nobody, and riders learn the new loads train by train. So the panel may show loads over 14 for a while.
 - The switch is part of the layout. One flip is one step of Undo, and changes no other line's cars. A closed line that Undo brings back has the cars that it had, and "Keep as Before" keeps them.
 - The report says which lines have small cars in Before and in Now, and colors each side's loads by that side's cars.
@@ -108,6 +113,7 @@ Each line has a switch in its panel, "Small cars". A small car holds 14 riders, 
 - For each stretch and direction of a line, it has each car's average load on leaving, and how long trains stood at the station that they left, over the trains that left in those 150 seconds. Stretches match by their line's color and their two stations.
 - On each line, all of Before's rows are turned end for end, or none is. They're turned if more than half of the stretches that both layouts share come the other way along the line, as when it's drawn again from its other end. Now's rows are never turned.
 - A difference is Now less Before, as they're shown, and is marked better or worse. A car's load isn't marked, since a fuller car may have relieved a packed one. A figure with nothing to measure is a dash, and so is its difference.
+- A trial has one crowd, so a small difference may be chance.
 - It runs again after any change to either layout, or to the trial's time of day or riders. For a drag, that's on the drop. Until it's done, it says so, and shows no figures.
 - Comparing changes nothing on the map, and loses no half-drawn line.
 
