@@ -82,7 +82,7 @@ Some things aren't proved, but are checked as it runs, and panic if they're fals
 - Undo and Redo are off while a line is being drawn. Going back to the last place but one takes the last off.
 - A stroke opens its line without any place that was refused.
 - Those who are counted out have arrived, given up or been cut off. Cut off means left with no route, or removed with a closed line or passage, even on the way to the stairs. Anyone else is counted as they go up the stairs.
-- The whole-map view has room for every platform and name that any lines could have, between the controls above and below it. So it doesn't move when a line is opened.
+- The whole-map view has room for every platform and name that any lines could have, between the controls above and below it. So it doesn't move when a line is opened. On a small phone held sideways, it's so small that some names run together.
 - A tap or a click on a rider follows them in a close-up or any closer, on every screen. On the whole map of a phone, a tap on a platform looks closer.
 - The view keeps a followed rider near its middle at any pace, clear of the controls and of their card. Where the map is too small for both, the card lies over the panel, and it scrolls if it has to. If the panel is below the map, an open report lies over the card until it's scrolled away.
 - The panel's diagram isn't made for forced colors, as in a high-contrast theme.
