@@ -7,8 +7,7 @@ import ./editor
 import ./picking
 import ./rules/plan { WayId }
 
-// A way or a rider is in reach from this many pixels away, and from anywhere on it when it's
-// larger.
+// A way or a rider is in reach from this many pixels away, or from anywhere on it if it's larger.
 const reach_pixels: F32 = 13
 const way_reach: F32 = 5
 const rider_reach: F32 = 1.4

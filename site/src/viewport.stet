@@ -8,7 +8,7 @@ pub const most_zoom: F32 = 12
 // A close-up of a station shows at least this many paces each way.
 const close_up_size = vec2(190, 170)
 
-// The map is over this many times as wide and as tall as that, so every close-up has a greater zoom.
+// Every close-up has more zoom than this, since the map is over this many times its size each way.
 const close_zoom: F32 = 4
 
 // Someone who's followed gets at most this many pixels ahead of the middle, and this share of the

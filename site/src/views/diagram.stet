@@ -54,7 +54,7 @@ view Station(stop: Stop) {
 }
 
 // A slider's own arrow keys move by one pace, which would never get a way past its neighbor. A
-// finger's pointer is canceled if the panel begins to scroll, but its touch may go on moving the way.
+// finger's pointer is canceled if the panel begins to scroll, but its touch may still move the way.
 view WaySlider(id: WayId, way: Way) {
   live name = if way.leads_to is :line(other) { "Passage to {other.title}" } else { "Stairs" }
 
