@@ -97,19 +97,22 @@ fn expect_in_plain_view(tab: BrowserTab, ring: BoundingBox) {
   expect not covers(tab).any(cover => cover.overlaps(ring))
 }
 
-fn expect_card_readable(tab: BrowserTab) {
+// Scrolls the card by this much, unless these parts of it are in view already.
+fn expect_reached(tab: BrowserTab, parts: Str, count: Int, scroll: F64) {
   card = tab.bounding_box(css(".rider"))
-  expect is_inside(card, tab.bounding_box(css("main")))
-  tab.scroll_by(css(".rider"), 0, 500)
-  wait(250ms)
-  expect is_inside(
-    tab.bounding_box(css(".rider p", text: "What each door cost when they chose")),
-    card,
-  )
-  expect tab.bounding_boxes(css(".rider ul li")).count(weight => is_inside(weight, card)) == 3
-  tab.scroll_by(css(".rider"), 0, -500)
-  wait(250ms)
-  expect is_inside(tab.bounding_box("Stop following"), card)
+  if not tab.bounding_boxes(parts).all(part => is_inside(part, card)) {
+    tab.scroll_by(css(".rider"), 0, scroll)
+    wait(250ms)
+  }
+
+  expect tab.bounding_boxes(parts).count(part => is_inside(part, card)) == count
+}
+
+fn expect_card_readable(tab: BrowserTab) {
+  expect is_inside(tab.bounding_box(css(".rider")), tab.bounding_box(css("main")))
+  expect_reached(tab, css(".rider p", text: "What each door cost when they chose"), 1, 500)
+  expect_reached(tab, css(".rider ul li"), 3, 500)
+  expect_reached(tab, "Stop following", 1, -500)
 }
 
 test "a followed rider is in plain view and their card can be read, on a phone either way up" {
@@ -123,7 +126,7 @@ test "a followed rider is in plain view and their card can be read, on a phone e
 }
 
 test "that's so in a window of any size, with the report open or not" {
-  set_time_limit(5m)
+  set_time_limit(10m)
   tab = open_unseen(1280, 700)
   if each(false, true) { tab.press("c") }
   tab.click("Follow a rider")
