@@ -13,7 +13,7 @@ Each dot is a rider, colored by what they mind most. A car is cool while it has 
 - **Change the hour,** from the morning rush to a match at the stadium, or fill the city with one kind of rider.
 - **Compare** the layout that you've drawn with an earlier one, on the very same riders, to see what your move did. Dragging Red's stairs at Exchange to the far end takes those who give up in a morning's trial from 83 to 44.
 
-The Red line opens with one end packed, and once a long morning has settled, it leaves about 220 people behind each minute. With its exits well placed, it leaves about 35. A second line beside it, from Alder Hill to Exchange, does about as well. Someone who's left by two trains counts twice.
+The Red line opens with one end packed, and once a long morning has settled, it leaves about 220 people behind each minute. With its exits well placed, it leaves about 35. Those are one crowd's figures, and they vary: twelve crowds gave 198 to 275, and 15 to 40. A second line beside it, from Alder Hill to Exchange, does about as well. Someone who's left by two trains counts twice.
 
 ## The rules
 These are proved in site/src/rules, unless the program panics or hangs. The proofs stop at the page: it's only tested that your edits reach the rules, and that the map, the panel and the report show what the rules say.
@@ -76,7 +76,7 @@ Some things aren't proved, but are checked as it runs, and panic if they're fals
 - There can be five lines, and three at one place. A line can't call anywhere twice, or turn back on itself.
 - A line's platforms lie within 80 paces of their places, across the map and down it, if they all fit there. Otherwise they take the best free ground anywhere in the whole-map view, and their passages are longer. No two platforms overlap. A line is only refused for lack of ground if the whole map is built up, and then in different words from a fourth line's. No layout that we've tried has come to that.
 - Both tracks of a line bend smoothly, with no corner. Two platforms may be too cramped for that if their ends are under 100 paces apart, where a platform is 80 long, and they're far out of line. The tracks between those go round in a loop, as on one long line in several hundred. Far more rarely, so do those of a line that didn't fit near its places.
-- A drag that's interrupted, as by a call, ends as if it had been let go. A way stays where it is, that's one step of Undo, and a trial runs. A stroke opens its line.
+- A drag that's interrupted, as by a call, ends as if it had been let go. A way stays where it is, that's one step of Undo, and a trial runs. A stroke opens its line. There's one limit: if the browser turns a slider's drag into a scroll and the way goes on moving, that can be two steps of Undo.
 - A finger that lands first on a way or a ring holds it, even in a pinch.
 - Undo keeps 200 steps.
 - Undo and Redo are off while a line is being drawn. Going back to the last place but one takes the last off.
