@@ -1,6 +1,8 @@
 import shading { Vec2 }
 import test_tabs { BrowserTab, css }
-import ./page_helpers { canvas, drag_slider, on_platform, open_unseen, point_at, whole_map_in }
+import ./page_helpers {
+  canvas, drag_on_map, drag_slider, on_platform, open_panel, open_unseen, point_at, whole_map_in,
+}
 
 with test_tabs
 
@@ -66,4 +68,38 @@ test "a drag on the map ends if the mouse's button came up unheard" {
   expect tab.is_disabled("Undo")
   tab.fire_event(canvas, "lostpointercapture")
   expect tab.is_enabled("Undo")
+}
+
+test "a drag that ends where it began is no step of Undo, and keeps what can be redone" {
+  set_time_limit(120s)
+  tab = open_unseen(1280, 804)
+  for label in ["Small cars", "Undo"] { tab.click(label) }
+  (start, far) = (on_platform(:red, :millfield, 38, 0), on_platform(:red, :millfield, 60, 0))
+  drag_on_map(tab, [start, far, start])
+  expect tab.is_disabled("Undo") and tab.is_enabled("Redo")
+  drag_on_map(tab, [start, far])
+  expect tab.is_enabled("Undo") and tab.is_disabled("Redo")
+}
+
+test "a stroke opens its line without a place that was refused, as one step of Undo" {
+  set_time_limit(120s)
+  tab = open_unseen(1280, 804)
+  drag_on_map(tab, [Place.orchard, :docks, :cathedral].map(place => place.center()))
+  expect tab.texts(css("aside [aria-selected=true]")) == ["Violet"]
+  expect tab.texts(css(".name")) == ["Orchard", "Docks"]
+  tab.click("Undo")
+  expect tab.texts(css("aside [role=tab]")) == ["Red", "Blue", "Green"] and tab.is_disabled("Undo")
+}
+
+test "Undo keeps 200 steps" {
+  set_time_limit(5m)
+  tab = open_panel()
+  tab.click("Pause")
+  for _ in 0..201 { tab.click("Small cars") }
+  for _ in 0..200 {
+    expect tab.is_enabled("Undo")
+    tab.click("Undo")
+  }
+
+  expect tab.is_disabled("Undo") and tab.is_checked("Small cars")
 }

@@ -74,6 +74,17 @@ test "a refusal is explained, and a canceled line isn't built" {
   expect tab.texts(role(:tab)) == ["Red", "Blue", "Green"]
 }
 
+test "a line can't call at a place twice, and going back a place clears the refusal" {
+  tab = open_panel()
+  tab.click("Pause")
+  draw_line(tab, ["Foundry", "Union Square", "Exchange", "Cathedral", "Foundry"])
+  expect status(tab) == ["The line already calls at Foundry."]
+  expect tab.texts(css(".route")) == ["Foundry → Union Square → Exchange → Cathedral"]
+  tab.click("Exchange")
+  expect tab.texts(css(".route")) == ["Foundry → Union Square → Exchange"]
+  expect status(tab).join("") == ""
+}
+
 test "a line that's half drawn isn't lost to the keys for drawing or for undo" {
   tab = open_panel()
   tab.click("Close the Red line")

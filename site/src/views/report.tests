@@ -371,6 +371,44 @@ test "a flip runs the report again, which says where each line has small cars" {
     == ["Red has small cars in Now alone.", "Violet has small cars in Before alone."]
 }
 
+// Each row's title, Before and Now.
+fn both_sides(tab: BrowserTab) -> List<List<Text>> { finished(tab).map(row => row[..3]) }
+
+test "an evening of strollers is reported in full, with Green's cars small and Blue closed" {
+  set_time_limit(120s)
+  tab = open_panel()
+  for label in ["Pause", "Evening", "Only strollers", "Green", "Small cars"] { tab.click(label) }
+  for label in ["Blue", "Close the Blue line", "Compare"] { tab.click(label) }
+  expect both_sides(tab) == [
+    ["Set out", "2,624", "2,624"],
+    ["Arrived", "1,627", "1,135"],
+    ["Gave up", "23", "3"],
+    ["No route", "974", "1,486"],
+    ["Left behind", "673", "503"],
+    ["on Red", "533", "366"],
+    ["on Blue", "5", "–"],
+    ["on Green", "135", "137"],
+    ["Average journey", "44.6 s", "45.9 s"],
+  ]
+  expect tab.texts(css(".report .note b")) == ["1,116"]
+}
+
+test "a third line at Alder Hill gets its stairs and passages, and is part of the report" {
+  set_time_limit(120s)
+  tab = open_panel()
+  tab.click("Pause")
+  open_line(tab, [:alder_hill, :millfield, :union_square, :exchange])
+  open_line(tab, [:alder_hill, :northgate])
+  ways = ["Stairs", "Passage to Red", "Passage to Violet"]
+  expect ways.map(way => tab.value("{way} at Alder Hill")) == ["12", "4", "21"]
+  tab.click("Compare")
+  figures = both_sides(tab)
+  expect [1, 2, 4].map(row => (figures[row][0], figures[row][2]))
+    == [("Arrived", "2,000"), ("Gave up", "9"), ("Left behind", "195")]
+  expect figures.last() == ["Average journey", "43.8 s", "42.6 s"]
+  expect tab.texts(css(".report .note b")) == ["1,921"]
+}
+
 // The first car from Millfield to Union Square, under Before and under Now.
 fn first_car_styles(tab: BrowserTab) -> List<Text> {
   [2, 3].map(row => {

@@ -31,6 +31,22 @@ test "a rider can be let go" {
   expect tab.count(css(".rider")) == 0
 }
 
+test "the first rider to be followed is a planner, and Escape goes back to the whole map" {
+  set_time_limit(120s)
+  tab = open_unseen(1280, 700)
+  names = tab.bounding_boxes(css(".place"))
+  tab.click("Follow a rider")
+  expect tab.texts(css(".rider h2")) == ["A planner, going to Saltmarsh"]
+  expect tab.texts(css(".doing")) == ["Walking to door 1 at Old Market"]
+  expect tab.texts(css(".rider ul li")) == ["Walk now ×2", "Walk later ×17", "Crowd ×8"]
+  wait(2s)
+  expect tab.is_enabled("Zoom out")
+  tab.press("escape")
+  expect tab.count(css(".rider")) == 0
+  wait(3s)
+  expect tab.is_disabled("Zoom out") and tab.bounding_boxes(css(".place")) == names
+}
+
 fn doing(tab: BrowserTab) -> Text { tab.texts(css(".doing")).first() else "counted out" }
 
 // Follows each newcomer to the Red line, until one is riding toward Blue on their way to Foundry.

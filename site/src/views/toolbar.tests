@@ -29,6 +29,14 @@ test "the counted out are in three parts, and closing a line only adds to those 
   expect endings(tab) == [expected.arrived, expected.gave_up, fall]
 }
 
+test "the page opens with 1,339 entered, and closing Blue cuts off 151 of them" {
+  tab = open_panel()
+  tab.click("Pause")
+  expect head_count(tab) == [1339, 285, 320, 734] and endings(tab) == [705, 29, 0]
+  for label in ["Blue", "Close the Blue line"] { tab.click(label) }
+  expect head_count(tab) == [1339, 209, 245, 885] and endings(tab) == [705, 29, 151]
+}
+
 fn entering_in(tab: BrowserTab, time: Duration) -> Int {
   before = head_count(tab)[0]
   wait(time)
