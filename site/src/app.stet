@@ -62,7 +62,7 @@ fn draw(canvas: HTMLCanvasElement, seconds: F64) {
   graphics.resize_to_display(canvas)
   overlay = scene.Overlay {
     pointed_at: editor.focus,
-    draft: editor.sketch,
+    draft: editor.draft,
     pen: pointer.pen,
     followed,
   }

@@ -222,7 +222,7 @@ test "an empty small car is slimmer than a usual one, and has white ends" {
   let_pass(tab, 200ms)
   var subway = opening_subway(), drawn = plan.opening(), seen = Set<LineId>()
   _ = drawn.open_line([:alder_hill, :millfield, :union_square, :exchange])
-  subway.follow(drawn)
+  subway.take_up(drawn)
   for line in subway.lines.filter(it => it.id is :blue | :violet) {
     for train in line.trains {
       for number, car in train.cars {

@@ -35,9 +35,9 @@ pub fn advance(seconds: F64) {
   }
 }
 
-pub fn follow(motion: Motion) {
+pub fn pan_and_zoom(motion: Motion) {
   (@goal, @is_chasing) = (none, false)
-  @viewport.follow(motion)
+  @viewport.pan_and_zoom(motion)
 }
 
 pub fn fly_to(point: Vec2) { (@goal, @is_chasing) = (@viewport.close_up(point), false) }
@@ -55,6 +55,6 @@ pub fn chase(point: Vec2) {
 
 pub fn zoom_by(scale: F64) {
   var zoomed = @goal else @viewport
-  zoomed.follow(Motion { x: F64(zoomed.middle().x), y: F64(zoomed.middle().y), scale })
+  zoomed.pan_and_zoom(Motion { x: F64(zoomed.middle().x), y: F64(zoomed.middle().y), scale })
   (@goal, @is_chasing) = (zoomed, @is_chasing and zoomed.zoom > 1)
 }

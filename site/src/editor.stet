@@ -1,4 +1,4 @@
-// The plan that a person is changing, with its history. The running subway follows each change.
+// The plan that a person is changing, with its history. The running subway takes up each change.
 import extra/undo
 import ./rules/city { LineId, Place }
 import ./rules/draft { Draft }
@@ -21,7 +21,7 @@ pub live shown_line: LineId? = if @drawn.has_line(@chosen_line) {
 // The staircase or passage that a person is pointing at or moving.
 pub var focus: WayId? = none
 
-pub var sketch: Draft? = none
+pub var draft: Draft? = none
 
 // The plan as it was when the current drag began, so that the whole drag is one step to undo.
 var before_drag: Plan? = none
@@ -32,8 +32,8 @@ pub live dropped = @before_drag else @drawn
 pub live is_untouched = @before_drag is none and not @history.can_undo() and not @history.can_redo()
 
 // The history waits while a line is being drawn, since a change to the plan would end its draft.
-pub live can_undo = @sketch is none and @history.can_undo()
-pub live can_redo = @sketch is none and @history.can_redo()
+pub live can_undo = @draft is none and @history.can_undo()
+pub live can_redo = @draft is none and @history.can_redo()
 
 pub fn point_out(way: WayId?) {
   if @focus != way { @focus = way }
@@ -87,21 +87,21 @@ pub fn close_line(line: LineId) {
 // The draft takes the sliders' place, and one that's removed doesn't hear its drop.
 pub fn begin_draft() {
   drop()
-  if @sketch is none { (@sketch, @focus) = (Draft.on(@drawn), none) }
+  if @draft is none { (@draft, @focus) = (Draft.on(@drawn), none) }
 }
 
 pub fn visit(place: Place) {
-  if edit @sketch is some(it) { it.visit(@drawn, place) }
+  if edit @draft is some(it) { it.visit(@drawn, place) }
 }
 
 pub fn open_draft() {
-  finished = @sketch.take() else return
+  finished = @draft.take() else return
   var changed = @drawn
   @chosen_line = changed.open_line(finished.places) catch _ { panic("the draft was surveyed") }
   adopt(changed)
 }
 
-pub fn cancel_draft() { @sketch = none }
+pub fn cancel_draft() { @draft = none }
 
 fn adopt(take changed: Plan) {
   drop()
@@ -127,6 +127,6 @@ fn settle_after_history() {
 
 // A draft was surveyed for the plan as it was, so any change ends it.
 fn settle() {
-  @sketch = none
-  world.follow(@drawn)
+  @draft = none
+  world.take_up(@drawn)
 }

@@ -43,7 +43,7 @@ pub fn press(event: PointerEvent) {
 
 pub fn move(event: PointerEvent) {
   if @pointers.move(event) is some(motion) {
-    if @grip is some(held) { pull(held.hold, on_map(event)) } else { camera.follow(motion) }
+    if @grip is some(held) { pull(held.hold, on_map(event)) } else { camera.pan_and_zoom(motion) }
   } else if @pointers.count() == 0 {
     editor.point_out(way_at(on_map(event)))
     @pen = on_map(event)
@@ -69,7 +69,7 @@ pub fn leave() {
 
 pub fn turn_wheel(event: PointerEvent) {
   event.prevent_default()
-  camera.follow(gestures.wheel(event, always_zooms: true))
+  camera.pan_and_zoom(gestures.wheel(event, always_zooms: true))
 }
 
 fn grab(point: Vec2) -> Hold? {
@@ -80,8 +80,8 @@ fn grab(point: Vec2) -> Hold? {
 
   // The ring of a place with no station begins a line by itself.
   is_on_ring = picking.place_at(point, ring_reach) is some(it) and not editor.drawn.serves(it)
-  if editor.sketch is none and is_on_ring { editor.begin_draft() }
-  if editor.sketch is none or picking.place_at(point, place_reach) is none { return none }
+  if editor.draft is none and is_on_ring { editor.begin_draft() }
+  if editor.draft is none or picking.place_at(point, place_reach) is none { return none }
   hold = Hold.pen(places_drawn())
   pull(hold, point)
   hold
@@ -110,7 +110,7 @@ fn let_go(event: PointerEvent) {
 }
 
 fn tap(point: Vec2) {
-  if editor.sketch is not none { return }
+  if editor.draft is not none { return }
   picks_riders = camera.viewport.is_close() or camera.viewport.scale() >= rider_picking_scale
   if picks_riders and companion.follow_nearest(point, reach(rider_reach)) { return }
   if picking.stop_at(editor.drawn, point) is some(stop) {
@@ -122,7 +122,7 @@ fn tap(point: Vec2) {
 fn on_map(event: PointerEvent) -> Vec2 { camera.viewport.to_map(vec2(F32(event.x), F32(event.y))) }
 
 fn way_at(point: Vec2) -> WayId? {
-  if editor.sketch is not none { return none }
+  if editor.draft is not none { return none }
   picking.way_at(editor.drawn, point, reach(way_reach))
 }
 
@@ -133,4 +133,4 @@ fn along(way: WayId, point: Vec2) -> F32? {
   (try editor.drawn.stop(way.line, way.place)).site.from_map(point).x
 }
 
-fn places_drawn() -> Int { editor.sketch?.places.size else 0 }
+fn places_drawn() -> Int { editor.draft?.places.size else 0 }

@@ -45,7 +45,7 @@ pub fn Viewport.camera(self) -> Camera2d {
 }
 
 // Pans and zooms so that what was under a gesture stays under it, as far as the map's edges allow.
-pub fn Viewport.follow(edit self, motion: Motion) {
+pub fn Viewport.pan_and_zoom(edit self, motion: Motion) {
   at = vec2(F32(motion.x), F32(motion.y))
   held = @to_map(at - vec2(F32(motion.dx), F32(motion.dy)))
   @zoom = clamp(@zoom * F32(motion.scale), 1, most_zoom)

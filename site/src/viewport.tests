@@ -15,16 +15,16 @@ test "the whole map fits between the controls, and comes back there" {
 test "what's under the pointer stays there as it zooms and drags" {
   var view = copy window
   held = view.to_map(vec2(500, 400))
-  view.follow(Motion { x: 500, y: 400, scale: 4 })
-  view.follow(Motion { x: 530, y: 380, dx: 30, dy: -20 })
+  view.pan_and_zoom(Motion { x: 500, y: 400, scale: 4 })
+  view.pan_and_zoom(Motion { x: 530, y: 380, dx: 30, dy: -20 })
   expect view.zoom == 4 and (view.to_screen(held) - vec2(530, 380)).length() < 0.01
 }
 
 test "zooming all the way out brings the map back, however far it was dragged" {
   var view = window.close_up(vec2(40, 60))
-  view.follow(Motion { x: 0, y: 0, dx: 1e6, dy: 1e6 })
+  view.pan_and_zoom(Motion { x: 0, y: 0, dx: 1e6, dy: 1e6 })
   expect (view.center - map_center).length() < 700
-  view.follow(Motion { x: 0, y: 0, scale: 0 })
+  view.pan_and_zoom(Motion { x: 0, y: 0, scale: 0 })
   expect view == window
 }
 

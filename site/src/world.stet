@@ -27,7 +27,7 @@ pub fn warm_up() {
   @demand.begin(:morning)
 }
 
-pub fn follow(drawn: Plan) { @subway.follow(drawn) }
+pub fn take_up(drawn: Plan) { @subway.take_up(drawn) }
 
 pub fn set_pace(wanted: Pace) { @pace = wanted }
 

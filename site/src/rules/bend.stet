@@ -60,7 +60,7 @@ fn arc(radius: F32, from: Vec2, to: Vec2) -> Arc {
 fn Arc.turn(self) -> F32 { @length / abs(@radius) }
 
 // Goes this far around, or to the arc's end.
-fn Arc.follow(self, from: Site, distance: F32) -> Site {
+fn Arc.go_along(self, from: Site, distance: F32) -> Site {
   axis = from.axis.rotate(direction(clamp(distance, 0, @length) / @radius))
   Site { center: pivot(from, @radius) - axis.perpendicular() * @radius, axis }
 }
@@ -73,7 +73,7 @@ pub fn Bend.past_first_arc(self, distance: F32) -> F32 { distance - @first.lengt
 
 // The point that's this far along, with the way that the bend is heading there.
 pub fn Bend.at(self, distance: F32) -> Site {
-  var reached = @first.follow(@start, distance)
+  var reached = @first.go_along(@start, distance)
   reached.center += reached.axis * clamp(@past_first_arc(distance), 0, @straight)
-  @last.follow(reached, @past_first_arc(distance) - @straight)
+  @last.go_along(reached, @past_first_arc(distance) - @straight)
 }

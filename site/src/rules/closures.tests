@@ -50,13 +50,13 @@ fn rest_of_journey(take subway: Subway) -> List<Text> {
 fn close(edit subway: Subway, line: LineId) {
   var drawn = copy subway.plan
   drawn.close_line(line)
-  subway.follow(drawn)
+  subway.take_up(drawn)
 }
 
 fn open(edit subway: Subway, places: [Place]) {
   var drawn = copy subway.plan
   _ = drawn.open_line(places) catch _ { panic("it fits") }
-  subway.follow(drawn)
+  subway.take_up(drawn)
 }
 
 fn aboard_red_for(destination: Place, changing_at: Place) -> Subway {
@@ -181,7 +181,7 @@ test "someone who's making for the street carries on, though their line comes ba
   var subway = aboard_red_for(:cathedral, :exchange)
   close(edit subway, :green)
   run_to(edit subway, "leave Red at Exchange for the street")
-  subway.follow(plan.opening())
+  subway.take_up(plan.opening())
   close(edit subway, :blue)
   expect rest_of_journey(subway) == ["leave Red at Exchange for the street"]
 }
@@ -191,7 +191,7 @@ test "if the closure is undone, a rider changes as they first meant to" {
   untouched = rest_of_journey(subway)
   expect subway.enter(bound_for(:foundry, id: 1), :northgate)
   close(edit subway, :blue)
-  subway.follow(plan.opening())
+  subway.take_up(plan.opening())
   expect subway.counted_out() == 1
   expect rest_of_journey(subway) == untouched and untouched.has("ride Blue to Foundry")
 }

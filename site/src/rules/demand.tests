@@ -78,7 +78,7 @@ test "the Red line leaves about 220 behind a minute, and about 35 with its exits
     drawn.move_way(WayId { line: :red, place, index }, at)
   }
 
-  subway.follow(drawn)
+  subway.take_up(drawn)
   expect 25 < left_behind(edit demand, edit subway) < 45
 }
 

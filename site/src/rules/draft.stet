@@ -33,11 +33,11 @@ pub fn Draft.visit(edit self, plan: Plan, place: Place) {
 
 fn preview(plan: Plan, places: [Place]) -> List<Stop> {
   if places.size == 1 {
-    if plan.is_full(places[0]) { fail Refusal.no_room(places[0]) }
+    if plan.is_full(places[0]) { fail Refusal.too_many_lines(places[0]) }
     return []
   }
 
-  var trial = copy plan
-  line = trial.open_line(places)
-  trial.stops_of(line)
+  var built = copy plan
+  line = built.open_line(places)
+  built.stops_of(line)
 }

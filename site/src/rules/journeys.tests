@@ -222,11 +222,16 @@ fn Audit.see_off(edit self, line: LineId, place: Place, heading: Heading, train:
 fn Audit.change(edit self, change: Edit) {
   var drawn = copy @subway.plan
   plan.apply(edit drawn, change)
-  @follow(drawn)
+  @take_up(drawn)
 }
 
-fn Audit.follow(edit self, drawn: Plan) {
-  after = if drawn.layout() == @subway.plan.layout() { copy @times } else { times_in(drawn) }
+fn Audit.take_up(edit self, drawn: Plan) {
+  after = if drawn.calling_points() == @subway.plan.calling_points() {
+    copy @times
+  } else {
+    times_in(drawn)
+  }
+
   for id, edit diary in @diaries {
     seen = diary.last_seen
     came_from = @subway.crossings.first_where(it => it.rider.id == id)?.from else seen.line
@@ -244,7 +249,7 @@ fn Audit.follow(edit self, drawn: Plan) {
   lost = @diaries.count((_, diary) => diary.has_lost_a_line)
   counted_out = @subway.counted_out()
   @times = after
-  @subway.follow(drawn)
+  @subway.take_up(drawn)
   expect @subway.counted_out() == counted_out + lost
   @look()
 }
@@ -415,7 +420,7 @@ test "through any closing and undoing, whoever needed a line takes the quickest 
       history.push(audit.subway.plan)
       audit.change(:close(line))
     } else if history.pop() is some(before) {
-      audit.follow(before)
+      audit.take_up(before)
     }
 
     if not turn.is_paused { audit.run_for(edit demand, 3) }

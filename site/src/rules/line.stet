@@ -220,12 +220,10 @@ pub fn Line.step(edit self, seconds: F32) -> List<Leaver> {
     @trains[index].settle(seconds)
   }
 
-  var departures = List<Leaver>()
-  for index in 0..@platforms.size {
-    departures.append(@platforms[index].step(@stops[index], seconds))
-  }
+  var gone = List<Leaver>()
+  for index in 0..@platforms.size { gone.append(@platforms[index].step(@stops[index], seconds)) }
 
-  departures
+  gone
 }
 
 // A late train finds bigger crowds and gets later still, until the rest are all stuck behind it. So

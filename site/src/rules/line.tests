@@ -16,9 +16,9 @@ fn send(edit line: Line, from: Place, to: Place, count: Int, weights: Weights = 
 }
 
 fn run_for(edit line: Line, seconds: Int) -> List<Leaver> {
-  var departures = List<Leaver>()
-  for _ in 0..seconds * 30 { departures.append(line.step(tick)) }
-  departures
+  var gone = List<Leaver>()
+  for _ in 0..seconds * 30 { gone.append(line.step(tick)) }
+  gone
 }
 
 test "riders are carried both ways, and leave by the stairs or the passage that they need" {

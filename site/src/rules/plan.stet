@@ -11,13 +11,13 @@ const most_lines_at_a_place = 3
 // The cosine of the sharpest turn that a line can take at a station, which is about 115 degrees.
 const sharpest_turn: F32 = -0.42
 
-// A place has `no_room` for a fourth line, and there's `no_ground` once the whole map is built up.
+// A fourth line at a place is `too_many_lines`. There's `no_ground` once the whole map is built up.
 pub type Refusal =
   | too_short
   | no_colors_left
   | visited(Place)
   | too_sharp(Place)
-  | no_room(Place)
+  | too_many_lines(Place)
   | no_ground
 
 // Names one staircase, or one end of a passage.
@@ -59,7 +59,9 @@ pub fn Plan.serves(self, place: Place) -> Bool { @stops.any(stop => stop.place =
 pub fn Plan.spare_color(self) -> LineId? { LineId.all.first_where(line => not @has_line(line)) }
 
 // Which lines call where, which is all that a route depends on.
-pub fn Plan.layout(self) -> List<(LineId, Place)> { @stops.map(stop => (stop.line, stop.place)) }
+pub fn Plan.calling_points(self) -> List<(LineId, Place)> {
+  @stops.map(stop => (stop.line, stop.place))
+}
 
 // The two ends of the passage from one line to another, on the map.
 pub fn Plan.passage(self, place: Place, from: LineId, to: LineId) -> (Vec2, Vec2)? {
@@ -97,7 +99,7 @@ fn Plan.survey(self, places: [Place]) -> List<Site> {
   for index, place in places {
     if places[..index].has(place) { fail Refusal.visited(place) }
     if turns_too_sharply(places, index) { fail Refusal.too_sharp(place) }
-    if @is_full(place) { fail Refusal.no_room(place) }
+    if @is_full(place) { fail Refusal.too_many_lines(place) }
   }
 
   @fit(places, :near) else @fit(places, :anywhere) else fail Refusal.no_ground

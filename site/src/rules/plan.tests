@@ -196,10 +196,10 @@ test "a line that can't be built leaves the plan as it was" {
   expect plan == opening()
 }
 
-test "a fourth line has no room at a place" {
+test "a fourth line at a place is refused" {
   var plan = Plan()
   for other in [Place.orchard, :docks, :exchange] { _ = plan.open_line([:cathedral, other]) }
-  expect plan.open_line([:cathedral, :foundry]) fails Refusal.no_room(:cathedral)
+  expect plan.open_line([:cathedral, :foundry]) fails Refusal.too_many_lines(:cathedral)
 }
 
 test "a line that finds no ground isn't refused as a fourth line is" {

@@ -37,9 +37,9 @@ pub type Routes { journeys: Map<(LineId, Place, Place), Journey> = Map() }
 
 // Any ride along a line is a route. So is a ride and then a change to a line that has one. Step by
 // step, that covers every journey that the lines allow.
-pub spec fn Routes.covers(self, layout: [(LineId, Place)]) -> Bool {
-  every (line, start) in layout {
-    every (other, end) in layout { other != line or @builds_on(self, line, start, end) }
+pub spec fn Routes.covers(self, points: [(LineId, Place)]) -> Bool {
+  every (line, start) in points {
+    every (other, end) in points { other != line or @builds_on(self, line, start, end) }
   }
 }
 
@@ -58,7 +58,7 @@ spec fn Routes.includes(self, other: Routes) -> Bool {
 }
 
 pub fn Routes.of(plan: Plan) -> Routes {
-  claim result.covers(plan.layout())
+  claim result.covers(plan.calling_points())
 
   var routes = Routes {}
 
@@ -67,8 +67,8 @@ pub fn Routes.of(plan: Plan) -> Routes {
     before = copy routes
     for done, line in LineId.all {
       invariant routes.includes(before)
-      invariant every (it, start) in plan.layout() {
-        every (other, end) in plan.layout() {
+      invariant every (it, start) in plan.calling_points() {
+        every (other, end) in plan.calling_points() {
           other != it or Int(it) >= done or routes.builds_on(before, it, start, end)
         }
       }

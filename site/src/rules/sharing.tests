@@ -88,7 +88,7 @@ test "dragging a passage moves those who are bound for it, and changes nobody's 
   before = at_northgate(subway)
   drawn.move_way(WayId { line: :blue, place: :union_square, index: 2 }, 76)
   expect passage_to(drawn, :violet) == [76]
-  subway.follow(drawn)
+  subway.take_up(drawn)
   for id, now in at_northgate(subway) {
     expect now.leg == before[id].leg
     if now.leg.leaves_by == :line(:violet) {
@@ -102,22 +102,22 @@ test "dragging a passage moves those who are bound for it, and changes nobody's 
 test "a rider keeps to their next line when one as quick opens, and leaves it for a quicker one" {
   var subway = crowd(plan.opening(), :northgate, :exchange)
   before = at_northgate(subway)
-  subway.follow(with_relief_line())
+  subway.take_up(with_relief_line())
   expect at_northgate(subway) == before
 
   var drawn = plan.opening()
   subway = crowd(drawn, :northgate, :old_market)
   _ = drawn.open_line([:union_square, :old_market])
-  subway.follow(drawn)
+  subway.take_up(drawn)
   expect at_northgate(subway).count(it => it.leg.leaves_by == :line(:violet)) == 300
 }
 
 test "those who plan afresh divide evenly between two other platforms" {
   var drawn = plan.opening(), subway = crowd(drawn, :old_market, :university)
   for _ in 0..2 { _ = drawn.open_line([:old_market, :university]) }
-  subway.follow(drawn)
+  subway.take_up(drawn)
   drawn.close_line(:green)
-  subway.follow(drawn)
+  subway.take_up(drawn)
   expect_even(everyone(subway).map(seen => seen.activity), [
     :leaving(:old_market, :line(:violet)), :leaving(:old_market, :line(:silver)),
   ])
@@ -129,7 +129,7 @@ fn left_behind(drawn: Plan, seed: Int) -> F32 {
   for tenth in 0..2200 {
     if tenth == 1000 {
       demand.begin(:morning)
-      subway.follow(drawn)
+      subway.take_up(drawn)
     }
 
     demand.step(edit subway, 0.1)

@@ -33,12 +33,12 @@ pub type Subway {
   // Everyone who entered is in a station, on a train or counted out.
   claim @entered == @lines.sum(line => line.headcount()) + @crossings.size + @turnstile.count
   // Riders plan by routes that have every journey that the open lines allow.
-  claim @routes.covers(@plan.layout())
+  claim @routes.covers(@plan.calling_points())
   // No line runs twice.
   claim every i, a in @lines {
     every j, b in @lines { i == j or a.id != b.id }
   }
-  // Each line keeps the cars that are drawn, but for two steps in the middle of `follow`.
+  // Each line keeps the cars that are drawn, but for two steps in the middle of `take_up`.
   claim every method except [reroute, open_or_revise] {
     if old @has_drawn_cars() { @has_drawn_cars() }
   }
@@ -47,7 +47,7 @@ pub fn Subway.new(plan: Plan) -> Subway {
   claim identical(result.plan, plan) and result.has_drawn_cars()
 
   var subway = Subway {}
-  subway.follow(plan)
+  subway.take_up(plan)
   subway
 }
 
@@ -170,7 +170,7 @@ fn emerge(
 
 // Rebuilds whatever the new plan has changed. Everyone on a line that's closed, or in one of its
 // passages, is counted out, and anyone else who needed it plans afresh.
-pub fn Subway.follow(edit self, plan: Plan) {
+pub fn Subway.take_up(edit self, plan: Plan) {
   claim @entered == old @entered and identical(@plan, plan)
 
   // Whoever it counts out is cut off.
@@ -184,7 +184,7 @@ pub fn Subway.follow(edit self, plan: Plan) {
   // Each line that's drawn is running.
   claim every id: LineId { plan.stops_of(id).size < 2 or @runs(id) }
 
-  if plan.layout() != @plan.layout() { @reroute(plan) }
+  if plan.calling_points() != @plan.calling_points() { @reroute(plan) }
   @plan = plan
   for done, id in LineId.all {
     invariant every line in @lines {
@@ -259,32 +259,32 @@ fn Subway.open_or_revise(edit self, id: LineId, stops: [Stop]) {
 // ## Time
 
 // Someone has gone up the stairs.
-pub data Exit { rider_id: Int, ending: Ending }
+pub data JourneyEnd { rider_id: Int, ending: Ending }
 
-pub fn Subway.step(edit self, seconds: F32) -> ignorable List<Exit> {
+pub fn Subway.step(edit self, seconds: F32) -> ignorable List<JourneyEnd> {
   claim @entered == old @entered
   claim @turnstile.arrived == old @turnstile.arrived + result.count(it => it.ending == :arrived)
   claim @turnstile.gave_up == old @turnstile.gave_up + result.count(it => it.ending == :gave_up)
 
-  var exits = List<Exit>()
-  for index in 0..@lines.size { @step_line(index, seconds, edit exits) }
+  var ended = List<JourneyEnd>()
+  for index in 0..@lines.size { @step_line(index, seconds, edit ended) }
   for index in reverse 0..@crossings.size { @step_crossing(index, seconds) }
-  exits
+  ended
 }
 
-fn Subway.step_line(edit self, index: Int, seconds: F32, edit exits: List<Exit>) {
+fn Subway.step_line(edit self, index: Int, seconds: F32, edit ended: List<JourneyEnd>) {
   claim @entered == old @entered
   claim before Line.guide_leavers(_, routes) { identical(routes, old @routes) }
 
   from = @lines[index].id
-  departures = @lines[index].step(seconds)
-  for done, leaver in departures {
+  gone = @lines[index].step(seconds)
+  for done, leaver in gone {
     invariant @crossings.size + @turnstile.count == old (@crossings.size + @turnstile.count) + done
 
     match leaver.leaves_by {
       :street => {
         @turnstile.let_out(leaver)
-        exits.push(Exit { rider_id: leaver.rider.id, ending: leaver.ending() })
+        ended.push(JourneyEnd { rider_id: leaver.rider.id, ending: leaver.ending() })
       }
       :line(to) => @crossings.push(Crossing { rider: leaver.rider, place: leaver.place, from, to })
     }

@@ -54,7 +54,7 @@ test "moving a staircase moves those who are bound for it, and nobody else" {
   expect enter(edit subway, :alder_hill, :old_market) and enter(edit subway, :alder_hill, :exchange)
   expect doors_chosen(subway) == [7, 1]
   drawn.move_way(exchange_stairs, 76)
-  subway.follow(drawn)
+  subway.take_up(drawn)
   expect doors_chosen(subway) == [7, 9]
 }
 
@@ -76,10 +76,10 @@ test "those who are waiting take up a second staircase, and give it up when it's
   var subway = Subway(drawn)
   expect enter(edit subway, :alder_hill, :exchange) and doors_chosen(subway) == [1]
   drawn.add_staircase(:red, :exchange)
-  subway.follow(drawn)
+  subway.take_up(drawn)
   expect doors_chosen(subway) == [9]
   drawn.remove_staircase(:red, :exchange)
-  subway.follow(drawn)
+  subway.take_up(drawn)
   expect doors_chosen(subway) == [1]
 }
 
@@ -116,7 +116,7 @@ test "closing a line counts out those on it, and sends others round another way"
   var drawn = plan.opening(), subway = Subway(drawn)
   expect enter(edit subway, :northgate, :foundry) and enter(edit subway, :alder_hill, :foundry)
   drawn.close_line(:blue)
-  subway.follow(drawn)
+  subway.take_up(drawn)
   expect counts(subway) == (2, 1, 0, 1)
   expect subway.lines[0].platforms[0].waiting[0].passenger.leg.leaves_by == :line(:green)
 }
@@ -127,7 +127,7 @@ test "closing either line empties the passage between them at once" {
   while subway.crossings.is_empty() and subway.counted_out() == 0 { subway.step(0.1) }
   (closed, left) = each((LineId.red, 0), (LineId.green, 0), (LineId.blue, 1))
   drawn.close_line(closed)
-  subway.follow(drawn)
+  subway.take_up(drawn)
   expect counts(subway) == (1, left, 0, 1 - left)
 }
 
@@ -163,7 +163,7 @@ test "through any edits nobody is in two places, and in the end everyone gets ou
 
     for _ in 0..40 { subway.step(0.25) }
     plan.apply(edit drawn, change)
-    subway.follow(drawn)
+    subway.take_up(drawn)
     expect Set.of(everyone_inside(subway)).size == subway.entered - subway.counted_out()
   }
 
@@ -179,7 +179,7 @@ test "nudging a staircase doesn't unsettle someone whose door is still the best"
   expect enter(edit subway, :alder_hill, :exchange)
   run_for(edit subway, 2)
   drawn.move_way(exchange_stairs, 13)
-  subway.follow(drawn)
+  subway.take_up(drawn)
   waiter = subway.lines[0].platforms[0].waiting[0]
   expect waiter.in_place and waiter.passenger.choice.outlook.exits == [13]
 }
@@ -190,7 +190,7 @@ test "nudging a staircase costs nobody their place in a queue" {
   var subway = Subway(drawn)
   expect enter(edit subway, :alder_hill, :exchange) and enter(edit subway, :alder_hill, :millfield)
   drawn.move_way(exchange_stairs, 13)
-  subway.follow(drawn)
+  subway.take_up(drawn)
   expect doors_chosen(subway) == [1, 1]
   expect subway.lines[0].platforms[0].waiting.map(waiter => waiter.passenger.rider.id) == [0, 1]
 }
@@ -199,7 +199,7 @@ test "someone whose staircase is moved sees the others who are bound for it" {
   var drawn = plan.opening(), subway = Subway(drawn)
   for _ in 0..5 { expect enter(edit subway, :alder_hill, :exchange) }
   drawn.move_way(exchange_stairs, 13)
-  subway.follow(drawn)
+  subway.take_up(drawn)
   waiting = subway.lines[0].platforms[0].waiting
   expect waiting.map(it => Int(it.passenger.choice.outlook.crowding[1])) == [8, 8, 8, 8, 8]
 }
@@ -218,7 +218,7 @@ test "a flip in the rush moves nobody, waits for the cars that are too full, and
 
   var before = copy subway
   drawn.flip_cars(:red)
-  subway.follow(drawn)
+  subway.take_up(drawn)
   cars = loads_and_sizes(subway, :red)
   expect cars.any(it => it.0 > 14) and cars.all(it => (it.1 == :small) == (it.0 <= 14))
   expect sighting.find(subway, _ => true) == sighting.find(before, _ => true)
@@ -227,7 +227,7 @@ test "a flip in the rush moves nobody, waits for the cars that are too full, and
   }
 
   var undone = copy subway
-  undone.follow(plan.opening())
+  undone.take_up(plan.opening())
   run_for(edit undone, 20)
   run_for(edit before, 20)
   expect sighting.find(undone, _ => true) == sighting.find(before, _ => true)

@@ -76,10 +76,10 @@ fn Run.tick(edit self) {
   }
 
   @ticks += 1
-  for exit in @subway.step(tick_seconds) {
-    if @fates[exit.rider_id] is not none { panic("nobody leaves twice") }
-    @fates[exit.rider_id] = match exit.ending {
-      :arrived => Fate.arrived(@ticks - @trips[exit.rider_id].tick)
+  for ended in @subway.step(tick_seconds) {
+    if @fates[ended.rider_id] is not none { panic("nobody leaves twice") }
+    @fates[ended.rider_id] = match ended.ending {
+      :arrived => Fate.arrived(@ticks - @trips[ended.rider_id].tick)
       :gave_up => Fate.gave_up
       :cut_off => Fate.no_route
     }

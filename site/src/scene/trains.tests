@@ -10,9 +10,9 @@ test "a relief line's small cars are at their reddest with 14 aboard, and Green'
   set_time_limit(120s)
   var subway = opening_subway(), drawn = copy subway.plan, demand = Demand(1)
   drawn.flip_cars(drawn.open_line([:alder_hill, :millfield, :union_square, :exchange]))
-  subway.follow(drawn)
+  subway.take_up(drawn)
   drawn.close_line(:red)
-  subway.follow(drawn)
+  subway.take_up(drawn)
   var reddest_with = Set<(LineId, Int)>()
   for _ in 0..1200 {
     demand.step(edit subway, 0.1)
@@ -36,7 +36,7 @@ test "a relief line's small cars are at their reddest with 14 aboard, and Green'
 test "a car that's too full to be small yet is drawn as a usual one, in red" {
   var subway = opening_subway(), drawn = copy subway.plan, too_full = 0
   drawn.flip_cars(:red)
-  subway.follow(drawn)
+  subway.take_up(drawn)
   for train in subway.lines[0].trains {
     for number, body in bodies(subway.lines[0], train) {
       load = train.cars[number].load()

@@ -44,7 +44,7 @@ fn explain(refusal: Refusal) -> Text {
     :no_colors_left => "The city has all the lines that it can."
     :visited(place) => "The line already calls at {place.title}."
     :too_sharp(place) => "That's too sharp a turn at {place.title}."
-    :no_room(place) => "There's no room for another platform at {place.title}."
+    :too_many_lines(place) => "There's no room for another platform at {place.title}."
     :no_ground => "The city is built up, with no ground left for this line's platforms."
   }
 }

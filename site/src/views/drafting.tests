@@ -60,8 +60,8 @@ test "so does Northgate" {
 }
 
 test explain {
-  :no_room(:docks) => "There's no room for another platform at Docks."
-  :no_ground       => "The city is built up, with no ground left for this line's platforms."
+  :too_many_lines(:docks) => "There's no room for another platform at Docks."
+  :no_ground              => "The city is built up, with no ground left for this line's platforms."
 }
 
 test "a refusal is explained, and a canceled line isn't built" {

@@ -17,7 +17,7 @@ pub view SubwayMap(has_gpu: Bool?, on.canvas: HTMLCanvasElement, on.clearing: HT
       aria-label="A subway at night, with its trains and riders"
       class.can-grab={editor.focus is not none}
       class.grabbing={pointer.grip is not none}
-      class.drawing={editor.sketch is not none}
+      class.drawing={editor.draft is not none}
       on.mount={on.canvas(element)}
       on.pointerdown={pointer.press(event)}
       on.pointermove={pointer.move(event)}
@@ -29,7 +29,7 @@ pub view SubwayMap(has_gpu: Bool?, on.canvas: HTMLCanvasElement, on.clearing: HT
     ></canvas>
     if has_gpu == true {
       <Names/>
-      if editor.is_untouched and editor.sketch is none and companion.seen is none { <Hint/> }
+      if editor.is_untouched and editor.draft is none and companion.seen is none { <Hint/> }
     }
     if has_gpu == false { <p class="no-gpu">"This page needs WebGPU."</p> }
     <Toolbar/>

@@ -15,7 +15,7 @@ import ./swatch { Swatch }
 
 pub view Panel() {
   // A line that's being drawn will open with usual cars.
-  live size: CarSize = if editor.sketch is none and editor.shown_line is some(line) {
+  live size: CarSize = if editor.draft is none and editor.shown_line is some(line) {
     editor.drawn.car_size(line)
   } else {
     :usual
@@ -28,7 +28,7 @@ pub view Panel() {
         "Riders board the car nearest their exit. Drag a staircase, and watch the crush move on trains many stations away."
       </p>
     </header>
-    if editor.sketch is some(draft) { <Drafting draft={draft}/> } else { <Lines/> }
+    if editor.draft is some(draft) { <Drafting draft={draft}/> } else { <Lines/> }
     <Legend size={@size}/>
   </aside>
 }
