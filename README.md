@@ -51,7 +51,7 @@ These are proved in site/src/rules, unless the program panics or hangs. The proo
 - **Within Before, and within Now, a column is the same car all down a line's rows.** Which lines have Before's rows turned is only tested.
 - The figures themselves are only tested: who counts as arrived, gave up or no route, how many were left behind, the times and the averages, which side is Before, and which is better.
 
-The rest is only tested too: that routes are the quickest, how riders divide between lines and keep to them, who plans afresh and when, where platforms are built, that tracks are smooth, the limits on lines and that a line within them finds ground, that trains keep apart, the wear, Undo, that every drag ends, and picking and following a rider on screens of each size. site/src/rules/journeys.tests follows every rider through crowded days, generated edits and flips, and keeps its own record of why each one left, and of who had to plan afresh. site/src/rules/trial.tests counts each figure of a trial again from what an onlooker could see, on generated layouts. The tests in site/src/app.tests look in the picture for tracks, platforms, stairs, passages, fans, cars, doors and riders.
+The rest is only tested too: that routes are the quickest, how riders divide between lines and keep to them, who plans afresh and when, where platforms are built, that tracks are smooth, the limits on lines and that a line within them finds ground, that trains keep apart, the wear, Undo, that every drag ends, and picking and following a rider on screens of each size. site/src/rules/journeys.tests follows every rider through crowded days, generated edits and flips, and keeps its own record of why each one left, and of who had to plan afresh. site/src/rules/outcome.tests counts each figure of a trial again from what an onlooker could see, on generated layouts. The tests in site/src/app.tests look in the picture for tracks, platforms, stairs, passages, fans, cars, doors and riders.
 
 Some things aren't proved, but are checked as it runs, and panic if they're false: that a ride ends on its own line, that there's a way out at its end, that nobody walks on toward a passage that has gone, that a platform has a staircase and room for another way, that a bend can be laid, that a drafted line can be built, and that everyone in a trial is counted exactly once.
 
@@ -118,7 +118,7 @@ Each line has a switch in its panel, "Small cars". A small car holds 14 riders, 
 - Comparing changes nothing on the map, and loses no half-drawn line.
 
 ## The code
-It's all in site/src. rules/ has the subway, with no page in it: start with choice.stet, boarding.stet and subway.stet. routes.stet and course.stet say which way a rider goes, and leaver.stet and turnstile.stet say who may be counted out. crowd.stet, trial.stet and report.stet compare two layouts. scene/ has the shaders, and views/ has the markup. The files beside app.stet hold the page's state, and take its input. Of those, comparison.stet runs each layout's trial in a worker, so that the page keeps drawing.
+It's all in site/src. rules/ has the subway, with no page in it: start with choice.stet, boarding.stet and subway.stet. routes.stet and course.stet say which way a rider goes, and leaver.stet and turnstile.stet say who may be counted out. crowd.stet, trial.stet, outcome.stet and report.stet compare two layouts. scene/ has the shaders, and views/ has the markup. The files beside app.stet hold the page's state, and take its input. Of those, comparison.stet runs each layout's trial in a worker, so that the page keeps drawing.
 
 The page uses Stet's look, tabs, dialog, tooltips, shortcuts, icons, undo, gestures and zoom buttons, and a data table for the report's totals. It leaves these:
 - extra/zoomable's frame, which scales a finished picture, where this one is drawn afresh at each zoom.

@@ -2,9 +2,10 @@
 import worker
 import ./editor
 import ./rules/demand { Period }
+import ./rules/outcome { Outcome, Setup }
 import ./rules/plan
-import ./rules/report { Report, Trial }
-import ./rules/trial { Outcome, Setup }
+import ./rules/report { Report }
+import ./rules/trial { Trial }
 import ./world
 
 pub var is_open = false

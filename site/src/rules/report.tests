@@ -1,5 +1,6 @@
 import ./city { Place }
-import ./plan { WayId }
+import ./demand { Period, Temper }
+import ./plan { Plan, WayId }
 
 fn compare(before: Plan, now: Plan, period: Period = :morning, only: Temper? = none) -> Report {
   wanted = Trial { before, now, period, only }

@@ -2,7 +2,8 @@
 import icons { Icon }
 import ../comparison
 import ../rules/plan { Plan }
-import ../rules/report { Figure, Measure, Trial }
+import ../rules/report { Figure, Measure }
+import ../rules/trial { Trial }
 
 pub table Side | title: Str {
   before       | "Before"

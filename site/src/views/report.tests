@@ -1,7 +1,7 @@
 import test_tabs { BrowserTab, css, wait }
 import ../rules/city { Place }
+import ../rules/outcome { Outcome, Setup, Stretch }
 import ../rules/plan
-import ../rules/trial { Outcome, Setup, Stretch }
 import ../page_helpers {
   drag_slider, endings, head_count, on_platform, open_line, open_panel, open_unseen, point_at,
 }

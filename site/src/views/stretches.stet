@@ -3,9 +3,9 @@
 import widgets/tabs
 import ../comparison
 import ../editor
+import ../rules/outcome { Stretch }
 import ../rules/report { Measure }
 import ../rules/sizes { car_count }
-import ../rules/trial { Stretch }
 import ../scene/palette
 import ./diagram { CarLoad }
 import ./figures { Amount, Difference, Side }
