@@ -2,6 +2,7 @@
 import shading { Vec2 }
 import ./car { CarSize }
 import ./city { LineId, Place }
+import ./ground
 import ./site { Site }
 import ./sizes { Along, platform_length }
 import ./stop { Stop, Way, most_staircases }
@@ -92,8 +93,7 @@ pub fn Plan.open_line(edit self, places: [Place]) -> LineId {
   line
 }
 
-// Finds a site for each platform of a new line. It only looks all over the map if they can't all be
-// near their places.
+// Checks a new line against the limits on lines, and finds a site for each of its platforms.
 fn Plan.survey(self, places: [Place]) -> List<Site> {
   if places.size < 2 { fail Refusal.too_short }
   for index, place in places {
@@ -102,30 +102,7 @@ fn Plan.survey(self, places: [Place]) -> List<Site> {
     if @is_full(place) { fail Refusal.too_many_lines(place) }
   }
 
-  @fit(places, :near) else @fit(places, :anywhere) else fail Refusal.no_ground
-}
-
-type Reach = near | anywhere
-
-// The first try aims each platform at the middle of the next place, and the second at where that
-// place's platform turned out to fit.
-fn Plan.fit(self, places: [Place], reach: Reach) -> List<Site>? {
-  first_try = try @find_sites(places, places.map(place => place.center()), reach)
-  @find_sites(places, first_try.map(found => found.center), reach)
-}
-
-fn Plan.find_sites(self, places: [Place], aims: [Vec2], reach: Reach) -> List<Site>? {
-  var taken = @stops.map(stop => stop.site), previous: Site? = none
-  for index, place in places {
-    previous = match reach {
-      :near => site.find(place.center(), previous?.center, aims.get(index + 1), taken)
-      :anywhere => site.find_anywhere(place.center(), previous, aims.get(index + 1), taken)
-    }
-
-    taken.push(try previous)
-  }
-
-  taken[@stops.size..]
+  ground.find_sites(places, @stops.map(stop => stop.site)) else fail Refusal.no_ground
 }
 
 fn turns_too_sharply(places: [Place], index: Int) -> Bool {

@@ -204,7 +204,7 @@ test "a fourth line at a place is refused" {
 
 test "a line that finds no ground isn't refused as a fourth line is" {
   var plan = Plan {
-    stops: site.all_the_ground().map(taken => Stop { line: :red, place: :beacon, site: taken }),
+    stops: ground.all_the_ground().map(taken => Stop { line: :red, place: :beacon, site: taken }),
   }
 
   expect plan.open_line([:orchard, :docks]) fails Refusal.no_ground

@@ -66,7 +66,7 @@ test "a tight turn has no corner and doesn't double back, from whichever end it'
 }
 
 // Only platforms whose ends are under 100 paces apart may be too cramped to join without a loop.
-fn expect_well_laid(sites: [Site]) {
+pub fn expect_well_laid(sites: [Site]) {
   track = Track.through(sites)
   expect_smooth(track)
   for index in 0..sites.size - 1 {
@@ -106,13 +106,6 @@ fn two_platforms(gap: Gap, leaving: Degrees, arriving: Degrees) -> List<Site> {
     Site { center: first * -40, axis: first },
     Site { center: vec2(F32(gap), 0) + second * 40, axis: second },
   ]
-}
-
-test "a platform whose place is behind the one before is built where the track needn't double back" {
-  previous = Site { center: city.map_center, axis: direction(F32(each(0..8)) * pi / 4) }
-  wanted = previous.center - previous.axis * 200
-  next = site.find_anywhere(wanted, previous, none, [previous]) else panic("there's room")
-  expect_well_laid([previous, next])
 }
 
 test "the opening lines keep their sweeping curves" {

@@ -30,8 +30,3 @@ pub fn quad_on(site: Site, half_size: Vec2) -> Quad {
     down: site.axis.perpendicular() * half_size.y,
   }
 }
-
-// A point on the map, as seen from the center of a site.
-pub fn seen_from(site: Site, at: Vec2) -> Vec2 {
-  Vec2 { x: (at - site.center).dot(site.axis), y: site.axis.cross(at - site.center) }
-}

@@ -10,7 +10,7 @@ import ../rules/site { Site }
 import ../rules/sizes { car_count, car_length, door_spacing, doors_per_car }
 import ../rules/train { Train }
 import ./palette
-import ./shapes { inside, outline, paint, quad_on, rounded_box, seen_from }
+import ./shapes { inside, outline, paint, quad_on, rounded_box }
 
 const half_size = vec2(car_length / 2 - 0.35, 4.5)
 const small_half_size = vec2(half_size.x, 3.7)
@@ -59,7 +59,7 @@ pub fn draw(edit pass: RenderPass, all: [Body], grain: F32) {
     :add,
     body => quad_on(body.site, glow_reach),
     (pixel, body) => {
-      body.glow_at(seen_from(body.site, pixel.position_2d())).opaque()
+      body.glow_at(body.site.from_center(pixel.position_2d())).opaque()
     },
   )
 
@@ -68,7 +68,7 @@ pub fn draw(edit pass: RenderPass, all: [Body], grain: F32) {
     :premultiplied,
     body => quad_on(body.site, half_size + grain),
     (pixel, body) => {
-      body.color_at(seen_from(body.site, pixel.position_2d()), grain)
+      body.color_at(body.site.from_center(pixel.position_2d()), grain)
     },
   )
 }

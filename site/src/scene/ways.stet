@@ -7,7 +7,7 @@ import ../rules/site { Site, platform_edge }
 import ../rules/stop { Stop, Way }
 import ./focus { Focus }
 import ./palette
-import ./shapes { inside, outline, paint, quad_on, rounded_box, seen_from, segment }
+import ./shapes { inside, outline, paint, quad_on, rounded_box, segment }
 
 const passage_radius: F32 = 2.7
 const stairs_half_size = vec2(3.7, 2.8)
@@ -57,7 +57,7 @@ pub fn draw_handles(edit pass: RenderPass, plan: Plan, focus: Focus?, grain: F32
     :premultiplied,
     handle => quad_on(handle.site, vec2(halo_reach, halo_reach)),
     (pixel, handle) => {
-      handle.color_at(seen_from(handle.site, pixel.position_2d()), grain)
+      handle.color_at(handle.site.from_center(pixel.position_2d()), grain)
     },
   )
 }
