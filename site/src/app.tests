@@ -8,6 +8,7 @@ import ./page_helpers {
 import ./rules/choice
 import ./rules/city { LineId, Place }
 import ./rules/demand { temper_of }
+import ./rules/opening
 import ./rules/plan
 import ./rules/rider { side_of }
 import ./rules/sighting { Sighting }
@@ -21,7 +22,7 @@ test "the map has its tracks, platforms, staircases and passages" {
   expect brightness(color_at(tab, vec2(150, 170))) < 110
 
   // Trains hide some of the rail.
-  beside_platforms = plan.opening().stops_of(:red).map(stop => stop.site.to_map(vec2(40, -17)))
+  beside_platforms = opening.layout().stops_of(:red).map(stop => stop.site.to_map(vec2(40, -17)))
   rails = beside_platforms.map(at => brightest_near(tab, at))
   expect rails.count(rail => rail.r > 130 and rail.r > 2 * rail.g) >= 3
 
@@ -29,7 +30,7 @@ test "the map has its tracks, platforms, staircases and passages" {
   stairs = brightest_near(tab, on_platform(:red, :millfield, 40, 0))
   expect stairs.r > 200 and stairs.r > stairs.b + 30
 
-  (mouth, _) = plan.opening().passage(:exchange, :red, :green) else panic("they meet")
+  (mouth, _) = opening.layout().passage(:exchange, :red, :green) else panic("they meet")
   ring = brightest_near(tab, mouth)
   expect ring.g > 180 and ring.r < 110
 }
@@ -106,7 +107,7 @@ test "a passage goes with its end, and the same spot is marked on the line's oth
   expect brightest_near(tab, echo).g > 120
   expect brightest_near(tab, on_platform(:red, :exchange, 50, 0)).g > 180
 
-  var moved = plan.opening()
+  var moved = opening.layout()
   moved.move_way(plan.WayId { line: :red, place: :exchange, index: 1 }, 50)
   (from, to) = moved.passage(:exchange, :red, :green) else panic("they meet")
   wall =
@@ -150,7 +151,7 @@ test "the rails of a tight turn are drawn along its bend" {
   }
 
   let_pass(tab, 200ms)
-  var drawn = plan.opening()
+  var drawn = opening.layout()
   line = drawn.open_line([:millfield, :alder_hill, :weavers])
   track = Track.through(drawn.stops_of(line).map(stop => stop.site))
 
@@ -220,7 +221,7 @@ test "an empty small car is slimmer than a usual one, and has white ends" {
   open_line(tab, [:alder_hill, :millfield, :union_square, :exchange])
   tab.click("Small cars")
   let_pass(tab, 200ms)
-  var subway = opening_subway(), drawn = plan.opening(), seen = Set<LineId>()
+  var subway = opening_subway(), drawn = opening.layout(), seen = Set<LineId>()
   _ = drawn.open_line([:alder_hill, :millfield, :union_square, :exchange])
   subway.take_up(drawn)
   for line in subway.lines.filter(it => it.id is :blue | :violet) {

@@ -2,14 +2,14 @@
 import worker
 import ./editor
 import ./rules/demand { Period }
+import ./rules/opening
 import ./rules/outcome { Outcome, Setup }
-import ./rules/plan
 import ./rules/report { Report }
 import ./rules/trial { Trial }
 import ./world
 
 pub var is_open = false
-var before = plan.opening()
+var before = opening.layout()
 var period = Period.morning
 
 // Each side keeps its last outcome, so a change to one layout doesn't run the other again.

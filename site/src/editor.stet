@@ -2,11 +2,12 @@
 import extra/undo
 import ./rules/city { LineId, Place }
 import ./rules/draft { Draft }
+import ./rules/opening
 import ./rules/plan { Plan, WayId }
 import ./rules/stop { End }
 import ./world
 
-pub var drawn = plan.opening()
+pub var drawn = opening.layout()
 var history = undo.History<Plan>.new(max_steps: 200)
 
 // The panel shows the line that was last chosen or touched, for as long as it's open.

@@ -1,3 +1,4 @@
+import ./rules/opening
 import ./rules/plan { Edit }
 
 fn is_on_map(center: Vec2, half_size: Vec2) -> Bool {
@@ -29,7 +30,7 @@ test "whatever is drawn, each platform and name is on the map, and no name hides
   keeps_opening_lines: Bool,
 ) {
   set_time_limit(120s)
-  var drawn = if keeps_opening_lines { plan.opening() } else { Plan() }
+  var drawn = if keeps_opening_lines { opening.layout() } else { Plan() }
   for places in strokes { plan.apply(edit drawn, :draw(places)) }
   expect_all_seen(drawn)
 }

@@ -2,7 +2,7 @@ import shading { Vec2, vec2 }
 import test_tabs { BoundingBox, BrowserTab, TestColor, css, open_blank_tab, wait }
 import ./rules/city { LineId, Place }
 import ./rules/demand { Demand }
-import ./rules/plan
+import ./rules/opening
 import ./rules/subway { Subway }
 import ./viewport { Viewport }
 
@@ -30,7 +30,7 @@ pub fn is_inside(box: BoundingBox, frame: BoundingBox) -> Bool {
 
 // The subway as the page first shows it.
 pub fn opening_subway() -> Subway {
-  var subway = Subway(plan.opening()), demand = Demand(1)
+  var subway = Subway(opening.layout()), demand = Demand(1)
   for _ in 0..1000 {
     demand.step(edit subway, 0.1)
     subway.step(0.1)
@@ -62,7 +62,7 @@ pub fn let_pass(tab: BrowserTab, time: Duration) {
 
 // A point on one of the opening platforms.
 pub fn on_platform(line: LineId, place: Place, x: F32, y: F32) -> Vec2 {
-  (plan.opening().stop(line, place) else panic("the line calls there")).site.to_map(vec2(x, y))
+  (opening.layout().stop(line, place) else panic("the line calls there")).site.to_map(vec2(x, y))
 }
 
 pub fn color_at(tab: BrowserTab, on_map: Vec2) -> TestColor {

@@ -1,6 +1,6 @@
 import test_tabs { BrowserTab, css, wait }
 import ./page_helpers { canvas, on_platform, open_unseen, opening_subway, to_screen, whole_map_in }
-import ./rules/plan
+import ./rules/opening
 import ./rules/sighting { Sighting }
 import ./viewport { Viewport, most_zoom }
 
@@ -29,7 +29,7 @@ test "on any screen, a tap anywhere on a platform shows it and its line, and cha
   set_time_limit(5m)
   (width, height) = each((390, 800), (1280, 700))
   tab = open_unseen(width, height)
-  for stop in plan.opening().stops {
+  for stop in opening.layout().stops {
     for x in stop.ways.map(way => F32(way.at)) + [40] {
       tap_map(tab, stop.site.to_map(vec2(x, 2)))
       expect is_zoomed_in(tab) and tab.is_disabled("Undo")

@@ -1,6 +1,7 @@
 // The running subway, and the clock that drives it.
 import ./rules/city { LineId, Place }
 import ./rules/demand { Demand, Period, Temper }
+import ./rules/opening
 import ./rules/plan { Plan }
 import ./rules/platform { Usual }
 import ./rules/routes { Heading }
@@ -19,7 +20,7 @@ pub table Pace | title: Str | speed: F64 {
 }
 
 pub var pace = Pace.normal
-pub var subway = Subway(plan.opening())
+pub var subway = Subway(opening.layout())
 pub var demand = Demand(1)
 
 pub fn warm_up() {

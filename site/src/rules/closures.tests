@@ -1,11 +1,12 @@
 // What becomes of a rider whose journey needed a line that's closed.
 import ./city { LineId, Place }
 import ./helpers { bound_for }
+import ./opening
+import ./plan
 import ./rider { Passenger }
 import ./sighting { Sighting }
 import ./stop { Outlet }
 import ./subway { Subway }
-import ./plan
 
 fn name_of(way: Outlet) -> Str {
   if way is :line(line) { line.title } else { "the street" }
@@ -60,7 +61,7 @@ fn open(edit subway: Subway, places: [Place]) {
 }
 
 fn aboard_red_for(destination: Place, changing_at: Place) -> Subway {
-  var subway = Subway(plan.opening())
+  var subway = Subway(opening.layout())
   expect subway.enter(bound_for(destination), :alder_hill)
   run_to(edit subway, "ride Red to {changing_at.title}")
   subway
@@ -88,7 +89,7 @@ fn waiting_at(subway: Subway, id: LineId, place: Place) -> List<Passenger> {
 }
 
 test "they choose their next door from the one that they got off by, for the passage to Green" {
-  var drawn = plan.opening()
+  var drawn = opening.layout()
   drawn.move_way(plan.WayId { line: :red, place: :union_square, index: 1 }, 60)
   var subway = Subway(drawn)
   expect subway.enter(bound_for(:foundry), :alder_hill)
@@ -116,7 +117,7 @@ const by_northgate: List<Text> = [
 // Violet runs from Northgate to University, and one rider for University is waiting for Red at
 // Union Square. From there, Blue is just as quick.
 fn waiting_for_red() -> Subway {
-  var empty = Subway(plan.opening())
+  var empty = Subway(opening.layout())
   open(edit empty, [:northgate, :university])
   for id in 0..100 {
     var subway = copy empty
@@ -181,7 +182,7 @@ test "someone who's making for the street carries on, though their line comes ba
   var subway = aboard_red_for(:cathedral, :exchange)
   close(edit subway, :green)
   run_to(edit subway, "leave Red at Exchange for the street")
-  subway.take_up(plan.opening())
+  subway.take_up(opening.layout())
   close(edit subway, :blue)
   expect rest_of_journey(subway) == ["leave Red at Exchange for the street"]
 }
@@ -191,7 +192,7 @@ test "if the closure is undone, a rider changes as they first meant to" {
   untouched = rest_of_journey(subway)
   expect subway.enter(bound_for(:foundry, id: 1), :northgate)
   close(edit subway, :blue)
-  subway.take_up(plan.opening())
+  subway.take_up(opening.layout())
   expect subway.counted_out() == 1
   expect rest_of_journey(subway) == untouched and untouched.has("ride Blue to Foundry")
 }
@@ -227,7 +228,7 @@ test "someone aboard plans by the lines that are open when they get off" {
 }
 
 test "a quicker line sends nobody to its platform, even once a line that they don't need closes" {
-  var subway = Subway(plan.opening())
+  var subway = Subway(opening.layout())
   expect subway.enter(bound_for(:university), :alder_hill)
   before = waiting_at(subway, :red, :alder_hill)
   open(edit subway, [:alder_hill, :university])
@@ -239,7 +240,7 @@ test "a quicker line sends nobody to its platform, even once a line that they do
 }
 
 test "someone who plans afresh and chooses the same door keeps their place in its queue" {
-  var subway = Subway(plan.opening())
+  var subway = Subway(opening.layout())
   for id, to in [Place.foundry, :university] {
     expect subway.enter(bound_for(to, id: id), :alder_hill)
   }

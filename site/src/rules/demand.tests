@@ -1,4 +1,5 @@
 import ./city { LineId }
+import ./opening
 import ./plan { WayId }
 import ./routes { Heading }
 
@@ -26,7 +27,7 @@ fn tide(subway: Subway) -> (F32, F32) {
 }
 
 test "trains leave the suburbs full in the morning, and reach them full in the evening" {
-  var demand = Demand(1), subway = Subway(plan.opening())
+  var demand = Demand(1), subway = Subway(opening.layout())
   run_for(edit demand, edit subway, 140)
   expect tide(subway).0 > 2 * tide(subway).1
   demand.begin(:evening)
@@ -40,7 +41,7 @@ fn total(loads: [F32; 5]) -> F32 { loads[0] + loads[1] + loads[2] + loads[3] + l
 test "moving the stairs at Exchange moves the crush on trains that leave Alder Hill" {
   var shares = List<F32>()
   for at in [76, 14] {
-    var drawn = plan.opening()
+    var drawn = opening.layout()
     drawn.move_way(WayId { line: :red, place: :exchange, index: 0 }, at)
     var demand = Demand(1), subway = Subway(drawn)
     run_for(edit demand, edit subway, 140)
@@ -66,7 +67,7 @@ fn left_behind(edit demand: Demand, edit subway: Subway) -> F32 {
 // These are README.md's figures.
 test "the Red line leaves about 220 behind a minute, and about 35 with its exits well placed" {
   set_time_limit(120s)
-  var drawn = plan.opening(), demand = Demand(1), subway = Subway(drawn)
+  var drawn = opening.layout(), demand = Demand(1), subway = Subway(drawn)
   expect 200 < left_behind(edit demand, edit subway) < 240
   for (place, index, at) in [
     (Place.exchange, 0, 64),
@@ -84,14 +85,14 @@ test "the Red line leaves about 220 behind a minute, and about 35 with its exits
 
 test "with a second line beside it, the Red line leaves about 35 behind a minute" {
   set_time_limit(120s)
-  var drawn = plan.opening()
+  var drawn = opening.layout()
   _ = drawn.open_line([:alder_hill, :millfield, :union_square, :exchange])
   var demand = Demand(1), subway = Subway(drawn)
   expect 25 < left_behind(edit demand, edit subway) < 45
 }
 
 test "the morning's crowd comes down both of a station's staircases, and aims for both of another's" {
-  var drawn = plan.opening()
+  var drawn = opening.layout()
   for place in [Place.alder_hill, :exchange] { drawn.add_staircase(:red, place) }
   var demand = Demand(1), subway = Subway(drawn), came = List<F32>(), going = List<Int>()
   for _ in 0..10 {
@@ -111,7 +112,7 @@ test "the morning's crowd comes down both of a station's staircases, and aims fo
 }
 
 test "the day comes round again, and the crowd doesn't pile up" {
-  var demand = Demand(1), subway = Subway(plan.opening())
+  var demand = Demand(1), subway = Subway(opening.layout())
   for period in Period.all[..] + Period.all {
     run_for(edit demand, edit subway, 75)
     expect demand.period == period and 200 < subway.entered - subway.counted_out() < 1500

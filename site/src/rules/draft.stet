@@ -1,7 +1,8 @@
 // A line that's being drawn, a place at a time.
 import ./city { LineId, Place }
-import ./plan { Plan, Refusal }
+import ./plan { Plan }
 import ./stop { Stop }
+import ./survey { Refusal }
 
 // `stops` are the platforms that it would have. `refusal` is why the last place tried wasn't added.
 pub type Draft {
@@ -33,7 +34,7 @@ pub fn Draft.visit(edit self, plan: Plan, place: Place) {
 
 fn preview(plan: Plan, places: [Place]) -> List<Stop> {
   if places.size == 1 {
-    if plan.is_full(places[0]) { fail Refusal.too_many_lines(places[0]) }
+    if survey.is_full(places[0], plan.stops) { fail Refusal.too_many_lines(places[0]) }
     return []
   }
 

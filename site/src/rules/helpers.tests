@@ -1,6 +1,7 @@
 import ./choice { Outlook, Weights }
 import ./city { LineId, Place }
 import ./leaver { Leaver }
+import ./opening
 import ./plan { Plan }
 import ./platform { Platform }
 import ./rider { Passenger, Rider }
@@ -31,7 +32,7 @@ pub fn passenger(door: Door, to: Place, id: Int = 0) -> Passenger {
 // An empty platform of the Red line, whose staircase is at 12.
 pub fn alder_hill() -> Platform { Platform(:alder_hill) }
 
-pub const alder_hill_stop = plan.opening().stops[0]
+pub const alder_hill_stop = opening.layout().stops[0]
 
 // Lets a tenth of a second pass there.
 pub fn wait(edit platform: Platform) -> List<Leaver> { platform.step(alder_hill_stop, 0.1) }

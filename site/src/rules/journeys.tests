@@ -3,6 +3,7 @@ import ./city { LineId, Place }
 import ./demand { Demand, Period }
 import ./helpers { full_at, planner }
 import ./line { Line }
+import ./opening
 import ./plan { Edit, Plan }
 import ./rider { Rider }
 import ./routes { Heading, least_times, reachable }
@@ -34,8 +35,8 @@ type Times = Map<Place, Map<(LineId, Place), Int>>
 fn times_in(drawn: Plan) -> Times { Map.of(Place.all, to => (to, least_times(drawn, to))) }
 
 data Audit {
-  subway: Subway = Subway(plan.opening()),
-  times: Times = times_in(plan.opening()),
+  subway: Subway = Subway(opening.layout()),
+  times: Times = times_in(opening.layout()),
   diaries: Map<Int, Diary> = Map(),
   endings: List<Ending> = [],
   flipped: Set<LineId> = Set(),

@@ -1,14 +1,14 @@
 import shading { vec2 }
 import ./choice { Weights }
 import ./helpers { planner }
-import ./plan
+import ./opening
 
 const tick: F32 = 1.0 / 30.0
 
-fn red_line() -> Line { Line(plan.opening().stops_of(:red)) }
+fn red_line() -> Line { Line(opening.layout().stops_of(:red)) }
 
 fn send(edit line: Line, from: Place, to: Place, count: Int, weights: Weights = planner) {
-  routes = Routes.of(plan.opening())
+  routes = Routes.of(opening.layout())
   for id in 0..count {
     rider = Rider { id, weights, destination: to, at: vec2(12, 0) }
     line.admit(line.find(from) else panic("it's on the line"), rider, routes)

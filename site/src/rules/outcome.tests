@@ -1,4 +1,5 @@
 import ./helpers { full_at }
+import ./opening
 import ./plan { Edit, WayId }
 import ./sighting { Sighting }
 
@@ -74,19 +75,19 @@ fn expect_as_watched(setup: Setup) {
 
 test "the opening morning comes out as an onlooker would count it" {
   set_time_limit(120s)
-  expect_as_watched(Setup { layout: plan.opening(), period: :morning })
+  expect_as_watched(Setup { layout: opening.layout(), period: :morning })
 }
 
 test "so does any layout, at any time of day" (edits: [Edit; 4], period: Period, only: Temper?) {
   set_time_limit(5m)
-  var layout = plan.opening()
+  var layout = opening.layout()
   for change in edits { plan.apply(edit layout, change) }
   expect_as_watched(Setup { layout, period, only })
 }
 
 test "so does a layout with small cars on some of its lines" {
   set_time_limit(120s)
-  var layout = plan.opening()
+  var layout = opening.layout()
   for line in [LineId.red, :green] { layout.flip_cars(line) }
   expect_as_watched(Setup { layout, period: :morning })
 }
@@ -99,7 +100,7 @@ fn expect_same_outcome(a: Plan, b: Plan) {
 
 test "it doesn't matter which of two staircases was built first" {
   set_time_limit(120s)
-  var built = plan.opening()
+  var built = opening.layout()
   built.add_staircase(:red, :alder_hill)
   var swapped = copy built
   for (index, at) in [(0, 40), (1, 12), (0, 76)] {
@@ -111,7 +112,7 @@ test "it doesn't matter which of two staircases was built first" {
 
 test "it doesn't matter which of two lines was drawn first" {
   set_time_limit(120s)
-  var built = plan.opening()
+  var built = opening.layout()
   for places in [[Place.orchard, :docks], [:beacon, :university]] { _ = built.open_line(places) }
   var redrawn = copy built
   redrawn.close_line(:violet)

@@ -2,24 +2,9 @@
 import shading { Vec2 }
 import ./car { CarSize }
 import ./city { LineId, Place }
-import ./ground
-import ./site { Site }
-import ./sizes { Along, platform_length }
+import ./sizes { platform_length }
 import ./stop { Stop, Way, most_staircases }
-
-const most_lines_at_a_place = 3
-
-// The cosine of the sharpest turn that a line can take at a station, which is about 115 degrees.
-const sharpest_turn: F32 = -0.42
-
-// A fourth line at a place is `too_many_lines`. There's `no_ground` once the whole map is built up.
-pub type Refusal =
-  | too_short
-  | no_colors_left
-  | visited(Place)
-  | too_sharp(Place)
-  | too_many_lines(Place)
-  | no_ground
+import ./survey { Refusal }
 
 // Names one staircase, or one end of a passage.
 pub data WayId { line: LineId, place: Place, index: Int }
@@ -38,10 +23,6 @@ pub fn Plan.new() -> Plan { Plan {} }
 pub fn Plan.stops_of(self, line: LineId) -> List<Stop> { @stops.filter(stop => stop.line == line) }
 
 pub fn Plan.car_size(self, line: LineId) -> CarSize { @car_sizes[Int(line)] }
-
-pub fn Plan.is_full(self, place: Place) -> Bool {
-  @stops.count(stop => stop.place == place) >= most_lines_at_a_place
-}
 
 pub fn Plan.find(self, line: LineId, place: Place) -> Int? {
   @stops.find_where(stop => stop.line == line and stop.place == place)
@@ -80,7 +61,7 @@ pub fn Plan.open_line(edit self, places: [Place]) -> LineId {
   claim if succeeds { @car_size(result) == :usual }
 
   line = @spare_color() else fail Refusal.no_colors_left
-  for index, site in @survey(places) {
+  for index, site in survey.sites_for(places, @stops) {
     var stop = Stop { line, place: places[index], site }
     for edit other in @stops {
       if other.place == stop.place { dig_passage(edit stop, edit other) }
@@ -91,25 +72,6 @@ pub fn Plan.open_line(edit self, places: [Place]) -> LineId {
   }
 
   line
-}
-
-// Checks a new line against the limits on lines, and finds a site for each of its platforms.
-fn Plan.survey(self, places: [Place]) -> List<Site> {
-  if places.size < 2 { fail Refusal.too_short }
-  for index, place in places {
-    if places[..index].has(place) { fail Refusal.visited(place) }
-    if turns_too_sharply(places, index) { fail Refusal.too_sharp(place) }
-    if @is_full(place) { fail Refusal.too_many_lines(place) }
-  }
-
-  ground.find_sites(places, @stops.map(stop => stop.site)) else fail Refusal.no_ground
-}
-
-fn turns_too_sharply(places: [Place], index: Int) -> Bool {
-  if index == 0 or index == places.size - 1 { return false }
-  arriving = (places[index].center() - places[index - 1].center()).normalize_or_zero()
-  leaving = (places[index + 1].center() - places[index].center()).normalize_or_zero()
-  arriving.dot(leaving) < sharpest_turn
 }
 
 // Each end begins at the part of its platform that's nearest the other platform.
@@ -172,30 +134,5 @@ pub fn Plan.without_history(self) -> Plan {
   Plan {
     ..self,
     stops: @stops.map(stop => Stop { ..stop, ways: stop.ways.sorted_by(way => way.at) }),
-  }
-}
-
-// The subway that the page opens with. The busy exits of the Red line are all toward its start.
-pub fn opening() -> Plan {
-  var plan = Plan()
-  plan.open_with([
-    (:alder_hill, 12), (:millfield, 38), (:union_square, 28), (:exchange, 14), (:old_market, 62),
-    (:stadium, 70),
-  ])
-  plan.open_with([(:northgate, 60), (:union_square, 44), (:foundry, 20), (:saltmarsh, 36)])
-  plan.open_with([
-    (:weavers, 44), (:foundry, 66), (:cathedral, 26), (:exchange, 30), (:university, 8),
-  ])
-  plan
-}
-
-fn Plan.open_with(edit self, staircases: [(Place, Along)]) {
-  line = @open_line(staircases.map(((place, _)) => place)) catch _ {
-    panic("the opening lines fit")
-  }
-
-  for (place, at) in staircases {
-    edit stop = @stops[@find(line, place) else panic("it was just built")]
-    stop.move_way(stop.ways.size - 1, at)
   }
 }

@@ -1,5 +1,9 @@
 import shading { vec2 }
 import ./draft { Draft }
+import ./ground
+import ./opening
+import ./site { Site }
+import ./sizes { Along }
 import ./stop { Outlet, way_length }
 
 // Anything that a person can do to a plan. Few long lists of places make a line, so `draw` is a
@@ -90,7 +94,7 @@ fn expect_sound(plan: Plan) {
 test "after any edits, platforms and ways keep apart, and each has its stairs and passages" (
   edits: List<Edit>,
 ) {
-  var plan = opening()
+  var plan = opening.layout()
   for change in edits {
     apply(edit plan, change)
     expect_sound(plan)
@@ -130,7 +134,7 @@ fn expect_opens_if_allowed(plan: Plan, places: [Place]) {
 
 test "any two lines of two stations can be added, unless one would be a fourth at a place" {
   set_time_limit(5m)
-  (start, from) = (opening(), each(Place.all))
+  (start, from) = (opening.layout(), each(Place.all))
   for to in Place.all {
     expect_opens_if_allowed(start, [from, to])
     first = with_line(start, [from, to]) else continue
@@ -145,7 +149,7 @@ test "however many long lines there are, another is only refused by the limits o
   keeps_opening_lines: Bool,
 ) {
   set_time_limit(5m)
-  var plan = if keeps_opening_lines { opening() } else { Plan() }
+  var plan = if keeps_opening_lines { opening.layout() } else { Plan() }
   for stroke in strokes {
     var places: List<Place> = []
     for place in stroke {
@@ -159,7 +163,7 @@ test "however many long lines there are, another is only refused by the limits o
 }
 
 test "a platform that has room near its place is built there, even in a crowd" {
-  var plan = opening()
+  var plan = opening.layout()
   _ = plan.open_line([:alder_hill, :millfield, :union_square, :exchange])
   _ = plan.open_line([:millfield, :alder_hill])
   expect plan.stops[15..].map(stop => stop.site.center)
@@ -167,7 +171,7 @@ test "a platform that has room near its place is built there, even in a crowd" {
 }
 
 test "a new line takes the first spare color" {
-  var plan = opening()
+  var plan = opening.layout()
   expect plan.open_line([:orchard, :cathedral, :docks]) == :violet
   plan.close_line(:blue)
   expect plan.open_line([:beacon, :old_market]) == :blue
@@ -177,23 +181,23 @@ test "a new line takes the first spare color" {
 }
 
 test "a line has small cars until it's flipped again or closed" {
-  var plan = opening()
+  var plan = opening.layout()
   plan.flip_cars(:green)
   expect LineId.all.map(line => plan.car_size(line)) == [:usual, :usual, :small, :usual, :usual]
   expect plan.without_history().car_size(:green) == :small
   plan.flip_cars(:green)
-  expect plan == opening()
+  expect plan == opening.layout()
   plan.flip_cars(:green)
   plan.close_line(:green)
   expect plan.open_line([:orchard, :docks]) == :green and plan.car_size(:green) == :usual
 }
 
 test "a line that can't be built leaves the plan as it was" {
-  var plan = opening()
+  var plan = opening.layout()
   expect plan.open_line([:docks]) fails Refusal.too_short
   expect plan.open_line([:docks, :docks]) fails Refusal.visited(:docks)
   expect plan.open_line([:orchard, :docks, :cathedral]) fails Refusal.too_sharp(:docks)
-  expect plan == opening()
+  expect plan == opening.layout()
 }
 
 test "a fourth line at a place is refused" {
@@ -211,7 +215,7 @@ test "a line that finds no ground isn't refused as a fourth line is" {
 }
 
 test "a staircase stops at the end of its platform, and hops over another" {
-  var plan = opening()
+  var plan = opening.layout()
   way = WayId { line: :red, place: :millfield, index: 0 }
   plan.move_way(way, -50)
   plan.add_staircase(:red, :millfield)
@@ -226,7 +230,7 @@ test "a staircase stops at the end of its platform, and hops over another" {
 test "wherever the ways are, a step goes to the next spot that a drag could reach" (
   spots: [Along; 4],
 ) {
-  var stop = copy opening().stops[0]
+  var stop = copy opening.layout().stops[0]
   stop.ways.clear()
   for at in spots { stop.add_way(:street, at) }
   from = stop.ways[0].at
@@ -241,7 +245,7 @@ test "wherever the ways are, a step goes to the next spot that a drag could reac
 }
 
 test "a second platform at the edge of town stays on the map" {
-  var plan = opening()
+  var plan = opening.layout()
   line = plan.open_line([:weavers, :millfield, :northgate])
   expect plan.stops_of(line)[0].site.center.x >= 25
 }

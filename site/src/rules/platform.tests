@@ -1,7 +1,7 @@
 import ./boarding { Few }
 import ./choice { Weights }
 import ./helpers { alder_hill, queue_up, wait }
-import ./plan
+import ./opening
 
 const loner = Weights { walk_now: 1, walk_later: 1, crowd: 20 }
 const onward = Leg { heading: :onward, gets_off_at: :stadium, leaves_by: :street }
@@ -112,7 +112,7 @@ test "on a line of small cars, 14 or more aboard leave someone behind, and three
 
 test "someone who gets off leaves by their own door, and then by the nearer staircase" {
   (door, stairs) = each((0, 12), (4, 12), (6, 76), (9, 76))
-  var drawn = plan.opening(), platform = alder_hill(), gone = List<Leaver>()
+  var drawn = opening.layout(), platform = alder_hill(), gone = List<Leaver>()
   drawn.add_staircase(:red, :alder_hill)
   var passenger = helpers.passenger(door, :alder_hill)
   passenger.walk(sill(door, 1) + vec2(3, 5), 10)

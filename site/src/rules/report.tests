@@ -1,5 +1,6 @@
 import ./city { Place }
 import ./demand { Period, Temper }
+import ./opening
 import ./plan { Plan, WayId }
 
 fn compare(before: Plan, now: Plan, period: Period = :morning, only: Temper? = none) -> Report {
@@ -36,25 +37,25 @@ fn opening_measures(report: Report) -> List<Measure> {
 }
 
 fn with_stairs_moved() -> Plan {
-  var moved = plan.opening()
+  var moved = opening.layout()
   moved.move_way(WayId { line: :red, place: :exchange, index: 0 }, 76)
   moved
 }
 
 fn with_line(places: [Place]) -> Plan {
-  var drawn = plan.opening()
+  var drawn = opening.layout()
   _ = drawn.open_line(places) catch _ { panic("it fits") }
   drawn
 }
 
 fn without(lines: [LineId]) -> Plan {
-  var drawn = plan.opening()
+  var drawn = opening.layout()
   for line in lines { drawn.close_line(line) }
   drawn
 }
 
 test "the opening layout differs from itself in nothing" {
-  report = compare(plan.opening(), plan.opening())
+  report = compare(opening.layout(), opening.layout())
   for measure in overall + opening_measures(report) {
     expect change(report, measure) == 0 and measure.verdict(report.figure(measure)) is none
   }
@@ -67,12 +68,12 @@ test "the opening layout differs from itself in nothing" {
 }
 
 test "loners are seldom left behind" {
-  (before, now) = both(compare(plan.opening(), plan.opening(), only: :loner), :left_behind)
+  (before, now) = both(compare(opening.layout(), opening.layout(), only: :loner), :left_behind)
   expect before == now and now < 40
 }
 
 test "moving the stairs at Exchange to the far end helps in the morning" {
-  report = compare(plan.opening(), with_stairs_moved())
+  report = compare(opening.layout(), with_stairs_moved())
   expect change(report, :set_out) == 0 and change(report, :no_route) == 0
   (left, fewer_left) = both(report, :left_behind)
   expect left <= 2 * fewer_left and 10 * fewer_left <= 9 * left
@@ -81,13 +82,13 @@ test "moving the stairs at Exchange to the far end helps in the morning" {
 }
 
 test "it doesn't help on match night" {
-  (before, now) = both(compare(plan.opening(), with_stairs_moved(), period: :night), :left_behind)
+  (before, now) = both(compare(opening.layout(), with_stairs_moved(), period: :night), :left_behind)
   expect before > 0 and 100 * now >= 95 * before
 }
 
 test "swapping the layouts swaps every figure" {
-  report = compare(plan.opening(), with_stairs_moved())
-  swapped = compare(with_stairs_moved(), plan.opening())
+  report = compare(opening.layout(), with_stairs_moved())
+  swapped = compare(with_stairs_moved(), opening.layout())
   for measure in overall + opening_measures(report) {
     (before, now) = both(report, measure)
     expect both(swapped, measure) == (now, before)
@@ -95,7 +96,7 @@ test "swapping the layouts swaps every figure" {
 }
 
 test "a line that meets no other carries its own riders, and changes nothing else" {
-  report = compare(plan.opening(), with_line([:orchard, :docks]))
+  report = compare(opening.layout(), with_line([:orchard, :docks]))
   expect 30 <= change(report, :arrived) <= 85
   expect change(report, :no_route) == -change(report, :arrived)
   for measure in opening_measures(report) + [:journey] { expect change(report, measure) == 0 }
@@ -106,7 +107,7 @@ test "a line that meets no other carries its own riders, and changes nothing els
 }
 
 test "closing a line strands its riders, which doesn't pass for speed" {
-  report = compare(plan.opening(), without([:green]))
+  report = compare(opening.layout(), without([:green]))
   expect change(report, :set_out) == 0 and 850 <= change(report, :no_route) <= 1100
   expect both(report, :gave_up).1 <= 10
   for measure in measures_of(report, :green) {
@@ -127,7 +128,7 @@ test "closing a line strands its riders, which doesn't pass for speed" {
 }
 
 test "with no lines, nobody has a route, and there's no average journey" {
-  report = compare(plan.opening(), without([:red, :blue, :green]))
+  report = compare(opening.layout(), without([:red, :blue, :green]))
   expect both(report, :no_route).1 == both(report, :set_out).1
   expect report.figure(:journey) == Figure { before: none, now: none }
 }
@@ -138,7 +139,7 @@ fn with_small_cars(take drawn: Plan, line: LineId) -> Plan {
 }
 
 test "small cars on Red leave more of the same people behind" {
-  report = compare(plan.opening(), with_small_cars(plan.opening(), :red))
+  report = compare(opening.layout(), with_small_cars(opening.layout(), :red))
   expect both(report, :set_out) == (3320, 3320) and both(report, :no_route) == (1311, 1311)
   expect both(report, :gave_up) == (83, 131) and both(report, :left_behind_on(:red)) == (426, 667)
   expect both(report, :load(Stretch { line: :red, from: :millfield, to: :union_square }, 0))
@@ -146,19 +147,19 @@ test "small cars on Red leave more of the same people behind" {
 }
 
 test "small cars with well-placed stairs beat usual cars with bad ones" {
-  var now = with_small_cars(plan.opening(), :red)
+  var now = with_small_cars(opening.layout(), :red)
   moves: List<(Place, Int, Int)> = [
     (:union_square, 0, 40), (:union_square, 1, 32), (:exchange, 0, 64), (:exchange, 1, 16),
     (:old_market, 0, 40),
   ]
 
   for (place, index, at) in moves { now.move_way(WayId { line: :red, place, index }, at) }
-  report = compare(plan.opening(), now)
+  report = compare(opening.layout(), now)
   expect both(report, :gave_up) == (83, 6) and both(report, :left_behind_on(:red)) == (426, 203)
 }
 
 test "small cars leave some loners behind, but none gives up" {
-  report = compare(plan.opening(), with_small_cars(plan.opening(), :red), only: :loner)
+  report = compare(opening.layout(), with_small_cars(opening.layout(), :red), only: :loner)
   expect both(report, :gave_up) == (0, 0) and both(report, :left_behind_on(:red)) == (1, 52)
 }
 
@@ -171,7 +172,7 @@ test "small cars that never fill make no difference" {
 }
 
 test "a stretch's figures are the averages of the trains that left on it" {
-  report = compare(plan.opening(), with_stairs_moved())
+  report = compare(opening.layout(), with_stairs_moved())
   for stretch, traffic in report.now.traffic {
     (totals, trains) = (traffic.totals, F64(traffic.totals.trains))
     expect (F64(both(report, :stand(stretch)).1) / 10 - totals.seconds / trains).abs() <= 0.0501
@@ -197,7 +198,7 @@ test "a line that's drawn again from its other end keeps its stretches, and each
 
 // Every part of Red from either end, and lines that share none of it, or some of it each way.
 fn other_reds() -> List<List<Place>> {
-  red = plan.opening().stops_of(:red).map(stop => stop.place)
+  red = opening.layout().stops_of(:red).map(stop => stop.place)
   var lines: List<List<Place>> = [
     [:stadium, :docks, :orchard],
     [:millfield, :alder_hill, :weavers, :foundry, :exchange, :old_market],
@@ -217,12 +218,12 @@ fn row(report: Report, stretch: Stretch) -> List<Figure> {
 
 test "Before's cars are turned on a line if most of what's shared comes the other way" {
   set_time_limit(5m)
-  alone = compare(plan.opening(), plan.opening())
-  red = plan.opening().stops_of(:red).map(stop => stop.place)
+  alone = compare(opening.layout(), opening.layout())
+  red = opening.layout().stops_of(:red).map(stop => stop.place)
   for places in other_reds() {
     var now = without([:red])
     _ = now.open_line(places)
-    wanted = Trial { before: plan.opening(), now, period: :morning }
+    wanted = Trial { before: opening.layout(), now, period: :morning }
     report = Report.on(wanted, alone.before, Outcome.of(wanted.setup(now))) else panic("its own")
     steps = List
       .filled_by(places.size - 1, k => (red.find(places[k]), red.find(places[k + 1])))

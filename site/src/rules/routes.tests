@@ -1,8 +1,9 @@
 import random
 import ./helpers { bound_for }
+import ./opening
 
 test "a rider stays on one line if it goes there" {
-  routes = Routes.of(plan.opening())
+  routes = Routes.of(opening.layout())
   expect routes.leg(:red, :exchange, bound_for(:millfield))
     == Leg { heading: :back, gets_off_at: :millfield, leaves_by: :street }
   expect routes.first_line(:exchange, bound_for(:millfield)) == LineId.red
@@ -10,7 +11,7 @@ test "a rider stays on one line if it goes there" {
 }
 
 test "a rider changes where it's quickest" {
-  routes = Routes.of(plan.opening())
+  routes = Routes.of(opening.layout())
   expect routes.leg(:red, :alder_hill, bound_for(:university))
     == Leg { heading: :onward, gets_off_at: :exchange, leaves_by: :line(:green) }
   expect routes.leg(:red, :alder_hill, bound_for(:saltmarsh))
@@ -18,7 +19,7 @@ test "a rider changes where it's quickest" {
 }
 
 test "there's no route to where you are, or to a place with no station" {
-  routes = Routes.of(plan.opening())
+  routes = Routes.of(opening.layout())
   expect routes.first_line(:exchange, bound_for(:exchange)) is none
   expect routes.first_line(:exchange, bound_for(:docks)) is none
 }
@@ -52,7 +53,7 @@ fn arrives(routes: Routes, from: Place, to: Place) -> Bool {
 }
 
 test "following the legs reaches every place that the lines join up" (edits: List<plan.Edit>) {
-  var network = plan.opening()
+  var network = opening.layout()
   for change in edits { plan.apply(edit network, change) }
   routes = Routes.of(network)
   for from in Place.all {

@@ -2,6 +2,7 @@
 import ./city { LineId, Place }
 import ./demand { Demand }
 import ./helpers { bound_for }
+import ./opening
 import ./plan { Plan, WayId }
 import ./rider { Passenger }
 import ./routes { least_times }
@@ -12,7 +13,7 @@ import ./subway { Subway }
 
 // Violet runs beside Red as far as Exchange.
 fn with_relief_line() -> Plan {
-  var drawn = plan.opening()
+  var drawn = opening.layout()
   _ = drawn.open_line([:alder_hill, :millfield, :union_square, :exchange]) catch _ {
     panic("it fits")
   }
@@ -100,12 +101,12 @@ test "dragging a passage moves those who are bound for it, and changes nobody's 
 }
 
 test "a rider keeps to their next line when one as quick opens, and leaves it for a quicker one" {
-  var subway = crowd(plan.opening(), :northgate, :exchange)
+  var subway = crowd(opening.layout(), :northgate, :exchange)
   before = at_northgate(subway)
   subway.take_up(with_relief_line())
   expect at_northgate(subway) == before
 
-  var drawn = plan.opening()
+  var drawn = opening.layout()
   subway = crowd(drawn, :northgate, :old_market)
   _ = drawn.open_line([:union_square, :old_market])
   subway.take_up(drawn)
@@ -113,7 +114,7 @@ test "a rider keeps to their next line when one as quick opens, and leaves it fo
 }
 
 test "those who plan afresh divide evenly between two other platforms" {
-  var drawn = plan.opening(), subway = crowd(drawn, :old_market, :university)
+  var drawn = opening.layout(), subway = crowd(drawn, :old_market, :university)
   for _ in 0..2 { _ = drawn.open_line([:old_market, :university]) }
   subway.take_up(drawn)
   drawn.close_line(:green)
@@ -125,7 +126,7 @@ test "those who plan afresh divide evenly between two other platforms" {
 
 // How many Red and Violet leave behind each minute, two minutes into the page's morning.
 fn left_behind(drawn: Plan, seed: Int) -> F32 {
-  var subway = Subway(plan.opening()), demand = Demand(seed), sum: F32 = 0
+  var subway = Subway(opening.layout()), demand = Demand(seed), sum: F32 = 0
   for tenth in 0..2200 {
     if tenth == 1000 {
       demand.begin(:morning)
@@ -143,7 +144,7 @@ fn left_behind(drawn: Plan, seed: Int) -> F32 {
 test "late in the morning, Red and its relief line leave fewer behind than Red alone" {
   set_time_limit(120s)
   seed = each(1, 2, 3)
-  expect left_behind(with_relief_line(), seed) < left_behind(plan.opening(), seed)
+  expect left_behind(with_relief_line(), seed) < left_behind(opening.layout(), seed)
 }
 
 // Each line that's as quick as any from the street, with each way off it that's as quick as any.
@@ -198,7 +199,7 @@ test "whatever lines are drawn, riders divide evenly among the quickest, and tak
   from: Place,
 ) {
   set_time_limit(120s)
-  var drawn = plan.opening()
+  var drawn = opening.layout()
   for places in strokes { plan.apply(edit drawn, :draw(places)) }
   for to in Place.all {
     starts = quickest_starts(drawn, from, to)

@@ -1,5 +1,5 @@
 import ./helpers { planner }
-import ./plan
+import ./opening
 
 pub table stage(activity: Activity) -> Str {
   :walking_to_door(_, _) => "walk"
@@ -10,7 +10,7 @@ pub table stage(activity: Activity) -> Str {
 }
 
 test "a rider is in sight for the whole journey, and never jumps" {
-  var subway = Subway(plan.opening()), stages = List<Text>()
+  var subway = Subway(opening.layout()), stages = List<Text>()
   subway.enter(Rider { id: 7, weights: planner, destination: :university }, :alder_hill)
   var last = find(subway, _ => true)[0].at
   while subway.counted_out() == 0 {

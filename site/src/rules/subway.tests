@@ -1,6 +1,7 @@
 import ./car { CarSize }
 import ./demand { Demand }
 import ./helpers { planner }
+import ./opening
 import ./plan { WayId }
 import ./sighting
 
@@ -24,7 +25,7 @@ fn doors_chosen(subway: Subway) -> List<Int> {
 }
 
 test "a rider changes lines by the passage, and is counted out at their own station" {
-  var subway = Subway(plan.opening()), seen = List<Text>()
+  var subway = Subway(opening.layout()), seen = List<Text>()
   expect enter(edit subway, :alder_hill, :university)
   for _ in 0..1500 {
     for line in subway.lines {
@@ -44,13 +45,13 @@ test "a rider changes lines by the passage, and is counted out at their own stat
 }
 
 test "nobody enters for a place that the subway doesn't reach" {
-  var subway = Subway(plan.opening())
+  var subway = Subway(opening.layout())
   expect not enter(edit subway, :alder_hill, :docks) and not enter(edit subway, :docks, :exchange)
   expect counts(subway) == (0, 0, 0, 0)
 }
 
 test "moving a staircase moves those who are bound for it, and nobody else" {
-  var drawn = plan.opening(), subway = Subway(drawn)
+  var drawn = opening.layout(), subway = Subway(drawn)
   expect enter(edit subway, :alder_hill, :old_market) and enter(edit subway, :alder_hill, :exchange)
   expect doors_chosen(subway) == [7, 1]
   drawn.move_way(exchange_stairs, 76)
@@ -59,7 +60,7 @@ test "moving a staircase moves those who are bound for it, and nobody else" {
 }
 
 test "with two staircases at the far end, a rider aims for the one that's handier from where they are" {
-  var drawn = plan.opening()
+  var drawn = opening.layout()
   drawn.add_staircase(:red, :exchange)
   drawn.move_way(exchange_stairs, 12)
   expect drawn.stop(:red, :exchange)?.exits(:street) == [12, 76]
@@ -71,7 +72,7 @@ test "with two staircases at the far end, a rider aims for the one that's handie
 }
 
 test "those who are waiting take up a second staircase, and give it up when it's taken away" {
-  var drawn = plan.opening()
+  var drawn = opening.layout()
   drawn.move_way(WayId { line: :red, place: :alder_hill, index: 0 }, 70)
   var subway = Subway(drawn)
   expect enter(edit subway, :alder_hill, :exchange) and doors_chosen(subway) == [1]
@@ -84,7 +85,7 @@ test "those who are waiting take up a second staircase, and give it up when it's
 }
 
 test "someone who's changing lines aims for the passage, and not for the stairs" {
-  var drawn = plan.opening()
+  var drawn = opening.layout()
   drawn.move_way(WayId { line: :red, place: :exchange, index: 1 }, 52)
   var subway = Subway(drawn)
   expect enter(edit subway, :alder_hill, :university) and enter(edit subway, :alder_hill, :exchange)
@@ -92,7 +93,7 @@ test "someone who's changing lines aims for the passage, and not for the stairs"
 }
 
 test "people come down each staircase in turn" {
-  var drawn = plan.opening()
+  var drawn = opening.layout()
   drawn.add_staircase(:red, :alder_hill)
   var subway = Subway(drawn)
   for _ in 0..4 { expect enter(edit subway, :alder_hill, :stadium) }
@@ -102,7 +103,7 @@ test "people come down each staircase in turn" {
 }
 
 test "someone who changes lines chooses their next door from the end of the passage" {
-  var drawn = plan.opening()
+  var drawn = opening.layout()
   drawn.move_way(WayId { line: :green, place: :exchange, index: 0 }, 60)
   expect drawn.stop(:green, :exchange)?.exits(:line(:red)) == [60]
   var subway = Subway(drawn)
@@ -113,7 +114,7 @@ test "someone who changes lines chooses their next door from the end of the pass
 }
 
 test "closing a line counts out those on it, and sends others round another way" {
-  var drawn = plan.opening(), subway = Subway(drawn)
+  var drawn = opening.layout(), subway = Subway(drawn)
   expect enter(edit subway, :northgate, :foundry) and enter(edit subway, :alder_hill, :foundry)
   drawn.close_line(:blue)
   subway.take_up(drawn)
@@ -122,7 +123,7 @@ test "closing a line counts out those on it, and sends others round another way"
 }
 
 test "closing either line empties the passage between them at once" {
-  var drawn = plan.opening(), subway = Subway(drawn)
+  var drawn = opening.layout(), subway = Subway(drawn)
   expect enter(edit subway, :millfield, :university)
   while subway.crossings.is_empty() and subway.counted_out() == 0 { subway.step(0.1) }
   (closed, left) = each((LineId.red, 0), (LineId.green, 0), (LineId.blue, 1))
@@ -153,7 +154,7 @@ test "through any edits nobody is in two places, and in the end everyone gets ou
   edits: [plan.Edit; 6],
 ) {
   set_time_limit(120s)
-  var drawn = plan.opening(), subway = Subway(drawn)
+  var drawn = opening.layout(), subway = Subway(drawn)
   for round, change in edits {
     for from in Place.all {
       for k in 1..4 {
@@ -175,7 +176,7 @@ test "through any edits nobody is in two places, and in the end everyone gets ou
 }
 
 test "nudging a staircase doesn't unsettle someone whose door is still the best" {
-  var drawn = plan.opening(), subway = Subway(drawn)
+  var drawn = opening.layout(), subway = Subway(drawn)
   expect enter(edit subway, :alder_hill, :exchange)
   run_for(edit subway, 2)
   drawn.move_way(exchange_stairs, 13)
@@ -185,7 +186,7 @@ test "nudging a staircase doesn't unsettle someone whose door is still the best"
 }
 
 test "nudging a staircase costs nobody their place in a queue" {
-  var drawn = plan.opening()
+  var drawn = opening.layout()
   drawn.move_way(WayId { line: :red, place: :millfield, index: 0 }, 12)
   var subway = Subway(drawn)
   expect enter(edit subway, :alder_hill, :exchange) and enter(edit subway, :alder_hill, :millfield)
@@ -196,7 +197,7 @@ test "nudging a staircase costs nobody their place in a queue" {
 }
 
 test "someone whose staircase is moved sees the others who are bound for it" {
-  var drawn = plan.opening(), subway = Subway(drawn)
+  var drawn = opening.layout(), subway = Subway(drawn)
   for _ in 0..5 { expect enter(edit subway, :alder_hill, :exchange) }
   drawn.move_way(exchange_stairs, 13)
   subway.take_up(drawn)
@@ -210,7 +211,7 @@ fn loads_and_sizes(subway: Subway, line: LineId) -> List<(Int, CarSize)> {
 }
 
 test "a flip in the rush moves nobody, waits for the cars that are too full, and can be taken back" {
-  var drawn = plan.opening(), subway = Subway(drawn), demand = Demand(1)
+  var drawn = opening.layout(), subway = Subway(drawn), demand = Demand(1)
   for _ in 0..1000 {
     demand.step(edit subway, 0.1)
     subway.step(0.1)
@@ -227,7 +228,7 @@ test "a flip in the rush moves nobody, waits for the cars that are too full, and
   }
 
   var undone = copy subway
-  undone.take_up(plan.opening())
+  undone.take_up(opening.layout())
   run_for(edit undone, 20)
   run_for(edit before, 20)
   expect sighting.find(undone, _ => true) == sighting.find(before, _ => true)

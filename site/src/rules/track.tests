@@ -1,8 +1,9 @@
 import ./city { LineId, Place }
+import ./opening
 import ./plan { Plan }
 
 test "each berth is beside the middle of its platform, on the right going out and coming back" {
-  sites = plan.opening().stops_of(:green).map(stop => stop.site)
+  sites = opening.layout().stops_of(:green).map(stop => stop.site)
   track = Track.through(sites)
   expect track.berths.size == 10
   for index, site in sites {
@@ -12,9 +13,9 @@ test "each berth is beside the middle of its platform, on the right going out an
 }
 
 test "the opening lines have no gaps or kinks, even where the circuit joins up" {
-  opening = plan.opening()
-  for line in opening.lines() {
-    track = Track.through(opening.stops_of(line).map(stop => stop.site))
+  drawn = opening.layout()
+  for line in drawn.lines() {
+    track = Track.through(drawn.stops_of(line).map(stop => stop.site))
     for pace in -5..track.length().to_int_clamped() + 5 {
       behind = track.point_at(F32(pace)) - track.point_at(F32(pace - 1))
       ahead = track.point_at(F32(pace + 1)) - track.point_at(F32(pace))
@@ -59,7 +60,7 @@ fn doubles_back(track: Track, index: Int) -> Bool {
 
 test "a tight turn has no corner and doesn't double back, from whichever end it's drawn" {
   places = each([Place.millfield, :alder_hill, :weavers], [Place.old_market, :stadium, :docks])
-  var drawn = plan.opening()
+  var drawn = opening.layout()
   line = drawn.open_line(if each(false, true) { places.reversed() } else { places })
   expect_smooth(track_of(drawn, line))
   for index in 0..2 { expect not doubles_back(track_of(drawn, line), index) }
@@ -77,7 +78,7 @@ pub fn expect_well_laid(sites: [Site]) {
 
 test "whatever lines are drawn, both tracks bend smoothly" (strokes: [[Place; 10]; 2]) {
   set_time_limit(120s)
-  var drawn = plan.opening()
+  var drawn = opening.layout()
   for places in strokes { plan.apply(edit drawn, :draw(places)) }
   for line in drawn.lines() {
     expect_well_laid(drawn.stops_of(line).map(stop => stop.site))
@@ -111,11 +112,11 @@ fn two_platforms(gap: Gap, leaving: Degrees, arriving: Degrees) -> List<Site> {
 test "the opening lines keep their sweeping curves" {
   (line, length) =
     each((LineId.red, F32(2206.52)), (LineId.blue, F32(1843.5)), (LineId.green, F32(2303.2)))
-  expect (track_of(plan.opening(), line).length() - length).abs() < 0.01
+  expect (track_of(opening.layout(), line).length() - length).abs() < 0.01
 }
 
 test "platforms that are too cramped for a bend are joined by a loop" {
-  var drawn = plan.opening()
+  var drawn = opening.layout()
   line = drawn.open_line([:old_market, :cathedral, :foundry, :millfield, :alder_hill, :weavers])
   expect_smooth(track_of(drawn, line))
   expect doubles_back(track_of(drawn, line), 4)

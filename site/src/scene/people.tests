@@ -2,6 +2,7 @@ import ../picking
 import ../rules/choice { Weights }
 import ../rules/city { Place }
 import ../rules/helpers { planner }
+import ../rules/opening
 import ../rules/plan { WayId }
 import ../rules/sighting
 import ../rules/sizes { Along }
@@ -28,7 +29,7 @@ fn ways_in_demand(subway: Subway) -> List<WayId> {
 const exchange_stairs = WayId { line: :red, place: :exchange, index: 0 }
 
 test "of two staircases, a rider only stands out for the one that they'll take" {
-  var drawn = plan.opening()
+  var drawn = opening.layout()
   drawn.add_staircase(:red, :exchange)
   var subway = Subway(drawn)
   subway.enter(Rider { id: 0, weights: planner, destination: :exchange }, :alder_hill)
@@ -36,7 +37,7 @@ test "of two staircases, a rider only stands out for the one that they'll take" 
 }
 
 test "a rider who has got off still stands out for their staircase" {
-  var subway = Subway(plan.opening())
+  var subway = Subway(opening.layout())
   subway.enter(Rider { id: 0, weights: planner, destination: :exchange }, :alder_hill)
   while subway.lines[0].platforms[3].leaving.is_empty() { subway.step(0.1) }
   expect ways_in_demand(subway) == [exchange_stairs]
@@ -60,7 +61,7 @@ test "all through a journey, a rider stands out for the way that they really go 
 ) {
   set_time_limit(120s)
   destination = each(Place.millfield, Place.northgate)
-  var drawn = plan.opening()
+  var drawn = opening.layout()
   line = (drawn.stops.first_where(stop => stop.place == destination) else panic("it's served")).line
   drawn.add_staircase(line, destination)
   for index, at in stairs {

@@ -3,7 +3,7 @@ import ../comparison
 import ../editor
 import ../rules/city { Place }
 import ../rules/draft { Draft }
-import ../rules/plan { Refusal }
+import ../rules/survey { Refusal }
 import ../scene/palette
 import ./swatch { Swatch }
 

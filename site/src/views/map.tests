@@ -2,6 +2,7 @@ import shading { vec2 }
 import test_tabs { BoundingBox, BrowserTab, css, wait }
 import ../page_helpers { canvas, is_inside, open_line, open_unseen, whole_map_in }
 import ../rules/city { Place }
+import ../rules/opening
 import ../rules/plan { Plan }
 
 with test_tabs
@@ -29,7 +30,7 @@ test "with three lines at Alder Hill, every platform and name is clear of the co
   set_time_limit(5m)
   (width, height) = each((1280, 700), (900, 600), (390, 800))
   tab = open_unseen(width, height)
-  var drawn = plan.opening()
+  var drawn = opening.layout()
   lines: List<List<Place>> = [
     [:alder_hill, :millfield, :union_square, :exchange],
     [:millfield, :alder_hill],

@@ -1,10 +1,10 @@
 import test_tabs { BrowserTab, css, wait }
-import ../rules/city { Place }
-import ../rules/outcome { Outcome, Setup, Stretch }
-import ../rules/plan
 import ../page_helpers {
   drag_slider, endings, head_count, on_platform, open_line, open_panel, open_unseen, point_at,
 }
+import ../rules/city { Place }
+import ../rules/opening
+import ../rules/outcome { Outcome, Setup, Stretch }
 
 with test_tabs
 
@@ -41,7 +41,7 @@ fn move_stairs(tab: BrowserTab) {
 }
 
 // rules/report.tests holds these figures to the ticket's ranges.
-const opening: List<List<Text>> = [
+const unchanged: List<List<Text>> = [
   ["Set out", "3,320", "3,320", "0"],
   ["Arrived", "1,926", "1,926", "0"],
   ["Gave up", "83", "83", "0"],
@@ -70,7 +70,7 @@ test "the button and the key open and close the report, which says when it's run
   tab = open_panel()
   tab.click("Compare")
   expect status(tab) == running and shows_no_figures(tab)
-  expect finished(tab) == opening and tab.texts(css(".report .note b")) == ["1,926"]
+  expect finished(tab) == unchanged and tab.texts(css(".report .note b")) == ["1,926"]
   tab.press("c")
   expect tab.count(css(".report")) == 0
   tab.press("c")
@@ -82,13 +82,13 @@ test "the figures are the same whatever the pace, the frame rate or the map's pa
   set_time_limit(120s)
   tab = open_panel()
   tab.press("c")
-  expect finished(tab) == opening
+  expect finished(tab) == unchanged
   tab.reload()
   for label in ["Close the Red line", "Undo", each("Pause", "Fast")] { tab.click(label) }
   tab.set_frame_rate(7)
   wait(3s)
   tab.press("c")
-  expect finished(tab) == opening
+  expect finished(tab) == unchanged
 }
 
 test "the trial takes the map's kind of rider, and runs again when that changes" {
@@ -107,7 +107,7 @@ test "a drag on the map hides the figures at once, and runs the trial on the dro
   set_time_limit(5m)
   tab = open_unseen(330 + 950 + 360, 804)
   tab.press("c")
-  expect finished(tab) == opening
+  expect finished(tab) == unchanged
   point_at(tab, on_platform(:red, :exchange, 14, 0))
   tab.pointer_down()
   point_at(tab, on_platform(:red, :exchange, 90, 0))
@@ -135,7 +135,7 @@ test "a touch that's canceled on a slider runs the trial, and is one step of Und
   drag_slider(tab, "Stairs at Exchange", 42)
   expect status(tab) == "The trial will run when you let go."
   tab.cancel_touch()
-  expect finished(tab)[0] == opening[0] and tab.value("Stairs at Exchange") == "42"
+  expect finished(tab)[0] == unchanged[0] and tab.value("Stairs at Exchange") == "42"
   drag_slider(tab, "Stairs at Millfield", 60)
   tab.finger_up()
   expect tab.value("Stairs at Millfield") == "60"
@@ -198,7 +198,7 @@ test "a half-drawn line is no part of Now, or of what's kept as Before" {
   set_time_limit(120s)
   tab = open_panel()
   for label in ["Draw a line", "Orchard", "Docks", "Compare", "Keep as Before"] { tab.click(label) }
-  expect finished(tab) == opening
+  expect finished(tab) == unchanged
   tab.click("Close the report")
   expect tab.texts(css(".route")) == ["Orchard → Docks"]
 }
@@ -212,8 +212,8 @@ test "a change that's undone never has its figures shown afterward" {
   tab.click("Close the Blue line")
   wait(each(5ms, 250ms))
   tab.click("Undo")
-  always(() => rows(tab) == opening or shows_no_figures(tab), () => wait(1s))
-  expect finished(tab) == opening
+  always(() => rows(tab) == unchanged or shows_no_figures(tab), () => wait(1s))
+  expect finished(tab) == unchanged
 }
 
 test "comparing changes nothing on the map" {
@@ -221,7 +221,7 @@ test "comparing changes nothing on the map" {
   (idle, tab) = (open_panel(), open_panel())
   tab.press("c")
   pick(tab, "Evening")
-  expect finished(tab) != opening
+  expect finished(tab) != unchanged
   tab.click("Keep as Before")
   stays_open = each(false, true)
   if not stays_open { tab.press("c") }
@@ -251,7 +251,7 @@ test "each stretch has its own trains' averages, and the stairs' car fills three
   tab.press("c")
   _ = finished(tab)
   expect tab.count(css(".stretch")) == 10
-  for stretch, traffic in Outcome.of(Setup { layout: plan.opening(), period: :morning }).traffic {
+  for stretch, traffic in Outcome.of(Setup { layout: opening.layout(), period: :morning }).traffic {
     look_at(tab, stretch.line.title)
     totals = traffic.totals
     for column, cell in averages(tab, "{stretch.from.title} to {stretch.to.title}").0 {
