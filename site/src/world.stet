@@ -1,9 +1,9 @@
 // The running subway, and the clock that drives it.
 import ./rules/city { LineId, Place }
 import ./rules/demand { Demand, Period, Temper }
+import ./rules/departure { Usual }
 import ./rules/opening
 import ./rules/plan { Plan }
-import ./rules/platform { Usual }
 import ./rules/routes { Heading }
 import ./rules/subway { Subway }
 

@@ -3,6 +3,7 @@ import shading { clamp, exp }
 import ./car { CarSize }
 import ./city { LineId, Place }
 import ./course { Course, Intent }
+import ./departure { Departure }
 import ./leaver { Leaver }
 import ./platform { Platform }
 import ./rider { Passenger, Rider, side_of }
@@ -245,12 +246,12 @@ fn Line.stand(edit self, index: Int, seconds: F32) {
 
   // Those who are waiting see it go once, with the loads that it really has.
   claim Platform.see_off.calls.size == Int(@trains[index].dwell is none)
-  claim every Platform.see_off(seen_from, way, loads, size, _) returned _ {
+  claim every Platform.see_off(seen_from, departure) returned _ {
     (number, going) = (old self).call_of(old @trains[index])
-    way == going
-      and size == @car_size
+    departure.heading == going
+      and departure.car_size == @car_size
       and @stops.get(number)?.place == seen_from.place
-      and every car in 0..car_count { loads[car] == @trains[index].cars[car].load() }
+      and every car in 0..car_count { departure.loads[car] == @trains[index].cars[car].load() }
   }
 
   // Its doors open on the platform that it's at, to those who are going its way.
@@ -274,7 +275,8 @@ fn Line.stand(edit self, index: Int, seconds: F32) {
   (stop, heading) = @call_of(@trains[index])
   edit train = @trains[index]
   if not train.stand(seconds, edit @platforms[stop], heading) { return }
-  stranded = @platforms[stop].see_off(heading, train.loads(), @car_size, train.stood)
+  departure = Departure { heading, loads: train.loads(), car_size: @car_size, stood: train.stood }
+  stranded = @platforms[stop].see_off(departure)
   @left_behind += F32(stranded) * 60 / memory_seconds
   next = (train.berth + 1) % @track.berths.size
   train.leave_for(next, @track.between(@track.berths[train.berth], @track.berths[next]))

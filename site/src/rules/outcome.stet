@@ -2,9 +2,9 @@
 import ./city { LineId, Place }
 import ./crowd { Trip, setting_out_ticks, tick_seconds }
 import ./demand { Period, Temper }
+import ./departure { Totals }
 import ./line { Line }
 import ./plan { Plan }
-import ./platform { Totals }
 import ./routes { Heading }
 import ./subway { Subway }
 

@@ -1,14 +1,12 @@
 // The people on one platform: those who wait for a train, and those on their way out.
-import math { pi }
-import shading { Vec2, clamp, direction, fract, mix, sqrt, vec2 }
-import ./car { CarSize, most_aboard }
 import ./choice { Outlook }
 import ./city { Place }
+import ./departure { Departure, PastTrains, Totals, Usual }
+import ./fan
 import ./leaver { Cause, Leaver, may_go_out }
 import ./rider { Passenger, Rider, side_of, sill }
 import ./routes { Heading, Leg, Rerouting }
-import ./site { platform_edge }
-import ./sizes { Along, CarNumber, Door, car_count, car_of, door_count, platform_length }
+import ./sizes { Along, Door, car_count, car_of, door_count }
 import ./stop { Outlet, Stop }
 import ./waiter { Waiter, patience }
 import ./wear { Wear }
@@ -19,30 +17,7 @@ const queue_crowding = 2
 // No queue comes near this, which only keeps a crowd within a u16.
 const most_crowding = 9999
 
-// How far each train after the first moves what's usual toward its own figures.
-const latest_train_share: F32 = 0.45
-
-// How full each car has lately been on leaving, which the regulars know, and how long trains stand.
-pub data Usual { loads: [F32; car_count] = [0; car_count], seconds: F32 = 0 }
-
-fn Usual.load_of(self, number: CarNumber) -> Size {
-  @loads[number].round().to_int_clamped(0, most_aboard)
-}
-
-// All the trains that have left one way, added up: their loads, how long they stood, and how many
-// times they left someone behind.
-pub data Totals {
-  trains: Int = 0,
-  loads: [Int; car_count] = [0; car_count],
-  seconds: F64 = 0,
-  left_behind: Int = 0,
-}
-
-data Side {
-  usual: Usual = Usual {},
-  totals: Totals = Totals {},
-  tickets: [Size; door_count] = [0; door_count],
-}
+data Side { past: PastTrains = PastTrains {}, tickets: [Size; door_count] = [0; door_count] }
 
 pub type Platform {
   pub readonly place: Place,
@@ -77,9 +52,9 @@ pub fn Platform.new(place: Place) -> Platform {
 
 pub spec fn Platform.headcount(self) -> Int { @waiting.size + @leaving.size }
 
-pub fn Platform.usual(self, heading: Heading) -> Usual { @sides[Int(heading)].usual }
+pub fn Platform.usual(self, heading: Heading) -> Usual { @sides[Int(heading)].past.usual }
 
-pub fn Platform.totals(self, heading: Heading) -> Totals { @sides[Int(heading)].totals }
+pub fn Platform.totals(self, heading: Heading) -> Totals { @sides[Int(heading)].past.totals }
 
 pub spec fn Platform.queue_size(self, heading: Heading, door: Door) -> Int {
   @waiting.count(waiter => is_queueing_for(waiter.passenger, heading, door))
@@ -117,7 +92,7 @@ pub spec fn Platform.keeps_exits_of(self, before: Platform) -> Bool {
 // The crowd at a door is its queue, counted twice, plus how full its car has lately been. Both are
 // for the trains that go one way.
 spec fn Platform.crowd_at(self, heading: Heading, door: Door) -> Int {
-  2 * @queue_size(heading, door) + @sides[Int(heading)].usual.load_of(car_of(door))
+  2 * @queue_size(heading, door) + @sides[Int(heading)].past.usual.load_of(car_of(door))
 }
 
 // They chose from where they stood, for these exits, and by the crowds on their own side. If they
@@ -295,68 +270,45 @@ pub fn Platform.send_out(edit self, take leaver: Leaver) {
   @leaving.push(leaver)
 }
 
-// A train has left with these loads, on a line that runs cars of this size. Those whose car was
-// full choose again or give up, and this returns how many of them there were.
-pub fn Platform.see_off(
-  edit self,
-  heading: Heading,
-  loads: [Size; car_count],
-  size: CarSize,
-  stood: F32,
-) -> Size {
+// A train has left. Those whose car was full choose again or give up, and this returns how many of
+// them there were.
+pub fn Platform.see_off(edit self, departure: Departure) -> Size {
   claim @headcount() == old @headcount()
   claim every other: Heading {
-    other == heading or identical(@usual(other), (old self).usual(other))
+    other == departure.heading or identical(@usual(other), (old self).usual(other))
   }
 
   // The train is added once, to the totals for its own way.
   claim every way: Heading {
-    (was, now, times) = ((old self).totals(way), @totals(way), Int(way == heading))
+    (was, now, times) = ((old self).totals(way), @totals(way), Int(way == departure.heading))
     now.trains == was.trains + times
       and now.left_behind == was.left_behind + times * result
-      and every car in 0..car_count { now.loads[car] == was.loads[car] + times * loads[car] }
+      and every car in 0..car_count {
+        now.loads[car] == was.loads[car] + times * departure.loads[car]
+      }
   }
 
-  @sides[Int(heading)].usual.learn(loads, stood)
+  @sides[Int(departure.heading)].past.add(departure)
   var left_behind: Size = 0
 
   // Those at the back choose first, having the least to lose by moving.
   for index in reverse 0..@waiting.size {
-    if @waiting[index].is_left_behind(heading, loads, size) {
+    if @waiting[index].is_left_behind(departure) {
       left_behind += 1
-      @miss_train(index, heading, loads, size)
+      @miss_train(index, departure)
     }
   }
 
-  @sides[Int(heading)].totals.add(loads, stood, left_behind)
+  @sides[Int(departure.heading)].past.totals.left_behind += left_behind
   left_behind
 }
 
-fn Totals.add(edit self, loads: [Size; car_count], stood: F32, left_behind: Size) {
-  @trains += 1
-  for number, edit total in @loads { total += loads[number] }
-  @seconds += F64(stood)
-  @left_behind += left_behind
-}
-
-fn Usual.learn(edit self, loads: [Size; car_count], stood: F32) {
-  share = if @seconds == 0 { 1 } else { latest_train_share }
-  for number, edit usual in @loads { usual = mix(usual, F32(loads[number]), share) }
-  @seconds = mix(@seconds, stood, share)
-}
-
-fn Platform.miss_train(
-  edit self,
-  index: Int,
-  heading: Heading,
-  loads: [Size; car_count],
-  size: CarSize,
-) {
+fn Platform.miss_train(edit self, index: Int, departure: Departure) {
   proved require 0 <= index < @waiting.size
   claim @headcount() == old @headcount() and @waiting.size >= index
 
   var waiter = copy @waiting[index]
-  waiter.watch_train_go(heading, loads, size)
+  waiter.watch_train_go(departure)
   if waiter.missed_trains >= patience {
     @turn_away(index, :street, :gave_up(proof_only(waiter)))
   } else {
@@ -389,20 +341,10 @@ fn Platform.shuffle_queues(edit self, seconds: F32) {
   var queued = [[0; door_count]; 2]
   for edit waiter in @waiting {
     (heading, door) = (waiter.passenger.leg.heading, waiter.passenger.choice.door)
-    spot = queue_spot(heading, door, queued[Int(heading)][door], waiter.ticket)
+    spot = fan.spot(heading, door, queued[Int(heading)][door], waiter.ticket)
     queued[Int(heading)][door] += 1
     if waiter.walk(spot, seconds) {
       @wear.add(waiter.set_out_from, spot, sill(door, side_of(heading)))
     }
   }
-}
-
-// A queue is a fan that opens from its door, and grows just enough to give each person room.
-// Steps of the golden ratio spread people evenly around it.
-fn queue_spot(heading: Heading, door: Door, ahead: Int, ticket: Size) -> Vec2 {
-  side = side_of(heading)
-  bearing = fract(F32(ticket % 256) * 0.618034)
-  reach = direction(mix(0.17, 0.83, bearing) * pi) * (1.2 + 2 * sqrt(F32(ahead) + 0.4))
-  spot = sill(door, side) + vec2(reach.x, -side * reach.y)
-  vec2(clamp(spot.x, 0, platform_length), clamp(spot.y, 1 - platform_edge, platform_edge - 1))
 }

@@ -1,13 +1,24 @@
+import shading { vec2 }
 import ./boarding { Few }
+import ./car { CarSize }
 import ./choice { Weights }
 import ./helpers { alder_hill, queue_up, wait }
 import ./opening
+import ./site { platform_edge }
 
 const loner = Weights { walk_now: 1, walk_later: 1, crowd: 20 }
 const onward = Leg { heading: :onward, gets_off_at: :stadium, leaves_by: :street }
 
 fn newcomer(weights: Weights, x: F32) -> Rider {
   Rider { id: 99, weights, destination: :stadium, at: vec2(x, 0) }
+}
+
+fn train(
+  loads: [Size; car_count],
+  heading: Heading = :onward,
+  car_size: CarSize = :usual,
+) -> Departure {
+  Departure { heading, loads, car_size, stood: 2 }
 }
 
 test "a queue fans out from its door, on its own side of the platform" {
@@ -22,8 +33,8 @@ test "a queue fans out from its door, on its own side of the platform" {
 test "a rider sees the queues on their own side, and how full the cars usually are" {
   var platform = alder_hill()
   queue_up(edit platform, 0, 3)
-  _ = platform.see_off(:onward, [0, 0, 2, 0, 0], :usual, 2)
-  _ = platform.see_off(:onward, [0, 0, 9, 0, 0], :usual, 2)
+  _ = platform.see_off(train([0, 0, 2, 0, 0]))
+  _ = platform.see_off(train([0, 0, 9, 0, 0]))
   expect platform.crowding(:onward) == [6, 0, 0, 0, 5, 5, 0, 0, 0, 0]
   expect platform.crowding(:back) == [0; door_count]
 
@@ -31,7 +42,7 @@ test "a rider sees the queues on their own side, and how full the cars usually a
   expect platform.waiting[3].passenger.choice.door == 1
 
   // The middle car's usual load falls to 2.83.
-  _ = platform.see_off(:onward, [0; car_count], :usual, 2)
+  _ = platform.see_off(train([0; car_count]))
   expect platform.crowding(:onward)[4] == 3
 }
 
@@ -51,7 +62,7 @@ test "someone who's left behind moves to a car that had room, if they mind a cro
   var platform = alder_hill()
   platform.join(newcomer(loner, 4), Leg { ..onward, heading }, [4])
   for _ in 0..50 { _ = wait(edit platform) }
-  expect platform.see_off(heading, [18, 18, 3, 18, 18], :usual, 2) == 1
+  expect platform.see_off(train([18, 18, 3, 18, 18], heading: heading)) == 1
   expect platform.waiting[0].passenger.choice.door == 4 and not platform.waiting[0].in_place
 }
 
@@ -69,7 +80,7 @@ test "someone who's left behind stays ahead of whoever came after them" {
   var platform = alder_hill()
   queue_up(edit platform, 9, 1)
   platform.join(newcomer(helpers.planner, 4), onward, [76])
-  expect platform.see_off(:onward, [18; car_count], :usual, 2) == 1
+  expect platform.see_off(train([18; car_count])) == 1
   for _ in 0..100 { _ = wait(edit platform) }
   expect platform.next_aboard(:onward, 9)?.rider.id == 0
 }
@@ -77,7 +88,7 @@ test "someone who's left behind stays ahead of whoever came after them" {
 test "whatever the queues, each who's left behind sees everyone else" (queues: [Few; door_count]) {
   var platform = alder_hill()
   for door, count in queues { queue_up(edit platform, door, count) }
-  expect platform.see_off(:onward, [18; car_count], :usual, 2) == queues.sum()
+  expect platform.see_off(train([18; car_count])) == queues.sum()
   for waiter in platform.waiting {
     seen = waiter.passenger.choice.outlook.crowding.sum(crowd => Int(crowd) - 18)
     expect seen == 2 * (queues.sum() - 1)
@@ -87,11 +98,11 @@ test "whatever the queues, each who's left behind sees everyone else" (queues: [
 test "someone who's left behind by three full cars gives up" {
   var platform = alder_hill()
   queue_up(edit platform, 9, 1)
-  expect platform.see_off(:onward, [18, 18, 18, 18, 17], :usual, 2) == 0
-  expect platform.see_off(:back, [18; car_count], :usual, 2) == 0
+  expect platform.see_off(train([18, 18, 18, 18, 17])) == 0
+  expect platform.see_off(train([18; car_count], heading: :back)) == 0
   for _ in 0..3 {
     for _ in 0..50 { expect wait(edit platform).is_empty() }
-    expect platform.see_off(:onward, [18; car_count], :usual, 2) == 1
+    expect platform.see_off(train([18; car_count])) == 1
   }
 
   expect platform.waiting.is_empty() and platform.leaving.size == 1
@@ -100,11 +111,11 @@ test "someone who's left behind by three full cars gives up" {
 test "on a line of small cars, 14 or more aboard leave someone behind, and three of those are enough" {
   var platform = alder_hill()
   queue_up(edit platform, 9, 1)
-  expect platform.see_off(:onward, [13; car_count], :small, 2) == 0
-  expect platform.see_off(:onward, [14; car_count], :usual, 2) == 0
+  expect platform.see_off(train([13; car_count], car_size: :small)) == 0
+  expect platform.see_off(train([14; car_count])) == 0
   for load in [16, 15, 14] {
     for _ in 0..50 { expect wait(edit platform).is_empty() }
-    expect platform.see_off(:onward, [load; car_count], :small, 2) == 1
+    expect platform.see_off(train([load; car_count], car_size: :small)) == 1
   }
 
   expect platform.waiting.is_empty() and platform.leaving.size == 1

@@ -1,9 +1,9 @@
 // Someone in a door's queue. Only this module can count a missed train against their patience.
 import shading { Vec2 }
-import ./car { CarSize }
+import ./departure { Departure }
 import ./rider { Passenger }
 import ./routes { Heading, Rerouting }
-import ./sizes { Door, car_count, car_of }
+import ./sizes { Door, car_of }
 
 // Someone who has seen this many trains leave with their car full goes back up to the street.
 pub const patience = 3
@@ -51,24 +51,19 @@ pub fn Waiter.walk(edit self, spot: Vec2, seconds: F32) -> Bool {
   has_just_come
 }
 
-pub fn Waiter.is_left_behind(
-  self,
-  heading: Heading,
-  loads: [Size; car_count],
-  size: CarSize,
-) -> Bool {
-  is_full = loads[car_of(@passenger.choice.door)] >= size.capacity
-  is_full and @in_place and @passenger.leg.heading == heading
+pub fn Waiter.is_left_behind(self, departure: Departure) -> Bool {
+  is_full = departure.loads[car_of(@passenger.choice.door)] >= departure.car_size.capacity
+  is_full and @in_place and @passenger.leg.heading == departure.heading
 }
 
-pub fn Waiter.watch_train_go(edit self, heading: Heading, loads: [Size; car_count], size: CarSize) {
+pub fn Waiter.watch_train_go(edit self, departure: Departure) {
   // It counts once, and only if they were at their door for this train, and their car had no room.
   claim @missed_trains
     == old @missed_trains + Int(
       @in_place
-        and @passenger.leg.heading == heading
-        and loads[car_of(@passenger.choice.door)] >= size.capacity
+        and @passenger.leg.heading == departure.heading
+        and departure.loads[car_of(@passenger.choice.door)] >= departure.car_size.capacity
     )
 
-  if @is_left_behind(heading, loads, size) { @missed_trains += 1 }
+  if @is_left_behind(departure) { @missed_trains += 1 }
 }
