@@ -1,12 +1,13 @@
 // What someone who's on a platform does next.
 import ./city { LineId, Place }
+import ./leaver { Cause, may_go_out }
 import ./rider { Rider, are_exits_for }
 import ./routes { Leg, Routes }
 import ./sizes { Along }
 import ./stop { Outlet, Stop }
 
 // A ride comes with where the ways out are at its end.
-pub type Course = ride(Leg, List<Along>) | leave(Outlet)
+pub type Course = ride(Leg, List<Along>) | leave(Outlet, Cause)
 
 // The line that someone meant to take from this station, and the way that they meant to leave a
 // platform. They `must_plan` if their journey needed a line that has closed.
@@ -21,7 +22,8 @@ pub fn Course.of(
   routes: Routes,
 ) -> Course {
   require stops.size > 0
-  claim (result == :leave(:street)) == routes.has_none(here, rider.destination)
+  claim (result is :leave(:street, _)) == routes.has_none(here, rider.destination)
+  claim if result is :leave(way, cause) { may_go_out(rider, here, cause) == (way == :street) }
   claim if result is :ride(leg, exits) {
     leg.suits(rider.destination) and are_exits_for(leg, exits, stops)
   }
@@ -38,8 +40,9 @@ pub fn Course.of(
 
   line = stops[0].line
   if intent.must_plan or not routes.has(line, here, rider.destination) {
-    best = routes.first_line(here, rider, on: line, meant: intent.line) else return :leave(:street)
-    if best != line { return :leave(:line(best)) }
+    best = routes.first_line(here, rider, on: line, meant: intent.line)
+      else return :leave(:street, :no_route(proof_only(routes)))
+    if best != line { return :leave(:line(best), :changing_lines) }
   }
 
   leg = routes.leg(line, here, rider, meant: intent.way_off) else panic("the line has a route")

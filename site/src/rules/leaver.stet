@@ -9,7 +9,7 @@ import ./stop { Outlet, Stop }
 import ./waiter { Waiter, patience }
 
 // Why someone is leaving, with the evidence for it.
-pub type Cause = got_off | gave_up(ProofOnly<Waiter>) | no_route(ProofOnly<Routes>)
+pub type Cause = got_off | changing_lines | gave_up(ProofOnly<Waiter>) | no_route(ProofOnly<Routes>)
 
 // How someone's journey ended.
 pub type Ending = arrived | gave_up | cut_off
@@ -33,6 +33,7 @@ pub type Leaver {
 pub spec fn may_go_out(rider: Rider, place: Place, cause: Cause) -> Bool {
   match cause {
     :got_off => place == rider.destination
+    :changing_lines => false
     :gave_up(waiter) => waiter.passenger.rider.id == rider.id and waiter.missed_trains >= patience
     :no_route(routes) => routes.has_none(place, rider.destination)
   }
@@ -63,6 +64,7 @@ pub fn Leaver.ending(self) -> Ending {
     :got_off => :arrived
     :gave_up(_) => :gave_up
     :no_route(_) => :cut_off
+    :changing_lines => panic("that's no cause to make for the street")
   }
 }
 

@@ -127,8 +127,7 @@ pub fn Line.admit(
   here = @stops[index].place
   match Course.of(@stops, here, rider, Intent { line: @id, way_off: none, must_plan }, routes) {
     :ride(leg, exits) => @platforms[index].join(rider, leg, exits)
-    :leave(way) =>
-      @platforms[index].send_out(Leaver.on_foot(rider, here, way, :no_route(proof_only(routes))))
+    :leave(way, cause) => @platforms[index].send_out(Leaver.on_foot(rider, here, way, cause))
   }
 }
 
@@ -177,7 +176,7 @@ fn reconsider(edit platform: Platform, stops: [Stop], routes: Routes) {
       :ride(next, exits) => if must_plan or (next, exits) != (leg, choice.outlook.exits) {
         platform.choose_again(index, next, exits)
       }
-      :leave(way) => platform.turn_away(index, way, :no_route(proof_only(routes)))
+      :leave(way, cause) => platform.turn_away(index, way, cause)
     }
   }
 }
@@ -201,7 +200,7 @@ fn guide(edit platform: Platform, stops: [Stop], routes: Routes) {
       intent = Intent { line: next, way_off: leaver.leaves_by, must_plan: true }
       match Course.of(stops, platform.place, leaver.rider, intent, routes) {
         :ride(leg, exits) => platform.turn_back(index, leg, exits)
-        :leave(way) => platform.redirect(index, way, :no_route(proof_only(routes)))
+        :leave(way, cause) => platform.redirect(index, way, cause)
       }
     }
   }
