@@ -1,14 +1,20 @@
 // The plan that a person is changing, with its history. The running subway takes up each change.
-import extra/undo
 import ./rules/city { LineId, Place }
 import ./rules/draft { Draft }
+import ./rules/edit_history { EditHistory }
 import ./rules/opening
 import ./rules/plan { Plan, WayId }
 import ./rules/stop { End }
 import ./world
 
-pub var drawn = opening.layout()
-var history = undo.History<Plan>.new(max_steps: 200)
+var history = EditHistory(opening.layout())
+
+pub live drawn = @history.drawn
+
+// The plan that's drawn, but for a drag that's still going on.
+pub live dropped = @history.before_drag else @drawn
+
+pub live is_untouched = @history.is_empty()
 
 // The panel shows the line that was last chosen or touched, for as long as it's open.
 var chosen_line = LineId.red
@@ -24,14 +30,6 @@ pub var focus: WayId? = none
 
 pub var draft: Draft? = none
 
-// The plan as it was when the current drag began, so that the whole drag is one step to undo.
-var before_drag: Plan? = none
-
-// The plan that's drawn, but for a drag that's still going on.
-pub live dropped = @before_drag else @drawn
-
-pub live is_untouched = @before_drag is none and not @history.can_undo() and not @history.can_redo()
-
 // The history waits while a line is being drawn, since a change to the plan would end its draft.
 pub live can_undo = @draft is none and @history.can_undo()
 pub live can_redo = @draft is none and @history.can_redo()
@@ -40,21 +38,18 @@ pub fn point_out(way: WayId?) {
   if @focus != way { @focus = way }
 }
 
-// Another line's sliders take the place of these, and one that's removed doesn't hear its drop.
-pub fn show_line(line: LineId) {
-  if line != @shown_line { drop() }
-  @chosen_line = line
-}
+// ## Drags
+//
+// However a drag ends, the way stays where it is, and that's one step of Undo. It ends when:
+// - Its slider or its pointer on the map lets go or is interrupted. Each of those calls `drop`.
+// - The panel puts something in place of its sliders, since one that's removed hears no more
+//   events. `show_line` and `begin_draft` do that, so they drop first.
+// - The plan is changed in any other way. The history sees to that, so an edit never has to drop.
 
 pub fn drag(way: WayId, to: Int) {
   @chosen_line = way.line
   point_out(way)
-  var moved = @drawn
-  moved.move_way(way, to)
-  if moved == @drawn { return }
-  if @before_drag is none { @before_drag = @drawn }
-  @drawn = moved
-  settle()
+  if @history.drag(way, to) { settle() }
 }
 
 pub fn nudge(way: WayId, toward: End) {
@@ -62,8 +57,33 @@ pub fn nudge(way: WayId, toward: End) {
   drag(way, to)
 }
 
-pub fn drop() {
-  if @before_drag.take() is some(before) and before != @drawn { @history.record(before) }
+pub fn drop() { @history.end_drag() }
+
+// ## What the panel shows
+
+pub fn show_line(line: LineId) {
+  if line != @shown_line { drop() }
+  @chosen_line = line
+}
+
+pub fn begin_draft() {
+  drop()
+  if @draft is none { (@draft, @focus) = (Draft.on(@drawn), none) }
+}
+
+pub fn visit(place: Place) {
+  if edit @draft is some(it) { it.visit(@drawn, place) }
+}
+
+pub fn cancel_draft() { @draft = none }
+
+// ## Edits
+
+pub fn open_draft() {
+  finished = @draft.take() else return
+  var changed = @drawn
+  @chosen_line = changed.open_line(finished.places) catch _ { panic("the draft was surveyed") }
+  adopt(changed)
 }
 
 pub fn toggle_second_staircase(line: LineId, place: Place) {
@@ -85,39 +105,17 @@ pub fn close_line(line: LineId) {
   adopt(changed)
 }
 
-// The draft takes the sliders' place, and one that's removed doesn't hear its drop.
-pub fn begin_draft() {
-  drop()
-  if @draft is none { (@draft, @focus) = (Draft.on(@drawn), none) }
-}
-
-pub fn visit(place: Place) {
-  if edit @draft is some(it) { it.visit(@drawn, place) }
-}
-
-pub fn open_draft() {
-  finished = @draft.take() else return
-  var changed = @drawn
-  @chosen_line = changed.open_line(finished.places) catch _ { panic("the draft was surveyed") }
-  adopt(changed)
-}
-
-pub fn cancel_draft() { @draft = none }
-
 fn adopt(take changed: Plan) {
-  drop()
-  @history.record(replace(edit @drawn, changed))
+  @history.adopt(changed)
   settle()
 }
 
 pub fn undo_change() {
-  drop()
-  if @can_undo and @history.undo(edit @drawn) { settle_after_history() }
+  if @draft is none and @history.undo() { settle_after_history() }
 }
 
 pub fn redo_change() {
-  drop()
-  if @can_redo and @history.redo(edit @drawn) { settle_after_history() }
+  if @draft is none and @history.redo() { settle_after_history() }
 }
 
 // The way that was pointed out may have gone, and a slider that's removed hears no blur.

@@ -55,7 +55,7 @@ pub fn lift(event: PointerEvent) {
   if @pointers.lift(event) { tap(on_map(event)) }
 }
 
-// A drag that's interrupted ends as if it had been let go, but is never a tap.
+// A pointer that's interrupted lets go of what it held, but is never a tap.
 pub fn cancel(event: PointerEvent) {
   let_go(event)
   @pointers.cancel(event)

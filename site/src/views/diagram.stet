@@ -53,37 +53,46 @@ view Station(stop: Stop) {
   </div>
 }
 
-// A slider's own arrow keys move by one pace, which would never get a way past its neighbor. A
-// finger's pointer is canceled if the panel begins to scroll, but its touch may still move the way.
+// A slider's own arrow keys move by one pace, which would never get a way past its neighbor.
 view WaySlider(id: WayId, way: Way) {
   live name = if way.leads_to is :line(other) { "Passage to {other.title}" } else { "Stairs" }
 
-  <input
-    type="range"
+  <Slider
     class.passage={way.leads_to != :street}
     style.--way="{css_color(palette.of_outlet(way.leads_to))}"
     aria-label="{@name} at {id.place.title}"
-    min={way_length / 2}
-    max={platform_length - way_length / 2}
-    value={Int(way.at)}
-    on.input={editor.drag(id, value)}
-    on.change={editor.drop()}
+    at={way.at}
+    on.slide={editor.drag(id, value)}
+    on.let_go={editor.drop()}
     on.keydown.left.prevent={editor.nudge(id, :start)}
     on.keydown.down.prevent={editor.nudge(id, :start)}
     on.keydown.right.prevent={editor.nudge(id, :end)}
     on.keydown.up.prevent={editor.nudge(id, :end)}
-    on.keyup={editor.drop()}
-    on.pointerup={editor.drop()}
-    on.pointercancel={editor.drop()}
-    on.touchend={editor.drop()}
-    on.touchcancel={editor.drop()}
     on.focus={editor.point_out(id)}
-    on.blur={
-      editor.drop()
-      editor.point_out(none)
-    }
+    on.blur={editor.point_out(none)}
     on.pointerenter={editor.point_out(id)}
     on.pointerleave={editor.point_out(none)}
+  />
+}
+
+// A browser has no one event for letting go, so this hears them all, and may report one drag's end
+// more than once. A key comes up, or the focus leaves first. A pointer is lifted or canceled. If
+// that's because the panel began to scroll, its touch may still move the way until that ends too.
+view Slider(at: Int, on.slide: Int, on.let_go, ...input) {
+  <input
+    type="range"
+    min={way_length / 2}
+    max={platform_length - way_length / 2}
+    value={at}
+    on.input={on.slide(value)}
+    on.change={on.let_go()}
+    on.keyup={on.let_go()}
+    on.blur={on.let_go()}
+    on.pointerup={on.let_go()}
+    on.pointercancel={on.let_go()}
+    on.touchend={on.let_go()}
+    on.touchcancel={on.let_go()}
+    ...
   />
 }
 
