@@ -11,7 +11,7 @@ import ./editor
 import ./pointer
 import ./scene/scene
 import ./scene/streets
-import ./views/legend { Help }
+import ./views/help { Help }
 import ./views/map { SubwayMap }
 import ./views/panel { Panel }
 import ./views/report { ReportPane }

@@ -7,5 +7,3 @@
 .tempers button:hover { background: #1c2540; }
 .tempers button[aria-pressed="true"] { outline: 1px solid var(--primary); background: #262a38; }
 small { font-size: 0.7rem; line-height: 1.2; color: var(--muted-foreground); }
-h2, p { margin: 0; }
-h2:focus { outline: none; }

@@ -7,8 +7,9 @@ import ../editor
 import ../labels
 import ../pointer
 import ../viewport { most_zoom }
+import ./head_count { HeadCount }
 import ./rider_card { RiderCard }
-import ./toolbar { HeadCount, Toolbar }
+import ./toolbar { Toolbar }
 
 pub view SubwayMap(has_gpu: Bool?, on.canvas: HTMLCanvasElement, on.clearing: HTMLElement) {
   <section class="map" aria-label="Map">

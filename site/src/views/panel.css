@@ -3,9 +3,6 @@ aside > :global(*) { flex: none; }
 h1 { margin: 0 0 0.3rem; font-size: 1.3rem; letter-spacing: -0.01em; }
 p { margin: 0; font-size: 0.82rem; line-height: 1.4; }
 .caption { display: flex; justify-content: space-between; padding-left: 6.3rem; font-size: 0.72rem; color: var(--muted-foreground); }
-aside :global([role="tabpanel"]) { padding: 0; margin: 0; }
-aside :global([role="tablist"]) { gap: 0.8rem; }
-aside :global([role="tab"]) { gap: 0.3rem; font-size: 0.85rem; }
 .left-behind { color: var(--muted-foreground); font-variant-numeric: tabular-nums; }
 .left-behind b { color: var(--foreground); }
 .small-cars { display: flex; align-items: center; gap: 0.5rem; min-height: 1.5rem; font-size: 0.82rem; font-weight: 600; cursor: pointer; }

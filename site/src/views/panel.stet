@@ -1,17 +1,15 @@
 // The panel beside the map.
 import icons { Icon }
-import widgets/tabs
 import ../commands
 import ../companion
 import ../editor
 import ../rules/car { CarSize }
 import ../rules/city { LineId }
-import ../scene/palette
 import ../world
 import ./diagram { Diagram }
 import ./drafting { Drafting }
 import ./legend { Legend }
-import ./swatch { Swatch }
+import ./line_tabs { LineTabs }
 
 pub view Panel() {
   // A line that's being drawn will open with usual cars.
@@ -35,23 +33,17 @@ pub view Panel() {
 
 view Lines() {
   if editor.shown_line is some(line) {
-    <tabs.Tabs
+    <LineTabs
       id="lines"
-      aria-label="Lines"
-      items={editor.drawn.lines()}
+      label="Lines"
+      lines={editor.drawn.lines()}
       selected={line}
       on.select={editor.show_line(value)}
     >
-      view label(tab) {
-        <Swatch color={palette.of_line(tab)}/>
-        {tab.title}
-      }
-    </tabs.Tabs>
-    <tabs.Panel id="lines">
-      <SmallCars line={line}/>
+      <SmallCarsSwitch line={line}/>
       <p class="caption"><span>"Riders in each car"</span><span>"Stop"</span></p>
       <Diagram line={line}/>
-    </tabs.Panel>
+    </LineTabs>
     <p class="left-behind">
       "Full cars are leaving "<b>{world.left_behind(line).to_fixed(0)}</b>" behind each minute."
     </p>
@@ -83,7 +75,7 @@ view Lines() {
   </div>
 }
 
-view SmallCars(line: LineId) {
+view SmallCarsSwitch(line: LineId) {
   <label class="small-cars">
     <input
       type="checkbox"

@@ -12,9 +12,6 @@ p { margin: 0; font-size: 0.82rem; line-height: 1.4; color: var(--muted-foregrou
 .part { padding-left: 0.6rem; }
 .report :global(tr) { --row-background: #0d1220; }
 .report :global(:is(th, td)) { height: auto; padding: 0.2rem 0.35rem; border-color: #1f2840; background: #0d1220; font-size: 0.82rem; font-variant-numeric: tabular-nums; }
-.report :global([role="tabpanel"]) { padding: 0; margin: 0; }
-.report :global([role="tablist"]) { gap: 0.8rem; }
-.report :global([role="tab"]) { gap: 0.3rem; font-size: 0.85rem; }
 
 @media (min-width: 1150px) {
   .report { order: 2; width: 360px; overflow-y: auto; border-bottom: 0; border-left: 1px solid #1f2840; }

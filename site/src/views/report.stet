@@ -27,7 +27,7 @@ pub view ReportPane() {
       chosen={comparison.wanted.period}
       on.pick={comparison.pick(value)}
     />
-    <SmallCars/>
+    <SmallCarsNotes/>
     <Summary/>
     <Stretches/>
   </section>
@@ -54,7 +54,7 @@ view Status() {
   </p>
 }
 
-view SmallCars() {
+view SmallCarsNotes() {
   live sizes = comparison.wanted.lines().filter_map(line => {
     (before, now) = (comparison.wanted.before.car_size(line), comparison.wanted.now.car_size(line))
     (line, try where_small(before, now))

@@ -1,15 +1,13 @@
 // The report's part on one line, with Before over Now for each stretch. Its cars are in the same
 // columns as in the panel's diagram.
-import widgets/tabs
 import ../comparison
 import ../editor
 import ../rules/outcome { Stretch }
 import ../rules/report { Measure }
 import ../rules/sizes { car_count }
-import ../scene/palette
 import ./diagram { CarLoad }
 import ./figures { Amount, Difference, Side }
-import ./swatch { Swatch }
+import ./line_tabs { LineTabs }
 
 pub view Stretches() {
   var chosen = editor.shown_line
@@ -17,19 +15,13 @@ pub view Stretches() {
 
   line = @lines.first_where(it => it == @chosen) else @lines.first() else return
 
-  <tabs.Tabs
+  <LineTabs
     id="compared"
-    aria-label="Lines of either layout"
-    items={@lines}
+    label="Lines of either layout"
+    lines={@lines}
     selected={line}
     on.select={@chosen = value}
   >
-    view label(tab) {
-      <Swatch color={palette.of_line(tab)}/>
-      {tab.title}
-    }
-  </tabs.Tabs>
-  <tabs.Panel id="compared">
     <p class="caption">
       <span>"Average riders in each car"</span><span>"Stop"</span><span>"Change"</span>
     </p>
@@ -45,7 +37,7 @@ pub view Stretches() {
         <p class="change"><Difference measure={:stand(stretch)}/></p>
       </div>
     }
-  </tabs.Panel>
+  </LineTabs>
 }
 
 view Averages(stretch: Stretch, side: Side) {

@@ -4,12 +4,6 @@
 :is(.segmented, .tools) [aria-pressed="true"] { background: #2c3859; color: #fff; }
 .tools { display: flex; border-radius: 8px; background: #141b2e; margin-left: auto; }
 
-.counts { position: relative; place-self: end start; margin: 0.2rem 8.3rem 0.5rem 0.7rem; padding: 0.2rem 0.6rem; border-radius: 8px; background: #0d1220e0; font-size: 0.8rem; font-variant-numeric: tabular-nums; color: #8b98b5; pointer-events: none; }
-.counts p { display: flex; flex-wrap: wrap; gap: 0 0.5em; margin: 0; line-height: 1.35; }
-.counts b { color: #dfe6f5; font-weight: 600; }
-
 @media (max-width: 760px) {
   .toolbar { margin: 0.4rem 0.4rem 0.25rem; }
-  .counts { font-size: 0.68rem; margin-bottom: 0.4rem; margin-left: 0.6rem; }
-  .counts p { gap: 0 0.3em; }
 }

@@ -1,4 +1,4 @@
-// The controls along the top of the map, and the head count along its bottom.
+// The controls along the top of the map.
 import icons { Icon }
 import ../commands
 import ../comparison
@@ -61,28 +61,4 @@ view Tool(label: Str, icon: icons.Drawing, ...button) {
   <button class="ghost icon small" aria-label={label} data-tip={label} ...>
     <Icon name={icon}/>
   </button>
-}
-
-pub view HeadCount() {
-  live census = world.subway.census()
-
-  <div class="counts">
-    <p class="head-count">
-      <span><b>{@census.entered.with_commas()}</b>" entered"</span>
-      "="
-      <span><b>{@census.in_stations.with_commas()}</b>" in stations"</span>
-      "+"
-      <span><b>{@census.on_trains.with_commas()}</b>" on trains"</span>
-      "+"
-      <span><b>{@census.counted_out.with_commas()}</b>" counted out"</span>
-    </p>
-    <p class="endings">
-      "Out:"
-      <span><b>{@census.arrived.with_commas()}</b>" arrived"</span>
-      "+"
-      <span><b>{@census.gave_up.with_commas()}</b>" gave up"</span>
-      "+"
-      <span><b>{@census.cut_off.with_commas()}</b>" cut off"</span>
-    </p>
-  </div>
 }

@@ -1,0 +1,2 @@
+h2, p { margin: 0; }
+h2:focus { outline: none; }
