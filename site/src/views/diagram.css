@@ -9,10 +9,10 @@ li { margin: 0; }
 .strip { position: relative; height: 18px; border: 1px solid var(--line); border-radius: 4px; background: #182036; container-type: inline-size; }
 input { appearance: none; position: absolute; inset: 0; width: 100%; height: 100%; min-height: 0; margin: 0; padding: 0; background: none; pointer-events: none; }
 input { --thumb: repeating-linear-gradient(90deg, var(--way) 0 3px, #57492a 3px 4px); --corner: 2px; }
-input.passage { --thumb: radial-gradient(circle, var(--way) 2.5px, #04060c 3px 5.5px, var(--way) 6px); --corner: 50%; }
+input.passage { --thumb: radial-gradient(circle, var(--way) 2.5px, var(--map-shadow) 3px 5.5px, var(--way) 6px); --corner: 50%; }
 input::-webkit-slider-runnable-track { height: auto; background: none; }
-input::-webkit-slider-thumb { appearance: none; width: 10cqw; height: 20px; margin: 0; border: 0; border-radius: var(--corner); background: var(--thumb); box-shadow: 0 0 0 1.5px #04060c; pointer-events: auto; cursor: grab; }
-input::-moz-range-thumb { width: 10cqw; height: 20px; border: 0; border-radius: var(--corner); background: var(--thumb); box-shadow: 0 0 0 1.5px #04060c; pointer-events: auto; cursor: grab; }
+input::-webkit-slider-thumb { appearance: none; width: 10cqw; height: 20px; margin: 0; border: 0; border-radius: var(--corner); background: var(--thumb); box-shadow: 0 0 0 1.5px var(--map-shadow); pointer-events: auto; cursor: grab; }
+input::-moz-range-thumb { width: 10cqw; height: 20px; border: 0; border-radius: var(--corner); background: var(--thumb); box-shadow: 0 0 0 1.5px var(--map-shadow); pointer-events: auto; cursor: grab; }
 
 .loads { height: 1.2rem; font-size: 0.72rem; font-variant-numeric: tabular-nums; color: var(--muted-foreground); }
 .heading { display: flex; justify-content: end; }
@@ -26,5 +26,5 @@ input::-moz-range-thumb { width: 10cqw; height: 20px; border: 0; border-radius: 
   color: #fff;
   text-shadow: 0 0 3px #000;
   border-radius: 3px;
-  background: color-mix(in srgb, var(--load) calc(14% + var(--share) * 86%), #0a0e1a);
+  background: color-mix(in srgb, var(--load) calc(14% + var(--share) * 86%), var(--map-ground));
 }

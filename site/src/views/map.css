@@ -13,15 +13,15 @@ canvas.drawing { cursor: crosshair; }
   font-size: clamp(9px, 1.45cqmin, 14px);
   font-weight: 600;
   letter-spacing: 0.04em;
-  color: #dfe6f5;
-  text-shadow: 0 0 4px #04060c, 0 0 8px #04060c;
+  color: var(--map-text);
+  text-shadow: 0 0 4px var(--map-shadow), 0 0 8px var(--map-shadow);
   white-space: nowrap;
   pointer-events: none;
   user-select: none;
 }
 
-.place.unserved { color: #8b98b5; font-weight: 400; font-style: italic; }
+.place.unserved { color: var(--map-muted-text); font-weight: 400; font-style: italic; }
 
 /* The hint's corner is on the stairs, and its border is the line that leads from them. */
-.hint { position: absolute; height: 8.5cqmin; margin: -7px 0 0; translate: 0 -100%; border-left: 1.5px solid #ffe9b0; pointer-events: none; }
-.hint span { display: block; padding: 0.2em 0.6em; border-radius: 0 6px 6px 0; background: #ffe9b0; color: #0a0e1a; font-size: clamp(10px, 1.5cqmin, 14px); font-weight: 600; white-space: nowrap; }
+.hint { position: absolute; height: 8.5cqmin; margin: -7px 0 0; translate: 0 -100%; border-left: 1.5px solid var(--map-staircase); pointer-events: none; }
+.hint span { display: block; padding: 0.2em 0.6em; border-radius: 0 6px 6px 0; background: var(--map-staircase); color: var(--map-ground); font-size: clamp(10px, 1.5cqmin, 14px); font-weight: 600; white-space: nowrap; }
