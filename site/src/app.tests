@@ -2,12 +2,12 @@ import shading { Vec2, vec2 }
 import test_tabs { BrowserTab, TestColor, css, open_tab, wait }
 import ./page_helpers {
   brightest_near, brightness, canvas, click_map, color_at, drag_on_map, has_stairs, let_pass,
-  on_platform, open_line, open_map, opening_subway, point_at, to_screen, whole_map,
+  on_platform, open_line, open_map, point_at, to_screen, whole_map,
 }
-
 import ./rules/choice
 import ./rules/city { LineId, Place }
 import ./rules/demand { temper_of }
+import ./rules/helpers { opening_subway, relief_line }
 import ./rules/opening
 import ./rules/plan
 import ./rules/rider { side_of }
@@ -218,11 +218,11 @@ test "an empty small car is slimmer than a usual one, and has white ends" {
   set_time_limit(5m)
   tab = open_map(is_paused: true, pixel_ratio: 2)
   tab.set_gpu_drawing(false)
-  open_line(tab, [:alder_hill, :millfield, :union_square, :exchange])
+  open_line(tab, relief_line)
   tab.click("Small cars")
   let_pass(tab, 200ms)
   var subway = opening_subway(), drawn = opening.layout(), seen = Set<LineId>()
-  _ = drawn.open_line([:alder_hill, :millfield, :union_square, :exchange])
+  _ = drawn.open_line(relief_line)
   subway.take_up(drawn)
   for line in subway.lines.filter(it => it.id is :blue | :violet) {
     for train in line.trains {

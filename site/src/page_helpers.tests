@@ -1,9 +1,7 @@
 import shading { Vec2, vec2 }
 import test_tabs { BoundingBox, BrowserTab, TestColor, css, open_blank_tab, wait }
 import ./rules/city { LineId, Place }
-import ./rules/demand { Demand }
 import ./rules/opening
-import ./rules/subway { Subway }
 import ./viewport { Viewport }
 
 pub const canvas = css("canvas")
@@ -26,17 +24,6 @@ pub fn is_inside(box: BoundingBox, frame: BoundingBox) -> Bool {
     and box.x + box.width <= frame.x + frame.width
     and frame.y <= box.y
     and box.y + box.height <= frame.y + frame.height
-}
-
-// The subway as the page first shows it.
-pub fn opening_subway() -> Subway {
-  var subway = Subway(opening.layout()), demand = Demand(1)
-  for _ in 0..1000 {
-    demand.step(edit subway, 0.1)
-    subway.step(0.1)
-  }
-
-  subway
 }
 
 // The GPU is drawn in software, so the page gets few frames. If it's paused, it shows the opening

@@ -1,5 +1,6 @@
 import test_tabs { BrowserTab, css, wait }
-import ./page_helpers { canvas, on_platform, open_unseen, opening_subway, to_screen, whole_map_in }
+import ./page_helpers { canvas, on_platform, open_unseen, to_screen, whole_map_in }
+import ./rules/helpers { opening_subway }
 import ./rules/opening
 import ./rules/sighting { Sighting }
 import ./viewport { Viewport, most_zoom }

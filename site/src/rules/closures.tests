@@ -1,6 +1,6 @@
 // What becomes of a rider whose journey needed a line that's closed.
 import ./city { LineId, Place }
-import ./helpers { bound_for }
+import ./helpers { bound_for, with_line }
 import ./opening
 import ./plan
 import ./rider { Passenger }
@@ -54,11 +54,7 @@ fn close(edit subway: Subway, line: LineId) {
   subway.take_up(drawn)
 }
 
-fn open(edit subway: Subway, places: [Place]) {
-  var drawn = copy subway.plan
-  _ = drawn.open_line(places) catch _ { panic("it fits") }
-  subway.take_up(drawn)
-}
+fn open(edit subway: Subway, places: [Place]) { subway.take_up(with_line(subway.plan, places)) }
 
 fn aboard_red_for(destination: Place, changing_at: Place) -> Subway {
   var subway = Subway(opening.layout())
@@ -88,7 +84,7 @@ fn waiting_at(subway: Subway, id: LineId, place: Place) -> List<Passenger> {
   line.platforms[line.find(place) else panic("it calls there")].waiting.map(it => it.passenger)
 }
 
-test "they choose their next door from the one that they got off by, for the passage to Green" {
+test "a rider whose next line closes chooses a door from where they got off, for their new passage" {
   var drawn = opening.layout()
   drawn.move_way(plan.WayId { line: :red, place: :union_square, index: 1 }, 60)
   var subway = Subway(drawn)

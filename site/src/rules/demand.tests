@@ -1,14 +1,7 @@
 import ./city { LineId }
+import ./helpers { exchange_stairs, run_with_demand, with_exits_well_placed, with_relief_line }
 import ./opening
-import ./plan { WayId }
 import ./routes { Heading }
-
-fn run_for(edit demand: Demand, edit subway: Subway, seconds: Int) {
-  for _ in 0..seconds * 10 {
-    demand.step(edit subway, 0.1)
-    subway.step(0.1)
-  }
-}
 
 fn loads_leaving(subway: Subway, id: LineId, place: Place, heading: Heading) -> [F32; 5] {
   line = subway.line(id) else panic("the line is open")
@@ -28,10 +21,10 @@ fn tide(subway: Subway) -> (F32, F32) {
 
 test "trains leave the suburbs full in the morning, and reach them full in the evening" {
   var demand = Demand(1), subway = Subway(opening.layout())
-  run_for(edit demand, edit subway, 140)
+  run_with_demand(edit subway, edit demand, 140s)
   expect tide(subway).0 > 2 * tide(subway).1
   demand.begin(:evening)
-  run_for(edit demand, edit subway, 140)
+  run_with_demand(edit subway, edit demand, 140s)
   expect tide(subway).1 > 2 * tide(subway).0
 }
 
@@ -42,9 +35,9 @@ test "moving the stairs at Exchange moves the crush on trains that leave Alder H
   var shares = List<F32>()
   for at in [76, 14] {
     var drawn = opening.layout()
-    drawn.move_way(WayId { line: :red, place: :exchange, index: 0 }, at)
+    drawn.move_way(exchange_stairs, at)
     var demand = Demand(1), subway = Subway(drawn)
-    run_for(edit demand, edit subway, 140)
+    run_with_demand(edit subway, edit demand, 140s)
     loads = loads_leaving(subway, :red, :alder_hill, :onward)
     shares.push(loads[4] / total(loads))
   }
@@ -57,37 +50,25 @@ fn left_behind(edit demand: Demand, edit subway: Subway) -> F32 {
   var sum: F32 = 0
   for round in 0..44 {
     demand.begin(:morning)
-    run_for(edit demand, edit subway, 10)
+    run_with_demand(edit subway, edit demand, 10s)
     if round >= 14 { sum += subway.lines[0].left_behind }
   }
 
   sum / 30
 }
 
-// These are README.md's figures.
+// These are README.md's figures, which are for this one crowd.
 test "the Red line leaves about 220 behind a minute, and about 35 with its exits well placed" {
   set_time_limit(120s)
-  var drawn = opening.layout(), demand = Demand(1), subway = Subway(drawn)
+  var demand = Demand(1), subway = Subway(opening.layout())
   expect 200 < left_behind(edit demand, edit subway) < 240
-  for (place, index, at) in [
-    (Place.exchange, 0, 64),
-    (:exchange, 1, 16),
-    (:old_market, 0, 40),
-    (:union_square, 0, 40),
-    (:union_square, 1, 32),
-  ] {
-    drawn.move_way(WayId { line: :red, place, index }, at)
-  }
-
-  subway.take_up(drawn)
+  subway.take_up(with_exits_well_placed(opening.layout()))
   expect 25 < left_behind(edit demand, edit subway) < 45
 }
 
 test "with a second line beside it, the Red line leaves about 35 behind a minute" {
   set_time_limit(120s)
-  var drawn = opening.layout()
-  _ = drawn.open_line([:alder_hill, :millfield, :union_square, :exchange])
-  var demand = Demand(1), subway = Subway(drawn)
+  var demand = Demand(1), subway = Subway(with_relief_line())
   expect 25 < left_behind(edit demand, edit subway) < 45
 }
 
@@ -96,7 +77,7 @@ test "the morning's crowd comes down both of a station's staircases, and aims fo
   for place in [Place.alder_hill, :exchange] { drawn.add_staircase(:red, place) }
   var demand = Demand(1), subway = Subway(drawn), came = List<F32>(), going = List<Int>()
   for _ in 0..10 {
-    run_for(edit demand, edit subway, 6)
+    run_with_demand(edit subway, edit demand, 6s)
     for waiter in subway.lines[0].platforms[0].waiting.filter(it => it.missed_trains == 0) {
       came.push(waiter.set_out_from.x)
       leg = waiter.passenger.leg
@@ -114,8 +95,8 @@ test "the morning's crowd comes down both of a station's staircases, and aims fo
 test "the day comes round again, and the crowd doesn't pile up" {
   var demand = Demand(1), subway = Subway(opening.layout())
   for period in Period.all[..] + Period.all {
-    run_for(edit demand, edit subway, 75)
+    run_with_demand(edit subway, edit demand, 75s)
     expect demand.period == period and 200 < subway.entered - subway.counted_out() < 1500
-    run_for(edit demand, edit subway, 75)
+    run_with_demand(edit subway, edit demand, 75s)
   }
 }

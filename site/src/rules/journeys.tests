@@ -268,7 +268,7 @@ fn next_platform(seen: Sighting) -> (LineId, Place)? {
   (line, place)
 }
 
-fn Audit.run_for(edit self, edit demand: Demand, seconds: Int) {
+fn Audit.watch_for(edit self, edit demand: Demand, seconds: Int) {
   for _ in 0..seconds * 4 {
     demand.step(edit @subway, tick)
     @step()
@@ -299,7 +299,7 @@ test "with room on the trains, everyone is counted out at their own destination"
 test "in the rush, whoever doesn't arrive has been left behind by three full cars" {
   set_time_limit(120s)
   var audit = Audit {}, demand = Demand(1)
-  audit.run_for(edit demand, 150)
+  audit.watch_for(edit demand, 150)
   audit.empty()
   expect audit.endings.has(:gave_up) and audit.endings.all(it => it is :arrived | :gave_up)
   expect audit.endings.count(it => it == :arrived) > audit.endings.size * 3 / 4
@@ -341,7 +341,7 @@ test "new lines and moved stairs cost nobody their journey" {
   ]
 
   for change in changes {
-    audit.run_for(edit demand, 15)
+    audit.watch_for(edit demand, 15)
     audit.change(change)
   }
 
@@ -352,7 +352,7 @@ test "new lines and moved stairs cost nobody their journey" {
 test "a closed line only costs the journeys of those who needed it" {
   set_time_limit(120s)
   var audit = Audit {}, demand = Demand(3)
-  audit.run_for(edit demand, 60)
+  audit.watch_for(edit demand, 60)
   audit.change(:close(each(LineId.red, LineId.blue, LineId.green)))
   audit.empty()
   expect audit.endings.has(:lost_a_line) and audit.endings.has(:no_route)
@@ -367,7 +367,7 @@ test "through any edits, nobody is counted out without a cause" (
   var audit = Audit {}, demand = Demand(seed)
   demand.begin(period)
   for change in changes {
-    audit.run_for(edit demand, 10)
+    audit.watch_for(edit demand, 10)
     audit.change(change)
   }
 
@@ -380,9 +380,9 @@ test "whenever Red's cars are flipped in the rush, none is overfilled and nobody
 ) {
   set_time_limit(120s)
   var audit = Audit {}, demand = Demand(seed)
-  audit.run_for(edit demand, 30)
+  audit.watch_for(edit demand, 30)
   for wait in waits {
-    audit.run_for(edit demand, wait % 12)
+    audit.watch_for(edit demand, wait % 12)
     audit.change(:flip_cars(:red))
   }
 
@@ -394,11 +394,11 @@ test "someone may give up from the foot of the stairs" {
   set_time_limit(120s)
   var audit = Audit {}, demand = Demand(45)
   for change in [Edit.move(1, 0, 0), :move(0, 1, 0)] {
-    audit.run_for(edit demand, 10)
+    audit.watch_for(edit demand, 10)
     audit.change(change)
   }
 
-  audit.run_for(edit demand, 20)
+  audit.watch_for(edit demand, 20)
   audit.empty()
   expect audit.endings.has(:gave_up)
 }
@@ -415,7 +415,7 @@ test "through any closing and undoing, whoever needed a line takes the quickest 
   set_time_limit(120s)
   var audit = Audit {}, demand = Demand(seed), history = List<Plan>()
   for places in strokes { audit.change(:draw(places)) }
-  audit.run_for(edit demand, 25)
+  audit.watch_for(edit demand, 25)
   for turn in turns {
     if turn.closes is some(line) {
       history.push(audit.subway.plan)
@@ -424,7 +424,7 @@ test "through any closing and undoing, whoever needed a line takes the quickest 
       audit.take_up(before)
     }
 
-    if not turn.is_paused { audit.run_for(edit demand, 3) }
+    if not turn.is_paused { audit.watch_for(edit demand, 3) }
   }
 
   audit.empty()

@@ -15,7 +15,7 @@ fn send(edit line: Line, from: Place, to: Place, count: Int, weights: Weights = 
   }
 }
 
-fn run_for(edit line: Line, seconds: Int) -> List<Leaver> {
+fn run_line(edit line: Line, seconds: Int) -> List<Leaver> {
   var gone = List<Leaver>()
   for _ in 0..seconds * 30 { gone.append(line.step(tick)) }
   gone
@@ -25,7 +25,7 @@ test "riders are carried both ways, and leave by the stairs or the passage that 
   var line = red_line()
   send(edit line, :alder_hill, :old_market, 1)
   send(edit line, :stadium, :northgate, 1)
-  ends = run_for(edit line, 90).map(it => (it.place, it.leaves_by))
+  ends = run_line(edit line, 90).map(it => (it.place, it.leaves_by))
   expect ends.size == 2 and line.in_stations() + line.on_trains() == 0
   expect ends.has((:old_market, :street)) and ends.has((:union_square, :line(:blue)))
 }
@@ -43,7 +43,7 @@ fn first_stand(edit line: Line) -> F32 {
 
 test "each extra person at the busiest door holds the train for 0.3 seconds" {
   var few = red_line(), many = red_line()
-  _ = (run_for(edit few, 4), run_for(edit many, 4))
+  _ = (run_line(edit few, 4), run_line(edit many, 4))
   send(edit few, :alder_hill, :stadium, 2)
   send(edit many, :alder_hill, :stadium, 12)
   expect (first_stand(edit many) - first_stand(edit few) - 3).abs() < 0.05
@@ -78,7 +78,7 @@ test "a train draws up behind one that's held, and never touches it" {
 
 test "a platform learns a train's loads and time, and the line counts those whom it leaves" {
   var line = red_line()
-  _ = run_for(edit line, 4)
+  _ = run_line(edit line, 4)
   send(edit line, :alder_hill, :stadium, 25)
   while line.platforms[0].waiting.size == 25 { _ = line.step(tick) }
   while line.trains.any(it => it.berth == 0 and it.dwell is not none) { _ = line.step(tick) }

@@ -78,14 +78,18 @@ test "the opening morning comes out as an onlooker would count it" {
   expect_as_watched(Setup { layout: opening.layout(), period: :morning })
 }
 
-test "so does any layout, at any time of day" (edits: [Edit; 4], period: Period, only: Temper?) {
+test "any layout, at any time of day, comes out as an onlooker would count it" (
+  edits: [Edit; 4],
+  period: Period,
+  only: Temper?,
+) {
   set_time_limit(5m)
   var layout = opening.layout()
   for change in edits { plan.apply(edit layout, change) }
   expect_as_watched(Setup { layout, period, only })
 }
 
-test "so does a layout with small cars on some of its lines" {
+test "a layout with small cars on some lines comes out as an onlooker would count it" {
   set_time_limit(120s)
   var layout = opening.layout()
   for line in [LineId.red, :green] { layout.flip_cars(line) }
@@ -98,7 +102,7 @@ fn expect_same_outcome(a: Plan, b: Plan) {
   expect a != b and first == Outcome { ..second, setup: first.setup }
 }
 
-test "it doesn't matter which of two staircases was built first" {
+test "a trial comes out the same, whichever of two staircases was built first" {
   set_time_limit(120s)
   var built = opening.layout()
   built.add_staircase(:red, :alder_hill)
@@ -110,7 +114,7 @@ test "it doesn't matter which of two staircases was built first" {
   expect_same_outcome(built, swapped)
 }
 
-test "it doesn't matter which of two lines was drawn first" {
+test "a trial comes out the same, whichever of two lines was drawn first" {
   set_time_limit(120s)
   var built = opening.layout()
   for places in [[Place.orchard, :docks], [:beacon, :university]] { _ = built.open_line(places) }

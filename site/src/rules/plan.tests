@@ -1,6 +1,7 @@
 import shading { vec2 }
 import ./draft { Draft }
 import ./ground
+import ./helpers { with_relief_line }
 import ./opening
 import ./site { Site }
 import ./sizes { Along }
@@ -113,14 +114,14 @@ fn is_allowed(plan: Plan, places: [Place]) -> Bool {
     and places.all(place => plan.stops.count(stop => stop.place == place) < 3)
 }
 
-fn with_line(take plan: Plan, places: [Place]) -> Plan? {
+fn try_opening(take plan: Plan, places: [Place]) -> Plan? {
   _ = plan.open_line(places) catch _ { return none }
   plan
 }
 
 // The new line's platforms are clear of all others, and wholly on the map.
 fn expect_opens_if_allowed(plan: Plan, places: [Place]) {
-  opened = with_line(plan, places)
+  opened = try_opening(plan, places)
   expect (opened is not none) == is_allowed(plan, places)
   stops = opened?.stops else return
   for i in plan.stops.size..stops.size {
@@ -137,7 +138,7 @@ test "any two lines of two stations can be added, unless one would be a fourth a
   (start, from) = (opening.layout(), each(Place.all))
   for to in Place.all {
     expect_opens_if_allowed(start, [from, to])
-    first = with_line(start, [from, to]) else continue
+    first = try_opening(start, [from, to]) else continue
     for a in Place.all {
       for b in Place.all { expect_opens_if_allowed(first, [a, b]) }
     }
@@ -163,8 +164,7 @@ test "however many long lines there are, another is only refused by the limits o
 }
 
 test "a platform that has room near its place is built there, even in a crowd" {
-  var plan = opening.layout()
-  _ = plan.open_line([:alder_hill, :millfield, :union_square, :exchange])
+  var plan = with_relief_line()
   _ = plan.open_line([:millfield, :alder_hill])
   expect plan.stops[15..].map(stop => stop.site.center)
     == [vec2(70, 130), vec2(242, 25), vec2(348, 220), vec2(545, 340), vec2(222, 165), vec2(120, 30)]

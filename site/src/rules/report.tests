@@ -1,7 +1,8 @@
 import ./city { Place }
 import ./demand { Period, Temper }
+import ./helpers { exchange_stairs, with_exits_well_placed, with_line }
 import ./opening
-import ./plan { Plan, WayId }
+import ./plan { Plan }
 
 fn compare(before: Plan, now: Plan, period: Period = :morning, only: Temper? = none) -> Report {
   wanted = Trial { before, now, period, only }
@@ -38,14 +39,8 @@ fn opening_measures(report: Report) -> List<Measure> {
 
 fn with_stairs_moved() -> Plan {
   var moved = opening.layout()
-  moved.move_way(WayId { line: :red, place: :exchange, index: 0 }, 76)
+  moved.move_way(exchange_stairs, 76)
   moved
-}
-
-fn with_line(places: [Place]) -> Plan {
-  var drawn = opening.layout()
-  _ = drawn.open_line(places) catch _ { panic("it fits") }
-  drawn
 }
 
 fn without(lines: [LineId]) -> Plan {
@@ -81,7 +76,7 @@ test "moving the stairs at Exchange to the far end helps in the morning" {
   expect change(report, :load(Stretch { line: :red, from: :alder_hill, to: :millfield }, 4)) >= 15
 }
 
-test "it doesn't help on match night" {
+test "moving the stairs at Exchange to the far end doesn't help on match night" {
   (before, now) = both(compare(opening.layout(), with_stairs_moved(), period: :night), :left_behind)
   expect before > 0 and 100 * now >= 95 * before
 }
@@ -96,7 +91,7 @@ test "swapping the layouts swaps every figure" {
 }
 
 test "a line that meets no other carries its own riders, and changes nothing else" {
-  report = compare(opening.layout(), with_line([:orchard, :docks]))
+  report = compare(opening.layout(), with_line(opening.layout(), [:orchard, :docks]))
   expect 30 <= change(report, :arrived) <= 85
   expect change(report, :no_route) == -change(report, :arrived)
   for measure in opening_measures(report) + [:journey] { expect change(report, measure) == 0 }
@@ -147,13 +142,7 @@ test "small cars on Red leave more of the same people behind" {
 }
 
 test "small cars with well-placed stairs beat usual cars with bad ones" {
-  var now = with_small_cars(opening.layout(), :red)
-  moves: List<(Place, Int, Int)> = [
-    (:union_square, 0, 40), (:union_square, 1, 32), (:exchange, 0, 64), (:exchange, 1, 16),
-    (:old_market, 0, 40),
-  ]
-
-  for (place, index, at) in moves { now.move_way(WayId { line: :red, place, index }, at) }
+  now = with_exits_well_placed(with_small_cars(opening.layout(), :red))
   report = compare(opening.layout(), now)
   expect both(report, :gave_up) == (83, 6) and both(report, :left_behind_on(:red)) == (426, 203)
 }
@@ -164,7 +153,7 @@ test "small cars leave some loners behind, but none gives up" {
 }
 
 test "small cars that never fill make no difference" {
-  before = with_line([:orchard, :docks])
+  before = with_line(opening.layout(), [:orchard, :docks])
   report = compare(before, with_small_cars(before, :violet))
   for measure in overall + opening_measures(report) + measures_of(report, :violet) {
     expect change(report, measure) == 0
@@ -183,7 +172,10 @@ test "a stretch's figures are the averages of the trains that left on it" {
 }
 
 test "a line that's drawn again from its other end keeps its stretches, and each car its place" {
-  (before, now) = (with_line([:orchard, :docks]), with_line([:beacon, :docks, :orchard]))
+  (before, now) = (
+    with_line(opening.layout(), [:orchard, :docks]),
+    with_line(opening.layout(), [:beacon, :docks, :orchard]),
+  )
   stretches = Trial { before, now, period: :morning }.stretches(:violet)
   expect stretches.map(it => (it.from, it.to))
     == [(:beacon, :docks), (:docks, :beacon), (:docks, :orchard), (:orchard, :docks)]
@@ -221,8 +213,7 @@ test "Before's cars are turned on a line if most of what's shared comes the othe
   alone = compare(opening.layout(), opening.layout())
   red = opening.layout().stops_of(:red).map(stop => stop.place)
   for places in other_reds() {
-    var now = without([:red])
-    _ = now.open_line(places)
+    now = with_line(without([:red]), places)
     wanted = Trial { before: opening.layout(), now, period: :morning }
     report = Report.on(wanted, alone.before, Outcome.of(wanted.setup(now))) else panic("its own")
     steps = List

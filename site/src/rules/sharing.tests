@@ -1,7 +1,7 @@
 // How riders divide between lines that are equally quick.
 import ./city { LineId, Place }
 import ./demand { Demand }
-import ./helpers { bound_for }
+import ./helpers { bound_for, run_with_demand, with_relief_line }
 import ./opening
 import ./plan { Plan, WayId }
 import ./rider { Passenger }
@@ -10,16 +10,6 @@ import ./sighting { Sighting }
 import ./sizes { Along }
 import ./stop { Outlet }
 import ./subway { Subway }
-
-// Violet runs beside Red as far as Exchange.
-fn with_relief_line() -> Plan {
-  var drawn = opening.layout()
-  _ = drawn.open_line([:alder_hill, :millfield, :union_square, :exchange]) catch _ {
-    panic("it fits")
-  }
-
-  drawn
-}
 
 // Three hundred riders enter for one journey.
 fn crowd(drawn: Plan, from: Place, to: Place) -> Subway {
@@ -127,16 +117,10 @@ test "those who plan afresh divide evenly between two other platforms" {
 // How many Red and Violet leave behind each minute, two minutes into the page's morning.
 fn left_behind(drawn: Plan, seed: Int) -> F32 {
   var subway = Subway(opening.layout()), demand = Demand(seed), sum: F32 = 0
-  for tenth in 0..2200 {
-    if tenth == 1000 {
-      demand.begin(:morning)
-      subway.take_up(drawn)
-    }
-
-    demand.step(edit subway, 0.1)
-    subway.step(0.1)
-  }
-
+  run_with_demand(edit subway, edit demand, 100s)
+  demand.begin(:morning)
+  subway.take_up(drawn)
+  run_with_demand(edit subway, edit demand, 2m)
   for id in [LineId.red, :violet] { sum += subway.line(id)?.left_behind else 0 }
   sum
 }

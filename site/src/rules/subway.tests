@@ -1,17 +1,14 @@
 import ./car { CarSize }
-import ./demand { Demand }
-import ./helpers { planner }
+import ./helpers { exchange_stairs, opening_subway, planner }
 import ./opening
 import ./plan { WayId }
 import ./sighting
-
-const exchange_stairs = WayId { line: :red, place: :exchange, index: 0 }
 
 fn enter(edit subway: Subway, from: Place, to: Place) -> Bool {
   subway.enter(Rider { id: subway.entered, weights: planner, destination: to }, from)
 }
 
-fn run_for(edit subway: Subway, seconds: Int) {
+fn run_with_no_newcomers(edit subway: Subway, seconds: Int) {
   for _ in 0..seconds * 10 { subway.step(0.1) }
 }
 
@@ -178,7 +175,7 @@ test "through any edits nobody is in two places, and in the end everyone gets ou
 test "nudging a staircase doesn't unsettle someone whose door is still the best" {
   var drawn = opening.layout(), subway = Subway(drawn)
   expect enter(edit subway, :alder_hill, :exchange)
-  run_for(edit subway, 2)
+  run_with_no_newcomers(edit subway, 2)
   drawn.move_way(exchange_stairs, 13)
   subway.take_up(drawn)
   waiter = subway.lines[0].platforms[0].waiting[0]
@@ -211,13 +208,7 @@ fn loads_and_sizes(subway: Subway, line: LineId) -> List<(Int, CarSize)> {
 }
 
 test "a flip in the rush moves nobody, waits for the cars that are too full, and can be taken back" {
-  var drawn = opening.layout(), subway = Subway(drawn), demand = Demand(1)
-  for _ in 0..1000 {
-    demand.step(edit subway, 0.1)
-    subway.step(0.1)
-  }
-
-  var before = copy subway
+  var drawn = opening.layout(), subway = opening_subway(), before = copy subway
   drawn.flip_cars(:red)
   subway.take_up(drawn)
   cars = loads_and_sizes(subway, :red)
@@ -229,10 +220,10 @@ test "a flip in the rush moves nobody, waits for the cars that are too full, and
 
   var undone = copy subway
   undone.take_up(opening.layout())
-  run_for(edit undone, 20)
-  run_for(edit before, 20)
+  run_with_no_newcomers(edit undone, 20)
+  run_with_no_newcomers(edit before, 20)
   expect sighting.find(undone, _ => true) == sighting.find(before, _ => true)
 
-  run_for(edit subway, 45)
+  run_with_no_newcomers(edit subway, 45)
   expect loads_and_sizes(subway, :red).all(it => it.0 <= 14 and it.1 == :small)
 }

@@ -1,7 +1,7 @@
 import ../picking
 import ../rules/choice { Weights }
 import ../rules/city { Place }
-import ../rules/helpers { planner }
+import ../rules/helpers { exchange_stairs, planner }
 import ../rules/opening
 import ../rules/plan { WayId }
 import ../rules/sighting
@@ -25,8 +25,6 @@ fn ways_in_demand(subway: Subway) -> List<WayId> {
 
   found
 }
-
-const exchange_stairs = WayId { line: :red, place: :exchange, index: 0 }
 
 test "of two staircases, a rider only stands out for the one that they'll take" {
   var drawn = opening.layout()

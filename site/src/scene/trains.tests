@@ -1,6 +1,6 @@
-import ../page_helpers { opening_subway }
 import ../rules/city { LineId }
 import ../rules/demand { Demand }
+import ../rules/helpers { opening_subway, relief_line, run_with_demand }
 
 const red = shading.srgb(0xff3d2e)
 
@@ -9,14 +9,13 @@ fn is_reddest(body: Body) -> Bool { (body.color.g - red.g).abs() < 0.001 and bod
 test "a relief line's small cars are at their reddest with 14 aboard, and Green's with 18" {
   set_time_limit(120s)
   var subway = opening_subway(), drawn = copy subway.plan, demand = Demand(1)
-  drawn.flip_cars(drawn.open_line([:alder_hill, :millfield, :union_square, :exchange]))
+  drawn.flip_cars(drawn.open_line(relief_line))
   subway.take_up(drawn)
   drawn.close_line(:red)
   subway.take_up(drawn)
   var reddest_with = Set<(LineId, Int)>()
   for _ in 0..1200 {
-    demand.step(edit subway, 0.1)
-    subway.step(0.1)
+    run_with_demand(edit subway, edit demand, 100ms)
     for line in subway.lines {
       for train in line.trains.filter(it => it.dwell is none) {
         for number, body in bodies(line, train) {

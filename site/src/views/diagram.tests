@@ -1,5 +1,7 @@
 import test_tabs { BrowserTab, css, wait }
 import ../page_helpers { canvas, loads, open_panel }
+import ../rules/helpers { well_placed_exits }
+import ../rules/opening
 
 with test_tabs
 
@@ -104,15 +106,17 @@ fn left_behind(tab: BrowserTab) -> Int {
   tab.texts(css(".left-behind b"))[0].to_int() else panic("a number")
 }
 
+fn slider_of(id: WayId) -> Text {
+  way = opening.layout().way(id) else panic("it's in the opening layout")
+  name = if way.leads_to is :line(other) { "Passage to {other.title}" } else { "Stairs" }
+  "{name} at {id.place.title}"
+}
+
 test "spreading the exits along the train leaves far fewer behind" {
   set_time_limit(120s)
   tab = open_panel()
   before = left_behind(tab)
-  tab.type("Stairs at Exchange", "64")
-  tab.type("Passage to Green at Exchange", "16")
-  tab.type("Stairs at Old Market", "40")
-  tab.type("Stairs at Union Square", "40")
-  tab.type("Passage to Blue at Union Square", "32")
+  for (way, at) in well_placed_exits { tab.type(slider_of(way), "{at}") }
   wait(120s)
   expect before > 60 and left_behind(tab) < before / 2
 }

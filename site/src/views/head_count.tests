@@ -1,5 +1,6 @@
 import test_tabs { css, wait }
-import ../page_helpers { endings, head_count, open_panel, opening_subway }
+import ../page_helpers { endings, head_count, open_panel }
+import ../rules/helpers { opening_subway }
 
 with test_tabs
 

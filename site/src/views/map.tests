@@ -2,6 +2,7 @@ import shading { vec2 }
 import test_tabs { BoundingBox, BrowserTab, css, wait }
 import ../page_helpers { canvas, is_inside, open_line, open_unseen, whole_map_in }
 import ../rules/city { Place }
+import ../rules/helpers { relief_line }
 import ../rules/opening
 import ../rules/plan { Plan }
 
@@ -31,10 +32,7 @@ test "with three lines at Alder Hill, every platform and name is clear of the co
   (width, height) = each((1280, 700), (900, 600), (390, 800))
   tab = open_unseen(width, height)
   var drawn = opening.layout()
-  lines: List<List<Place>> = [
-    [:alder_hill, :millfield, :union_square, :exchange],
-    [:millfield, :alder_hill],
-  ]
+  lines: List<List<Place>> = [relief_line, [:millfield, :alder_hill]]
   for places in lines {
     open_line(tab, places)
     _ = drawn.open_line(places)

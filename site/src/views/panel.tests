@@ -1,5 +1,6 @@
 import test_tabs { BrowserTab, css, wait }
 import ../page_helpers { endings, head_count, loads, open_line, open_panel, open_unseen }
+import ../rules/helpers { relief_line }
 
 with test_tabs
 
@@ -24,7 +25,7 @@ test "a relief line's small cars fill at 14 and leave people behind, while Green
   set_time_limit(120s)
   tab = open_panel()
   tab.click("Pause")
-  open_line(tab, [:alder_hill, :millfield, :union_square, :exchange])
+  open_line(tab, relief_line)
   expect switched_on(tab) == []
   tab.click(small_cars)
   expect switched_on(tab) == ["Violet"]

@@ -3,6 +3,7 @@ import ../page_helpers {
   drag_slider, endings, head_count, on_platform, open_line, open_panel, open_unseen, point_at,
 }
 import ../rules/city { Place }
+import ../rules/helpers { relief_line }
 import ../rules/opening
 import ../rules/outcome { Outcome, Setup, Stretch }
 
@@ -397,7 +398,7 @@ test "a third line at Alder Hill gets its stairs and passages, and is part of th
   set_time_limit(120s)
   tab = open_panel()
   tab.click("Pause")
-  open_line(tab, [:alder_hill, :millfield, :union_square, :exchange])
+  open_line(tab, relief_line)
   open_line(tab, [:alder_hill, :northgate])
   ways = ["Stairs", "Passage to Red", "Passage to Violet"]
   expect ways.map(way => tab.value("{way} at Alder Hill")) == ["12", "4", "21"]
