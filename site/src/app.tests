@@ -1,8 +1,8 @@
 import shading { Vec2, vec2 }
 import test_tabs { BrowserTab, TestColor, css, open_tab, wait }
 import ./page_helpers {
-  brightest_near, brightness, canvas, click_map, color_at, drag_on_map, has_stairs, let_pass,
-  on_platform, open_line, open_map, point_at, to_screen, whole_map,
+  brightest_near, brightness, canvas, click_map, color_at, drag_on_map, expect_card_of, has_stairs,
+  let_pass, on_platform, open_line, open_map, point_at, whole_map,
 }
 import ./rules/choice
 import ./rules/city { LineId, Place }
@@ -67,7 +67,7 @@ test "every place has its name beside it" {
   set_time_limit(5m)
   tab = open_map()
   for place in Place.all {
-    expect (label_of(tab, place.title) - to_screen(place.center())).length() < 110
+    expect (label_of(tab, place.title) - whole_map(tab).to_screen(place.center())).length() < 110
   }
 }
 
@@ -146,13 +146,11 @@ test "the rails of a tight turn are drawn along its bend" {
   set_time_limit(5m)
   tab = open_map(is_paused: true)
   tab.set_gpu_drawing(false)
-  for label in ["Draw a line", "Millfield", "Alder Hill", "Weavers", "Open the line"] {
-    tab.click(label)
-  }
-
+  places = [Place.millfield, :alder_hill, :weavers]
+  open_line(tab, places)
   let_pass(tab, 200ms)
   var drawn = opening.layout()
-  line = drawn.open_line([:millfield, :alder_hill, :weavers])
+  line = drawn.open_line(places)
   track = Track.through(drawn.stops_of(line).map(stop => stop.site))
 
   // This is the inner track, from Alder Hill toward Millfield, where no train is yet.
@@ -321,19 +319,13 @@ test "a click on a rider in a close-up shows their own weights and door" {
   everyone = sighting.find(opening_subway(), _ => true)
   seen = everyone.first_where(it => it.activity is :waiting(:millfield, _)) else panic("it's busy")
   :waiting(_, passenger) = seen.activity else panic("they're waiting")
-  at = whole_map.close_up(on_platform(:red, :millfield, 40, 0)).to_screen(seen.at)
-  tab.point_at(canvas, F64(at.x), F64(at.y))
-  tab.pointer_down()
-  tab.pointer_up()
-
-  weights = seen.rider.weights
-  expect tab.has_text(css(".rider h2"), "going to {seen.rider.destination.title}")
+  click_map(tab, seen.at, whole_map(tab).close_up(on_platform(:red, :millfield, 40, 0)))
+  expect_card_of(tab, seen)
   expect tab.texts(css(".doing")) == ["Waiting for door {passenger.choice.door + 1} at Millfield"]
-  expect tab.texts(css(".rider ul li")).join(", ")
-    == "Walk now ×{weights.walk_now}, Walk later ×{weights.walk_later}, Crowd ×{weights.crowd}"
 
   // The bars are to scale, with the dearest door's 60 pixels high.
-  costs = List.filled_by(10, door => choice.cost(weights, passenger.choice.outlook, door))
+  costs =
+    List.filled_by(10, door => choice.cost(seen.rider.weights, passenger.choice.outlook, door))
   dearest = F64(costs.map(cost => cost.total()).max() else 0)
   for part, cost in [costs[9].crowd, costs[9].walk_later, costs[9].walk_now] {
     bar = tab.bounding_box(css(".rider ol li:last-child span:nth-child({part + 1})"))

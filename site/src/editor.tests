@@ -1,7 +1,6 @@
-import shading { Vec2 }
-import test_tabs { BrowserTab, css }
+import test_tabs { css }
 import ./page_helpers {
-  canvas, drag_on_map, drag_slider, on_platform, open_panel, open_unseen, point_at, whole_map_in,
+  canvas, drag_on_map, drag_slider, on_platform, open_panel, open_unseen, point_at, touch_map,
 }
 
 with test_tabs
@@ -11,21 +10,9 @@ type Drag = slider | stairs | stroke
 // A second finger may first tap another line's platform, which takes the panel's sliders away.
 type Ending = lifted | canceled | lifted_after_a_tap | canceled_after_a_tap
 
-fn touch_map(tab: BrowserTab, points: [Vec2], finger: Int = 1) {
-  view = whole_map_in(tab)
-  for index, point in points {
-    (x, y) = (F64(view.to_screen(point).x), F64(view.to_screen(point).y))
-    if index == 0 {
-      tab.finger_down(canvas, x, y, finger: finger)
-    } else {
-      tab.finger_move(canvas, x, y, finger: finger)
-    }
-  }
-}
-
 test "however a drag ends, its change stays, the trial runs, and it's one step of Undo" {
   set_time_limit(5m)
-  tab = open_unseen(1280, 804)
+  tab = open_unseen()
   match each(Drag.all) {
     :slider => drag_slider(tab, "Stairs at Millfield", 60)
     :stairs => touch_map(tab, [38, 50, 60].map(x => on_platform(:red, :millfield, F32(x), 0)))
@@ -52,7 +39,7 @@ test "however a drag ends, its change stays, the trial runs, and it's one step o
 // If the panel scrolls in the middle of a drag, the way may move after its pointer is canceled.
 test "a slider's drag ends with its touch, even if there's no word of the pointer" {
   set_time_limit(120s)
-  tab = open_unseen(1280, 804)
+  tab = open_unseen()
   drag_slider(tab, "Stairs at Millfield", 60)
   expect tab.is_disabled("Undo")
   tab.fire_event("Stairs at Millfield", each("touchend", "touchcancel"))
@@ -61,7 +48,7 @@ test "a slider's drag ends with its touch, even if there's no word of the pointe
 
 test "a drag on the map ends if the mouse's button came up unheard" {
   set_time_limit(120s)
-  tab = open_unseen(1280, 804)
+  tab = open_unseen()
   point_at(tab, on_platform(:red, :millfield, 38, 0))
   tab.pointer_down()
   point_at(tab, on_platform(:red, :millfield, 60, 0))
@@ -72,7 +59,7 @@ test "a drag on the map ends if the mouse's button came up unheard" {
 
 test "a drag that ends where it began is no step of Undo, and keeps what can be redone" {
   set_time_limit(120s)
-  tab = open_unseen(1280, 804)
+  tab = open_unseen()
   for label in ["Small cars", "Undo"] { tab.click(label) }
   (start, far) = (on_platform(:red, :millfield, 38, 0), on_platform(:red, :millfield, 60, 0))
   drag_on_map(tab, [start, far, start])
@@ -83,7 +70,7 @@ test "a drag that ends where it began is no step of Undo, and keeps what can be 
 
 test "a stroke opens its line without a place that was refused, as one step of Undo" {
   set_time_limit(120s)
-  tab = open_unseen(1280, 804)
+  tab = open_unseen()
   drag_on_map(tab, [Place.orchard, :docks, :cathedral].map(place => place.center()))
   expect tab.texts(css("aside [aria-selected=true]")) == ["Violet"]
   expect tab.texts(css(".name")) == ["Orchard", "Docks"]

@@ -1,21 +1,11 @@
 import test_tabs { BrowserTab, css, wait }
-import ./page_helpers { canvas, on_platform, open_unseen, to_screen, whole_map_in }
+import ./page_helpers { expect_card_of, on_platform, open_unseen, tap_map, touch_map, whole_map }
 import ./rules/helpers { opening_subway }
 import ./rules/opening
 import ./rules/sighting { Sighting }
 import ./viewport { Viewport, most_zoom }
 
 with test_tabs
-
-fn tap_map(tab: BrowserTab, on_map: Vec2) { tap_screen(tab, whole_map_in(tab).to_screen(on_map)) }
-
-// The finger slips by a pixel, as fingers do.
-fn tap_screen(tab: BrowserTab, at: Vec2) {
-  tab.finger_down(canvas, F64(at.x), F64(at.y))
-  tab.finger_move(canvas, F64(at.x) + 1, F64(at.y))
-  tab.finger_up()
-  wait(250ms)
-}
 
 fn is_zoomed_in(tab: BrowserTab) -> Bool { not tab.is_disabled("Zoom out") }
 
@@ -53,13 +43,6 @@ fn lone_rider() -> Sighting {
     else panic("it's busy")
 }
 
-fn expect_card_of(tab: BrowserTab, seen: Sighting) {
-  weights = seen.rider.weights
-  expect tab.texts(css(".rider ul li")).join(", ")
-    == "Walk now ×{weights.walk_now}, Walk later ×{weights.walk_later}, Crowd ×{weights.crowd}"
-  expect tab.has_text(css(".rider h2"), "going to {seen.rider.destination.title}")
-}
-
 test "on a phone, a tap on a platform looks closer, and then a tap on a rider follows them" {
   set_time_limit(5m)
   (width, height) = each((375, 667), (360, 800), (390, 800), (667, 375), (740, 360), (844, 390))
@@ -67,7 +50,7 @@ test "on a phone, a tap on a platform looks closer, and then a tap on a rider fo
   tap_map(tab, millfield())
   expect is_zoomed_in(tab) and tab.count(css(".rider")) == 0
   wait(2s)
-  tap_screen(tab, whole_map_in(tab).close_up(millfield()).to_screen(seen.at))
+  tap_map(tab, seen.at, whole_map(tab).close_up(millfield()))
   expect_card_of(tab, seen)
   expect tab.is_disabled("Undo")
 }
@@ -83,9 +66,9 @@ test "on any screen, a tap anywhere on a rider follows them, in a close-up or an
     }
 
     wait(2s)
-    var view = whole_map_in(tab).close_up(millfield())
+    var view = whole_map(tab).close_up(millfield())
     view.zoom = min(view.zoom * F32(1 << presses), most_zoom)
-    tap_screen(tab, view.to_screen(seen.at + vec2(0.9, 0)))
+    tap_map(tab, seen.at + vec2(0.9, 0), view)
     expect_card_of(tab, seen)
     tab.click("Stop following")
   }
@@ -95,24 +78,22 @@ test "a close-up is still one after the phone is turned" {
   set_time_limit(5m)
   (width, height) = each((375, 667), (667, 375))
   (tab, seen) = (open_unseen(width, height), lone_rider())
-  close_up = whole_map_in(tab).close_up(millfield())
+  close_up = whole_map(tab).close_up(millfield())
   tap_map(tab, millfield())
   wait(2s)
   tab.resize(height, width)
   wait(500ms)
-  turned = Viewport { ..whole_map_in(tab), center: close_up.center, zoom: close_up.zoom }
-  tap_screen(tab, turned.to_screen(seen.at))
+  turned = Viewport { ..whole_map(tab), center: close_up.center, zoom: close_up.zoom }
+  tap_map(tab, seen.at, turned)
   expect_card_of(tab, seen)
 }
 
 test "a finger that goes on from a staircase drags it, whatever a second finger does" {
   set_time_limit(5m)
-  tab = open_unseen(330 + 950, 804)
-  (from, to) = (on_platform(:red, :millfield, 38, 0), on_platform(:red, :millfield, 60, 0))
-  tab.finger_down(canvas, F64(to_screen(from).x), F64(to_screen(from).y))
-  tab.finger_move(canvas, F64(to_screen(to).x), F64(to_screen(to).y))
-  tab.finger_down(canvas, 100, 95, finger: 2)
-  tab.finger_move(canvas, each(100.0, 300.0), 95, finger: 2)
+  tab = open_unseen()
+  touch_map(tab, [38, 60].map(x => on_platform(:red, :millfield, F32(x), 0)))
+  pixels = [vec2(100, 95), vec2(F32(each(100, 300)), 95)]
+  touch_map(tab, pixels.map(pixel => whole_map(tab).to_map(pixel)), finger: 2)
   tab.finger_up(finger: 2)
   tab.finger_up()
   wait(250ms)

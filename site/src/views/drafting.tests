@@ -1,17 +1,13 @@
 import test_tabs { BrowserTab, css, role, wait }
 import ../commands
-import ../page_helpers { head_count, loads, open_panel }
+import ../page_helpers { draft_line, head_count, loads, open_line, open_panel }
+import ../rules/helpers { relief_line }
 
 with test_tabs
 
-fn draw_line(tab: BrowserTab, places: [Str]) {
-  tab.click("Draw a line")
-  for place in places { tab.click(place) }
-}
-
 test "a line that's picked out by buttons opens, and people ride it" {
   tab = open_panel()
-  draw_line(tab, ["Orchard", "Cathedral", "Docks"])
+  draft_line(tab, [:orchard, :cathedral, :docks])
   expect tab.texts(css(".route")) == ["Orchard → Cathedral → Docks"]
   tab.click("Open the line")
   expect tab.texts(css(".name")) == ["Orchard", "Cathedral", "Docks"]
@@ -22,8 +18,7 @@ test "a line that's picked out by buttons opens, and people ride it" {
 
 test "a relief line's cars fill up" {
   tab = open_panel()
-  draw_line(tab, ["Alder Hill", "Millfield", "Union Square", "Exchange"])
-  tab.click("Open the line")
+  open_line(tab, relief_line)
   wait(40s)
   expect loads(tab, "Millfield to Union Square").sum() > 10
 }
@@ -34,11 +29,10 @@ test "a place with two lines takes a third, and one with three takes no more" {
   set_time_limit(120s)
   tab = open_panel()
   tab.click("Pause")
-  draw_line(tab, ["Alder Hill", "Millfield", "Union Square", "Exchange"])
-  tab.click("Open the line")
+  open_line(tab, relief_line)
   other = each("Northgate", "Weavers", "University", "Beacon")
   places = each(["Alder Hill", other], [other, "Alder Hill"])
-  draw_line(tab, ["Union Square"])
+  draft_line(tab, [:union_square])
   expect status(tab) == ["There's no room for another platform at Union Square."]
   for place in places { tab.click(place) }
   expect tab.texts(css(".route")) == [places.join(" → ")]
@@ -47,12 +41,12 @@ test "a place with two lines takes a third, and one with three takes no more" {
   for color in ["Red", "Violet"] { expect tab.count("Passage to {color} at Alder Hill") == 1 }
 }
 
-test "so does Northgate" {
+test "Northgate takes a second line, and then a third" {
   tab = open_panel()
   tab.click("Pause")
-  for other in ["Millfield", "University"] {
-    draw_line(tab, ["Northgate", other])
-    expect tab.texts(css(".route")) == ["Northgate → {other}"]
+  for other in [Place.millfield, :university] {
+    draft_line(tab, [:northgate, other])
+    expect tab.texts(css(".route")) == ["Northgate → {other.title}"]
     tab.click("Open the line")
   }
 
@@ -66,7 +60,7 @@ test explain {
 
 test "a refusal is explained, and a canceled line isn't built" {
   tab = open_panel()
-  draw_line(tab, ["Orchard"])
+  draft_line(tab, [:orchard])
   expect tab.is_disabled("Open the line")
   for place in ["Docks", "Cathedral"] { tab.click(place) }
   expect status(tab) == ["That's too sharp a turn at Docks."]
@@ -77,7 +71,7 @@ test "a refusal is explained, and a canceled line isn't built" {
 test "a line can't call at a place twice, and going back a place clears the refusal" {
   tab = open_panel()
   tab.click("Pause")
-  draw_line(tab, ["Foundry", "Union Square", "Exchange", "Cathedral", "Foundry"])
+  draft_line(tab, [:foundry, :union_square, :exchange, :cathedral, :foundry])
   expect status(tab) == ["The line already calls at Foundry."]
   expect tab.texts(css(".route")) == ["Foundry → Union Square → Exchange → Cathedral"]
   tab.click("Exchange")
@@ -88,7 +82,7 @@ test "a line can't call at a place twice, and going back a place clears the refu
 test "a line that's half drawn isn't lost to the keys for drawing or for undo" {
   tab = open_panel()
   tab.click("Close the Red line")
-  draw_line(tab, ["Orchard", "Docks"])
+  draft_line(tab, [:orchard, :docks])
   tab.press(each("d", "ctrl+z"))
   expect tab.texts(css(".route")) == ["Orchard → Docks"]
 }
@@ -98,7 +92,7 @@ test "no other shortcut or button loses a line that's being drawn, or changes th
   tab = open_panel()
   for color in ["Red", "Blue"] { tab.click("Close the {color} line") }
   tab.click("Undo")
-  draw_line(tab, ["Orchard", "Docks"])
+  draft_line(tab, [:orchard, :docks])
   for command in commands.all.filter(it => it.keys != "escape") {
     tab.press(command.keys.replace("mod", "ctrl"))
     expect_draft_kept(tab)
@@ -124,11 +118,7 @@ fn expect_draft_kept(tab: BrowserTab) {
 
 test "there are five colors to draw with" {
   tab = open_panel()
-  for places in [["Orchard", "Docks"], ["Beacon", "University"]] {
-    draw_line(tab, places)
-    tab.click("Open the line")
-  }
-
+  for places in [[Place.orchard, :docks], [:beacon, :university]] { open_line(tab, places) }
   expect tab.is_disabled("Draw a line")
 }
 

@@ -1,6 +1,6 @@
 import shading { vec2 }
 import test_tabs { BoundingBox, BrowserTab, css, wait }
-import ../page_helpers { canvas, is_inside, open_line, open_unseen, whole_map_in }
+import ../page_helpers { canvas, is_inside, open_line, open_unseen, whole_map }
 import ../rules/city { Place }
 import ../rules/helpers { relief_line }
 import ../rules/opening
@@ -10,7 +10,7 @@ with test_tabs
 
 fn expect_all_seen(tab: BrowserTab, drawn: Plan) {
   wait(500ms)
-  (frame, view) = (tab.bounding_box(canvas), whole_map_in(tab))
+  (frame, view) = (tab.bounding_box(canvas), whole_map(tab))
   names = tab.bounding_boxes(css(".place"))
   expect names.size == 15
   for index, name in names { expect not names[..index].any(other => other.overlaps(name)) }

@@ -1,6 +1,7 @@
 import test_tabs { BrowserTab, css, wait }
 import ../page_helpers {
-  drag_slider, endings, head_count, on_platform, open_line, open_panel, open_unseen, point_at,
+  desktop_width, draft_line, drag_slider, endings, head_count, on_platform, open_line, open_panel,
+  open_unseen, point_at, report_width,
 }
 import ../rules/city { Place }
 import ../rules/helpers { relief_line }
@@ -41,7 +42,7 @@ fn move_stairs(tab: BrowserTab) {
   tab.press("enter")
 }
 
-// rules/report.tests holds these figures to the ticket's ranges.
+// The morning's report on the opening layout, and then with the stairs at Exchange at the far end.
 const unchanged: List<List<Text>> = [
   ["Set out", "3,320", "3,320", "0"],
   ["Arrived", "1,926", "1,926", "0"],
@@ -106,7 +107,7 @@ test "the trial takes the map's kind of rider, and runs again when that changes"
 
 test "a drag on the map hides the figures at once, and runs the trial on the drop" {
   set_time_limit(5m)
-  tab = open_unseen(330 + 950 + 360, 804)
+  tab = open_unseen(desktop_width + report_width)
   tab.press("c")
   expect finished(tab) == unchanged
   point_at(tab, on_platform(:red, :exchange, 14, 0))
@@ -198,7 +199,8 @@ test "a line that's only in one layout has dashes under the other" {
 test "a half-drawn line is no part of Now, or of what's kept as Before" {
   set_time_limit(120s)
   tab = open_panel()
-  for label in ["Draw a line", "Orchard", "Docks", "Compare", "Keep as Before"] { tab.click(label) }
+  draft_line(tab, [:orchard, :docks])
+  for label in ["Compare", "Keep as Before"] { tab.click(label) }
   expect finished(tab) == unchanged
   tab.click("Close the report")
   expect tab.texts(css(".route")) == ["Orchard → Docks"]
@@ -309,7 +311,7 @@ test "a line that's drawn from its other end turns even the rows that only Befor
   expect cars_before(tab, "Millfield to Alder Hill") == "0.1, 0.2, 0.0, 0.5, 2.4"
 }
 
-test "so does one that leaves out the station at its other end" {
+test "a line that's drawn from its other end, without Stadium, turns Before's row to Stadium" {
   set_time_limit(120s)
   tab = with_red_drawn_again([:old_market, :exchange, :union_square, :millfield, :alder_hill])
   expect cars_before(tab, "Old Market to Stadium") == "3.4, 0.2, 0.2, 0.3, 0.0"

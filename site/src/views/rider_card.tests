@@ -141,7 +141,7 @@ test "a followed rider is in plain view and their card can be read, on a phone e
   expect_card_readable(tab)
 }
 
-test "that's so in a window of any size, with the report open or not" {
+test "a followed rider and their card are in plain view in any window, with the report open or not" {
   set_time_limit(10m)
   tab = open_unseen(1280, 700)
   if each(false, true) { tab.press("c") }
