@@ -120,6 +120,18 @@ test "a drag on the map hides the figures at once, and runs the trial on the dro
   expect finished(tab) == stairs_moved
 }
 
+test "README.md's example gives the figures that it shows" {
+  set_time_limit(120s)
+  tab = open_unseen()
+  tab.click("Compare")
+  pick(tab, "Morning")
+  drag_slider(tab, "Stairs at Exchange", 76)
+  tab.finger_up()
+  expect finished(tab) == stairs_moved
+  (before, now) = averages(tab, "Alder Hill to Millfield")
+  expect [before[0], now[0], before[4], now[4]] == ["15.4", "13.4", "0.6", "4.3"]
+}
+
 test "a move is dropped even if its slider never hears the key come up" {
   set_time_limit(120s)
   tab = open_panel()
